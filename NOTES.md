@@ -1,0 +1,25 @@
+# Notes
+
+## Open questions about the spec
+1. **Does the time limit also shield unpaid portions?** The spec limits only cash. So an overpayment
+   that's too old to reclaim still reduces the manager's unpaid portions of any year, after those
+   have covered what could be reclaimed. It never raises the cash that's asked for.
+2. **When does the time limit start?** Here each payment has its own, which runs from the day it was
+   paid, and includes its last day.
+3. **What does a protected manager get when their own hotel is corrected too?** Here they bear that
+   correction. Each award is the better of the fully restated one, and the one that they'd get if
+   only that hotel had been corrected. For someone who ran two hotels, each is "another hotel" to
+   the other's award.
+4. **What has been paid?** The spec gives no record of payments. So every portion that fell due
+   before the day of the restatement counts as paid, on its due date, at the amount that the original
+   results gave. A second restatement doesn't know what the first one cut, reclaimed or wrote off.
+
+## Rules that must always hold
+1. Hotels with equal results get equal rank.
+2. Nobody is asked for cash that was paid longer ago than the plan's time limit.
+3. Nobody is asked for cash while they still have an unpaid portion, from any hotel or year.
+4. A protected manager never loses money because another hotel's figures changed.
+5. Nobody gives up more than their awards fell by, and every cent of a difference is accounted for.
+6. Nobody earns a bonus for a year in which they missed a hurdle.
+
+## Other rules
