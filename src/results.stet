@@ -1,0 +1,37 @@
+// What each hotel reported for each year.
+
+import time { Year }
+import ./units { GuestScore, Money, Name, Percent }
+
+// A trillion is as much as can be divided by a budget of one cent and still fit in a Percent.
+pub type Profit = Money where -1_000_000_000_000 <= it <= 1_000_000_000_000
+pub type Budget = Money where 0 < it <= 1_000_000_000_000
+
+// One hotel's results for one calendar year.
+pub data Figures {
+  year: Year,
+  hotel: Name,
+  peer_group: Name,  // It's ranked among the hotels that have the same group in that year.
+  profit: Profit,
+  budget: Budget,  // The profit that was expected of it.
+  guest_score: GuestScore,
+}
+
+// The profit as a percentage of the budget. It's rounded down, so a near miss is still a miss.
+pub fn Figures.percent_of_budget(self) -> Percent {
+  claim result.units * @budget.units <= @profit.units * 10_000 < (result.units + 1) * @budget.units
+
+  Percent.units((@profit.units * 10_000).floor_div(@budget.units))
+}
+
+// What a plan can rank hotels by.
+pub type Measure = profit | percent_of_budget | guest_score
+
+// The result that's ranked, in hundredths. Higher is better.
+pub fn Figures.score(self, measure: Measure) -> Int {
+  match measure {
+    :profit => @profit.units
+    :percent_of_budget => @percent_of_budget().units
+    :guest_score => @guest_score.units
+  }
+}
