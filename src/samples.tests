@@ -2,6 +2,7 @@
 
 import time { Year }
 import ./results { Figures, Profit }
+import ./terms { GuestBand, Hurdles, ProfitBand, RankBand, Terms }
 import ./units { GuestScore, Name }
 
 pub fn figures(
@@ -12,4 +13,18 @@ pub fn figures(
   peer_group: Name = "city",
 ) -> Figures {
   Figures { year, hotel, peer_group, profit, budget: 1000, guest_score }
+}
+
+// A hotel that's on budget, scores 8 and comes first earns exactly its manager's target.
+pub fn sample_terms() -> Terms {
+  Terms {
+    hurdles: Hurdles { percent_of_budget: 80, guest_score: 6, days_in_post: 90 },
+    profit_bands: [
+      ProfitBand { from_percent_of_budget: 90, pays: 20 },
+      ProfitBand { from_percent_of_budget: 100, pays: 40 },
+    ],
+    guest_bands: [GuestBand { from_score: 9, pays: 30 }, GuestBand { from_score: 8, pays: 20 }],
+    rank_by: :profit,
+    rank_bands: [RankBand { down_to_rank: 1, pays: 40 }, RankBand { down_to_rank: 2, pays: 10 }],
+  }
 }

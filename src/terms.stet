@@ -1,0 +1,71 @@
+// The part of a plan that decides how much is earned: its hurdles and its three scales.
+
+import ./results { Figures, Measure }
+import ./units { GuestScore, Percent }
+
+// A percentage of the manager's target bonus. The limit keeps every award within Money's range.
+pub type Rate = Percent where 0 <= it <= 1000
+pub type Place = Int where it >= 1
+pub type Days = Int where 0 <= it <= 366
+
+// Each scale pays the best rate of the bands that are reached, so their order doesn't matter.
+pub data Terms {
+  hurdles: Hurdles = Hurdles {},
+  profit_bands: List<ProfitBand>,
+  guest_bands: List<GuestBand>,
+  rank_by: Measure,
+  rank_bands: List<RankBand>,
+}
+
+pub data ProfitBand { from_percent_of_budget: Percent, pays: Rate }
+pub data GuestBand { from_score: GuestScore, pays: Rate }
+pub data RankBand { down_to_rank: Place, pays: Rate }
+
+// The least that qualifies for any bonus at all.
+pub data Hurdles {
+  percent_of_budget: Percent? = none,
+  guest_score: GuestScore? = none,
+  days_in_post: Days = 0,
+}
+
+pub type Hurdle = profit | guest_score | days_in_post
+
+pub fn Hurdles.missed(self, hotel: Figures, days_in_post: Int) -> List<Hurdle> {
+  claim result.is_empty() == @are_met(hotel, days_in_post)
+
+  var missed = List<Hurdle>()
+  if @percent_of_budget is some(least) and hotel.percent_of_budget() < least {
+    missed.push(:profit)
+  }
+
+  if @guest_score is some(least) and hotel.guest_score < least { missed.push(:guest_score) }
+  if days_in_post < @days_in_post { missed.push(:days_in_post) }
+  missed
+}
+
+// The hurdles in exact arithmetic, with no rounded percentage.
+pub spec fn Hurdles.are_met(self, hotel: Figures, days_in_post: Int) -> Bool {
+  (if @percent_of_budget is some(least) {
+    hotel.profit.units * 10_000 >= least.units * hotel.budget.units
+  } else {
+    true
+  })
+    and (if @guest_score is some(least) { hotel.guest_score >= least } else { true })
+    and days_in_post >= @days_in_post
+}
+
+pub fn Terms.profit_rate(self, hotel: Figures) -> Rate {
+  achieved = hotel.percent_of_budget()
+  best_rate(@profit_bands.filter(band => achieved >= band.from_percent_of_budget).map(b => b.pays))
+}
+
+pub fn Terms.guest_rate(self, hotel: Figures) -> Rate {
+  best_rate(@guest_bands.filter(band => hotel.guest_score >= band.from_score).map(b => b.pays))
+}
+
+pub fn Terms.rank_rate(self, rank: Int) -> Rate {
+  best_rate(@rank_bands.filter(band => rank <= band.down_to_rank).map(b => b.pays))
+}
+
+// A scale pays nothing if none of its bands is reached.
+fn best_rate(reached: [Rate]) -> Rate { reached.max() else 0 }
