@@ -23,3 +23,6 @@
 6. Nobody earns a bonus for a year in which they missed a hurdle.
 
 ## Other rules
+- A hotel has one manager on any day. A manager may run several hotels at once.
+- A manager's tenures at one hotel in one year make one award. The hurdle for days in post counts
+  only those days.

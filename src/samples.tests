@@ -1,7 +1,8 @@
 // Inputs that several modules' tests use.
 
-import time { Year }
+import time { Date, Year }
 import ./results { Figures, Profit }
+import ./tenures { Target, Tenure }
 import ./terms { GuestBand, Hurdles, ProfitBand, RankBand, Terms }
 import ./units { GuestScore, Name }
 
@@ -27,4 +28,18 @@ pub fn sample_terms() -> Terms {
     rank_by: :profit,
     rank_bands: [RankBand { down_to_rank: 1, pays: 40 }, RankBand { down_to_rank: 2, pays: 10 }],
   }
+}
+
+pub fn date(text: Str) -> Date { Date.read(text) else panic("a test's date is valid") }
+
+// An empty `to` means that the manager is still there.
+pub fn tenure(
+  manager: Name,
+  hotel: Name,
+  from: Str = "2020-01-01",
+  to: Str = "",
+  target_bonus: Target = 10_000,
+) -> Tenure {
+  end: Date? = if to.is_empty() { none } else { date(to) }
+  Tenure { manager, hotel, from: date(from), to: end, target_bonus }
 }
