@@ -26,3 +26,5 @@
 - A hotel has one manager on any day. A manager may run several hotels at once.
 - A manager's tenures at one hotel in one year make one award. The hurdle for days in post counts
   only those days.
+- Both sets of results list the same hotels and years, once each. Any other column may be corrected,
+  including the budget and the peer group.

@@ -3,12 +3,19 @@
 
 import time { Date }
 
-pub type Problem = | overlapping_tenures(hotel: Text, day: Date)
+pub type Problem =
+  | overlapping_tenures(hotel: Text, day: Date)
+  | repeated_results(set: ResultSet, hotel: Text, year: Int)
+  | missing_results(set: ResultSet, hotel: Text, year: Int)
+
+pub type ResultSet = original | restated
 
 Problem is Shown {
   fn text(self) -> Text {
     match self {
       :overlapping_tenures(hotel, day) => "{hotel} has two tenures that both include {day}"
+      :repeated_results(set, hotel, year) => "the {set.name} results have {hotel} twice for {year}"
+      :missing_results(set, hotel, year) => "the {set.name} results don't have {hotel} for {year}"
     }
   }
 }

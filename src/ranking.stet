@@ -10,6 +10,11 @@ pub fn is_ahead(other: Figures, hotel: Figures, measure: Measure) -> Bool {
     and other.score(measure) > hotel.score(measure)
 }
 
+// What a rank means.
+pub spec fn rank_among(hotels: [Figures], hotel: Figures, measure: Measure) -> Int {
+  1 + hotels.count(other => is_ahead(other, hotel, measure))
+}
+
 // The hotels that are ranked together: a year and a peer group.
 type League = (Year, Text)
 
@@ -41,7 +46,7 @@ pub fn Standings.new(take hotels: List<Figures>, measure: Measure) -> Standings 
 
 // The place that these figures earn, where 1 is the best.
 pub fn Standings.rank(self, hotel: Figures) -> Int {
-  claim result == 1 + @hotels.count(other => is_ahead(other, hotel, @measure))
+  claim result == rank_among(@hotels, hotel, @measure)
 
   scores = @scores.get(league_of(hotel)) else return 1
   own_score = hotel.score(@measure)
@@ -52,6 +57,15 @@ pub fn Standings.rank(self, hotel: Figures) -> Int {
   proof higher_scores_are_ahead(@hotels, hotel, @measure)
 
   1 + scores.size - not_ahead
+}
+
+// The place that a hotel would have if its figures were corrected, and no other hotel's were.
+pub fn Standings.rank_if_corrected(self, at: Int, corrected: Figures) -> Int {
+  require 0 <= at < @hotels.size
+  claim result == rank_among(@hotels.with_item_at(at, corrected), corrected, @measure)
+
+  // A hotel can't be behind its own old figures.
+  @rank(corrected) - Int(is_ahead(@hotels[at], corrected, @measure))
 }
 
 spec fn count_above(scores: [Int], limit: Int) -> Int { scores.count(score => score > limit) }

@@ -32,3 +32,10 @@ test "a percentage of budget is rounded down, even for a loss" {
   expect Figures { ..figures("A", 1_000_000_000_000), budget: 0.01 }.percent_of_budget()
     == 10_000_000_000_000_000
 }
+
+test "a corrected hotel is ranked against the others' old figures, and not its own" {
+  standings = Standings([figures("A", 300), figures("B", 200), figures("C", 100)], :profit)
+  expect standings.rank_if_corrected(0, figures("A", each(250, 200))) == 1
+  expect standings.rank_if_corrected(0, figures("A", 50)) == 3
+  expect standings.rank_if_corrected(2, figures("C", 100, peer_group: "road")) == 1
+}
