@@ -28,3 +28,6 @@
   only those days.
 - Both sets of results list the same hotels and years, once each. Any other column may be corrected,
   including the budget and the peer group.
+- A hotel that misses a hurdle is still ranked, and so is one that has no manager.
+- An award's three parts, and the target for part of a year, are each rounded to the nearest cent,
+  with half a cent rounded up.

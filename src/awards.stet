@@ -1,0 +1,124 @@
+// Works out an award before and after a restatement, and applies the plan's protection.
+
+import ./ranking { rank_among }
+import ./restatement { Restatement }
+import ./results { Figures }
+import ./tenures { Posting, Target }
+import ./terms { Hurdle, Rate, Terms }
+import ./units { Money }
+
+// What a posting earns on one set of figures.
+pub data Assessment {
+  figures: Figures,
+  rank: Int,
+  missed_hurdles: List<Hurdle>,
+  for_profit: Money,
+  for_guests: Money,
+  for_rank: Money,
+}
+
+pub fn Assessment.total(self) -> Money { @for_profit + @for_guests + @for_rank }
+
+fn assess(terms: Terms, posting: Posting, figures: Figures, rank: Int) -> Assessment {
+  claim result.figures == figures and result.rank == rank and result.total() >= 0
+  claim terms.hurdles.are_met(figures, posting.days) or result.total() == 0
+
+  missed_hurdles = terms.hurdles.missed(figures, posting.days)
+  target: Target = if missed_hurdles.is_empty() { posting.target } else { 0 }
+  Assessment {
+    figures,
+    rank,
+    missed_hurdles,
+    for_profit: share(target, terms.profit_rate(figures)),
+    for_guests: share(target, terms.guest_rate(figures)),
+    for_rank: share(target, terms.rank_rate(rank)),
+  }
+}
+
+// Half a cent is rounded up.
+fn share(target: Target, rate: Rate) -> Money {
+  target.mul_div(rate.units, 10_000, :half_up) else panic("ten times a target fits in Money")
+}
+
+// One manager's bonus for one hotel and year.
+pub data Award {
+  posting: Posting,
+  is_protected: Bool,
+  original: Assessment,
+  own_correction_only: Assessment,  // If this hotel had been corrected, and no other.
+  restated: Assessment,
+}
+
+// What the manager is entitled to now.
+pub fn Award.revised(self) -> Money {
+  claim result >= @restated.total() and (@is_protected or result == @restated.total())
+  claim if @is_protected { result >= @own_correction_only.total() }
+
+  @restated.total() + @protection()
+}
+
+// The difference has three causes, which add up to `revised() - original.total()`.
+pub fn Award.own_effect(self) -> Money { @own_correction_only.total() - @original.total() }
+pub fn Award.peer_effect(self) -> Money { @restated.total() - @own_correction_only.total() }
+
+pub fn Award.protection(self) -> Money {
+  if @is_protected { max(-@peer_effect(), 0) } else { 0 }
+}
+
+pub proof fn causes_add_up(award: Award) {
+  claim award.own_effect() + award.peer_effect() + award.protection()
+    == award.revised() - award.original.total()
+}
+
+// `at` is the position of the posting's hotel and year in `results`.
+pub fn recalculate(
+  terms: Terms,
+  results: Restatement,
+  at: Int,
+  posting: Posting,
+  is_protected: Bool,
+) -> Award {
+  require 0 <= at < results.original.hotels.size
+
+  claim result.posting == posting and result.is_protected == is_protected
+  claim result.original.figures == results.original.hotels[at]
+  claim result.restated.figures == results.restated.hotels[at]
+  claim result.is_ranked_by(results) and result.keeps_protection() and result.keeps_hurdles(terms)
+  claim result.original.total() >= 0 and result.revised() >= 0
+
+  // A protected manager gets at least what they would if no other hotel's figures had changed.
+  claim if is_protected {
+    corrected = results.restated.hotels[at]
+    alone = results.original.hotels.with_item_at(at, corrected)
+    rank = result.own_correction_only.rank
+    rank == rank_among(alone, corrected, results.original.measure)
+      and result.revised() >= assess(terms, posting, corrected, rank).total()
+  }
+
+  before = results.original.hotels[at]
+  after = results.restated.hotels[at]
+  rank_alone = results.original.rank_if_corrected(at, after)
+  Award {
+    posting,
+    is_protected,
+    original: assess(terms, posting, before, results.original.rank(before)),
+    own_correction_only: assess(terms, posting, after, rank_alone),
+    restated: assess(terms, posting, after, results.restated.rank(after)),
+  }
+}
+
+pub spec fn Award.is_ranked_by(self, results: Restatement) -> Bool {
+  measure = results.original.measure
+  @original.rank == rank_among(results.original.hotels, @original.figures, measure)
+    and @restated.rank == rank_among(results.restated.hotels, @restated.figures, measure)
+}
+
+// A protected manager whose own hotel wasn't corrected loses nothing.
+pub spec fn Award.keeps_protection(self) -> Bool {
+  if @is_protected and @original.figures == @restated.figures { @revised() >= @original.total() }
+}
+
+// Not even protection pays for a year that misses a hurdle.
+pub spec fn Award.keeps_hurdles(self, terms: Terms) -> Bool {
+  terms.hurdles.are_met(@restated.figures, @posting.days) or @revised() == 0
+}

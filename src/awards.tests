@@ -1,0 +1,51 @@
+import ./samples { figures, sample_terms }
+
+// The award for hotel A, which first came top of three and earned its whole target.
+fn award_after(restated: [Figures], is_protected: Bool) -> Award {
+  original = [figures("A", 1200), figures("B", 1100), figures("C", 950)]
+  posting = Posting { manager: "Ann", year: 2024, hotel: "A", days: 366, target: 10_000 }
+  recalculate(sample_terms(), Restatement(original, restated, :profit), 0, posting, is_protected)
+}
+
+// The effects of the hotel's own correction, its peers' and protection, and then the new award.
+fn Award.breakdown(self) -> List<Money> {
+  [@own_effect(), @peer_effect(), @protection(), @revised()]
+}
+
+test "being overtaken costs only an unprotected manager" {
+  restated = [figures("A", 1200), figures("B", 1300), figures("C", 950)]
+  expect award_after(restated, false).breakdown() == [0, -3000, 0, 7000]
+  expect award_after(restated, true).breakdown() == [0, -3000, 3000, 10_000]
+  expect award_after(restated, true).restated.rank == 2
+}
+
+test "being caught up with costs nothing" {
+  restated = [figures("A", 1200), figures("B", 1200), figures("C", 1200)]
+  expect award_after(restated, false).breakdown() == [0, 0, 0, 10_000]
+}
+
+test "a protected manager bears their own correction, and no more" {
+  restated = [figures("A", 990), figures("B", 1100), figures("C", 1000)]
+  expect award_after(restated, false).breakdown() == [-5000, -1000, 0, 4000]
+  expect award_after(restated, true).breakdown() == [-5000, -1000, 1000, 5000]
+}
+
+test "a protected manager still gains when a peer falls" {
+  restated = [figures("A", 1050), figures("B", 1000), figures("C", 950)]
+  expect award_after(restated, true).breakdown() == [-3000, 3000, 0, 10_000]
+}
+
+test "missing a hurdle forfeits the whole award, even in first place" {
+  restated = [figures("A", 1200, 5.99), figures("B", 1100), figures("C", 950)]
+  award = award_after(restated, each(false, true))
+  expect award.breakdown() == [-10_000, 0, 0, 0]
+  expect award.restated.missed_hurdles == [:guest_score]
+}
+
+test "a hotel that misses a hurdle still takes its place" {
+  restated = [figures("A", 1200), figures("B", 1300, 1), figures("C", 950)]
+  expect award_after(restated, false).restated.rank == 2
+}
+
+expect share(0.05, 10) == 0.01 and share(0.04, 10) == 0
+expect share(1_000_000_000_000, 1000) == 10_000_000_000_000
