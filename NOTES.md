@@ -31,3 +31,4 @@
 - A hotel that misses a hurdle is still ranked, and so is one that has no manager.
 - An award's three parts, and the target for part of a year, are each rounded to the nearest cent,
   with half a cent rounded up.
+- A manager who has left keeps their deferred portions, and is treated like any other.

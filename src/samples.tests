@@ -2,6 +2,7 @@
 
 import time { Date, Year }
 import ./results { Figures, Profit }
+import ./schedule { Instalment, Schedule }
 import ./tenures { Target, Tenure }
 import ./terms { GuestBand, Hurdles, ProfitBand, RankBand, Terms }
 import ./units { GuestScore, Name }
@@ -42,4 +43,13 @@ pub fn tenure(
 ) -> Tenure {
   end: Date? = if to.is_empty() { none } else { date(to) }
   Tenure { manager, hotel, from: date(from), to: end, target_bonus }
+}
+
+// Pays 60% on the next 31 March, and 20% on each of the two after that.
+pub fn sample_schedule() -> Schedule {
+  [
+    Instalment { months_after_year_end: 3, percent: 60 },
+    Instalment { months_after_year_end: 15, percent: 20 },
+    Instalment { months_after_year_end: 27, percent: 20 },
+  ]
 }

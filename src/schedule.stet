@@ -1,0 +1,54 @@
+// The part of a plan that decides when a bonus is paid, and how long cash can be asked back.
+
+import time { Date, Year }
+import ./problem { Problem }
+import ./tenures { last_day }
+import ./units { Money, Percent }
+
+pub type Months = Int where it >= 0
+pub type Share = Percent where 0 < it <= 100
+
+// A share of each bonus, which is due on the last day of a month.
+pub data Instalment { months_after_year_end: Months, percent: Share }
+
+pub type Schedule = List<Instalment>
+  where it.sum(instalment => instalment.percent) == 100, "must add up to 100 percent"
+
+pub data Payment { due: Date, amount: Money }
+
+// Splits an amount of the bonus for `year` into payments, without losing a cent to rounding.
+pub fn payments(schedule: Schedule, year: Year, amount: Money) -> List<Payment> {
+  require amount >= 0
+
+  claim if succeeds { result.sum(payment => payment.amount) == amount }
+  claim if succeeds {
+    every payment in result { payment.amount >= 0 }
+  }
+
+  shares = amount.split_by_weights(schedule.map(instalment => instalment.percent.units))
+    else panic("a schedule's shares are positive")
+  var found = List<Payment>()
+  for at, share in shares {
+    due = last_day(year).plus_months(schedule[at].months_after_year_end)
+      else fail Problem.due_after_9999(year)
+    found.push(Payment { due, amount: share })
+  }
+
+  found
+}
+
+// A payment that's due on the day of the restatement can still be held back.
+pub fn Payment.is_paid(self, today: Date) -> Bool { @due < today }
+
+// Whether no more than `limit` calendar months have passed since the payment.
+pub fn Payment.is_within(self, limit: Months, today: Date) -> Bool {
+  claim result == is_no_older_than(@due, limit, today)
+
+  deadline = @due.plus_months(limit) else return true  // It's past the end of the calendar.
+  today <= deadline
+}
+
+pub spec fn is_no_older_than(paid_on: Date, limit: Int, today: Date) -> Bool {
+  months = (today.year - paid_on.year) * 12 + today.month - paid_on.month
+  months < limit or (months == limit and today.day <= paid_on.day)
+}
