@@ -32,3 +32,6 @@
 - An award's three parts, and the target for part of a year, are each rounded to the nearest cent,
   with half a cent rounded up.
 - A manager who has left keeps their deferred portions, and is treated like any other.
+- The cash that can be asked back for an award is at most what was overpaid on it, and at most what
+  was paid on it within the time limit. A recent payment on another award doesn't raise that.
+- A rise has no time limit.

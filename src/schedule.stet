@@ -20,6 +20,7 @@ pub data Payment { due: Date, amount: Money }
 pub fn payments(schedule: Schedule, year: Year, amount: Money) -> List<Payment> {
   require amount >= 0
 
+  claim if succeeds { result.size == schedule.size }
   claim if succeeds { result.sum(payment => payment.amount) == amount }
   claim if succeeds {
     every payment in result { payment.amount >= 0 }

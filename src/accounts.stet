@@ -1,0 +1,125 @@
+// Sets one revised award against what has been paid of it.
+
+import time { Date, Year }
+import ./schedule { Months, Payment, Schedule, is_no_older_than, payments }
+import ./units { Money, Name }
+
+// Money that the manager hasn't been paid yet.
+pub data Portion {
+  hotel: Name,
+  year: Year,
+  due: Date,
+  before: Money,  // This is 0 for back pay, which only exists because of the restatement.
+  after: Money,
+}
+
+pub spec fn still_to_pay(portions: [Portion]) -> Money { portions.sum(portion => portion.after) }
+
+pub spec fn none_is_negative(portions: [Portion]) -> Bool {
+  every portion in portions { portion.after >= 0 }
+}
+
+// One award on the day of the restatement, before it's combined with the manager's others.
+pub type Account {
+  pub readonly original: Money,
+  pub readonly revised: Money,
+  pub readonly paid: Money,
+  pub readonly paid_within_limit: Money,
+  pub readonly unpaid: List<Portion>,
+  pub readonly overpaid: Money,
+  pub readonly reclaimable: Money,  // The part of `overpaid` that the time limit leaves open.
+}
+  claim @revised >= 0 and 0 <= @paid_within_limit <= @paid
+  claim @original == @paid + @unpaid.sum(portion => portion.before) and @paid <= @original
+  claim none_is_negative(@unpaid) and still_to_pay(@unpaid) == max(@revised - @paid, 0)
+  claim @overpaid == max(@paid - @revised, 0)
+  claim @reclaimable == min(@overpaid, @paid_within_limit)
+
+pub data Revision { hotel: Name, year: Year, original: Money, revised: Money }
+
+// A fall comes out of the award's own unpaid portions. A rise is spread over the schedule, and
+// the part that would have been paid already is due today.
+pub fn Account.new(award: Revision, schedule: Schedule, limit: Months, today: Date) -> Account {
+  require award.original >= 0 and award.revised >= 0
+
+  claim if succeeds {
+    result.original == award.original and result.revised == award.revised
+  }
+
+  claim if succeeds {
+    planned = payments(schedule, award.year, award.original)
+    result.paid == planned.sum(payment => if payment.due < today { payment.amount } else { 0 })
+      and result.paid_within_limit == planned.sum(payment => recent_cash(payment, limit, today))
+  }
+
+  planned = payments(schedule, award.year, award.original)
+  rises = payments(schedule, award.year, max(award.revised - award.original, 0))
+  var paid: Money = 0, paid_within_limit: Money = 0, back_pay: Money = 0
+  var unpaid = List<Portion>()
+  for at, payment in planned {
+    invariant paid + unpaid.sum(portion => portion.before) == planned[..at].sum(p => p.amount)
+    invariant paid + back_pay + still_to_pay(unpaid)
+      == planned[..at].sum(p => p.amount) + rises[..at].sum(p => p.amount)
+    invariant back_pay >= 0 and none_is_negative(unpaid)
+
+    rise = rises[at].amount
+    if payment.is_paid(today) {
+      paid += payment.amount
+      back_pay += rise
+      if payment.is_within(limit, today) { paid_within_limit += payment.amount }
+    } else {
+      unpaid.push(award.portion(payment.due, payment.amount, payment.amount + rise))
+    }
+  }
+
+  prove paid + back_pay + still_to_pay(unpaid) == max(award.original, award.revised)
+  if back_pay > 0 { unpaid.push(award.portion(today, 0, back_pay)) }
+  prove paid + still_to_pay(unpaid) == max(award.original, award.revised)
+  overpaid = reduce(edit unpaid, max(award.original - award.revised, 0))
+  Account {
+    original: award.original,
+    revised: award.revised,
+    paid,
+    paid_within_limit,
+    unpaid,
+    overpaid,
+    reclaimable: min(overpaid, paid_within_limit),
+  }
+}
+
+// The payment's amount if it has been made and the time limit hasn't passed, and otherwise 0.
+spec fn recent_cash(payment: Payment, limit: Int, today: Date) -> Money {
+  if payment.due < today and is_no_older_than(payment.due, limit, today) {
+    payment.amount
+  } else {
+    0
+  }
+}
+
+fn Revision.portion(self, due: Date, before: Money, after: Money) -> Portion {
+  Portion { hotel: @hotel, year: @year, due, before, after }
+}
+
+// Takes an amount out of the portions that are due soonest, and returns what they couldn't cover.
+pub fn reduce(edit portions: List<Portion>, amount: Money) -> Money {
+  proved require amount >= 0 and none_is_negative(portions)
+
+  claim result == max(amount - still_to_pay(old portions), 0)
+  claim still_to_pay(portions) == max(still_to_pay(old portions) - amount, 0)
+  claim none_is_negative(portions)
+  claim portions.sum(portion => portion.before) == (old portions).sum(portion => portion.before)
+
+  portions.sort_by(portion => portion.due)
+  var left = amount
+  for at, edit portion in portions {
+    invariant left >= 0 and none_is_negative(portions)
+    invariant still_to_pay(portions) - left == still_to_pay(old portions) - amount
+    invariant left == 0 or portions[..at].all(done => done.after == 0)
+
+    cut = min(left, portion.after)
+    portion.after -= cut
+    left -= cut
+  }
+
+  left
+}

@@ -1,0 +1,33 @@
+import ./samples { date, sample_schedule }
+
+// An award of 1,000 for 2024, which pays 600, 200 and 200 in March 2025, 2026 and 2027.
+fn account(revised: Money, today: Str, limit: Months = 24) -> Account {
+  award = Revision { hotel: "A", year: 2024, original: 1000, revised }
+  Account(award, sample_schedule(), limit, date(today))
+}
+
+fn Account.listed(self) -> List<Text> { @unpaid.map(p => "{p.due} {p.before} {p.after}") }
+
+test "a small fall comes out of the next portion" {
+  small = account(750, "2025-06-01")
+  expect small.listed() == ["2026-03-31 200.00 0.00", "2027-03-31 200.00 150.00"]
+  expect small.paid == 600 and small.overpaid == 0
+}
+
+test "a fall beyond the unpaid portions is an overpayment" {
+  large = account(500, "2026-06-01")
+  expect large.listed() == ["2027-03-31 200.00 0.00"]
+  expect large.overpaid == 300 and large.reclaimable == 300
+}
+
+test "only payments within the time limit can be reclaimed" {
+  expect account(100, "2026-03-31", 12).reclaimable == 500
+  expect account(100, "2026-04-01", 12).reclaimable == 200
+  expect account(100, "2028-04-01", 12).reclaimable == 0
+}
+
+test "a rise is paid now for the past, and on schedule for the rest" {
+  expect account(1100, "2025-06-01").listed()
+    == ["2025-06-01 0.00 60.00", "2026-03-31 200.00 220.00", "2027-03-31 200.00 220.00"]
+  expect account(1100, "2040-01-01").listed() == ["2040-01-01 0.00 100.00"]
+}
