@@ -35,3 +35,5 @@
 - The cash that can be asked back for an award is at most what was overpaid on it, and at most what
   was paid on it within the time limit. A recent payment on another award doesn't raise that.
 - A rise has no time limit.
+- A fall comes out of that award's own unpaid portions first, and then the manager's others. Within
+  each, the portion that's due soonest goes first. Back pay counts as a portion that's due today.
