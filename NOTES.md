@@ -37,3 +37,8 @@
 - A rise has no time limit.
 - A fall comes out of that award's own unpaid portions first, and then the manager's others. Within
   each, the portion that's due soonest goes first. Back pay counts as a portion that's due today.
+- Results are for whole calendar years, from the plan's first, and each has to be over.
+- A year that someone worked may be left out of the results only if none of its payments has fallen
+  due, when it counts as not yet awarded, or if all of them have. A year that's included has to have
+  every hotel that had a manager then.
+- Names are compared exactly, so "ann" isn't "Ann". A protected name has to have a tenure.

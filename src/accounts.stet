@@ -1,7 +1,7 @@
 // Sets one revised award against what has been paid of it.
 
 import time { Date, Year }
-import ./schedule { Months, Payment, Schedule, is_no_older_than, payments }
+import ./schedule { Months, Payment, Schedule, are_due_by, is_no_older_than, payments }
 import ./units { Money, Name }
 
 // Money that the manager hasn't been paid yet.
@@ -23,6 +23,7 @@ pub spec fn none_is_negative(portions: [Portion]) -> Bool {
 pub type Account {
   pub readonly original: Money,
   pub readonly revised: Money,
+  pub readonly planned: List<Payment>,  // The original award's payments.
   pub readonly paid: Money,
   pub readonly paid_within_limit: Money,
   pub readonly unpaid: List<Portion>,
@@ -46,11 +47,7 @@ pub fn Account.new(award: Revision, schedule: Schedule, limit: Months, today: Da
     result.original == award.original and result.revised == award.revised
   }
 
-  claim if succeeds {
-    planned = payments(schedule, award.year, award.original)
-    result.paid == planned.sum(payment => if payment.due < today { payment.amount } else { 0 })
-      and result.paid_within_limit == planned.sum(payment => recent_cash(payment, limit, today))
-  }
+  claim if succeeds { result.follows(schedule, award.year, limit, today) }
 
   planned = payments(schedule, award.year, award.original)
   rises = payments(schedule, award.year, max(award.revised - award.original, 0))
@@ -79,12 +76,21 @@ pub fn Account.new(award: Revision, schedule: Schedule, limit: Months, today: Da
   Account {
     original: award.original,
     revised: award.revised,
+    planned,
     paid,
     paid_within_limit,
     unpaid,
     overpaid,
     reclaimable: min(overpaid, paid_within_limit),
   }
+}
+
+// What the account counts as paid, and as within the time limit, agrees with the calendar.
+pub spec fn Account.follows(self, schedule: Schedule, year: Year, limit: Int, today: Date) -> Bool {
+  are_due_by(@planned, schedule, year)
+    and @planned.sum(payment => payment.amount) == @original
+    and @paid == @planned.sum(payment => if payment.due < today { payment.amount } else { 0 })
+    and @paid_within_limit == @planned.sum(payment => recent_cash(payment, limit, today))
 }
 
 // The payment's amount if it has been made and the time limit hasn't passed, and otherwise 0.

@@ -8,6 +8,11 @@ pub type Problem =
   | repeated_results(set: ResultSet, hotel: Text, year: Int)
   | missing_results(set: ResultSet, hotel: Text, year: Int)
   | due_after_9999(year: Int)
+  | missing_year(year: Int)
+  | year_before_plan(year: Int)
+  | year_not_over(year: Int, today: Date)
+  | unknown_protected_manager(name: Text)
+  | total_too_large
 
 pub type ResultSet = original | restated
 
@@ -18,6 +23,11 @@ Problem is Shown {
       :repeated_results(set, hotel, year) => "the {set.name} results have {hotel} twice for {year}"
       :missing_results(set, hotel, year) => "the {set.name} results don't have {hotel} for {year}"
       :due_after_9999(year) => "part of the bonus for {year} would be due after the year 9999"
+      :missing_year(year) => "the results don't have {year}, whose bonuses are still being paid"
+      :year_before_plan(year) => "the results have {year}, which is before the plan's first year"
+      :year_not_over(year, today) => "the results have {year}, which isn't over on {today}"
+      :unknown_protected_manager(name) => "the plan protects {name}, who has no tenure"
+      :total_too_large => "the awards add up to more than an amount can hold"
     }
   }
 }

@@ -1,6 +1,7 @@
 // Inputs that several modules' tests use.
 
 import time { Date, Year }
+import ./plan { Plan }
 import ./results { Figures, Profit }
 import ./schedule { Instalment, Schedule }
 import ./tenures { Target, Tenure }
@@ -52,4 +53,14 @@ pub fn sample_schedule() -> Schedule {
     Instalment { months_after_year_end: 15, percent: 20 },
     Instalment { months_after_year_end: 27, percent: 20 },
   ]
+}
+
+pub fn sample_plan(protected: List<Name> = []) -> Plan {
+  Plan {
+    first_year: 2024,
+    terms: sample_terms(),
+    schedule: sample_schedule(),
+    reclaim_within_months: 12,
+    protected,
+  }
 }

@@ -20,7 +20,7 @@ pub data Payment { due: Date, amount: Money }
 pub fn payments(schedule: Schedule, year: Year, amount: Money) -> List<Payment> {
   require amount >= 0
 
-  claim if succeeds { result.size == schedule.size }
+  claim if succeeds { are_due_by(result, schedule, year) }
   claim if succeeds { result.sum(payment => payment.amount) == amount }
   claim if succeeds {
     every payment in result { payment.amount >= 0 }
@@ -36,6 +36,12 @@ pub fn payments(schedule: Schedule, year: Year, amount: Money) -> List<Payment> 
   }
 
   found
+}
+
+pub spec fn are_due_by(planned: [Payment], schedule: [Instalment], year: Int) -> Bool {
+  planned.size == schedule.size and every at, payment in planned {
+    (payment.due.year - year - 1) * 12 + payment.due.month == schedule[at].months_after_year_end
+  }
 }
 
 // A payment that's due on the day of the restatement can still be held back.

@@ -45,6 +45,8 @@ pub spec fn Settlement.is_fair_to(self, accounts: [Account]) -> Bool {
     // Every cent is accounted for, and only a write-off, in the manager's favor, isn't passed on.
     and change_in_portions - @cash_reclaimed - @written_off == total_change(accounts)
     and @written_off >= 0
+    // Nothing is taken back that wasn't overpaid.
+    and @cash_reclaimed + @written_off <= total_overpaid(accounts)
     and none_is_negative(@portions)
 }
 

@@ -26,7 +26,7 @@ pub data Posting {
 }
 
 // The postings in the years `first..=last`, in order of manager, year and hotel.
-pub fn postings(tenures: [Tenure], first: Year, last: Year) -> List<Posting> {
+pub fn postings(tenures: [Tenure], first: Int, last: Int) -> List<Posting> {
   refuse_overlaps(tenures)
 
   var stays = Map<(Name, Year, Name), List<Stay>>()

@@ -1,0 +1,21 @@
+// A bonus plan, which applies to every year from its first.
+
+import time { Date, Year }
+import ./schedule { Months, Schedule, payments }
+import ./terms { Terms }
+import ./units { Name }
+
+pub data Plan {
+  first_year: Year,
+  terms: Terms,
+  schedule: Schedule,
+  reclaim_within_months: Months,  // Of each payment.
+  protected: List<Name>,          // The managers who can't lose by another hotel's correction.
+}
+
+// Whether a bonus for this year would have some portions paid and some still to come.
+pub fn Plan.is_partly_paid(self, year: Year, today: Date) -> Bool {
+  planned = payments(@schedule, year, 0)
+  planned.any(payment => payment.is_paid(today))
+    and not planned.all(payment => payment.is_paid(today))
+}

@@ -1,0 +1,80 @@
+// What a restatement means for one manager.
+
+import time { Date }
+import ./accounts { Account, Revision, still_to_pay }
+import ./awards { Award }
+import ./plan { Plan }
+import ./settlement { Settlement, settle }
+import ./units { Money, Name }
+
+pub type Statement {
+  pub readonly manager: Name,
+  pub readonly awards: List<Award>,      // In order of year and hotel.
+  pub readonly accounts: List<Account>,  // One for each award.
+  pub readonly settlement: Settlement,
+}
+  claim @settlement.is_fair_to(@accounts)
+
+pub fn Statement.new(
+  manager: Name,
+  take awards: List<Award>,
+  plan: Plan,
+  today: Date,
+) -> Statement {
+  claim if succeeds { result.manager == manager and result.awards == awards }
+  claim if succeeds { result.is_under(plan, today) }
+
+  var accounts = List<Account>()
+  for at, award in awards {
+    invariant accounts.size == at
+    invariant every done, account in accounts { is_account_of(account, awards[done], plan, today) }
+
+    revision = Revision {
+      hotel: award.posting.hotel,
+      year: award.posting.year,
+      original: award.original.total(),
+      revised: award.revised(),
+    }
+
+    accounts.push(Account(revision, plan.schedule, plan.reclaim_within_months, today))
+  }
+
+  settlement = settle(accounts)
+  Statement { manager, awards, accounts, settlement }
+}
+
+// The settlement takes in every award, by this plan's schedule and time limit.
+pub spec fn Statement.is_under(self, plan: Plan, today: Date) -> Bool {
+  @accounts.size == @awards.size
+    and every at, account in @accounts { is_account_of(account, @awards[at], plan, today) }
+}
+
+spec fn is_account_of(account: Account, award: Award, plan: Plan, today: Date) -> Bool {
+  account.original == award.original.total()
+    and account.revised == award.revised()
+    and account.follows(plan.schedule, award.posting.year, plan.reclaim_within_months, today)
+}
+
+// From the manager's side: if they're protected and none of their own hotels was corrected, they
+// repay nothing, and have at least as much still to come.
+pub proof fn protected_managers_lose_nothing(statement: Statement, plan: Plan, today: Date) {
+  require statement.is_under(plan, today)
+  require every award in statement.awards {
+    award.is_protected
+      and award.keeps_protection()
+      and award.original.figures == award.restated.figures
+  }
+
+  spec settled = statement.settlement
+  claim settled.cash_reclaimed == 0
+  claim still_to_pay(settled.portions) >= settled.portions.sum(portion => portion.before)
+}
+
+pub fn Statement.original(self) -> Money { @accounts.sum(account => account.original) }
+pub fn Statement.revised(self) -> Money { @accounts.sum(account => account.revised) }
+pub fn Statement.difference(self) -> Money { @revised() - @original() }
+
+// This is negative if the unpaid portions were reduced.
+pub fn Statement.change_in_portions(self) -> Money {
+  @settlement.portions.sum(portion => portion.after - portion.before)
+}
