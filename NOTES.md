@@ -7,9 +7,9 @@
 2. **When does the time limit start?** Here each payment has its own, which runs from the day it was
    paid, and includes its last day.
 3. **What does a protected manager get when their own hotel is corrected too?** Here they bear that
-   correction. Each award is the better of the fully restated one, and the one that they'd get if
-   only that hotel had been corrected. For someone who ran two hotels, each is "another hotel" to
-   the other's award.
+   correction. Each award is the best of three: the fully restated one, the one that they'd get if
+   only that hotel had been corrected, and the one that they'd get if only the hotels that they ran
+   in that year had been.
 4. **What has been paid?** The spec gives no record of payments. So every portion that fell due
    before the day of the restatement counts as paid, on its due date, at the amount that the original
    results gave. A second restatement doesn't know what the first one cut, reclaimed or wrote off.

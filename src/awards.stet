@@ -4,7 +4,7 @@ import ./ranking { rank_among }
 import ./restatement { Restatement }
 import ./results { Figures, Measure }
 import ./tenures { Posting, Target }
-import ./terms { Hurdle, Rate, Terms }
+import ./terms { Hurdle, Place, Rate, Terms }
 import ./units { Money }
 
 // What a posting earns on one set of figures.
@@ -43,67 +43,80 @@ fn share(target: Target, rate: Rate) -> Money {
 // One manager's bonus for one hotel and year.
 pub data Award {
   posting: Posting,
-  is_protected: Bool,
   original: Assessment,
   own_correction_only: Assessment,  // If this hotel had been corrected, and no other.
   restated: Assessment,
+  protected_floor: Assessment?,  // The least that they get, if the manager is protected.
 }
+
+pub fn Award.is_protected(self) -> Bool { @protected_floor is not none }
 
 // What the manager is entitled to now.
 pub fn Award.revised(self) -> Money {
-  claim result >= @restated.total() and (@is_protected or result == @restated.total())
-  claim if @is_protected { result >= @own_correction_only.total() }
+  claim result >= @restated.total() and (@is_protected() or result == @restated.total())
 
-  @restated.total() + @protection()
+  floor = @protected_floor else return @restated.total()
+  max(floor.total(), @restated.total())
 }
 
 // The difference has three causes, which add up to `revised() - original.total()`.
 pub fn Award.own_effect(self) -> Money { @own_correction_only.total() - @original.total() }
 pub fn Award.peer_effect(self) -> Money { @restated.total() - @own_correction_only.total() }
 
-pub fn Award.protection(self) -> Money {
-  if @is_protected { max(-@peer_effect(), 0) } else { 0 }
-}
+pub fn Award.protection(self) -> Money { @revised() - @restated.total() }
 
 pub proof fn causes_add_up(award: Award) {
   claim award.own_effect() + award.peer_effect() + award.protection()
     == award.revised() - award.original.total()
 }
 
-// `at` is the position of the posting's hotel and year in `results`.
+// `at` is the position of the posting's hotel and year in `results`. For a protected manager,
+// `own_hotels` has the positions of all the hotels that they ran in that year.
 pub fn recalculate(
   terms: Terms,
   results: Restatement,
   at: Int,
   posting: Posting,
-  is_protected: Bool,
+  own_hotels: Set<Int>?,
 ) -> Award {
   require 0 <= at < results.original.hotels.size
 
-  claim result.posting == posting and result.is_protected == is_protected
+  claim result.posting == posting and result.is_protected() == (own_hotels is not none)
   claim result.original.figures == results.original.hotels[at]
   claim result.restated.figures == results.restated.hotels[at]
   claim result.is_ranked_by(results) and result.keeps_protection() and result.keeps_hurdles(terms)
   claim result.original.total() >= 0 and result.revised() >= 0
 
-  // A protected manager gets at least what they would if no other hotel's figures had changed.
-  claim if is_protected {
+  // A protected manager gets at least what they would if only this hotel had been corrected, and at
+  // least what they would if only their own hotels had been.
+  claim if own_hotels is some(own) {
     corrected = results.restated.hotels[at]
-    alone = results.original.hotels.with_item_at(at, corrected)
-    rank = result.own_correction_only.rank
-    rank == rank_among(alone, corrected, results.original.measure)
-      and result.revised() >= assess(terms, posting, corrected, rank).total()
+    mixed = results.original.hotels.with_item_at(at, corrected)
+    every rank: Place {
+      if rank == rank_among(mixed, corrected, results.original.measure)
+          or rank == results.rank_among_mix(own.keys(), corrected) {
+        result.revised() >= assess(terms, posting, corrected, rank).total()
+      }
+    }
   }
 
   before = results.original.hotels[at]
   after = results.restated.hotels[at]
-  rank_alone = results.original.rank_if_corrected(at, after)
+  alone = assess(terms, posting, after, results.original.rank_if_corrected(at, after))
+  var protected_floor: Assessment? = none
+  if own_hotels is some(own) {
+    // One of a manager's hotels can gain a place that another of theirs loses. A stranger's
+    // correction mustn't take the gain and leave them with the loss.
+    together = assess(terms, posting, after, results.rank_if_only(own, after))
+    protected_floor = if together.total() > alone.total() { together } else { alone }
+  }
+
   Award {
     posting,
-    is_protected,
     original: assess(terms, posting, before, results.original.rank(before)),
-    own_correction_only: assess(terms, posting, after, rank_alone),
+    own_correction_only: alone,
     restated: assess(terms, posting, after, results.restated.rank(after)),
+    protected_floor,
   }
 }
 
@@ -137,7 +150,7 @@ spec fn are_tied(a: Figures, b: Figures, measure: Measure) -> Bool {
 
 // A protected manager whose own hotel wasn't corrected loses nothing.
 pub spec fn Award.keeps_protection(self) -> Bool {
-  if @is_protected and @original.figures == @restated.figures { @revised() >= @original.total() }
+  if @is_protected() and @original.figures == @restated.figures { @revised() >= @original.total() }
 }
 
 // Not even protection pays for a year that misses a hurdle.

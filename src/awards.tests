@@ -4,7 +4,8 @@ import ./samples { figures, sample_terms }
 fn award_after(restated: [Figures], is_protected: Bool) -> Award {
   original = [figures("A", 1200), figures("B", 1100), figures("C", 950)]
   posting = Posting { manager: "Ann", year: 2024, hotel: "A", days: 366, target: 10_000 }
-  recalculate(sample_terms(), Restatement(original, restated, :profit), 0, posting, is_protected)
+  own_hotels: Set<Int>? = if is_protected { Set.of([0]) } else { none }
+  recalculate(sample_terms(), Restatement(original, restated, :profit), 0, posting, own_hotels)
 }
 
 // The effects of the hotel's own correction, its peers' and protection, and then the new award.

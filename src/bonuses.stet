@@ -64,12 +64,20 @@ fn recalculate_all(
   refuse_unknown_protected(plan, tenures)
 
   protected = Set.of(plan.protected)
+  all_postings = postings(tenures, plan.first_year, today.year - 1)
+  hotels_run = positions_by_manager(all_postings, results)
   var awards = List<Award>()
-  for posting in postings(tenures, plan.first_year, today.year - 1) {
+  for posting in all_postings {
     invariant every award in awards { follows_the_plan(award, plan, results) }
 
     if results.position(posting.hotel, posting.year) is some(at) {
-      awards.push(recalculate(plan.terms, results, at, posting, protected.has(posting.manager)))
+      own_hotels: Set<Int>? = if protected.has(posting.manager) {
+        hotels_run[(posting.manager, posting.year)]
+      } else {
+        none
+      }
+
+      awards.push(recalculate(plan.terms, results, at, posting, own_hotels))
     } else if years.has(posting.year) {
       fail Problem.missing_results(:original, posting.hotel, posting.year)
     } else if plan.is_partly_paid(posting.year, today) {
@@ -81,8 +89,19 @@ fn recalculate_all(
   awards
 }
 
+// Where the results have the hotels that each manager ran in each year.
+fn positions_by_manager(all: [Posting], results: Restatement) -> Map<(Text, Year), Set<Int>> {
+  var positions = Map<(Text, Year), Set<Int>>()
+  for posting in all {
+    at = results.position(posting.hotel, posting.year) else continue
+    positions.get_or_insert((posting.manager, posting.year), Set()).add(at)
+  }
+
+  positions
+}
+
 spec fn follows_the_plan(award: Award, plan: Plan, results: Restatement) -> Bool {
-  award.is_protected == plan.protected.has(award.posting.manager)
+  award.is_protected() == plan.protected.has(award.posting.manager)
     and award.is_ranked_by(results)
     and award.keeps_protection()
     and award.keeps_hurdles(plan.terms)

@@ -27,6 +27,14 @@ test "one hotel's correction moves another manager's award, unless they're prote
     == ["Ann 0.00 = 0.00 0.00 0.00", "Bo 3000.00 = 3000.00 0.00 0.00"]
 }
 
+test "a protected manager with two hotels keeps the place that passed from one to the other" {
+  ann = [tenure("Ann", "A"), tenure("Ann", "B")]
+  original = [figures("A", 1200), figures("B", 1100), figures("C", 1000)]
+  restated = [figures("A", 1050), figures("B", 1100), figures("C", each(1000, 1075, 1300))]
+  expect summary(restate(sample_plan(["Ann"]), original, restated, ann, date("2025-06-01")))
+    == ["Ann 0.00 = 0.00 0.00 0.00"]
+}
+
 test "a correction follows the manager who was there, to their next hotel" {
   swapped = [
     tenure("Ann", "A", to: "2024-12-31"),

@@ -60,7 +60,7 @@ spec fn is_account_of(account: Account, award: Award, plan: Plan, today: Date) -
 pub proof fn protected_managers_lose_nothing(statement: Statement, plan: Plan, today: Date) {
   require statement.is_under(plan, today)
   require every award in statement.awards {
-    award.is_protected
+    award.is_protected()
       and award.keeps_protection()
       and award.original.figures == award.restated.figures
   }
