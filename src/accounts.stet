@@ -9,8 +9,10 @@ pub data Portion {
   hotel: Name,
   year: Year,
   due: Date,
-  before: Money,  // This is 0 for back pay, which only exists because of the restatement.
-  after: Money,
+  before: Money,
+  rise: Money,                // Its share of any increase in its award.
+  after: Money,               // What's left of those two, once any fall has been taken out.
+  is_back_pay: Bool = false,  // It's the part of a rise that would have been paid already.
 }
 
 pub spec fn still_to_pay(portions: [Portion]) -> Money { portions.sum(portion => portion.after) }
@@ -65,12 +67,15 @@ pub fn Account.new(award: Revision, schedule: Schedule, limit: Months, today: Da
       back_pay += rise
       if payment.is_within(limit, today) { paid_within_limit += payment.amount }
     } else {
-      unpaid.push(award.portion(payment.due, payment.amount, payment.amount + rise))
+      unpaid.push(award.portion(payment.due, payment.amount, rise))
     }
   }
 
   prove paid + back_pay + still_to_pay(unpaid) == max(award.original, award.revised)
-  if back_pay > 0 { unpaid.push(award.portion(today, 0, back_pay)) }
+  if back_pay > 0 {
+    unpaid.push(Portion { ..award.portion(today, 0, back_pay), is_back_pay: true })
+  }
+
   prove paid + still_to_pay(unpaid) == max(award.original, award.revised)
   overpaid = reduce(edit unpaid, max(award.original - award.revised, 0))
   Account {
@@ -102,8 +107,8 @@ spec fn recent_cash(payment: Payment, limit: Int, today: Date) -> Money {
   }
 }
 
-fn Revision.portion(self, due: Date, before: Money, after: Money) -> Portion {
-  Portion { hotel: @hotel, year: @year, due, before, after }
+fn Revision.portion(self, due: Date, before: Money, rise: Money) -> Portion {
+  Portion { hotel: @hotel, year: @year, due, before, rise, after: before + rise }
 }
 
 // Takes an amount out of the portions that are due soonest, and returns what they couldn't cover.
