@@ -1,5 +1,6 @@
 // A bonus plan, which applies to every year from its first.
 
+import json { Json }
 import time { Date, Year }
 import ./schedule { Months, Schedule, payments }
 import ./terms { Terms }
@@ -12,6 +13,8 @@ pub data Plan {
   reclaim_within_months: Months,  // Of each payment.
   protected: List<Name>,          // The managers who can't lose by another hotel's correction.
 }
+
+pub Plan is Json
 
 // Whether a bonus for this year would have some portions paid and some still to come.
 pub fn Plan.is_partly_paid(self, year: Year, today: Date) -> Bool {

@@ -1,5 +1,6 @@
 // What each hotel reported for each year.
 
+import csv
 import time { Year }
 import ./units { GuestScore, Money, Name, Percent }
 
@@ -16,6 +17,8 @@ pub data Figures {
   budget: Budget,  // The profit that was expected of it.
   guest_score: GuestScore,
 }
+
+pub Figures is csv.Csv
 
 // The profit as a percentage of the budget. It's rounded down, so a near miss is still a miss.
 pub fn Figures.percent_of_budget(self) -> Percent {

@@ -1,5 +1,6 @@
 // Who ran each hotel when, and how much of each year's target bonus that gives them.
 
+import csv
 import time { Date, Year }
 import ./problem { Problem }
 import ./units { Money, Name }
@@ -15,6 +16,8 @@ pub data Tenure {
   to: Date?,             // This is none if they're still there.
   target_bonus: Target,  // For a whole year.
 } where from <= (to else from), "a tenure can't end before it starts"
+
+pub Tenure is csv.Csv
 
 // All the time that one manager spent at one hotel in one year. Each posting gets one award.
 pub data Posting {

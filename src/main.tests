@@ -1,0 +1,106 @@
+// These tests run the real main on a simulated machine, on the files in example/.
+import server/scenarios { CommandResult, read_file, run_command, write_file }
+
+const example = embed "../example/"
+const command = "plan.json original.csv restated.csv tenures.csv --on 2027-01-08"
+
+fn with_example(scene: fn()) { scenarios.run(main, autostart: false, files: example, scene) }
+
+// Expects the message from a run in which one file has a mistake.
+fn expect_refusal(file: Str, right: Str, wrong: Str, message: Str) {
+  text = read_file(file) else panic("the example has that file")
+  write_file(file, text.replace(right, wrong))
+  expect run_command(command) == CommandResult { exit_code: 1, stderr: "bonuses: {message}\n" }
+  write_file(file, text)
+}
+
+test "every manager gets a statement, in order of name" with scenarios {
+  with_example(() => {
+    ran = run_command(command)
+    expect ran.exit_code == 0 and ran.stderr == ""
+    expect ran.stdout.lines().filter(line => not line.starts_with(" ")) == [
+      "Amir Shah: down 12,000.00, from 14,400.00 to 2,400.00",
+      "",
+      "Ben Okafor: up 2,692.60, from 8,970.40 to 11,663.00",
+      "",
+      "Chloe Park (protected): up 2,000.00, from 19,000.00 to 21,000.00",
+      "",
+      "Dana Ruiz: up 907.40, from 12,396.72 to 13,304.12",
+    ]
+  })
+}
+
+test "one manager's statement can be printed alone" with scenarios {
+  with_example(() => {
+    alone = run_command("{command} --manager 'Amir Shah'").stdout
+    expect run_command(command).stdout.starts_with("{alone}\nBen Okafor")
+    expect alone.contains("-1,440.00  in cash to repay")
+    expect run_command("{command} --manager Amir")
+      == CommandResult { exit_code: 1, stderr: "bonuses: Amir has no award in these results\n" }
+  })
+}
+
+test "a mistake in the plan is refused" with scenarios {
+  with_example(() => {
+    expect_refusal(
+      "plan.json",
+      "hurdles",
+      "hurdels",
+      `plan.json: "terms": line 4: hurdels isn't allowed here. Did you mean hurdles?`,
+    )
+    expect_refusal("plan.json", ": 60", ": 50", `plan.json: "schedule": must add up to 100 percent`)
+    expect_refusal("plan.json", "Chloe", "Cloe", "the plan protects Cloe Park, who has no tenure")
+  })
+}
+
+test "a mistake in the results or the tenures is refused" with scenarios {
+  with_example(() => {
+    expect_refusal(
+      "original.csv",
+      ",500000",
+      ",0",
+      "original.csv: budget: must be more than 0 and at most 1000000000000, on line 2",
+    )
+    expect_refusal(
+      "restated.csv",
+      "2025,York",
+      "2024,York",
+      "the restated results have York twice for 2024",
+    )
+    expect_refusal(
+      "tenures.csv",
+      "2020-01-06",
+      "2026-01-06",
+      "tenures.csv: a tenure can't end before it starts, on line 4",
+    )
+    expect_refusal(
+      "tenures.csv",
+      "2025-07-01",
+      "2025-06-30",
+      "Derby has two tenures that both include 2025-06-30",
+    )
+  })
+}
+
+test "a missing file or date exits with 2" with scenarios {
+  with_example(() => {
+    expect run_command(command.replace("plan.json", "absent"))
+      == CommandResult { exit_code: 2, stderr: "bonuses: absent: no such file or folder\n" }
+    expect run_command(command.replace("--on 2027-01-08", "")).exit_code == 2
+  })
+}
+
+test "one damaged byte gives statements or a refusal, and never a crash" (
+  file: u8,
+  position: u16,
+  new_byte: u8,
+) with scenarios {
+  (name, contents) = example[Int(file) % example.size]
+  var damaged = copy contents
+  damaged[Int(position) % damaged.size] = new_byte % 128
+  with_example(() => {
+    write_file(name, damaged)
+    ran = run_command(command)
+    expect ran.exit_code == if ran.stdout.is_empty() { 1 } else { 0 }
+  })
+}
