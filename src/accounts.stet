@@ -42,7 +42,12 @@ pub data Revision { hotel: Name, year: Year, original: Money, revised: Money }
 
 // A fall comes out of the award's own unpaid portions. A rise is spread over the schedule, and
 // the part that would have been paid already is due today.
-pub fn Account.new(award: Revision, schedule: Schedule, limit: Months, today: Date) -> Account {
+internal fn Account.new(
+  award: Revision,
+  schedule: Schedule,
+  limit: Months,
+  today: Date,
+) -> Account {
   require award.original >= 0 and award.revised >= 0
 
   claim if succeeds {

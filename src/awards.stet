@@ -120,7 +120,7 @@ pub fn recalculate(
   }
 }
 
-pub spec fn Award.is_ranked_by(self, results: Restatement) -> Bool {
+internal spec fn Award.is_ranked_by(self, results: Restatement) -> Bool {
   measure = results.original.measure
   @original.rank == rank_among(results.original.hotels, @original.figures, measure)
     and @restated.rank == rank_among(results.restated.hotels, @restated.figures, measure)

@@ -1,4 +1,4 @@
-import ./bonuses { restate }
+import ./reopening { restate }
 import ./results { Figures, Profit }
 import ./samples { date, figures, sample_plan, tenure }
 import ./units { Name }

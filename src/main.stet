@@ -6,9 +6,7 @@ import cli
 import io
 import system
 import time { Date }
-import ./bonuses { restate }
-import ./explain { explain }
-import ./inputs { read_plan, read_results, read_tenures }
+import ../bonuses { explain, read_plan, read_results, read_tenures, restate }
 
 // Recalculates managers' bonuses after results are restated, and explains each difference.
 data Options {

@@ -1,7 +1,7 @@
 // Compares the library with a slow model of the rules, on small hotel groups that are full of ties,
 // handovers and missed hurdles. The model counts in whole dollars and calls none of the library.
 
-import ./bonuses { restate }
+import ./reopening { restate }
 import ./results { Figures }
 import ./samples { date, figures, sample_plan, tenure }
 import ./tenures { Tenure }

@@ -17,7 +17,7 @@ pub data Plan {
 pub Plan is Json
 
 // Whether a bonus for this year would have some portions paid and some still to come.
-pub fn Plan.is_partly_paid(self, year: Year, today: Date) -> Bool {
+internal fn Plan.is_partly_paid(self, year: Year, today: Date) -> Bool {
   planned = payments(@schedule, year, 0)
   planned.any(payment => payment.is_paid(today))
     and not planned.all(payment => payment.is_paid(today))

@@ -31,7 +31,7 @@ pub fn Figures.percent_of_budget(self) -> Percent {
 pub type Measure = profit | percent_of_budget | guest_score
 
 // The result that's ranked, in hundredths. Higher is better.
-pub fn Figures.score(self, measure: Measure) -> Int {
+internal fn Figures.score(self, measure: Measure) -> Int {
   match measure {
     :profit => @profit.units
     :percent_of_budget => @percent_of_budget().units

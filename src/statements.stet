@@ -15,7 +15,7 @@ pub type Statement {
 }
   claim @settlement.is_fair_to(@accounts)
 
-pub fn Statement.new(
+internal fn Statement.new(
   manager: Name,
   take awards: List<Award>,
   plan: Plan,

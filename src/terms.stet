@@ -30,7 +30,7 @@ pub data Hurdles {
 
 pub type Hurdle = profit | guest_score | days_in_post
 
-pub fn Hurdles.missed(self, hotel: Figures, days_in_post: Int) -> List<Hurdle> {
+internal fn Hurdles.missed(self, hotel: Figures, days_in_post: Int) -> List<Hurdle> {
   claim result.is_empty() == @are_met(hotel, days_in_post)
 
   var missed = List<Hurdle>()
@@ -54,16 +54,16 @@ pub spec fn Hurdles.are_met(self, hotel: Figures, days_in_post: Int) -> Bool {
     and days_in_post >= @days_in_post
 }
 
-pub fn Terms.profit_rate(self, hotel: Figures) -> Rate {
+internal fn Terms.profit_rate(self, hotel: Figures) -> Rate {
   achieved = hotel.percent_of_budget()
   best_rate(@profit_bands.filter(band => achieved >= band.from_percent_of_budget).map(b => b.pays))
 }
 
-pub fn Terms.guest_rate(self, hotel: Figures) -> Rate {
+internal fn Terms.guest_rate(self, hotel: Figures) -> Rate {
   best_rate(@guest_bands.filter(band => hotel.guest_score >= band.from_score).map(b => b.pays))
 }
 
-pub fn Terms.rank_rate(self, rank: Int) -> Rate {
+internal fn Terms.rank_rate(self, rank: Int) -> Rate {
   best_rate(@rank_bands.filter(band => rank <= band.down_to_rank).map(b => b.pays))
 }
 

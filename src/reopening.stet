@@ -1,5 +1,4 @@
-// The library's entry point. `restate` turns a plan, two sets of results and the tenures into a
-// statement for each manager. It reads no files and no clock.
+// Checks that the inputs fit together, recalculates every award, and settles with each manager.
 
 import time { Date, Year }
 import ./awards { Award, recalculate }
@@ -11,8 +10,6 @@ import ./statements { Statement }
 import ./tenures { Posting, Tenure, postings }
 import ./units { Money }
 
-// Returns a statement for every manager who has an award in the results' years, in order of name.
-// `today` is the day on which the restatement takes effect.
 pub fn restate(
   plan: Plan,
   original: [Figures],

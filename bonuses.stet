@@ -1,0 +1,92 @@
+// Reopens hotel managers' bonuses when results are restated. This module is the library's whole
+// interface. It reads no files and no clock.
+//
+//     statements = bonuses.restate(plan, original, restated, tenures, today)
+//     for statement in statements { Console.print(bonuses.explain(statement)) }
+
+pub module
+
+import csv
+import json
+import time { Date }
+import ./src/accounts
+import ./src/awards
+import ./src/explain as wording
+import ./src/plan as plans
+import ./src/problem
+import ./src/reopening
+import ./src/results
+import ./src/schedule
+import ./src/settlement
+import ./src/statements
+import ./src/tenures as staffing
+import ./src/terms
+import ./src/units
+
+// Returns a statement for every manager who has an award in the results' years, in order of name.
+// `today` is the day on which the restatement takes effect.
+pub fn restate(
+  plan: Plan,
+  original: [Figures],
+  restated: [Figures],
+  tenures: [Tenure],
+  today: Date,
+) -> List<Statement> fails Problem {
+  reopening.restate(plan, original, restated, tenures, today)
+}
+
+// Says what changed in each of a manager's awards and why, and how the difference is settled.
+pub fn explain(statement: Statement) -> Text { wording.explain(statement) }
+
+// An unknown name is refused, since a misspelled hurdle would otherwise be no hurdle at all.
+pub fn read_plan(text: Str) -> Plan fails json.Error { json.decode_strict<Plan>(text) }
+
+pub fn read_results(text: Str) -> List<Figures> fails csv.ParseError | csv.RecordError {
+  csv.decode<Figures>(text, ',')
+}
+
+pub fn read_tenures(text: Str) -> List<Tenure> fails csv.ParseError | csv.RecordError {
+  csv.decode<Tenure>(text, ',')
+}
+
+// The plan.
+pub type Plan = plans.Plan
+pub type Terms = terms.Terms
+pub type Hurdles = terms.Hurdles
+pub type ProfitBand = terms.ProfitBand
+pub type GuestBand = terms.GuestBand
+pub type RankBand = terms.RankBand
+pub type Measure = results.Measure
+pub type Schedule = schedule.Schedule
+pub type Instalment = schedule.Instalment
+
+// The results, and who ran each hotel when.
+pub type Figures = results.Figures
+pub type Tenure = staffing.Tenure
+
+// What comes back.
+pub type Statement = statements.Statement
+pub type Award = awards.Award
+pub type Posting = staffing.Posting
+pub type Assessment = awards.Assessment
+pub type Hurdle = terms.Hurdle
+pub type Account = accounts.Account
+pub type Payment = schedule.Payment
+pub type Portion = accounts.Portion
+pub type Settlement = settlement.Settlement
+pub type Problem = problem.Problem
+pub type ResultSet = problem.ResultSet
+
+// Names and numbers.
+pub type Name = units.Name
+pub type Money = units.Money
+pub type Percent = units.Percent
+pub type GuestScore = units.GuestScore
+pub type Profit = results.Profit
+pub type Budget = results.Budget
+pub type Target = staffing.Target
+pub type Rate = terms.Rate
+pub type Place = terms.Place
+pub type Days = terms.Days
+pub type Share = schedule.Share
+pub type Months = schedule.Months
