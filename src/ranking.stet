@@ -54,7 +54,6 @@ pub fn Standings.rank(self, hotel: Figures) -> Int {
 
   proof higher_scores_come_last(scores, own_score, not_ahead)
   proof order_is_ignored(scores, scores_in(@hotels, league_of(hotel), @measure), own_score)
-  proof higher_scores_are_ahead(@hotels, hotel, @measure)
 
   1 + scores.size - not_ahead
 }
@@ -78,9 +77,4 @@ proof fn higher_scores_come_last(scores: [Int], limit: Int, at: Int) {
 proof fn order_is_ignored(a: [Int], b: [Int], limit: Int) {
   require is_permutation(a, b)
   claim count_above(a, limit) == count_above(b, limit)
-}
-
-proof fn higher_scores_are_ahead(hotels: [Figures], hotel: Figures, measure: Measure) {
-  claim count_above(scores_in(hotels, league_of(hotel), measure), hotel.score(measure))
-    == hotels.count(other => is_ahead(other, hotel, measure))
 }

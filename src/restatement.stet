@@ -46,6 +46,7 @@ pub fn Restatement.rank_if_only(self, corrected: Set<Int>, hotel: Figures) -> In
   var rank = @original.rank(hotel)
   proof nothing_corrected(self, hotel)
   for done, at in positions {
+    // Each pass swaps one more hotel's original figures for its restated ones.
     invariant rank == @rank_among_mix(positions[..done], hotel)
 
     rank += Int(is_ahead(@restated.hotels[at], hotel, measure))

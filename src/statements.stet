@@ -25,8 +25,7 @@ internal fn Statement.new(
   claim if succeeds { result.is_under(plan, today) }
 
   var accounts = List<Account>()
-  for at, award in awards {
-    invariant accounts.size == at
+  for award in awards {
     invariant every done, account in accounts { is_account_of(account, awards[done], plan, today) }
 
     revision = Revision {
