@@ -1,194 +1,244 @@
-// Compares the library with a slow model of the rules, on small hotel groups that are full of ties,
-// handovers and missed hurdles. The model counts in whole dollars and calls none of the library.
+// Compares the library with a slow model of the rules, on generated hotel groups and plans. The
+// model counts day by day and in cents, and shares only its records with the library.
 
-import ./reopening { restate }
-import ./results { Figures }
-import ./samples { date, figures, sample_plan, tenure }
-import ./tenures { Tenure }
-import ./units { GuestScore, Money }
+import time { Date, Year }
+import ../bonuses { Assessment, Award, Figures, Hurdle, Money, Payment, Portion, Posting }
+import ../bonuses { Settlement, Statement, restate }
+import ./terms { Rate }
+import ./worlds { Inputs, Person, World }
 
-// The rates are what the sample plan pays, against a budget of 1,000.
-table Trading | profit: Int | rate: Int | qualifies: Bool {
-  on_budget   | 1000        | 40        | true
-  strong      | 1200        | 40        | true
-  slow        | 950         | 20        | true
-  poor        | 800         | 0         | true
-  loss        | -100        | 0         | false
+// The part of a statement that isn't just working.
+data Outcome { manager: Text, awards: List<Award>, settlement: Settlement }
+
+fn expected(inputs: Inputs) -> List<Outcome> {
+  var outcomes = List<Outcome>()
+  for person in Person.all {
+    awards = inputs.original.filter_map(row => award_for(inputs, person.name, row))
+    if awards.is_empty() { continue }
+    outcomes.push(Outcome { manager: person.name, awards, settlement: settled(inputs, awards) })
+  }
+
+  outcomes
 }
 
-table Reviews | score: Int | rate: Int | qualifies: Bool {
-  good        | 8          | 20        | true
-  great       | 9          | 30        | true
-  bad         | 5          | 0         | false
+fn award_for(inputs: Inputs, manager: Str, row: Figures) -> Award? {
+  posting = try posting_for(inputs, manager, row)
+  only_this = inputs.correcting_only(other => (other.hotel, other.year) == (row.hotel, row.year))
+  alone = earned(inputs, posting, only_this)
+  only_theirs = inputs.correcting_only(other => inputs.was_run_by(other, manager))
+  together = earned(inputs, posting, only_theirs)
+  floor = if cents(together) > cents(alone) { together } else { alone }
+  Award {
+    posting,
+    original: earned(inputs, posting, inputs.original),
+    own_correction_only: alone,
+    restated: earned(inputs, posting, inputs.restated),
+    protected_floor: if inputs.plan.protected.has(manager) { floor } else { none },
+  }
 }
 
-type Person = ann | bo | cy
-type Group = city | road
-data Reported { trading: Trading, reviews: Reviews, group: Group }
+fn posting_for(inputs: Inputs, manager: Str, row: Figures) -> Posting? {
+  Figures { year, hotel, .. } = row
+  calendar = Date { year, month: 1, day: 1 }.through(Date { year, month: 12, day: 31 })
+  var days = 0, weighted = 0
+  for tenure in inputs.tenures.filter(held => held.manager == manager and held.hotel == hotel) {
+    worked = calendar.count(day => tenure.from <= day and day <= (tenure.to else day))
+    days += worked
+    weighted += worked * tenure.target_bonus.units
+  }
 
-// One hotel's year. `winter` ran it in January and February, which is too short to qualify.
-data Cell { before: Reported, after: Reported?, winter: Person, rest: Person }
-
-// Each is on or just after a payment's day, which is also when a time limit runs out.
-table Today | text: Str    | payment_days_passed: Int {
-  early     | "2027-01-08" | 2
-  pay_day   | "2027-03-31" | 2
-  day_after | "2027-04-01" | 3
-  later     | "2028-06-30" | 4
-  long_ago  | "2031-01-01" | 6
+  if days == 0 { return none }
+  Posting { manager, year, hotel, days, target: Money.units(nearest(weighted, calendar.size)) }
 }
 
-// There are four hotels in each of the years 2024 to 2026.
-data World { cells: [Cell; 12], protected: [Bool; 3], today: Today, limit_years: LimitYears }
-
-type LimitYears = Int where 0 <= it <= 3
-
-fn year_of(at: Int) -> Int { 2024 + at / 4 }
-
-fn days_in(year: Int) -> Int {
-  if year == 2024 { 366 } else { 365 }
+fn nearest(numerator: i128, denominator: Int) -> Int {
+  Int((2 * numerator + denominator) / (2 * denominator))
 }
 
-fn World.originals(self) -> List<Reported> { @cells.map(cell => cell.before) }
+fn earned(inputs: Inputs, posting: Posting, rows: [Figures]) -> Assessment {
+  terms = inputs.plan.terms
+  year = rows.filter(row => row.year == posting.year)
+  own = year.first_where(row => row.hotel == posting.hotel) else panic("every hotel has a row")
+  league = year.filter(row => row.peer_group == own.peer_group).map(row => result_of(inputs, row))
+  rank = 1 + (league.sorted().reversed().find(result_of(inputs, own)) else panic("it's listed"))
 
-fn World.restatements(self) -> List<Reported> { @cells.map(cell => cell.after else cell.before) }
+  var missed_hurdles = List<Hurdle>()
+  if terms.hurdles.percent_of_budget is some(least) and not reaches(own, least.units) {
+    missed_hurdles.push(:profit)
+  }
 
-fn Cell.days_of(self, person: Person, year: Int) -> Int {
-  (if @winter == person { days_in(year) - 306 } else { 0 }) + if @rest == person { 306 } else { 0 }
+  if own.guest_score < (terms.hurdles.guest_score else 0) { missed_hurdles.push(:guest_score) }
+  if posting.days < terms.hurdles.days_in_post { missed_hurdles.push(:days_in_post) }
+
+  target = if missed_hurdles.is_empty() { posting.target.units } else { 0 }
+  var for_profit: Money = 0, for_guests: Money = 0, for_rank: Money = 0
+  for band in terms.profit_bands {
+    if reaches(own, band.from_percent_of_budget.units) { raise(edit for_profit, target, band.pays) }
+  }
+
+  for band in terms.guest_bands {
+    if own.guest_score >= band.from_score { raise(edit for_guests, target, band.pays) }
+  }
+
+  for band in terms.rank_bands {
+    if rank <= band.down_to_rank { raise(edit for_rank, target, band.pays) }
+  }
+
+  Assessment { figures: own, rank, missed_hurdles, for_profit, for_guests, for_rank }
 }
 
-// The results if only the hotels that this person ran had been corrected.
-fn World.own_only(self, person: Person) -> List<Reported> {
-  @cells.map(cell => if cell.was_run_by(person) {
-    cell.after else cell.before
-  } else {
-    cell.before
-  })
+fn result_of(inputs: Inputs, row: Figures) -> Int {
+  match inputs.plan.terms.rank_by {
+    :profit => row.profit.units
+    :percent_of_budget => (row.profit.units * 10_000).floor_div(row.budget.units)
+    :guest_score => row.guest_score.units
+  }
 }
 
-fn Cell.was_run_by(self, person: Person) -> Bool { @winter == person or @rest == person }
-
-// The target bonus is 100 for each day.
-fn earned(reported: [Reported], at: Int, days: Int) -> Int {
-  own = reported[at]
-  if days < 90 or not own.trading.qualifies or not own.reviews.qualifies { return 0 }
-
-  peers = reported[at / 4 * 4..at / 4 * 4 + 4].filter(other => other.group == own.group)
-  ahead = peers.count(other => other.trading.profit > own.trading.profit)
-  days * (own.trading.rate + own.reviews.rate + [40, 10, 0, 0][ahead])
+fn reaches(row: Figures, hundredths_of_a_percent: Int) -> Bool {
+  row.profit.units * 10_000 >= hundredths_of_a_percent * row.budget.units
 }
 
-data Outcome { revised: Int, still_to_pay: Int, cash: Int, written_off: Int }
+fn raise(edit best: Money, target: Int, rate: Rate) {
+  best = max(best, Money.units(nearest(i128(target) * rate.units, 10_000)))
+}
 
-fn World.expected(self, person: Person) -> Outcome {
-  var total = 0, unpaid = 0, reclaimable = 0, too_old = 0
-  for at, cell in @cells {
-    days = cell.days_of(person, year_of(at))
-    original = earned(@originals(), at, days)
-    var revised = earned(@restatements(), at, days)
-    if @protected[Int(person)] {
-      var alone = @originals()
-      alone[at] = @restatements()[at]
-      revised = max(revised, max(earned(alone, at, days), earned(@own_only(person), at, days)))
-    }
+fn cents(earnings: Assessment) -> Int {
+  earnings.for_profit.units + earnings.for_guests.units + earnings.for_rank.units
+}
 
-    var paid = 0, recent = 0
-    for step, percent in [60, 20, 20] {
-      payment_day = at / 4 + step  // This counts each 31 March from 2025.
-      if payment_day >= @today.payment_days_passed { continue }
-      paid += original * percent / 100
-      if payment_day + @limit_years >= @today.payment_days_passed {
-        recent += original * percent / 100
+fn settled(inputs: Inputs, awards: [Award]) -> Settlement {
+  today = inputs.today
+  var portions = List<Portion>(), reclaimable: Money = 0, too_old: Money = 0
+  for award in awards {
+    Posting { hotel, year, .. } = award.posting
+    original = cents(award.original)
+    revised = max(cents(award.restated), cents(award.protected_floor else award.restated))
+    rises = scheduled(inputs, year, max(revised - original, 0))
+
+    var own = List<Portion>(), back_pay: Money = 0, recent: Money = 0
+    for at, Payment { due, amount } in scheduled(inputs, year, original) {
+      rise = rises[at].amount
+      if due >= today {
+        own.push(Portion { hotel, year, due, before: amount, rise, after: amount + rise })
+        continue
+      }
+
+      back_pay += rise
+      if today <= (due.plus_months(inputs.plan.reclaim_within_months) else today) {
+        recent += amount
       }
     }
 
-    total += revised
-    if revised >= paid {
-      unpaid += revised - paid
-    } else {
-      reclaimable += min(paid - revised, recent)
-      too_old += max(paid - revised - recent, 0)
+    if back_pay > 0 {
+      rise = back_pay
+      own.push(Portion { hotel, year, due: today, before: 0, rise, after: rise, is_back_pay: true })
     }
+
+    overpaid = cut(edit own, Money.units(max(original - revised, 0)))
+    reclaimable += min(overpaid, recent)
+    too_old += overpaid - min(overpaid, recent)
+    portions.extend(own)
   }
 
-  Outcome {
-    revised: total,
-    still_to_pay: max(unpaid - reclaimable - too_old, 0),
-    cash: max(reclaimable - unpaid, 0),
-    written_off: max(too_old - max(unpaid - reclaimable, 0), 0),
+  // The portions cover the reclaimable cash first, so what's left is written off as far as it can
+  // be.
+  left = cut(edit portions, reclaimable + too_old)
+  written_off = min(left, too_old)
+  Settlement {
+    portions: portions.sorted_by(portion => portion.due),
+    cash_reclaimed: left - written_off,
+    written_off,
   }
 }
 
-fn rows(reported: [Reported]) -> List<Figures> {
-  List.filled_by(reported.size, at => {
-    Reported { trading, reviews, group } = reported[at]
-    figures("H{at % 4}", Money(trading.profit), GuestScore(reviews.score), year_of(at), group.name)
+// Each share is rounded down, and the spare cents go to those that lost the most.
+fn scheduled(inputs: Inputs, year: Year, total: Int) -> List<Payment> {
+  schedule = inputs.plan.schedule
+  exact = schedule.map(instalment => i128(total) * instalment.percent.units)
+  var shares = exact.map(share => Int(share / 10_000))
+  neediest = List.filled_by(shares.size, at => at).sorted_by(at => -Int(exact[at] % 10_000))
+  for at in neediest.first_items(total - shares.sum()) { shares[at] += 1 }
+
+  List.filled_by(shares.size, at => {
+    months = schedule[at].months_after_year_end
+    next_month = Date.of(year + 1 + months / 12, 1 + months % 12, 1)
+    due = next_month?.plus_days(-1) else panic("a wait is ten years at most")
+    Payment { due, amount: Money.units(shares[at]) }
   })
 }
 
-// What the library gives this person, if these are the restated results.
-fn World.actual(self, person: Person, restated: [Reported]) -> Outcome {
-  var tenures = List<Tenure>()
-  for at, cell in @cells {
-    year = year_of(at)
-    target = Money(days_in(year) * 100)
-    february = "{year}-02-{days_in(year) - 337}"
-    tenures.push(tenure(cell.winter.name, "H{at % 4}", "{year}-01-01", february, target))
-    tenures.push(tenure(cell.rest.name, "H{at % 4}", "{year}-03-01", "{year}-12-31", target))
+// Empties the soonest portion again and again, and returns what the portions couldn't cover.
+fn cut(edit portions: List<Portion>, amount: Money) -> Money {
+  var left = amount
+  while left > 0 and portions.any(portion => portion.after > 0) {
+    at = portions.find_min_by(portion => (portion.after == 0, portion.due)) else break
+    taken = min(left, portions[at].after)
+    portions[at].after -= taken
+    left -= taken
   }
 
-  var plan = sample_plan()
-  plan.reclaim_within_months = 12 * @limit_years
-  for someone in Person.all {
-    if @protected[Int(someone)] and tenures.any(t => t.manager == someone.name) {
-      plan.protected.push(someone.name)
-    }
+  left
+}
+
+// The years that someone worked, whose bonuses are partly paid, and that the results don't have.
+fn years_wrongly_left_out(inputs: Inputs) -> List<Int> {
+  var years = List<Int>()
+  for year in 2024..inputs.today.year {
+    was_worked = inputs.tenures.any(held => held.from.year <= year <= (held.to?.year else year))
+    paid = scheduled(inputs, year, 0).count(payment => payment.due < inputs.today)
+    is_listed = inputs.original.any(row => row.year == year)
+    if was_worked and 0 < paid < inputs.plan.schedule.size and not is_listed { years.push(year) }
   }
 
-  statements =
-    restate(plan, rows(@originals()), rows(restated).reversed(), tenures, date(@today.text))
-  statement = statements.first_where(found => found.manager == person.name)
-    else return Outcome { revised: 0, still_to_pay: 0, cash: 0, written_off: 0 }
-  Outcome {
-    revised: dollars(statement.revised()),
-    still_to_pay: dollars(statement.settlement.portions.sum(portion => portion.after)),
-    cash: dollars(statement.settlement.cash_reclaimed),
-    written_off: dollars(statement.settlement.written_off),
+  years
+}
+
+fn actual(inputs: Inputs) -> List<Outcome> {
+  restate(inputs.plan, inputs.original, inputs.restated, inputs.tenures, inputs.today)
+    .map(found => Outcome {
+      manager: found.manager,
+      awards: found.awards,
+      settlement: found.settlement,
+    })
+}
+
+test "every manager's awards and settlement match the model" (world: World) {
+  inputs = world.inputs()
+  missing = years_wrongly_left_out(inputs)
+  if missing.is_empty() {
+    expect actual(inputs) == expected(inputs)
+  } else {
+    expect actual(inputs) fails :missing_year(year) and missing.has(year)
   }
 }
 
-fn dollars(amount: Money) -> Int {
-  expect amount.units % 100 == 0
-  amount.units / 100
-}
-
-test "every manager's outcome matches the model" (world: World) {
-  for person in Person.all {
-    expect world.actual(person, world.restatements()) == world.expected(person)
-  }
+// The cash that a protected person repays and what they have still to come, if only the chosen
+// hotels' years are corrected.
+fn when_protected(world: World, person: Person, is_chosen: fn(Figures) -> Bool) -> (Money, Money) {
+  inputs = World { ..world, protected: [true; 3], gap: :complete }.inputs()
+  outcomes = actual(Inputs { ..inputs, restated: inputs.correcting_only(is_chosen) })
+  own = outcomes.first_where(outcome => outcome.manager == person.name) else return (0, 0)
+  (own.settlement.cash_reclaimed, own.settlement.portions.sum(portion => portion.after))
 }
 
 test "correcting hotels that a protected manager didn't run costs them nothing" (
   world: World,
   person: Person,
 ) {
-  shielded = World { ..world, protected: [true; 3] }
-  var others_only = world.originals()
-  for at, cell in world.cells {
-    if not cell.was_run_by(person) { others_only[at] = cell.after else cell.before }
-  }
-
-  before = shielded.actual(person, world.originals())
-  after = shielded.actual(person, others_only)
-  expect after.cash == 0 and after.still_to_pay >= before.still_to_pay
+  inputs = world.inputs()
+  (_, to_come_before) = when_protected(world, person, _ => false)
+  (cash, to_come) = when_protected(world, person, row => not inputs.was_run_by(row, person.name))
+  expect cash == 0 and to_come >= to_come_before
 }
 
 test "a protected manager's own correction costs no more when other hotels are corrected too" (
   world: World,
   person: Person,
 ) {
-  shielded = World { ..world, protected: [true; 3] }
-  alone = shielded.actual(person, world.own_only(person))
-  together = shielded.actual(person, world.restatements())
-  expect together.cash <= alone.cash and together.still_to_pay >= alone.still_to_pay
+  inputs = world.inputs()
+  (cash_alone, to_come_alone) =
+    when_protected(world, person, row => inputs.was_run_by(row, person.name))
+  (cash, to_come) = when_protected(world, person, _ => true)
+  expect cash <= cash_alone and to_come >= to_come_alone
 }

@@ -1,0 +1,236 @@
+// Small hotel groups for generated tests. Each figure has a few values, on and around the plan's
+// thresholds, so that ties, near misses and odd cents are common.
+
+import time { Date }
+import ./plan { Plan }
+import ./results { Budget, Figures, Measure, Profit }
+import ./samples { date }
+import ./schedule { Instalment, Months, Schedule, Share }
+import ./tenures { Target, Tenure }
+import ./terms { GuestBand, Hurdles, ProfitBand, RankBand, Rate, Terms }
+import ./units { GuestScore }
+
+// Four hotels, in each of the years 2024 to 2026.
+pub data World {
+  cells: [Cell; 12],
+  rosters: [[Spell; 4]; 4],
+  rules: Rules,
+  protected: [Bool; 3],
+  today: Today,
+  gap: Gap,
+}
+
+// The results lack 2024, or the years after 2026 in which managers stayed on, or neither.
+pub type Gap = complete | first_year | later_years
+
+// One hotel's year.
+data Cell { before: Reported, after: Reported? }
+data Reported { takings: Takings, forecast: Forecast, reviews: Reviews, group: Group }
+type Group = city | road
+
+table Takings | profit: Profit {
+  even        | 1000
+  strong      | 1200
+  just_short  | 999.99
+  slow        | 950
+  poor        | 800
+  loss        | -100.01
+}
+
+table Forecast | budget: Budget {
+  usual        | 1000
+  low          | 800
+  odd          | 999.99
+  high         | 1200
+}
+
+table Reviews | score: GuestScore {
+  good        | 8
+  great       | 9
+  nearly      | 8.99
+  enough      | 6
+  bad         | 5.99
+}
+
+// A hotel's spells follow one another from July 2023, and the last runs to the end.
+data Spell { manager: Person?, length: Length, grade: Grade }
+pub type Person = ann | bo | cy
+
+table Length | days: Int {
+  year       | 365
+  long       | 600
+  half       | 184  // As a first spell, this ends on New Year's Eve.
+  enough     | 90
+  too_few    | 89
+  day        | 1
+}
+
+table Grade | target: Target {
+  usual     | 10_000
+  odd       | 7777.77
+  tiny      | 0.55
+  largest   | 1_000_000_000_000
+}
+
+data Rules {
+  rank_by: Measure,
+  waived_hurdles: [Bool; 3],
+  rates: [Pays; 7],
+  split: Split,
+  waits: [Wait; 3],
+  limit: Wait,
+}
+
+table Pays | rate: Rate {
+  fair     | 20
+  high     | 40
+  odd      | 33.33
+  least    | 0.01
+  most     | 1000
+}
+
+table Split | shares: [Share] {
+  usual     | [60, 20, 20]
+  thirds    | [33.33, 33.34, 33.33]
+  halves    | [50, 50]
+  lopsided  | [0.01, 99.99]
+  whole     | [100]
+}
+
+table Wait | months: Months {
+  spring   | 3
+  second   | 15
+  third    | 27
+  year     | 12
+  february | 2
+  at_once  | 0
+  decade   | 120
+}
+
+// Most are on or just after a day on which a payment is due or a time limit ends.
+table Today    | text: Str {
+  early        | "2027-01-08"
+  new_year     | "2027-01-01"
+  february_end | "2027-02-28"
+  march_start  | "2027-03-01"
+  pay_day      | "2027-03-31"
+  day_after    | "2027-04-01"
+  limit_day    | "2027-05-28"
+  past_limit   | "2027-05-29"
+  year_end     | "2027-12-31"
+  leap_day     | "2028-02-29"
+  much_later   | "2040-01-01"
+}
+
+// The arguments of one call of `restate`.
+pub data Inputs {
+  plan: Plan,
+  original: List<Figures>,
+  restated: List<Figures>,
+  tenures: List<Tenure>,
+  today: Date,
+}
+
+// The two sets of results are in opposite orders, and each hotel's tenures are newest first.
+pub fn World.inputs(self) -> Inputs {
+  tenures = @tenures().reversed()
+  protected = Person.all.filter(person => {
+    @protected[Int(person)] and tenures.any(tenure => tenure.manager == person.name)
+  })
+
+  Inputs {
+    plan: Plan {
+      first_year: 2024,
+      terms: @rules.terms(),
+      schedule: @rules.schedule(),
+      reclaim_within_months: @rules.limit.months,
+      protected: protected.map(person => person.name),
+    },
+    original: @rows(@cells.map(cell => cell.before)),
+    restated: @rows(@cells.map(cell => cell.after else cell.before)).reversed(),
+    tenures,
+    today: date(@today.text),
+  }
+}
+
+fn World.rows(self, reported: [Reported]) -> List<Figures> {
+  rows = List.filled_by(reported.size, at => Figures {
+    year: 2024 + at / 4,
+    hotel: "H{at % 4}",
+    peer_group: reported[at].group.name,
+    profit: reported[at].takings.profit,
+    budget: reported[at].forecast.budget,
+    guest_score: reported[at].reviews.score,
+  })
+
+  rows.filter(row => @gap != :first_year or row.year > 2024)
+}
+
+fn World.tenures(self) -> List<Tenure> {
+  var tenures = List<Tenure>()
+  for hotel, roster in @rosters {
+    var from = date("2023-07-01")
+    for at, spell in roster {
+      to: Date? = if at + 1 < roster.size { from.plus_days(spell.length.days - 1) } else { none }
+      if spell.manager is some(person) {
+        target_bonus = spell.grade.target
+        tenures.push(Tenure { manager: person.name, hotel: "H{hotel}", from, to, target_bonus })
+      }
+
+      from = from.plus_days(spell.length.days) else panic("a roster lasts a few years")
+    }
+  }
+
+  if @gap == :later_years { return tenures }
+  end = date("2026-12-31")
+  tenures
+    .filter(tenure => tenure.from <= end)
+    .map(tenure => Tenure { ..tenure, to: min(tenure.to else end, end) })
+}
+
+// The bands aren't in order, and a harder one may pay less.
+fn Rules.terms(self) -> Terms {
+  Terms {
+    hurdles: Hurdles {
+      percent_of_budget: if @waived_hurdles[0] { none } else { 80 },
+      guest_score: if @waived_hurdles[1] { none } else { 6 },
+      days_in_post: if @waived_hurdles[2] { 0 } else { 90 },
+    },
+    profit_bands: [
+      ProfitBand { from_percent_of_budget: 95, pays: @rates[0].rate },
+      ProfitBand { from_percent_of_budget: 100, pays: @rates[1].rate },
+    ],
+    guest_bands: [
+      GuestBand { from_score: 9, pays: @rates[2].rate },
+      GuestBand { from_score: 8, pays: @rates[3].rate },
+    ],
+    rank_by: @rank_by,
+    rank_bands: [
+      RankBand { down_to_rank: 2, pays: @rates[4].rate },
+      RankBand { down_to_rank: 1, pays: @rates[5].rate },
+      RankBand { down_to_rank: 3, pays: @rates[6].rate },
+    ],
+  }
+}
+
+// The instalments aren't in order, and two may be due on one day.
+fn Rules.schedule(self) -> Schedule {
+  List.filled_by(@split.shares.size, at => Instalment {
+    months_after_year_end: @waits[at].months,
+    percent: @split.shares[at],
+  })
+}
+
+// The results if only the chosen hotels' years had been corrected.
+pub fn Inputs.correcting_only(self, is_chosen: fn(Figures) -> Bool) -> List<Figures> {
+  @original.filter(row => not is_chosen(row)) + @restated.filter(row => is_chosen(row))
+}
+
+// Whether the manager ran this hotel at any time in this year.
+pub fn Inputs.was_run_by(self, row: Figures, manager: Str) -> Bool {
+  @tenures.any(tenure => {
+    tenure.manager == manager
+      and tenure.hotel == row.hotel
+      and tenure.from.year <= row.year <= (tenure.to?.year else 9999)
+  })
+}
