@@ -1,7 +1,7 @@
 // Sets one revised award against what has been paid of it.
 
 import time { Date, Year }
-import ./schedule { Months, Payment, Schedule, are_due_by, is_no_older_than, payments }
+import ./schedule { Months, Payment, Schedule, are_due_by, are_shares, is_no_older_than, payments }
 import ./units { Money, Name }
 
 // Money that the manager hasn't been paid yet.
@@ -98,6 +98,7 @@ internal fn Account.new(
 // What the account counts as paid, and as within the time limit, agrees with the calendar.
 pub spec fn Account.follows(self, schedule: Schedule, year: Year, limit: Int, today: Date) -> Bool {
   are_due_by(@planned, schedule, year)
+    and are_shares(@planned, schedule, @original)
     and @planned.sum(payment => payment.amount) == @original
     and @paid == @planned.sum(payment => if payment.due < today { payment.amount } else { 0 })
     and @paid_within_limit == @planned.sum(payment => recent_cash(payment, limit, today))

@@ -20,7 +20,10 @@ pub data Payment { due: Date, amount: Money }
 pub fn payments(schedule: Schedule, year: Year, amount: Money) -> List<Payment> {
   require amount >= 0
 
-  claim if succeeds { are_due_by(result, schedule, year) }
+  claim if succeeds {
+    are_due_by(result, schedule, year) and are_shares(result, schedule, amount)
+  }
+
   claim if succeeds { result.sum(payment => payment.amount) == amount }
   claim if succeeds {
     every payment in result { payment.amount >= 0 }
@@ -41,6 +44,14 @@ pub fn payments(schedule: Schedule, year: Year, amount: Money) -> List<Payment> 
 pub spec fn are_due_by(planned: [Payment], schedule: [Instalment], year: Int) -> Bool {
   planned.size == schedule.size and every at, payment in planned {
     (payment.due.year - year - 1) * 12 + payment.due.month == schedule[at].months_after_year_end
+      and payment.due.day == time.month_length(payment.due.year, payment.due.month)
+  }
+}
+
+// Each payment is less than a cent from its percentage of the amount.
+pub spec fn are_shares(planned: [Payment], schedule: [Instalment], amount: Money) -> Bool {
+  planned.size == schedule.size and every at, payment in planned {
+    -10_000 < payment.amount.units * 10_000 - amount.units * schedule[at].percent.units < 10_000
   }
 }
 
