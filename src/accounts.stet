@@ -21,6 +21,29 @@ pub spec fn none_is_negative(portions: [Portion]) -> Bool {
   every portion in portions { portion.after >= 0 }
 }
 
+// The portions with their cuts blanked out, to compare them before and after a cut.
+pub spec fn ignoring_cuts(portions: [Portion]) -> [Portion] {
+  portions.map(portion => Portion { ..portion, after: 0 })
+}
+
+// Each of the uncut portions is there, whatever has been cut from it.
+pub spec fn includes(portions: [Portion], uncut: [Portion]) -> Bool {
+  every wanted in uncut {
+    any portion in portions {
+      Portion { ..portion, after: 0 } == Portion { ..wanted, after: 0 }
+    }
+  }
+}
+
+pub proof fn cuts_lose_no_portion(uncut: [Portion], cut: [Portion]) {
+  require is_permutation(ignoring_cuts(cut), ignoring_cuts(uncut))
+  claim includes(cut, uncut)
+}
+
+pub spec fn none_has_grown(portions: [Portion]) -> Bool {
+  every portion in portions { portion.after <= portion.before + portion.rise }
+}
+
 // One award on the day of the restatement, before it's combined with the manager's others.
 pub type Account {
   pub readonly original: Money,
@@ -35,6 +58,7 @@ pub type Account {
   claim @revised >= 0 and 0 <= @paid_within_limit <= @paid
   claim @original == @paid + @unpaid.sum(portion => portion.before) and @paid <= @original
   claim none_is_negative(@unpaid) and still_to_pay(@unpaid) == max(@revised - @paid, 0)
+  claim none_has_grown(@unpaid)
   claim @overpaid == max(@paid - @revised, 0)
   claim @reclaimable == min(@overpaid, @paid_within_limit)
 
@@ -55,6 +79,9 @@ internal fn Account.new(
   }
 
   claim if succeeds { result.follows(schedule, award.year, limit, today) }
+  claim if succeeds {
+    lists_payments_to_come(result.unpaid, result.planned, award.hotel, award.year, today)
+  }
 
   planned = payments(schedule, award.year, award.original)
   rises = payments(schedule, award.year, max(award.revised - award.original, 0))
@@ -64,7 +91,8 @@ internal fn Account.new(
     invariant paid + unpaid.sum(portion => portion.before) == planned[..at].sum(p => p.amount)
     invariant paid + back_pay + still_to_pay(unpaid)
       == planned[..at].sum(p => p.amount) + rises[..at].sum(p => p.amount)
-    invariant back_pay >= 0 and none_is_negative(unpaid)
+    invariant back_pay >= 0 and none_is_negative(unpaid) and none_has_grown(unpaid)
+    invariant lists_payments_to_come(unpaid, planned[..at], award.hotel, award.year, today)
 
     rise = rises[at].amount
     if payment.is_paid(today) {
@@ -82,7 +110,11 @@ internal fn Account.new(
   }
 
   prove paid + still_to_pay(unpaid) == max(award.original, award.revised)
+  spec uncut = unpaid
+  prove lists_payments_to_come(uncut, planned, award.hotel, award.year, today)
   overpaid = reduce(edit unpaid, max(award.original - award.revised, 0))
+  proof cuts_lose_no_portion(uncut, unpaid)
+  proof cuts_keep_payments_listed(uncut, unpaid, planned, award.hotel, award.year, today)
   Account {
     original: award.original,
     revised: award.revised,
@@ -102,6 +134,37 @@ pub spec fn Account.follows(self, schedule: Schedule, year: Year, limit: Int, to
     and @planned.sum(payment => payment.amount) == @original
     and @paid == @planned.sum(payment => if payment.due < today { payment.amount } else { 0 })
     and @paid_within_limit == @planned.sum(payment => recent_cash(payment, limit, today))
+}
+
+// Each planned payment that hasn't been made has a portion, with its award, day and amount.
+pub spec fn lists_payments_to_come(
+  portions: [Portion],
+  planned: [Payment],
+  hotel: Str,
+  year: Int,
+  today: Date,
+) -> Bool {
+  every payment in planned {
+    payment.due < today or any portion in portions {
+      portion.hotel == hotel
+        and portion.year == year
+        and portion.due == payment.due
+        and portion.before == payment.amount
+    }
+  }
+}
+
+pub proof fn cuts_keep_payments_listed(
+  uncut: [Portion],
+  cut: [Portion],
+  planned: [Payment],
+  hotel: Str,
+  year: Int,
+  today: Date,
+) {
+  require lists_payments_to_come(uncut, planned, hotel, year, today)
+  require includes(cut, uncut)
+  claim lists_payments_to_come(cut, planned, hotel, year, today)
 }
 
 // The payment's amount if it has been made and the time limit hasn't passed, and otherwise 0.
@@ -124,11 +187,17 @@ pub fn reduce(edit portions: List<Portion>, amount: Money) -> Money {
   claim result == max(amount - still_to_pay(old portions), 0)
   claim still_to_pay(portions) == max(still_to_pay(old portions) - amount, 0)
   claim none_is_negative(portions)
+  claim if none_has_grown(old portions) { none_has_grown(portions) }
+  claim is_permutation(ignoring_cuts(portions), ignoring_cuts(old portions))
   claim portions.sum(portion => portion.before) == (old portions).sum(portion => portion.before)
 
   portions.sort_by(portion => portion.due)
+  spec in_order = portions
+  proof permutation_map(in_order, old portions, portion => Portion { ..portion, after: 0 })
   var left = amount
   for at, edit portion in portions {
+    invariant ignoring_cuts(portions) == ignoring_cuts(in_order)
+    invariant if none_has_grown(in_order) { none_has_grown(portions) }
     invariant left >= 0 and none_is_negative(portions)
     invariant still_to_pay(portions) - left == still_to_pay(old portions) - amount
     invariant left == 0 or portions[..at].all(done => done.after == 0)

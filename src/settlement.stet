@@ -1,7 +1,10 @@
 // Combines one manager's accounts. Overpayments come out of unpaid portions first, then out of cash
 // that's within the time limit, and the rest is written off.
 
-import ./accounts { Account, Portion, none_is_negative, reduce, still_to_pay }
+import ./accounts {
+  Account, Portion, cuts_lose_no_portion, ignoring_cuts, includes, none_has_grown, none_is_negative,
+  reduce, still_to_pay,
+}
 import ./units { Money }
 
 pub data Settlement {
@@ -13,14 +16,10 @@ pub data Settlement {
 pub fn settle(accounts: [Account]) -> Settlement {
   claim result.is_fair_to(accounts)
 
-  // The unpaid portions cover what could be reclaimed before they cover anything older, so an
-  // overpayment that's out of time never adds to the cash.
-  claim result.cash_reclaimed == max(total_reclaimable(accounts) - total_unpaid(accounts), 0)
-  claim still_to_pay(result.portions) == max(total_unpaid(accounts) - total_overpaid(accounts), 0)
-
   var portions = List<Portion>(), in_time: Money = 0, out_of_time: Money = 0
   for at, account in accounts {
     invariant none_is_negative(portions) and still_to_pay(portions) == total_unpaid(accounts[..at])
+    invariant portions == all_unpaid(accounts[..at]) and none_has_grown(portions)
     invariant in_time == total_reclaimable(accounts[..at]) and in_time >= 0
     invariant in_time + out_of_time == total_overpaid(accounts[..at]) and out_of_time >= 0
     invariant portions.sum(portion => portion.before) + in_time + out_of_time
@@ -37,17 +36,53 @@ pub fn settle(accounts: [Account]) -> Settlement {
 }
 
 pub spec fn Settlement.is_fair_to(self, accounts: [Account]) -> Bool {
-  change_in_portions = still_to_pay(@portions) - @portions.sum(portion => portion.before)
+  @lists_every_portion(accounts)
+    and @takes_portions_first(accounts)
+    and @keeps_time_limit(accounts)
+    and @adds_up(accounts)
+}
 
-  // No cash is reclaimed beyond the time limit, or while anything is unpaid.
-  0 <= @cash_reclaimed <= accounts.sum(account => account.paid_within_limit)
-    and (@cash_reclaimed == 0 or every portion in @portions { portion.after == 0 })
-    // Every cent is accounted for, and only a write-off, in the manager's favor, isn't passed on.
-    and change_in_portions - @cash_reclaimed - @written_off == total_change(accounts)
-    and @written_off >= 0
-    // Nothing is taken back that wasn't overpaid.
-    and @cash_reclaimed + @written_off <= total_overpaid(accounts)
+// No account's unpaid portion is left off, listed twice or changed, except by being cut.
+spec fn Settlement.lists_every_portion(self, accounts: [Account]) -> Bool {
+  is_permutation(ignoring_cuts(@portions), ignoring_cuts(all_unpaid(accounts)))
     and none_is_negative(@portions)
+    and none_has_grown(@portions)
+}
+
+// The unpaid portions cover what could be reclaimed before they cover anything older, so an
+// overpayment that's out of time never adds to the cash.
+spec fn Settlement.takes_portions_first(self, accounts: [Account]) -> Bool {
+  (@cash_reclaimed == 0 or every portion in @portions { portion.after == 0 })
+    and @cash_reclaimed == max(total_reclaimable(accounts) - total_unpaid(accounts), 0)
+    and still_to_pay(@portions) == max(total_unpaid(accounts) - total_overpaid(accounts), 0)
+}
+
+// The cash is limited award by award, so a recent payment on one doesn't reopen another.
+spec fn Settlement.keeps_time_limit(self, accounts: [Account]) -> Bool {
+  0 <= @cash_reclaimed <= total_reclaimable(accounts)
+    and @cash_reclaimed <= accounts.sum(account => account.paid_within_limit)
+}
+
+// Every cent is accounted for, and only a write-off, in the manager's favor, isn't passed on.
+// Nothing is taken back that wasn't overpaid.
+spec fn Settlement.adds_up(self, accounts: [Account]) -> Bool {
+  change_in_portions = still_to_pay(@portions) - @portions.sum(portion => portion.before)
+  change_in_portions - @cash_reclaimed - @written_off == total_change(accounts)
+    and @written_off >= 0
+    and @cash_reclaimed + @written_off <= total_overpaid(accounts)
+}
+
+spec fn all_unpaid(accounts: [Account]) -> [Portion] {
+  accounts.flat_map(account => account.unpaid)
+}
+
+pub proof fn has_each_portion(settled: Settlement, accounts: [Account], at: Int) {
+  require settled.is_fair_to(accounts) and 0 <= at < accounts.size
+  claim includes(settled.portions, accounts[at].unpaid)
+
+  prove every portion in accounts[at].unpaid { all_unpaid(accounts).has(portion) }
+
+  cuts_lose_no_portion(all_unpaid(accounts), settled.portions)
 }
 
 spec fn total_change(accounts: [Account]) -> Money {
@@ -61,18 +96,37 @@ spec fn total_unpaid(accounts: [Account]) -> Money {
 spec fn total_overpaid(accounts: [Account]) -> Money { accounts.sum(account => account.overpaid) }
 
 spec fn total_reclaimable(accounts: [Account]) -> Money {
-  accounts.sum(account => account.reclaimable)
+  accounts.sum(account => min(account.overpaid, account.paid_within_limit))
 }
 
 // Protection only ever raises an award. This shows that the settlement can't turn that into a loss.
-pub proof fn higher_awards_never_cost_more(lower: [Account], higher: [Account]) {
-  require lower.size == higher.size
-  require every at, account in lower {
+pub proof fn higher_awards_never_cost_more(
+  lower: [Account],
+  higher: [Account],
+  on_lower: Settlement,
+  on_higher: Settlement,
+) {
+  require are_raised(lower, higher) and on_lower.is_fair_to(lower) and on_higher.is_fair_to(higher)
+
+  claim on_higher.cash_reclaimed <= on_lower.cash_reclaimed
+  claim still_to_pay(on_higher.portions) >= still_to_pay(on_lower.portions)
+
+  totals_move_with_awards(lower, higher)
+}
+
+// The same has been paid on each account, and each award is at least as high.
+pub spec fn are_raised(lower: [Account], higher: [Account]) -> Bool {
+  lower.size == higher.size and every at, account in lower {
     higher[at].revised >= account.revised
       and higher[at].paid == account.paid
       and higher[at].paid_within_limit == account.paid_within_limit
   }
+}
 
-  claim settle(higher).cash_reclaimed <= settle(lower).cash_reclaimed
-  claim still_to_pay(settle(higher).portions) >= still_to_pay(settle(lower).portions)
+proof fn totals_move_with_awards(lower: [Account], higher: [Account]) {
+  require are_raised(lower, higher)
+
+  claim total_unpaid(higher) >= total_unpaid(lower)
+  claim total_overpaid(higher) <= total_overpaid(lower)
+  claim total_reclaimable(higher) <= total_reclaimable(lower)
 }

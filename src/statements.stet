@@ -1,10 +1,12 @@
 // What a restatement means for one manager.
 
 import time { Date }
-import ./accounts { Account, Revision, still_to_pay }
+import ./accounts {
+  Account, Revision, cuts_keep_payments_listed, lists_payments_to_come, still_to_pay,
+}
 import ./awards { Award }
 import ./plan { Plan }
-import ./settlement { Settlement, settle }
+import ./settlement { Settlement, has_each_portion, settle }
 import ./units { Money, Name }
 
 pub type Statement {
@@ -52,6 +54,33 @@ spec fn is_account_of(account: Account, award: Award, plan: Plan, today: Date) -
   account.original == award.original.total()
     and account.revised == award.revised()
     and account.follows(plan.schedule, award.posting.year, plan.reclaim_within_months, today)
+    and lists_payments_to_come(
+      account.unpaid, account.planned, award.posting.hotel, award.posting.year, today,
+    )
+}
+
+// From the manager's side: if they're asked for cash, then every payment that any of their awards
+// still had to make is in the statement, and has gone to zero.
+pub proof fn cash_comes_last(statement: Statement, plan: Plan, today: Date) {
+  require statement.is_under(plan, today) and statement.settlement.cash_reclaimed > 0
+
+  spec portions = statement.settlement.portions
+  claim every portion in portions { portion.after == 0 }
+  claim every at, award in statement.awards {
+    lists_payments_to_come(
+      portions,
+      statement.accounts[at].planned,
+      award.posting.hotel,
+      award.posting.year,
+      today,
+    )
+  } by {
+    account = statement.accounts[at]
+    has_each_portion(statement.settlement, statement.accounts, at)
+    cuts_keep_payments_listed(
+      account.unpaid, portions, account.planned, award.posting.hotel, award.posting.year, today,
+    )
+  }
 }
 
 // From the manager's side: if they're protected and none of their own hotels was corrected, they
