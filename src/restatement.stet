@@ -3,7 +3,7 @@
 import time { Year }
 import ./problem { Problem, ResultSet }
 import ./ranking { Standings, is_ahead, rank_among }
-import ./results { Figures, Measure }
+import ./results { Figures, Measure, has_no_repeats }
 
 // A hotel's year is at the same position in both sets.
 pub type Restatement {
@@ -12,9 +12,32 @@ pub type Restatement {
   positions: Map<(Year, Text), Int>,
 }
   claim @original.hotels.size == @restated.hotels.size and @original.measure == @restated.measure
+  claim are_lined_up(@original.hotels, @restated.hotels)
+  claim is_index_of(@positions, @original.hotels)
+
+spec fn are_lined_up(original: [Figures], restated: [Figures]) -> Bool {
+  original.size == restated.size
+    and every at, row in original { restated[at].is_for(row.hotel, row.year) }
+}
+
+// It holds these rows, and no others. Each hotel has one row for a year in each set.
+pub spec fn Restatement.is_of(
+  self,
+  original: [Figures],
+  restated: [Figures],
+  measure: Measure,
+) -> Bool {
+  @original.hotels == original
+    and is_permutation(@restated.hotels, restated)
+    and @original.measure == measure
+    and has_no_repeats(original)
+    and has_no_repeats(restated)
+}
 
 // Both sets have to be complete. A row that was dropped by accident would move its peers' ranks.
 pub fn Restatement.new(original: [Figures], restated: [Figures], measure: Measure) -> Restatement {
+  claim if succeeds { result.is_of(original, restated, measure) }
+
   positions = index(original, :original)
   restated_positions = index(restated, :restated)
   if restated.first_where(row => not positions.has((row.year, row.hotel))) is some(extra) {
@@ -22,12 +45,22 @@ pub fn Restatement.new(original: [Figures], restated: [Figures], measure: Measur
   }
 
   var matched = List<Figures>()
-  for row in original {
+  for done, row in original {
+    invariant are_lined_up(original[..done], matched)
+    invariant every found in matched { restated.has(found) }
+
     at = restated_positions.get((row.year, row.hotel))
       else fail Problem.missing_results(:restated, row.hotel, row.year)
     matched.push(restated[at])
   }
 
+  prove has_no_repeats(matched)
+  prove every row in restated { matched.has(row) } by {
+    at = positions[(row.year, row.hotel)]
+    prove matched[at] == row
+  }
+
+  proof same_rows_are_a_permutation(matched, restated)
   Restatement {
     original: Standings(original, measure),
     restated: Standings(matched, measure),
@@ -35,7 +68,12 @@ pub fn Restatement.new(original: [Figures], restated: [Figures], measure: Measur
   }
 }
 
-pub fn Restatement.position(self, hotel: Str, year: Year) -> Int? { @positions.get((year, hotel)) }
+pub fn Restatement.position(self, hotel: Str, year: Year) -> Int? {
+  claim if result is some(at) { 0 <= at < @original.hotels.size }
+  claim every at, row in @original.hotels { row.is_for(hotel, year) == (result == at) }
+
+  @positions.get((year, hotel))
+}
 
 // The place that these figures would earn if only the hotels at these positions were restated.
 pub fn Restatement.rank_if_only(self, corrected: Set<Int>, hotel: Figures) -> Int {
@@ -81,12 +119,37 @@ proof fn one_more_corrected(results: Restatement, positions: [Int], done: Int, h
 }
 
 fn index(rows: [Figures], set: ResultSet) -> Map<(Year, Text), Int> {
+  claim if succeeds { is_index_of(result, rows) and has_no_repeats(rows) }
+
   var positions = Map<(Year, Text), Int>()
   for at, row in rows {
+    invariant is_index_of(positions, rows[..at])
+
     key = (row.year, Text(row.hotel))
     if positions.has(key) { fail Problem.repeated_results(set, row.hotel, row.year) }
     positions[key] = at
   }
 
   positions
+}
+
+spec fn is_index_of(positions: Map<(Year, Text), Int>, rows: [Figures]) -> Bool {
+  (every at, row in rows { positions.get((row.year, row.hotel)) == at })
+    and every key, at in positions { 0 <= at < rows.size and rows[at].is_for(key.1, key.0) }
+}
+
+proof fn same_rows_are_a_permutation(a: [Figures], b: [Figures]) {
+  require has_no_repeats(a) and has_no_repeats(b)
+  require (every row in a { b.has(row) }) and every row in b { a.has(row) }
+  claim is_permutation(a, b)
+
+  prove every row in a + b { a.count_of(row) == b.count_of(row) } by {
+    counted_once(a, row)
+    counted_once(b, row)
+  }
+}
+
+proof fn counted_once(rows: [Figures], row: Figures) {
+  require has_no_repeats(rows)
+  claim rows.count_of(row) == Int(rows.has(row))
 }

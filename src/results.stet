@@ -20,6 +20,14 @@ pub data Figures {
 
 pub Figures is csv.Csv
 
+pub spec fn Figures.is_for(self, hotel: Str, year: Int) -> Bool {
+  @hotel == hotel and @year == year
+}
+
+pub spec fn has_no_repeats(rows: [Figures]) -> Bool {
+  rows.all_distinct(row => (row.year, row.hotel))
+}
+
 // The profit as a percentage of the budget. It's rounded down, so a near miss is still a miss.
 pub fn Figures.percent_of_budget(self) -> Percent {
   claim result.units * @budget.units <= @profit.units * 10_000 < (result.units + 1) * @budget.units
