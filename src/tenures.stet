@@ -28,41 +28,100 @@ pub data Posting {
   target: Target,  // For those days.
 }
 
+pub spec fn Posting.is_for(self, manager: Str, hotel: Str, year: Int) -> Bool {
+  @manager == manager and @hotel == hotel and @year == year
+}
+
 // The postings in the years `first..=last`, in order of manager, year and hotel.
 pub fn postings(tenures: [Tenure], first: Int, last: Int) -> List<Posting> {
-  refuse_overlaps(tenures)
-
-  var stays = Map<(Name, Year, Name), List<Stay>>()
-  for tenure in tenures {
-    for year in max(first, tenure.from.year)..=min(last, tenure.to?.year else last) {
-      stay = Stay { days: tenure.days_in(year), target_bonus: tenure.target_bonus }
-      stays.get_or_insert((tenure.manager, year, tenure.hotel), []).push(stay)
-    }
+  claim if succeeds {
+    every posting in result { posting.is_from(tenures) and first <= posting.year <= last }
   }
 
-  var found = stays.map(((manager, year, hotel), parts) => Posting {
+  claim if succeeds { result.all_distinct(posting => key_of(posting)) }
+  claim if succeeds { has_every_posting(result, tenures, first, last) }
+
+  refuse_overlaps(tenures)
+
+  services = total_service(tenures, first, last)
+  var found = services.map(((manager, year, hotel), service) => Posting {
     manager,
     year,
     hotel,
-    days: parts.sum(stay => stay.days),
-    target: prorated_target(parts, year),
+    days: service.days,
+    target: prorated_target(service.target_days, year),
   })
 
+  spec unsorted = found
+  prove every at, entry in services.entry_list() {
+    key_of(unsorted[at]) == entry.key and unsorted[at].is_from(tenures)
+  }
+
+  prove every posting in unsorted { posting.is_from(tenures) and first <= posting.year <= last }
+  prove unsorted.all_distinct(posting => key_of(posting))
+  prove every tenure in tenures {
+    every year: Year {
+      if first <= year <= last and tenure.reaches(year) {
+        services.has((tenure.manager, year, tenure.hotel))
+      }
+    }
+  }
+
+  prove has_every_posting(unsorted, tenures, first, last)
+
   found.sort_by(posting => (posting.manager[..], posting.year, posting.hotel[..]))
+  proof permutation_distinct(found, unsorted, posting => key_of(posting))
+  prove every posting in unsorted { found.has(posting) }
   found
 }
 
-// The part of a tenure that falls in one year.
-data Stay { days: Int, target_bonus: Target }
+// A manager, a year and a hotel.
+pub type PostingKey = (Name, Year, Name)
+
+pub spec fn key_of(posting: Posting) -> PostingKey {
+  (posting.manager, posting.year, posting.hotel)
+}
+
+// The days of a posting, and the sum of the yearly target on each of them.
+data Service { days: Int = 0, target_days: Money = 0 }
+
+fn total_service(tenures: [Tenure], first: Int, last: Int) -> Map<PostingKey, Service> {
+  claim are_totals(result, tenures, first, last)
+
+  var services = Map<PostingKey, Service>()
+  for at, tenure in tenures {
+    invariant are_totals(services, tenures[..at], first, last)
+
+    add_service(edit services, tenure, first, last)
+  }
+
+  services
+}
+
+fn add_service(edit services: Map<PostingKey, Service>, tenure: Tenure, first: Int, last: Int) {
+  claim is_added(old services, services, tenure, first, last)
+
+  for year in max(first, tenure.from.year)..min(last, tenure.to?.year else last) + 1 {
+    invariant is_added(old services, services, tenure, first, min(year - 1, last))
+
+    days = tenure.days_in(year)
+    edit service = services.get_or_insert((tenure.manager, year, tenure.hotel), Service {})
+    service.days += days
+    service.target_days += tenure.target_bonus * days
+  }
+}
 
 // This rounds once, so that splitting a tenure in two doesn't change the target.
-fn prorated_target(stays: [Stay], year: Year) -> Target {
-  weighted: Money = stays.sum(stay => stay.target_bonus * stay.days)
-  weighted.div(last_day(year).day_of_year(), :half_up)
+fn prorated_target(target_days: Money, year: Year) -> Target {
+  claim is_prorated(result, target_days.units, year)
+
+  target_days.div(last_day(year).day_of_year(), :half_up)
 }
 
 // The tenure has to reach into the year.
 fn Tenure.days_in(self, year: Year) -> Int {
+  claim result == days_served(self, year)
+
   start = max(@from, Date { year, month: 1, day: 1 })
   end = min(@to else last_day(year), last_day(year))
   time.days_between(start, end) + 1
@@ -78,6 +137,103 @@ fn refuse_overlaps(tenures: [Tenure]) {
     later = ordered[at]
     if earlier.hotel == later.hotel and later.from <= (earlier.to else later.from) {
       fail Problem.overlapping_tenures(later.hotel, later.from)
+    }
+  }
+}
+
+// The rest is what the claims above mean.
+
+pub spec fn Tenure.reaches(self, year: Int) -> Bool { @from.year <= year <= (@to?.year else year) }
+
+// Whether this tenure has the manager at the hotel at any time in the year.
+spec fn Tenure.places(self, manager: Str, hotel: Str, year: Int) -> Bool {
+  @manager == manager and @hotel == hotel and @reaches(year)
+}
+
+pub spec fn ran(tenures: [Tenure], manager: Str, hotel: Str, year: Int) -> Bool {
+  any tenure in tenures { tenure.places(manager, hotel, year) }
+}
+
+// The manager really was there, and the days and the target are from all of their tenures there.
+pub spec fn Posting.is_from(self, tenures: [Tenure]) -> Bool {
+  ran(tenures, @manager, @hotel, @year)
+    and @days == days_in_post(tenures, key_of(self))
+    and is_prorated(@target, target_cent_days(tenures, key_of(self)), @year)
+}
+
+pub spec fn has_every_posting(all: [Posting], tenures: [Tenure], first: Int, last: Int) -> Bool {
+  every tenure in tenures {
+    every year: Year {
+      if first <= year <= last and tenure.reaches(year) {
+        any posting in all { posting.is_for(tenure.manager, tenure.hotel, year) }
+      }
+    }
+  }
+}
+
+spec fn days_in_post(tenures: [Tenure], key: PostingKey) -> Int {
+  tenures.sum(tenure => days_toward(tenure, key))
+}
+
+spec fn target_cent_days(tenures: [Tenure], key: PostingKey) -> Int {
+  tenures.sum(tenure => cent_days_toward(tenure, key))
+}
+
+spec fn days_toward(tenure: Tenure, key: PostingKey) -> Int {
+  (manager, year, hotel) = key
+  if tenure.places(manager, hotel, year) { days_served(tenure, year) } else { 0 }
+}
+
+spec fn cent_days_toward(tenure: Tenure, key: PostingKey) -> Int {
+  tenure.target_bonus.units * days_toward(tenure, key)
+}
+
+spec fn days_served(tenure: Tenure, year: Year) -> Int {
+  opaque
+  year_end = time.epoch_day(Date { year, month: 12, day: 31 })
+  end = if tenure.to is some(to) { min(time.epoch_day(to), year_end) } else { year_end }
+  end - max(time.epoch_day(tenure.from), time.epoch_day(Date { year, month: 1, day: 1 })) + 1
+}
+
+// The target is the average over the year's days, to the nearest cent, with a half rounded up.
+spec fn is_prorated(target: Money, cent_days: Int, year: Int) -> Bool {
+  length = if time.is_leap_year(year) { 366 } else { 365 }
+  -length < 2 * (target.units * length - cent_days) <= length
+}
+
+spec fn are_totals(
+  services: Map<PostingKey, Service>,
+  tenures: [Tenure],
+  first: Int,
+  last: Int,
+) -> Bool {
+  every key: PostingKey {
+    (manager, year, hotel) = key
+    service = services.get(key) else Service {}
+    services.has(key) == (first <= year <= last and ran(tenures, manager, hotel, year))
+      and if first <= year <= last {
+        service.days == days_in_post(tenures, key)
+          and service.target_days.units == target_cent_days(tenures, key)
+      }
+  }
+}
+
+spec fn is_added(
+  before: Map<PostingKey, Service>,
+  after: Map<PostingKey, Service>,
+  tenure: Tenure,
+  first: Int,
+  last: Int,
+) -> Bool {
+  every key: PostingKey {
+    (manager, year, hotel) = key
+    was = before.get(key) else Service {}
+    if first <= year <= last and tenure.places(manager, hotel, year) {
+      after.get(key) is some(now)
+        and now.days == was.days + days_toward(tenure, key)
+        and now.target_days.units == was.target_days.units + cent_days_toward(tenure, key)
+    } else {
+      after.get(key) == before.get(key)
     }
   }
 }
