@@ -4,7 +4,7 @@ import ./ranking { rank_among }
 import ./restatement { Restatement }
 import ./results { Figures, Measure }
 import ./tenures { Posting, Target }
-import ./terms { Hurdle, Place, Rate, Terms }
+import ./terms { Hurdle, Place, Rate, Terms, cents_at }
 import ./units { Money }
 
 // What a posting earns on one set of figures.
@@ -19,9 +19,16 @@ pub data Assessment {
 
 pub fn Assessment.total(self) -> Money { @for_profit + @for_guests + @for_rank }
 
+// The amount is what the terms pay for these figures and this rank.
+pub spec fn Assessment.is_earned(self, terms: Terms, posting: Posting) -> Bool {
+  @for_profit.units + @for_guests.units + @for_rank.units
+    == terms.cents_earned(posting.target, posting.days, @figures, @rank)
+}
+
 fn assess(terms: Terms, posting: Posting, figures: Figures, rank: Int) -> Assessment {
   claim result.figures == figures and result.rank == rank and result.total() >= 0
   claim terms.hurdles.are_met(figures, posting.days) or result.total() == 0
+  claim result.is_earned(terms, posting)
 
   missed_hurdles = terms.hurdles.missed(figures, posting.days)
   target: Target = if missed_hurdles.is_empty() { posting.target } else { 0 }
@@ -37,6 +44,8 @@ fn assess(terms: Terms, posting: Posting, figures: Figures, rank: Int) -> Assess
 
 // Half a cent is rounded up.
 fn share(target: Target, rate: Rate) -> Money {
+  claim result.units == cents_at(target, rate.units)
+
   target.mul_div(rate.units, 10_000, :half_up) else panic("ten times a target fits in Money")
 }
 
