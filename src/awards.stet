@@ -4,7 +4,7 @@ import ./ranking { rank_among }
 import ./restatement { Restatement }
 import ./results { Figures, Measure }
 import ./tenures { Posting, Target }
-import ./terms { Hurdle, Place, Rate, Terms, cents_at }
+import ./terms { Hurdle, Rate, Terms, cents_at }
 import ./units { Money }
 
 // What a posting earns on one set of figures.
@@ -17,12 +17,19 @@ pub data Assessment {
   for_rank: Money,
 }
 
-pub fn Assessment.total(self) -> Money { @for_profit + @for_guests + @for_rank }
+pub fn Assessment.total(self) -> Money {
+  claim result.units == @cents()
+
+  @for_profit + @for_guests + @for_rank
+}
+
+internal spec fn Assessment.cents(self) -> Int {
+  @for_profit.units + @for_guests.units + @for_rank.units
+}
 
 // The amount is what the terms pay for these figures and this rank.
-pub spec fn Assessment.is_earned(self, terms: Terms, posting: Posting) -> Bool {
-  @for_profit.units + @for_guests.units + @for_rank.units
-    == terms.cents_earned(posting.target, posting.days, @figures, @rank)
+internal spec fn Assessment.is_earned(self, terms: Terms, posting: Posting) -> Bool {
+  @cents() == terms.cents_earned(posting.target, posting.days, @figures, @rank)
 }
 
 fn assess(terms: Terms, posting: Posting, figures: Figures, rank: Int) -> Assessment {
@@ -63,9 +70,14 @@ pub fn Award.is_protected(self) -> Bool { @protected_floor is not none }
 // What the manager is entitled to now.
 pub fn Award.revised(self) -> Money {
   claim result >= @restated.total() and (@is_protected() or result == @restated.total())
+  claim result.units == @revised_cents()
 
   floor = @protected_floor else return @restated.total()
   max(floor.total(), @restated.total())
+}
+
+internal spec fn Award.revised_cents(self) -> Int {
+  max(@restated.cents(), (@protected_floor else @restated).cents())
 }
 
 // The difference has three causes, which add up to `revised() - original.total()`.
@@ -90,24 +102,8 @@ pub fn recalculate(
 ) -> Award {
   require 0 <= at < results.original.hotels.size
 
-  claim result.posting == posting and result.is_protected() == (own_hotels is not none)
-  claim result.original.figures == results.original.hotels[at]
-  claim result.restated.figures == results.restated.hotels[at]
-  claim result.is_ranked_by(results) and result.keeps_protection() and result.keeps_hurdles(terms)
+  claim result.posting == posting and result.is_recalculated(terms, results, at, own_hotels)
   claim result.original.total() >= 0 and result.revised() >= 0
-
-  // A protected manager gets at least what they would if only this hotel had been corrected, and at
-  // least what they would if only their own hotels had been.
-  claim if own_hotels is some(own) {
-    corrected = results.restated.hotels[at]
-    mixed = results.original.hotels.with_item_at(at, corrected)
-    every rank: Place {
-      if rank == rank_among(mixed, corrected, results.original.measure)
-          or rank == results.rank_among_mix(own.keys(), corrected) {
-        result.revised() >= assess(terms, posting, corrected, rank).total()
-      }
-    }
-  }
 
   before = results.original.hotels[at]
   after = results.restated.hotels[at]
@@ -127,6 +123,42 @@ pub fn recalculate(
     restated: assess(terms, posting, after, results.restated.rank(after)),
     protected_floor,
   }
+}
+
+internal spec fn Award.is_recalculated(
+  self,
+  terms: Terms,
+  results: Restatement,
+  at: Int,
+  own_hotels: Set<Int>?,
+) -> Bool {
+  opaque
+  corrected = results.restated.hotels[at]
+  alone = results.original.hotels.with_item_at(at, corrected)
+  @original.figures == results.original.hotels[at]
+    and @restated.figures == corrected
+    and @is_ranked_by(results)
+    and @own_correction_only.rank == rank_among(alone, corrected, results.original.measure)
+    and @is_earned(terms)
+    and @keeps_hurdles(terms)
+    and @is_protected() == (own_hotels is not none)
+    and @keeps_protection()
+    and if own_hotels is some(own) {
+      @is_best_of_three(terms, results.rank_among_mix(own.keys(), corrected))
+    }
+}
+
+internal spec fn Award.is_earned(self, terms: Terms) -> Bool {
+  @original.is_earned(terms, @posting)
+    and @own_correction_only.is_earned(terms, @posting)
+    and @restated.is_earned(terms, @posting)
+    and @own_correction_only.figures == @restated.figures
+}
+
+// `rank_together` is the rank if only the manager's own hotels had been corrected.
+internal spec fn Award.is_best_of_three(self, terms: Terms, rank_together: Int) -> Bool {
+  together = terms.cents_earned(@posting.target, @posting.days, @restated.figures, rank_together)
+  @revised_cents() == max(@restated.cents(), max(@own_correction_only.cents(), together))
 }
 
 internal spec fn Award.is_ranked_by(self, results: Restatement) -> Bool {
@@ -159,10 +191,12 @@ spec fn are_tied(a: Figures, b: Figures, measure: Measure) -> Bool {
 
 // A protected manager whose own hotel wasn't corrected loses nothing.
 pub spec fn Award.keeps_protection(self) -> Bool {
-  if @is_protected() and @original.figures == @restated.figures { @revised() >= @original.total() }
+  if @is_protected() and @original.figures == @restated.figures {
+    @revised_cents() >= @original.cents()
+  }
 }
 
 // Not even protection pays for a year that misses a hurdle.
 pub spec fn Award.keeps_hurdles(self, terms: Terms) -> Bool {
-  terms.hurdles.are_met(@restated.figures, @posting.days) or @revised() == 0
+  terms.hurdles.are_met(@restated.figures, @posting.days) or @revised_cents() == 0
 }

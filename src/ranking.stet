@@ -15,6 +15,19 @@ pub spec fn rank_among(hotels: [Figures], hotel: Figures, measure: Measure) -> I
   1 + hotels.count(other => is_ahead(other, hotel, measure))
 }
 
+// The rank if only some hotels' years had been corrected. The two lists may be in any order.
+pub spec fn rank_if_only(
+  original: [Figures],
+  restated: [Figures],
+  is_corrected: fn(Figures) -> Bool,
+  hotel: Figures,
+  measure: Measure,
+) -> Int {
+  1
+    + original.count(other => not is_corrected(other) and is_ahead(other, hotel, measure))
+    + restated.count(other => is_corrected(other) and is_ahead(other, hotel, measure))
+}
+
 // The hotels that are ranked together: a year and a peer group.
 type League = (Year, Text)
 

@@ -1,13 +1,19 @@
 // Checks that the inputs fit together, recalculates every award, and settles with each manager.
 
+part proofs/reopening
+
 import time { Date, Year }
 import ./awards { Award, recalculate }
 import ./plan { Plan }
 import ./problem { Problem }
 import ./restatement { Restatement }
 import ./results { Figures }
+import ./rules {
+  Inputs, has_own_figures, has_right_protection, has_right_ranks, is_right, rank_alone,
+  rank_together,
+}
 import ./statements { Statement }
-import ./tenures { Posting, Tenure, postings }
+import ./tenures { Posting, Tenure, has_every_posting, postings, ran }
 import ./units { Money }
 
 pub fn restate(
@@ -17,29 +23,28 @@ pub fn restate(
   tenures: [Tenure],
   today: Date,
 ) -> List<Statement> {
+  spec inputs = Inputs { plan, original, restated, tenures, today }
   claim if succeeds {
-    results = Restatement(original, restated, plan.terms.rank_by)
     every statement in result {
       statement.is_under(plan, today)
-        and every award in statement.awards { follows_the_plan(award, plan, results) }
+        and every award in statement.awards { is_right(award, inputs) }
     }
   }
 
-  results = Restatement(original, restated, plan.terms.rank_by)
-  awards = recalculate_all(plan, results, tenures, today)
+  awards = recalculate_all(plan, original, restated, tenures, today)
   refuse_overflow(awards)
 
   var statements = List<Statement>()
   for manager, own in awards.group_by(award => award.posting.manager) {
     invariant every statement in statements {
       statement.is_under(plan, today)
-        and every award in statement.awards { follows_the_plan(award, plan, results) }
+        and every award in statement.awards { is_right(award, inputs) }
     }
 
     prove every award in own { awards.has(award) }
-    prove every award in own { follows_the_plan(award, plan, results) }
+    prove every award in own { is_right(award, inputs) }
     next = Statement(manager, own, plan, today)
-    prove every award in next.awards { follows_the_plan(award, plan, results) }
+    prove every award in next.awards { is_right(award, inputs) }
     statements.push(next)
   }
 
@@ -48,15 +53,18 @@ pub fn restate(
 
 fn recalculate_all(
   plan: Plan,
-  results: Restatement,
+  original: [Figures],
+  restated: [Figures],
   tenures: [Tenure],
   today: Date,
 ) -> List<Award> {
+  spec inputs = Inputs { plan, original, restated, tenures, today }
   claim if succeeds {
-    every award in result { follows_the_plan(award, plan, results) }
+    every award in result { is_right(award, inputs) }
   }
 
-  years = Set.of(results.original.hotels.map(row => row.year))
+  results = Restatement(original, restated, plan.terms.rank_by)
+  years = Set.of(original.map(row => row.year))
   refuse_years_outside(plan, years, today)
   refuse_unknown_protected(plan, tenures)
 
@@ -65,7 +73,7 @@ fn recalculate_all(
   hotels_run = positions_by_manager(all_postings, results)
   var awards = List<Award>()
   for posting in all_postings {
-    invariant every award in awards { follows_the_plan(award, plan, results) }
+    invariant every award in awards { is_right(award, inputs) }
 
     if results.position(posting.hotel, posting.year) is some(at) {
       own_hotels: Set<Int>? = if protected.has(posting.manager) {
@@ -74,7 +82,15 @@ fn recalculate_all(
         none
       }
 
-      awards.push(recalculate(plan.terms, results, at, posting, own_hotels))
+      prove if own_hotels is some(own) { are_own_hotels(own, posting, results, tenures) } by {
+        if own_hotels is some(own) {
+          own_hotels_are_found(own, posting, results, all_postings, inputs)
+        }
+      }
+
+      award = recalculate(plan.terms, results, at, posting, own_hotels)
+      proof recalculation_is_right(award, results, at, own_hotels, inputs)
+      awards.push(award)
     } else if years.has(posting.year) {
       fail Problem.missing_results(:original, posting.hotel, posting.year)
     } else if plan.is_partly_paid(posting.year, today) {
@@ -88,20 +104,19 @@ fn recalculate_all(
 
 // Where the results have the hotels that each manager ran in each year.
 fn positions_by_manager(all: [Posting], results: Restatement) -> Map<(Text, Year), Set<Int>> {
+  claim every key: (Text, Year) { are_positions(result.get(key), key, all, results) }
+
   var positions = Map<(Text, Year), Set<Int>>()
-  for posting in all {
+  for done, posting in all {
+    invariant every key: (Text, Year) {
+      are_positions(positions.get(key), key, all[..done], results)
+    }
+
     at = results.position(posting.hotel, posting.year) else continue
     positions.get_or_insert((posting.manager, posting.year), Set()).add(at)
   }
 
   positions
-}
-
-spec fn follows_the_plan(award: Award, plan: Plan, results: Restatement) -> Bool {
-  award.is_protected() == plan.protected.has(award.posting.manager)
-    and award.is_ranked_by(results)
-    and award.keeps_protection()
-    and award.keeps_hurdles(plan.terms)
 }
 
 fn refuse_years_outside(plan: Plan, years: Set<Year>, today: Date) {

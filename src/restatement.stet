@@ -2,7 +2,7 @@
 
 import time { Year }
 import ./problem { Problem, ResultSet }
-import ./ranking { Standings, is_ahead, rank_among }
+import ./ranking { Standings, is_ahead, rank_among, rank_if_only }
 import ./results { Figures, Measure, has_no_repeats }
 
 // A hotel's year is at the same position in both sets.
@@ -100,6 +100,60 @@ pub spec fn Restatement.rank_among_mix(self, corrected: [Int], hotel: Figures) -
     other = if corrected.has(at) { @restated.hotels[at] } else { @original.hotels[at] }
     is_ahead(other, hotel, @original.measure)
   })
+}
+
+// The next three give ranks in terms of the rows as they were given, and not their positions.
+pub proof fn Restatement.rank_ignores_order(
+  self,
+  original: [Figures],
+  restated: [Figures],
+  hotel: Figures,
+) {
+  spec measure = @original.measure
+
+  require @is_of(original, restated, measure)
+
+  claim rank_among(@restated.hotels, hotel, measure) == rank_among(restated, hotel, measure)
+}
+
+pub proof fn Restatement.one_is_corrected(
+  self,
+  original: [Figures],
+  restated: [Figures],
+  at: Int,
+  hotel: Figures,
+) {
+  require @is_of(original, restated, @original.measure) and @restated.hotels.get(at) == hotel
+
+  spec measure = @original.measure
+  claim rank_among(original.with_item_at(at, hotel), hotel, measure)
+    == rank_if_only(original, restated, row => row.is_for(hotel.hotel, hotel.year), hotel, measure)
+
+  @some_are_corrected(original, restated, [at], row => row.is_for(hotel.hotel, hotel.year), hotel)
+  nothing_corrected(self, hotel)
+  one_more_corrected(self, [at], 0, hotel)
+}
+
+pub proof fn Restatement.some_are_corrected(
+  self,
+  original: [Figures],
+  restated: [Figures],
+  positions: [Int],
+  is_corrected: fn(Figures) -> Bool,
+  hotel: Figures,
+) {
+  require @is_of(original, restated, @original.measure)
+  require every at, row in original {
+    is_corrected(row) == is_corrected(@restated.hotels[at])
+      and (row.year != hotel.year or positions.has(at) == is_corrected(row))
+  }
+
+  spec measure = @original.measure
+  claim @rank_among_mix(positions, hotel)
+    == rank_if_only(original, restated, is_corrected, hotel, measure)
+
+  prove @rank_among_mix(positions, hotel)
+    == rank_if_only(original, @restated.hotels, is_corrected, hotel, measure)
 }
 
 proof fn nothing_corrected(results: Restatement, hotel: Figures) {

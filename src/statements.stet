@@ -51,8 +51,8 @@ pub spec fn Statement.is_under(self, plan: Plan, today: Date) -> Bool {
 }
 
 spec fn is_account_of(account: Account, award: Award, plan: Plan, today: Date) -> Bool {
-  account.original == award.original.total()
-    and account.revised == award.revised()
+  account.original.units == award.original.cents()
+    and account.revised.units == award.revised_cents()
     and account.follows(plan.schedule, award.posting.year, plan.reclaim_within_months, today)
     and lists_payments_to_come(
       account.unpaid, account.planned, award.posting.hotel, award.posting.year, today,

@@ -1,0 +1,79 @@
+// Why the statements keep the rules in rules.stet.
+
+part of reopening
+
+spec fn are_positions(
+  found: Set<Int>?,
+  key: (Text, Year),
+  all: [Posting],
+  results: Restatement,
+) -> Bool {
+  (manager, year) = key
+  every at, row in results.original.hotels {
+    (found is some(own) and own.has(at))
+      == (row.year == year and any posting in all { posting.is_for(manager, row.hotel, year) })
+  }
+}
+
+// These are the positions of the hotels that the posting's manager ran in its year.
+spec fn are_own_hotels(
+  own: Set<Int>,
+  posting: Posting,
+  results: Restatement,
+  tenures: [Tenure],
+) -> Bool {
+  every at, row in results.original.hotels {
+    own.has(at) == (row.year == posting.year and ran(tenures, posting.manager, row.hotel, row.year))
+  }
+}
+
+proof fn own_hotels_are_found(
+  own: Set<Int>,
+  posting: Posting,
+  results: Restatement,
+  all: [Posting],
+  inputs: Inputs,
+) {
+  require are_positions(own, (posting.manager, posting.year), all, results)
+  require inputs.plan.first_year <= posting.year < inputs.today.year
+  require every other in all { other.is_from(inputs.tenures) }
+  require has_every_posting(all, inputs.tenures, inputs.plan.first_year, inputs.today.year - 1)
+  claim are_own_hotels(own, posting, results, inputs.tenures)
+}
+
+// `recalculate` speaks of positions, and this restates its claims in terms of the inputs.
+proof fn recalculation_is_right(
+  award: Award,
+  results: Restatement,
+  at: Int,
+  own_hotels: Set<Int>?,
+  inputs: Inputs,
+) {
+  require results.is_of(inputs.original, inputs.restated, inputs.plan.terms.rank_by)
+  require 0 <= at < results.original.hotels.size
+  require results.original.hotels[at].is_for(award.posting.hotel, award.posting.year)
+  require award.posting.is_from(inputs.tenures)
+  require (own_hotels is not none) == inputs.plan.protected.has(award.posting.manager)
+  require if own_hotels is some(own) { are_own_hotels(own, award.posting, results, inputs.tenures) }
+  require award.is_recalculated(inputs.plan.terms, results, at, own_hotels)
+  claim is_right(award, inputs)
+
+  measure = inputs.plan.terms.rank_by
+  hotel = award.restated.figures
+  results.rank_ignores_order(inputs.original, inputs.restated, hotel)
+  results.one_is_corrected(inputs.original, inputs.restated, at, hotel)
+  prove has_own_figures(award, inputs)
+  prove has_right_ranks(award, inputs)
+  if own_hotels is some(own) {
+    manager = award.posting.manager
+    results.some_are_corrected(
+      inputs.original,
+      inputs.restated,
+      own.keys(),
+      row => ran(inputs.tenures, manager, row.hotel, row.year),
+      hotel,
+    )
+  }
+
+  prove has_right_protection(award, inputs)
+}

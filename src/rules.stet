@@ -1,0 +1,78 @@
+// What `restate` promises, in terms of only its arguments and the statements that it returns.
+
+import time { Date }
+import ./awards { Award }
+import ./plan { Plan }
+import ./ranking { rank_among, rank_if_only }
+import ./results { Figures }
+import ./tenures { Tenure, ran }
+
+pub spec data Inputs {
+  plan: Plan,
+  original: List<Figures>,
+  restated: List<Figures>,
+  tenures: List<Tenure>,
+  today: Date,
+}
+
+pub spec fn is_right(award: Award, inputs: Inputs) -> Bool {
+  opaque
+  award.posting.is_from(inputs.tenures)
+    and has_own_figures(award, inputs)
+    and has_right_ranks(award, inputs)
+    and award.is_earned(inputs.plan.terms)
+    and award.keeps_hurdles(inputs.plan.terms)
+    and has_right_protection(award, inputs)
+}
+
+// Its figures are the rows that were given for its own hotel and year.
+pub spec fn has_own_figures(award: Award, inputs: Inputs) -> Bool {
+  posting = award.posting
+  inputs.original.has(award.original.figures)
+    and inputs.restated.has(award.restated.figures)
+    and award.original.figures.is_for(posting.hotel, posting.year)
+    and award.restated.figures.is_for(posting.hotel, posting.year)
+}
+
+pub spec fn has_right_ranks(award: Award, inputs: Inputs) -> Bool {
+  measure = inputs.plan.terms.rank_by
+  award.original.rank == rank_among(inputs.original, award.original.figures, measure)
+    and award.restated.rank == rank_among(inputs.restated, award.restated.figures, measure)
+    and award.own_correction_only.rank == rank_alone(award.restated.figures, inputs)
+}
+
+// A protected manager gets the best of the restated award, the one for correcting only this hotel,
+// and the one for correcting only the hotels that they ran. Anyone else gets the restated award.
+pub spec fn has_right_protection(award: Award, inputs: Inputs) -> Bool {
+  manager = award.posting.manager
+  award.is_protected() == inputs.plan.protected.has(manager)
+    and award.keeps_protection()
+    and if award.is_protected() {
+      award.is_best_of_three(
+        inputs.plan.terms,
+        rank_together(award.restated.figures, manager, inputs),
+      )
+    }
+}
+
+// A hotel's rank if it had been corrected, and no other had.
+pub spec fn rank_alone(hotel: Figures, inputs: Inputs) -> Int {
+  rank_if_only(
+    inputs.original,
+    inputs.restated,
+    row => row.is_for(hotel.hotel, hotel.year),
+    hotel,
+    inputs.plan.terms.rank_by,
+  )
+}
+
+// A hotel's rank if only the hotels that this manager ran had been corrected.
+pub spec fn rank_together(hotel: Figures, manager: Str, inputs: Inputs) -> Int {
+  rank_if_only(
+    inputs.original,
+    inputs.restated,
+    row => ran(inputs.tenures, manager, row.hotel, row.year),
+    hotel,
+    inputs.plan.terms.rank_by,
+  )
+}
