@@ -18,7 +18,16 @@ pub Plan is Json
 
 // Whether a bonus for this year would have some portions paid and some still to come.
 internal fn Plan.is_partly_paid(self, year: Year, today: Date) -> Bool {
+  claim if succeeds { result == @is_still_paying(year, today) }
+
   planned = payments(@schedule, year, 0)
   planned.any(payment => payment.is_paid(today))
     and not planned.all(payment => payment.is_paid(today))
+}
+
+// An instalment is due at the end of its month, so it has been paid once a later month has begun.
+internal spec fn Plan.is_still_paying(self, year: Int, today: Date) -> Bool {
+  month = (today.year - year - 1) * 12 + today.month
+  (any instalment in @schedule { instalment.months_after_year_end < month })
+    and any instalment in @schedule { instalment.months_after_year_end >= month }
 }

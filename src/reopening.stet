@@ -8,12 +8,9 @@ import ./plan { Plan }
 import ./problem { Problem }
 import ./restatement { Restatement }
 import ./results { Figures }
-import ./rules {
-  Inputs, has_own_figures, has_right_protection, has_right_ranks, is_right, rank_alone,
-  rank_together,
-}
+import ./rules { Inputs }
 import ./statements { Statement }
-import ./tenures { Posting, Tenure, has_every_posting, postings, ran }
+import ./tenures { Posting, Tenure, has_every_posting, key_of, postings, ran }
 import ./units { Money }
 
 pub fn restate(
@@ -25,27 +22,54 @@ pub fn restate(
 ) -> List<Statement> {
   spec inputs = Inputs { plan, original, restated, tenures, today }
   claim if succeeds {
-    every statement in result {
-      statement.is_under(plan, today)
-        and every award in statement.awards { is_right(award, inputs) }
-    }
+    rules.are_one_each(result) and rules.leave_nothing_out(result, inputs)
+  }
+
+  claim if succeeds {
+    every statement in result { rules.is_sound(statement, inputs) }
   }
 
   awards = recalculate_all(plan, original, restated, tenures, today)
   refuse_overflow(awards)
 
+  statements = gather(awards, plan, today)
+  prove every statement in statements { rules.is_sound(statement, inputs) } by {
+    own_awards_are_sound(statement, awards, inputs)
+  }
+
+  proof gathering_loses_nothing(statements, awards, inputs)
+  statements
+}
+
+// A statement for each manager, in the order of their first awards.
+fn gather(awards: [Award], plan: Plan, today: Date) -> List<Statement> {
+  claim if succeeds { rules.are_one_each(result) }
+  claim if succeeds {
+    every statement in result {
+      holds_own_awards(statement, awards) and statement.is_under(plan, today)
+    }
+  }
+
+  claim if succeeds {
+    every award in awards {
+      any statement in result { statement.manager == award.posting.manager }
+    }
+  }
+
+  groups = awards.group_by(award => award.posting.manager)
   var statements = List<Statement>()
-  for manager, own in awards.group_by(award => award.posting.manager) {
+  for manager, own in groups {
     invariant every statement in statements {
-      statement.is_under(plan, today)
-        and every award in statement.awards { is_right(award, inputs) }
+      holds_own_awards(statement, awards) and statement.is_under(plan, today)
     }
 
-    prove every award in own { awards.has(award) }
-    prove every award in own { is_right(award, inputs) }
-    next = Statement(manager, own, plan, today)
-    prove every award in next.awards { is_right(award, inputs) }
-    statements.push(next)
+    invariant rules.are_one_each(statements)
+    invariant every statement in statements { not _rest.has(statement.manager) }
+    invariant every name, _ in groups {
+      _rest.has(name) or any statement in statements { statement.manager == name }
+    }
+
+    statements.push(Statement(manager, own, plan, today))
   }
 
   statements
@@ -60,8 +84,11 @@ fn recalculate_all(
 ) -> List<Award> {
   spec inputs = Inputs { plan, original, restated, tenures, today }
   claim if succeeds {
-    every award in result { is_right(award, inputs) }
+    every award in result { rules.is_right(award, inputs) }
   }
+
+  claim if succeeds { result.all_distinct(award => key_of(award.posting)) }
+  claim if succeeds { has_every_award(result, inputs) }
 
   results = Restatement(original, restated, plan.terms.rank_by)
   years = Set.of(original.map(row => row.year))
@@ -72,8 +99,11 @@ fn recalculate_all(
   all_postings = postings(tenures, plan.first_year, today.year - 1)
   hotels_run = positions_by_manager(all_postings, results)
   var awards = List<Award>()
-  for posting in all_postings {
-    invariant every award in awards { is_right(award, inputs) }
+  for done, posting in all_postings {
+    invariant every award in awards { rules.is_right(award, inputs) }
+    invariant every award in awards { all_postings[..done].has(award.posting) }
+    invariant awards.all_distinct(award => key_of(award.posting))
+    invariant are_awarded(all_postings[..done], awards, inputs)
 
     if results.position(posting.hotel, posting.year) is some(at) {
       own_hotels: Set<Int>? = if protected.has(posting.manager) {
@@ -99,6 +129,7 @@ fn recalculate_all(
     }
   }
 
+  proof postings_cover_tenures(all_postings, awards, inputs)
   awards
 }
 
@@ -120,6 +151,8 @@ fn positions_by_manager(all: [Posting], results: Restatement) -> Map<(Text, Year
 }
 
 fn refuse_years_outside(plan: Plan, years: Set<Year>, today: Date) {
+  claim succeeds == every year in years { plan.first_year <= year < today.year }
+
   for year in years {
     if year < plan.first_year { fail Problem.year_before_plan(year) }
     if year >= today.year { fail Problem.year_not_over(year, today) }

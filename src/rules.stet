@@ -1,11 +1,12 @@
 // What `restate` promises, in terms of only its arguments and the statements that it returns.
 
-import time { Date }
+import time { Date, Year }
 import ./awards { Award }
 import ./plan { Plan }
 import ./ranking { rank_among, rank_if_only }
 import ./results { Figures }
-import ./tenures { Tenure, ran }
+import ./statements { Statement }
+import ./tenures { Tenure, key_of, ran }
 
 pub spec data Inputs {
   plan: Plan,
@@ -13,6 +14,46 @@ pub spec data Inputs {
   restated: List<Figures>,
   tenures: List<Tenure>,
   today: Date,
+}
+
+// Nobody has two statements.
+pub spec fn are_one_each(statements: [Statement]) -> Bool {
+  statements.all_distinct(statement => statement.manager)
+}
+
+// It has only its manager's awards, once each. Each is right, and is in the settlement.
+pub spec fn is_sound(statement: Statement, inputs: Inputs) -> Bool {
+  opaque
+  statement.awards.size > 0
+    and statement.awards.all_distinct(award => key_of(award.posting))
+    and statement.is_under(inputs.plan, inputs.today)
+    and every award in statement.awards {
+      award.posting.manager == statement.manager and is_right(award, inputs)
+    }
+}
+
+// Each year of each tenure has an award in its manager's statement, unless it may be left out.
+pub spec fn leave_nothing_out(statements: [Statement], inputs: Inputs) -> Bool {
+  every tenure in inputs.tenures {
+    every year: Year {
+      if tenure.reaches(year) and needs_awards(year, inputs) {
+        any statement in statements {
+          statement.manager == tenure.manager and has_award(statement.awards, tenure, year)
+        }
+      }
+    }
+  }
+}
+
+// The results have this year, or it's over and the plan is part of the way through paying for it.
+pub spec fn needs_awards(year: Int, inputs: Inputs) -> Bool {
+  (any row in inputs.original { row.year == year })
+    or (inputs.plan.first_year <= year < inputs.today.year
+      and inputs.plan.is_still_paying(year, inputs.today))
+}
+
+pub spec fn has_award(awards: [Award], tenure: Tenure, year: Int) -> Bool {
+  any award in awards { award.posting.is_for(tenure.manager, tenure.hotel, year) }
 }
 
 pub spec fn is_right(award: Award, inputs: Inputs) -> Bool {

@@ -56,14 +56,14 @@ proof fn recalculation_is_right(
   require (own_hotels is not none) == inputs.plan.protected.has(award.posting.manager)
   require if own_hotels is some(own) { are_own_hotels(own, award.posting, results, inputs.tenures) }
   require award.is_recalculated(inputs.plan.terms, results, at, own_hotels)
-  claim is_right(award, inputs)
+  claim rules.is_right(award, inputs)
 
   measure = inputs.plan.terms.rank_by
   hotel = award.restated.figures
   results.rank_ignores_order(inputs.original, inputs.restated, hotel)
   results.one_is_corrected(inputs.original, inputs.restated, at, hotel)
-  prove has_own_figures(award, inputs)
-  prove has_right_ranks(award, inputs)
+  prove rules.has_own_figures(award, inputs)
+  prove rules.has_right_ranks(award, inputs)
   if own_hotels is some(own) {
     manager = award.posting.manager
     results.some_are_corrected(
@@ -75,5 +75,52 @@ proof fn recalculation_is_right(
     )
   }
 
-  prove has_right_protection(award, inputs)
+  prove rules.has_right_protection(award, inputs)
+}
+
+spec fn are_awarded(all: [Posting], awards: [Award], inputs: Inputs) -> Bool {
+  every posting in all {
+    if rules.needs_awards(posting.year, inputs) {
+      any award in awards { award.posting == posting }
+    }
+  }
+}
+
+spec fn has_every_award(awards: [Award], inputs: Inputs) -> Bool {
+  every tenure in inputs.tenures {
+    every year: Year {
+      if tenure.reaches(year) and rules.needs_awards(year, inputs) {
+        rules.has_award(awards, tenure, year)
+      }
+    }
+  }
+}
+
+proof fn postings_cover_tenures(all: [Posting], awards: [Award], inputs: Inputs) {
+  require has_every_posting(all, inputs.tenures, inputs.plan.first_year, inputs.today.year - 1)
+  require every row in inputs.original { inputs.plan.first_year <= row.year < inputs.today.year }
+  require are_awarded(all, awards, inputs)
+  claim has_every_award(awards, inputs)
+}
+
+spec fn holds_own_awards(statement: Statement, all: [Award]) -> Bool {
+  statement.awards.size > 0
+    and statement.awards == all.filter(award => award.posting.manager == statement.manager)
+}
+
+proof fn own_awards_are_sound(statement: Statement, all: [Award], inputs: Inputs) {
+  require holds_own_awards(statement, all) and statement.is_under(inputs.plan, inputs.today)
+  require all.all_distinct(award => key_of(award.posting))
+  require every award in all { rules.is_right(award, inputs) }
+  claim rules.is_sound(statement, inputs)
+}
+
+proof fn gathering_loses_nothing(statements: [Statement], all: [Award], inputs: Inputs) {
+  require has_every_award(all, inputs)
+  require every statement in statements { holds_own_awards(statement, all) }
+  require every award in all {
+    any statement in statements { statement.manager == award.posting.manager }
+  }
+
+  claim rules.leave_nothing_out(statements, inputs)
 }
