@@ -12,10 +12,12 @@ import time { Date }
 import ./src/accounts
 import ./src/awards
 import ./src/explain as wording
+import ./src/harms
 import ./src/plan as plans
 import ./src/problem
 import ./src/reopening
 import ./src/results
+import ./src/rules
 import ./src/schedule
 import ./src/settlement
 import ./src/statements
@@ -32,7 +34,27 @@ pub fn restate(
   tenures: [Tenure],
   today: Date,
 ) -> List<Statement> fails Problem {
-  reopening.restate(plan, original, restated, tenures, today)
+  spec inputs = rules.Inputs { plan, original, restated, tenures, today }
+
+  // Each manager has one statement, which settles all of their awards and nobody else's.
+  claim if succeeds { rules.are_statements_for(result, inputs) }
+
+  // Equal results get equal rank, whoever's statement they're in.
+  claim if succeeds { harms.ties_rank_equally(result, inputs) }
+
+  claim if succeeds {
+    every statement in result {
+      harms.asks_only_for_recent_cash(statement, inputs)
+        and harms.asks_for_cash_last(statement, inputs)
+        and harms.spares_the_protected(statement, inputs)
+        and harms.accounts_for_every_cent(statement)
+        and harms.pays_nothing_for_missed_hurdles(statement, inputs)
+    }
+  }
+
+  found = reopening.restate(plan, original, restated, tenures, today)
+  proof harms.none_is_done(found, inputs)
+  found
 }
 
 // Says what changed in each of a manager's awards and why, and how the difference is settled.

@@ -168,7 +168,7 @@ pub proof fn cuts_keep_payments_listed(
 }
 
 // The payment's amount if it has been made and the time limit hasn't passed, and otherwise 0.
-spec fn recent_cash(payment: Payment, limit: Int, today: Date) -> Money {
+pub spec fn recent_cash(payment: Payment, limit: Int, today: Date) -> Money {
   if payment.due < today and is_no_older_than(payment.due, limit, today) {
     payment.amount
   } else {

@@ -2,7 +2,7 @@
 
 import ./ranking { rank_among }
 import ./restatement { Restatement }
-import ./results { Figures, Measure }
+import ./results { Figures }
 import ./tenures { Posting, Target }
 import ./terms { Hurdle, Rate, Terms, cents_at }
 import ./units { Money }
@@ -165,28 +165,6 @@ internal spec fn Award.is_ranked_by(self, results: Restatement) -> Bool {
   measure = results.original.measure
   @original.rank == rank_among(results.original.hotels, @original.figures, measure)
     and @restated.rank == rank_among(results.restated.hotels, @restated.figures, measure)
-}
-
-// Peers with equal results have equal rank, both before and after the restatement.
-pub proof fn equal_results_rank_equally(a: Award, b: Award, results: Restatement) {
-  require a.is_ranked_by(results) and b.is_ranked_by(results)
-
-  spec measure = results.original.measure
-  claim if are_tied(a.original.figures, b.original.figures, measure) {
-    a.original.rank == b.original.rank
-  }
-
-  claim if are_tied(a.restated.figures, b.restated.figures, measure) {
-    a.restated.rank == b.restated.rank
-  }
-}
-
-spec fn are_tied(a: Figures, b: Figures, measure: Measure) -> Bool {
-  a.year == b.year and a.peer_group == b.peer_group and match measure {
-    :profit => a.profit == b.profit
-    :percent_of_budget => a.percent_of_budget() == b.percent_of_budget()
-    :guest_score => a.guest_score == b.guest_score
-  }
 }
 
 // A protected manager whose own hotel wasn't corrected loses nothing.

@@ -7,7 +7,7 @@ import ./awards { Award, recalculate }
 import ./plan { Plan }
 import ./problem { Problem }
 import ./restatement { Restatement }
-import ./results { Figures }
+import ./results { Figures, has_no_repeats }
 import ./rules { Inputs }
 import ./statements { Statement }
 import ./tenures { Posting, Tenure, has_every_posting, key_of, postings, ran }
@@ -21,13 +21,7 @@ pub fn restate(
   today: Date,
 ) -> List<Statement> {
   spec inputs = Inputs { plan, original, restated, tenures, today }
-  claim if succeeds {
-    rules.are_one_each(result) and rules.leave_nothing_out(result, inputs)
-  }
-
-  claim if succeeds {
-    every statement in result { rules.is_sound(statement, inputs) }
-  }
+  claim if succeeds { rules.are_statements_for(result, inputs) }
 
   awards = recalculate_all(plan, original, restated, tenures, today)
   refuse_overflow(awards)
@@ -89,6 +83,7 @@ fn recalculate_all(
 
   claim if succeeds { result.all_distinct(award => key_of(award.posting)) }
   claim if succeeds { has_every_award(result, inputs) }
+  claim if succeeds { has_no_repeats(original) and has_no_repeats(restated) }
 
   results = Restatement(original, restated, plan.terms.rank_by)
   years = Set.of(original.map(row => row.year))

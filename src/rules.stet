@@ -4,7 +4,7 @@ import time { Date, Year }
 import ./awards { Award }
 import ./plan { Plan }
 import ./ranking { rank_among, rank_if_only }
-import ./results { Figures }
+import ./results { Figures, has_no_repeats }
 import ./statements { Statement }
 import ./tenures { Tenure, key_of, ran }
 
@@ -14,6 +14,14 @@ pub spec data Inputs {
   restated: List<Figures>,
   tenures: List<Tenure>,
   today: Date,
+}
+
+pub spec fn are_statements_for(statements: [Statement], inputs: Inputs) -> Bool {
+  are_one_each(statements)
+    and leave_nothing_out(statements, inputs)
+    and (every statement in statements { is_sound(statement, inputs) })
+    and has_no_repeats(inputs.original)
+    and has_no_repeats(inputs.restated)
 }
 
 // Nobody has two statements.

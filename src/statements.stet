@@ -1,12 +1,10 @@
 // What a restatement means for one manager.
 
 import time { Date }
-import ./accounts {
-  Account, Revision, cuts_keep_payments_listed, lists_payments_to_come, still_to_pay,
-}
+import ./accounts { Account, Revision, lists_payments_to_come }
 import ./awards { Award }
 import ./plan { Plan }
-import ./settlement { Settlement, has_each_portion, settle }
+import ./settlement { Settlement, settle }
 import ./units { Money, Name }
 
 pub type Statement {
@@ -59,48 +57,14 @@ spec fn is_account_of(account: Account, award: Award, plan: Plan, today: Date) -
     )
 }
 
-// From the manager's side: if they're asked for cash, then every payment that any of their awards
-// still had to make is in the statement, and has gone to zero.
-pub proof fn cash_comes_last(statement: Statement, plan: Plan, today: Date) {
-  require statement.is_under(plan, today) and statement.settlement.cash_reclaimed > 0
-
-  spec portions = statement.settlement.portions
-  claim every portion in portions { portion.after == 0 }
-  claim every at, award in statement.awards {
-    lists_payments_to_come(
-      portions,
-      statement.accounts[at].planned,
-      award.posting.hotel,
-      award.posting.year,
-      today,
-    )
-  } by {
-    account = statement.accounts[at]
-    has_each_portion(statement.settlement, statement.accounts, at)
-    cuts_keep_payments_listed(
-      account.unpaid, portions, account.planned, award.posting.hotel, award.posting.year, today,
-    )
-  }
-}
-
-// From the manager's side: if they're protected and none of their own hotels was corrected, they
-// repay nothing, and have at least as much still to come.
-pub proof fn protected_managers_lose_nothing(statement: Statement, plan: Plan, today: Date) {
-  require statement.is_under(plan, today)
-  require every award in statement.awards {
-    award.is_protected()
-      and award.keeps_protection()
-      and award.original.figures == award.restated.figures
-  }
-
-  spec settled = statement.settlement
-  claim settled.cash_reclaimed == 0
-  claim still_to_pay(settled.portions) >= settled.portions.sum(portion => portion.before)
-}
-
 pub fn Statement.original(self) -> Money { @accounts.sum(account => account.original) }
 pub fn Statement.revised(self) -> Money { @accounts.sum(account => account.revised) }
-pub fn Statement.difference(self) -> Money { @revised() - @original() }
+
+pub fn Statement.difference(self) -> Money {
+  claim result == @change_in_portions() - @settlement.cash_reclaimed - @settlement.written_off
+
+  @revised() - @original()
+}
 
 // This is negative if the unpaid portions were reduced.
 pub fn Statement.change_in_portions(self) -> Money {

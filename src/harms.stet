@@ -1,0 +1,103 @@
+// The harms that NOTES.md rules out, each worded from the manager's side.
+
+part proofs/harms
+
+import ./accounts {
+  Account, cuts_keep_payments_listed, lists_payments_to_come, recent_cash, still_to_pay,
+}
+import ./awards { Assessment }
+import ./results { Figures, Measure, has_no_repeats }
+import ./rules { Inputs, are_statements_for, has_right_ranks, is_right, is_sound }
+import ./settlement { has_each_portion }
+import ./statements { Statement }
+import ./tenures { ran }
+
+// Rule 1. Peers with equal results have equal rank, both before and after the restatement.
+pub spec fn ties_rank_equally(statements: [Statement], inputs: Inputs) -> Bool {
+  measure = inputs.plan.terms.rank_by
+  all = statements.flat_map(statement => statement.awards)
+  every a in all {
+    every b in all {
+      rank_equally_if_tied(a.original, b.original, measure)
+        and rank_equally_if_tied(a.restated, b.restated, measure)
+    }
+  }
+}
+
+spec fn rank_equally_if_tied(a: Assessment, b: Assessment, measure: Measure) -> Bool {
+  if are_tied(a.figures, b.figures, measure) { a.rank == b.rank }
+}
+
+spec fn are_tied(a: Figures, b: Figures, measure: Measure) -> Bool {
+  a.year == b.year and a.peer_group == b.peer_group and match measure {
+    :profit => a.profit == b.profit
+    :percent_of_budget => a.percent_of_budget() == b.percent_of_budget()
+    :guest_score => a.guest_score == b.guest_score
+  }
+}
+
+// Rule 2. Each award adds no more to the cash than was overpaid on it, and no more than was paid on
+// it within the time limit.
+pub spec fn asks_only_for_recent_cash(statement: Statement, inputs: Inputs) -> Bool {
+  statement.settlement.cash_reclaimed.units
+    <= statement.accounts.sum(account => cents_open_to_reclaim(account, inputs))
+}
+
+spec fn cents_open_to_reclaim(account: Account, inputs: Inputs) -> Int {
+  recent = account.planned.sum(
+    payment => recent_cash(payment, inputs.plan.reclaim_within_months, inputs.today)
+  )
+  min(recent.units, max(account.paid.units - account.revised.units, 0))
+}
+
+// Rule 3. If cash is asked for, every payment that any of the awards still had to make is in the
+// statement, and has gone to zero.
+pub spec fn asks_for_cash_last(statement: Statement, inputs: Inputs) -> Bool {
+  portions = statement.settlement.portions
+  if statement.settlement.cash_reclaimed > 0 {
+    (every portion in portions { portion.after == 0 }) and every at, award in statement.awards {
+      statement.accounts.get(at) is some(account)
+        and lists_payments_to_come(
+          portions, account.planned, award.posting.hotel, award.posting.year, inputs.today,
+        )
+    }
+  }
+}
+
+// Rule 4. A protected manager whose own hotels weren't corrected repays nothing, and has at least
+// as much still to come.
+pub spec fn spares_the_protected(statement: Statement, inputs: Inputs) -> Bool {
+  settled = statement.settlement
+  if inputs.plan.protected.has(statement.manager) and is_uncorrected(statement.manager, inputs) {
+    settled.cash_reclaimed == 0
+      and still_to_pay(settled.portions) >= settled.portions.sum(portion => portion.before)
+  }
+}
+
+spec fn is_uncorrected(manager: Str, inputs: Inputs) -> Bool {
+  every row in inputs.restated {
+    if ran(inputs.tenures, manager, row.hotel, row.year) { inputs.original.has(row) }
+  }
+}
+
+// Rule 5. The change in portions, the cash and the write-off add up to the change in the awards. So
+// nobody gives up more than their awards fell by.
+pub spec fn accounts_for_every_cent(statement: Statement) -> Bool {
+  settled = statement.settlement
+  change_in_portions = settled.portions.sum(portion => portion.after.units - portion.before.units)
+  change_in_portions - settled.cash_reclaimed.units - settled.written_off.units
+      == statement.awards.sum(award => award.revised_cents() - award.original.cents())
+    and settled.cash_reclaimed >= 0
+    and settled.written_off >= 0
+}
+
+// Rule 6. An award is zero if the restated row for its hotel and year, or its days, miss a hurdle.
+pub spec fn pays_nothing_for_missed_hurdles(statement: Statement, inputs: Inputs) -> Bool {
+  every award in statement.awards {
+    every row in inputs.restated {
+      if row.is_for(award.posting.hotel, award.posting.year) {
+        inputs.plan.terms.hurdles.are_met(row, award.posting.days) or award.revised_cents() == 0
+      }
+    }
+  }
+}

@@ -1,0 +1,86 @@
+// Why statements that keep the rules in rules.stet do none of the harms.
+
+part of harms
+
+pub proof fn none_is_done(statements: [Statement], inputs: Inputs) {
+  require are_statements_for(statements, inputs)
+
+  claim ties_rank_equally(statements, inputs)
+  claim every statement in statements {
+    asks_only_for_recent_cash(statement, inputs)
+      and asks_for_cash_last(statement, inputs)
+      and spares_the_protected(statement, inputs)
+      and accounts_for_every_cent(statement)
+      and pays_nothing_for_missed_hurdles(statement, inputs)
+  } by {
+    cash_is_recent(statement, inputs)
+    cash_comes_last(statement, inputs)
+    protected_managers_lose_nothing(statement, inputs)
+    every_cent_is_counted(statement, inputs)
+    hurdles_are_kept(statement, inputs)
+  }
+
+  equal_results_rank_equally(statements, inputs)
+}
+
+proof fn equal_results_rank_equally(statements: [Statement], inputs: Inputs) {
+  require every statement in statements { is_sound(statement, inputs) }
+  claim ties_rank_equally(statements, inputs)
+
+  all = statements.flat_map(statement => statement.awards)
+  prove every award in all { is_right(award, inputs) }
+  prove every award in all { has_right_ranks(award, inputs) }
+}
+
+proof fn cash_is_recent(statement: Statement, inputs: Inputs) {
+  require statement.is_under(inputs.plan, inputs.today)
+  claim asks_only_for_recent_cash(statement, inputs)
+
+  prove every account in statement.accounts {
+    cents_open_to_reclaim(account, inputs) == account.reclaimable.units
+  }
+}
+
+proof fn cash_comes_last(statement: Statement, inputs: Inputs) {
+  require statement.is_under(inputs.plan, inputs.today)
+  claim asks_for_cash_last(statement, inputs)
+
+  portions = statement.settlement.portions
+  prove every at, award in statement.awards {
+    lists_payments_to_come(
+      portions,
+      statement.accounts[at].planned,
+      award.posting.hotel,
+      award.posting.year,
+      inputs.today,
+    )
+  } by {
+    account = statement.accounts[at]
+    has_each_portion(statement.settlement, statement.accounts, at)
+    cuts_keep_payments_listed(
+      account.unpaid, portions, account.planned, award.posting.hotel, award.posting.year,
+      inputs.today,
+    )
+  }
+}
+
+proof fn protected_managers_lose_nothing(statement: Statement, inputs: Inputs) {
+  require is_sound(statement, inputs) and has_no_repeats(inputs.original)
+  claim spares_the_protected(statement, inputs)
+
+  if inputs.plan.protected.has(statement.manager) and is_uncorrected(statement.manager, inputs) {
+    prove every award in statement.awards { award.original.figures == award.restated.figures }
+    prove every award in statement.awards { award.revised_cents() >= award.original.cents() }
+    prove every account in statement.accounts { account.revised >= account.original }
+  }
+}
+
+proof fn every_cent_is_counted(statement: Statement, inputs: Inputs) {
+  require statement.is_under(inputs.plan, inputs.today)
+  claim accounts_for_every_cent(statement)
+}
+
+proof fn hurdles_are_kept(statement: Statement, inputs: Inputs) {
+  require is_sound(statement, inputs) and has_no_repeats(inputs.restated)
+  claim pays_nothing_for_missed_hurdles(statement, inputs)
+}
