@@ -57,6 +57,34 @@ pub fn restate(
   found
 }
 
+// A protected manager repays no more, and has no less to come, than if only the hotels that they
+// ran had been corrected.
+pub proof fn others_corrections_cost_the_protected_nothing(
+  plan: Plan,
+  original: [Figures],
+  restated: [Figures],
+  own_only: [Figures],
+  tenures: [Tenure],
+  today: Date,
+  alone: Statement,
+  together: Statement,
+) {
+  spec all = rules.Inputs { plan, original, restated, tenures, today }
+
+  require alone.manager == together.manager and plan.protected.has(alone.manager)
+  require is_permutation(own_only, harms.own_corrections_only(alone.manager, all))
+  require restate(plan, original, own_only, tenures, today) returns found and found.has(alone)
+  require restate(plan, original, restated, tenures, today) returns found and found.has(together)
+
+  claim harms.is_no_worse_off(alone, together)
+
+  own = rules.Inputs { ..all, restated: own_only }
+  if restate(plan, original, own_only, tenures, today) returns for_own
+      and restate(plan, original, restated, tenures, today) returns for_all {
+    harms.others_corrections_cost_nothing(own, all, for_own, for_all, alone, together)
+  }
+}
+
 // Says what changed in each of a manager's awards and why, and how the difference is settled.
 pub fn explain(statement: Statement) -> Text { wording.explain(statement) }
 

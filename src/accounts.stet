@@ -129,7 +129,8 @@ internal fn Account.new(
 
 // What the account counts as paid, and as within the time limit, agrees with the calendar.
 pub spec fn Account.follows(self, schedule: Schedule, year: Year, limit: Int, today: Date) -> Bool {
-  are_due_by(@planned, schedule, year)
+  (payments(schedule, year, @original) returns planned and @planned == planned)
+    and are_due_by(@planned, schedule, year)
     and are_shares(@planned, schedule, @original)
     and @planned.sum(payment => payment.amount) == @original
     and @paid == @planned.sum(payment => if payment.due < today { payment.amount } else { 0 })

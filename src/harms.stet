@@ -1,16 +1,20 @@
 // The harms that NOTES.md rules out, each worded from the manager's side.
 
-part proofs/harms
+part proofs/harms, proofs/protection
 
 import ./accounts {
   Account, cuts_keep_payments_listed, lists_payments_to_come, recent_cash, still_to_pay,
 }
-import ./awards { Assessment }
+import ./awards { Assessment, Award }
+import ./ranking { is_ahead, rank_among }
 import ./results { Figures, Measure, has_no_repeats }
-import ./rules { Inputs, are_statements_for, has_right_ranks, is_right, is_sound }
-import ./settlement { has_each_portion }
+import ./rules {
+  Inputs, are_statements_for, has_right_ranks, is_right, is_sound, has_own_figures, has_award,
+  needs_awards, rank_alone, rank_together,
+}
+import ./settlement { are_raised, has_each_portion, higher_awards_never_cost_more }
 import ./statements { Statement }
-import ./tenures { ran }
+import ./tenures { key_of, ran }
 
 // Rule 1. Peers with equal results have equal rank, both before and after the restatement.
 pub spec fn ties_rank_equally(statements: [Statement], inputs: Inputs) -> Bool {
@@ -78,6 +82,19 @@ spec fn is_uncorrected(manager: Str, inputs: Inputs) -> Bool {
   every row in inputs.restated {
     if ran(inputs.tenures, manager, row.hotel, row.year) { inputs.original.has(row) }
   }
+}
+
+// Rule 4, whatever happened to their own hotels. It compares two restatements: `alone` has only the
+// corrections to the hotels that this manager ran, and `together` has everyone's.
+pub spec fn is_no_worse_off(alone: Statement, together: Statement) -> Bool {
+  together.settlement.cash_reclaimed <= alone.settlement.cash_reclaimed
+    and still_to_pay(together.settlement.portions) >= still_to_pay(alone.settlement.portions)
+}
+
+// The results if only the hotels that this manager ran had been corrected.
+pub spec fn own_corrections_only(manager: Str, inputs: Inputs) -> [Figures] {
+  inputs.original.filter(row => not ran(inputs.tenures, manager, row.hotel, row.year))
+    + inputs.restated.filter(row => ran(inputs.tenures, manager, row.hotel, row.year))
 }
 
 // Rule 5. The change in portions, the cash and the write-off add up to the change in the awards. So

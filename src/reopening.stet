@@ -81,7 +81,7 @@ fn recalculate_all(
     every award in result { rules.is_right(award, inputs) }
   }
 
-  claim if succeeds { result.all_distinct(award => key_of(award.posting)) }
+  claim if succeeds { rules.are_in_order(result) }
   claim if succeeds { has_every_award(result, inputs) }
   claim if succeeds { has_no_repeats(original) and has_no_repeats(restated) }
 
@@ -97,7 +97,7 @@ fn recalculate_all(
   for done, posting in all_postings {
     invariant every award in awards { rules.is_right(award, inputs) }
     invariant every award in awards { all_postings[..done].has(award.posting) }
-    invariant awards.all_distinct(award => key_of(award.posting))
+    invariant rules.are_in_order(awards)
     invariant are_awarded(all_postings[..done], awards, inputs)
 
     if results.position(posting.hotel, posting.year) is some(at) {

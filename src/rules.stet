@@ -29,15 +29,21 @@ pub spec fn are_one_each(statements: [Statement]) -> Bool {
   statements.all_distinct(statement => statement.manager)
 }
 
-// It has only its manager's awards, once each. Each is right, and is in the settlement.
+// It has only its manager's awards, once each and in order. Each is right, and is in the
+// settlement.
 pub spec fn is_sound(statement: Statement, inputs: Inputs) -> Bool {
   opaque
   statement.awards.size > 0
-    and statement.awards.all_distinct(award => key_of(award.posting))
+    and are_in_order(statement.awards)
     and statement.is_under(inputs.plan, inputs.today)
     and every award in statement.awards {
       award.posting.manager == statement.manager and is_right(award, inputs)
     }
+}
+
+// By manager, year and hotel, with no two the same.
+pub spec fn are_in_order(awards: [Award]) -> Bool {
+  awards.strictly_sorted((a, b) => key_of(a.posting) < key_of(b.posting))
 }
 
 // Each year of each tenure has an award in its manager's statement, unless it may be left out.

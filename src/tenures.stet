@@ -40,6 +40,7 @@ pub fn postings(tenures: [Tenure], first: Int, last: Int) -> List<Posting> {
 
   claim if succeeds { result.all_distinct(posting => key_of(posting)) }
   claim if succeeds { has_every_posting(result, tenures, first, last) }
+  claim if succeeds { result.strictly_sorted((a, b) => key_of(a) < key_of(b)) }
 
   refuse_overlaps(tenures)
 

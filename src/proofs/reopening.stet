@@ -110,7 +110,7 @@ spec fn holds_own_awards(statement: Statement, all: [Award]) -> Bool {
 
 proof fn own_awards_are_sound(statement: Statement, all: [Award], inputs: Inputs) {
   require holds_own_awards(statement, all) and statement.is_under(inputs.plan, inputs.today)
-  require all.all_distinct(award => key_of(award.posting))
+  require rules.are_in_order(all)
   require every award in all { rules.is_right(award, inputs) }
   claim rules.is_sound(statement, inputs)
 }
