@@ -15,6 +15,7 @@ import ./src/explain as wording
 import ./src/harms
 import ./src/plan as plans
 import ./src/problem
+import ./src/refusals
 import ./src/reopening
 import ./src/results
 import ./src/rules
@@ -39,9 +40,12 @@ pub fn restate(
   // Each manager has one statement, which settles all of their awards and nobody else's.
   claim if succeeds { rules.are_statements_for(result, inputs) }
 
-  // Equal results get equal rank, whoever's statement they're in.
-  claim if succeeds { harms.ties_rank_equally(result, inputs) }
+  // It only refuses a mistake that the inputs really have, or a total that's too large.
+  claim if succeeds { refusals.fit_together(inputs) }
+  claim if fails problem { refusals.is_justified(problem, inputs) }
 
+  // The statements do none of the harms that NOTES.md rules out.
+  claim if succeeds { harms.ties_rank_equally(result, inputs) }
   claim if succeeds {
     every statement in result {
       harms.asks_only_for_recent_cash(statement, inputs)

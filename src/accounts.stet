@@ -1,7 +1,9 @@
 // Sets one revised award against what has been paid of it.
 
 import time { Date, Year }
-import ./schedule { Months, Payment, Schedule, are_due_by, are_shares, is_no_older_than, payments }
+import ./schedule {
+  Months, Payment, Schedule, are_due_by, are_shares, is_no_older_than, is_past_calendar, payments,
+}
 import ./units { Money, Name }
 
 // Money that the manager hasn't been paid yet.
@@ -78,6 +80,7 @@ internal fn Account.new(
     result.original == award.original and result.revised == award.revised
   }
 
+  claim if fails problem { is_past_calendar(problem, schedule, award.year) }
   claim if succeeds { result.follows(schedule, award.year, limit, today) }
   claim if succeeds {
     lists_payments_to_come(result.unpaid, result.planned, award.hotel, award.year, today)

@@ -2,7 +2,7 @@
 
 import json { Json }
 import time { Date, Year }
-import ./schedule { Months, Schedule, payments }
+import ./schedule { Months, Schedule, is_past_calendar, payments }
 import ./terms { Terms }
 import ./units { Name }
 
@@ -19,6 +19,7 @@ pub Plan is Json
 // Whether a bonus for this year would have some portions paid and some still to come.
 internal fn Plan.is_partly_paid(self, year: Year, today: Date) -> Bool {
   claim if succeeds { result == @is_still_paying(year, today) }
+  claim if fails problem { is_past_calendar(problem, @schedule, year) }
 
   planned = payments(@schedule, year, 0)
   planned.any(payment => payment.is_paid(today))

@@ -6,10 +6,11 @@ import time { Date, Year }
 import ./awards { Award, recalculate }
 import ./plan { Plan }
 import ./problem { Problem }
+import ./refusals
 import ./restatement { Restatement }
 import ./results { Figures, has_no_repeats }
 import ./rules { Inputs }
-import ./statements { Statement }
+import ./statements { Statement, is_too_late }
 import ./tenures { Posting, Tenure, has_every_posting, key_of, postings, ran }
 import ./units { Money }
 
@@ -21,7 +22,11 @@ pub fn restate(
   today: Date,
 ) -> List<Statement> {
   spec inputs = Inputs { plan, original, restated, tenures, today }
-  claim if succeeds { rules.are_statements_for(result, inputs) }
+  claim if succeeds {
+    rules.are_statements_for(result, inputs) and refusals.fit_together(inputs)
+  }
+
+  claim if fails problem { refusals.is_justified(problem, inputs) }
 
   awards = recalculate_all(plan, original, restated, tenures, today)
   refuse_overflow(awards)
@@ -37,6 +42,7 @@ pub fn restate(
 
 // A statement for each manager, in the order of their first awards.
 fn gather(awards: [Award], plan: Plan, today: Date) -> List<Statement> {
+  claim if fails problem { is_too_late(problem, awards, plan) }
   claim if succeeds { rules.are_one_each(result) }
   claim if succeeds {
     every statement in result {
@@ -84,6 +90,8 @@ fn recalculate_all(
   claim if succeeds { rules.are_in_order(result) }
   claim if succeeds { has_every_award(result, inputs) }
   claim if succeeds { has_no_repeats(original) and has_no_repeats(restated) }
+  claim if succeeds { refusals.fit_together(inputs) }
+  claim if fails problem { refusals.is_justified(problem, inputs) }
 
   results = Restatement(original, restated, plan.terms.rank_by)
   years = Set.of(original.map(row => row.year))

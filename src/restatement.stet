@@ -37,6 +37,8 @@ pub spec fn Restatement.is_of(
 // Both sets have to be complete. A row that was dropped by accident would move its peers' ranks.
 pub fn Restatement.new(original: [Figures], restated: [Figures], measure: Measure) -> Restatement {
   claim if succeeds { result.is_of(original, restated, measure) }
+  claim if succeeds { have_same_hotels(original, restated) }
+  claim if fails problem { is_mismatch(problem, original, restated) }
 
   positions = index(original, :original)
   restated_positions = index(restated, :restated)
@@ -174,6 +176,11 @@ proof fn one_more_corrected(results: Restatement, positions: [Int], done: Int, h
 
 fn index(rows: [Figures], set: ResultSet) -> Map<(Year, Text), Int> {
   claim if succeeds { is_index_of(result, rows) and has_no_repeats(rows) }
+  claim if fails problem {
+    problem is :repeated_results(named, hotel, year)
+      and named == set
+      and rows_for(rows, hotel, year) >= 2
+  }
 
   var positions = Map<(Year, Text), Int>()
   for at, row in rows {
@@ -185,6 +192,32 @@ fn index(rows: [Figures], set: ResultSet) -> Map<(Year, Text), Int> {
   }
 
   positions
+}
+
+// The row that the problem names really is repeated, or is in one set and not the other.
+pub spec fn is_mismatch(problem: Problem, original: [Figures], restated: [Figures]) -> Bool {
+  match problem {
+    :repeated_results(:original, hotel, year) => rows_for(original, hotel, year) >= 2
+    :repeated_results(:restated, hotel, year) => rows_for(restated, hotel, year) >= 2
+    :missing_results(:original, hotel, year) =>
+      rows_for(original, hotel, year) == 0 and rows_for(restated, hotel, year) > 0
+    :missing_results(:restated, hotel, year) =>
+      rows_for(restated, hotel, year) == 0 and rows_for(original, hotel, year) > 0
+    else => false
+  }
+}
+
+pub spec fn have_same_hotels(original: [Figures], restated: [Figures]) -> Bool {
+  (every row in original {
+    any other in restated { other.is_for(row.hotel, row.year) }
+  })
+    and every row in restated {
+      any other in original { other.is_for(row.hotel, row.year) }
+    }
+}
+
+pub spec fn rows_for(rows: [Figures], hotel: Str, year: Int) -> Int {
+  rows.count(row => row.is_for(hotel, year))
 }
 
 spec fn is_index_of(positions: Map<(Year, Text), Int>, rows: [Figures]) -> Bool {

@@ -29,6 +29,8 @@ pub fn payments(schedule: Schedule, year: Year, amount: Money) -> List<Payment> 
     every payment in result { payment.amount >= 0 }
   }
 
+  claim if fails problem { is_past_calendar(problem, schedule, year) }
+
   shares = amount.split_by_weights(schedule.map(instalment => instalment.percent.units))
     else panic("a schedule's shares are positive")
   var found = List<Payment>()
@@ -46,6 +48,12 @@ pub spec fn are_due_by(planned: [Payment], schedule: [Instalment], year: Int) ->
     (payment.due.year - year - 1) * 12 + payment.due.month == schedule[at].months_after_year_end
       and payment.due.day == time.month_length(payment.due.year, payment.due.month)
   }
+}
+
+pub spec fn is_past_calendar(problem: Problem, schedule: [Instalment], year: Int) -> Bool {
+  problem is :due_after_9999(named)
+    and named == year
+    and any instalment in schedule { instalment.months_after_year_end > (9999 - year) * 12 }
 }
 
 // Each payment is less than a cent from its percentage of the amount.

@@ -4,6 +4,8 @@ import time { Date }
 import ./accounts { Account, Revision, lists_payments_to_come }
 import ./awards { Award }
 import ./plan { Plan }
+import ./problem { Problem }
+import ./schedule { is_past_calendar }
 import ./settlement { Settlement, settle }
 import ./units { Money, Name }
 
@@ -23,6 +25,7 @@ internal fn Statement.new(
 ) -> Statement {
   claim if succeeds { result.manager == manager and result.awards == awards }
   claim if succeeds { result.is_under(plan, today) }
+  claim if fails problem { is_too_late(problem, awards, plan) }
 
   var accounts = List<Account>()
   for award in awards {
@@ -46,6 +49,11 @@ internal fn Statement.new(
 pub spec fn Statement.is_under(self, plan: Plan, today: Date) -> Bool {
   @accounts.size == @awards.size
     and every at, account in @accounts { is_account_of(account, @awards[at], plan, today) }
+}
+
+// One of these awards would have a payment after the end of the calendar.
+pub spec fn is_too_late(problem: Problem, awards: [Award], plan: Plan) -> Bool {
+  any award in awards { is_past_calendar(problem, plan.schedule, award.posting.year) }
 }
 
 spec fn is_account_of(account: Account, award: Award, plan: Plan, today: Date) -> Bool {

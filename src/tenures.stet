@@ -39,7 +39,11 @@ pub fn postings(tenures: [Tenure], first: Int, last: Int) -> List<Posting> {
   }
 
   claim if succeeds { result.all_distinct(posting => key_of(posting)) }
-  claim if succeeds { has_every_posting(result, tenures, first, last) }
+  claim if succeeds {
+    has_every_posting(result, tenures, first, last) and never_overlap(tenures)
+  }
+
+  claim if fails problem { is_overlap(problem, tenures) }
   claim if succeeds { result.strictly_sorted((a, b) => key_of(a) < key_of(b)) }
 
   refuse_overlaps(tenures)
@@ -132,14 +136,28 @@ pub fn last_day(year: Year) -> Date { Date { year, month: 12, day: 31 } }
 
 // A hotel has one manager at a time, or else a day's bonus would be earned twice.
 fn refuse_overlaps(tenures: [Tenure]) {
+  claim if succeeds { never_overlap(tenures) }
+  claim if fails problem { is_overlap(problem, tenures) }
+
   ordered = tenures.sorted_by(tenure => (tenure.hotel[..], tenure.from))
   for at in 1..ordered.size {
+    invariant every j in 0..min(at, ordered.size) {
+      every i in 0..j {
+        ordered[i].hotel != ordered[j].hotel or (ordered[i].to is some(to) and to < ordered[j].from)
+      }
+    }
+
     earlier = ordered[at - 1]
     later = ordered[at]
     if earlier.hotel == later.hotel and later.from <= (earlier.to else later.from) {
+      prove earlier.includes(later.hotel, later.from) and later.includes(later.hotel, later.from)
+      prove ordered.count(tenure => tenure.includes(later.hotel, later.from)) >= 2
+      prove tenures.count(tenure => tenure.includes(later.hotel, later.from)) >= 2
       fail Problem.overlapping_tenures(later.hotel, later.from)
     }
   }
+
+  proof permutation_all_pairs(ordered, tenures, (a, b) => are_apart(a, b))
 }
 
 // The rest is what the claims above mean.
@@ -237,4 +255,23 @@ spec fn is_added(
       after.get(key) == before.get(key)
     }
   }
+}
+
+pub spec fn never_overlap(tenures: [Tenure]) -> Bool {
+  every j in 0..tenures.size {
+    every i in 0..j { are_apart(tenures[i], tenures[j]) }
+  }
+}
+
+spec fn are_apart(a: Tenure, b: Tenure) -> Bool {
+  a.hotel != b.hotel or (a.to is some(to) and to < b.from) or (b.to is some(to) and to < a.from)
+}
+
+pub spec fn is_overlap(problem: Problem, tenures: [Tenure]) -> Bool {
+  problem is :overlapping_tenures(hotel, day)
+    and tenures.count(tenure => tenure.includes(hotel, day)) >= 2
+}
+
+spec fn Tenure.includes(self, hotel: Str, day: Date) -> Bool {
+  @hotel == hotel and @from <= day and day <= (@to else day)
 }

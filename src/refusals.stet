@@ -1,0 +1,58 @@
+// Which inputs `restate` refuses.
+
+import ./problem { Problem }
+import ./restatement { have_same_hotels, is_mismatch, rows_for }
+import ./rules { Inputs, needs_awards }
+import ./schedule { is_past_calendar }
+import ./tenures { is_overlap, never_overlap }
+
+// The inputs really have the mistake that the problem names.
+// - This doesn't say how large a total has to be to be refused, which is only tested.
+pub spec fn is_justified(problem: Problem, inputs: Inputs) -> Bool {
+  first_year = inputs.plan.first_year
+  match problem {
+    :overlapping_tenures(_, _) => is_overlap(problem, inputs.tenures)
+    :repeated_results(_, _, _) => is_mismatch(problem, inputs.original, inputs.restated)
+    :missing_results(set, hotel, year) => is_mismatch(problem, inputs.original, inputs.restated)
+      or (set == :original and lacks_managed_hotel(hotel, year, inputs))
+    :due_after_9999(year) => is_past_calendar(problem, inputs.plan.schedule, year)
+      and was_worked(year, inputs)
+      and year < inputs.today.year
+    :missing_year(year) =>
+      not has_year(year, inputs) and needs_awards(year, inputs) and was_worked(year, inputs)
+    :year_before_plan(year) => has_year(year, inputs) and year < first_year
+    :year_not_over(year, today) =>
+      has_year(year, inputs) and year >= today.year and today == inputs.today
+    :unknown_protected_manager(name) => (any protected in inputs.plan.protected {
+      protected == name
+    }) and not has_tenure(name, inputs)
+    :total_too_large => true
+  }
+}
+
+// The inputs have none of these mistakes. rules.stet rules out a repeated row, and a missing year
+// or hotel that someone is owed an award for.
+pub spec fn fit_together(inputs: Inputs) -> Bool {
+  never_overlap(inputs.tenures)
+    and have_same_hotels(inputs.original, inputs.restated)
+    and (every name in inputs.plan.protected { has_tenure(name, inputs) })
+    and every row in inputs.original { inputs.plan.first_year <= row.year < inputs.today.year }
+}
+
+spec fn lacks_managed_hotel(hotel: Str, year: Int, inputs: Inputs) -> Bool {
+  has_year(year, inputs)
+    and rows_for(inputs.original, hotel, year) == 0
+    and any tenure in inputs.tenures { tenure.hotel == hotel and tenure.reaches(year) }
+}
+
+spec fn has_year(year: Int, inputs: Inputs) -> Bool {
+  any row in inputs.original { row.year == year }
+}
+
+spec fn was_worked(year: Int, inputs: Inputs) -> Bool {
+  any tenure in inputs.tenures { tenure.reaches(year) }
+}
+
+spec fn has_tenure(name: Str, inputs: Inputs) -> Bool {
+  any tenure in inputs.tenures { tenure.manager == name }
+}
