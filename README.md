@@ -24,7 +24,7 @@ the plan's time limit, and the rest is written off. NOTES.md has the rules and t
         -7,200.00  written off, as it's too late to reclaim
 
 It exits with 1 if an input is refused, 2 for a wrong option or an unreadable file, and 3 if output
-was lost.
+was lost. If the reader closes the pipe, it exits with the usual 141.
 
 ## The library
 

@@ -2,6 +2,7 @@ import ./reopening { restate }
 import ./results { Figures, Profit }
 import ./samples { date, figures, sample_plan, tenure }
 import ./units { Name }
+import ./worlds { World }
 
 // Ann's hotel A first came top of three in 2024, and was alone in 2025.
 fn explained(
@@ -128,4 +129,31 @@ test "protection is explained even though no money moves" {
   expect text.contains("-3,000.00  from other hotels' corrections, which move it to rank 2\n")
   expect text.contains("+3,000.00  from the plan's protection, which pays as for rank 1\n")
   expect not text.contains("Settlement")
+}
+
+// The sum of the amounts that begin the lines which have this phrase.
+fn printed(text: Str, phrase: Str) -> Money {
+  text.lines().filter(line => line.contains(phrase)).sum(line => {
+    word = line.trim().cut(' ').0
+    Money.read(word.trim_prefix("+").replace(",", "")) else panic("the line begins with an amount")
+  })
+}
+
+test "the printed causes and settlement are the statement's, and add up" (world: World) {
+  inputs = World { ..world, gap: :complete }.inputs()
+  for found in restate(
+    inputs.plan, inputs.original, inputs.restated, inputs.tenures, inputs.today,
+  ) {
+    text = explain(found)
+    cash = -printed(text, "in cash to repay")
+    written_off = -printed(text, "written off")
+    expect cash == found.settlement.cash_reclaimed and written_off == found.settlement.written_off
+
+    difference = found.awards.sum(award => award.revised() - award.original.total())
+    expect printed(text, "  from ") == difference
+    expect printed(text, "in unpaid portions") - cash - written_off == difference
+    expect found.awards.all(
+      award => text.contains("{award.posting.year} at {award.posting.hotel}:")
+    )
+  }
 }

@@ -1,5 +1,5 @@
 // These tests run the real main on a simulated machine, on the files in example/.
-import server/scenarios { CommandResult, read_file, run_command, write_file }
+import server/scenarios { CommandResult, read_file, run_command, start_command, write_file }
 
 const example = embed "../example/"
 const command = "plan.json original.csv restated.csv tenures.csv --on 2027-01-08"
@@ -87,6 +87,31 @@ test "a missing file or date exits with 2" with scenarios {
     expect run_command(command.replace("plan.json", "absent"))
       == CommandResult { exit_code: 2, stderr: "bonuses: absent: no such file or folder\n" }
     expect run_command(command.replace("--on 2027-01-08", "")).exit_code == 2
+  })
+}
+
+test "a refusal says which year is at fault" with scenarios {
+  with_example(() => {
+    (today, message) = each(
+      ("2025-12-31", "the results have 2025, which isn't over on 2025-12-31"),
+      ("2027-04-01", "the results don't have 2026, whose bonuses are still being paid"),
+    )
+    expect run_command(command.replace("2027-01-08", today))
+      == CommandResult { exit_code: 1, stderr: "bonuses: {message}\n" }
+    expect_refusal(
+      "plan.json",
+      ": 27",
+      ": 99999",
+      "part of the bonus for 2026 would be due after the year 9999",
+    )
+  })
+}
+
+test "a reader that closes the pipe isn't told that all went well" with scenarios {
+  with_example(() => {
+    running = start_command(command, has_piped_output: true)
+    running.close_output()
+    expect running.wait_for_exit(10s) == 141
   })
 }
 

@@ -80,12 +80,18 @@ test "inputs that don't fit together are refused" {
   expect unchanged(sample_plan(), rows, [], "2024-12-31") fails :year_not_over(2024, _)
 }
 
-test "awards that are too large to add up are refused" {
+// Ann runs this many hotels, and each earns her 10.6 trillion.
+fn with_huge_awards(count: Int) -> List<Text> {
   var plan = sample_plan()
   plan.terms.rank_bands[0].pays = 1000
-  rows = List.filled_by(9000, n => figures("H{n}", 1000))
+  rows = List.filled_by(count, n => figures("H{n}", 1000))
   tenures = rows.map(row => tenure("Ann", row.hotel, target_bonus: 1_000_000_000_000))
-  expect unchanged(plan, rows, tenures, "2025-06-01") fails :total_too_large
+  unchanged(plan, rows, tenures, "2025-06-01")
+}
+
+test "awards are refused only when they're too large to add up" {
+  expect with_huge_awards(8701) == ["Ann 0.00 = 0.00 0.00 0.00"]
+  expect with_huge_awards(each(8702, 9000)) fails :total_too_large
 }
 
 expect unchanged(sample_plan(), [], both_managers(), "0000-01-01") == []

@@ -56,7 +56,8 @@ with open("plan.json", "w") as file:
     )
 
 files = ["plan.json", "original.csv", "restated.csv", "tenures.csv"]
-output = subprocess.check_output([os.environ["PROGRAM"], *files, "--on", "2027-01-08"], text=True)
+command = [os.environ["PROGRAM"], *files, "--on", "2027-01-08"]
+output = subprocess.check_output(command, text=True)
 
 # The bottom half rises and the top half falls. Only two hotels would have stayed in the top half if
 # their peers hadn't been corrected, so only their protected managers keep their awards.
@@ -65,3 +66,9 @@ directions = Counter(direction for _, direction in headlines)
 assert directions == {"up": HOTELS, "down": HOTELS - 2, "unchanged": 2}, directions
 assert [name for name, direction in headlines if direction == "unchanged"] == ["M2500-0", "M2501-0"]
 assert output.count("in cash to repay") == HOTELS - 2
+
+# Statements that didn't reach a full disk mustn't pass for a whole run.
+if os.path.exists("/dev/full"):
+    with open("/dev/full", "w") as full:
+        lost = subprocess.run(command, stdout=full, stderr=subprocess.PIPE, text=True)
+    assert lost.returncode == 3 and "the output is incomplete" in lost.stderr, lost
