@@ -95,7 +95,6 @@ internal fn Account.new(
     invariant paid + back_pay + still_to_pay(unpaid)
       == planned[..at].sum(p => p.amount) + rises[..at].sum(p => p.amount)
     invariant back_pay >= 0 and none_is_negative(unpaid) and none_has_grown(unpaid)
-    invariant lists_payments_to_come(unpaid, planned[..at], award.hotel, award.year, today)
 
     rise = rises[at].amount
     if payment.is_paid(today) {
@@ -107,14 +106,12 @@ internal fn Account.new(
     }
   }
 
-  prove paid + back_pay + still_to_pay(unpaid) == max(award.original, award.revised)
   if back_pay > 0 {
     unpaid.push(Portion { ..award.portion(today, 0, back_pay), is_back_pay: true })
   }
 
   prove paid + still_to_pay(unpaid) == max(award.original, award.revised)
   spec uncut = unpaid
-  prove lists_payments_to_come(uncut, planned, award.hotel, award.year, today)
   overpaid = reduce(edit unpaid, max(award.original - award.revised, 0))
   proof cuts_lose_no_portion(uncut, unpaid)
   proof cuts_keep_payments_listed(uncut, unpaid, planned, award.hotel, award.year, today)

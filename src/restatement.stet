@@ -229,14 +229,4 @@ proof fn same_rows_are_a_permutation(a: [Figures], b: [Figures]) {
   require has_no_repeats(a) and has_no_repeats(b)
   require (every row in a { b.has(row) }) and every row in b { a.has(row) }
   claim is_permutation(a, b)
-
-  prove every row in a + b { a.count_of(row) == b.count_of(row) } by {
-    counted_once(a, row)
-    counted_once(b, row)
-  }
-}
-
-proof fn counted_once(rows: [Figures], row: Figures) {
-  require has_no_repeats(rows)
-  claim rows.count_of(row) == Int(rows.has(row))
 }

@@ -80,8 +80,6 @@ pub proof fn has_each_portion(settled: Settlement, accounts: [Account], at: Int)
   require settled.is_fair_to(accounts) and 0 <= at < accounts.size
   claim includes(settled.portions, accounts[at].unpaid)
 
-  prove every portion in accounts[at].unpaid { all_unpaid(accounts).has(portion) }
-
   cuts_lose_no_portion(all_unpaid(accounts), settled.portions)
 }
 

@@ -29,8 +29,6 @@ internal fn Statement.new(
 
   var accounts = List<Account>()
   for award in awards {
-    invariant every done, account in accounts { is_account_of(account, awards[done], plan, today) }
-
     revision = Revision {
       hotel: award.posting.hotel,
       year: award.posting.year,

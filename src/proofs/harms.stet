@@ -28,7 +28,6 @@ proof fn equal_results_rank_equally(statements: [Statement], inputs: Inputs) {
   claim ties_rank_equally(statements, inputs)
 
   all = statements.flat_map(statement => statement.awards)
-  prove every award in all { is_right(award, inputs) }
   prove every award in all { has_right_ranks(award, inputs) }
 }
 
@@ -55,12 +54,7 @@ proof fn cash_comes_last(statement: Statement, inputs: Inputs) {
       inputs.today,
     )
   } by {
-    account = statement.accounts[at]
     has_each_portion(statement.settlement, statement.accounts, at)
-    cuts_keep_payments_listed(
-      account.unpaid, portions, account.planned, award.posting.hotel, award.posting.year,
-      inputs.today,
-    )
   }
 }
 

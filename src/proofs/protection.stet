@@ -28,14 +28,16 @@ pub proof fn others_corrections_cost_nothing(
 
   prove is_sound(alone, own) and is_sound(together, all)
 
+  // Each statement has every posting of the other, and both are in order.
   postings_recur(alone, own, together, for_all, all)
+
+  // This is the same step in the other direction.
   postings_recur(together, all, alone, for_own, own)
   postings_line_up(alone.awards, together.awards)
   prove every at, lower in alone.awards { is_raised(lower, together.awards[at]) } by {
     award_is_no_lower(lower, together.awards[at], own, all)
   }
 
-  accounts_are_raised(alone, together, all)
   higher_awards_never_cost_more(
     alone.accounts, together.accounts, alone.settlement, together.settlement,
   )
@@ -59,15 +61,11 @@ proof fn postings_recur(
   require are_statements_for(all, after) and all.has(second)
   claim has_postings_of(second.awards, first.awards)
 
-  prove every statement in all { statement.manager != second.manager or statement == second }
   prove every other in first.awards {
     any award in second.awards { key_of(award.posting) == key_of(other.posting) }
   } by {
     posting = other.posting
     prove is_right(other, before) and posting.manager == second.manager
-    prove has_own_figures(other, before)
-      and ran(after.tenures, posting.manager, posting.hotel, posting.year)
-    prove needs_awards(posting.year, after)
   }
 }
 
@@ -102,16 +100,8 @@ proof fn award_is_no_lower(lower: Award, higher: Award, own: Inputs, all: Inputs
   hotel = lower.restated.figures
   prove lower.posting == higher.posting
   prove has_own_figures(lower, own) and has_own_figures(higher, all)
-  same_row(all.original, lower.original.figures, higher.original.figures)
-  prove own_corrections_only(manager, all).has(hotel)
   prove all.restated.has(hotel)
-  same_row(all.restated, hotel, higher.restated.figures)
   own_ranks_agree(hotel, manager, own, all)
-}
-
-proof fn same_row(rows: [Figures], a: Figures, b: Figures) {
-  require has_no_repeats(rows) and rows.has(a) and rows.has(b) and a.is_for(b.hotel, b.year)
-  claim a == b
 }
 
 proof fn own_ranks_agree(hotel: Figures, manager: Str, own: Inputs, all: Inputs) {
@@ -122,9 +112,15 @@ proof fn own_ranks_agree(hotel: Figures, manager: Str, own: Inputs, all: Inputs)
   claim rank_together(hotel, manager, own) == rank_together(hotel, manager, all)
   claim rank_alone(hotel, own) == rank_alone(hotel, all)
 
-  // Without these, the search takes far longer.
+  // Each rank is a count over `own.restated`, which splits into the manager's rows and the rest.
   measure = all.plan.terms.rank_by
   count_own_part(own, all, manager, row => is_ahead(row, hotel, measure))
+  count_own_part(
+    own,
+    all,
+    manager,
+    row => row.is_for(hotel.hotel, hotel.year) and is_ahead(row, hotel, measure),
+  )
   count_own_part(
     own,
     all,
@@ -142,13 +138,4 @@ proof fn count_own_part(own: Inputs, all: Inputs, manager: Str, is_counted: fn(F
       + all.restated.count(
         row => ran(all.tenures, manager, row.hotel, row.year) and is_counted(row)
       )
-}
-
-proof fn accounts_are_raised(alone: Statement, together: Statement, inputs: Inputs) {
-  require alone.is_under(inputs.plan, inputs.today) and together.is_under(inputs.plan, inputs.today)
-  require alone.awards.size == together.awards.size
-  require every at, lower in alone.awards { is_raised(lower, together.awards[at]) }
-  claim are_raised(alone.accounts, together.accounts)
-
-  prove every at, account in alone.accounts { account.planned == together.accounts[at].planned }
 }
