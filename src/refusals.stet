@@ -49,7 +49,7 @@ spec fn has_year(year: Int, inputs: Inputs) -> Bool {
   any row in inputs.original { row.year == year }
 }
 
-spec fn was_worked(year: Int, inputs: Inputs) -> Bool {
+pub spec fn was_worked(year: Int, inputs: Inputs) -> Bool {
   any tenure in inputs.tenures { tenure.reaches(year) }
 }
 

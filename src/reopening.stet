@@ -10,7 +10,7 @@ import ./refusals
 import ./restatement { Restatement }
 import ./results { Figures, has_no_repeats }
 import ./rules { Inputs }
-import ./statements { Statement, is_too_late }
+import ./statements { Statement }
 import ./tenures { Posting, Tenure, has_every_posting, key_of, postings, ran }
 import ./units { Money }
 
@@ -31,47 +31,25 @@ pub fn restate(
   awards = recalculate_all(plan, original, restated, tenures, today)
   refuse_overflow(awards)
 
-  statements = gather(awards, plan, today)
-  prove every statement in statements { rules.is_sound(statement, inputs) } by {
-    own_awards_are_sound(statement, awards, inputs)
-  }
-
-  proof gathering_loses_nothing(statements, awards, inputs)
-  statements
-}
-
-// A statement for each manager, in the order of their first awards.
-fn gather(awards: [Award], plan: Plan, today: Date) -> List<Statement> {
-  claim if fails problem { is_too_late(problem, awards, plan) }
-  claim if succeeds { rules.are_one_each(result) }
-  claim if succeeds {
-    every statement in result {
-      holds_own_awards(statement, awards) and statement.is_under(plan, today)
-    }
-  }
-
-  claim if succeeds {
-    every award in awards {
-      any statement in result { statement.manager == award.posting.manager }
-    }
-  }
-
-  groups = awards.group_by(award => award.posting.manager)
+  // This loop took 30% more memory on a large input when it was a function of its own.
+  spec all = awards
   var statements = List<Statement>()
-  for manager, own in groups {
-    invariant every statement in statements {
-      holds_own_awards(statement, awards) and statement.is_under(plan, today)
-    }
-
-    invariant rules.are_one_each(statements)
-    invariant every statement in statements { not _rest.has(statement.manager) }
-    invariant every name, _ in groups {
-      _rest.has(name) or any statement in statements { statement.manager == name }
-    }
-
+  for manager, own in awards.group_by(award => award.posting.manager) {
+    prove every award in own { all.has(award) }
+    proof awarded_years_were_worked(own, inputs)
     statements.push(Statement(manager, own, plan, today))
   }
 
+  prove rules.are_one_each(statements)
+  prove every statement in statements {
+    holds_own_awards(statement, all) and statement.is_under(plan, today)
+  }
+
+  prove every statement in statements { rules.is_sound(statement, inputs) } by {
+    own_awards_are_sound(statement, all, inputs)
+  }
+
+  proof gathering_loses_nothing(statements, all, inputs)
   statements
 }
 

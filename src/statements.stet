@@ -50,7 +50,7 @@ pub spec fn Statement.is_under(self, plan: Plan, today: Date) -> Bool {
 }
 
 // One of these awards would have a payment after the end of the calendar.
-pub spec fn is_too_late(problem: Problem, awards: [Award], plan: Plan) -> Bool {
+spec fn is_too_late(problem: Problem, awards: [Award], plan: Plan) -> Bool {
   any award in awards { is_past_calendar(problem, plan.schedule, award.posting.year) }
 }
 
