@@ -155,7 +155,7 @@ pub spec fn lists_payments_to_come(
   }
 }
 
-pub proof fn cuts_keep_payments_listed(
+proof fn cuts_keep_payments_listed(
   uncut: [Portion],
   cut: [Portion],
   planned: [Payment],

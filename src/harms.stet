@@ -2,17 +2,15 @@
 
 part proofs/harms, proofs/protection
 
-import ./accounts {
-  Account, cuts_keep_payments_listed, lists_payments_to_come, recent_cash, still_to_pay,
-}
+import ./accounts { Account, lists_payments_to_come, recent_cash, still_to_pay }
 import ./awards { Assessment, Award }
 import ./ranking { is_ahead, rank_among }
 import ./results { Figures, Measure, has_no_repeats }
 import ./rules {
-  Inputs, are_statements_for, has_right_ranks, is_right, is_sound, has_own_figures, has_award,
-  needs_awards, rank_alone, rank_together,
+  Inputs, are_statements_for, has_own_figures, has_right_ranks, is_right, is_sound, rank_alone,
+  rank_together,
 }
-import ./settlement { are_raised, has_each_portion, higher_awards_never_cost_more }
+import ./settlement { has_each_portion, higher_awards_never_cost_more }
 import ./statements { Statement }
 import ./tenures { key_of, ran }
 

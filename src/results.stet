@@ -20,7 +20,7 @@ pub data Figures {
 
 pub Figures is csv.Csv
 
-pub spec fn Figures.is_for(self, hotel: Str, year: Int) -> Bool {
+internal spec fn Figures.is_for(self, hotel: Str, year: Int) -> Bool {
   @hotel == hotel and @year == year
 }
 

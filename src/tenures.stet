@@ -28,7 +28,7 @@ pub data Posting {
   target: Target,  // For those days.
 }
 
-pub spec fn Posting.is_for(self, manager: Str, hotel: Str, year: Int) -> Bool {
+internal spec fn Posting.is_for(self, manager: Str, hotel: Str, year: Int) -> Bool {
   @manager == manager and @hotel == hotel and @year == year
 }
 
@@ -162,7 +162,9 @@ fn refuse_overlaps(tenures: [Tenure]) {
 
 // The rest is what the claims above mean.
 
-pub spec fn Tenure.reaches(self, year: Int) -> Bool { @from.year <= year <= (@to?.year else year) }
+internal spec fn Tenure.reaches(self, year: Int) -> Bool {
+  @from.year <= year <= (@to?.year else year)
+}
 
 // Whether this tenure has the manager at the hotel at any time in the year.
 spec fn Tenure.places(self, manager: Str, hotel: Str, year: Int) -> Bool {
@@ -174,7 +176,7 @@ pub spec fn ran(tenures: [Tenure], manager: Str, hotel: Str, year: Int) -> Bool 
 }
 
 // The manager really was there, and the days and the target are from all of their tenures there.
-pub spec fn Posting.is_from(self, tenures: [Tenure]) -> Bool {
+internal spec fn Posting.is_from(self, tenures: [Tenure]) -> Bool {
   ran(tenures, @manager, @hotel, @year)
     and @days == days_in_post(tenures, key_of(self))
     and is_prorated(@target, target_cent_days(tenures, key_of(self)), @year)

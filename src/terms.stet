@@ -77,7 +77,13 @@ internal fn Terms.rank_rate(self, rank: Int) -> Rate {
 fn best_rate(reached: [Rate]) -> Rate { reached.max() else 0 }
 
 // What these terms pay in cents, for a target, the days in post, a hotel's figures and its rank.
-pub spec fn Terms.cents_earned(self, target: Money, days: Int, hotel: Figures, rank: Int) -> Int {
+internal spec fn Terms.cents_earned(
+  self,
+  target: Money,
+  days: Int,
+  hotel: Figures,
+  rank: Int,
+) -> Int {
   opaque
   if not @hurdles.are_met(hotel, days) { return 0 }
   cents_at(target, best_of(@profit_rates(hotel)))

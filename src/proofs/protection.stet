@@ -31,7 +31,6 @@ pub proof fn others_corrections_cost_nothing(
   // Each statement has every posting of the other, and both are in order.
   postings_recur(alone, own, together, for_all, all)
 
-  // This is the same step in the other direction.
   postings_recur(together, all, alone, for_own, own)
   postings_line_up(alone.awards, together.awards)
   prove every at, lower in alone.awards { is_raised(lower, together.awards[at]) } by {
