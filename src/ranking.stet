@@ -5,6 +5,14 @@ import ./results { Figures, Measure }
 
 // Whether `other` is a peer that did strictly better than `hotel`.
 pub fn is_ahead(other: Figures, hotel: Figures, measure: Measure) -> Bool {
+  // The other claims rely on this function, so it's checked against the figures themselves.
+  claim result
+    == (other.year == hotel.year and other.peer_group == hotel.peer_group and match measure {
+      :profit => other.profit > hotel.profit
+      :percent_of_budget => other.percent_of_budget() > hotel.percent_of_budget()
+      :guest_score => other.guest_score > hotel.guest_score
+    })
+
   other.year == hotel.year
     and other.peer_group == hotel.peer_group
     and other.score(measure) > hotel.score(measure)
