@@ -13,6 +13,9 @@
 4. **What has been paid?** The spec gives no record of payments. So every portion that fell due
    before the day of the restatement counts as paid, on its due date, at the amount that the original
    results gave. A second restatement doesn't know what the first one cut, reclaimed or wrote off.
+5. **Is a bonus an unpaid portion before its first payment?** Here it is if its year is in the
+   results. If that year is left out, it counts as not yet awarded, so cash can be asked for that
+   the bonus would have covered.
 
 ## Rules that must always hold
 1. Hotels with equal results get equal rank.

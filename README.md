@@ -75,22 +75,36 @@ or a target can be up to a trillion.
 
 ## What's proved and what's tested
 
-These are proved of the statements that `restate` returns:
+These are proved of `restate` in bonuses.stet, for any records that it's given. src/rules.stet,
+src/harms.stet and src/refusals.stet have the exact terms.
 
-- A rank is one more than the number of peers that did strictly better, so equal results get equal
-  rank, both before and after the restatement.
-- The cash that's reclaimed is no more than the manager was paid within the time limit, and is
-  nothing unless every unpaid portion in their statement has gone to zero.
-- A protected manager whose own hotels weren't corrected repays nothing, and has at least as much
-  still to come. If they were corrected, each award is at least what that hotel's correction alone
-  would give, and a higher award never leads to more cash or less still to come.
-- The change in portions, the cash and the write-off add up to the manager's difference, and nobody
-  gives up more than their awards fell by.
-- An award whose restated figures miss a hurdle is zero.
+- **Nobody is left out.** Each manager has one statement, with one award for each hotel that they
+  ran in each of the results' years, and nobody else's. A year whose bonuses are partly paid can't
+  be missing from the results.
+- **Each award is what the plan pays,** on the rows for its own hotel and year, and for the days and
+  target that the tenures give. It's zero if the restated figures or the days miss a hurdle.
+- **Equal results get equal rank,** both before and after the restatement. A rank is one more than
+  the number of peers that did strictly better.
+- **Cash stays within the time limit.** Each award adds no more to it than was overpaid on that
+  award, and no more than was paid on it within the limit. Each payment is due at the end of its
+  month, and is within a cent of its percentage.
+- **Cash comes last.** It's asked for only when every payment that the manager's awards still had to
+  make is in their statement, and has gone to zero. A year that's left out of the results before its
+  first payment doesn't count (NOTES.md, question 5).
+- **A protected manager loses nothing by others' corrections.** They repay no more, and have no less
+  to come, than if only the hotels that they ran had been corrected. If none of those was, they repay
+  nothing, and have at least as much to come as before. Each award is at least what that hotel's
+  correction alone would give.
+- **Every cent is accounted for.** The change in portions, the cash and the write-off add up to the
+  change in the manager's awards, and nobody gives up more than their awards fell by.
+- **A refusal names a mistake that the inputs really have,** and overlapping tenures, rows that don't
+  match and unknown protected names are always refused. When a total is too large is only tested.
 
-These are only tested: reading the files, matching the two sets of results, counting days in post,
-finding each manager's hotels and gathering all their awards into one statement, the amounts that
-the bands pay, each portion's size and day of the month, the order of cuts, and the wording. The
-tests compare whole outcomes with a separate model on generated hotel groups, and run the command on
-5,000 hotels over ten years, which takes about a second. Arithmetic is checked for overflow as it
-runs.
+These are only tested: reading the files, the wording, the command, the order of the statements, how
+an award divides into its three parts, which hurdles are listed as missed, which portion a cut or a
+rise falls on, and which payment gets an odd cent. The tests compare whole awards and settlements
+with a separate model, on generated hotel groups, rosters and plans. They also run the command on
+5,000 hotels over ten years, which takes about a second.
+
+The proofs are about calls that return or refuse. Overflow and indexes are checked as the program
+runs. What has been paid is worked out from the schedule, and not from a record of payments.
