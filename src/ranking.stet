@@ -5,17 +5,19 @@ import ./results { Figures, Measure }
 
 // Whether `other` is a peer that did strictly better than `hotel`.
 pub fn is_ahead(other: Figures, hotel: Figures, measure: Measure) -> Bool {
-  // The other claims rely on this function, so it's checked against the figures themselves.
-  claim result
+  other.year == hotel.year
+    and other.peer_group == hotel.peer_group
+    and other.score(measure) > hotel.score(measure)
+}
+
+// The claims on ranks rely on `is_ahead`, so this checks it against the figures themselves.
+pub proof fn ahead_means_better(other: Figures, hotel: Figures, measure: Measure) {
+  claim is_ahead(other, hotel, measure)
     == (other.year == hotel.year and other.peer_group == hotel.peer_group and match measure {
       :profit => other.profit > hotel.profit
       :percent_of_budget => other.percent_of_budget() > hotel.percent_of_budget()
       :guest_score => other.guest_score > hotel.guest_score
     })
-
-  other.year == hotel.year
-    and other.peer_group == hotel.peer_group
-    and other.score(measure) > hotel.score(measure)
 }
 
 // What a rank means.

@@ -98,10 +98,12 @@ pub fn Restatement.rank_if_only(self, corrected: Set<Int>, hotel: Figures) -> In
 }
 
 pub spec fn Restatement.rank_among_mix(self, corrected: [Int], hotel: Figures) -> Int {
-  1 + range_list(0, @original.hotels.size).count(at => {
-    other = if corrected.has(at) { @restated.hotels[at] } else { @original.hotels[at] }
-    is_ahead(other, hotel, @original.measure)
-  })
+  1 + range_list(0, @original.hotels.size).count(at => @is_ahead_in_mix(corrected, at, hotel))
+}
+
+spec fn Restatement.is_ahead_in_mix(self, corrected: [Int], at: Int, hotel: Figures) -> Bool {
+  rows = if corrected.has(at) { @restated.hotels } else { @original.hotels }
+  rows.get(at) is some(other) and is_ahead(other, hotel, @original.measure)
 }
 
 // The next three give ranks in terms of the rows as they were given, and not their positions.
@@ -172,6 +174,16 @@ proof fn one_more_corrected(results: Restatement, positions: [Int], done: Int, h
     == results.rank_among_mix(positions[..done], hotel)
       + Int(is_ahead(results.restated.hotels[positions[done]], hotel, measure))
       - Int(is_ahead(results.original.hotels[positions[done]], hotel, measure))
+
+  // The two mixes differ at just one position.
+  after = positions[..done + 1]
+  before = positions[..done]
+  count_differs_at(
+    range_list(0, results.original.hotels.size),
+    positions[done],
+    at => results.is_ahead_in_mix(after, at, hotel),
+    at => results.is_ahead_in_mix(before, at, hotel),
+  )
 }
 
 fn index(rows: [Figures], set: ResultSet) -> Map<(Year, Text), Int> {

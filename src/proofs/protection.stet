@@ -114,18 +114,30 @@ proof fn own_ranks_agree(hotel: Figures, manager: Str, own: Inputs, all: Inputs)
   // Each rank is a count over `own.restated`, which splits into the manager's rows and the rest.
   measure = all.plan.terms.rank_by
   count_own_part(own, all, manager, row => is_ahead(row, hotel, measure))
-  count_own_part(
+  count_own_rows(
     own,
     all,
     manager,
     row => row.is_for(hotel.hotel, hotel.year) and is_ahead(row, hotel, measure),
   )
-  count_own_part(
+  count_own_rows(
     own,
     all,
     manager,
     row => ran(all.tenures, manager, row.hotel, row.year) and is_ahead(row, hotel, measure),
   )
+}
+
+// A count of only the manager's rows is the same in both sets of restated results.
+proof fn count_own_rows(own: Inputs, all: Inputs, manager: Str, is_counted: fn(Figures) -> Bool) {
+  require is_own_part(own, all, manager)
+  require every row in all.original + all.restated {
+    if is_counted(row) { ran(all.tenures, manager, row.hotel, row.year) }
+  }
+
+  claim own.restated.count(is_counted) == all.restated.count(is_counted)
+
+  count_own_part(own, all, manager, is_counted)
 }
 
 proof fn count_own_part(own: Inputs, all: Inputs, manager: Str, is_counted: fn(Figures) -> Bool) {
