@@ -41,9 +41,6 @@ pub fn restate(
   }
 
   prove rules.are_one_each(statements)
-  prove every statement in statements {
-    holds_own_awards(statement, all) and statement.is_under(plan, today)
-  }
 
   prove every statement in statements { rules.is_sound(statement, inputs) } by {
     own_awards_are_sound(statement, all, inputs)

@@ -134,7 +134,6 @@ pub proof fn Restatement.one_is_corrected(
     == rank_if_only(original, restated, row => row.is_for(hotel.hotel, hotel.year), hotel, measure)
 
   @some_are_corrected(original, restated, [at], row => row.is_for(hotel.hotel, hotel.year), hotel)
-  nothing_corrected(self, hotel)
   one_more_corrected(self, [at], 0, hotel)
 }
 

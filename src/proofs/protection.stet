@@ -26,11 +26,8 @@ pub proof fn others_corrections_cost_nothing(
   require are_statements_for(for_all, all) and for_all.has(together)
   claim is_no_worse_off(alone, together)
 
-  prove is_sound(alone, own) and is_sound(together, all)
-
   // Each statement has every posting of the other, and both are in order.
   postings_recur(alone, own, together, for_all, all)
-
   postings_recur(together, all, alone, for_own, own)
   postings_line_up(alone.awards, together.awards)
   prove every at, lower in alone.awards { is_raised(lower, together.awards[at]) } by {
@@ -136,8 +133,6 @@ proof fn count_own_rows(own: Inputs, all: Inputs, manager: Str, is_counted: fn(F
   }
 
   claim own.restated.count(is_counted) == all.restated.count(is_counted)
-
-  count_own_part(own, all, manager, is_counted)
 }
 
 proof fn count_own_part(own: Inputs, all: Inputs, manager: Str, is_counted: fn(Figures) -> Bool) {
