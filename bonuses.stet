@@ -42,6 +42,7 @@ pub fn restate(
 
   // It only refuses a mistake that the inputs really have, or a total that's too large.
   claim if succeeds { refusals.fit_together(inputs) }
+  claim if succeeds { refusals.spell_each_name_one_way(inputs) }
   claim if fails problem { refusals.is_justified(problem, inputs) }
 
   // The statements do none of the harms that NOTES.md rules out.

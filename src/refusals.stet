@@ -4,6 +4,7 @@ import ./problem { Problem }
 import ./restatement { have_same_hotels, is_mismatch, rows_for }
 import ./rules { Inputs, needs_awards }
 import ./schedule { is_past_calendar }
+import ./spellings { have_one_spelling }
 import ./tenures { is_overlap, never_overlap }
 
 // The inputs really have the mistake that the problem names.
@@ -37,6 +38,26 @@ pub spec fn fit_together(inputs: Inputs) -> Bool {
     and have_same_hotels(inputs.original, inputs.restated)
     and (every name in inputs.plan.protected { has_tenure(name, inputs) })
     and every row in inputs.original { inputs.plan.first_year <= row.year < inputs.today.year }
+}
+
+// No manager, hotel or peer group is split in two by a difference that nobody can see.
+pub spec fn spell_each_name_one_way(inputs: Inputs) -> Bool {
+  have_one_spelling(managers(inputs))
+    and have_one_spelling(hotels(inputs))
+    and have_one_spelling(peer_groups(inputs))
+}
+
+spec fn managers(inputs: Inputs) -> [Text] {
+  inputs.tenures.map(tenure => tenure.manager) + inputs.plan.protected
+}
+
+spec fn hotels(inputs: Inputs) -> [Text] {
+  (inputs.original + inputs.restated).map(row => row.hotel)
+    + inputs.tenures.map(tenure => tenure.hotel)
+}
+
+spec fn peer_groups(inputs: Inputs) -> [Text] {
+  (inputs.original + inputs.restated).map(row => row.peer_group)
 }
 
 spec fn lacks_managed_hotel(hotel: Str, year: Int, inputs: Inputs) -> Bool {
