@@ -45,3 +45,5 @@
   due, when it counts as not yet awarded, or if all of them have. A year that's included has to have
   every hotel that had a manager then.
 - Names are compared exactly, so "ann" isn't "Ann". A protected name has to have a tenure.
+- Two names of managers, of hotels or of peer groups are refused if they differ only in invisible
+  characters, in the kind or number of their spaces, or in how an accent or a ligature was typed.

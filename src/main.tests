@@ -82,6 +82,18 @@ test "a mistake in the results or the tenures is refused" with scenarios {
   })
 }
 
+test "a refusal shows where two names that look the same differ" with scenarios {
+  with_example(() => {
+    (wrong, shown) = each(("Dana\u{a0}Ruiz", "Dana<U+00A0>Ruiz"), ("Dana  Ruiz", "Dana  Ruiz"))
+    expect_refusal(
+      "tenures.csv",
+      "Dana Ruiz,Derby",
+      "{wrong},Derby",
+      "two names look the same but are spelled differently: 'Dana Ruiz' and '{shown}'",
+    )
+  })
+}
+
 test "a missing file or date exits with 2" with scenarios {
   with_example(() => {
     expect run_command(command.replace("plan.json", "absent"))

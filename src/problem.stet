@@ -12,6 +12,7 @@ pub type Problem =
   | year_before_plan(year: Int)
   | year_not_over(year: Int, today: Date)
   | unknown_protected_manager(name: Text)
+  | lookalike_names(first: Text, second: Text)
   | total_too_large
 
 pub type ResultSet = original | restated
@@ -27,7 +28,16 @@ Problem is Shown {
       :year_before_plan(year) => "the results have {year}, which is before the plan's first year"
       :year_not_over(year, today) => "the results have {year}, which isn't over on {today}"
       :unknown_protected_manager(name) => "the plan protects {name}, who has no tenure"
+      :lookalike_names(first, second) =>
+        "two names look the same but are spelled differently: {coded(first)} and {coded(second)}"
       :total_too_large => "the awards add up to more than an amount can hold"
     }
   }
+}
+
+// Shows what a name is made of, as in 'Zo<U+00EB> Ruiz'.
+fn coded(name: Str) -> Text {
+  parts =
+    name.chars.map(c => if Int(c) < 128 { "{c}" } else { "<U+{Int(c).hex(4).upper_ascii()}>" })
+  "'{parts.join("")}'"
 }

@@ -4,7 +4,7 @@ import ./problem { Problem }
 import ./restatement { have_same_hotels, is_mismatch, rows_for }
 import ./rules { Inputs, needs_awards }
 import ./schedule { is_past_calendar }
-import ./spellings { have_one_spelling }
+import ./spellings { are_lookalikes, have_one_spelling }
 import ./tenures { is_overlap, never_overlap }
 
 // The inputs really have the mistake that the problem names.
@@ -27,6 +27,9 @@ pub spec fn is_justified(problem: Problem, inputs: Inputs) -> Bool {
     :unknown_protected_manager(name) => (any protected in inputs.plan.protected {
       protected == name
     }) and not has_tenure(name, inputs)
+    :lookalike_names(_, _) => are_lookalikes(problem, managers(inputs))
+      or are_lookalikes(problem, hotels(inputs))
+      or are_lookalikes(problem, peer_groups(inputs))
     :total_too_large => true
   }
 }

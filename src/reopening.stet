@@ -10,6 +10,7 @@ import ./refusals
 import ./restatement { Restatement }
 import ./results { Figures, has_no_repeats }
 import ./rules { Inputs }
+import ./spellings { refuse_lookalikes }
 import ./statements { Statement }
 import ./tenures { Posting, Tenure, has_every_posting, key_of, postings, ran }
 import ./units { Money }
@@ -26,8 +27,11 @@ pub fn restate(
     rules.are_statements_for(result, inputs) and refusals.fit_together(inputs)
   }
 
+  claim if succeeds { refusals.spell_each_name_one_way(inputs) }
   claim if fails problem { refusals.is_justified(problem, inputs) }
 
+  // This comes first, since "Zoë has no tenure" would puzzle someone who can see that she has one.
+  refuse_second_spellings(plan, original + restated, tenures)
   awards = recalculate_all(plan, original, restated, tenures, today)
   refuse_overflow(awards)
 
@@ -126,6 +130,12 @@ fn positions_by_manager(all: [Posting], results: Restatement) -> Map<(Text, Year
   }
 
   positions
+}
+
+fn refuse_second_spellings(plan: Plan, rows: [Figures], tenures: [Tenure]) {
+  refuse_lookalikes(tenures.map(tenure => tenure.manager) + plan.protected)
+  refuse_lookalikes(rows.map(row => row.hotel) + tenures.map(tenure => tenure.hotel))
+  refuse_lookalikes(rows.map(row => row.peer_group))
 }
 
 fn refuse_years_outside(plan: Plan, years: Set<Year>, today: Date) {

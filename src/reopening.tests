@@ -98,7 +98,10 @@ test "a manager isn't split in two by a spelling that looks the same" {
     == ["Zoë Ruiz -10000.00 = -10000.00 0.00 0.00"]
 
   career[1].manager = each(lookalikes)
-  expect restate(sample_plan(), original, restated, career, today) fails _
+  expect restate(sample_plan(), original, restated, career, today) fails :lookalike_names(
+    "Zoë Ruiz",
+    _,
+  )
 }
 
 test "a peer group isn't split in two by a spelling that looks the same" {
@@ -107,7 +110,25 @@ test "a peer group isn't split in two by a spelling that looks the same" {
   var restated = copy original
   restated[1].peer_group = "Co\u{302}te"
   today = date("2026-01-08")
-  expect restate(sample_plan(), original, restated, both_managers(), today) fails _
+  expect restate(sample_plan(), original, restated, both_managers(), today) fails :lookalike_names(
+    "Côte",
+    "Co\u{302}te",
+  )
+}
+
+test "a hotel can't be ranked twice under two spellings" {
+  rows = [figures("A", 1000), figures("Le Parc", 1100), figures("Le\u{a0}Parc", 1100)]
+  expect unchanged(sample_plan(), rows, [tenure("Ann", "A")], "2026-01-08") fails :lookalike_names(
+    "Le Parc",
+    "Le\u{a0}Parc",
+  )
+}
+
+test "names that differ visibly, or name different kinds of thing, are accepted" {
+  rows = [figures("Le Parc", 1000, peer_group: "Le\u{a0}Parc"), figures("LeParc", 1000)]
+  other = each("Zoe", "zoë", "Zo ë")
+  pair = [tenure("Zoë", "Le Parc"), tenure(other, "LeParc")]
+  expect unchanged(sample_plan(), rows, pair, "2026-01-08").size == 2
 }
 
 // Ann runs this many hotels, and each earns her 10.6 trillion.
