@@ -1,4 +1,5 @@
 import ./samples { date, figures, sample_plan, tenure }
+import ./schedule { Instalment }
 
 fn both_hotels(year: Year) -> List<Figures> {
   [figures("A", 1200, year: year), figures("B", 1100, year: year)]
@@ -61,6 +62,22 @@ test "a year can be left out only before its first payment or after its last" {
   expect unchanged(sample_plan(), later, both_managers(), "2027-03-31") fails :missing_year(2024)
   expect unchanged(sample_plan(), later + both_hotels(2026), both_managers(), "2027-04-01").size
     == 2
+}
+
+test "a year that's wholly unpaid can't be left out once a later one has been awarded" {
+  var plan = sample_plan()
+  plan.schedule = [
+    Instalment { months_after_year_end: 15, percent: 50 },
+    Instalment { months_after_year_end: 27, percent: 50 },
+  ]
+  original = [figures("A", 1200), figures("A", 700, year: 2026)]
+  restated = [figures("A", 700), figures("A", 700, year: 2026)]
+  between: List<Figures> = [figures("A", 1200, year: 2025)]
+  ann = [tenure("Ann", "A")]
+  today = date("2027-01-08")
+  expect summary(restate(plan, original + between, restated + between, ann, today))
+    == ["Ann -10000.00 = -10000.00 0.00 0.00"]
+  expect restate(plan, original, restated, ann, today) fails :missing_year(2025)
 }
 
 test "inputs that don't fit together are refused" {
