@@ -181,14 +181,18 @@ fn cut(edit portions: List<Portion>, amount: Money) -> Money {
   left
 }
 
-// The years that someone worked, whose bonuses are partly paid, and that the results don't have.
+// The years that someone worked, that aren't fully paid, and that the results don't have. The only
+// excuse is that nothing has been paid, and the results stop before that year.
 fn years_wrongly_left_out(inputs: Inputs) -> List<Int> {
   var years = List<Int>()
   for year in 2024..inputs.today.year {
     was_worked = inputs.tenures.any(held => held.from.year <= year <= (held.to?.year else year))
     paid = scheduled(inputs, year, 0).count(payment => payment.due < inputs.today)
     is_listed = inputs.original.any(row => row.year == year)
-    if was_worked and 0 < paid < inputs.plan.schedule.size and not is_listed { years.push(year) }
+    is_excused = paid == 0 and inputs.original.all(row => row.year < year)
+    if was_worked and paid < inputs.plan.schedule.size and not is_listed and not is_excused {
+      years.push(year)
+    }
   }
 
   years

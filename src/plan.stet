@@ -18,7 +18,7 @@ pub Plan is Json
 
 // Whether a bonus for this year would have some portions paid and some still to come.
 internal fn Plan.is_partly_paid(self, year: Year, today: Date) -> Bool {
-  claim if succeeds { result == @is_still_paying(year, today) }
+  claim if succeeds { result == (@has_begun_paying(year, today) and @has_more_to_pay(year, today)) }
   claim if fails problem { is_past_calendar(problem, @schedule, year) }
 
   planned = payments(@schedule, year, 0)
@@ -27,8 +27,13 @@ internal fn Plan.is_partly_paid(self, year: Year, today: Date) -> Bool {
 }
 
 // An instalment is due at the end of its month, so it has been paid once a later month has begun.
-internal spec fn Plan.is_still_paying(self, year: Int, today: Date) -> Bool {
-  month = (today.year - year - 1) * 12 + today.month
-  (any instalment in @schedule { instalment.months_after_year_end < month })
-    and any instalment in @schedule { instalment.months_after_year_end >= month }
+internal spec fn Plan.has_begun_paying(self, year: Int, today: Date) -> Bool {
+  any instalment in @schedule { instalment.months_after_year_end < month_after(year, today) }
 }
+
+internal spec fn Plan.has_more_to_pay(self, year: Int, today: Date) -> Bool {
+  any instalment in @schedule { instalment.months_after_year_end >= month_after(year, today) }
+}
+
+// This is 1 in the January after the year.
+spec fn month_after(year: Int, today: Date) -> Int { (today.year - year - 1) * 12 + today.month }

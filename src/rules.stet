@@ -59,11 +59,17 @@ pub spec fn leave_nothing_out(statements: [Statement], inputs: Inputs) -> Bool {
   }
 }
 
-// The results have this year, or it's over and the plan is part of the way through paying for it.
+// The results have this year, or its bonuses have been awarded and haven't all been paid.
 pub spec fn needs_awards(year: Int, inputs: Inputs) -> Bool {
   (any row in inputs.original { row.year == year })
     or (inputs.plan.first_year <= year < inputs.today.year
-      and inputs.plan.is_still_paying(year, inputs.today))
+      and was_awarded(year, inputs)
+      and inputs.plan.has_more_to_pay(year, inputs.today))
+}
+
+// Years are awarded in order, so either a payment or a later year's results show that this one was.
+spec fn was_awarded(year: Int, inputs: Inputs) -> Bool {
+  inputs.plan.has_begun_paying(year, inputs.today) or any row in inputs.original { row.year > year }
 }
 
 pub spec fn has_award(awards: [Award], tenure: Tenure, year: Int) -> Bool {

@@ -20,8 +20,8 @@ pub data World {
   gap: Gap,
 }
 
-// The results lack 2024, or the years after 2026 in which managers stayed on, or neither.
-pub type Gap = complete | first_year | later_years
+// The results may lack 2024, 2025, or the years after 2026 in which managers stayed on.
+pub type Gap = complete | first_year | middle_year | later_years
 
 // One hotel's year.
 data Cell { before: Reported, after: Reported? }
@@ -163,7 +163,11 @@ fn World.rows(self, reported: [Reported]) -> List<Figures> {
     guest_score: reported[at].reviews.score,
   })
 
-  rows.filter(row => @gap != :first_year or row.year > 2024)
+  match @gap {
+    :first_year => rows.filter(row => row.year != 2024)
+    :middle_year => rows.filter(row => row.year != 2025)
+    :complete | :later_years => rows
+  }
 }
 
 fn World.tenures(self) -> List<Tenure> {
