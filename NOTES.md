@@ -14,8 +14,8 @@
    before the day of the restatement counts as paid, on its due date, at the amount that the original
    results gave. A second restatement doesn't know what the first one cut, reclaimed or wrote off.
 5. **Is a bonus an unpaid portion before its first payment?** Here it is if its year is in the
-   results. If that year is left out, it counts as not yet awarded, so cash can be asked for that
-   the bonus would have covered.
+   results. If the results stop before that year, it counts as not yet awarded, so cash can be asked
+   for that the bonus would have covered.
 
 ## Rules that must always hold
 1. Hotels with equal results get equal rank.
@@ -41,9 +41,9 @@
 - A fall comes out of that award's own unpaid portions first, and then the manager's others. Within
   each, the portion that's due soonest goes first. Back pay counts as a portion that's due today.
 - Results are for whole calendar years, from the plan's first, and each has to be over.
-- A year that someone worked may be left out of the results only if none of its payments has fallen
-  due, when it counts as not yet awarded, or if all of them have. A year that's included has to have
-  every hotel that had a manager then.
+- A year that someone worked may be left out of the results if all of its payments have been made.
+  It may also be left out if none has and the results stop before it, when it counts as not yet
+  awarded. A year that's included has to have every hotel that had a manager then.
 - Names are compared exactly, so "ann" isn't "Ann". A protected name has to have a tenure.
 - Two names of managers, of hotels or of peer groups are refused if they differ only in invisible
   characters, in the kind or number of their spaces, or in how an accent or a ligature was typed.

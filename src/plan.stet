@@ -16,14 +16,17 @@ pub data Plan {
 
 pub Plan is Json
 
-// Whether a bonus for this year would have some portions paid and some still to come.
-internal fn Plan.is_partly_paid(self, year: Year, today: Date) -> Bool {
-  claim if succeeds { result == (@has_begun_paying(year, today) and @has_more_to_pay(year, today)) }
+// How much of a year's bonus the schedule has paid.
+pub type Progress = unpaid | partly_paid | paid
+
+internal fn Plan.progress(self, year: Year, today: Date) -> Progress {
+  claim if succeeds { (result != :unpaid) == @has_begun_paying(year, today) }
+  claim if succeeds { (result != :paid) == @has_more_to_pay(year, today) }
   claim if fails problem { is_past_calendar(problem, @schedule, year) }
 
   planned = payments(@schedule, year, 0)
-  planned.any(payment => payment.is_paid(today))
-    and not planned.all(payment => payment.is_paid(today))
+  if planned.all(payment => payment.is_paid(today)) { return :paid }
+  if planned.any(payment => payment.is_paid(today)) { :partly_paid } else { :unpaid }
 }
 
 // An instalment is due at the end of its month, so it has been paid once a later month has begun.

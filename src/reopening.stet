@@ -105,7 +105,7 @@ fn recalculate_all(
       awards.push(award)
     } else if years.has(posting.year) {
       fail Problem.missing_results(:original, posting.hotel, posting.year)
-    } else if plan.is_partly_paid(posting.year, today) {
+    } else if is_still_owed(posting.year, plan, years, today) {
       // Without this year's unpaid portions, cash could be reclaimed too soon.
       fail Problem.missing_year(posting.year)
     }
@@ -113,6 +113,15 @@ fn recalculate_all(
 
   proof postings_cover_tenures(all_postings, awards, inputs)
   awards
+}
+
+// Whether a year that the results leave out has been awarded, and has payments to come.
+fn is_still_owed(year: Year, plan: Plan, years: Set<Year>, today: Date) -> Bool {
+  match plan.progress(year, today) {
+    :unpaid => years.any(listed => listed > year)
+    :partly_paid => true
+    :paid => false
+  }
 }
 
 // Where the results have the hotels that each manager ran in each year.
