@@ -12,10 +12,14 @@
    in that year had been.
 4. **What has been paid?** The spec gives no record of payments. So every portion that fell due
    before the day of the restatement counts as paid, on its due date, at the amount that the original
-   results gave. A second restatement doesn't know what the first one cut, reclaimed or wrote off.
+   results gave. A second restatement doesn't know what the first one cut, reclaimed, wrote off or
+   protected.
 5. **Is a bonus an unpaid portion before its first payment?** Here it is if its year is in the
    results. If the results stop before that year, it counts as not yet awarded, so cash can be asked
    for that the bonus would have covered.
+6. **Should names that differ only in case be refused?** Here "ann" isn't "Ann", and "City" isn't
+   "city". So such a slip splits a manager's awards, or a peer group's ranks, with no warning. So
+   does a letter from another alphabet that looks like the right one.
 
 ## Rules that must always hold
 1. Hotels with equal results get equal rank.
@@ -44,6 +48,6 @@
 - A year that someone worked may be left out of the results if all of its payments have been made.
   It may also be left out if none has and the results stop before it, when it counts as not yet
   awarded. A year that's included has to have every hotel that had a manager then.
-- Names are compared exactly, so "ann" isn't "Ann". A protected name has to have a tenure.
+- Names are compared exactly. A protected name has to have a tenure.
 - Two names of managers, of hotels or of peer groups are refused if they differ only in invisible
   characters, in the kind or number of their spaces, or in how an accent or a ligature was typed.

@@ -79,26 +79,34 @@ These are proved of `restate` in bonuses.stet, for any records that it's given. 
 src/harms.stet and src/refusals.stet have the exact terms.
 
 - **Nobody is left out.** Each manager has one statement, with one award for each hotel that they
-  ran in each of the results' years, and nobody else's. A year whose bonuses are partly paid can't
-  be missing from the results.
+  ran in each of the results' years, and nobody else's. A year that someone worked can't be missing
+  from the results while it has a payment to come, apart from the first gap below.
 - **Each award is what the plan pays,** on the rows for its own hotel and year, and for the days and
   target that the tenures give. It's zero if the restated figures or the days miss a hurdle.
 - **Equal results get equal rank,** both before and after the restatement. A rank is one more than
-  the number of peers that did strictly better.
+  the number of peers that did strictly better. Percent of budget is compared to two places.
 - **Cash stays within the time limit.** Each award adds no more to it than was overpaid on that
   award, and no more than was paid on it within the limit. Each payment is due at the end of its
   month, and is within a cent of its percentage.
 - **Cash comes last.** It's asked for only when every payment that the manager's awards still had to
-  make is in their statement, and has gone to zero. A year that's left out of the results before its
-  first payment doesn't count (NOTES.md, question 5).
+  make is in their statement, and has gone to zero.
 - **A protected manager loses nothing by others' corrections.** They repay no more, and have no less
   to come, than if only the hotels that they ran had been corrected. If none of those was, they repay
   nothing, and have at least as much to come as before. Each award is at least what that hotel's
   correction alone would give.
 - **Every cent is accounted for.** The change in portions, the cash and the write-off add up to the
   change in the manager's awards, and nobody gives up more than their awards fell by.
-- **A refusal names a mistake that the inputs really have,** and overlapping tenures, rows that don't
-  match and unknown protected names are always refused. When a total is too large is only tested.
+- **A refusal names a mistake that the inputs really have.** Overlapping tenures, rows that don't
+  match, unknown protected names and two spellings that look the same are always refused. Which
+  spellings look the same, and when a total is too large, are only tested.
+
+Those rules have three gaps, which are questions 4 to 6 in NOTES.md.
+
+- If the results stop before a year that has had no payment yet, its bonus doesn't count as unpaid.
+  So cash can be asked for that it would have covered.
+- What has been paid is worked out from the schedule. So the rules hold for the first restatement,
+  but a later one doesn't know what the first cut, reclaimed or protected.
+- A name with a visible slip, such as "City" for "city", counts as another manager or peer group.
 
 These are only tested: reading the files, the wording, the command, the order of the statements, how
 an award divides into its three parts, which hurdles are listed as missed, which portion a cut or a
@@ -107,4 +115,4 @@ with a separate model, on generated hotel groups, rosters and plans. They also r
 5,000 hotels over ten years, which takes about a second.
 
 The proofs are about calls that return or refuse. Overflow and indexes are checked as the program
-runs. What has been paid is worked out from the schedule, and not from a record of payments.
+runs.

@@ -9,7 +9,8 @@ library from another project, with the README's program. Nothing panicked, and n
 two seconds. I found no fault in the ranks, awards or settlements of inputs that are complete.
 
 ### Bugs
-Both use the example's plan, a budget of 1,000, a guest score of 8 and a target of 10,000.
+Both have been fixed. They use the example's plan, a budget of 1,000, a guest score of 8 and a
+target of 10,000.
 
 1. **Two spellings that look the same count as two names, with no warning.** Zoë Ruiz ran hotel A in
    2024 and B in 2025, and each made 1,200. A is restated to 700 on 2026-01-08. Her second tenure has
@@ -39,8 +40,8 @@ These follow NOTES.md, but each can cost someone money.
   the whole of its one recent payment was asked back, and not 40% of it.
 - **Protection keeps gains too** (question 3). In the example, others' corrections give Chloe 2,000
   for 2024, and their 2,000 loss for 2025 isn't set against it.
-- **A visible slip in a name makes a new manager or peer group.** "zoë ruiz" on one tenure had the
-  effect of bug 1, and "City" on one row of the example gave Ben 1,800 more.
+- **A visible slip in a name makes a new manager or peer group** (question 6). "zoë ruiz" on one
+  tenure had the effect of bug 1, and "City" on one row of the example gave Ben 1,800 more.
 - **The hurdle for days is per hotel.** A manager who worked 153 days without a break, 76 at one
   hotel and 77 at the next, earned nothing under a hurdle of 90.
 - **A CSV file that's cut inside its last number is accepted.** A target of 9000 was read as 90.
