@@ -14,6 +14,12 @@ fn expect_refusal(file: Str, right: Str, wrong: Str, message: Str) {
   write_file(file, text)
 }
 
+fn edit_file(file: Str, before: Str, after: Str) {
+  text = read_file(file) else panic("the example has that file")
+  expect text.contains(before)
+  write_file(file, text.replace(before, after))
+}
+
 test "every manager gets a statement, in order of name" with scenarios {
   with_example(() => {
     ran = run_command(command)
@@ -91,6 +97,46 @@ test "a refusal shows where two names that look the same differ" with scenarios 
       "{wrong},Derby",
       "two names look the same but are spelled differently: 'Dana Ruiz' and '{shown}'",
     )
+  })
+}
+
+const capitals_message = "a name is spelled in two ways, with different capitals"
+
+test "a slip in capitals doesn't make a new peer group" with scenarios {
+  with_example(() => {
+    message = "{capitals_message}: 'city' and 'City'"
+    expect_refusal("restated.csv", "2024,Derby,city", "2024,Derby,City", message)
+  })
+}
+
+test "a slip in capitals doesn't make a new manager" with scenarios {
+  with_example(() => {
+    expect_refusal(
+      "tenures.csv",
+      "2021-05-01,,12000",
+      "2021-05-01,2024-12-31,12000\namir shah,Leeds,2025-01-01,,12000",
+      "{capitals_message}: 'Amir Shah' and 'amir shah'",
+    )
+  })
+}
+
+test "capitals with two spaces are refused, but a missing accent is a new name" with scenarios {
+  with_example(() => {
+    edit_file("tenures.csv", "Dana Ruiz,Corby", "Zoë Ruiz,Corby")
+    message = "{capitals_message}: 'Zoë Ruiz' and 'ZOË  RUIZ'"
+    expect_refusal("tenures.csv", "Dana Ruiz", "ZOË  RUIZ", message)
+
+    edit_file("tenures.csv", "Dana Ruiz", "Zoe Ruiz")
+    printed = run_command(command).stdout
+    expect printed.contains("\nZoë Ruiz: ") and printed.contains("\nZoe Ruiz: ")
+  })
+}
+
+test "a peer group may have a hotel's name in other capitals" with scenarios {
+  with_example(() => {
+    before = run_command(command)
+    for file in ["original.csv", "restated.csv"] { edit_file(file, "roadside", "corby") }
+    expect run_command(command) == before
   })
 }
 
