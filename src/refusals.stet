@@ -43,7 +43,7 @@ pub spec fn fit_together(inputs: Inputs) -> Bool {
     and every row in inputs.original { inputs.plan.first_year <= row.year < inputs.today.year }
 }
 
-// No manager, hotel or peer group is split in two by a difference that nobody can see.
+// No manager, hotel or peer group is split in two by capitals, or a difference that nobody can see.
 pub spec fn spell_each_name_one_way(inputs: Inputs) -> Bool {
   have_one_spelling(managers(inputs))
     and have_one_spelling(hotels(inputs))

@@ -1,7 +1,7 @@
 import ../bonuses { Figures, Money, restate }
 import ./worlds { Inputs, World }
 
-// Each looks like the plain one.
+// Each looks like the plain one, apart from its capitals.
 table Spelling     | ending: Str {
   plain            | " é fi"
   separate_accent  | " e\u{301} fi"
@@ -12,6 +12,10 @@ table Spelling     | ending: Str {
   zero_width       | " é fi\u{200b}"
   soft_hyphen      | " é f\u{ad}i"
   hidden_in_accent | " e\u{2060}\u{301} fi"
+  one_capital      | " é Fi"
+  all_capitals     | " É FI"
+  capital_accent   | " E\u{301} \u{fb01}"
+  capitals_spaced  | "  É\u{a0}F\u{ad}I"
 }
 
 // Gives every name an ending. The one at position `odd_one` gets another spelling of it.
@@ -71,4 +75,65 @@ test "one name in another spelling is refused, or else changes nothing" (
 test "any spelling is accepted if it's used throughout" (world: World, spelling: Spelling) {
   inputs = World { ..world, gap: :complete }.inputs()
   expect outcome(spelled(inputs, spelling, spelling, 0)) == outcome(inputs)
+}
+
+// Letters from several alphabets, most of which have an awkward capital.
+table Letter | small: Str | capital: Str {
+  s          | "s"        | "S"
+  sharp_s    | "ß"        | "ẞ"
+  e          | "e"        | "E"
+  dotted_e   | "ė"        | "E\u{307}"
+  cyrillic_e | "е"        | "Е"
+  i          | "i"        | "I"
+  turkish_i  | "i"        | "İ"
+  dotless_i  | "ı"        | "I"
+  j_caron    | "ǰ"        | "J\u{30c}"
+  sigma      | "σ"        | "Σ"
+  last_sigma | "ς"        | "Σ"
+  alpha_iota | "ᾳ"        | "ᾼ"
+  iota_marks | "ΐ"        | "Ϊ\u{301}"
+  georgian   | "ა"        | "Ა"
+}
+
+test "two spellings that differ in the capitals of any letters are refused" (
+  changed: Letter,
+  rest: List<(Letter, Bool, Bool)>,
+) {
+  var a = Text(changed.small), b = Text(changed.capital)
+  for (letter, is_capital_in_a, is_capital_in_b) in rest {
+    a += if is_capital_in_a { letter.capital } else { letter.small }
+    b += if is_capital_in_b { letter.capital } else { letter.small }
+  }
+
+  expect refuse_lookalikes([a, "Ann", b]) fails _
+  expect refuse_lookalikes([b, a]) fails _
+}
+
+test "every character in Unicode is refused beside its capital or its small letter" {
+  // No character after the first two planes has a capital.
+  for code in 0..0x20000 {
+    c = Char.of(u32(code)) else continue
+    for other in [unicode.upper_char(c), unicode.lower_char(c), unicode.title_char(c)] {
+      if other != c { expect refuse_lookalikes(["{c}", "{other}"]) fails _ }
+    }
+  }
+}
+
+test "names that differ in more than capitals are accepted" {
+  (a, b) = each(
+    ("Zoë", "ZOE"),
+    ("Strauß", "Strauss"),
+    ("Strauß", "STRAUSS"),
+    ("Kır", "Kir"),
+    ("Kır", "KİR"),
+    ("İpek", "Ipek"),
+    ("Eglė", "EGLE"),
+    ("Ann", "\u{430}nn"),  // A Cyrillic a.
+    ("ᾳ", "αι"),
+  )
+  expect refuse_lookalikes([a, b]) succeeds
+}
+
+test "a slip is found among names that differ only in the dot on an i" {
+  expect refuse_lookalikes(["Kır", "Kir", each("KİR", "KIR", "kır", "kir")]) fails _
 }
