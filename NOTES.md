@@ -17,9 +17,6 @@
 5. **Is a bonus an unpaid portion before its first payment?** Here it is if its year is in the
    results. If the results stop before that year, it counts as not yet awarded, so cash can be asked
    for that the bonus would have covered.
-6. **Should names that differ only in case be refused?** Here "ann" isn't "Ann", and "City" isn't
-   "city". So such a slip splits a manager's awards, or a peer group's ranks, with no warning. So
-   does a letter from another alphabet that looks like the right one.
 
 ## Rules that must always hold
 1. Hotels with equal results get equal rank.
@@ -28,6 +25,7 @@
 4. A protected manager never loses money because another hotel's figures changed.
 5. Nobody gives up more than their awards fell by, and every cent of a difference is accounted for.
 6. Nobody earns a bonus for a year in which they missed a hurdle.
+7. No statements are given for inputs that spell a name in two ways that differ only in capitals.
 
 ## Other rules
 - A hotel has one manager on any day. A manager may run several hotels at once.
@@ -49,5 +47,8 @@
   It may also be left out if none has and the results stop before it, when it counts as not yet
   awarded. A year that's included has to have every hotel that had a manager then.
 - Names are compared exactly. A protected name has to have a tenure.
-- Two names of managers, of hotels or of peer groups are refused if they differ only in invisible
-  characters, in the kind or number of their spaces, or in how an accent or a ligature was typed.
+- Two names of managers, of hotels or of peer groups are refused if they differ only in capitals, in
+  invisible characters, in the kind or number of their spaces, in how an accent or a ligature was
+  typed, or in several of those. Names are never merged.
+- Capitals are compared letter for letter, so "STRAUSS" and "Strauß" are two names. Turkish capitals
+  count too, so "KIR" is refused beside either "Kir" or "Kır", though those are two names.

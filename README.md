@@ -97,16 +97,15 @@ src/harms.stet and src/refusals.stet have the exact terms.
 - **Every cent is accounted for.** The change in portions, the cash and the write-off add up to the
   change in the manager's awards, and nobody gives up more than their awards fell by.
 - **A refusal names a mistake that the inputs really have.** Overlapping tenures, rows that don't
-  match, unknown protected names and two spellings that look the same are always refused. Which
-  spellings look the same, and when a total is too large, are only tested.
+  match, unknown protected names and two spellings of a name are always refused. Which spellings
+  look the same or differ only in capitals, and when a total is too large, are only tested.
 
-Those rules have three gaps, which are questions 4 to 6 in NOTES.md.
+Those rules have two gaps, which are questions 4 and 5 in NOTES.md.
 
 - If the results stop before a year that has had no payment yet, its bonus doesn't count as unpaid.
   So cash can be asked for that it would have covered.
 - What has been paid is worked out from the schedule. So the rules hold for the first restatement,
   but a later one doesn't know what the first cut, reclaimed or protected.
-- A name with a visible slip, such as "City" for "city", counts as another manager or peer group.
 
 These are only tested: reading the files, the wording, the command, the order of the statements, how
 an award divides into its three parts, which hurdles are listed as missed, which portion a cut or a

@@ -13,6 +13,7 @@ pub type Problem =
   | year_not_over(year: Int, today: Date)
   | unknown_protected_manager(name: Text)
   | lookalike_names(first: Text, second: Text)
+  | different_capitals(first: Text, second: Text)
   | total_too_large
 
 pub type ResultSet = original | restated
@@ -30,6 +31,8 @@ Problem is Shown {
       :unknown_protected_manager(name) => "the plan protects {name}, who has no tenure"
       :lookalike_names(first, second) =>
         "two names look the same but are spelled differently: {coded(first)} and {coded(second)}"
+      :different_capitals(first, second) =>
+        "a name is spelled in two ways, with different capitals: '{first}' and '{second}'"
       :total_too_large => "the awards add up to more than an amount can hold"
     }
   }

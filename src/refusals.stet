@@ -27,7 +27,7 @@ pub spec fn is_justified(problem: Problem, inputs: Inputs) -> Bool {
     :unknown_protected_manager(name) => (any protected in inputs.plan.protected {
       protected == name
     }) and not has_tenure(name, inputs)
-    :lookalike_names(_, _) => are_lookalikes(problem, managers(inputs))
+    :lookalike_names(_, _) | :different_capitals(_, _) => are_lookalikes(problem, managers(inputs))
       or are_lookalikes(problem, hotels(inputs))
       or are_lookalikes(problem, peer_groups(inputs))
     :total_too_large => true

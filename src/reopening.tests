@@ -141,9 +141,20 @@ test "a hotel can't be ranked twice under two spellings" {
   )
 }
 
+test "a slip in capitals is refused in a protected name, and in a hotel's" {
+  rows = both_hotels(2024)
+  today = "2026-01-08"
+  plan = sample_plan(["ANN"])
+  expect unchanged(plan, rows, both_managers(), today) fails :different_capitals("Ann", "ANN")
+  expect unchanged(plan, rows, [tenure("ANN", "a")], today) fails :different_capitals("A", "a")
+
+  twice = rows + [figures("b", 1100)]
+  expect unchanged(sample_plan(), twice, [], today) fails :different_capitals("B", "b")
+}
+
 test "names that differ visibly, or name different kinds of thing, are accepted" {
   rows = [figures("Le Parc", 1000, peer_group: "Le\u{a0}Parc"), figures("LeParc", 1000)]
-  other = each("Zoe", "zoë", "Zo ë")
+  other = each("Zoe", "Zo ë")
   pair = [tenure("Zoë", "Le Parc"), tenure(other, "LeParc")]
   expect unchanged(sample_plan(), rows, pair, "2026-01-08").size == 2
 }

@@ -105,8 +105,8 @@ test "two spellings that differ in the capitals of any letters are refused" (
     b += if is_capital_in_b { letter.capital } else { letter.small }
   }
 
-  expect refuse_lookalikes([a, "Ann", b]) fails _
-  expect refuse_lookalikes([b, a]) fails _
+  expect refuse_lookalikes([a, "Ann", b]) fails :different_capitals(_, _)
+  expect refuse_lookalikes([b, a]) fails :different_capitals(_, _)
 }
 
 test "every character in Unicode is refused beside its capital or its small letter" {
