@@ -1,0 +1,82 @@
+// Each test changes the inputs in example/, whose results stop at 2025, and restates on 2027-01-08.
+
+import ../bonuses { Figures, Instalment, Statement, explain, restate }
+import ./samples { date }
+import ./worlds { Inputs }
+
+const plan_text: Str = embed "../example/plan.json"
+const original_text: Str = embed "../example/original.csv"
+const restated_text: Str = embed "../example/restated.csv"
+const tenures_text: Str = embed "../example/tenures.csv"
+
+// The first tenure is Amir's.
+fn example() -> Inputs {
+  Inputs {
+    plan: bonuses.read_plan(plan_text),
+    original: bonuses.read_results(original_text),
+    restated: bonuses.read_results(restated_text),
+    tenures: bonuses.read_tenures(tenures_text),
+    today: date("2027-01-08"),
+  }
+}
+
+// Amir's, Ben's, Chloe's and Dana's.
+fn statements(inputs: Inputs) -> List<Statement> {
+  restate(inputs.plan, inputs.original, inputs.restated, inputs.tenures, inputs.today)
+}
+
+fn last_lines(statement: Statement, count: Size) -> List<Text> {
+  explain(statement).lines().last_items(count).map(line => Text(line))
+}
+
+const ending_without_2026: List<Text> = [
+  "    -3,360.00  in unpaid portions",
+  "    -1,440.00  in cash to repay, as nothing awarded so far is left unpaid",
+  "    -7,200.00  written off, as it's too late to reclaim",
+  "    Not counted: 2026. A bonus not yet awarded could lower the cash to repay.",
+]
+
+test "a manager who is asked for cash is told of the year that wasn't counted" {
+  found = statements(example())
+  expect last_lines(found[0], 4) == ending_without_2026
+  expect found[1..].all(other => not explain(other).contains("Not counted"))
+}
+
+test "one day in post is enough for a year to be uncounted" {
+  var inputs = example()
+  inputs.tenures[0].to = date("2025-12-31")
+  expect last_lines(statements(inputs)[0], 2) == [
+    "    -1,440.00  in cash to repay, as nothing is left unpaid",
+    "    -7,200.00  written off, as it's too late to reclaim",
+  ]
+
+  inputs.tenures[0].to = date("2026-01-01")
+  expect last_lines(statements(inputs)[0], 4) == ending_without_2026
+}
+
+test "several uncounted years are named, earliest first" {
+  var inputs = example()
+  inputs.original.retain(row => row.year != 2025)
+  inputs.restated.retain(row => row.year != 2025)
+  inputs.plan.schedule = [
+    Instalment { months_after_year_end: 15, percent: 50 },
+    Instalment { months_after_year_end: 27, percent: 50 },
+  ]
+  found = statements(inputs)
+  expect found[0].change_in_portions() == -6000 and found[0].settlement.cash_reclaimed == 6000
+  expect last_lines(found[0], 1)
+    == ["    Not counted: 2025, 2026. A bonus not yet awarded could lower the cash to repay."]
+}
+
+test "a year isn't uncounted if the results have it, or it has been paid" {
+  var inputs = example()
+  added = inputs.restated.filter(row => row.year == 2025).map(row => Figures { ..row, year: 2026 })
+  inputs.original += added
+  inputs.restated += added
+  inputs.plan.first_year = each(2024, 2021)
+  found = statements(inputs)
+  expect last_lines(found[0], 2) == [
+    "    -5,760.00  in unpaid portions",
+    "    -6,240.00  written off, as it's too late to reclaim",
+  ]
+}
