@@ -39,6 +39,9 @@ pub fn restate(
 
   // Each manager has one statement, which settles all of their awards and nobody else's.
   claim if succeeds { rules.are_statements_for(result, inputs) }
+  claim if succeeds {
+    every statement in result { rules.lists_uncounted_years(statement, inputs) }
+  }
 
   // It only refuses a mistake that the inputs really have, or a total that's too large.
   claim if succeeds { refusals.fit_together(inputs) }
@@ -54,6 +57,7 @@ pub fn restate(
         and harms.spares_the_protected(statement, inputs)
         and harms.accounts_for_every_cent(statement)
         and harms.pays_nothing_for_missed_hurdles(statement, inputs)
+        and harms.hides_no_year(statement, inputs)
     }
   }
 

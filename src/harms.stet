@@ -2,6 +2,7 @@
 
 part proofs/harms, proofs/protection
 
+import time { Year }
 import ./accounts { Account, lists_payments_to_come, recent_cash, still_to_pay }
 import ./awards { Assessment, Award }
 import ./ranking { is_ahead, rank_among }
@@ -112,6 +113,21 @@ pub spec fn pays_nothing_for_missed_hurdles(statement: Statement, inputs: Inputs
     every row in inputs.restated {
       if row.is_for(award.posting.hotel, award.posting.year) {
         inputs.plan.terms.hurdles.are_met(row, award.posting.days) or award.revised_cents() == 0
+      }
+    }
+  }
+}
+
+// Rule 8. No bonus that's still to come is hidden from a manager. If they worked in a year that's
+// over and has a payment to come, their statement has that award, or lists the year as uncounted.
+pub spec fn hides_no_year(statement: Statement, inputs: Inputs) -> Bool {
+  every tenure in inputs.tenures {
+    every year: Year {
+      if tenure.manager == statement.manager
+          and tenure.reaches(year)
+          and inputs.plan.first_year <= year < inputs.today.year
+          and inputs.plan.has_more_to_pay(year, inputs.today) {
+        rules.has_award(statement.awards, tenure, year) or statement.uncounted_years.has(year)
       }
     }
   }

@@ -2,20 +2,25 @@
 // model counts day by day and in cents, and shares only its records with the library.
 
 import time { Date, Year }
-import ../bonuses { Assessment, Award, Figures, Hurdle, Money, Payment, Portion, Posting }
-import ../bonuses { Settlement, Statement, restate }
+import ../bonuses { Assessment, Award, Figures, Hurdle, Instalment, Money, Payment, Portion }
+import ../bonuses { Posting, Settlement, Statement, explain, restate }
 import ./terms { Rate }
 import ./worlds { Inputs, Person, World }
 
 // The part of a statement that isn't just working.
-data Outcome { manager: Text, awards: List<Award>, settlement: Settlement }
+data Outcome { manager: Text, awards: List<Award>, settlement: Settlement, uncounted: List<Year> }
 
 fn expected(inputs: Inputs) -> List<Outcome> {
   var outcomes = List<Outcome>()
   for person in Person.all {
     awards = inputs.original.filter_map(row => award_for(inputs, person.name, row))
     if awards.is_empty() { continue }
-    outcomes.push(Outcome { manager: person.name, awards, settlement: settled(inputs, awards) })
+    outcomes.push(Outcome {
+      manager: person.name,
+      awards,
+      settlement: settled(inputs, awards),
+      uncounted: uncounted_for(inputs, person.name),
+    })
   }
 
   outcomes
@@ -198,12 +203,26 @@ fn years_wrongly_left_out(inputs: Inputs) -> List<Int> {
   years
 }
 
+fn uncounted_for(inputs: Inputs, manager: Str) -> List<Year> {
+  own = inputs.tenures.filter(held => held.manager == manager)
+  var years = List<Year>()
+  for year in inputs.plan.first_year..inputs.today.year {
+    was_worked = own.any(held => held.from.year <= year <= (held.to?.year else year))
+    has_payment = scheduled(inputs, year, 0).any(payment => payment.due < inputs.today)
+    is_listed = inputs.original.any(row => row.year == year)
+    if was_worked and not has_payment and not is_listed { years.push(year) }
+  }
+
+  years
+}
+
 fn actual(inputs: Inputs) -> List<Outcome> {
   restate(inputs.plan, inputs.original, inputs.restated, inputs.tenures, inputs.today)
     .map(found => Outcome {
       manager: found.manager,
       awards: found.awards,
       settlement: found.settlement,
+      uncounted: found.uncounted_years,
     })
 }
 
@@ -214,6 +233,33 @@ test "every manager's awards and settlement match the model" (world: World) {
     expect actual(inputs) == expected(inputs)
   } else {
     expect actual(inputs) fails :missing_year(year) and missing.has(year)
+  }
+}
+
+test "a statement names its uncounted years just when it asks for cash" (world: World) {
+  // Few worlds would both ask for cash and have uncounted years. So here 2024 has just been paid in
+  // full and no later year has, and one hotel's profit is corrected to nothing.
+  var inputs = world.inputs()
+  inputs.today = Date { year: 2027, month: 1, day: 8 }
+  inputs.plan.schedule = [Instalment { months_after_year_end: 24, percent: 100 }]
+  for edit row in inputs.restated {
+    if row.hotel == "H0" { row.profit = 0 }
+  }
+
+  if not years_wrongly_left_out(inputs).is_empty() { return }
+  for found in restate(
+    inputs.plan, inputs.original, inputs.restated, inputs.tenures, inputs.today,
+  ) {
+    text = explain(found)
+    years = uncounted_for(inputs, found.manager).map(year => "{year}").join(", ")
+    asks_for_cash = found.settlement.cash_reclaimed > 0
+    is_told = asks_for_cash and years != ""
+    last_line =
+      "\n    Not counted: {years}. A bonus not yet awarded could lower the cash to repay.\n"
+    expect text.count("Not counted") == Int(is_told)
+    expect text.count("to repay, as nothing awarded so far is left unpaid\n") == Int(is_told)
+    expect text.contains("to repay, as nothing is left unpaid\n") == (asks_for_cash and not is_told)
+    if is_told { expect text.ends_with(last_line) }
   }
 }
 

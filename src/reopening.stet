@@ -27,6 +27,10 @@ pub fn restate(
     rules.are_statements_for(result, inputs) and refusals.fit_together(inputs)
   }
 
+  claim if succeeds {
+    every statement in result { rules.lists_uncounted_years(statement, inputs) }
+  }
+
   claim if succeeds { refusals.spell_each_name_one_way(inputs) }
   claim if fails problem { refusals.is_justified(problem, inputs) }
 

@@ -72,6 +72,25 @@ spec fn was_awarded(year: Int, inputs: Inputs) -> Bool {
   inputs.plan.has_begun_paying(year, inputs.today) or any row in inputs.original { row.year > year }
 }
 
+// It lists just the uncounted years in which its manager ran a hotel, once each and in order.
+pub spec fn lists_uncounted_years(statement: Statement, inputs: Inputs) -> Bool {
+  statement.uncounted_years.strictly_sorted((a, b) => a < b) and every year: Year {
+    statement.uncounted_years.has(year)
+      == (is_uncounted(year, inputs) and was_in_post(statement.manager, year, inputs))
+  }
+}
+
+// The plan covers this year and it's over, but it isn't in the results and has had no payment.
+pub spec fn is_uncounted(year: Int, inputs: Inputs) -> Bool {
+  inputs.plan.first_year <= year < inputs.today.year
+    and (every row in inputs.original { row.year != year })
+    and not inputs.plan.has_begun_paying(year, inputs.today)
+}
+
+pub spec fn was_in_post(manager: Str, year: Int, inputs: Inputs) -> Bool {
+  any tenure in inputs.tenures { tenure.manager == manager and tenure.reaches(year) }
+}
+
 pub spec fn has_award(awards: [Award], tenure: Tenure, year: Int) -> Bool {
   any award in awards { award.posting.is_for(tenure.manager, tenure.hotel, year) }
 }

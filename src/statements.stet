@@ -1,6 +1,6 @@
 // What a restatement means for one manager.
 
-import time { Date }
+import time { Date, Year }
 import ./accounts { Account, Revision, lists_payments_to_come }
 import ./awards { Award }
 import ./plan { Plan }
@@ -14,6 +14,10 @@ pub type Statement {
   pub readonly awards: List<Award>,      // In order of year and hotel.
   pub readonly accounts: List<Account>,  // One for each award.
   pub readonly settlement: Settlement,
+
+  // The years that the manager worked and that are over, but that the results don't have and that
+  // have had no payment, earliest first. Their bonuses could lower the cash to repay.
+  pub readonly uncounted_years: List<Year>,
 }
   claim @settlement.is_fair_to(@accounts)
 
@@ -40,7 +44,7 @@ internal fn Statement.new(
   }
 
   settlement = settle(accounts)
-  Statement { manager, awards, accounts, settlement }
+  Statement { manager, awards, accounts, settlement, uncounted_years: [] }
 }
 
 // The settlement takes in every award, by this plan's schedule and time limit.

@@ -20,8 +20,9 @@ pub data World {
   gap: Gap,
 }
 
-// The results may lack 2024, 2025, or the years after 2026 in which managers stayed on.
-pub type Gap = complete | first_year | middle_year | later_years
+// The results may lack 2024, 2025, 2026, the last two, or the years after 2026 in which managers
+// stayed on.
+pub type Gap = complete | first_year | middle_year | last_year | last_two_years | later_years
 
 // One hotel's year.
 data Cell { before: Reported, after: Reported? }
@@ -166,6 +167,8 @@ fn World.rows(self, reported: [Reported]) -> List<Figures> {
   match @gap {
     :first_year => rows.filter(row => row.year != 2024)
     :middle_year => rows.filter(row => row.year != 2025)
+    :last_year => rows.filter(row => row.year < 2026)
+    :last_two_years => rows.filter(row => row.year < 2025)
     :complete | :later_years => rows
   }
 }

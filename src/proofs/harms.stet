@@ -4,6 +4,7 @@ part of harms
 
 pub proof fn none_is_done(statements: [Statement], inputs: Inputs) {
   require are_statements_for(statements, inputs)
+  require every statement in statements { rules.lists_uncounted_years(statement, inputs) }
 
   claim ties_rank_equally(statements, inputs)
   claim every statement in statements {
@@ -12,12 +13,14 @@ pub proof fn none_is_done(statements: [Statement], inputs: Inputs) {
       and spares_the_protected(statement, inputs)
       and accounts_for_every_cent(statement)
       and pays_nothing_for_missed_hurdles(statement, inputs)
+      and hides_no_year(statement, inputs)
   } by {
     cash_is_recent(statement, inputs)
     cash_comes_last(statement, inputs)
     protected_managers_lose_nothing(statement, inputs)
     every_cent_is_counted(statement, inputs)
     hurdles_are_kept(statement, inputs)
+    no_year_is_hidden(statement, statements, inputs)
   }
 
   equal_results_rank_equally(statements, inputs)
@@ -77,4 +80,10 @@ proof fn every_cent_is_counted(statement: Statement, inputs: Inputs) {
 proof fn hurdles_are_kept(statement: Statement, inputs: Inputs) {
   require is_sound(statement, inputs) and has_no_repeats(inputs.restated)
   claim pays_nothing_for_missed_hurdles(statement, inputs)
+}
+
+proof fn no_year_is_hidden(statement: Statement, all: [Statement], inputs: Inputs) {
+  require all.has(statement) and rules.are_one_each(all) and rules.leave_nothing_out(all, inputs)
+  require rules.lists_uncounted_years(statement, inputs)
+  claim hides_no_year(statement, inputs)
 }
