@@ -26,6 +26,8 @@
 5. Nobody gives up more than their awards fell by, and every cent of a difference is accounted for.
 6. Nobody earns a bonus for a year in which they missed a hurdle.
 7. No statements are given for inputs that spell a name in two ways that differ only in capitals.
+8. A statement that asks for cash names all of that manager's uncounted years, and no other year as
+   uncounted.
 
 ## Other rules
 - A hotel has one manager on any day. A manager may run several hotels at once.
@@ -46,6 +48,9 @@
 - A year that someone worked may be left out of the results if all of its payments have been made.
   It may also be left out if none has and the results stop before it, when it counts as not yet
   awarded. A year that's included has to have every hotel that had a manager then.
+- A manager's uncounted years are those, from the plan's first, that are over on the day of the
+  restatement, aren't in the results, have had no payment, and in which they ran a hotel for at least
+  a day, whatever the hurdles. Someone who has no award in the results gets no statement.
 - Names are compared exactly. A protected name has to have a tenure.
 - Two names of managers, of hotels or of peer groups are refused if they differ only in capitals, in
   invisible characters, in the kind or number of their spaces, in how an accent or a ligature was

@@ -20,8 +20,12 @@ the plan's time limit, and the rest is written off. NOTES.md has the rules and t
         Hurdles missed           none      profit
         ...
         -3,360.00  in unpaid portions
-        -1,440.00  in cash to repay, as nothing is left unpaid
+        -1,440.00  in cash to repay, as nothing awarded so far is left unpaid
         -7,200.00  written off, as it's too late to reclaim
+        Not counted: 2026. A bonus not yet awarded could lower the cash to repay.
+
+The last line names the manager's *uncounted years*: those that they worked and that are over, but
+that have no results and no payment yet. It's only printed when cash is asked for.
 
 It exits with 1 if an input is refused, 2 for a wrong option or an unreadable file, and 3 if output
 was lost. If the reader closes the pipe, it exits with the usual 141.
@@ -51,7 +55,8 @@ fn main() {
 }
 ```
 
-`bonuses.explain(statement)` gives the text that the command prints.
+`bonuses.explain(statement)` gives the text that the command prints. `statement.uncounted_years`
+lists the uncounted years, earliest first, whether or not cash is asked for.
 
 ## The inputs
 
@@ -90,6 +95,8 @@ src/harms.stet and src/refusals.stet have the exact terms.
   month, and is within a cent of its percentage.
 - **Cash comes last.** It's asked for only when every payment that the manager's awards still had to
   make is in their statement, and has gone to zero.
+- **No year is hidden.** `uncounted_years` has all of that manager's uncounted years and no others,
+  once each and in order. Printing them is only tested.
 - **A protected manager loses nothing by others' corrections.** They repay no more, and have no less
   to come, than if only the hotels that they ran had been corrected. If none of those was, they repay
   nothing, and have at least as much to come as before. Each award is at least what that hotel's
@@ -103,7 +110,7 @@ src/harms.stet and src/refusals.stet have the exact terms.
 Those rules have two gaps, which are questions 4 and 5 in NOTES.md.
 
 - If the results stop before a year that has had no payment yet, its bonus doesn't count as unpaid.
-  So cash can be asked for that it would have covered.
+  So cash can be asked for that it would have covered, and the statement then names the year.
 - What has been paid is worked out from the schedule. So the rules hold for the first restatement,
   but a later one doesn't know what the first cut, reclaimed or protected.
 

@@ -1,5 +1,6 @@
 // Words a statement for the manager who receives it.
 
+import time { Year }
 import unicode
 import ./accounts { Account, Portion }
 import ./awards { Assessment, Award }
@@ -97,15 +98,25 @@ fn settlement_section(statement: Statement) -> Text {
 
   // These add up to the manager's difference.
   var totals: List<List<Text>> = [[signed(statement.change_in_portions()), "in unpaid portions"]]
+  uncounted = statement.uncounted_years
+  var note = ""
   if settled.cash_reclaimed > 0 {
-    totals.push([signed(-settled.cash_reclaimed), "in cash to repay, as nothing is left unpaid"])
+    nothing = if uncounted.is_empty() { "nothing" } else { "nothing awarded so far" }
+    totals.push([signed(-settled.cash_reclaimed), "in cash to repay, as {nothing} is left unpaid"])
+    note = uncounted_note(uncounted)
   }
 
   if settled.written_off > 0 {
     totals.push([signed(-settled.written_off), "written off, as it's too late to reclaim"])
   }
 
-  "Settlement\n" + indented(text + unicode.format_table(totals, [:right, :left]))
+  "Settlement\n" + indented(text + unicode.format_table(totals, [:right, :left]) + note)
+}
+
+fn uncounted_note(years: [Year]) -> Text {
+  if years.is_empty() { return "" }
+  listed = years.map(year => "{year}").join(", ")
+  "Not counted: {listed}. A bonus not yet awarded could lower the cash to repay.\n"
 }
 
 fn portion_row(portion: Portion) -> List<Text> {

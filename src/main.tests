@@ -41,6 +41,7 @@ test "one manager's statement can be printed alone" with scenarios {
     alone = run_command("{command} --manager 'Amir Shah'").stdout
     expect run_command(command).stdout.starts_with("{alone}\nBen Okafor")
     expect alone.contains("-1,440.00  in cash to repay")
+    expect alone.contains("Not counted: 2026.")
     expect run_command("{command} --manager Amir")
       == CommandResult { exit_code: 1, stderr: "bonuses: Amir has no award in these results\n" }
   })

@@ -36,7 +36,8 @@ pub fn restate(
 
   // This comes first, since "Zoë has no tenure" would puzzle someone who can see that she has one.
   refuse_second_spellings(plan, original + restated, tenures)
-  awards = recalculate_all(plan, original, restated, tenures, today)
+  Recalculation { awards, uncounted_years } =
+    recalculate_all(plan, original, restated, tenures, today)
   refuse_overflow(awards)
 
   // This loop took 30% more memory on a large input when it was a function of its own.
@@ -45,7 +46,7 @@ pub fn restate(
   for manager, own in awards.group_by(award => award.posting.manager) {
     prove every award in own { all.has(award) }
     proof awarded_years_were_worked(own, inputs)
-    statements.push(Statement(manager, own, plan, today))
+    statements.push(Statement(manager, own, uncounted_years.get(manager) else [], plan, today))
   }
 
   prove rules.are_one_each(statements)
@@ -58,20 +59,24 @@ pub fn restate(
   statements
 }
 
+// Everyone's awards, and the uncounted years of each manager who has any.
+data Recalculation { awards: List<Award>, uncounted_years: Map<Text, List<Year>> }
+
 fn recalculate_all(
   plan: Plan,
   original: [Figures],
   restated: [Figures],
   tenures: [Tenure],
   today: Date,
-) -> List<Award> {
+) -> Recalculation {
   spec inputs = Inputs { plan, original, restated, tenures, today }
   claim if succeeds {
-    every award in result { rules.is_right(award, inputs) }
+    every award in result.awards { rules.is_right(award, inputs) }
   }
 
-  claim if succeeds { rules.are_in_order(result) }
-  claim if succeeds { has_every_award(result, inputs) }
+  claim if succeeds { rules.are_in_order(result.awards) }
+  claim if succeeds { has_every_award(result.awards, inputs) }
+  claim if succeeds { has_uncounted_years(result.uncounted_years, inputs) }
   claim if succeeds { has_no_repeats(original) and has_no_repeats(restated) }
   claim if succeeds { refusals.fit_together(inputs) }
   claim if fails problem { refusals.is_justified(problem, inputs) }
@@ -84,12 +89,13 @@ fn recalculate_all(
   protected = Set.of(plan.protected)
   all_postings = postings(tenures, plan.first_year, today.year - 1)
   hotels_run = positions_by_manager(all_postings, results)
-  var awards = List<Award>()
+  var awards = List<Award>(), uncounted_years = Map<Text, List<Year>>()
   for done, posting in all_postings {
     invariant every award in awards { rules.is_right(award, inputs) }
     invariant every award in awards { all_postings[..done].has(award.posting) }
     invariant rules.are_in_order(awards)
     invariant are_awarded(all_postings[..done], awards, inputs)
+    invariant are_noted(all_postings[..done], uncounted_years, inputs)
 
     if results.position(posting.hotel, posting.year) is some(at) {
       own_hotels: Set<Int>? = if protected.has(posting.manager) {
@@ -109,22 +115,30 @@ fn recalculate_all(
       awards.push(award)
     } else if years.has(posting.year) {
       fail Problem.missing_results(:original, posting.hotel, posting.year)
-    } else if is_still_owed(posting.year, plan, years, today) {
-      // Without this year's unpaid portions, cash could be reclaimed too soon.
-      fail Problem.missing_year(posting.year)
+    } else {
+      match absence_of(posting.year, plan, years, today) {
+        // Without this year's unpaid portions, cash could be reclaimed too soon.
+        :still_owed => fail Problem.missing_year(posting.year)
+        :uncounted => uncounted_years.get_or_insert(posting.manager, []).push_unique(posting.year)
+        :paid_in_full => {}
+      }
     }
   }
 
   proof postings_cover_tenures(all_postings, awards, inputs)
-  awards
+  proof postings_give_uncounted_years(all_postings, uncounted_years, inputs)
+  Recalculation { awards, uncounted_years }
 }
 
-// Whether a year that the results leave out has been awarded, and has payments to come.
-fn is_still_owed(year: Year, plan: Plan, years: Set<Year>, today: Date) -> Bool {
+// What it means that the results leave out a year.
+type Absence = uncounted | still_owed | paid_in_full
+
+// Years are awarded in order, so a later year's results show that an unpaid one is owed.
+fn absence_of(year: Year, plan: Plan, years: Set<Year>, today: Date) -> Absence {
   match plan.progress(year, today) {
-    :unpaid => years.any(listed => listed > year)
-    :partly_paid => true
-    :paid => false
+    :unpaid => if years.any(listed => listed > year) { :still_owed } else { :uncounted }
+    :partly_paid => :still_owed
+    :paid => :paid_in_full
   }
 }
 

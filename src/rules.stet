@@ -74,9 +74,13 @@ spec fn was_awarded(year: Int, inputs: Inputs) -> Bool {
 
 // It lists just the uncounted years in which its manager ran a hotel, once each and in order.
 pub spec fn lists_uncounted_years(statement: Statement, inputs: Inputs) -> Bool {
-  statement.uncounted_years.strictly_sorted((a, b) => a < b) and every year: Year {
-    statement.uncounted_years.has(year)
-      == (is_uncounted(year, inputs) and was_in_post(statement.manager, year, inputs))
+  are_uncounted_years(statement.uncounted_years, statement.manager, inputs)
+}
+
+pub spec fn are_uncounted_years(years: [Year], manager: Str, inputs: Inputs) -> Bool {
+  opaque
+  years.strictly_sorted((a, b) => a < b) and every year: Year {
+    years.has(year) == (is_uncounted(year, inputs) and was_in_post(manager, year, inputs))
   }
 }
 

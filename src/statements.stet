@@ -24,10 +24,12 @@ pub type Statement {
 internal fn Statement.new(
   manager: Name,
   take awards: List<Award>,
+  take uncounted_years: List<Year>,
   plan: Plan,
   today: Date,
 ) -> Statement {
   claim if succeeds { result.manager == manager and result.awards == awards }
+  claim if succeeds { result.uncounted_years == uncounted_years }
   claim if succeeds { result.is_under(plan, today) }
   claim if fails problem { is_too_late(problem, awards, plan) }
 
@@ -44,7 +46,7 @@ internal fn Statement.new(
   }
 
   settlement = settle(accounts)
-  Statement { manager, awards, accounts, settlement, uncounted_years: [] }
+  Statement { manager, awards, accounts, settlement, uncounted_years }
 }
 
 // The settlement takes in every award, by this plan's schedule and time limit.

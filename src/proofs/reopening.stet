@@ -103,6 +103,37 @@ proof fn postings_cover_tenures(all: [Posting], awards: [Award], inputs: Inputs)
   claim has_every_award(awards, inputs)
 }
 
+// Each manager's list has the uncounted years among their postings, once each and in order.
+spec fn are_noted(all: [Posting], noted: Map<Text, List<Year>>, inputs: Inputs) -> Bool {
+  every manager: Text {
+    years = noted.get(manager) else []
+    years.strictly_sorted((a, b) => a < b) and every year: Year {
+      years.has(year) == (rules.is_uncounted(year, inputs) and has_posting(all, manager, year))
+    }
+  }
+}
+
+spec fn has_posting(all: [Posting], manager: Str, year: Int) -> Bool {
+  any posting in all { posting.manager == manager and posting.year == year }
+}
+
+spec fn has_uncounted_years(noted: Map<Text, List<Year>>, inputs: Inputs) -> Bool {
+  every manager: Text {
+    rules.are_uncounted_years(noted.get(manager) else [], manager, inputs)
+  }
+}
+
+proof fn postings_give_uncounted_years(
+  all: [Posting],
+  noted: Map<Text, List<Year>>,
+  inputs: Inputs,
+) {
+  require has_every_posting(all, inputs.tenures, inputs.plan.first_year, inputs.today.year - 1)
+  require every posting in all { posting.is_from(inputs.tenures) }
+  require are_noted(all, noted, inputs)
+  claim has_uncounted_years(noted, inputs)
+}
+
 spec fn holds_own_awards(statement: Statement, all: [Award]) -> Bool {
   statement.awards.size > 0
     and statement.awards == all.filter(award => award.posting.manager == statement.manager)
