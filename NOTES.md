@@ -1,22 +1,10 @@
 # Notes
 
-## Open questions about the spec
-1. **Does the time limit also shield unpaid portions?** The spec limits only cash. So an overpayment
-   that's too old to reclaim still reduces the manager's unpaid portions of any year, after those
-   have covered what could be reclaimed. It never raises the cash that's asked for.
-2. **When does the time limit start?** Here each payment has its own, which runs from the day it was
-   paid, and includes its last day.
-3. **What does a protected manager get when their own hotel is corrected too?** Here they bear that
-   correction. Each award is the best of three: the fully restated one, the one that they'd get if
-   only that hotel had been corrected, and the one that they'd get if only the hotels that they ran
-   in that year had been.
-4. **What has been paid?** The spec gives no record of payments. So every portion that fell due
-   before the day of the restatement counts as paid, on its due date, at the amount that the original
-   results gave. A second restatement doesn't know what the first one cut, reclaimed, wrote off or
-   protected.
-5. **Is a bonus an unpaid portion before its first payment?** Here it is if its year is in the
-   results. If the results stop before that year, it counts as not yet awarded, so cash can be asked
-   for that the bonus would have covered.
+## Open question about the spec
+**What has been paid by the time of a second restatement?** The spec gives no record of payments. So
+every portion that fell due before the day of the restatement counts as paid, on its due date, at the
+amount that the original results gave. A second restatement doesn't know what the first one cut,
+reclaimed, wrote off or protected. This is for a later ticket.
 
 ## Rules that must always hold
 1. Hotels with equal results get equal rank.
@@ -31,16 +19,23 @@
 
 ## Other rules
 - A hotel has one manager on any day. A manager may run several hotels at once.
-- A manager's tenures at one hotel in one year make one award. The hurdle for days in post counts
-  only those days.
+- A manager's tenures at one hotel in one year make one award. The hurdle for days in post is per
+  hotel, so it counts only those days.
 - Both sets of results list the same hotels and years, once each. Any other column may be corrected,
   including the budget and the peer group.
 - A hotel that misses a hurdle is still ranked, and so is one that has no manager.
 - An award's three parts, and the target for part of a year, are each rounded to the nearest cent,
   with half a cent rounded up.
 - A manager who has left keeps their deferred portions, and is treated like any other.
-- The cash that can be asked back for an award is at most what was overpaid on it, and at most what
-  was paid on it within the time limit. A recent payment on another award doesn't raise that.
+- The time limit runs from each payment, and includes its last day.
+- The time limit shields only cash. So an overpayment that's too old to reclaim still reduces the
+  manager's unpaid portions of any year, after those have covered what could be reclaimed. It never
+  raises the cash that's asked for.
+- The whole of a payment that's within the time limit can be asked back, up to what was overpaid on
+  its award. A recent payment on another award doesn't raise that.
+- A protected manager bears their own hotel's correction, and keeps gains from others' corrections.
+  Each award is the best of three: the fully restated one, the one that they'd get if only that hotel
+  had been corrected, and the one that they'd get if only the hotels that they ran that year had been.
 - A rise has no time limit.
 - A fall comes out of that award's own unpaid portions first, and then the manager's others. Within
   each, the portion that's due soonest goes first. Back pay counts as a portion that's due today.
@@ -48,6 +43,8 @@
 - A year that someone worked may be left out of the results if all of its payments have been made.
   It may also be left out if none has and the results stop before it, when it counts as not yet
   awarded. A year that's included has to have every hotel that had a manager then.
+- A bonus that hasn't been awarded isn't an unpaid portion, so cash can be asked for that it would
+  have covered. One whose year is in the results has been awarded, even before its first payment.
 - A manager's uncounted years are those, from the plan's first, that are over on the day of the
   restatement, aren't in the results, have had no payment, and in which they ran a hotel for at least
   a day, whatever the hurdles. Someone who has no award in the results gets no statement.
@@ -55,5 +52,8 @@
 - Two names of managers, of hotels or of peer groups are refused if they differ only in capitals, in
   invisible characters, in the kind or number of their spaces, in how an accent or a ligature was
   typed, or in several of those. Names are never merged.
+- Any other slip in a name, such as a missing accent or a look-alike letter from another alphabet,
+  makes a different name.
 - Capitals are compared letter for letter, so "STRAUSS" and "Strauß" are two names. Turkish capitals
   count too, so "KIR" is refused beside either "Kir" or "Kır", though those are two names.
+- A CSV file needs no final line end.

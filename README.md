@@ -3,7 +3,7 @@
 A Stet library that reopens hotel managers' bonuses when results are restated, with a small command
 that drives it. It ranks each hotel among its peers again, recalculates every award, and explains
 each manager's difference. A fall comes out of unpaid portions first, then out of cash that's within
-the plan's time limit, and the rest is written off. NOTES.md has the rules and the open questions.
+the plan's time limit, and the rest is written off. NOTES.md has the rules and the open question.
 
 ## The command
 
@@ -78,6 +78,14 @@ expected profit, above 0) and `guest_score`. Include every year whose bonuses ar
 if they're still there) and a yearly `target_bonus`, which is shared out by days. A profit, a budget
 or a target can be up to a trillion.
 
+Spell each manager, hotel and peer group in one way. Two spellings that look the same, or that would
+but for their capitals, are refused. Two mistakes can't be caught:
+
+- Any other slip in a name, such as a missing accent or a look-alike letter from another alphabet,
+  makes a different name. It can split a manager's awards, or a peer group's ranks, with no warning.
+- A CSV file needs no final line end, so one that's cut inside its last number can't be told from a
+  whole one.
+
 ## What's proved and what's tested
 
 These are proved of `restate` in bonuses.stet, for any records that it's given. src/rules.stet,
@@ -107,7 +115,7 @@ src/harms.stet and src/refusals.stet have the exact terms.
   match, unknown protected names and two spellings of a name are always refused. Which spellings
   look the same or differ only in capitals, and when a total is too large, are only tested.
 
-Those rules have two gaps, which are questions 4 and 5 in NOTES.md.
+Those rules have two gaps. The second is the open question in NOTES.md.
 
 - If the results stop before a year that has had no payment yet, its bonus doesn't count as unpaid.
   So cash can be asked for that it would have covered, and the statement then names the year.
