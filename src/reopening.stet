@@ -10,6 +10,7 @@ import ./refusals
 import ./restatement { Restatement }
 import ./results { Figures, has_no_repeats }
 import ./rules { Inputs }
+import ./schedule { is_past_calendar }
 import ./spellings { refuse_lookalikes }
 import ./statements { Statement }
 import ./tenures { Posting, Tenure, has_every_posting, key_of, postings, ran }
@@ -97,6 +98,7 @@ fn recalculate_all(
     invariant are_awarded(all_postings[..done], awards, inputs)
     invariant are_noted(all_postings[..done], uncounted_years, inputs)
 
+    spec noted = uncounted_years
     if results.position(posting.hotel, posting.year) is some(at) {
       own_hotels: Set<Int>? = if protected.has(posting.manager) {
         hotels_run[(posting.manager, posting.year)]
@@ -123,6 +125,8 @@ fn recalculate_all(
         :paid_in_full => {}
       }
     }
+
+    proof one_more_is_noted(all_postings, done, noted, uncounted_years, inputs)
   }
 
   proof postings_cover_tenures(all_postings, awards, inputs)
@@ -135,6 +139,14 @@ type Absence = uncounted | still_owed | paid_in_full
 
 // Years are awarded in order, so a later year's results show that an unpaid one is owed.
 fn absence_of(year: Year, plan: Plan, years: Set<Year>, today: Date) -> Absence {
+  spec was_awarded = plan.has_begun_paying(year, today) or any listed in years { listed > year }
+  claim if succeeds { (result != :uncounted) == was_awarded }
+  claim if succeeds {
+    (result != :paid_in_full) == plan.has_more_to_pay(year, today)
+  }
+
+  claim if fails problem { is_past_calendar(problem, plan.schedule, year) }
+
   match plan.progress(year, today) {
     :unpaid => if years.any(listed => listed > year) { :still_owed } else { :uncounted }
     :partly_paid => :still_owed
@@ -167,6 +179,14 @@ fn refuse_second_spellings(plan: Plan, rows: [Figures], tenures: [Tenure]) {
 
 fn refuse_years_outside(plan: Plan, years: Set<Year>, today: Date) {
   claim succeeds == every year in years { plan.first_year <= year < today.year }
+  claim if fails problem {
+    match problem {
+      :year_before_plan(year) => (any listed in years { listed == year }) and year < plan.first_year
+      :year_not_over(year, day) =>
+        (any listed in years { listed == year }) and year >= today.year and day == today
+      else => false
+    }
+  }
 
   for year in years {
     if year < plan.first_year { fail Problem.year_before_plan(year) }

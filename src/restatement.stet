@@ -56,6 +56,7 @@ pub fn Restatement.new(original: [Figures], restated: [Figures], measure: Measur
     matched.push(restated[at])
   }
 
+  // Each restated row was matched exactly once.
   prove has_no_repeats(matched)
   prove every row in restated { matched.has(row) } by {
     at = positions[(row.year, row.hotel)]

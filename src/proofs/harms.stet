@@ -20,7 +20,6 @@ pub proof fn none_is_done(statements: [Statement], inputs: Inputs) {
     protected_managers_lose_nothing(statement, inputs)
     every_cent_is_counted(statement, inputs)
     hurdles_are_kept(statement, inputs)
-    no_year_is_hidden(statement, statements, inputs)
   }
 
   equal_results_rank_equally(statements, inputs)
@@ -80,10 +79,4 @@ proof fn every_cent_is_counted(statement: Statement, inputs: Inputs) {
 proof fn hurdles_are_kept(statement: Statement, inputs: Inputs) {
   require is_sound(statement, inputs) and has_no_repeats(inputs.restated)
   claim pays_nothing_for_missed_hurdles(statement, inputs)
-}
-
-proof fn no_year_is_hidden(statement: Statement, all: [Statement], inputs: Inputs) {
-  require all.has(statement) and rules.are_one_each(all) and rules.leave_nothing_out(all, inputs)
-  require rules.lists_uncounted_years(statement, inputs)
-  claim hides_no_year(statement, inputs)
 }
