@@ -2,8 +2,8 @@
 
 ## Open question about the spec
 **What has been paid by the time of a second restatement?** The spec gives no record of payments. So
-every portion that fell due before the day of the restatement counts as paid, on its due date, at the
-amount that the original results gave. A second restatement doesn't know what the first one cut,
+every portion that fell due before the day of the restatement counts as paid, on its due date, at
+the amount that the original results gave. A second restatement doesn't know what the first one cut,
 reclaimed, wrote off or protected. This is for a later ticket.
 
 ## Rules that must always hold
@@ -34,8 +34,9 @@ reclaimed, wrote off or protected. This is for a later ticket.
 - The whole of a payment that's within the time limit can be asked back, up to what was overpaid on
   its award. A recent payment on another award doesn't raise that.
 - A protected manager bears their own hotel's correction, and keeps gains from others' corrections.
-  Each award is the best of three: the fully restated one, the one that they'd get if only that hotel
-  had been corrected, and the one that they'd get if only the hotels that they ran that year had been.
+  Each award is the best of three: the fully restated one, the one that they'd get if only that
+  hotel had been corrected, and the one that they'd get if only the hotels that they ran that year
+  had been.
 - A rise has no time limit.
 - A fall comes out of that award's own unpaid portions first, and then the manager's others. Within
   each, the portion that's due soonest goes first. Back pay counts as a portion that's due today.
@@ -46,8 +47,8 @@ reclaimed, wrote off or protected. This is for a later ticket.
 - A bonus that hasn't been awarded isn't an unpaid portion, so cash can be asked for that it would
   have covered. One whose year is in the results has been awarded, even before its first payment.
 - A manager's uncounted years are those, from the plan's first, that are over on the day of the
-  restatement, aren't in the results, have had no payment, and in which they ran a hotel for at least
-  a day, whatever the hurdles. Someone who has no award in the results gets no statement.
+  restatement, aren't in the results, have had no payment, and in which they ran a hotel for at
+  least a day, whatever the hurdles. Someone who has no award in the results gets no statement.
 - Names are compared exactly. A protected name has to have a tenure.
 - Two names of managers, of hotels or of peer groups are refused if they differ only in capitals, in
   invisible characters, in the kind or number of their spaces, in how an accent or a ligature was
