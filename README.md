@@ -112,8 +112,8 @@ src/harms.stet and src/refusals.stet have the exact terms.
 - **Every cent is accounted for.** The change in portions, the cash and the write-off add up to the
   change in the manager's awards, and nobody gives up more than their awards fell by.
 - **A refusal names a mistake that the inputs really have.** Overlapping tenures, rows that don't
-  match, unknown protected names and two spellings of a name are always refused. Which spellings
-  look the same or differ only in capitals, and when a total is too large, are only tested.
+  match, unknown protected names and two spellings that look the same or differ only in capitals are
+  always refused. Which spellings those are, and when a total is too large, are only tested.
 
 Those rules have two gaps. The second is the open question in NOTES.md.
 
