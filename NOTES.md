@@ -1,10 +1,7 @@
 # Notes
 
-## Open question about the spec
-**What has been paid by the time of a second restatement?** The spec gives no record of payments. So
-every portion that fell due before the day of the restatement counts as paid, on its due date, at
-the amount that the original results gave. A second restatement doesn't know what the first one cut,
-reclaimed, wrote off or protected. This is for a later ticket.
+## Open questions about the spec
+There are none.
 
 ## Rules that must always hold
 1. Hotels with equal results get equal rank.
@@ -16,6 +13,11 @@ reclaimed, wrote off or protected. This is for a later ticket.
 7. No statements are given for inputs that spell a name in two ways that differ only in capitals.
 8. A statement that asks for cash names all of that manager's uncounted years, and no other year as
    uncounted.
+9. Nothing is paid or taken twice. Over all restatements, a manager's cash received, less cash
+   repaid, plus unpaid portions, equals their awards plus what's still written off.
+10. Restating to the same results as last time changes no amount for anyone.
+
+Rules 1 to 8 hold for every restatement, taking the earlier ones as given.
 
 ## Other rules
 - A hotel has one manager on any day. A manager may run several hotels at once.
@@ -27,16 +29,23 @@ reclaimed, wrote off or protected. This is for a later ticket.
 - An award's three parts, and the target for part of a year, are each rounded to the nearest cent,
   with half a cent rounded up.
 - A manager who has left keeps their deferred portions, and is treated like any other.
-- The time limit runs from each payment, and includes its last day.
+- The time limit runs from each payment, and includes its last day. Back pay's runs from the day
+  that it was due.
 - The time limit shields only cash. So an overpayment that's too old to reclaim still reduces the
   manager's unpaid portions of any year, after those have covered what could be reclaimed. It never
   raises the cash that's asked for.
-- The whole of a payment that's within the time limit can be asked back, up to what was overpaid on
-  its award. A recent payment on another award doesn't raise that.
+- Once an award's own portions are gone, the rest of its fall can be reclaimed up to its counted
+  cash within the time limit, and only as far as all its counted cash exceeds the new award. Anything
+  more is treated as too old. A recent payment on another award doesn't raise that.
+- Cash is counted if it was really paid and isn't used up. What an earlier restatement could reclaim
+  on an award is used up, from that award's latest payments first, whether it took cash or portions.
+- If a manager's awards rise in total, that rise is set against what's still written off for them.
+  This comes last, out of the portions that are due soonest, and a later fall doesn't undo it. A
+  write-off is never collected in any other way.
 - A protected manager bears their own hotel's correction, and keeps gains from others' corrections.
-  Each award is the best of three: the fully restated one, the one that they'd get if only that
-  hotel had been corrected, and the one that they'd get if only the hotels that they ran that year
-  had been.
+  Each award is the best of the fully restated one and two alternatives: what they'd get if only
+  that hotel had today's figures, and if only the hotels that they ran that year had. Both are worked
+  out from the original results, and from each earlier restatement that has the year.
 - A rise has no time limit.
 - A fall comes out of that award's own unpaid portions first, and then the manager's others. Within
   each, the portion that's due soonest goes first. Back pay counts as a portion that's due today.
@@ -49,10 +58,18 @@ reclaimed, wrote off or protected. This is for a later ticket.
 - A manager's uncounted years are those, from the plan's first, that are over on the day of the
   restatement, aren't in the results, have had no payment, and in which they ran a hotel for at
   least a day, whatever the hurdles. Someone who has no award in the results gets no statement.
+- An earlier restatement was carried out as its statements said: cash was repaid, and portions, back
+  pay included, were paid when due. It covers only the years in its file.
+- An earlier restatement is refused, by its day, if it isn't before today's, shares a day with
+  another, lacks a year that the one before it has, has one that the original results lack, or would
+  have been refused on its day, given the original's rows for its years.
+- A statement shows only the change since the latest earlier restatement, and names its day even if
+  the manager had no award then. Where protection holds up an award that's shown in full, the
+  statement then says by how much. What's still written off isn't printed.
 - Names are compared exactly. A protected name has to have a tenure.
 - Two names of managers, of hotels or of peer groups are refused if they differ only in capitals, in
   invisible characters, in the kind or number of their spaces, in how an accent or a ligature was
-  typed, or in several of those. Names are never merged.
+  typed, or in several of those. That's checked across all the files. Names are never merged.
 - Any other slip in a name, such as a missing accent or a look-alike letter from another alphabet,
   makes a different name.
 - Capitals are compared letter for letter, so "STRAUSS" and "Strauß" are two names. Turkish capitals
