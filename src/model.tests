@@ -154,6 +154,8 @@ fn settled(inputs: Inputs, awards: [Award]) -> Settlement {
     portions: portions.sorted_by(portion => portion.due),
     cash_reclaimed: left - written_off,
     written_off,
+    set_against_write_off: 0,
+    still_written_off: written_off,
   }
 }
 

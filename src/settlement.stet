@@ -1,5 +1,6 @@
 // Combines one manager's accounts. Overpayments come out of unpaid portions first, then out of cash
-// that's within the time limit, and the rest is written off.
+// that's within the time limit, and the rest is written off. A rise is set against earlier
+// write-offs.
 
 import ./accounts {
   Account, Portion, cuts_lose_no_portion, ignoring_cuts, includes, none_has_grown, none_is_negative,
@@ -11,10 +12,16 @@ pub data Settlement {
   portions: List<Portion>,  // All that was or is now unpaid, by due date.
   cash_reclaimed: Money,
   written_off: Money,
+  set_against_write_off: Money,  // The part of a rise that goes to what was written off before.
+  still_written_off: Money,      // By this restatement and all the earlier ones.
 }
 
-pub fn settle(accounts: [Account]) -> Settlement {
+// `written_off_before` is what the earlier restatements left written off.
+pub fn settle(accounts: [Account], written_off_before: Money) -> Settlement {
+  require written_off_before >= 0
+
   claim result.is_fair_to(accounts)
+    and result.cents_written_off_before() == written_off_before.units
 
   var portions = List<Portion>(), in_time: Money = 0, out_of_time: Money = 0
   for at, account in accounts {
@@ -32,13 +39,29 @@ pub fn settle(accounts: [Account]) -> Settlement {
 
   cash_reclaimed = reduce(edit portions, in_time)
   written_off = reduce(edit portions, out_of_time)
-  Settlement { portions, cash_reclaimed, written_off }
+
+  // The portions hold all of a rise, so they always cover this.
+  rise = max(accounts.sum(account => account.revised - account.original), 0)
+  set_against_write_off = min(rise, written_off_before)
+  _ = reduce(edit portions, set_against_write_off)
+  Settlement {
+    portions,
+    cash_reclaimed,
+    written_off,
+    set_against_write_off,
+    still_written_off: written_off_before - set_against_write_off + written_off,
+  }
+}
+
+pub spec fn Settlement.cents_written_off_before(self) -> Int {
+  @still_written_off.units + @set_against_write_off.units - @written_off.units
 }
 
 pub spec fn Settlement.is_fair_to(self, accounts: [Account]) -> Bool {
   @lists_every_portion(accounts)
     and @takes_portions_first(accounts)
     and @keeps_time_limit(accounts)
+    and @collects_only_from_a_rise(accounts)
     and @adds_up(accounts)
 }
 
@@ -54,7 +77,8 @@ spec fn Settlement.lists_every_portion(self, accounts: [Account]) -> Bool {
 spec fn Settlement.takes_portions_first(self, accounts: [Account]) -> Bool {
   (@cash_reclaimed == 0 or every portion in @portions { portion.after == 0 })
     and @cash_reclaimed == max(total_reclaimable(accounts) - total_unpaid(accounts), 0)
-    and still_to_pay(@portions) == max(total_unpaid(accounts) - total_overpaid(accounts), 0)
+    and still_to_pay(@portions) + @set_against_write_off
+      == max(total_unpaid(accounts) - total_overpaid(accounts), 0)
 }
 
 // The cash is limited award by award, so a recent payment on one doesn't reopen another.
@@ -63,11 +87,19 @@ spec fn Settlement.keeps_time_limit(self, accounts: [Account]) -> Bool {
     and @cash_reclaimed <= accounts.sum(account => account.paid_within_limit)
 }
 
-// Every cent is accounted for, and only a write-off, in the manager's favor, isn't passed on.
+// An earlier write-off takes as much of a rise in the manager's total as it can, and nothing else.
+spec fn Settlement.collects_only_from_a_rise(self, accounts: [Account]) -> Bool {
+  @cents_written_off_before() >= 0
+    and @set_against_write_off.units
+      == min(max(total_change(accounts).units, 0), @cents_written_off_before())
+}
+
+// Every cent is accounted for, and only a write-off, or what's set against one, isn't passed on.
 // Nothing is taken back that wasn't overpaid.
 spec fn Settlement.adds_up(self, accounts: [Account]) -> Bool {
   change_in_portions = still_to_pay(@portions) - @portions.sum(portion => portion.before)
-  change_in_portions - @cash_reclaimed - @written_off == total_change(accounts)
+  change_in_portions + @set_against_write_off - @cash_reclaimed - @written_off
+      == total_change(accounts)
     and @written_off >= 0
     and @cash_reclaimed + @written_off <= total_overpaid(accounts)
 }
@@ -105,6 +137,7 @@ pub proof fn higher_awards_never_cost_more(
   on_higher: Settlement,
 ) {
   require are_raised(lower, higher) and on_lower.is_fair_to(lower) and on_higher.is_fair_to(higher)
+  require on_lower.cents_written_off_before() == on_higher.cents_written_off_before()
 
   claim on_higher.cash_reclaimed <= on_lower.cash_reclaimed
   claim still_to_pay(on_higher.portions) >= still_to_pay(on_lower.portions)

@@ -11,7 +11,7 @@ fn account(year: Year, revised: Money) -> Account {
 
 // What's still to pay in each portion, the cash reclaimed and the amount written off.
 fn outcome(accounts: [Account]) -> (List<Money>, Money, Money) {
-  settled = settle(accounts)
+  settled = settle(accounts, 0)
   (settled.portions.map(portion => portion.after), settled.cash_reclaimed, settled.written_off)
 }
 
@@ -35,6 +35,25 @@ test "back pay for one year is set against an overpayment for another" {
 test "an overpayment that's out of time reduces portions, but never causes a request for cash" {
   expect outcome([account(2021, 0), account(2025, 1000)]) == ([0, 0], 0, 600)
   expect outcome([account(2021, 0), account(2023, 850), account(2025, 1000)]) == ([0, 0], 0, 750)
+}
+
+// What's still to pay in each portion, what's set against the write-off and what's left of it.
+fn after_write_off(written_off: Money, accounts: [Account]) -> (List<Money>, Money, Money) {
+  settled = settle(accounts, written_off)
+  to_pay = settled.portions.map(portion => portion.after)
+  (to_pay, settled.set_against_write_off, settled.still_written_off)
+}
+
+test "a rise is set against an earlier write-off, out of the portions that are due soonest" {
+  expect after_write_off(70, [account(2025, 1100)]) == ([0, 210, 220], 70, 0)
+  expect after_write_off(500, [account(2025, 1100)]) == ([0, 180, 220], 100, 400)
+}
+
+test "only a rise in the manager's total is set against a write-off" {
+  expect after_write_off(500, [account(2025, 1000)]) == ([200, 200], 0, 500)
+  expect after_write_off(500, [account(2021, 1100), account(2023, 930)]) == ([0], 30, 470)
+  expect after_write_off(500, [account(2021, 1100), account(2023, 850)]) == ([0], 0, 500)
+  expect after_write_off(500, [account(2024, 0)]) == ([0], 0, 1100)
 }
 
 expect outcome([]) == ([], 0, 0)

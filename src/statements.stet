@@ -45,7 +45,7 @@ internal fn Statement.new(
     accounts.push(Account(revision, plan.schedule, plan.reclaim_within_months, today))
   }
 
-  settlement = settle(accounts)
+  settlement = settle(accounts, 0)
   Statement { manager, awards, accounts, settlement, uncounted_years }
 }
 
@@ -73,7 +73,11 @@ pub fn Statement.original(self) -> Money { @accounts.sum(account => account.orig
 pub fn Statement.revised(self) -> Money { @accounts.sum(account => account.revised) }
 
 pub fn Statement.difference(self) -> Money {
-  claim result == @change_in_portions() - @settlement.cash_reclaimed - @settlement.written_off
+  claim result
+    == @change_in_portions()
+      + @settlement.set_against_write_off
+      - @settlement.cash_reclaimed
+      - @settlement.written_off
 
   @revised() - @original()
 }
