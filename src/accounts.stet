@@ -14,10 +14,13 @@ pub data Portion {
   before: Money,
   rise: Money,                // Its share of any increase in its award.
   after: Money,               // What's left of those two, once any fall has been taken out.
+  instalment: Int?,           // Its position in the schedule, unless it's back pay.
   is_back_pay: Bool = false,  // It's the part of a rise that would have been paid already.
 }
 
 pub spec fn still_to_pay(portions: [Portion]) -> Money { portions.sum(portion => portion.after) }
+
+pub spec fn was_to_pay(portions: [Portion]) -> Money { portions.sum(portion => portion.before) }
 
 pub spec fn none_is_negative(portions: [Portion]) -> Bool {
   every portion in portions { portion.after >= 0 }
@@ -46,95 +49,122 @@ pub spec fn none_has_grown(portions: [Portion]) -> Bool {
   every portion in portions { portion.after <= portion.before + portion.rise }
 }
 
+// One award, as it was first made or as the earlier restatements left it.
+pub data Balance {
+  hotel: Name,
+  year: Year,
+  amount: Money,
+
+  // One payment for each instalment, and then any back pay. Those that have been made are its
+  // counted cash, so they leave out what was cut from them and what's used up.
+  planned: List<Payment>,
+  used_up: Money,  // The cash that earlier restatements could reclaim.
+}
+
+internal fn Balance.new(hotel: Name, year: Year, amount: Money, schedule: Schedule) -> Balance {
+  require amount >= 0
+
+  claim if succeeds {
+    result.hotel == hotel and result.year == year and result.amount == amount
+  }
+
+  claim if succeeds { result.is_as_first_awarded(schedule) }
+  claim if fails problem { is_past_calendar(problem, schedule, year) }
+
+  Balance { hotel, year, amount, planned: payments(schedule, year, amount), used_up: 0 }
+}
+
+pub spec fn Balance.is_as_first_awarded(self, schedule: Schedule) -> Bool {
+  are_due_by(@planned, schedule, @year)
+    and are_shares(@planned, schedule, @amount)
+    and @planned.sum(payment => payment.amount) == @amount
+    and @used_up == 0
+}
+
 // One award on the day of the restatement, before it's combined with the manager's others.
 pub type Account {
-  pub readonly original: Money,
+  pub readonly original: Money,  // The award before this restatement.
   pub readonly revised: Money,
-  pub readonly planned: List<Payment>,  // The original award's payments.
-  pub readonly paid: Money,
+  pub readonly planned: List<Payment>,  // Its payments before this restatement, less `used_up`.
+  pub readonly used_up: Money,          // The cash that earlier restatements could reclaim.
+  pub readonly paid: Money,             // The cash that was really paid and isn't used up.
   pub readonly paid_within_limit: Money,
   pub readonly unpaid: List<Portion>,
-  pub readonly overpaid: Money,
-  pub readonly reclaimable: Money,  // The part of `overpaid` that the time limit leaves open.
+  pub readonly overpaid: Money,     // The part of a fall that its own portions don't cover.
+  pub readonly reclaimable: Money,  // The part of `overpaid` that can be asked back.
 }
   claim @revised >= 0 and 0 <= @paid_within_limit <= @paid
-  claim @original == @paid + @unpaid.sum(portion => portion.before) and @paid <= @original
-  claim none_is_negative(@unpaid) and still_to_pay(@unpaid) == max(@revised - @paid, 0)
-  claim none_has_grown(@unpaid)
-  claim @overpaid == max(@paid - @revised, 0)
-  claim @reclaimable == min(@overpaid, @paid_within_limit)
-
-pub data Revision { hotel: Name, year: Year, original: Money, revised: Money }
+  claim @planned.sum(payment => payment.amount) == @paid + was_to_pay(@unpaid)
+  claim none_is_negative(@unpaid) and none_has_grown(@unpaid) and was_to_pay(@unpaid) >= 0
+  claim still_to_pay(@unpaid) == max(was_to_pay(@unpaid) + @revised - @original, 0)
+  claim @overpaid == max(@original - @revised - was_to_pay(@unpaid), 0)
+  claim @reclaimable == min(min(@overpaid, @paid_within_limit), max(@paid - @revised, 0))
 
 // A fall comes out of the award's own unpaid portions. A rise is spread over the schedule, and
 // the part that would have been paid already is due today.
 internal fn Account.new(
-  award: Revision,
+  balance: Balance,
+  revised: Money,
   schedule: Schedule,
   limit: Months,
   today: Date,
 ) -> Account {
-  require award.original >= 0 and award.revised >= 0
+  require balance.amount >= 0 and revised >= 0 and balance.planned.size >= schedule.size
 
   claim if succeeds {
-    result.original == award.original and result.revised == award.revised
+    result.revised == revised and result.starts_from(balance, limit, today)
   }
 
-  claim if fails problem { is_past_calendar(problem, schedule, award.year) }
-  claim if succeeds { result.follows(schedule, award.year, limit, today) }
-  claim if succeeds {
-    lists_payments_to_come(result.unpaid, result.planned, award.hotel, award.year, today)
-  }
+  claim if fails problem { is_past_calendar(problem, schedule, balance.year) }
 
-  planned = payments(schedule, award.year, award.original)
-  rises = payments(schedule, award.year, max(award.revised - award.original, 0))
+  planned = balance.planned
+  rises = payments(schedule, balance.year, max(revised - balance.amount, 0))
   var paid: Money = 0, paid_within_limit: Money = 0, back_pay: Money = 0
   var unpaid = List<Portion>()
   for at, payment in planned {
-    invariant paid + unpaid.sum(portion => portion.before) == planned[..at].sum(p => p.amount)
-    invariant paid + back_pay + still_to_pay(unpaid)
-      == planned[..at].sum(p => p.amount) + rises[..at].sum(p => p.amount)
+    invariant paid + was_to_pay(unpaid) == planned[..at].sum(p => p.amount)
+    invariant back_pay + still_to_pay(unpaid)
+      == was_to_pay(unpaid) + rises[..min(at, rises.size)].sum(p => p.amount)
     invariant back_pay >= 0 and none_is_negative(unpaid) and none_has_grown(unpaid)
 
-    rise = rises[at].amount
+    rise: Money = if at < rises.size { rises[at].amount } else { 0 }
     if payment.is_paid(today) {
       paid += payment.amount
       back_pay += rise
       if payment.is_within(limit, today) { paid_within_limit += payment.amount }
     } else {
-      unpaid.push(award.portion(payment.due, payment.amount, rise))
+      unpaid.push(balance.portion(at, payment.due, payment.amount, rise))
     }
   }
 
-  if back_pay > 0 {
-    unpaid.push(Portion { ..award.portion(today, 0, back_pay), is_back_pay: true })
-  }
+  if back_pay > 0 { unpaid.push(balance.portion(none, today, 0, back_pay)) }
 
-  prove paid + still_to_pay(unpaid) == max(award.original, award.revised)
   spec uncut = unpaid
-  overpaid = reduce(edit unpaid, max(award.original - award.revised, 0))
+  overpaid = reduce(edit unpaid, max(balance.amount - revised, 0))
   proof cuts_lose_no_portion(uncut, unpaid)
-  proof cuts_keep_payments_listed(uncut, unpaid, planned, award.hotel, award.year, today)
+  proof cuts_keep_payments_listed(uncut, unpaid, planned, balance.hotel, balance.year, today)
   Account {
-    original: award.original,
-    revised: award.revised,
+    original: balance.amount,
+    revised,
     planned,
+    used_up: balance.used_up,
     paid,
     paid_within_limit,
     unpaid,
     overpaid,
-    reclaimable: min(overpaid, paid_within_limit),
+    reclaimable: min(min(overpaid, paid_within_limit), max(paid - revised, 0)),
   }
 }
 
-// What the account counts as paid, and as within the time limit, agrees with the calendar.
-pub spec fn Account.follows(self, schedule: Schedule, year: Year, limit: Int, today: Date) -> Bool {
-  (payments(schedule, year, @original) returns planned and @planned == planned)
-    and are_due_by(@planned, schedule, year)
-    and are_shares(@planned, schedule, @original)
-    and @planned.sum(payment => payment.amount) == @original
+// The account takes the balance as it is. What it counts as paid, as within the time limit and as
+// still to come agrees with the calendar.
+internal spec fn Account.starts_from(self, balance: Balance, limit: Int, today: Date) -> Bool {
+  @original == balance.amount
+    and @planned == balance.planned
+    and @used_up == balance.used_up
     and @paid == @planned.sum(payment => if payment.due < today { payment.amount } else { 0 })
     and @paid_within_limit == @planned.sum(payment => recent_cash(payment, limit, today))
+    and lists_payments_to_come(@unpaid, @planned, balance.hotel, balance.year, today)
 }
 
 // Each planned payment that hasn't been made has a portion, with its award, day and amount.
@@ -177,8 +207,17 @@ pub spec fn recent_cash(payment: Payment, limit: Int, today: Date) -> Money {
   }
 }
 
-fn Revision.portion(self, due: Date, before: Money, rise: Money) -> Portion {
-  Portion { hotel: @hotel, year: @year, due, before, rise, after: before + rise }
+fn Balance.portion(self, instalment: Int?, due: Date, before: Money, rise: Money) -> Portion {
+  Portion {
+    hotel: @hotel,
+    year: @year,
+    due,
+    before,
+    rise,
+    after: before + rise,
+    instalment,
+    is_back_pay: instalment is none,
+  }
 }
 
 // Takes an amount out of the portions that are due soonest, and returns what they couldn't cover.
@@ -190,7 +229,7 @@ pub fn reduce(edit portions: List<Portion>, amount: Money) -> Money {
   claim none_is_negative(portions)
   claim if none_has_grown(old portions) { none_has_grown(portions) }
   claim is_permutation(ignoring_cuts(portions), ignoring_cuts(old portions))
-  claim portions.sum(portion => portion.before) == (old portions).sum(portion => portion.before)
+  claim was_to_pay(portions) == was_to_pay(old portions)
 
   portions.sort_by(portion => portion.due)
   spec in_order = portions

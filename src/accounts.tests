@@ -2,8 +2,13 @@ import ./samples { date, sample_schedule }
 
 // An award of 1,000 for 2024, which pays 600, 200 and 200 in March 2025, 2026 and 2027.
 fn account(revised: Money, today: Str, limit: Months = 24) -> Account {
-  award = Revision { hotel: "A", year: 2024, original: 1000, revised }
-  Account(award, sample_schedule(), limit, date(today))
+  Account(
+    Balance("A", 2024, 1000, sample_schedule()),
+    revised,
+    sample_schedule(),
+    limit,
+    date(today),
+  )
 }
 
 fn Account.listed(self) -> List<Text> { @unpaid.map(p => "{p.due} {p.before} {p.after}") }
@@ -30,4 +35,25 @@ test "a rise is paid now for the past, and on schedule for the rest" {
   expect account(1100, "2025-06-01").listed()
     == ["2025-06-01 0.00 60.00", "2026-03-31 200.00 220.00", "2027-03-31 200.00 220.00"]
   expect account(1100, "2040-01-01").listed() == ["2040-01-01 0.00 100.00"]
+}
+
+// The same award on 1 June 2026, after earlier restatements have changed its three payments.
+fn reopened(amounts: [Money; 3], revised: Money) -> Account {
+  var balance = Balance("A", 2024, 1000, sample_schedule())
+  for at, amount in amounts { balance.planned[at].amount = amount }
+  Account(balance, revised, sample_schedule(), 12, date("2026-06-01"))
+}
+
+test "a portion that was cut before can't be cut again, and a rise is added to what's left" {
+  expect reopened([600, 200, 50], 900).listed() == ["2027-03-31 50.00 0.00"]
+  expect reopened([600, 200, 50], 900).overpaid == 50
+  expect reopened([600, 200, 50], 1100).listed()
+    == ["2026-06-01 0.00 80.00", "2027-03-31 50.00 70.00"]
+}
+
+test "cash can be reclaimed only as far as all of it exceeds the new award" {
+  expect reopened([600, 200, 0], 800).reclaimable == 0
+  expect reopened([600, 200, 0], 799.99).reclaimable == 0.01
+  expect reopened([600, 200, 0], 0).reclaimable == 200
+  expect reopened([600, 30, 0], 0).reclaimable == 30
 }

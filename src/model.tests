@@ -125,7 +125,8 @@ fn settled(inputs: Inputs, awards: [Award]) -> Settlement {
     for at, Payment { due, amount } in scheduled(inputs, year, original) {
       rise = rises[at].amount
       if due >= today {
-        own.push(Portion { hotel, year, due, before: amount, rise, after: amount + rise })
+        after = amount + rise
+        own.push(Portion { hotel, year, due, before: amount, rise, after, instalment: at })
         continue
       }
 
@@ -137,7 +138,16 @@ fn settled(inputs: Inputs, awards: [Award]) -> Settlement {
 
     if back_pay > 0 {
       rise = back_pay
-      own.push(Portion { hotel, year, due: today, before: 0, rise, after: rise, is_back_pay: true })
+      own.push(Portion {
+        hotel,
+        year,
+        due: today,
+        before: 0,
+        rise,
+        after: rise,
+        instalment: none,
+        is_back_pay: true,
+      })
     }
 
     overpaid = cut(edit own, Money.units(max(original - revised, 0)))

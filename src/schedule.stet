@@ -14,7 +14,7 @@ pub data Instalment { months_after_year_end: Months, percent: Share }
 pub type Schedule = List<Instalment>
   where it.sum(instalment => instalment.percent) == 100, "must add up to 100 percent"
 
-pub data Payment { due: Date, amount: Money }
+pub data Payment { due: Date, amount: Money } where amount >= 0
 
 // Splits an amount of the bonus for `year` into payments, without losing a cent to rounding.
 pub fn payments(schedule: Schedule, year: Year, amount: Money) -> List<Payment> {
@@ -25,10 +25,6 @@ pub fn payments(schedule: Schedule, year: Year, amount: Money) -> List<Payment> 
   }
 
   claim if succeeds { result.sum(payment => payment.amount) == amount }
-  claim if succeeds {
-    every payment in result { payment.amount >= 0 }
-  }
-
   claim if fails problem { is_past_calendar(problem, schedule, year) }
 
   shares = amount.split_by_weights(schedule.map(instalment => instalment.percent.units))

@@ -4,7 +4,7 @@
 
 import ./accounts {
   Account, Portion, cuts_lose_no_portion, ignoring_cuts, includes, none_has_grown, none_is_negative,
-  reduce, still_to_pay,
+  reduce, still_to_pay, was_to_pay,
 }
 import ./units { Money }
 
@@ -29,7 +29,7 @@ pub fn settle(accounts: [Account], written_off_before: Money) -> Settlement {
     invariant portions == all_unpaid(accounts[..at]) and none_has_grown(portions)
     invariant in_time == total_reclaimable(accounts[..at]) and in_time >= 0
     invariant in_time + out_of_time == total_overpaid(accounts[..at]) and out_of_time >= 0
-    invariant portions.sum(portion => portion.before) + in_time + out_of_time
+    invariant was_to_pay(portions) + in_time + out_of_time
       == still_to_pay(portions) - total_change(accounts[..at])
 
     portions.extend(account.unpaid)
@@ -97,7 +97,7 @@ spec fn Settlement.collects_only_from_a_rise(self, accounts: [Account]) -> Bool 
 // Every cent is accounted for, and only a write-off, or what's set against one, isn't passed on.
 // Nothing is taken back that wasn't overpaid.
 spec fn Settlement.adds_up(self, accounts: [Account]) -> Bool {
-  change_in_portions = still_to_pay(@portions) - @portions.sum(portion => portion.before)
+  change_in_portions = still_to_pay(@portions) - was_to_pay(@portions)
   change_in_portions + @set_against_write_off - @cash_reclaimed - @written_off
       == total_change(accounts)
     and @written_off >= 0
@@ -120,13 +120,13 @@ spec fn total_change(accounts: [Account]) -> Money {
 }
 
 spec fn total_unpaid(accounts: [Account]) -> Money {
-  accounts.sum(account => max(account.revised - account.paid, 0))
+  accounts.sum(account => still_to_pay(account.unpaid))
 }
 
 spec fn total_overpaid(accounts: [Account]) -> Money { accounts.sum(account => account.overpaid) }
 
 spec fn total_reclaimable(accounts: [Account]) -> Money {
-  accounts.sum(account => min(account.overpaid, account.paid_within_limit))
+  accounts.sum(account => account.reclaimable)
 }
 
 // Protection only ever raises an award. This shows that the settlement can't turn that into a loss.
@@ -145,10 +145,12 @@ pub proof fn higher_awards_never_cost_more(
   totals_move_with_awards(lower, higher)
 }
 
-// The same has been paid on each account, and each award is at least as high.
+// Each account starts from the same amounts, and each award is at least as high.
 pub spec fn are_raised(lower: [Account], higher: [Account]) -> Bool {
   lower.size == higher.size and every at, account in lower {
     higher[at].revised >= account.revised
+      and higher[at].original == account.original
+      and was_to_pay(higher[at].unpaid) == was_to_pay(account.unpaid)
       and higher[at].paid == account.paid
       and higher[at].paid_within_limit == account.paid_within_limit
   }
@@ -157,6 +159,7 @@ pub spec fn are_raised(lower: [Account], higher: [Account]) -> Bool {
 proof fn totals_move_with_awards(lower: [Account], higher: [Account]) {
   require are_raised(lower, higher)
 
+  claim total_change(higher) >= total_change(lower)
   claim total_unpaid(higher) >= total_unpaid(lower)
   claim total_overpaid(higher) <= total_overpaid(lower)
   claim total_reclaimable(higher) <= total_reclaimable(lower)

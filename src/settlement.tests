@@ -1,12 +1,12 @@
 import time { Year }
-import ./accounts { Revision }
+import ./accounts { Balance }
 import ./samples { date, sample_schedule }
 
 // An award that was 1,000, seen on 1 June 2026 with a time limit of a year. So all of 2021's is out
 // of time, 200 of 2023's and of 2024's is within it, and 200 of 2024's and 400 of 2025's is unpaid.
 fn account(year: Year, revised: Money) -> Account {
-  award = Revision { hotel: "A", year, original: 1000, revised }
-  Account(award, sample_schedule(), 12, date("2026-06-01"))
+  balance = Balance("A", year, 1000, sample_schedule())
+  Account(balance, revised, sample_schedule(), 12, date("2026-06-01"))
 }
 
 // What's still to pay in each portion, the cash reclaimed and the amount written off.

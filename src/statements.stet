@@ -1,7 +1,7 @@
 // What a restatement means for one manager.
 
 import time { Date, Year }
-import ./accounts { Account, Revision, lists_payments_to_come }
+import ./accounts { Account, Balance }
 import ./awards { Award }
 import ./plan { Plan }
 import ./problem { Problem }
@@ -35,14 +35,11 @@ internal fn Statement.new(
 
   var accounts = List<Account>()
   for award in awards {
-    revision = Revision {
-      hotel: award.posting.hotel,
-      year: award.posting.year,
-      original: award.original.total(),
-      revised: award.revised(),
-    }
-
-    accounts.push(Account(revision, plan.schedule, plan.reclaim_within_months, today))
+    posting = award.posting
+    balance = Balance(posting.hotel, posting.year, award.original.total(), plan.schedule)
+    accounts.push(
+      Account(balance, award.revised(), plan.schedule, plan.reclaim_within_months, today)
+    )
   }
 
   settlement = settle(accounts, 0)
@@ -61,12 +58,18 @@ spec fn is_too_late(problem: Problem, awards: [Award], plan: Plan) -> Bool {
 }
 
 spec fn is_account_of(account: Account, award: Award, plan: Plan, today: Date) -> Bool {
+  balance = Balance {
+    hotel: award.posting.hotel,
+    year: award.posting.year,
+    amount: account.original,
+    planned: account.planned,
+    used_up: account.used_up,
+  }
+
   account.original.units == award.original.cents()
     and account.revised.units == award.revised_cents()
-    and account.follows(plan.schedule, award.posting.year, plan.reclaim_within_months, today)
-    and lists_payments_to_come(
-      account.unpaid, account.planned, award.posting.hotel, award.posting.year, today,
-    )
+    and balance.is_as_first_awarded(plan.schedule)
+    and account.starts_from(balance, plan.reclaim_within_months, today)
 }
 
 pub fn Statement.original(self) -> Money { @accounts.sum(account => account.original) }
