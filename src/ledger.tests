@@ -1,0 +1,60 @@
+import ./samples { date, sample_plan }
+import ./schedule { Instalment }
+
+// An award of 1,000. For 2024, it pays 600, 200 and 200 in March 2025, 2026 and 2027.
+fn history(year: Year, earlier: List<Money>) -> History {
+  History { hotel: "A", year, first: 1000, earlier }
+}
+
+fn replayed(histories: [History], days: [Str], plan: Plan = sample_plan()) -> Ledger {
+  Ledger(histories, days.map(day => date(day)), plan)
+}
+
+fn Ledger.amounts(self) -> List<List<Money>> {
+  @balances.map(balance => balance.planned.map(payment => payment.amount))
+}
+
+test "cash that was repaid is used up, and what was too old stays" {
+  ledger = replayed([history(2024, [0])], ["2026-06-01"])
+  expect ledger.amounts() == [[600, 0, 0]] and ledger.balances[0].used_up == 200
+  expect ledger.repaid == 200 and ledger.written_off == 600
+}
+
+test "cash is used up even if another award's portions were taken in its place" {
+  ledger = replayed([history(2024, [650]), history(2025, [1000])], ["2026-06-01"])
+  expect ledger.amounts() == [[600, 50, 0], [600, 50, 200]]
+  expect ledger.repaid == 0 and ledger.written_off == 0
+}
+
+test "the latest payment is used up first, and back pay is a payment" {
+  expect replayed([history(2024, [550])], ["2026-03-31"]).amounts() == [[550, 0, 0]]
+
+  ledger = replayed([history(2024, [2000, 700])], ["2026-06-01", "2026-07-01"])
+  expect ledger.amounts() == [[600, 100, 0, 0]] and ledger.repaid == 900
+  expect ledger.balances[0].planned[3].due == date("2026-06-01")
+}
+
+test "a restatement that didn't have an award's year leaves its portions alone" {
+  ledger = replayed([history(2024, [0]), history(2025, [])], ["2026-01-08"])
+  expect ledger.amounts() == [[0, 0, 0], [600, 200, 200]] and ledger.repaid == 600
+}
+
+test "a later fall doesn't undo what was set against a write-off" {
+  days: List<Str> = ["2026-06-01", "2026-07-01", "2026-08-01"]
+  risen = replayed([history(2024, [0, 500])], days[..2])
+  expect risen.amounts() == [[600, 0, 0, 0]] and risen.written_off == 100
+
+  fallen = replayed([history(2024, [0, 500, 0])], days)
+  expect fallen.amounts() == [[600, 0, 0, 0]] and fallen.written_off == 600
+  expect fallen.repaid == 200
+}
+
+test "two instalments that are due on one day keep their own amounts" {
+  var plan = sample_plan()
+  plan.schedule = [
+    Instalment { months_after_year_end: 27, percent: 50 },
+    Instalment { months_after_year_end: 15, percent: 30 },
+    Instalment { months_after_year_end: 15, percent: 20 },
+  ]
+  expect replayed([history(2024, [650])], ["2026-01-08"], plan).amounts() == [[500, 0, 150]]
+}
