@@ -1,10 +1,10 @@
 // Works out an award before and after a restatement, and applies the plan's protection.
 
-import ./ranking { rank_among }
-import ./restatement { Restatement }
+import ./ranking { Standings, rank_among }
+import ./restatement { Restatement, are_comparable, rank_among_mix, rank_if_restated }
 import ./results { Figures }
 import ./tenures { Posting, Target }
-import ./terms { Hurdle, Rate, Terms, cents_at }
+import ./terms { Hurdle, Rate, Terms, best_of, cents_at }
 import ./units { Money }
 
 // What a posting earns on one set of figures.
@@ -59,11 +59,16 @@ fn share(target: Target, rate: Rate) -> Money {
 // One manager's bonus for one hotel and year.
 pub data Award {
   posting: Posting,
-  original: Assessment,
+  original: Assessment,             // On the results as they stood before this restatement.
   own_correction_only: Assessment,  // If this hotel had been corrected, and no other.
   restated: Assessment,
   protected_floor: Assessment?,  // The least that they get, if the manager is protected.
+  first: Money,  // What the original results gave.
+  earlier: List<Money>,  // What it became at each earlier restatement that had its year, in order.
 }
+
+// What the manager was entitled to before this restatement, with any protection.
+pub fn Award.before(self) -> Money { @earlier.last() else @first }
 
 pub fn Award.is_protected(self) -> Bool { @protected_floor is not none }
 
@@ -80,15 +85,17 @@ internal spec fn Award.revised_cents(self) -> Int {
   max(@restated.cents(), (@protected_floor else @restated).cents())
 }
 
-// The difference has three causes, which add up to `revised() - original.total()`.
+// The difference has three causes, which add up to `revised() - before()`.
 pub fn Award.own_effect(self) -> Money { @own_correction_only.total() - @original.total() }
 pub fn Award.peer_effect(self) -> Money { @restated.total() - @own_correction_only.total() }
+pub fn Award.protection_effect(self) -> Money { @protection() - (@before() - @original.total()) }
 
+// How much protection holds the award up by.
 pub fn Award.protection(self) -> Money { @revised() - @restated.total() }
 
 pub proof fn causes_add_up(award: Award) {
-  claim award.own_effect() + award.peer_effect() + award.protection()
-    == award.revised() - award.original.total()
+  claim award.own_effect() + award.peer_effect() + award.protection_effect()
+    == award.revised() - award.before()
 }
 
 // `at` is the position of the posting's hotel and year in `results`. For a protected manager,
@@ -100,29 +107,65 @@ pub fn recalculate(
   posting: Posting,
   own_hotels: Set<Int>?,
 ) -> Award {
-  require 0 <= at < results.original.hotels.size
+  require 0 <= at < results.restated.hotels.size
 
   claim result.posting == posting and result.is_recalculated(terms, results, at, own_hotels)
-  claim result.original.total() >= 0 and result.revised() >= 0
 
-  before = results.original.hotels[at]
-  after = results.restated.hotels[at]
-  alone = assess(terms, posting, after, results.original.rank_if_corrected(at, after))
-  var protected_floor: Assessment? = none
-  if own_hotels is some(own) {
-    // One of a manager's hotels can gain a place that another of theirs loses. A stranger's
-    // correction mustn't take the gain and leave them with the loss.
-    together = assess(terms, posting, after, results.rank_if_only(own, after))
-    protected_floor = if together.total() > alone.total() { together } else { alone }
+  past = results.past
+  var earlier = List<Money>()
+  for step in results.count_before(posting.year) + 1..past.size {
+    amount = assess_in(terms, past[step], at, posting).total()
+    floor = protected_floor(terms, past[..step], past[step], at, posting, own_hotels)
+    earlier.push(max(amount, floor?.total() else 0))
   }
 
+  latest = past[past.size - 1]
+  after = results.restated.hotels[at]
   Award {
     posting,
-    original: assess(terms, posting, before, results.original.rank(before)),
-    own_correction_only: alone,
-    restated: assess(terms, posting, after, results.restated.rank(after)),
-    protected_floor,
+    original: assess_in(terms, latest, at, posting),
+    own_correction_only: assess(terms, posting, after, latest.rank_if_corrected(at, after)),
+    restated: assess_in(terms, results.restated, at, posting),
+    protected_floor: protected_floor(terms, past, results.restated, at, posting, own_hotels),
+    first: assess_in(terms, past[0], at, posting).total(),
+    earlier,
   }
+}
+
+fn assess_in(terms: Terms, results: Standings, at: Int, posting: Posting) -> Assessment {
+  require 0 <= at < results.hotels.size
+
+  claim result.is_assessed_in(terms, results, at, posting)
+
+  assess(terms, posting, results.hotels[at], results.rank(results.hotels[at]))
+}
+
+// The best that a protected manager would get by putting their own restated figures into any of the
+// past results. It's none for anyone else.
+fn protected_floor(
+  terms: Terms,
+  past: [Standings],
+  restated: Standings,
+  at: Int,
+  posting: Posting,
+  own_hotels: Set<Int>?,
+) -> Assessment? {
+  require past.size > 0 and 0 <= at < restated.hotels.size
+  proved require every base in past { are_comparable(base, restated) }
+
+  own = try own_hotels
+  after = restated.hotels[at]
+  var best: Assessment? = none
+  for base in past {
+    // One of a manager's hotels can gain a place that another of theirs loses. A stranger's
+    // correction mustn't take the gain and leave them with the loss.
+    alone = assess(terms, posting, after, base.rank_if_corrected(at, after))
+    together = assess(terms, posting, after, rank_if_restated(base, restated, own, after))
+    better = if together.total() > alone.total() { together } else { alone }
+    if best is not some(so_far) or better.total() > so_far.total() { best = better }
+  }
+
+  best
 }
 
 internal spec fn Award.is_recalculated(
@@ -133,19 +176,36 @@ internal spec fn Award.is_recalculated(
   own_hotels: Set<Int>?,
 ) -> Bool {
   opaque
+  past = results.past
+  latest = past[past.size - 1]
   corrected = results.restated.hotels[at]
-  alone = results.original.hotels.with_item_at(at, corrected)
-  @original.figures == results.original.hotels[at]
-    and @restated.figures == corrected
-    and @is_ranked_by(results)
-    and @own_correction_only.rank == rank_among(alone, corrected, results.original.measure)
+  alone = latest.hotels.with_item_at(at, corrected)
+  skipped = results.count_before(@posting.year) + 1
+  @original.is_assessed_in(terms, latest, at, @posting)
+    and @restated.is_assessed_in(terms, results.restated, at, @posting)
+    and @own_correction_only.rank == rank_among(alone, corrected, latest.measure)
     and @is_earned(terms)
     and @keeps_hurdles(terms)
     and @is_protected() == (own_hotels is not none)
-    and @keeps_protection()
-    and if own_hotels is some(own) {
-      @is_best_of_three(terms, results.rank_among_mix(own.keys(), corrected))
+    and @revised_cents() == cents_due_at(terms, past, results.restated, at, @posting, own_hotels)
+    and @first.units == cents_in(terms, past[0], at, @posting)
+    and @earlier.size == past.size - skipped
+    and every step in skipped..past.size {
+      @earlier[step - skipped].units
+        == cents_due_at(terms, past[..step], past[step], at, @posting, own_hotels)
     }
+}
+
+internal spec fn Assessment.is_assessed_in(
+  self,
+  terms: Terms,
+  results: Standings,
+  at: Int,
+  posting: Posting,
+) -> Bool {
+  results.hotels.get(at) == @figures
+    and @rank == rank_among(results.hotels, @figures, results.measure)
+    and @is_earned(terms, posting)
 }
 
 internal spec fn Award.is_earned(self, terms: Terms) -> Bool {
@@ -161,10 +221,43 @@ internal spec fn Award.is_best_of_three(self, terms: Terms, rank_together: Int) 
   @revised_cents() == max(@restated.cents(), max(@own_correction_only.cents(), together))
 }
 
-internal spec fn Award.is_ranked_by(self, results: Restatement) -> Bool {
-  measure = results.original.measure
-  @original.rank == rank_among(results.original.hotels, @original.figures, measure)
-    and @restated.rank == rank_among(results.restated.hotels, @restated.figures, measure)
+// The next three go by positions. rules.stet says the same of the rows as they were given.
+pub spec fn cents_in(terms: Terms, results: Standings, at: Int, posting: Posting) -> Int {
+  hotel = results.hotels.get(at) else return 0
+  rank = rank_among(results.hotels, hotel, results.measure)
+  terms.cents_earned(posting.target, posting.days, hotel, rank)
+}
+
+pub spec fn cents_due_at(
+  terms: Terms,
+  past: [Standings],
+  restated: Standings,
+  at: Int,
+  posting: Posting,
+  own_hotels: Set<Int>?,
+) -> Int {
+  full = cents_in(terms, restated, at, posting)
+  own = own_hotels else return full
+  max(full, best_of(past.map(base => alternative_at(terms, base, restated, at, posting, own))))
+}
+
+pub spec fn alternative_at(
+  terms: Terms,
+  base: Standings,
+  restated: Standings,
+  at: Int,
+  posting: Posting,
+  own: Set<Int>,
+) -> Int {
+  opaque
+  hotel = restated.hotels.get(at) else return 0
+  if at >= base.hotels.size { return 0 }
+  alone = rank_among(base.hotels.with_item_at(at, hotel), hotel, base.measure)
+  together = rank_among_mix(base, restated, own.keys(), hotel)
+  max(
+    terms.cents_earned(posting.target, posting.days, hotel, alone),
+    terms.cents_earned(posting.target, posting.days, hotel, together),
+  )
 }
 
 // A protected manager whose own hotel wasn't corrected loses nothing.

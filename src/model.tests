@@ -39,6 +39,8 @@ fn award_for(inputs: Inputs, manager: Str, row: Figures) -> Award? {
     own_correction_only: alone,
     restated: earned(inputs, posting, inputs.restated),
     protected_floor: if inputs.plan.protected.has(manager) { floor } else { none },
+    first: Money.units(cents(earned(inputs, posting, inputs.original))),
+    earlier: [],
   }
 }
 

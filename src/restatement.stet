@@ -1,42 +1,77 @@
-// The original and the restated results, matched up hotel by hotel.
+// The original, the earlier and the restated results, matched up hotel by hotel.
 
-import time { Year }
+import time { Date, Year }
 import ./problem { Problem, ResultSet }
 import ./ranking { Standings, is_ahead, rank_among, rank_if_only }
 import ./results { Figures, Measure, has_no_repeats }
 
-// A hotel's year is at the same position in both sets.
+// A restatement that has been carried out. It covers only the years that its results have.
+pub data EarlierRestatement { day: Date, results: List<Figures> }
+
+internal spec fn EarlierRestatement.has_year(self, year: Int) -> Bool {
+  any row in @results { row.year == year }
+}
+
+// A hotel's year is at the same position in every set.
 pub type Restatement {
-  pub readonly original: Standings,
+  // The original results, and then the results as they stood after each earlier restatement.
+  pub readonly past: List<Standings>,
   pub readonly restated: Standings,
+  earlier_years: List<Set<Year>>,
   positions: Map<(Year, Text), Int>,
 }
-  claim @original.hotels.size == @restated.hotels.size and @original.measure == @restated.measure
-  claim are_lined_up(@original.hotels, @restated.hotels)
-  claim is_index_of(@positions, @original.hotels)
+  claim @past.size == @earlier_years.size + 1
+  claim every base in @past { are_comparable(base, @restated) }
+  claim is_index_of(@positions, @restated.hotels)
+
+pub spec fn are_comparable(base: Standings, restated: Standings) -> Bool {
+  base.measure == restated.measure and are_lined_up(base.hotels, restated.hotels)
+}
 
 spec fn are_lined_up(original: [Figures], restated: [Figures]) -> Bool {
   original.size == restated.size
     and every at, row in original { restated[at].is_for(row.hotel, row.year) }
 }
 
+// The original results, and then those results with each earlier restatement's rows put in.
+pub spec fn past_results(original: [Figures], earlier: [EarlierRestatement]) -> [[Figures]] {
+  [original] + earlier.map(restatement => with_rows(original, restatement.results))
+}
+
+pub spec fn with_rows(original: [Figures], rows: [Figures]) -> [Figures] {
+  original.map(row => rows.last_where(other => other.is_for(row.hotel, row.year)) else row)
+}
+
+// How many of the earlier restatements came before the first that has this year.
+pub spec fn count_before_year(earlier: [EarlierRestatement], year: Int) -> Int {
+  earlier.find_where(restatement => restatement.has_year(year)) else earlier.size
+}
+
 // It holds these rows, and no others. Each hotel has one row for a year in each set.
 pub spec fn Restatement.is_of(
   self,
   original: [Figures],
+  earlier: [EarlierRestatement],
   restated: [Figures],
   measure: Measure,
 ) -> Bool {
-  @original.hotels == original
+  @past.map(base => base.hotels) == past_results(original, earlier)
+    and (every year: Year { @count_before(year) == count_before_year(earlier, year) })
     and is_permutation(@restated.hotels, restated)
-    and @original.measure == measure
+    and @restated.measure == measure
     and has_no_repeats(original)
     and has_no_repeats(restated)
 }
 
 // Both sets have to be complete. A row that was dropped by accident would move its peers' ranks.
-pub fn Restatement.new(original: [Figures], restated: [Figures], measure: Measure) -> Restatement {
-  claim if succeeds { result.is_of(original, restated, measure) }
+// The earlier restatements have to be in order, and to have been checked.
+pub fn Restatement.new(
+  original: [Figures],
+  restated: [Figures],
+  measure: Measure,
+  earlier: [EarlierRestatement] = [],
+) -> Restatement {
+  claim if succeeds { result.is_of(original, earlier, restated, measure) }
   claim if succeeds { have_same_hotels(original, restated) }
   claim if fails problem { is_mismatch(problem, original, restated) }
 
@@ -59,125 +94,169 @@ pub fn Restatement.new(original: [Figures], restated: [Figures], measure: Measur
   prove has_no_repeats(matched)
 
   proof same_rows_are_a_permutation(matched, restated)
+  var past: List<Standings> = [Standings(original, measure)]
+  for restatement in earlier {
+    past.push(Standings(put_in(original, restatement.results, positions), measure))
+  }
+
   Restatement {
-    original: Standings(original, measure),
+    past,
     restated: Standings(matched, measure),
+    earlier_years: earlier.map(restatement => Set.of(restatement.results.map(row => row.year))),
     positions,
   }
 }
 
+fn put_in(
+  original: [Figures],
+  rows: [Figures],
+  positions: Map<(Year, Text), Int>,
+) -> List<Figures> {
+  proved require is_index_of(positions, original)
+
+  claim result == with_rows(original, rows)
+
+  var found = copy original
+  for row in rows { found[positions[(row.year, row.hotel)]] = row }
+  found
+}
+
 pub fn Restatement.position(self, hotel: Str, year: Year) -> Int? {
-  claim if result is some(at) { 0 <= at < @original.hotels.size }
-  claim every at, row in @original.hotels { row.is_for(hotel, year) == (result == at) }
+  claim if result is some(at) { 0 <= at < @restated.hotels.size }
+  claim every at, row in @restated.hotels { row.is_for(hotel, year) == (result == at) }
 
   @positions.get((year, hotel))
 }
 
+// How many of the earlier restatements came before the first that has this year.
+pub fn Restatement.count_before(self, year: Year) -> Int {
+  claim 0 <= result < @past.size
+
+  @earlier_years.find_where(years => years.has(year)) else @earlier_years.size
+}
+
 // The place that these figures would earn if only the hotels at these positions were restated.
-pub fn Restatement.rank_if_only(self, corrected: Set<Int>, hotel: Figures) -> Int {
-  claim result == @rank_among_mix(corrected.keys(), hotel)
+pub fn rank_if_restated(
+  base: Standings,
+  restated: Standings,
+  corrected: Set<Int>,
+  hotel: Figures,
+) -> Int {
+  proved require are_comparable(base, restated)
 
-  measure = @original.measure
+  claim result == rank_among_mix(base, restated, corrected.keys(), hotel)
+
   positions = corrected.keys()
-  var rank = @original.rank(hotel)
-  proof nothing_corrected(self, hotel)
+  var rank = base.rank(hotel)
+  proof nothing_corrected(base, restated, hotel)
   for done, at in positions {
-    // Each pass swaps one more hotel's original figures for its restated ones.
-    invariant rank == @rank_among_mix(positions[..done], hotel)
+    // Each pass swaps one more hotel's figures for its restated ones.
+    invariant rank == rank_among_mix(base, restated, positions[..done], hotel)
 
-    rank += Int(is_ahead(@restated.hotels[at], hotel, measure))
-      - Int(is_ahead(@original.hotels[at], hotel, measure))
-    proof one_more_corrected(self, positions, done, hotel)
+    rank += Int(is_ahead(restated.hotels[at], hotel, base.measure))
+      - Int(is_ahead(base.hotels[at], hotel, base.measure))
+    proof one_more_corrected(base, restated, positions, done, hotel)
   }
 
   rank
 }
 
-pub spec fn Restatement.rank_among_mix(self, corrected: [Int], hotel: Figures) -> Int {
-  1 + range_list(0, @original.hotels.size).count(at => @is_ahead_in_mix(corrected, at, hotel))
-}
-
-spec fn Restatement.is_ahead_in_mix(self, corrected: [Int], at: Int, hotel: Figures) -> Bool {
-  rows = if corrected.has(at) { @restated.hotels } else { @original.hotels }
-  rows.get(at) is some(other) and is_ahead(other, hotel, @original.measure)
-}
-
-// The next three give ranks in terms of the rows as they were given, and not their positions.
-pub proof fn Restatement.rank_ignores_order(
-  self,
-  original: [Figures],
-  restated: [Figures],
+pub spec fn rank_among_mix(
+  base: Standings,
+  restated: Standings,
+  corrected: [Int],
   hotel: Figures,
-) {
-  spec measure = @original.measure
-
-  require @is_of(original, restated, measure)
-
-  claim rank_among(@restated.hotels, hotel, measure) == rank_among(restated, hotel, measure)
+) -> Int {
+  1 + range_list(0, base.hotels.size)
+    .count(at => is_ahead_in_mix(base, restated, corrected, at, hotel))
 }
 
-pub proof fn Restatement.one_is_corrected(
-  self,
-  original: [Figures],
-  restated: [Figures],
+spec fn is_ahead_in_mix(
+  base: Standings,
+  restated: Standings,
+  corrected: [Int],
+  at: Int,
+  hotel: Figures,
+) -> Bool {
+  rows = if corrected.has(at) { restated.hotels } else { base.hotels }
+  rows.get(at) is some(other) and is_ahead(other, hotel, base.measure)
+}
+
+// The next two give ranks in terms of the rows as they were given, and not their positions.
+pub proof fn one_is_corrected(
+  base: Standings,
+  restated: Standings,
+  rows: [Figures],
   at: Int,
   hotel: Figures,
 ) {
-  require @is_of(original, restated, @original.measure) and @restated.hotels.get(at) == hotel
+  require are_comparable(base, restated) and is_permutation(restated.hotels, rows)
+  require restated.hotels.get(at) == hotel
+  require every other, row in restated.hotels {
+    row.is_for(hotel.hotel, hotel.year) == (other == at)
+  }
 
-  spec measure = @original.measure
-  claim rank_among(original.with_item_at(at, hotel), hotel, measure)
-    == rank_if_only(original, restated, row => row.is_for(hotel.hotel, hotel.year), hotel, measure)
+  claim rank_among(base.hotels.with_item_at(at, hotel), hotel, base.measure) == rank_if_only(
+    base.hotels,
+    rows,
+    row => row.is_for(hotel.hotel, hotel.year),
+    hotel,
+    base.measure,
+  )
 
-  @some_are_corrected(original, restated, [at], row => row.is_for(hotel.hotel, hotel.year), hotel)
-  one_more_corrected(self, [at], 0, hotel)
+  some_are_corrected(base, restated, rows, [at], row => row.is_for(hotel.hotel, hotel.year), hotel)
+  one_more_corrected(base, restated, [at], 0, hotel)
 }
 
-pub proof fn Restatement.some_are_corrected(
-  self,
-  original: [Figures],
-  restated: [Figures],
+pub proof fn some_are_corrected(
+  base: Standings,
+  restated: Standings,
+  rows: [Figures],
   positions: [Int],
   is_corrected: fn(Figures) -> Bool,
   hotel: Figures,
 ) {
-  require @is_of(original, restated, @original.measure)
-  require every at, row in original {
-    is_corrected(row) == is_corrected(@restated.hotels[at])
+  require are_comparable(base, restated) and is_permutation(restated.hotels, rows)
+  require every at, row in base.hotels {
+    is_corrected(row) == is_corrected(restated.hotels[at])
       and (row.year != hotel.year or positions.has(at) == is_corrected(row))
   }
 
-  spec measure = @original.measure
-  claim @rank_among_mix(positions, hotel)
-    == rank_if_only(original, restated, is_corrected, hotel, measure)
+  claim rank_among_mix(base, restated, positions, hotel)
+    == rank_if_only(base.hotels, rows, is_corrected, hotel, base.measure)
 
-  prove @rank_among_mix(positions, hotel)
-    == rank_if_only(original, @restated.hotels, is_corrected, hotel, measure)
+  prove rank_among_mix(base, restated, positions, hotel)
+    == rank_if_only(base.hotels, restated.hotels, is_corrected, hotel, base.measure)
 }
 
-proof fn nothing_corrected(results: Restatement, hotel: Figures) {
-  claim results.rank_among_mix([], hotel)
-    == rank_among(results.original.hotels, hotel, results.original.measure)
+proof fn nothing_corrected(base: Standings, restated: Standings, hotel: Figures) {
+  claim rank_among_mix(base, restated, [], hotel) == rank_among(base.hotels, hotel, base.measure)
 }
 
-proof fn one_more_corrected(results: Restatement, positions: [Int], done: Int, hotel: Figures) {
-  require 0 <= done < positions.size and 0 <= positions[done] < results.original.hotels.size
+proof fn one_more_corrected(
+  base: Standings,
+  restated: Standings,
+  positions: [Int],
+  done: Int,
+  hotel: Figures,
+) {
+  require base.hotels.size == restated.hotels.size
+  require 0 <= done < positions.size and 0 <= positions[done] < base.hotels.size
   require not positions[..done].has(positions[done])
 
-  spec measure = results.original.measure
-  claim results.rank_among_mix(positions[..done + 1], hotel)
-    == results.rank_among_mix(positions[..done], hotel)
-      + Int(is_ahead(results.restated.hotels[positions[done]], hotel, measure))
-      - Int(is_ahead(results.original.hotels[positions[done]], hotel, measure))
+  claim rank_among_mix(base, restated, positions[..done + 1], hotel)
+    == rank_among_mix(base, restated, positions[..done], hotel)
+      + Int(is_ahead(restated.hotels[positions[done]], hotel, base.measure))
+      - Int(is_ahead(base.hotels[positions[done]], hotel, base.measure))
 
   // The two mixes differ at just one position.
   after = positions[..done + 1]
   before = positions[..done]
   count_differs_at(
-    range_list(0, results.original.hotels.size),
+    range_list(0, base.hotels.size),
     positions[done],
-    at => results.is_ahead_in_mix(after, at, hotel),
-    at => results.is_ahead_in_mix(before, at, hotel),
+    at => is_ahead_in_mix(base, restated, after, at, hotel),
+    at => is_ahead_in_mix(base, restated, before, at, hotel),
   )
 }
 

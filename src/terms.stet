@@ -111,7 +111,7 @@ spec fn Terms.rank_rates(self, rank: Int) -> [Int] {
   @rank_bands.map(band => if rank <= band.down_to_rank { band.pays.units } else { 0 })
 }
 
-spec fn best_of(rates: [Int]) -> Int {
+pub spec fn best_of(rates: [Int]) -> Int {
   claim result >= 0 and (result == 0 or rates.has(result))
   claim every rate in rates { rate <= result }
 

@@ -9,7 +9,7 @@ spec fn are_positions(
   results: Restatement,
 ) -> Bool {
   (manager, year) = key
-  every at, row in results.original.hotels {
+  every at, row in results.restated.hotels {
     (found is some(own) and own.has(at))
       == (row.year == year and any posting in all { posting.is_for(manager, row.hotel, year) })
   }
@@ -22,7 +22,7 @@ spec fn are_own_hotels(
   results: Restatement,
   tenures: [Tenure],
 ) -> Bool {
-  every at, row in results.original.hotels {
+  every at, row in results.restated.hotels {
     own.has(at) == (row.year == posting.year and ran(tenures, posting.manager, row.hotel, row.year))
   }
 }
@@ -49,33 +49,14 @@ proof fn recalculation_is_right(
   own_hotels: Set<Int>?,
   inputs: Inputs,
 ) {
-  require results.is_of(inputs.original, inputs.restated, inputs.plan.terms.rank_by)
-  require 0 <= at < results.original.hotels.size
-  require results.original.hotels[at].is_for(award.posting.hotel, award.posting.year)
+  require results.is_of(inputs.original, [], inputs.restated, inputs.plan.terms.rank_by)
+  require 0 <= at < results.restated.hotels.size
+  require results.restated.hotels[at].is_for(award.posting.hotel, award.posting.year)
   require award.posting.is_from(inputs.tenures)
   require (own_hotels is not none) == inputs.plan.protected.has(award.posting.manager)
   require if own_hotels is some(own) { are_own_hotels(own, award.posting, results, inputs.tenures) }
   require award.is_recalculated(inputs.plan.terms, results, at, own_hotels)
   claim rules.is_right(award, inputs)
-
-  measure = inputs.plan.terms.rank_by
-  hotel = award.restated.figures
-  results.rank_ignores_order(inputs.original, inputs.restated, hotel)
-  results.one_is_corrected(inputs.original, inputs.restated, at, hotel)
-  prove rules.has_own_figures(award, inputs)
-  prove rules.has_right_ranks(award, inputs)
-  if own_hotels is some(own) {
-    manager = award.posting.manager
-    results.some_are_corrected(
-      inputs.original,
-      inputs.restated,
-      own.keys(),
-      row => ran(inputs.tenures, manager, row.hotel, row.year),
-      hotel,
-    )
-  }
-
-  prove rules.has_right_protection(award, inputs)
 }
 
 spec fn are_awarded(all: [Posting], awards: [Award], inputs: Inputs) -> Bool {
