@@ -17,6 +17,7 @@ import ./src/plan as plans
 import ./src/problem
 import ./src/refusals
 import ./src/reopening
+import ./src/restatement
 import ./src/results
 import ./src/rules
 import ./src/schedule
@@ -27,13 +28,15 @@ import ./src/terms
 import ./src/units
 
 // Returns a statement for every manager who has an award in the results' years, in order of name.
-// `today` is the day on which the restatement takes effect.
+// `today` is the day on which the restatement takes effect. A statement shows the change since the
+// latest of the `earlier` restatements, which may be in any order.
 pub fn restate(
   plan: Plan,
   original: [Figures],
   restated: [Figures],
   tenures: [Tenure],
   today: Date,
+  earlier: [EarlierRestatement] = [],
 ) -> List<Statement> fails Problem {
   spec inputs = rules.Inputs { plan, original, restated, tenures, today }
 
@@ -61,7 +64,8 @@ pub fn restate(
     }
   }
 
-  found = reopening.restate(plan, original, restated, tenures, today)
+  in_order = earlier.sorted_by(one => one.day)
+  found = reopening.restate(plan, original, restated, tenures, today, in_order)
   proof harms.none_is_done(found, inputs)
   found
 }
@@ -121,6 +125,7 @@ pub type Instalment = schedule.Instalment
 
 // The results, and who ran each hotel when.
 pub type Figures = results.Figures
+pub type EarlierRestatement = restatement.EarlierRestatement
 pub type Tenure = staffing.Tenure
 
 // What comes back.

@@ -7,7 +7,7 @@ import ./awards { Award, recalculate }
 import ./plan { Plan }
 import ./problem { Problem }
 import ./refusals
-import ./restatement { Restatement }
+import ./restatement { EarlierRestatement, Restatement }
 import ./results { Figures, has_no_repeats }
 import ./rules { Inputs }
 import ./schedule { is_past_calendar }
@@ -16,12 +16,14 @@ import ./statements { Statement }
 import ./tenures { Posting, Tenure, has_every_posting, key_of, postings, ran }
 import ./units { Money }
 
+// The earlier restatements have to be in order of day.
 pub fn restate(
   plan: Plan,
   original: [Figures],
   restated: [Figures],
   tenures: [Tenure],
   today: Date,
+  earlier: [EarlierRestatement] = [],
 ) -> List<Statement> {
   spec inputs = Inputs { plan, original, restated, tenures, today }
   claim if succeeds {
@@ -38,16 +40,18 @@ pub fn restate(
   // This comes first, since "Zoë has no tenure" would puzzle someone who can see that she has one.
   refuse_second_spellings(plan, original + restated, tenures)
   Recalculation { awards, uncounted_years } =
-    recalculate_all(plan, original, restated, tenures, today)
+    recalculate_all(plan, original, restated, tenures, today, earlier)
   refuse_overflow(awards)
 
   // This loop took 30% more memory on a large input when it was a function of its own.
   spec all = awards
+  days = earlier.map(restatement => restatement.day)
   var statements = List<Statement>()
   for manager, own in awards.group_by(award => award.posting.manager) {
     prove every award in own { all.has(award) }
     proof awarded_years_were_worked(own, inputs)
-    statements.push(Statement(manager, own, uncounted_years.get(manager) else [], plan, today))
+    uncounted = uncounted_years.get(manager) else []
+    statements.push(Statement(manager, own, uncounted, plan, days, today))
   }
 
   prove rules.are_one_each(statements)
@@ -69,6 +73,7 @@ fn recalculate_all(
   restated: [Figures],
   tenures: [Tenure],
   today: Date,
+  earlier: [EarlierRestatement],
 ) -> Recalculation {
   spec inputs = Inputs { plan, original, restated, tenures, today }
   claim if succeeds {
@@ -82,7 +87,7 @@ fn recalculate_all(
   claim if succeeds { refusals.fit_together(inputs) }
   claim if fails problem { refusals.is_justified(problem, inputs) }
 
-  results = Restatement(original, restated, plan.terms.rank_by)
+  results = Restatement(original, restated, plan.terms.rank_by, earlier)
   years = Set.of(original.map(row => row.year))
   refuse_years_outside(plan, years, today)
   refuse_unknown_protected(plan, tenures)
@@ -202,11 +207,15 @@ fn refuse_unknown_protected(plan: Plan, tenures: [Tenure]) {
   }
 }
 
-// Every total in a statement, or across them, is no larger than this one.
+// Every total in a statement, or across them, is no larger than this one: each award as it was
+// first made, and all of its rises.
 fn refuse_overflow(awards: [Award]) {
   var total: Money = 0
   for award in awards {
-    total = total.checked_add(max(award.original.total(), award.revised()))
-      else fail Problem.total_too_large
+    var before: Money = 0
+    for amount in [award.first] + award.earlier + [award.revised()] {
+      total = total.checked_add(max(amount - before, 0)) else fail Problem.total_too_large
+      before = amount
+    }
   }
 }

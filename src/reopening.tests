@@ -174,3 +174,18 @@ test "awards are refused only when they're too large to add up" {
 }
 
 expect unchanged(sample_plan(), [], both_managers(), "0000-01-01") == []
+
+test "awards that would be paid again and again are refused before their total overflows" {
+  var plan = sample_plan()
+  plan.terms.rank_bands[0].pays = 1000
+  rows = List.filled_by(5000, n => figures("H{n}", 1000))
+  tenures = rows.map(row => tenure("Ann", row.hotel, target_bonus: 1_000_000_000_000))
+  today = date("2025-06-01")
+  var earlier: List<EarlierRestatement> = [
+    EarlierRestatement { day: date("2025-05-01"), results: rows },
+  ]
+  expect restate(plan, rows, rows, tenures, today, earlier)[0].difference() == 0
+
+  for edit row in earlier[0].results { row.guest_score = 0 }
+  expect restate(plan, rows, rows, tenures, today, earlier) fails :total_too_large
+}

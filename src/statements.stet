@@ -3,6 +3,7 @@
 import time { Date, Year }
 import ./accounts { Account, Balance }
 import ./awards { Award }
+import ./ledger { History, Ledger }
 import ./plan { Plan }
 import ./problem { Problem }
 import ./schedule { is_past_calendar }
@@ -18,14 +19,19 @@ pub type Statement {
   // The years that the manager worked and that are over, but that the results don't have and that
   // have had no payment, earliest first. Their bonuses could lower the cash to repay.
   pub readonly uncounted_years: List<Year>,
+
+  pub readonly since: Date?,           // The day of the latest earlier restatement.
+  pub readonly repaid_earlier: Money,  // The cash that the earlier restatements asked for.
 }
   claim @settlement.is_fair_to(@accounts)
 
+// `earlier_days` are those of the earlier restatements, in order.
 internal fn Statement.new(
   manager: Name,
   take awards: List<Award>,
   take uncounted_years: List<Year>,
   plan: Plan,
+  earlier_days: [Date],
   today: Date,
 ) -> Statement {
   claim if succeeds { result.manager == manager and result.awards == awards }
@@ -33,17 +39,33 @@ internal fn Statement.new(
   claim if succeeds { result.is_under(plan, today) }
   claim if fails problem { is_too_late(problem, awards, plan) }
 
+  ledger = Ledger(awards.map(award => history_of(award)), earlier_days, plan)
   var accounts = List<Account>()
-  for award in awards {
-    posting = award.posting
-    balance = Balance(posting.hotel, posting.year, award.original.total(), plan.schedule)
+  for at, balance in ledger.balances {
     accounts.push(
-      Account(balance, award.revised(), plan.schedule, plan.reclaim_within_months, today)
+      Account(balance, awards[at].revised(), plan.schedule, plan.reclaim_within_months, today)
     )
   }
 
-  settlement = settle(accounts, 0)
-  Statement { manager, awards, accounts, settlement, uncounted_years }
+  settlement = settle(accounts, ledger.written_off)
+  Statement {
+    manager,
+    awards,
+    accounts,
+    settlement,
+    uncounted_years,
+    since: earlier_days.last(),
+    repaid_earlier: ledger.repaid,
+  }
+}
+
+fn history_of(award: Award) -> History {
+  History {
+    hotel: award.posting.hotel,
+    year: award.posting.year,
+    first: award.first,
+    earlier: award.earlier,
+  }
 }
 
 // The settlement takes in every award, by this plan's schedule and time limit.
@@ -72,6 +94,7 @@ spec fn is_account_of(account: Account, award: Award, plan: Plan, today: Date) -
     and account.starts_from(balance, plan.reclaim_within_months, today)
 }
 
+// The manager's awards before this restatement, and after it.
 pub fn Statement.original(self) -> Money { @accounts.sum(account => account.original) }
 pub fn Statement.revised(self) -> Money { @accounts.sum(account => account.revised) }
 

@@ -1,30 +1,10 @@
 // Each test changes the inputs in example/, whose results stop at 2025, and restates on 2027-01-08.
 
 import time { Year }
-import ../bonuses { Figures, Instalment, Statement, explain, restate }
+import ../bonuses { Figures, Instalment, Statement, explain }
+import ./example { example, statements }
 import ./samples { date, tenure }
 import ./worlds { Inputs }
-
-const plan_text: Str = embed "../example/plan.json"
-const original_text: Str = embed "../example/original.csv"
-const restated_text: Str = embed "../example/restated.csv"
-const tenures_text: Str = embed "../example/tenures.csv"
-
-// The first tenure is Amir's.
-fn example() -> Inputs {
-  Inputs {
-    plan: bonuses.read_plan(plan_text),
-    original: bonuses.read_results(original_text),
-    restated: bonuses.read_results(restated_text),
-    tenures: bonuses.read_tenures(tenures_text),
-    today: date("2027-01-08"),
-  }
-}
-
-// Amir's, Ben's, Chloe's and Dana's.
-fn statements(inputs: Inputs) -> List<Statement> {
-  restate(inputs.plan, inputs.original, inputs.restated, inputs.tenures, inputs.today)
-}
 
 fn uncounted(inputs: Inputs) -> List<List<Year>> {
   statements(inputs).map(statement => statement.uncounted_years)

@@ -3,6 +3,7 @@
 
 import time { Date }
 import ./plan { Plan }
+import ./restatement { EarlierRestatement }
 import ./results { Budget, Figures, Measure, Profit }
 import ./samples { date }
 import ./schedule { Instalment, Months, Schedule, Share }
@@ -130,6 +131,7 @@ pub data Inputs {
   restated: List<Figures>,
   tenures: List<Tenure>,
   today: Date,
+  earlier: List<EarlierRestatement> = [],
 }
 
 // The two sets of results are in opposite orders, and each hotel's tenures are newest first.
