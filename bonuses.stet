@@ -11,6 +11,7 @@ import json
 import time { Date }
 import ./src/accounts
 import ./src/awards
+import ./src/earlier as earlier_ones
 import ./src/explain as wording
 import ./src/harms
 import ./src/plan as plans
@@ -64,7 +65,7 @@ pub fn restate(
     }
   }
 
-  in_order = earlier.sorted_by(one => one.day)
+  in_order = earlier_ones.in_order(plan, original, tenures, today, earlier)
   found = reopening.restate(plan, original, restated, tenures, today, in_order)
   proof harms.none_is_done(found, inputs)
   found

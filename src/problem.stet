@@ -15,6 +15,11 @@ pub type Problem =
   | lookalike_names(first: Text, second: Text)
   | different_capitals(first: Text, second: Text)
   | total_too_large
+  | earlier_not_before_today(day: Date, today: Date)
+  | earlier_on_same_day(day: Date)
+  | earlier_lacks_year(day: Date, year: Int)
+  | earlier_has_extra_year(day: Date, year: Int)
+  | earlier_refused(day: Date, cause: Problem)
 
 pub type ResultSet = original | restated
 
@@ -34,6 +39,15 @@ Problem is Shown {
       :different_capitals(first, second) =>
         "a name is spelled in two ways, with different capitals: '{first}' and '{second}'"
       :total_too_large => "the awards add up to more than an amount can hold"
+      :earlier_not_before_today(day, today) =>
+        "the earlier restatement of {day} isn't before the one of {today}"
+      :earlier_on_same_day(day) => "two earlier restatements are both on {day}"
+      :earlier_lacks_year(day, year) =>
+        "the restatement of {day} doesn't have {year}, which the one before it has"
+      :earlier_has_extra_year(day, year) =>
+        "the restatement of {day} has {year}, which the original results don't have"
+      :earlier_refused(day, cause) =>
+        "the restatement of {day} would have been refused: {cause.text()}"
     }
   }
 }

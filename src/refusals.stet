@@ -31,6 +31,11 @@ pub spec fn is_justified(problem: Problem, inputs: Inputs) -> Bool {
       or are_lookalikes(problem, hotels(inputs))
       or are_lookalikes(problem, peer_groups(inputs))
     :total_too_large => true
+    :earlier_not_before_today(_, _)
+      | :earlier_on_same_day(_)
+      | :earlier_lacks_year(_, _)
+      | :earlier_has_extra_year(_, _)
+      | :earlier_refused(_, _) => false
   }
 }
 

@@ -16,7 +16,7 @@ import ./statements { Statement }
 import ./tenures { Posting, Tenure, has_every_posting, key_of, postings, ran }
 import ./units { Money }
 
-// The earlier restatements have to be in order of day.
+// The earlier restatements have to have been checked, and be in order of day.
 pub fn restate(
   plan: Plan,
   original: [Figures],
@@ -38,7 +38,7 @@ pub fn restate(
   claim if fails problem { refusals.is_justified(problem, inputs) }
 
   // This comes first, since "Zoë has no tenure" would puzzle someone who can see that she has one.
-  refuse_second_spellings(plan, original + restated, tenures)
+  refuse_second_spellings(plan, original + restated + earlier.flat_map(one => one.results), tenures)
   Recalculation { awards, uncounted_years } =
     recalculate_all(plan, original, restated, tenures, today, earlier)
   refuse_overflow(awards)

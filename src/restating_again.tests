@@ -2,7 +2,7 @@
 // 2027-01-08, and today is 2027-02-01.
 
 import time { Year }
-import ../bonuses { EarlierRestatement, Figures, GuestScore, Money, Statement }
+import ../bonuses { EarlierRestatement, Figures, GuestScore, Money, Problem, Statement }
 import ./example { example, statements }
 import ./samples { date }
 import ./worlds { Inputs }
@@ -132,4 +132,72 @@ test "a rise that was set against a write-off isn't cash to reclaim" {
   amir = third(second)
   expect amir.difference() == -1200 and totals(amir) == [0, 0, 1200, 0]
   expect amir.settlement.still_written_off == 7200
+}
+
+fn refusal(inputs: Inputs) -> Text {
+  _ = statements(inputs) catch problem { return problem.text() }
+  "accepted"
+}
+
+test "each earlier restatement needs a day of its own, before today" {
+  today = date(each("2027-01-08", "2027-01-07"))
+  expect refusal(Inputs { ..again(), today })
+    == "the earlier restatement of 2027-01-08 isn't before the one of {today}"
+  expect refusal(Inputs { ..again(), today: date("2027-01-09") }) == "accepted"
+
+  var inputs = again()
+  inputs.earlier += [earlier("2027-01-20", inputs.original), earlier("2027-01-08", inputs.original)]
+  expect refusal(inputs) == "two earlier restatements are both on 2027-01-08"
+}
+
+test "an earlier restatement can gain a year, but not lose one or have one that wasn't awarded" {
+  var inputs = again()
+  add_2026(edit inputs)
+  inputs.earlier.push(earlier("2027-01-20", inputs.restated))
+  expect refusal(inputs) == "accepted"
+  expect refusal(Inputs { ..again(), earlier: inputs.earlier })
+    == "the restatement of 2027-01-20 has 2026, which the original results don't have"
+
+  inputs.earlier[1].day = date("2027-01-02")
+  expect refusal(inputs)
+    == "the restatement of 2027-01-08 doesn't have 2026, which the one before it has"
+}
+
+// Why the only earlier restatement would have been refused.
+fn cause(day: Str, results: [Figures]) -> Problem? {
+  _ = statements(Inputs { ..again(), earlier: [earlier(day, results)] }) catch problem {
+    :earlier_refused(named, found) = problem else return none
+    expect named == date(day)
+    return found
+  }
+
+  none
+}
+
+test "an earlier restatement is judged as it would have been on its day" {
+  rows = example().restated
+  only_2024 = rows.filter(row => row.year == 2024)
+  expect cause("2026-03-31", only_2024) is none
+  expect cause("2026-04-01", only_2024) == :missing_year(2025)
+  expect cause("2027-01-08", []) == :missing_year(2024)
+  expect cause("2025-12-31", rows) == :year_not_over(2025, date("2025-12-31"))
+  expect cause("2027-01-08", rows[1..]) == :missing_results(:restated, "Leeds", 2024)
+  expect cause("2027-01-08", rows + rows[..1]) == :repeated_results(:restated, "Leeds", 2024)
+  expect cause("2027-01-08", rows + [Figures { ..rows[0], hotel: "Hull" }])
+    == :missing_results(:original, "Hull", 2024)
+}
+
+test "spellings are checked across all the files" {
+  var inputs = again()
+  inputs.earlier[0].results[0].peer_group = "town"
+  expect refusal(inputs) == "accepted"
+
+  inputs.earlier.push(earlier("2027-01-20", inputs.restated))
+  if each(true, false) {
+    inputs.restated[0].peer_group = "Town"
+  } else {
+    inputs.earlier[1].results[0].peer_group = "Town"
+  }
+
+  expect statements(inputs) fails :different_capitals(_, _)
 }
