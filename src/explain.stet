@@ -11,7 +11,9 @@ import ./units { Money }
 // Says what changed in each award and why, and then how the difference is settled.
 pub fn explain(statement: Statement) -> Text {
   var text = headline(statement)
-  for award in statement.awards { text += indented(award_section(award)) }
+  if statement.since is some(day) { text += indented("Since the restatement of {day}") }
+  is_repeat = statement.since is not none
+  for award in statement.awards { text += indented(award_section(award, is_repeat)) }
   if needs_settling(statement) { text += indented(settlement_section(statement)) }
   text
 }
@@ -27,22 +29,30 @@ fn movement(from: Money, to: Money) -> Text {
   "{direction} {amount((to - from).abs())}, from {amount(from)} to {amount(to)}"
 }
 
-fn award_section(award: Award) -> Text {
+// `is_repeat` says that there was an earlier restatement.
+fn award_section(award: Award, is_repeat: Bool) -> Text {
   posting = award.posting
-  title = "{posting.year} at {posting.hotel}: {movement(award.original.total(), award.revised())}\n"
+  title = "{posting.year} at {posting.hotel}: {movement(award.before(), award.revised())}\n"
   causes = cause_rows(award)
   if award.original == award.restated and causes.is_empty() { return title }
 
   title + indented(
     "{posting.days.with_noun("day", "days")} in post, for a target of {amount(posting.target)}\n"
-      + unicode.format_table(comparison_rows(award), [:left, :right, :right])
+      + unicode.format_table(comparison_rows(award, is_repeat), [:left, :right, :right])
       + unicode.format_table(causes, [:right, :left])
+      + if is_repeat { protection_note(award) } else { "" }
   )
 }
 
-fn comparison_rows(award: Award) -> List<List<Text>> {
+// The causes give only the change in protection, which is all of it the first time.
+fn protection_note(award: Award) -> Text {
+  if award.protection() == 0 { return "" }
+  "The plan's protection holds this award up by {amount(award.protection())}.\n"
+}
+
+fn comparison_rows(award: Award, is_repeat: Bool) -> List<List<Text>> {
   [
-    ["", "original", "restated"],
+    ["", if is_repeat { "before" } else { "original" }, "restated"],
     row(award, "Profit", side => amount(side.figures.profit)),
     row(award, "Budget", side => amount(side.figures.budget)),
     row(award, "Percent of budget", side => side.figures.percent_of_budget().text()),
@@ -72,7 +82,13 @@ fn cause_rows(award: Award) -> List<List<Text>> {
     (award.peer_effect(), "other hotels' corrections, which move it to rank {award.restated.rank}"),
   ]
   if award.protected_floor is some(floor) {
-    causes.push((award.protection(), "the plan's protection, which pays as for rank {floor.rank}"))
+    does = if award.protection() > 0 {
+      "pays as for rank {floor.rank}"
+    } else {
+      "is no longer needed"
+    }
+
+    causes.push((award.protection_effect(), "the plan's protection, which {does}"))
   }
 
   var rows = List<List<Text>>()
@@ -108,6 +124,10 @@ fn settlement_section(statement: Statement) -> Text {
 
   if settled.written_off > 0 {
     totals.push([signed(-settled.written_off), "written off, as it's too late to reclaim"])
+  }
+
+  if settled.set_against_write_off > 0 {
+    totals.push([signed(settled.set_against_write_off), "set against what was written off before"])
   }
 
   "Settlement\n" + indented(text + unicode.format_table(totals, [:right, :left]) + note)

@@ -2,7 +2,7 @@
 // 2027-01-08, and today is 2027-02-01.
 
 import time { Year }
-import ../bonuses { EarlierRestatement, Figures, GuestScore, Money, Problem, Statement }
+import ../bonuses { EarlierRestatement, Figures, GuestScore, Money, Problem, Statement, explain }
 import ./example { example, statements }
 import ./samples { date }
 import ./worlds { Inputs }
@@ -132,6 +132,73 @@ test "a rise that was set against a write-off isn't cash to reclaim" {
   amir = third(second)
   expect amir.difference() == -1200 and totals(amir) == [0, 0, 1200, 0]
   expect amir.settlement.still_written_off == 7200
+}
+
+test "a statement shows only the change since the latest earlier restatement" {
+  expect explain(statements(again())[2]) == """
+    Chloe Park (protected): unchanged at 21,000.00
+      Since the restatement of 2027-01-08
+      2024 at York: unchanged at 10,000.00
+      2025 at York: unchanged at 11,000.00
+
+    """
+  expect explain(statements(Inputs { ..again(), restated: example().original })[0]) == """
+    Amir Shah: up 12,000.00, from 2,400.00 to 14,400.00
+      Since the restatement of 2027-01-08
+      2024 at Leeds: up 12,000.00, from 0.00 to 12,000.00
+        366 days in post, for a target of 12,000.00
+                               before    restated
+        Profit             410,000.00  560,000.00
+        Budget             500,000.00  500,000.00
+        Percent of budget       82.00      112.00
+        Guest score              8.20        8.20
+        Rank                3 in city   1 in city
+        Hurdles missed         profit        none
+        Earned for profit        0.00    4,800.00
+        Earned for guests        0.00    2,400.00
+        Earned for rank          0.00    4,800.00
+        +12,000.00  from this hotel's correction, which alone leaves it at rank 1
+      2025 at Leeds: unchanged at 2,400.00
+      Settlement
+        Unpaid portion           due          was     added       cut       now
+        2024 at Leeds, back pay  2027-02-01  0.00  9,600.00  7,200.00  2,400.00
+        2024 at Leeds            2027-03-31  0.00  2,400.00      0.00  2,400.00
+        2025 at Leeds            2027-03-31  0.00      0.00      0.00      0.00
+        2025 at Leeds            2028-03-31  0.00      0.00      0.00      0.00
+        +4,800.00  in unpaid portions
+        +7,200.00  set against what was written off before
+
+    """
+}
+
+fn titles_and_causes(statement: Statement) -> List<Text> {
+  explain(statement)
+    .lines()
+    .filter(
+      line => line.starts_with("  20") or line.contains("  from ") or line.contains("protection")
+    )
+    .map(line => Text(line.trim()))
+}
+
+test "protection shows its change among the causes, and how much it holds an award up by" {
+  expect titles_and_causes(statements(Inputs { ..again(), restated: example().original })[2]) == [
+    "2024 at York: unchanged at 10,000.00",
+    "-2,000.00  from other hotels' corrections, which move it to rank 2",
+    "+2,000.00  from the plan's protection, which pays as for rank 1",
+    "The plan's protection holds this award up by 2,000.00.",
+    "2025 at York: unchanged at 11,000.00",
+    "+2,000.00  from other hotels' corrections, which move it to rank 1",
+    "-2,000.00  from the plan's protection, which is no longer needed",
+  ]
+
+  var inputs = again()
+  set_score(edit inputs.restated, "York", 2025, 8.5)
+  expect titles_and_causes(statements(inputs)[2]) == [
+    "2024 at York: unchanged at 10,000.00",
+    "2025 at York: down 1,000.00, from 11,000.00 to 10,000.00",
+    "-1,000.00  from this hotel's correction, which alone leaves it at rank 2",
+    "The plan's protection holds this award up by 2,000.00.",
+  ]
 }
 
 fn refusal(inputs: Inputs) -> Text {
