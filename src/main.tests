@@ -166,6 +166,68 @@ test "a refusal says which year is at fault" with scenarios {
   })
 }
 
+const files = "plan.json original.csv restated.csv tenures.csv"
+const first = "--earlier restated.csv --earlier-on 2027-01-08"
+
+test "earlier files and their days are paired in order" with scenarios {
+  with_example(() => {
+    earlier = each(
+      "--earlier original.csv --earlier-on 2027-02-01 {first}",
+      "--earlier restated.csv --earlier original.csv --earlier-on 2027-01-08 --earlier-on 2027-02-01",
+    )
+    ran = run_command("{files} --on 2027-03-01 {earlier} --manager 'Amir Shah'")
+    expect ran.exit_code == 0
+      and ran.stdout.lines()[..2] == [
+        "Amir Shah: down 12,000.00, from 14,400.00 to 2,400.00",
+        "  Since the restatement of 2027-02-01",
+      ]
+    expect ran.stdout.contains("-2,400.00  in cash to repay")
+  })
+}
+
+test "a rerun that names the first restatement settles nothing" with scenarios {
+  with_example(() => {
+    ran = run_command("{files} --on 2027-02-01 {first}")
+    expect ran.stdout.count(": unchanged at") == 13 and not ran.stdout.contains("Settlement")
+  })
+}
+
+test "an earlier restatement that's refused is named by its day" with scenarios {
+  with_example(() => {
+    text = read_file("restated.csv") else panic("the example has that file")
+    write_file("short.csv", text.lines().filter(line => not line.starts_with("2025")).join("\n"))
+    write_file("slip.csv", text.replace("2024,Derby,city", "2024,Derby,City"))
+    refused = "the restatement of 2027-01-08 would have been refused"
+    (options, message) = each(
+      (
+        "--on 2027-01-08 {first}",
+        "the earlier restatement of 2027-01-08 isn't before the one of 2027-01-08",
+      ),
+      ("--on 2027-02-01 {first} {first}", "two earlier restatements are both on 2027-01-08"),
+      (
+        "--on 2027-02-01 --earlier short.csv --earlier-on 2027-01-08",
+        "{refused}: the results don't have 2025, whose bonuses are still being paid",
+      ),
+      (
+        "--on 2027-02-01 --earlier slip.csv --earlier-on 2027-01-08",
+        "{refused}: {capitals_message}: 'city' and 'City'",
+      ),
+    )
+    expect run_command("{files} {options}")
+      == CommandResult { exit_code: 1, stderr: "bonuses: {message}\n" }
+  })
+}
+
+test "an earlier file with no day, or a day with no file, exits with 2" with scenarios {
+  with_example(() => {
+    unpaired =
+      each("--earlier restated.csv", "--earlier-on 2027-01-02", "{first} --earlier original.csv")
+    ran = run_command("{files} --on 2027-02-01 {unpaired}")
+    expect ran.exit_code == 2 and ran.stdout == ""
+    expect ran.stderr.contains("each --earlier needs one --earlier-on")
+  })
+}
+
 test "a reader that closes the pipe isn't told that all went well" with scenarios {
   with_example(() => {
     running = start_command(command, has_piped_output: true)
