@@ -5,42 +5,59 @@ import time { Date, Year }
 import ../bonuses { Assessment, Award, Figures, Hurdle, Instalment, Money, Payment, Portion }
 import ../bonuses { Posting, Settlement, Statement, explain, restate }
 import ./terms { Rate }
-import ./worlds { Inputs, Person, World }
+import ./worlds { Inputs, Person, Saga, World, has_year }
 
 // The part of a statement that isn't just working.
 data Outcome { manager: Text, awards: List<Award>, settlement: Settlement, uncounted: List<Year> }
 
+// What a manager has been awarded, paid and promised so far.
+data Book {
+  amounts: Map<(Year, Text), List<Money>> = Map(),  // All that each award has been.
+  cash: List<Portion> = [],  // Those that were paid. `after` is what isn't used up.
+  unpaid: List<Portion> = [],
+  written_off: Money = 0,
+}
+
 fn expected(inputs: Inputs) -> List<Outcome> {
   var outcomes = List<Outcome>()
   for person in Person.all {
-    awards = inputs.original.filter_map(row => award_for(inputs, person.name, row))
-    if awards.is_empty() { continue }
-    outcomes.push(Outcome {
-      manager: person.name,
-      awards,
-      settlement: settled(inputs, awards),
-      uncounted: uncounted_for(inputs, person.name),
-    })
+    var book = Book {}
+    for call in inputs.calls() {
+      awards = call.original.filter_map(row => award_for(call, person.name, row, book))
+      settlement = settled(call, awards, edit book)
+      if call.today == inputs.today and not awards.is_empty() {
+        uncounted = uncounted_for(inputs, person.name)
+        outcomes.push(Outcome { manager: person.name, awards, settlement, uncounted })
+      }
+    }
   }
 
   outcomes
 }
 
-fn award_for(inputs: Inputs, manager: Str, row: Figures) -> Award? {
+fn award_for(inputs: Inputs, manager: Str, row: Figures, book: Book) -> Award? {
   posting = try posting_for(inputs, manager, row)
-  only_this = inputs.correcting_only(other => (other.hotel, other.year) == (row.hotel, row.year))
-  alone = earned(inputs, posting, only_this)
-  only_theirs = inputs.correcting_only(other => inputs.was_run_by(other, manager))
-  together = earned(inputs, posting, only_theirs)
-  floor = if cents(together) > cents(alone) { together } else { alone }
+  earlier = inputs.earlier.sorted_by(then => then.day).map(then => then.results)
+  bases = [inputs.original] + earlier.filter(rows => has_year(rows, row.year))
+  var alternatives = List<Assessment>()
+  for base in bases {
+    only_this =
+      inputs.correcting_only(base, other => (other.hotel, other.year) == (row.hotel, row.year))
+    only_theirs = inputs.correcting_only(base, other => inputs.was_run_by(other, manager))
+    alternatives += [earned(inputs, posting, only_this), earned(inputs, posting, only_theirs)]
+  }
+
+  floor = alternatives.sorted_by(alternative => -cents(alternative))[0]
+  first = Money.units(cents(earned(inputs, posting, inputs.original)))
+  amounts = book.amounts.get((row.year, row.hotel)) else [first]
   Award {
     posting,
-    original: earned(inputs, posting, inputs.original),
-    own_correction_only: alone,
+    original: earned(inputs, posting, bases[bases.size - 1]),
+    own_correction_only: alternatives[alternatives.size - 2],
     restated: earned(inputs, posting, inputs.restated),
     protected_floor: if inputs.plan.protected.has(manager) { floor } else { none },
-    first: Money.units(cents(earned(inputs, posting, inputs.original))),
-    earlier: [],
+    first,
+    earlier: amounts[1..],
   }
 }
 
@@ -114,47 +131,28 @@ fn cents(earnings: Assessment) -> Int {
   earnings.for_profit.units + earnings.for_guests.units + earnings.for_rank.units
 }
 
-fn settled(inputs: Inputs, awards: [Award]) -> Settlement {
+// Brings the book up to the day of this restatement, settles it, and carries it out.
+fn settled(inputs: Inputs, awards: [Award], edit book: Book) -> Settlement {
   today = inputs.today
-  var portions = List<Portion>(), reclaimable: Money = 0, too_old: Money = 0
+  for award in awards.filter(award => award.earlier.is_empty()) { open(inputs, award, edit book) }
+  book.cash += book.unpaid.filter(portion => portion.due < today)
+  book.unpaid.retain(portion => portion.due >= today)
+
+  var portions = List<Portion>(), reclaimable: Money = 0, too_old: Money = 0, change: Money = 0
   for award in awards {
     Posting { hotel, year, .. } = award.posting
-    original = cents(award.original)
-    revised = max(cents(award.restated), cents(award.protected_floor else award.restated))
-    rises = scheduled(inputs, year, max(revised - original, 0))
+    revised =
+      Money.units(max(cents(award.restated), cents(award.protected_floor else award.restated)))
+    edit amounts = book.amounts[(year, hotel)]
+    difference = revised - amounts[amounts.size - 1]
+    amounts.push(revised)
+    change += difference
 
-    var own = List<Portion>(), back_pay: Money = 0, recent: Money = 0
-    for at, Payment { due, amount } in scheduled(inputs, year, original) {
-      rise = rises[at].amount
-      if due >= today {
-        after = amount + rise
-        own.push(Portion { hotel, year, due, before: amount, rise, after, instalment: at })
-        continue
-      }
-
-      back_pay += rise
-      if today <= (due.plus_months(inputs.plan.reclaim_within_months) else today) {
-        recent += amount
-      }
-    }
-
-    if back_pay > 0 {
-      rise = back_pay
-      own.push(Portion {
-        hotel,
-        year,
-        due: today,
-        before: 0,
-        rise,
-        after: rise,
-        instalment: none,
-        is_back_pay: true,
-      })
-    }
-
-    overpaid = cut(edit own, Money.units(max(original - revised, 0)))
-    reclaimable += min(overpaid, recent)
-    too_old += overpaid - min(overpaid, recent)
+    var own = raised(inputs, award.posting, book.unpaid, max(difference, 0))
+    rest = cut(edit own, max(-difference, 0))
+    taken = use_up(inputs, award.posting, edit book.cash, rest, revised)
+    reclaimable += taken
+    too_old += rest - taken
     portions.extend(own)
   }
 
@@ -162,12 +160,93 @@ fn settled(inputs: Inputs, awards: [Award]) -> Settlement {
   // be.
   left = cut(edit portions, reclaimable + too_old)
   written_off = min(left, too_old)
+  set_against_write_off: Money = if change > 0 { min(change, book.written_off) } else { 0 }
+  expect cut(edit portions, set_against_write_off) == 0
+  book.written_off += written_off - set_against_write_off
+  book.unpaid = portions
   Settlement {
     portions: portions.sorted_by(portion => portion.due),
     cash_reclaimed: left - written_off,
     written_off,
-    set_against_write_off: 0,
-    still_written_off: written_off,
+    set_against_write_off,
+    still_written_off: book.written_off,
+  }
+}
+
+// Enters an award that no restatement has touched.
+fn open(inputs: Inputs, award: Award, edit book: Book) {
+  Posting { hotel, year, .. } = award.posting
+  book.amounts[(year, hotel)] = [award.first]
+  for at, Payment { due, amount } in scheduled(inputs, year, award.first.units) {
+    book.unpaid.push(Portion {
+      hotel,
+      year,
+      due,
+      before: 0,
+      rise: 0,
+      after: amount,
+      instalment: at,
+    })
+  }
+}
+
+// One award's unpaid portions, with a rise added.
+fn raised(inputs: Inputs, posting: Posting, unpaid: [Portion], by: Money) -> List<Portion> {
+  Posting { hotel, year, .. } = posting
+  var own = List<Portion>(), back_pay: Money = 0
+  for at, share in scheduled(inputs, year, by.units) {
+    if unpaid.first_where(p => is_of(p, posting) and p.instalment == at) is some(left) {
+      own.push(Portion {
+        ..left,
+        before: left.after,
+        rise: share.amount,
+        after: left.after + share.amount,
+      })
+    } else {
+      back_pay += share.amount
+    }
+  }
+
+  if back_pay > 0 {
+    own.push(Portion {
+      hotel,
+      year,
+      due: inputs.today,
+      before: 0,
+      rise: back_pay,
+      after: back_pay,
+      instalment: none,
+      is_back_pay: true,
+    })
+  }
+
+  own
+}
+
+fn is_of(portion: Portion, posting: Posting) -> Bool {
+  portion.hotel == posting.hotel and portion.year == posting.year
+}
+
+// Takes the award's latest cash again and again, while that's in time and more than `revised` is
+// left. It returns how much of `wanted` it got.
+fn use_up(
+  inputs: Inputs,
+  posting: Posting,
+  edit cash: List<Portion>,
+  wanted: Money,
+  revised: Money,
+) -> Money {
+  var taken: Money = 0
+  loop {
+    excess = cash.filter(paid => is_of(paid, posting)).sum(paid => paid.after) - revised
+    if taken == wanted or excess <= 0 { return taken }
+    at = cash.find_max_by(paid => (is_of(paid, posting) and paid.after > 0, paid.due))
+      else panic("there's an excess")
+    deadline = cash[at].due.plus_months(inputs.plan.reclaim_within_months) else inputs.today
+    if inputs.today > deadline { return taken }
+    used = min(min(wanted - taken, excess), cash[at].after)
+    cash[at].after -= used
+    taken += used
   }
 }
 
@@ -231,7 +310,9 @@ fn uncounted_for(inputs: Inputs, manager: Str) -> List<Year> {
 }
 
 fn actual(inputs: Inputs) -> List<Outcome> {
-  restate(inputs.plan, inputs.original, inputs.restated, inputs.tenures, inputs.today)
+  restate(
+    inputs.plan, inputs.original, inputs.restated, inputs.tenures, inputs.today, inputs.earlier,
+  )
     .map(found => Outcome {
       manager: found.manager,
       awards: found.awards,
@@ -247,6 +328,54 @@ test "every manager's awards and settlement match the model" (world: World) {
     expect actual(inputs) == expected(inputs)
   } else {
     expect actual(inputs) fails :missing_year(year) and missing.has(year)
+  }
+}
+
+// The days of the earlier restatements that have to be refused.
+fn wrong_days(inputs: Inputs) -> List<Date> {
+  inputs.earlier
+    .filter(then => {
+      then.day >= inputs.today
+        or inputs.earlier.count(other => other.day == then.day) > 1
+        or inputs.earlier.any(other => {
+          other.day < then.day and other.results.any(row => not has_year(then.results, row.year))
+        })
+        or not years_wrongly_left_out(inputs.on_day_of(then)).is_empty()
+    })
+    .map(then => then.day)
+}
+
+// The saga's inputs, with as many of its earlier restatements as fit together.
+pub fn acceptable(saga: Saga) -> Inputs {
+  all = Saga { ..saga, world: World { ..saga.world, gap: :complete } }.inputs()
+  var inputs = Inputs { ..all, earlier: [] }
+  for then in all.earlier {
+    inputs.earlier.push(then)
+    if not wrong_days(inputs).is_empty() { _ = inputs.earlier.pop() }
+  }
+
+  inputs
+}
+
+test "awards and settlements match the model after earlier restatements" (saga: Saga) {
+  inputs = acceptable(saga)
+  expect actual(inputs) == expected(inputs)
+}
+
+test "an earlier restatement is refused, by its day, just when the model refuses it" (
+  saga: Saga,
+  count: u8,
+) {
+  var inputs = saga.inputs()
+  inputs.earlier.truncate(1 + Int(count) % 4)
+  wrong = wrong_days(inputs)
+  missing = years_wrongly_left_out(inputs)
+  if not wrong.is_empty() {
+    expect actual(inputs) fails problem and wrong.any(day => problem.text().contains("{day}"))
+  } else if not missing.is_empty() {
+    expect actual(inputs) fails :missing_year(year) and missing.has(year)
+  } else {
+    expect actual(inputs) == expected(inputs)
   }
 }
 
@@ -281,7 +410,8 @@ test "a statement names its uncounted years just when it asks for cash" (world: 
 // hotels' years are corrected.
 fn when_protected(world: World, person: Person, is_chosen: fn(Figures) -> Bool) -> (Money, Money) {
   inputs = World { ..world, protected: [true; 3], gap: :complete }.inputs()
-  outcomes = actual(Inputs { ..inputs, restated: inputs.correcting_only(is_chosen) })
+  outcomes =
+    actual(Inputs { ..inputs, restated: inputs.correcting_only(inputs.original, is_chosen) })
   own = outcomes.first_where(outcome => outcome.manager == person.name) else return (0, 0)
   (own.settlement.cash_reclaimed, own.settlement.portions.sum(portion => portion.after))
 }

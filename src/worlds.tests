@@ -124,6 +124,53 @@ table Today    | text: Str {
   much_later   | "2040-01-01"
 }
 
+// A world that may have been restated before.
+pub data Saga { world: World, earlier: [Redo; 4] }
+
+// Each change is to the results as the one before left them.
+data Redo { day: Then, changes: [Change; 12], years: Years }
+type Change = kept | undone | corrected(Reported)
+type Years = all_over | not_the_last | not_the_first
+
+table Then     | text: Str {
+  new_year     | "2027-01-01"
+  spring       | "2026-04-01"
+  pay_day      | "2026-03-31"
+  winter       | "2026-01-08"
+  year_end     | "2026-12-31"
+  first_summer | "2025-05-28"
+  first_winter | "2025-02-28"
+  early        | "2027-01-08"
+  last_pay_day | "2027-03-31"
+}
+
+// The earlier restatements aren't in order, and some may have to be refused.
+pub fn Saga.inputs(self) -> Inputs {
+  var inputs = @world.inputs()
+  var reported = @world.cells.map(cell => cell.before)
+  for redo in @earlier {
+    for at, change in redo.changes {
+      match change {
+        :kept => {}
+        :undone => reported[at] = @world.cells[at].before
+        :corrected(figures) => reported[at] = figures
+      }
+    }
+
+    day = date(redo.day.text)
+    results = @world.rows(reported).filter(
+      row => row.year < day.year and match redo.years {
+        :all_over => true
+        :not_the_last => row.year != day.year - 1
+        :not_the_first => row.year != 2024
+      }
+    )
+    inputs.earlier.push(EarlierRestatement { day, results: results.reversed() })
+  }
+
+  inputs
+}
+
 // The arguments of one call of `restate`.
 pub data Inputs {
   plan: Plan,
@@ -230,9 +277,37 @@ fn Rules.schedule(self) -> Schedule {
   })
 }
 
-// The results if only the chosen hotels' years had been corrected.
-pub fn Inputs.correcting_only(self, is_chosen: fn(Figures) -> Bool) -> List<Figures> {
-  @original.filter(row => not is_chosen(row)) + @restated.filter(row => is_chosen(row))
+pub fn has_year(rows: [Figures], year: Int) -> Bool { rows.any(row => row.year == year) }
+
+// The call that was made for an earlier restatement, on its day.
+pub fn Inputs.on_day_of(self, then: EarlierRestatement) -> Inputs {
+  Inputs {
+    ..self,
+    original: @original.filter(row => has_year(then.results, row.year)),
+    restated: then.results,
+    today: then.day,
+    earlier: @earlier.filter(other => other.day < then.day),
+  }
+}
+
+// Every call, from the first restatement's to today's.
+pub fn Inputs.calls(self) -> List<Inputs> {
+  @earlier.sorted_by(then => then.day).map(then => @on_day_of(then)) + [self]
+}
+
+// The results before today's restatement.
+pub fn Inputs.latest(self) -> List<Figures> {
+  then = @earlier.max_by(other => other.day) else return @original
+  @original.filter(row => not has_year(then.results, row.year)) + then.results
+}
+
+// These results, if only the chosen hotels' years had today's figures.
+pub fn Inputs.correcting_only(
+  self,
+  base: [Figures],
+  is_chosen: fn(Figures) -> Bool,
+) -> List<Figures> {
+  base.filter(row => not is_chosen(row)) + @restated.filter(row => is_chosen(row))
 }
 
 // Whether the manager ran this hotel at any time in this year.
