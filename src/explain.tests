@@ -1,8 +1,10 @@
+import ./example { statements }
+import ./model { acceptable }
 import ./reopening { restate }
 import ./results { Figures, Profit }
 import ./samples { date, figures, sample_plan, tenure }
 import ./units { Name }
-import ./worlds { World }
+import ./worlds { Saga, World }
 
 // Ann's hotel A first came top of three in 2024, and was alone in 2025.
 fn explained(
@@ -155,5 +157,17 @@ test "the printed causes and settlement are the statement's, and add up" (world:
     expect found.awards.all(
       award => text.contains("{award.posting.year} at {award.posting.hotel}:")
     )
+  }
+}
+
+test "the printed causes and settlement add up to the change since the last restatement" (
+  saga: Saga,
+) {
+  for found in statements(acceptable(saga)) {
+    text = explain(found)
+    expect printed(text, "set against") == found.settlement.set_against_write_off
+    expect printed(text, "  from ") == found.difference()
+    totals = ["in unpaid portions", "in cash to repay", "written off, as", "set against"]
+    expect totals.sum(phrase => printed(text, phrase)) == found.difference()
   }
 }

@@ -1,0 +1,93 @@
+// Does what each statement of a generated series says, as a payroll office would, and checks what
+// must hold over the whole series. It knows nothing of how a settlement is worked out.
+
+import ../bonuses { EarlierRestatement, Money, Payment, Statement, explain }
+import ./example { statements }
+import ./model { acceptable }
+import ./schedule { payments }
+import ./worlds { Inputs, Person, Saga, World }
+
+data Payroll {
+  received: List<Payment> = [],
+  to_come: List<Payment> = [],
+  repaid: Money = 0,
+  written_off: Money = 0,
+}
+
+fn total(listed: [Payment]) -> Money { listed.sum(payment => payment.amount) }
+
+fn statement_of(person: Person, inputs: Inputs) -> Statement? {
+  statements(inputs).first_where(statement => statement.manager == person.name)
+}
+
+test "nothing is paid or taken twice, over all restatements" (saga: Saga, person: Person) {
+  var payroll = Payroll {}
+  for call in acceptable(saga).calls() {
+    statement = statement_of(person, call) else continue
+    for award in statement.awards.filter(award => award.earlier.is_empty()) {
+      payroll.to_come += payments(call.plan.schedule, award.posting.year, award.original.total())
+    }
+
+    payroll.received += payroll.to_come.filter(payment => payment.due < call.today)
+    payroll.to_come.retain(payment => payment.due >= call.today)
+
+    // It starts from the portions that were left, and asks only for recent cash that they still
+    // have.
+    settled = statement.settlement
+    was = settled.portions.filter(portion => not portion.is_back_pay)
+    expect was.map(portion => (portion.due, portion.before)).sorted()
+      == payroll.to_come.map(payment => (payment.due, payment.amount)).sorted()
+    limit = call.plan.reclaim_within_months
+    recent = payroll.received.filter(payment => payment.is_within(limit, call.today))
+    expect settled.cash_reclaimed <= min(total(recent), total(payroll.received) - payroll.repaid)
+    expect statement.repaid_earlier == payroll.repaid
+
+    payroll.to_come =
+      settled.portions.map(portion => Payment { due: portion.due, amount: portion.after })
+    payroll.repaid += settled.cash_reclaimed
+    payroll.written_off += settled.written_off - settled.set_against_write_off
+    expect settled.cash_reclaimed == 0 or total(payroll.to_come) == 0
+    expect settled.still_written_off == payroll.written_off and payroll.written_off >= 0
+    expect total(payroll.received) - payroll.repaid + total(payroll.to_come)
+      == statement.revised() + payroll.written_off
+  }
+}
+
+test "restating to the same results as last time changes no amount" (saga: Saga, days: u8) {
+  last = acceptable(saga)
+  today = last.today.plus_days(1 + Int(days)) else panic("it's within the calendar")
+  earlier = last.earlier + [EarlierRestatement { day: last.today, results: last.restated }]
+  before = statements(last)
+  for at, found in statements(Inputs { ..last, today, earlier }) {
+    settled = found.settlement
+    expect found.awards.map(award => award.revised())
+      == before[at].awards.map(award => award.revised())
+    expect settled.portions.all(portion => portion.after == portion.before)
+    expect settled.cash_reclaimed == 0
+    expect settled.still_written_off == before[at].settlement.still_written_off
+    expect explain(found).lines().size == 2 + found.awards.size
+  }
+}
+
+// The cash that a protected person repays today, what they have still to come and their awards.
+fn position(person: Person, inputs: Inputs) -> (Money, Money, Money) {
+  found = statement_of(person, inputs) else return (0, 0, 0)
+  settled = found.settlement
+  (settled.cash_reclaimed, settled.portions.sum(portion => portion.after), found.revised())
+}
+
+test "other hotels' corrections since the last restatement cost a protected manager nothing" (
+  saga: Saga,
+  person: Person,
+) {
+  all = acceptable(Saga { ..saga, world: World { ..saga.world, protected: [true; 3] } })
+  own_are_corrected = each(true, false)
+  latest = all.latest()
+  alone = all.correcting_only(latest, row => own_are_corrected and all.was_run_by(row, person.name))
+  together =
+    all.correcting_only(latest, row => own_are_corrected or not all.was_run_by(row, person.name))
+  (cash_alone, to_come_alone, awards_alone) = position(person, Inputs { ..all, restated: alone })
+  (cash, to_come, awards) = position(person, Inputs { ..all, restated: together })
+  expect cash <= cash_alone and to_come >= to_come_alone and awards >= awards_alone
+  if not own_are_corrected { expect cash == 0 }
+}
