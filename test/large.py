@@ -1,7 +1,8 @@
 #!/usr/bin/env python3
 """Runs the built program on 5,000 hotels in one peer group over ten years.
 
-The restatement reverses every ranking, and each hotel changes hands every summer.
+The restatement reverses every ranking, and each hotel changes hands every summer. It's then undone
+and made again.
 """
 import json
 import os
@@ -66,6 +67,15 @@ directions = Counter(direction for _, direction in headlines)
 assert directions == {"up": HOTELS, "down": HOTELS - 2, "unchanged": 2}, directions
 assert [name for name, direction in headlines if direction == "unchanged"] == ["M2500-0", "M2501-0"]
 assert output.count("in cash to repay") == HOTELS - 2
+
+# Undoing it put every award back, so each manager now falls or rises as they did at first.
+again = [os.environ["PROGRAM"], *files, "--on", "2027-01-10"]
+again += ["--earlier", "original.csv", "--earlier-on", "2027-01-09"]
+again += ["--earlier", "restated.csv", "--earlier-on", "2027-01-08"]
+output = subprocess.check_output(again, text=True)
+assert output.count("\n  Since the restatement of 2027-01-09\n") == 2 * HOTELS
+later = re.findall(r"^(M\S+)(?: \(protected\))?: (\w+)", output, re.MULTILINE)
+assert later == headlines, [pair for pair in zip(later, headlines) if pair[0] != pair[1]][:9]
 
 # Statements that didn't reach a full disk mustn't pass for a whole run.
 if os.path.exists("/dev/full"):
