@@ -11,7 +11,7 @@ import json
 import time { Date }
 import ./src/accounts
 import ./src/awards
-import ./src/earlier as earlier_ones
+import ./src/earlier as earlier_ones { by_day }
 import ./src/explain as wording
 import ./src/harms
 import ./src/plan as plans
@@ -39,7 +39,7 @@ pub fn restate(
   today: Date,
   earlier: [EarlierRestatement] = [],
 ) -> List<Statement> fails Problem {
-  spec inputs = rules.Inputs { plan, original, restated, tenures, today }
+  spec inputs = rules.Inputs { plan, original, restated, tenures, today, earlier: by_day(earlier) }
 
   // Each manager has one statement, which settles all of their awards and nobody else's.
   claim if succeeds { rules.are_statements_for(result, inputs) }
@@ -48,7 +48,10 @@ pub fn restate(
   }
 
   // It only refuses a mistake that the inputs really have, or a total that's too large.
-  claim if succeeds { refusals.fit_together(inputs) }
+  claim if succeeds {
+    refusals.fit_together(inputs) and refusals.earlier_ones_fit(inputs)
+  }
+
   claim if succeeds { refusals.spell_each_name_one_way(inputs) }
   claim if fails problem { refusals.is_justified(problem, inputs) }
 
@@ -62,6 +65,8 @@ pub fn restate(
         and harms.accounts_for_every_cent(statement)
         and harms.pays_nothing_for_missed_hurdles(statement, inputs)
         and harms.hides_no_year(statement, inputs)
+        and harms.counts_nothing_twice(statement)
+        and harms.changes_nothing_if_repeated(statement, inputs)
     }
   }
 
@@ -72,7 +77,7 @@ pub fn restate(
 }
 
 // A protected manager repays no more, and has no less to come, than if only the hotels that they
-// ran had been corrected.
+// ran had been corrected since the last restatement.
 pub proof fn others_corrections_cost_the_protected_nothing(
   plan: Plan,
   original: [Figures],
@@ -80,21 +85,24 @@ pub proof fn others_corrections_cost_the_protected_nothing(
   own_only: [Figures],
   tenures: [Tenure],
   today: Date,
+  earlier: [EarlierRestatement],
   alone: Statement,
   together: Statement,
 ) {
-  spec all = rules.Inputs { plan, original, restated, tenures, today }
+  spec all = rules.Inputs { plan, original, restated, tenures, today, earlier: by_day(earlier) }
 
   require alone.manager == together.manager and plan.protected.has(alone.manager)
   require is_permutation(own_only, harms.own_corrections_only(alone.manager, all))
-  require restate(plan, original, own_only, tenures, today) returns found and found.has(alone)
-  require restate(plan, original, restated, tenures, today) returns found and found.has(together)
+  require restate(plan, original, own_only, tenures, today, earlier) returns found
+    and found.has(alone)
+  require restate(plan, original, restated, tenures, today, earlier) returns found
+    and found.has(together)
 
   claim harms.is_no_worse_off(alone, together)
 
   own = rules.Inputs { ..all, restated: own_only }
-  if restate(plan, original, own_only, tenures, today) returns for_own
-      and restate(plan, original, restated, tenures, today) returns for_all {
+  if restate(plan, original, own_only, tenures, today, earlier) returns for_own
+      and restate(plan, original, restated, tenures, today, earlier) returns for_all {
     harms.others_corrections_cost_nothing(own, all, for_own, for_all, alone, together)
   }
 }

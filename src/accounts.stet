@@ -2,7 +2,8 @@
 
 import time { Date, Year }
 import ./schedule {
-  Months, Payment, Schedule, are_due_by, are_shares, is_no_older_than, is_past_calendar, payments,
+  Months, Payment, Schedule, are_due_by, are_shares, is_day_of, is_no_older_than, is_past_calendar,
+  payments,
 }
 import ./units { Money, Name }
 
@@ -81,6 +82,21 @@ pub spec fn Balance.is_as_first_awarded(self, schedule: Schedule) -> Bool {
     and @used_up == 0
 }
 
+// The instalments keep their days, and back pay was due on the day of an earlier restatement.
+pub spec fn Balance.has_right_days(self, schedule: Schedule, days: [Date]) -> Bool {
+  @planned.size >= schedule.size and every at, payment in @planned {
+    if at < schedule.size {
+      is_day_of(payment.due, schedule[at], @year)
+    } else {
+      days.has(payment.due)
+    }
+  }
+}
+
+pub spec fn back_pay_is_due_on(day: Date, portions: [Portion]) -> Bool {
+  every portion in portions { portion.instalment is not none or portion.due == day }
+}
+
 // One award on the day of the restatement, before it's combined with the manager's others.
 pub type Account {
   pub readonly original: Money,  // The award before this restatement.
@@ -97,6 +113,7 @@ pub type Account {
   claim @planned.sum(payment => payment.amount) == @paid + was_to_pay(@unpaid)
   claim none_is_negative(@unpaid) and none_has_grown(@unpaid) and was_to_pay(@unpaid) >= 0
   claim still_to_pay(@unpaid) == max(was_to_pay(@unpaid) + @revised - @original, 0)
+  claim @revised > @original or every portion in @unpaid { portion.rise == 0 }
   claim @overpaid == max(@original - @revised - was_to_pay(@unpaid), 0)
   claim @reclaimable == min(min(@overpaid, @paid_within_limit), max(@paid - @revised, 0))
 
@@ -115,6 +132,8 @@ internal fn Account.new(
     result.revised == revised and result.starts_from(balance, limit, today)
   }
 
+  claim if succeeds { back_pay_is_due_on(today, result.unpaid) }
+
   claim if fails problem { is_past_calendar(problem, schedule, balance.year) }
 
   planned = balance.planned
@@ -126,6 +145,9 @@ internal fn Account.new(
     invariant back_pay + still_to_pay(unpaid)
       == was_to_pay(unpaid) + rises[..min(at, rises.size)].sum(p => p.amount)
     invariant back_pay >= 0 and none_is_negative(unpaid) and none_has_grown(unpaid)
+    invariant was_to_pay(unpaid) >= 0 and back_pay_is_due_on(today, unpaid)
+    invariant revised > balance.amount
+      or (back_pay == 0 and every portion in unpaid { portion.rise == 0 })
 
     rise: Money = if at < rises.size { rises[at].amount } else { 0 }
     if payment.is_paid(today) {

@@ -113,7 +113,14 @@ pub fn recalculate(
 
   past = results.past
   var earlier = List<Money>()
-  for step in results.count_before(posting.year) + 1..past.size {
+  start = results.count_before(posting.year) + 1
+  for step in start..past.size {
+    invariant earlier.size == step - start
+    invariant every done in start..step {
+      earlier[done - start].units
+        == cents_due_at(terms, past[..done], past[done], at, posting, own_hotels)
+    }
+
     amount = assess_in(terms, past[step], at, posting).total()
     floor = protected_floor(terms, past[..step], past[step], at, posting, own_hotels)
     earlier.push(max(amount, floor?.total() else 0))
@@ -135,7 +142,8 @@ pub fn recalculate(
 fn assess_in(terms: Terms, results: Standings, at: Int, posting: Posting) -> Assessment {
   require 0 <= at < results.hotels.size
 
-  claim result.is_assessed_in(terms, results, at, posting)
+  claim result.is_assessed_in(terms, results, at, posting) and result.total() >= 0
+  claim result.cents() == cents_in(terms, results, at, posting)
 
   assess(terms, posting, results.hotels[at], results.rank(results.hotels[at]))
 }
@@ -153,15 +161,30 @@ fn protected_floor(
   require past.size > 0 and 0 <= at < restated.hotels.size
   proved require every base in past { are_comparable(base, restated) }
 
+  claim (result is none) == (own_hotels is none)
+  claim if result is some(floor) and own_hotels is some(own) {
+    floor.cents()
+        == best_of(past.map(base => alternative_at(terms, base, restated, at, posting, own)))
+      and (terms.hurdles.are_met(restated.hotels[at], posting.days) or floor.cents() == 0)
+  }
+
   own = try own_hotels
   after = restated.hotels[at]
   var best: Assessment? = none
-  for base in past {
+  for done, base in past {
+    invariant (best is none) == (done == 0)
+    invariant if best is some(floor) {
+      floor.cents() == best_of(
+        past[..done].map(other => alternative_at(terms, other, restated, at, posting, own))
+      ) and (terms.hurdles.are_met(after, posting.days) or floor.cents() == 0)
+    }
+
     // One of a manager's hotels can gain a place that another of theirs loses. A stranger's
     // correction mustn't take the gain and leave them with the loss.
     alone = assess(terms, posting, after, base.rank_if_corrected(at, after))
     together = assess(terms, posting, after, rank_if_restated(base, restated, own, after))
     better = if together.total() > alone.total() { together } else { alone }
+    prove better.cents() == alternative_at(terms, base, restated, at, posting, own)
     if best is not some(so_far) or better.total() > so_far.total() { best = better }
   }
 
@@ -215,12 +238,6 @@ internal spec fn Award.is_earned(self, terms: Terms) -> Bool {
     and @own_correction_only.figures == @restated.figures
 }
 
-// `rank_together` is the rank if only the manager's own hotels had been corrected.
-internal spec fn Award.is_best_of_three(self, terms: Terms, rank_together: Int) -> Bool {
-  together = terms.cents_earned(@posting.target, @posting.days, @restated.figures, rank_together)
-  @revised_cents() == max(@restated.cents(), max(@own_correction_only.cents(), together))
-}
-
 // The next three go by positions. rules.stet says the same of the rows as they were given.
 pub spec fn cents_in(terms: Terms, results: Standings, at: Int, posting: Posting) -> Int {
   hotel = results.hotels.get(at) else return 0
@@ -258,13 +275,6 @@ pub spec fn alternative_at(
     terms.cents_earned(posting.target, posting.days, hotel, alone),
     terms.cents_earned(posting.target, posting.days, hotel, together),
   )
-}
-
-// A protected manager whose own hotel wasn't corrected loses nothing.
-pub spec fn Award.keeps_protection(self) -> Bool {
-  if @is_protected() and @original.figures == @restated.figures {
-    @revised_cents() >= @original.cents()
-  }
 }
 
 // Not even protection pays for a year that misses a hurdle.

@@ -3,9 +3,11 @@
 import time { Date }
 import ./plan { Plan }
 import ./problem { Problem }
+import ./refusals
 import ./reopening
 import ./restatement { EarlierRestatement }
 import ./results { Figures }
+import ./rules { Inputs }
 import ./tenures { Tenure }
 
 pub fn in_order(
@@ -15,8 +17,17 @@ pub fn in_order(
   today: Date,
   earlier: [EarlierRestatement],
 ) -> List<EarlierRestatement> {
-  ordered = earlier.sorted_by(restatement => restatement.day)
+  spec inputs = Inputs { plan, original, restated: [], tenures, today, earlier: by_day(earlier) }
+  claim if succeeds {
+    result == by_day(earlier) and refusals.earlier_ones_fit(inputs)
+  }
+
+  claim if fails problem { refusals.is_earlier_mistake(problem, inputs) }
+
+  ordered = by_day(earlier)
   for at, restatement in ordered {
+    invariant refusals.earlier_ones_fit(Inputs { ..inputs, earlier: ordered[..at] })
+
     if restatement.day >= today {
       fail Problem.earlier_not_before_today(restatement.day, today)
     }
@@ -26,6 +37,13 @@ pub fn in_order(
   }
 
   ordered
+}
+
+pub fn by_day(earlier: [EarlierRestatement]) -> List<EarlierRestatement> {
+  claim is_permutation(result, earlier)
+  claim every at in 1..result.size { result[at - 1].day <= result[at].day }
+
+  earlier.sorted_by(restatement => restatement.day)
 }
 
 fn refuse_if_not_next(before: EarlierRestatement, next: EarlierRestatement) {
@@ -41,14 +59,44 @@ fn refuse_as_on_its_day(
   tenures: [Tenure],
   restatement: EarlierRestatement,
 ) {
+  spec inputs = Inputs {
+    plan,
+    original,
+    restated: [],
+    tenures,
+    today: restatement.day,
+    earlier: [restatement],
+  }
+
+  spec then = refusals.on_its_day(restatement, inputs)
+  claim if succeeds {
+    refusals.is_acceptable(then) and every row in restatement.results {
+      any other in original { other.year == row.year }
+    }
+  }
+
+  claim if fails problem {
+    match problem {
+      :earlier_has_extra_year(day, year) => day == restatement.day
+        and restatement.has_year(year)
+        and every row in original { row.year != year }
+      :earlier_refused(day, cause) =>
+        day == restatement.day and refusals.is_todays_mistake(cause, then)
+      else => false
+    }
+  }
+
   EarlierRestatement { day, results } = restatement
   if year_not_in(original, results) is some(year) { fail Problem.earlier_has_extra_year(day, year) }
 
   years = Set.of(results.map(row => row.year))
   awarded = original.filter(row => years.has(row.year))
-  _ = reopening.restate(plan, awarded, results, tenures, day) catch problem {
+  prove awarded == then.original
+  statements = reopening.restate(plan, awarded, results, tenures, day) catch problem {
     fail Problem.earlier_refused(day, problem)
   }
+
+  proof refusals.statements_show_acceptance(statements, then)
 }
 
 // A year that `wanted` has and `rows` doesn't.

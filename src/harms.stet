@@ -1,19 +1,24 @@
 // The harms that NOTES.md rules out, each worded from the manager's side.
 
-part proofs/harms, proofs/protection
+part proofs/harms, proofs/protection, proofs/repeats
 
 import time { Year }
-import ./accounts { Account, lists_payments_to_come, recent_cash, still_to_pay }
+import ./accounts { Account, lists_payments_to_come, recent_cash, still_to_pay, was_to_pay }
 import ./awards { Assessment, Award }
+import ./plan { Plan }
 import ./ranking { is_ahead, rank_among }
+import ./restatement {
+  are_lined_up, count_before_year, have_same_hotels, same_rows_are_a_permutation,
+}
 import ./results { Figures, Measure, has_no_repeats }
 import ./rules {
-  Inputs, are_statements_for, has_own_figures, has_right_ranks, is_right, is_sound, rank_alone,
-  rank_together,
+  Inputs, alternative, are_statements_for, cents_due, cents_on, has_own_figures, has_right_history,
+  has_right_ranks, is_right, is_sound, rank_alone, rank_together, row_for,
 }
-import ./settlement { has_each_portion, higher_awards_never_cost_more }
-import ./statements { Statement }
-import ./tenures { key_of, ran }
+import ./settlement { has_each_portion, higher_awards_never_cost_more, same_awards_change_nothing }
+import ./statements { Statement, cents_beyond_original, history_of }
+import ./tenures { Posting, Tenure, key_of, ran }
+import ./terms { best_of }
 
 // Rule 1. Peers with equal results have equal rank, both before and after the restatement.
 pub spec fn ties_rank_equally(statements: [Statement], inputs: Inputs) -> Bool {
@@ -67,8 +72,8 @@ pub spec fn asks_for_cash_last(statement: Statement, inputs: Inputs) -> Bool {
   }
 }
 
-// Rule 4. A protected manager whose own hotels weren't corrected repays nothing, and has at least
-// as much still to come.
+// Rule 4. A protected manager whose own hotels weren't corrected since the last restatement repays
+// nothing, and has at least as much still to come.
 pub spec fn spares_the_protected(statement: Statement, inputs: Inputs) -> Bool {
   settled = statement.settlement
   if inputs.plan.protected.has(statement.manager) and is_uncorrected(statement.manager, inputs) {
@@ -79,7 +84,7 @@ pub spec fn spares_the_protected(statement: Statement, inputs: Inputs) -> Bool {
 
 spec fn is_uncorrected(manager: Str, inputs: Inputs) -> Bool {
   every row in inputs.restated {
-    if ran(inputs.tenures, manager, row.hotel, row.year) { inputs.original.has(row) }
+    if ran(inputs.tenures, manager, row.hotel, row.year) { inputs.latest().has(row) }
   }
 }
 
@@ -92,17 +97,22 @@ pub spec fn is_no_worse_off(alone: Statement, together: Statement) -> Bool {
 
 // The results if only the hotels that this manager ran had been corrected.
 pub spec fn own_corrections_only(manager: Str, inputs: Inputs) -> [Figures] {
-  inputs.original.filter(row => not ran(inputs.tenures, manager, row.hotel, row.year))
+  inputs.latest().filter(row => not ran(inputs.tenures, manager, row.hotel, row.year))
     + inputs.restated.filter(row => ran(inputs.tenures, manager, row.hotel, row.year))
 }
 
-// Rule 5. The change in portions, the cash and the write-off add up to the change in the awards. So
-// nobody gives up more than their awards fell by.
+// Rule 5. The change in portions, the cash, the write-off and what's set against earlier write-offs
+// add up to the change in the awards. So nobody gives up more than their awards fell by.
 pub spec fn accounts_for_every_cent(statement: Statement) -> Bool {
   settled = statement.settlement
   change_in_portions = settled.portions.sum(portion => portion.after.units - portion.before.units)
-  change_in_portions - settled.cash_reclaimed.units - settled.written_off.units
-      == statement.awards.sum(award => award.revised_cents() - award.original.cents())
+  change = statement.awards.sum(award => award.revised_cents() - award.before().units)
+  change_in_portions
+        + settled.set_against_write_off.units
+        - settled.cash_reclaimed.units
+        - settled.written_off.units
+      == change
+    and 0 <= settled.set_against_write_off.units <= max(change, 0)
     and settled.cash_reclaimed >= 0
     and settled.written_off >= 0
 }
@@ -130,5 +140,30 @@ pub spec fn hides_no_year(statement: Statement, inputs: Inputs) -> Bool {
         rules.has_award(statement.awards, tenure, year) or statement.uncounted_years.has(year)
       }
     }
+  }
+}
+
+// Rule 9. Over all restatements, the cash received, less the cash repaid, plus the unpaid portions,
+// equals the awards plus what's still written off. Nobody repays more than they received.
+pub spec fn counts_nothing_twice(statement: Statement) -> Bool {
+  settled = statement.settlement
+  received = statement.accounts.sum(account => account.paid.units + account.used_up.units)
+  repaid = statement.repaid_earlier.units + settled.cash_reclaimed.units
+  received - repaid + still_to_pay(settled.portions).units
+      == statement.awards.sum(award => award.revised_cents()) + settled.still_written_off.units
+    and repaid <= received
+    and settled.still_written_off >= 0
+}
+
+// Rule 10. Restating to the same results as last time changes no award and no portion, and nothing
+// is repaid, written off or set against a write-off.
+pub spec fn changes_nothing_if_repeated(statement: Statement, inputs: Inputs) -> Bool {
+  settled = statement.settlement
+  if inputs.earlier.last() is some(last) and is_permutation(last.results, inputs.restated) {
+    (every award in statement.awards { award.revised_cents() == award.before().units })
+      and (every portion in settled.portions { portion.after == portion.before })
+      and settled.cash_reclaimed == 0
+      and settled.written_off == 0
+      and settled.set_against_write_off == 0
   }
 }

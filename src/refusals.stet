@@ -1,15 +1,22 @@
 // Which inputs `restate` refuses.
 
+import time { Year }
 import ./problem { Problem }
-import ./restatement { have_same_hotels, is_mismatch, rows_for }
-import ./rules { Inputs, needs_awards }
+import ./restatement { EarlierRestatement, have_same_hotels, is_mismatch, rows_for }
+import ./results { Figures, has_no_repeats }
+import ./rules { Inputs, are_statements_for, needs_awards }
 import ./schedule { is_past_calendar }
 import ./spellings { are_lookalikes, have_one_spelling }
+import ./statements { Statement }
 import ./tenures { is_overlap, never_overlap }
 
 // The inputs really have the mistake that the problem names.
-// - This doesn't say how large a total has to be to be refused, which is only tested.
 pub spec fn is_justified(problem: Problem, inputs: Inputs) -> Bool {
+  is_todays_mistake(problem, inputs) or is_earlier_mistake(problem, inputs)
+}
+
+// This doesn't say how large a total has to be to be refused, which is only tested.
+pub spec fn is_todays_mistake(problem: Problem, inputs: Inputs) -> Bool {
   first_year = inputs.plan.first_year
   match problem {
     :overlapping_tenures(_, _) => is_overlap(problem, inputs.tenures)
@@ -39,6 +46,83 @@ pub spec fn is_justified(problem: Problem, inputs: Inputs) -> Bool {
   }
 }
 
+// An earlier restatement on the day that the problem names really has that mistake.
+pub spec fn is_earlier_mistake(problem: Problem, inputs: Inputs) -> Bool {
+  any at, earlier in inputs.earlier {
+    match problem {
+      :earlier_not_before_today(day, today) =>
+        day == earlier.day and today == inputs.today and day >= today
+      :earlier_on_same_day(day) =>
+        day == earlier.day and at > 0 and inputs.earlier[at - 1].day == day
+      :earlier_lacks_year(day, year) => day == earlier.day
+        and at > 0
+        and inputs.earlier[at - 1].has_year(year)
+        and not earlier.has_year(year)
+      :earlier_has_extra_year(day, year) =>
+        day == earlier.day and earlier.has_year(year) and not has_year(year, inputs)
+      :earlier_refused(day, cause) =>
+        day == earlier.day and is_todays_mistake(cause, on_its_day(earlier, inputs))
+      else => false
+    }
+  }
+}
+
+// Each earlier restatement has a day of its own before today, has every year that the one before it
+// has and none that the original lacks, and was acceptable on its day.
+pub spec fn earlier_ones_fit(inputs: Inputs) -> Bool {
+  every at, earlier in inputs.earlier {
+    earlier.day < inputs.today
+      and (at == 0 or follows(earlier, inputs.earlier[at - 1]))
+      and (every row in earlier.results { has_year(row.year, inputs) })
+      and is_acceptable(on_its_day(earlier, inputs))
+  }
+}
+
+pub spec fn follows(next: EarlierRestatement, before: EarlierRestatement) -> Bool {
+  before.day < next.day and every row in before.results { next.has_year(row.year) }
+}
+
+pub spec fn is_acceptable(inputs: Inputs) -> Bool {
+  opaque
+  fit_together(inputs)
+    and spell_each_name_one_way(inputs)
+    and has_no_repeats(inputs.original)
+    and has_no_repeats(inputs.restated)
+    and has_every_row(inputs)
+}
+
+// No hotel or year that someone is owed an award for is missing.
+spec fn has_every_row(inputs: Inputs) -> Bool {
+  every tenure in inputs.tenures {
+    every year: Year {
+      if tenure.reaches(year) and needs_awards(year, inputs) {
+        any row in inputs.restated { row.is_for(tenure.hotel, year) }
+      }
+    }
+  }
+}
+
+pub proof fn statements_show_acceptance(statements: [Statement], inputs: Inputs) {
+  require are_statements_for(statements, inputs)
+  require fit_together(inputs) and spell_each_name_one_way(inputs)
+  claim is_acceptable(inputs)
+
+  prove every statement in statements {
+    every award in statement.awards { rules.has_own_figures(award, inputs) }
+  }
+}
+
+// An earlier restatement by itself, with the original's rows for its years.
+pub spec fn on_its_day(earlier: EarlierRestatement, inputs: Inputs) -> Inputs {
+  Inputs {
+    ..inputs,
+    original: inputs.original.filter(row => earlier.has_year(row.year)),
+    restated: earlier.results,
+    today: earlier.day,
+    earlier: [],
+  }
+}
+
 // The inputs have none of these mistakes. rules.stet rules out a repeated row, and a missing year
 // or hotel that someone is owed an award for.
 pub spec fn fit_together(inputs: Inputs) -> Bool {
@@ -60,12 +144,13 @@ spec fn managers(inputs: Inputs) -> [Text] {
 }
 
 spec fn hotels(inputs: Inputs) -> [Text] {
-  (inputs.original + inputs.restated).map(row => row.hotel)
-    + inputs.tenures.map(tenure => tenure.hotel)
+  all_rows(inputs).map(row => row.hotel) + inputs.tenures.map(tenure => tenure.hotel)
 }
 
-spec fn peer_groups(inputs: Inputs) -> [Text] {
-  (inputs.original + inputs.restated).map(row => row.peer_group)
+spec fn peer_groups(inputs: Inputs) -> [Text] { all_rows(inputs).map(row => row.peer_group) }
+
+spec fn all_rows(inputs: Inputs) -> [Figures] {
+  inputs.original + inputs.restated + inputs.earlier.flat_map(one => one.results)
 }
 
 spec fn lacks_managed_hotel(hotel: Str, year: Int, inputs: Inputs) -> Bool {

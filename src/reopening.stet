@@ -3,11 +3,15 @@
 part proofs/reopening
 
 import time { Date, Year }
-import ./awards { Award, recalculate }
+import ./awards { Award, alternative_at, cents_due_at, cents_in, recalculate }
 import ./plan { Plan }
 import ./problem { Problem }
+import ./ranking { Standings }
 import ./refusals
-import ./restatement { EarlierRestatement, Restatement }
+import ./restatement {
+  EarlierRestatement, Restatement, are_comparable, are_lined_up, one_is_corrected,
+  some_are_corrected,
+}
 import ./results { Figures, has_no_repeats }
 import ./rules { Inputs }
 import ./schedule { is_past_calendar }
@@ -25,7 +29,7 @@ pub fn restate(
   today: Date,
   earlier: [EarlierRestatement] = [],
 ) -> List<Statement> {
-  spec inputs = Inputs { plan, original, restated, tenures, today }
+  spec inputs = Inputs { plan, original, restated, tenures, today, earlier }
   claim if succeeds {
     rules.are_statements_for(result, inputs) and refusals.fit_together(inputs)
   }
@@ -35,7 +39,7 @@ pub fn restate(
   }
 
   claim if succeeds { refusals.spell_each_name_one_way(inputs) }
-  claim if fails problem { refusals.is_justified(problem, inputs) }
+  claim if fails problem { refusals.is_todays_mistake(problem, inputs) }
 
   // This comes first, since "Zoë has no tenure" would puzzle someone who can see that she has one.
   refuse_second_spellings(plan, original + restated + earlier.flat_map(one => one.results), tenures)
@@ -75,7 +79,7 @@ fn recalculate_all(
   today: Date,
   earlier: [EarlierRestatement],
 ) -> Recalculation {
-  spec inputs = Inputs { plan, original, restated, tenures, today }
+  spec inputs = Inputs { plan, original, restated, tenures, today, earlier }
   claim if succeeds {
     every award in result.awards { rules.is_right(award, inputs) }
   }
@@ -85,7 +89,7 @@ fn recalculate_all(
   claim if succeeds { has_uncounted_years(result.uncounted_years, inputs) }
   claim if succeeds { has_no_repeats(original) and has_no_repeats(restated) }
   claim if succeeds { refusals.fit_together(inputs) }
-  claim if fails problem { refusals.is_justified(problem, inputs) }
+  claim if fails problem { refusals.is_todays_mistake(problem, inputs) }
 
   results = Restatement(original, restated, plan.terms.rank_by, earlier)
   years = Set.of(original.map(row => row.year))
@@ -121,6 +125,7 @@ fn recalculate_all(
       proof recalculation_is_right(award, results, at, own_hotels, inputs)
       awards.push(award)
     } else if years.has(posting.year) {
+      prove are_lined_up(original, results.restated.hotels)
       fail Problem.missing_results(:original, posting.hotel, posting.year)
     } else {
       match absence_of(posting.year, plan, years, today) {

@@ -28,7 +28,7 @@ pub spec fn are_comparable(base: Standings, restated: Standings) -> Bool {
   base.measure == restated.measure and are_lined_up(base.hotels, restated.hotels)
 }
 
-spec fn are_lined_up(original: [Figures], restated: [Figures]) -> Bool {
+pub spec fn are_lined_up(original: [Figures], restated: [Figures]) -> Bool {
   original.size == restated.size
     and every at, row in original { restated[at].is_for(row.hotel, row.year) }
 }
@@ -57,6 +57,7 @@ pub spec fn Restatement.is_of(
 ) -> Bool {
   @past.map(base => base.hotels) == past_results(original, earlier)
     and (every year: Year { @count_before(year) == count_before_year(earlier, year) })
+    and are_lined_up(original, @restated.hotels)
     and is_permutation(@restated.hotels, restated)
     and @restated.measure == measure
     and has_no_repeats(original)
@@ -95,7 +96,12 @@ pub fn Restatement.new(
 
   proof same_rows_are_a_permutation(matched, restated)
   var past: List<Standings> = [Standings(original, measure)]
-  for restatement in earlier {
+  for done, restatement in earlier {
+    invariant past.map(base => base.hotels) == past_results(original, earlier[..done])
+    invariant every base in past {
+      base.measure == measure and are_lined_up(base.hotels, original)
+    }
+
     past.push(Standings(put_in(original, restatement.results, positions), measure))
   }
 
@@ -117,7 +123,12 @@ fn put_in(
   claim result == with_rows(original, rows)
 
   var found = copy original
-  for row in rows { found[positions[(row.year, row.hotel)]] = row }
+  for done, row in rows {
+    invariant found == with_rows(original, rows[..done])
+
+    found[positions[(row.year, row.hotel)]] = row
+  }
+
   found
 }
 
@@ -311,7 +322,7 @@ spec fn is_index_of(positions: Map<(Year, Text), Int>, rows: [Figures]) -> Bool 
     and every key, at in positions { 0 <= at < rows.size and rows[at].is_for(key.1, key.0) }
 }
 
-proof fn same_rows_are_a_permutation(a: [Figures], b: [Figures]) {
+pub proof fn same_rows_are_a_permutation(a: [Figures], b: [Figures]) {
   require has_no_repeats(a) and has_no_repeats(b)
   require (every row in a { b.has(row) }) and every row in b { a.has(row) }
   claim is_permutation(a, b)

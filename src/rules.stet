@@ -4,9 +4,11 @@ import time { Date, Year }
 import ./awards { Award }
 import ./plan { Plan }
 import ./ranking { rank_among, rank_if_only }
+import ./restatement { EarlierRestatement, count_before_year, past_results }
 import ./results { Figures, has_no_repeats }
 import ./statements { Statement }
-import ./tenures { Tenure, key_of, ran }
+import ./tenures { Posting, Tenure, key_of, ran }
+import ./terms { best_of }
 
 pub spec data Inputs {
   plan: Plan,
@@ -14,7 +16,16 @@ pub spec data Inputs {
   restated: List<Figures>,
   tenures: List<Tenure>,
   today: Date,
+  earlier: List<EarlierRestatement>,  // In order of day.
 }
+
+pub spec fn Inputs.earlier_days(self) -> [Date] { @earlier.map(restatement => restatement.day) }
+
+// The original results, and then the results as they stood after each earlier restatement.
+pub spec fn Inputs.past(self) -> [[Figures]] { past_results(@original, @earlier) }
+
+// The results as they stood before today.
+pub spec fn Inputs.latest(self) -> [Figures] { @past()[@earlier.size] }
 
 pub spec fn are_statements_for(statements: [Statement], inputs: Inputs) -> Bool {
   are_one_each(statements)
@@ -35,7 +46,7 @@ pub spec fn is_sound(statement: Statement, inputs: Inputs) -> Bool {
   opaque
   statement.awards.size > 0
     and are_in_order(statement.awards)
-    and statement.is_under(inputs.plan, inputs.today)
+    and statement.is_under(inputs.plan, inputs.earlier_days(), inputs.today)
     and every award in statement.awards {
       award.posting.manager == statement.manager and is_right(award, inputs)
     }
@@ -107,12 +118,13 @@ pub spec fn is_right(award: Award, inputs: Inputs) -> Bool {
     and award.is_earned(inputs.plan.terms)
     and award.keeps_hurdles(inputs.plan.terms)
     and has_right_protection(award, inputs)
+    and has_right_history(award, inputs)
 }
 
 // Its figures are the rows that were given for its own hotel and year.
 pub spec fn has_own_figures(award: Award, inputs: Inputs) -> Bool {
   posting = award.posting
-  inputs.original.has(award.original.figures)
+  inputs.latest().has(award.original.figures)
     and inputs.restated.has(award.restated.figures)
     and award.original.figures.is_for(posting.hotel, posting.year)
     and award.restated.figures.is_for(posting.hotel, posting.year)
@@ -120,43 +132,108 @@ pub spec fn has_own_figures(award: Award, inputs: Inputs) -> Bool {
 
 pub spec fn has_right_ranks(award: Award, inputs: Inputs) -> Bool {
   measure = inputs.plan.terms.rank_by
-  award.original.rank == rank_among(inputs.original, award.original.figures, measure)
+  award.original.rank == rank_among(inputs.latest(), award.original.figures, measure)
     and award.restated.rank == rank_among(inputs.restated, award.restated.figures, measure)
-    and award.own_correction_only.rank == rank_alone(award.restated.figures, inputs)
+    and award.own_correction_only.rank
+      == rank_alone(award.restated.figures, inputs.latest(), inputs.restated, inputs.plan)
 }
 
-// A protected manager gets the best of the restated award, the one for correcting only this hotel,
-// and the one for correcting only the hotels that they ran. Anyone else gets the restated award.
 pub spec fn has_right_protection(award: Award, inputs: Inputs) -> Bool {
-  manager = award.posting.manager
-  award.is_protected() == inputs.plan.protected.has(manager)
-    and award.keeps_protection()
-    and if award.is_protected() {
-      award.is_best_of_three(
-        inputs.plan.terms,
-        rank_together(award.restated.figures, manager, inputs),
-      )
+  award.is_protected() == inputs.plan.protected.has(award.posting.manager)
+    and award.revised_cents()
+      == cents_due(award.posting, inputs.past(), inputs.restated, inputs.plan, inputs.tenures)
+}
+
+// It has what the original results gave, and what each earlier restatement gave by today's rules,
+// from the first one that had its year.
+pub spec fn has_right_history(award: Award, inputs: Inputs) -> Bool {
+  opaque
+  past = inputs.past()
+  start = count_before_year(inputs.earlier, award.posting.year) + 1
+  award.first.units == cents_on(award.posting, inputs.original, inputs.plan)
+    and award.earlier.size == past.size - start
+    and every step in start..past.size {
+      award.earlier[step - start].units
+        == cents_due(award.posting, past[..step], past[step], inputs.plan, inputs.tenures)
     }
 }
 
+// What a restatement to these results gives. A protected manager gets the best of the fully
+// restated award and the alternatives from each of the past results. Anyone else gets the restated
+// award.
+pub spec fn cents_due(
+  posting: Posting,
+  past: [[Figures]],
+  restated: [Figures],
+  plan: Plan,
+  tenures: [Tenure],
+) -> Int {
+  opaque
+  full = cents_on(posting, restated, plan)
+  if not plan.protected.has(posting.manager) { return full }
+  max(full, best_of(past.map(base => alternative(posting, base, restated, plan, tenures))))
+}
+
+// What the plan pays on these results.
+pub spec fn cents_on(posting: Posting, rows: [Figures], plan: Plan) -> Int {
+  opaque
+  hotel = row_for(posting, rows) else return 0
+  plan.terms.cents_earned(
+    posting.target,
+    posting.days,
+    hotel,
+    rank_among(rows, hotel, plan.terms.rank_by),
+  )
+}
+
+// The better of the awards for correcting only this hotel, and only the hotels that its manager
+// ran.
+pub spec fn alternative(
+  posting: Posting,
+  base: [Figures],
+  restated: [Figures],
+  plan: Plan,
+  tenures: [Tenure],
+) -> Int {
+  opaque
+  hotel = row_for(posting, restated) else return 0
+  alone = rank_alone(hotel, base, restated, plan)
+  together = rank_together(hotel, posting.manager, base, restated, plan, tenures)
+  max(
+    plan.terms.cents_earned(posting.target, posting.days, hotel, alone),
+    plan.terms.cents_earned(posting.target, posting.days, hotel, together),
+  )
+}
+
+pub spec fn row_for(posting: Posting, rows: [Figures]) -> Figures? {
+  rows.first_where(row => row.is_for(posting.hotel, posting.year))
+}
+
 // A hotel's rank if it had been corrected, and no other had.
-pub spec fn rank_alone(hotel: Figures, inputs: Inputs) -> Int {
+pub spec fn rank_alone(hotel: Figures, base: [Figures], restated: [Figures], plan: Plan) -> Int {
   rank_if_only(
-    inputs.original,
-    inputs.restated,
+    base,
+    restated,
     row => row.is_for(hotel.hotel, hotel.year),
     hotel,
-    inputs.plan.terms.rank_by,
+    plan.terms.rank_by,
   )
 }
 
 // A hotel's rank if only the hotels that this manager ran had been corrected.
-pub spec fn rank_together(hotel: Figures, manager: Str, inputs: Inputs) -> Int {
+pub spec fn rank_together(
+  hotel: Figures,
+  manager: Str,
+  base: [Figures],
+  restated: [Figures],
+  plan: Plan,
+  tenures: [Tenure],
+) -> Int {
   rank_if_only(
-    inputs.original,
-    inputs.restated,
-    row => ran(inputs.tenures, manager, row.hotel, row.year),
+    base,
+    restated,
+    row => ran(tenures, manager, row.hotel, row.year),
     hotel,
-    inputs.plan.terms.rank_by,
+    plan.terms.rank_by,
   )
 }

@@ -40,10 +40,13 @@ pub fn payments(schedule: Schedule, year: Year, amount: Money) -> List<Payment> 
 }
 
 pub spec fn are_due_by(planned: [Payment], schedule: [Instalment], year: Int) -> Bool {
-  planned.size == schedule.size and every at, payment in planned {
-    (payment.due.year - year - 1) * 12 + payment.due.month == schedule[at].months_after_year_end
-      and payment.due.day == time.month_length(payment.due.year, payment.due.month)
-  }
+  planned.size == schedule.size
+    and every at, payment in planned { is_day_of(payment.due, schedule[at], year) }
+}
+
+pub spec fn is_day_of(due: Date, instalment: Instalment, year: Int) -> Bool {
+  (due.year - year - 1) * 12 + due.month == instalment.months_after_year_end
+    and due.day == time.month_length(due.year, due.month)
 }
 
 pub spec fn is_past_calendar(problem: Problem, schedule: [Instalment], year: Int) -> Bool {

@@ -27,6 +27,7 @@ pub fn settle(accounts: [Account], written_off_before: Money) -> Settlement {
   for at, account in accounts {
     invariant none_is_negative(portions) and still_to_pay(portions) == total_unpaid(accounts[..at])
     invariant portions == all_unpaid(accounts[..at]) and none_has_grown(portions)
+    invariant was_to_pay(portions) == total_before(accounts[..at]) and was_to_pay(portions) >= 0
     invariant in_time == total_reclaimable(accounts[..at]) and in_time >= 0
     invariant in_time + out_of_time == total_overpaid(accounts[..at]) and out_of_time >= 0
     invariant was_to_pay(portions) + in_time + out_of_time
@@ -40,10 +41,15 @@ pub fn settle(accounts: [Account], written_off_before: Money) -> Settlement {
   cash_reclaimed = reduce(edit portions, in_time)
   written_off = reduce(edit portions, out_of_time)
 
+  spec to_pay = still_to_pay(portions)
+  prove to_pay == max(total_unpaid(accounts) - total_overpaid(accounts), 0)
+  prove total_change(accounts) <= to_pay
+
   // The portions hold all of a rise, so they always cover this.
   rise = max(accounts.sum(account => account.revised - account.original), 0)
   set_against_write_off = min(rise, written_off_before)
   _ = reduce(edit portions, set_against_write_off)
+  prove still_to_pay(portions) == to_pay - set_against_write_off
   Settlement {
     portions,
     cash_reclaimed,
@@ -68,6 +74,7 @@ pub spec fn Settlement.is_fair_to(self, accounts: [Account]) -> Bool {
 // No account's unpaid portion is left off, listed twice or changed, except by being cut.
 spec fn Settlement.lists_every_portion(self, accounts: [Account]) -> Bool {
   is_permutation(ignoring_cuts(@portions), ignoring_cuts(all_unpaid(accounts)))
+    and was_to_pay(@portions) == total_before(accounts)
     and none_is_negative(@portions)
     and none_has_grown(@portions)
 }
@@ -119,6 +126,10 @@ spec fn total_change(accounts: [Account]) -> Money {
   accounts.sum(account => account.revised - account.original)
 }
 
+spec fn total_before(accounts: [Account]) -> Money {
+  accounts.sum(account => was_to_pay(account.unpaid))
+}
+
 spec fn total_unpaid(accounts: [Account]) -> Money {
   accounts.sum(account => still_to_pay(account.unpaid))
 }
@@ -143,6 +154,14 @@ pub proof fn higher_awards_never_cost_more(
   claim still_to_pay(on_higher.portions) >= still_to_pay(on_lower.portions)
 
   totals_move_with_awards(lower, higher)
+  totals_add_up(lower)
+  totals_add_up(higher)
+}
+
+proof fn totals_add_up(accounts: [Account]) {
+  claim total_unpaid(accounts) - total_overpaid(accounts)
+    == total_before(accounts) + total_change(accounts)
+  claim total_before(accounts) >= 0
 }
 
 // Each account starts from the same amounts, and each award is at least as high.
@@ -159,8 +178,24 @@ pub spec fn are_raised(lower: [Account], higher: [Account]) -> Bool {
 proof fn totals_move_with_awards(lower: [Account], higher: [Account]) {
   require are_raised(lower, higher)
 
+  claim total_before(higher) == total_before(lower)
   claim total_change(higher) >= total_change(lower)
   claim total_unpaid(higher) >= total_unpaid(lower)
   claim total_overpaid(higher) <= total_overpaid(lower)
   claim total_reclaimable(higher) <= total_reclaimable(lower)
+}
+
+pub proof fn same_awards_change_nothing(settled: Settlement, accounts: [Account]) {
+  require settled.is_fair_to(accounts)
+  require every account in accounts { account.revised == account.original }
+
+  claim every portion in settled.portions { portion.after == portion.before }
+  claim settled.cash_reclaimed == 0
+    and settled.written_off == 0
+    and settled.set_against_write_off == 0
+
+  prove total_change(accounts) == 0 and total_overpaid(accounts) == 0
+  prove every portion in all_unpaid(accounts) { portion.rise == 0 }
+  prove every portion in settled.portions { portion.rise == 0 }
+  prove still_to_pay(settled.portions) == was_to_pay(settled.portions)
 }

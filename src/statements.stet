@@ -3,7 +3,7 @@
 import time { Date, Year }
 import ./accounts { Account, Balance }
 import ./awards { Award }
-import ./ledger { History, Ledger }
+import ./ledger { History, Ledger, cents_beyond_award, is_balance_of }
 import ./plan { Plan }
 import ./problem { Problem }
 import ./schedule { is_past_calendar }
@@ -25,6 +25,17 @@ pub type Statement {
 }
   claim @settlement.is_fair_to(@accounts)
 
+  // What's paid or planned beyond the awards is what earlier restatements took back or wrote off.
+  claim @accounts.sum(account => cents_beyond_original(account))
+    == @repaid_earlier.units + @settlement.cents_written_off_before()
+  claim 0 <= @repaid_earlier.units <= @accounts.sum(account => account.used_up.units)
+
+pub spec fn cents_beyond_original(account: Account) -> Int {
+  account.planned.sum(payment => payment.amount).units
+    + account.used_up.units
+    - account.original.units
+}
+
 // `earlier_days` are those of the earlier restatements, in order.
 internal fn Statement.new(
   manager: Name,
@@ -36,12 +47,23 @@ internal fn Statement.new(
 ) -> Statement {
   claim if succeeds { result.manager == manager and result.awards == awards }
   claim if succeeds { result.uncounted_years == uncounted_years }
-  claim if succeeds { result.is_under(plan, today) }
+  claim if succeeds { result.is_under(plan, earlier_days, today) }
   claim if fails problem { is_too_late(problem, awards, plan) }
 
   ledger = Ledger(awards.map(award => history_of(award)), earlier_days, plan)
   var accounts = List<Account>()
   for at, balance in ledger.balances {
+    invariant accounts.size == at
+    invariant every done, account in accounts {
+      account.revised.units == awards[done].revised_cents()
+        and account.starts_from(ledger.balances[done], plan.reclaim_within_months, today)
+    }
+
+    invariant accounts.sum(account => cents_beyond_original(account))
+      == ledger.balances[..at].sum(done => cents_beyond_award(done))
+    invariant accounts.sum(account => account.used_up.units)
+      == ledger.balances[..at].sum(done => done.used_up.units)
+
     accounts.push(
       Account(balance, awards[at].revised(), plan.schedule, plan.reclaim_within_months, today)
     )
@@ -59,7 +81,7 @@ internal fn Statement.new(
   }
 }
 
-fn history_of(award: Award) -> History {
+pub fn history_of(award: Award) -> History {
   History {
     hotel: award.posting.hotel,
     year: award.posting.year,
@@ -68,10 +90,28 @@ fn history_of(award: Award) -> History {
   }
 }
 
-// The settlement takes in every award, by this plan's schedule and time limit.
-pub spec fn Statement.is_under(self, plan: Plan, today: Date) -> Bool {
+// The settlement takes in every award, by this plan's schedule and time limit. It starts from what
+// the restatements on these days left.
+pub spec fn Statement.is_under(self, plan: Plan, earlier_days: [Date], today: Date) -> Bool {
   @accounts.size == @awards.size
-    and every at, account in @accounts { is_account_of(account, @awards[at], plan, today) }
+    and (every at, account in @accounts {
+      is_account_of(account, @awards[at], plan, earlier_days, today)
+    })
+    and @since == earlier_days.last()
+    and (if earlier_days.is_empty() {
+      @repaid_earlier == 0 and @settlement.cents_written_off_before() == 0
+    })
+    and @starts_from_ledger(plan, earlier_days)
+}
+
+pub spec fn Statement.starts_from_ledger(self, plan: Plan, earlier_days: [Date]) -> Bool {
+  opaque
+  histories = @awards.map(award => history_of(award))
+  earlier_days.size <= Size.max_items()
+    and (every history in histories { history.earlier.size <= earlier_days.size })
+    and Ledger(histories, earlier_days, plan) returns ledger
+    and @accounts.map(account => account.planned) == ledger.balances.map(balance => balance.planned)
+    and @settlement.cents_written_off_before() == ledger.written_off.units
 }
 
 // One of these awards would have a payment after the end of the calendar.
@@ -79,7 +119,13 @@ spec fn is_too_late(problem: Problem, awards: [Award], plan: Plan) -> Bool {
   any award in awards { is_past_calendar(problem, plan.schedule, award.posting.year) }
 }
 
-spec fn is_account_of(account: Account, award: Award, plan: Plan, today: Date) -> Bool {
+spec fn is_account_of(
+  account: Account,
+  award: Award,
+  plan: Plan,
+  earlier_days: [Date],
+  today: Date,
+) -> Bool {
   balance = Balance {
     hotel: award.posting.hotel,
     year: award.posting.year,
@@ -88,9 +134,8 @@ spec fn is_account_of(account: Account, award: Award, plan: Plan, today: Date) -
     used_up: account.used_up,
   }
 
-  account.original.units == award.original.cents()
-    and account.revised.units == award.revised_cents()
-    and balance.is_as_first_awarded(plan.schedule)
+  account.revised.units == award.revised_cents()
+    and is_balance_of(balance, history_of(award), earlier_days, plan)
     and account.starts_from(balance, plan.reclaim_within_months, today)
 }
 

@@ -1,5 +1,5 @@
 // Why other hotels' corrections cost a protected manager nothing. The two restatements give them
-// the same postings and the same original awards, and each revised award is at least as high.
+// the same postings and the same histories, and each revised award is at least as high.
 
 part of harms
 
@@ -9,6 +9,7 @@ spec fn is_own_part(own: Inputs, all: Inputs, manager: Str) -> Bool {
     and own.original == all.original
     and own.tenures == all.tenures
     and own.today == all.today
+    and own.earlier == all.earlier
     and is_permutation(own.restated, own_corrections_only(manager, all))
     and all.plan.protected.has(manager)
 }
@@ -34,9 +35,21 @@ pub proof fn others_corrections_cost_nothing(
     award_is_no_lower(lower, together.awards[at], own, all)
   }
 
+  prove alone.awards.map(award => history_of(award))
+    == together.awards.map(award => history_of(award))
+  same_history_same_start(alone, together, all)
   higher_awards_never_cost_more(
     alone.accounts, together.accounts, alone.settlement, together.settlement,
   )
+}
+
+proof fn same_history_same_start(a: Statement, b: Statement, inputs: Inputs) {
+  require a.starts_from_ledger(inputs.plan, inputs.earlier_days())
+    and b.starts_from_ledger(inputs.plan, inputs.earlier_days())
+  require a.awards.map(award => history_of(award)) == b.awards.map(award => history_of(award))
+  claim a.settlement.cents_written_off_before() == b.settlement.cents_written_off_before()
+  claim a.accounts.size == b.accounts.size
+    and every at, account in a.accounts { account.planned == b.accounts[at].planned }
 }
 
 spec fn has_postings_of(awards: [Award], others: [Award]) -> Bool {
@@ -62,6 +75,8 @@ proof fn postings_recur(
   } by {
     posting = other.posting
     prove is_right(other, before) and posting.manager == second.manager
+    prove has_own_figures(other, before) and are_lined_up(before.original, before.latest())
+    prove rules.needs_awards(posting.year, after)
   }
 }
 
@@ -81,66 +96,136 @@ proof fn postings_line_up(a: [Award], b: [Award]) {
 
 spec fn is_raised(lower: Award, higher: Award) -> Bool {
   lower.posting == higher.posting
-    and lower.original.cents() == higher.original.cents()
+    and lower.first == higher.first
+    and lower.earlier == higher.earlier
     and lower.revised_cents() <= higher.revised_cents()
 }
 
 proof fn award_is_no_lower(lower: Award, higher: Award, own: Inputs, all: Inputs) {
   require is_own_part(own, all, lower.posting.manager)
     and key_of(lower.posting) == key_of(higher.posting)
-  require has_no_repeats(all.original) and has_no_repeats(all.restated)
+  require has_no_repeats(own.restated) and has_no_repeats(all.restated)
   require is_right(lower, own) and is_right(higher, all)
   claim is_raised(lower, higher)
 
-  manager = lower.posting.manager
-  hotel = lower.restated.figures
+  posting = lower.posting
   prove lower.posting == higher.posting
-  prove has_own_figures(lower, own) and has_own_figures(higher, all)
-  prove all.restated.has(hotel)
-  own_ranks_agree(hotel, manager, own, all)
+  prove has_right_history(lower, own) and has_right_history(higher, all)
+  prove lower.first == higher.first and lower.earlier == higher.earlier
+  prove have_same_own_rows(own.restated, all.restated, posting.manager, all.tenures)
+  same_alternatives(posting, all.past(), own.restated, all.restated, all)
+  same_row(posting, own.restated, all.restated, all)
+
+  // Correcting only their own hotels is one of the alternatives.
+  hotel = higher.restated.figures
+  count_own_part(own, all, posting.manager, row => is_ahead(row, hotel, all.plan.terms.rank_by))
+  prove row_for(posting, all.restated) == hotel
+  prove rank_among(own.restated, hotel, all.plan.terms.rank_by)
+    == rank_together(hotel, posting.manager, all.latest(), all.restated, all.plan, all.tenures)
+  prove cents_on(posting, own.restated, all.plan)
+    <= alternative(posting, all.latest(), all.restated, all.plan, all.tenures)
+  prove all.past()
+      .map(
+        base => alternative(posting, base, all.restated, all.plan, all.tenures)
+      )[all.earlier.size]
+    == alternative(posting, all.latest(), all.restated, all.plan, all.tenures)
 }
 
-proof fn own_ranks_agree(hotel: Figures, manager: Str, own: Inputs, all: Inputs) {
-  require is_own_part(own, all, manager) and ran(all.tenures, manager, hotel.hotel, hotel.year)
-
-  claim rank_among(own.restated, hotel, all.plan.terms.rank_by)
-    == rank_together(hotel, manager, all)
-  claim rank_together(hotel, manager, own) == rank_together(hotel, manager, all)
-  claim rank_alone(hotel, own) == rank_alone(hotel, all)
-
-  // Each rank is a count over `own.restated`, which splits into the manager's rows and the rest.
-  measure = all.plan.terms.rank_by
-  count_own_part(own, all, manager, row => is_ahead(row, hotel, measure))
-  count_own_rows(
-    own,
-    all,
-    manager,
-    row => row.is_for(hotel.hotel, hotel.year) and is_ahead(row, hotel, measure),
-  )
-  count_own_rows(
-    own,
-    all,
-    manager,
-    row => ran(all.tenures, manager, row.hotel, row.year) and is_ahead(row, hotel, measure),
-  )
+// The two sets of results agree on the hotels that this manager ran.
+spec fn have_same_own_rows(a: [Figures], b: [Figures], manager: Str, tenures: [Tenure]) -> Bool {
+  has_no_repeats(a)
+    and has_no_repeats(b)
+    and (every row in a {
+      if ran(tenures, manager, row.hotel, row.year) { b.has(row) }
+    })
+    and every row in b {
+      if ran(tenures, manager, row.hotel, row.year) { a.has(row) }
+    }
 }
 
-// A count of only the manager's rows is the same in both sets of restated results.
-proof fn count_own_rows(own: Inputs, all: Inputs, manager: Str, is_counted: fn(Figures) -> Bool) {
-  require is_own_part(own, all, manager)
-  require every row in all.original + all.restated {
-    if is_counted(row) { ran(all.tenures, manager, row.hotel, row.year) }
+proof fn same_row(posting: Posting, a: [Figures], b: [Figures], inputs: Inputs) {
+  require have_same_own_rows(a, b, posting.manager, inputs.tenures)
+  require ran(inputs.tenures, posting.manager, posting.hotel, posting.year)
+  claim row_for(posting, a) == row_for(posting, b)
+}
+
+// An alternative takes only the manager's own rows from the restated results.
+proof fn same_alternative(
+  posting: Posting,
+  base: [Figures],
+  a: [Figures],
+  b: [Figures],
+  inputs: Inputs,
+) {
+  require have_same_own_rows(a, b, posting.manager, inputs.tenures)
+  require ran(inputs.tenures, posting.manager, posting.hotel, posting.year)
+  claim alternative(posting, base, a, inputs.plan, inputs.tenures)
+    == alternative(posting, base, b, inputs.plan, inputs.tenures)
+
+  same_row(posting, a, b, inputs)
+  if row_for(posting, a) is some(hotel) {
+    measure = inputs.plan.terms.rank_by
+    count_own_rows(
+      a,
+      b,
+      posting.manager,
+      inputs.tenures,
+      row => row.is_for(hotel.hotel, hotel.year) and is_ahead(row, hotel, measure),
+    )
+    count_own_rows(
+      a,
+      b,
+      posting.manager,
+      inputs.tenures,
+      row => ran(inputs.tenures, posting.manager, row.hotel, row.year)
+        and is_ahead(row, hotel, measure),
+    )
+  }
+}
+
+proof fn same_alternatives(
+  posting: Posting,
+  past: [[Figures]],
+  a: [Figures],
+  b: [Figures],
+  inputs: Inputs,
+) {
+  require have_same_own_rows(a, b, posting.manager, inputs.tenures)
+  require ran(inputs.tenures, posting.manager, posting.hotel, posting.year)
+  claim past.map(base => alternative(posting, base, a, inputs.plan, inputs.tenures))
+    == past.map(base => alternative(posting, base, b, inputs.plan, inputs.tenures))
+
+  prove every base in past {
+    alternative(posting, base, a, inputs.plan, inputs.tenures)
+      == alternative(posting, base, b, inputs.plan, inputs.tenures)
+  } by {
+    same_alternative(posting, base, a, b, inputs)
+  }
+}
+
+// A count of only the manager's rows is the same in both sets of results.
+proof fn count_own_rows(
+  a: [Figures],
+  b: [Figures],
+  manager: Str,
+  tenures: [Tenure],
+  is_counted: fn(Figures) -> Bool,
+) {
+  require have_same_own_rows(a, b, manager, tenures)
+  require every row in a + b {
+    if is_counted(row) { ran(tenures, manager, row.hotel, row.year) }
   }
 
-  claim own.restated.count(is_counted) == all.restated.count(is_counted)
+  claim a.count(is_counted) == b.count(is_counted)
+
+  same_rows_are_a_permutation(a.filter(is_counted), b.filter(is_counted))
 }
 
 proof fn count_own_part(own: Inputs, all: Inputs, manager: Str, is_counted: fn(Figures) -> Bool) {
   require is_own_part(own, all, manager)
   claim own.restated.count(is_counted)
-    == all.original.count(
-      row => not ran(all.tenures, manager, row.hotel, row.year) and is_counted(row)
-    )
+    == all.latest()
+        .count(row => not ran(all.tenures, manager, row.hotel, row.year) and is_counted(row))
       + all.restated.count(
         row => ran(all.tenures, manager, row.hotel, row.year) and is_counted(row)
       )

@@ -49,7 +49,7 @@ proof fn recalculation_is_right(
   own_hotels: Set<Int>?,
   inputs: Inputs,
 ) {
-  require results.is_of(inputs.original, [], inputs.restated, inputs.plan.terms.rank_by)
+  require results.is_of(inputs.original, inputs.earlier, inputs.restated, inputs.plan.terms.rank_by)
   require 0 <= at < results.restated.hotels.size
   require results.restated.hotels[at].is_for(award.posting.hotel, award.posting.year)
   require award.posting.is_from(inputs.tenures)
@@ -57,6 +57,145 @@ proof fn recalculation_is_right(
   require if own_hotels is some(own) { are_own_hotels(own, award.posting, results, inputs.tenures) }
   require award.is_recalculated(inputs.plan.terms, results, at, own_hotels)
   claim rules.is_right(award, inputs)
+
+  posting = award.posting
+  past = results.past
+  hotel = award.restated.figures
+  prove past.size == inputs.earlier.size + 1
+  prove past[past.size - 1].hotels == inputs.latest() and past[0].hotels == inputs.original
+  prove is_row_of(posting, at, results.restated, own_hotels, inputs.tenures)
+  prove every base in past { is_row_of(posting, at, base, own_hotels, inputs.tenures) }
+  one_is_corrected(past[past.size - 1], results.restated, inputs.restated, at, hotel)
+  prove rules.has_own_figures(award, inputs)
+  prove rules.has_right_ranks(award, inputs)
+  dues_agree(
+    posting,
+    past,
+    results.restated,
+    inputs.past(),
+    inputs.restated,
+    at,
+    own_hotels,
+    inputs,
+  )
+  prove rules.has_right_protection(award, inputs)
+  prove every step in 1..past.size {
+    cents_due_at(inputs.plan.terms, past[..step], past[step], at, posting, own_hotels)
+      == rules.cents_due(
+        posting,
+        inputs.past()[..step],
+        inputs.past()[step],
+        inputs.plan,
+        inputs.tenures,
+      )
+  } by {
+    dues_agree(
+      posting,
+      past[..step],
+      past[step],
+      inputs.past()[..step],
+      inputs.past()[step],
+      at,
+      own_hotels,
+      inputs,
+    )
+  }
+
+  amounts_agree(posting, past[0], inputs.original, at, own_hotels, inputs)
+  prove rules.has_right_history(award, inputs)
+}
+
+// The posting's row is at this position and no other, and its manager's hotels are at those.
+spec fn is_row_of(
+  posting: Posting,
+  at: Int,
+  results: Standings,
+  own_hotels: Set<Int>?,
+  tenures: [Tenure],
+) -> Bool {
+  0 <= at < results.hotels.size and every other, row in results.hotels {
+    row.is_for(posting.hotel, posting.year) == (other == at)
+      and if own_hotels is some(own) {
+        own.has(other)
+          == (row.year == posting.year and ran(tenures, posting.manager, row.hotel, row.year))
+      }
+  }
+}
+
+proof fn amounts_agree(
+  posting: Posting,
+  results: Standings,
+  rows: [Figures],
+  at: Int,
+  own_hotels: Set<Int>?,
+  inputs: Inputs,
+) {
+  require is_row_of(posting, at, results, own_hotels, inputs.tenures)
+  require is_permutation(results.hotels, rows) and results.measure == inputs.plan.terms.rank_by
+  claim rules.row_for(posting, rows) == results.hotels[at]
+  claim cents_in(inputs.plan.terms, results, at, posting)
+    == rules.cents_on(posting, rows, inputs.plan)
+}
+
+proof fn alternatives_agree(
+  posting: Posting,
+  base: Standings,
+  restated: Standings,
+  rows: [Figures],
+  at: Int,
+  own: Set<Int>,
+  inputs: Inputs,
+) {
+  require is_row_of(posting, at, restated, own, inputs.tenures) and are_comparable(base, restated)
+  require is_permutation(restated.hotels, rows) and restated.measure == inputs.plan.terms.rank_by
+  claim alternative_at(inputs.plan.terms, base, restated, at, posting, own)
+    == rules.alternative(posting, base.hotels, rows, inputs.plan, inputs.tenures)
+
+  hotel = restated.hotels[at]
+  amounts_agree(posting, restated, rows, at, own, inputs)
+  one_is_corrected(base, restated, rows, at, hotel)
+  some_are_corrected(
+    base,
+    restated,
+    rows,
+    own.keys(),
+    row => ran(inputs.tenures, posting.manager, row.hotel, row.year),
+    hotel,
+  )
+}
+
+proof fn dues_agree(
+  posting: Posting,
+  past: [Standings],
+  restated: Standings,
+  past_rows: [[Figures]],
+  rows: [Figures],
+  at: Int,
+  own_hotels: Set<Int>?,
+  inputs: Inputs,
+) {
+  require is_row_of(posting, at, restated, own_hotels, inputs.tenures)
+  require past.size == past_rows.size and every step, base in past {
+    base.hotels == past_rows[step] and are_comparable(base, restated)
+  }
+
+  require is_permutation(restated.hotels, rows) and restated.measure == inputs.plan.terms.rank_by
+  require (own_hotels is not none) == inputs.plan.protected.has(posting.manager)
+  claim cents_due_at(inputs.plan.terms, past, restated, at, posting, own_hotels)
+    == rules.cents_due(posting, past_rows, rows, inputs.plan, inputs.tenures)
+
+  amounts_agree(posting, restated, rows, at, own_hotels, inputs)
+  if own_hotels is some(own) {
+    prove every step, base in past {
+      alternative_at(inputs.plan.terms, base, restated, at, posting, own)
+        == rules.alternative(posting, past_rows[step], rows, inputs.plan, inputs.tenures)
+    } by {
+      alternatives_agree(posting, base, restated, rows, at, own, inputs)
+    }
+
+    prove past.map(base => alternative_at(inputs.plan.terms, base, restated, at, posting, own))
+      == past_rows.map(base => rules.alternative(posting, base, rows, inputs.plan, inputs.tenures))
+  }
 }
 
 spec fn are_awarded(all: [Posting], awards: [Award], inputs: Inputs) -> Bool {
@@ -146,7 +285,8 @@ spec fn holds_own_awards(statement: Statement, all: [Award]) -> Bool {
 }
 
 proof fn own_awards_are_sound(statement: Statement, all: [Award], inputs: Inputs) {
-  require holds_own_awards(statement, all) and statement.is_under(inputs.plan, inputs.today)
+  require holds_own_awards(statement, all)
+    and statement.is_under(inputs.plan, inputs.earlier_days(), inputs.today)
   require rules.are_in_order(all)
   require every award in all { rules.is_right(award, inputs) }
   claim rules.is_sound(statement, inputs)

@@ -1,0 +1,47 @@
+// Why a ledger keeps each award's amount and the days of its payments.
+
+part of ledger
+
+// The first `done` of the earlier restatements have been carried out on this balance.
+spec fn is_replayed_to(
+  done: Int,
+  balance: Balance,
+  history: History,
+  days: [Date],
+  plan: Plan,
+) -> Bool {
+  latest = history.earlier.size - (days.size - done) - 1
+  balance.hotel == history.hotel
+    and balance.year == history.year
+    and balance.amount
+      == (if 0 <= latest < history.earlier.size { history.earlier[latest] } else { history.first })
+    and balance.has_right_days(plan.schedule, days)
+}
+
+// It's the same award, its payments keep their days, and any new one is due on this day.
+spec fn continues(before: Balance, after: Balance, day: Date) -> Bool {
+  after.hotel == before.hotel
+    and after.year == before.year
+    and after.planned.size >= before.planned.size
+    and every at, payment in after.planned {
+      payment.due == if at < before.planned.size { before.planned[at].due } else { day }
+    }
+}
+
+spec fn are_recorded(before: [Balance], after: [Balance], portions: [Portion], day: Date) -> Bool {
+  after.size == before.size
+    and (every at, balance in after {
+      balance.amount == before[at].amount and continues(before[at], balance, day)
+    })
+    and after.sum(balance => balance.used_up.units) == before.sum(balance => balance.used_up.units)
+    and after.sum(balance => cents_beyond_award(balance))
+      == before.sum(balance => cents_beyond_award(balance))
+        + still_to_pay(portions).units
+        - was_to_pay(portions).units
+}
+
+proof fn back_pay_keeps_its_day(settled: Settlement, accounts: [Account], day: Date) {
+  require settled.is_fair_to(accounts)
+  require every account in accounts { back_pay_is_due_on(day, account.unpaid) }
+  claim back_pay_is_due_on(day, settled.portions)
+}
