@@ -15,10 +15,12 @@ import ./rules {
   Inputs, alternative, are_statements_for, cents_due, cents_on, has_own_figures, has_right_history,
   has_right_ranks, is_right, is_sound, rank_alone, rank_together, row_for,
 }
-import ./settlement { has_each_portion, higher_awards_never_cost_more, same_awards_change_nothing }
+import ./settlement {
+  has_each_portion, higher_awards_cost_nothing, higher_awards_never_cost_more,
+  same_awards_change_nothing,
+}
 import ./statements { Statement, cents_beyond_original, history_of }
 import ./tenures { Posting, Tenure, key_of, ran }
-import ./terms { best_of }
 
 // Rule 1. Peers with equal results have equal rank, both before and after the restatement.
 pub spec fn ties_rank_equally(statements: [Statement], inputs: Inputs) -> Bool {

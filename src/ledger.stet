@@ -63,17 +63,12 @@ internal fn Ledger.new(histories: [History], days: [Date], plan: Plan) -> Ledger
   var balances = List<Balance>()
   for done, history in histories {
     invariant balances.size == done
-    invariant every at, balance in balances {
-      is_replayed_to(0, balance, histories[at], days, plan)
-        and balance.is_as_first_awarded(plan.schedule)
-    }
 
     balances.push(Balance(history.hotel, history.year, history.first, plan.schedule))
   }
 
   var ledger = Ledger { balances, repaid: 0, written_off: 0 }
   for step, day in days {
-    invariant ledger.balances.size == histories.size
     invariant every at, balance in ledger.balances {
       is_replayed_to(step, balance, histories[at], days, plan)
     }
@@ -160,8 +155,6 @@ fn less_latest_cash(take planned: List<Payment>, amount: Money, day: Date) -> Li
     invariant left >= 0
       and planned.sum(payment => payment.amount) - left
         == (old planned).sum(payment => payment.amount) - amount
-    invariant planned.size == (old planned).size
-      and every other, payment in planned { payment.due == (old planned)[other].due }
 
     if planned[at].is_paid(day) {
       used = min(left, planned[at].amount)
@@ -174,7 +167,7 @@ fn less_latest_cash(take planned: List<Payment>, amount: Money, day: Date) -> Li
   planned
 }
 
-// Gives each portion's change to the payment that it stands for.
+// Gives each portion's change to the payment that it stands for. Back pay becomes a new payment.
 fn record_portions(edit balances: List<Balance>, portions: [Portion], day: ProofOnly<Date>) {
   proved require back_pay_is_due_on(day, portions)
 

@@ -42,10 +42,9 @@ pub fn settle(accounts: [Account], written_off_before: Money) -> Settlement {
   written_off = reduce(edit portions, out_of_time)
 
   spec to_pay = still_to_pay(portions)
-  prove to_pay == max(total_unpaid(accounts) - total_overpaid(accounts), 0)
-  prove total_change(accounts) <= to_pay
 
-  // The portions hold all of a rise, so they always cover this.
+  // The portions hold all of a rise, so they always cover what's set against a write-off.
+  prove total_change(accounts) <= to_pay
   rise = max(accounts.sum(account => account.revised - account.original), 0)
   set_against_write_off = min(rise, written_off_before)
   _ = reduce(edit portions, set_against_write_off)
@@ -154,6 +153,8 @@ pub proof fn higher_awards_never_cost_more(
   claim still_to_pay(on_higher.portions) >= still_to_pay(on_lower.portions)
 
   totals_move_with_awards(lower, higher)
+
+  // On either side, the portions that are left are those before, plus the change in the awards.
   totals_add_up(lower)
   totals_add_up(higher)
 }
@@ -185,6 +186,16 @@ proof fn totals_move_with_awards(lower: [Account], higher: [Account]) {
   claim total_reclaimable(higher) <= total_reclaimable(lower)
 }
 
+pub proof fn higher_awards_cost_nothing(settled: Settlement, accounts: [Account]) {
+  require settled.is_fair_to(accounts)
+  require every account in accounts { account.revised >= account.original }
+  claim settled.cash_reclaimed == 0
+    and still_to_pay(settled.portions) >= was_to_pay(settled.portions)
+
+  // With no fall, nothing is overpaid, and a write-off can take no more than the rise.
+  prove total_change(accounts) >= 0 and total_overpaid(accounts) == 0
+}
+
 pub proof fn same_awards_change_nothing(settled: Settlement, accounts: [Account]) {
   require settled.is_fair_to(accounts)
   require every account in accounts { account.revised == account.original }
@@ -195,7 +206,5 @@ pub proof fn same_awards_change_nothing(settled: Settlement, accounts: [Account]
     and settled.set_against_write_off == 0
 
   prove total_change(accounts) == 0 and total_overpaid(accounts) == 0
-  prove every portion in all_unpaid(accounts) { portion.rise == 0 }
   prove every portion in settled.portions { portion.rise == 0 }
-  prove still_to_pay(settled.portions) == was_to_pay(settled.portions)
 }

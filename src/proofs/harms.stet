@@ -75,6 +75,7 @@ proof fn protected_managers_lose_nothing(statement: Statement, inputs: Inputs) {
     }
 
     prove every account in statement.accounts { account.revised >= account.original }
+    higher_awards_cost_nothing(statement.settlement, statement.accounts)
   }
 }
 
@@ -93,8 +94,6 @@ proof fn nothing_is_counted_twice(statement: Statement, inputs: Inputs) {
   claim counts_nothing_twice(statement)
 
   accounts = statement.accounts
-  settled = statement.settlement
-  prove settled.cash_reclaimed.units <= accounts.sum(account => account.paid_within_limit.units)
   prove accounts.sum(account => account.paid_within_limit.units)
     <= accounts.sum(account => account.paid.units)
   prove accounts.sum(account => account.paid.units + account.used_up.units)

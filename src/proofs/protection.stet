@@ -112,16 +112,12 @@ proof fn award_is_no_lower(lower: Award, higher: Award, own: Inputs, all: Inputs
   prove lower.posting == higher.posting
   prove has_right_history(lower, own) and has_right_history(higher, all)
   prove lower.first == higher.first and lower.earlier == higher.earlier
-  prove have_same_own_rows(own.restated, all.restated, posting.manager, all.tenures)
   same_alternatives(posting, all.past(), own.restated, all.restated, all)
   same_row(posting, own.restated, all.restated, all)
 
   // Correcting only their own hotels is one of the alternatives.
   hotel = higher.restated.figures
   count_own_part(own, all, posting.manager, row => is_ahead(row, hotel, all.plan.terms.rank_by))
-  prove row_for(posting, all.restated) == hotel
-  prove rank_among(own.restated, hotel, all.plan.terms.rank_by)
-    == rank_together(hotel, posting.manager, all.latest(), all.restated, all.plan, all.tenures)
   prove cents_on(posting, own.restated, all.plan)
     <= alternative(posting, all.latest(), all.restated, all.plan, all.tenures)
   prove all.past()

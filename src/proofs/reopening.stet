@@ -61,13 +61,11 @@ proof fn recalculation_is_right(
   posting = award.posting
   past = results.past
   hotel = award.restated.figures
-  prove past.size == inputs.earlier.size + 1
   prove past[past.size - 1].hotels == inputs.latest() and past[0].hotels == inputs.original
   prove is_row_of(posting, at, results.restated, own_hotels, inputs.tenures)
   prove every base in past { is_row_of(posting, at, base, own_hotels, inputs.tenures) }
   one_is_corrected(past[past.size - 1], results.restated, inputs.restated, at, hotel)
   prove rules.has_own_figures(award, inputs)
-  prove rules.has_right_ranks(award, inputs)
   dues_agree(
     posting,
     past,
@@ -78,7 +76,6 @@ proof fn recalculation_is_right(
     own_hotels,
     inputs,
   )
-  prove rules.has_right_protection(award, inputs)
   prove every step in 1..past.size {
     cents_due_at(inputs.plan.terms, past[..step], past[step], at, posting, own_hotels)
       == rules.cents_due(
@@ -101,7 +98,6 @@ proof fn recalculation_is_right(
     )
   }
 
-  amounts_agree(posting, past[0], inputs.original, at, own_hotels, inputs)
   prove rules.has_right_history(award, inputs)
 }
 
@@ -192,9 +188,6 @@ proof fn dues_agree(
     } by {
       alternatives_agree(posting, base, restated, rows, at, own, inputs)
     }
-
-    prove past.map(base => alternative_at(inputs.plan.terms, base, restated, at, posting, own))
-      == past_rows.map(base => rules.alternative(posting, base, rows, inputs.plan, inputs.tenures))
   }
 }
 

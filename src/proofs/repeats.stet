@@ -11,8 +11,6 @@ spec fn are_matched(inputs: Inputs) -> Bool {
 proof fn latest_is_matched(inputs: Inputs) {
   require are_matched(inputs)
   claim has_no_repeats(inputs.latest()) and have_same_hotels(inputs.latest(), inputs.restated)
-
-  prove are_lined_up(inputs.original, inputs.latest())
 }
 
 // Putting the manager's own rows into results that already have them changes nothing.
@@ -48,12 +46,6 @@ proof fn protection_carries_over(posting: Posting, inputs: Inputs) {
 
   same_alternatives(posting, inputs.past(), inputs.latest(), inputs.restated, inputs)
   alternative_from_itself(posting, inputs.latest(), inputs)
-  all = inputs.past()
-    .map(base => alternative(posting, base, inputs.latest(), inputs.plan, inputs.tenures))
-  older = inputs.past()[..inputs.earlier.size]
-    .map(base => alternative(posting, base, inputs.latest(), inputs.plan, inputs.tenures))
-  prove all == older + [cents_on(posting, inputs.latest(), inputs.plan)]
-  prove best_of(all) == max(best_of(older), cents_on(posting, inputs.latest(), inputs.plan))
 }
 
 proof fn uncorrected_award_is_kept(award: Award, inputs: Inputs) {
@@ -64,14 +56,11 @@ proof fn uncorrected_award_is_kept(award: Award, inputs: Inputs) {
 
   posting = award.posting
   latest_is_matched(inputs)
-  prove has_right_history(award, inputs)
-  prove have_same_own_rows(inputs.latest(), inputs.restated, posting.manager, inputs.tenures)
   if award.earlier.is_empty() {
     // No earlier restatement had its year, so the alternative from the original results is the
     // same.
     first_award_is_an_alternative(posting, inputs)
   } else {
-    prove award.before().units == cents_due_last_time(posting, inputs)
     protection_carries_over(posting, inputs)
   }
 }
@@ -85,9 +74,7 @@ proof fn first_award_is_an_alternative(posting: Posting, inputs: Inputs) {
     >= cents_on(posting, inputs.original, inputs.plan)
 
   protection_carries_over(posting, inputs)
-  prove cents_due_last_time(posting, inputs) >= cents_on(posting, inputs.latest(), inputs.plan)
   prove are_lined_up(inputs.original, inputs.latest())
-  prove every at, row in inputs.original { row.year != posting.year or inputs.latest()[at] == row }
   other_years_are_ignored(posting, inputs.original, inputs.latest(), inputs.plan)
 }
 
@@ -113,14 +100,11 @@ proof fn repeated_award_is_kept(award: Award, inputs: Inputs) {
   posting = award.posting
   latest_is_matched(inputs)
   prove every row in inputs.latest() { inputs.restated.has(row) }
-  prove every row in inputs.restated { inputs.latest().has(row) }
   same_rows_are_a_permutation(inputs.latest(), inputs.restated)
   same_row(posting, inputs.latest(), inputs.restated, inputs)
   prove cents_on(posting, inputs.latest(), inputs.plan)
     == cents_on(posting, inputs.restated, inputs.plan)
-  prove inputs.earlier[inputs.earlier.size - 1].has_year(posting.year)
   prove has_right_history(award, inputs)
-  prove award.before().units == cents_due_last_time(posting, inputs)
   if inputs.plan.protected.has(posting.manager) { protection_carries_over(posting, inputs) }
 }
 
@@ -133,7 +117,6 @@ proof fn repeats_change_nothing(statement: Statement, inputs: Inputs) {
       repeated_award_is_kept(award, inputs)
     }
 
-    prove every account in statement.accounts { account.revised == account.original }
     same_awards_change_nothing(statement.settlement, statement.accounts)
   }
 }
