@@ -35,8 +35,8 @@ Rules 1 to 8 hold for every restatement, taking the earlier ones as given.
   manager's unpaid portions of any year, after those have covered what could be reclaimed. It never
   raises the cash that's asked for.
 - Once an award's own portions are gone, the rest of its fall can be reclaimed up to its counted
-  cash within the time limit, and only as far as all its counted cash exceeds the new award. Anything
-  more is treated as too old. A recent payment on another award doesn't raise that.
+  cash within the time limit, and only as far as all its counted cash exceeds the new award.
+  Anything more is treated as too old. A recent payment on another award doesn't raise that.
 - Cash is counted if it was really paid and isn't used up. What an earlier restatement could reclaim
   on an award is used up, from that award's latest payments first, whether it took cash or portions.
 - If a manager's awards rise in total, that rise is set against what's still written off for them.
@@ -44,8 +44,8 @@ Rules 1 to 8 hold for every restatement, taking the earlier ones as given.
   write-off is never collected in any other way.
 - A protected manager bears their own hotel's correction, and keeps gains from others' corrections.
   Each award is the best of the fully restated one and two alternatives: what they'd get if only
-  that hotel had today's figures, and if only the hotels that they ran that year had. Both are worked
-  out from the original results, and from each earlier restatement that has the year.
+  that hotel had today's figures, and if only the hotels that they ran that year had. Both are
+  worked out from the original results, and from each earlier restatement that has the year.
 - A rise has no time limit.
 - A fall comes out of that award's own unpaid portions first, and then the manager's others. Within
   each, the portion that's due soonest goes first. Back pay counts as a portion that's due today.

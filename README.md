@@ -3,13 +3,13 @@
 A Stet library that reopens hotel managers' bonuses when results are restated, with a small command
 that drives it. It ranks each hotel among its peers again, recalculates every award, and explains
 each manager's difference. A fall comes out of unpaid portions first, then out of cash that's within
-the plan's time limit, and the rest is written off. NOTES.md has the rules and the open question.
+the plan's time limit, and the rest is written off. It can take in any number of earlier
+restatements. NOTES.md has the rules.
 
 ## The command
 
-    stet build
-    cd example
-    ../tmp/main plan.json original.csv restated.csv tenures.csv --on 2027-01-08 --manager 'Amir Shah'
+stet build cd example ../tmp/main plan.json original.csv restated.csv tenures.csv --on 2027-01-08
+--manager 'Amir Shah'
 
 `--on` is the day on which the restatement takes effect. Leave out `--manager` to see everyone.
 
@@ -30,11 +30,33 @@ that have no results and no payment yet. It's only printed when cash is asked fo
 It exits with 1 if an input is refused, 2 for a wrong option or an unreadable file, and 3 if output
 was lost. If the reader closes the pipe, it exits with the usual 141.
 
+### Restating again
+
+Give each earlier restatement's results with `--earlier`, and its day with `--earlier-on`. They're
+paired in order, and the pairs may be in any order. The original results are still those on which
+each year was first awarded. This undoes the restatement above, by going back to them:
+
+    ../tmp/main plan.json original.csv original.csv tenures.csv --on 2027-02-01 \
+      --earlier restated.csv --earlier-on 2027-01-08 --manager 'Amir Shah'
+
+    Amir Shah: up 12,000.00, from 2,400.00 to 14,400.00
+      Since the restatement of 2027-01-08
+      2024 at Leeds: up 12,000.00, from 0.00 to 12,000.00
+        ...
+        +4,800.00  in unpaid portions
+        +7,200.00  set against what was written off before
+
+Amir kept the 7,200.00 that was written off, so he isn't paid it again. There are two limits:
+
+- Earlier statements are assumed to have been carried out, under the same plan and tenures. There's
+  no record of payments, so each counts as made on the day that it was due.
+- Protection is judged for each restatement, taking the earlier ones as given.
+
 ## The library
 
 Add it to a program with `stet add PATH_TO_THIS_FOLDER hotels/bonuses`. Its whole interface is in
-bonuses.stet. The inputs are plain records, which you can also build yourself. For this program, list
-the four files after `may read` in package.stet.
+bonuses.stet. The inputs are plain records, which you can also build yourself. For this program,
+list the four files after `may read` in package.stet.
 
 ```stet
 import io
@@ -58,6 +80,11 @@ fn main() {
 `bonuses.explain(statement)` gives the text that the command prints. `statement.uncounted_years`
 lists the uncounted years, earliest first, whether or not cash is asked for.
 
+To restate again, pass a list of `bonuses.EarlierRestatement { day, results }` as a last argument.
+A statement then has the change since the latest of them, whose day is `statement.since`. So
+`statement.original()` and `award.before()` are the amounts that it left, and `award.original` is
+worked out on its figures. The settlement has `set_against_write_off` and `still_written_off`.
+
 ## The inputs
 
 example/ has one of each. Amounts, percentages and scores have up to two decimal places.
@@ -74,12 +101,13 @@ example/ has one of each. Amounts, percentages and scores have up to two decimal
 
 **Results** have a row for each hotel and year, with its `peer_group`, `profit`, `budget` (the
 expected profit, above 0) and `guest_score`. Include every year whose bonuses are still being paid.
+An earlier restatement's results have just the years that it covered.
 **Tenures** have a `manager`, a `hotel`, the days `from` and `to` (both included, and `to` is empty
 if they're still there) and a yearly `target_bonus`, which is shared out by days. A profit, a budget
 or a target can be up to a trillion.
 
-Spell each manager, hotel and peer group in one way. Two spellings that look the same, or that would
-but for their capitals, are refused. Two mistakes can't be caught:
+Spell each manager, hotel and peer group in one way, in all the files. Two spellings that look the
+same, or that would but for their capitals, are refused. Two mistakes can't be caught:
 
 - Any other slip in a name, such as a missing accent or a look-alike letter from another alphabet,
   makes a different name. It can split a manager's awards, or a peer group's ranks, with no warning.
@@ -88,45 +116,57 @@ but for their capitals, are refused. Two mistakes can't be caught:
 
 ## What's proved and what's tested
 
-These are proved of `restate` in bonuses.stet, for any records that it's given. src/rules.stet,
-src/harms.stet and src/refusals.stet have the exact terms.
+These are proved of `restate` in bonuses.stet, for any records that it's given, with or without
+earlier restatements. src/rules.stet, src/harms.stet and src/refusals.stet have the exact terms.
 
 - **Nobody is left out.** Each manager has one statement, with one award for each hotel that they
   ran in each of the results' years, and nobody else's. A year that someone worked can't be missing
-  from the results while it has a payment to come, apart from the first gap below.
+  from the results while it has a payment to come, apart from the gap below.
 - **Each award is what the plan pays,** on the rows for its own hotel and year, and for the days and
-  target that the tenures give. It's zero if the restated figures or the days miss a hurdle.
+  target that the tenures give. It's zero if the restated figures or the days miss a hurdle. Its
+  amount before is what the same rules gave at the last restatement that had its year, if any did.
 - **Equal results get equal rank,** both before and after the restatement. A rank is one more than
   the number of peers that did strictly better. Percent of budget is compared to two places.
 - **Cash stays within the time limit.** Each award adds no more to it than was overpaid on that
-  award, and no more than was paid on it within the limit. Each payment is due at the end of its
-  month, and is within a cent of its percentage.
+  award, and no more than its counted cash within the limit. Each payment is due at the end of its
+  month, or on an earlier restatement's day if it's back pay. With no earlier restatement, each is
+  within a cent of its percentage.
 - **Cash comes last.** It's asked for only when every payment that the manager's awards still had to
   make is in their statement, and has gone to zero.
 - **No year is hidden.** `uncounted_years` has all of that manager's uncounted years and no others,
   once each and in order. Printing them is only tested.
 - **A protected manager loses nothing by others' corrections.** They repay no more, and have no less
-  to come, than if only the hotels that they ran had been corrected. If none of those was, they repay
-  nothing, and have at least as much to come as before. Each award is at least what that hotel's
-  correction alone would give.
-- **Every cent is accounted for.** The change in portions, the cash and the write-off add up to the
-  change in the manager's awards, and nobody gives up more than their awards fell by.
+  to come, than if only the hotels that they ran had been corrected since the last restatement. If
+  none of those was, they repay nothing, and have at least as much to come as before. Each award is
+  at least what that hotel's figures alone would give, in the original or any earlier results.
+- **Every cent is accounted for.** The change in portions, the cash, the write-off and what's set
+  against earlier write-offs add up to the change in the manager's awards, and nobody gives up more
+  than their awards fell by. Only a rise in their total is set against a write-off.
+- **Nothing is paid or taken twice.** Over all restatements, the cash that a statement counts as
+  received, less the cash repaid, plus its unpaid portions, equals the awards plus what's still
+  written off. Nobody repays more than they received. That there's enough cash to use up is checked
+  on every call, and that these amounts are just what the earlier statements said is only tested.
+- **Restating to the same results as last time changes nothing.** No award or portion changes, and
+  nothing is repaid, written off or set against a write-off.
 - **A refusal names a mistake that the inputs really have.** Overlapping tenures, rows that don't
   match, unknown protected names and two spellings that look the same or differ only in capitals are
-  always refused. Which spellings those are, and when a total is too large, are only tested.
+  always refused. So is an earlier restatement that has a wrong day or wrong years, or that had such
+  a mistake on its day. Which spellings those are, and when a total is too large, are only tested.
 
-Those rules have two gaps. The second is the open question in NOTES.md.
-
-- If the results stop before a year that has had no payment yet, its bonus doesn't count as unpaid.
-  So cash can be asked for that it would have covered, and the statement then names the year.
-- What has been paid is worked out from the schedule. So the rules hold for the first restatement,
-  but a later one doesn't know what the first cut, reclaimed or protected.
+Those rules have a gap. If the results stop before a year that has had no payment yet, its bonus
+doesn't count as unpaid. So cash can be asked for that it would have covered, and the statement then
+names the year.
 
 These are only tested: reading the files, the wording, the command, the order of the statements, how
 an award divides into its three parts, which hurdles are listed as missed, which portion a cut or a
-rise falls on, and which payment gets an odd cent. The tests compare whole awards and settlements
-with a separate model, on generated hotel groups, rosters and plans. They also run the command on
-5,000 hotels over ten years, which takes about a second.
+rise falls on, and which payment gets an odd cent. So are the amounts that earlier restatements left
+in each payment, which cash they used up, and that they didn't touch a year awarded since. The tests
+compare whole awards and settlements with a separate model, on generated hotel groups, rosters,
+plans and series of restatements, and follow each series' statements as a payroll office would.
+
+They also run the command on 5,000 hotels over ten years. That takes about a second, and about half
+a second more for each of the first twenty earlier restatements. Protection compares every pair of
+restatements, so its cost grows with the square of their number.
 
 The proofs are about calls that return or refuse. Overflow and indexes are checked as the program
 runs.

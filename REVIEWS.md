@@ -27,8 +27,8 @@ target of 10,000.
    - Got: she's asked for 5,000 "as nothing is left unpaid".
 
 ### For the owner to decide
-Each of these could cost someone money. The owner has since settled all but the one on second
-restatements, and NOTES.md has today's rules. The numbers are those that its questions had then.
+Each of these could cost someone money. The owner has since settled them all, and NOTES.md has
+today's rules. The numbers are those that its questions had then.
 
 - **The latest year can be left out until its first payment** (question 5). The example leaves out
   2026, and asks Amir for 1,440. If 2026 is added with 2025's figures, he repays nothing. Refusing

@@ -173,7 +173,8 @@ test "earlier files and their days are paired in order" with scenarios {
   with_example(() => {
     earlier = each(
       "--earlier original.csv --earlier-on 2027-02-01 {first}",
-      "--earlier restated.csv --earlier original.csv --earlier-on 2027-01-08 --earlier-on 2027-02-01",
+      "--earlier restated.csv --earlier original.csv --earlier-on 2027-01-08"
+        + " --earlier-on 2027-02-01",
     )
     ran = run_command("{files} --on 2027-03-01 {earlier} --manager 'Amir Shah'")
     expect ran.exit_code == 0
