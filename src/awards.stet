@@ -110,6 +110,7 @@ pub fn recalculate(
   require 0 <= at < results.restated.hotels.size
 
   claim result.posting == posting and result.is_recalculated(terms, results, at, own_hotels)
+  claim result.original.total() >= 0 and result.revised() >= 0
 
   past = results.past
   var earlier = List<Money>()
