@@ -1,7 +1,14 @@
 # Notes
 
 ## Open questions about the spec
-There are none.
+1. **What if the later portions can't cover what would be spared?** Asking for cash would break rule
+   3, and writing it off would break rule 12. So only as much is spared as they can cover, and the
+   rest of the cut stays on portions that are due soon, with no notice. The portion that's first in
+   the statement's table is spared first. Back pay isn't cut further to spare more.
+2. **Should spared cash be reclaimable on the award that covered it?** Say one award's portion is
+   spared and paid, another's later portion is cut instead, and then that other award falls too. As
+   with any portion that was cut for another award, the cut part can't be cut again and isn't cash
+   to reclaim. So the later restatement can write off more than it would have with no notice.
 
 ## Rules that must always hold
 1. Hotels with equal results get equal rank.
@@ -16,8 +23,10 @@ There are none.
 9. Nothing is paid or taken twice. Over all restatements, a manager's cash received, less cash
    repaid, plus unpaid portions, equals their awards plus what's still written off.
 10. Restating to the same results as last time changes no amount for anyone.
+11. Notice changes no award.
+12. What's spared for short notice is still recovered, and never written off.
 
-Rules 1 to 8 hold for every restatement, taking the earlier ones as given.
+Rules 1 to 8 and rule 12 hold for every restatement, taking the earlier ones as given.
 
 ## Other rules
 - A hotel has one manager on any day. A manager may run several hotels at once.
@@ -49,6 +58,12 @@ Rules 1 to 8 hold for every restatement, taking the earlier ones as given.
 - A rise has no time limit.
 - A fall comes out of that award's own unpaid portions first, and then the manager's others. Within
   each, the portion that's due soonest goes first. Back pay counts as a portion that's due today.
+- A portion is due soon if it's due fewer than the plan's `notice_days` after the restatement's day.
+  Once the cuts for falls and for an earlier write-off are worked out, it's spared: it goes back up
+  to the amount that it had before. What's spared comes out of the manager's portions that aren't
+  due soon, from any award, in the order of the statement's table, and is never more than they hold.
+- Back pay, and a rise in a portion that's due soon, are neither spared nor cut to spare another.
+- Each earlier restatement gave the same notice, counted from its own day.
 - Results are for whole calendar years, from the plan's first, and each has to be over.
 - A year that someone worked may be left out of the results if all of its payments have been made.
   It may also be left out if none has and the results stop before it, when it counts as not yet
