@@ -8,8 +8,10 @@ restatements. NOTES.md has the rules.
 
 ## The command
 
-stet build cd example ../tmp/main plan.json original.csv restated.csv tenures.csv --on 2027-01-08
---manager 'Amir Shah'
+    stet build
+    cd example
+    ../tmp/main plan.json original.csv restated.csv tenures.csv --on 2027-01-08 \
+      --manager 'Amir Shah'
 
 `--on` is the day on which the restatement takes effect. Leave out `--manager` to see everyone.
 
