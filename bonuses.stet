@@ -14,6 +14,7 @@ import ./src/awards
 import ./src/earlier as earlier_ones { by_day }
 import ./src/explain as wording
 import ./src/harms
+import ./src/notice
 import ./src/plan as plans
 import ./src/problem
 import ./src/refusals
@@ -163,3 +164,4 @@ pub type Place = terms.Place
 pub type Days = terms.Days
 pub type Share = schedule.Share
 pub type Months = schedule.Months
+pub type NoticeDays = notice.NoticeDays

@@ -38,6 +38,14 @@ test "a plan can't lose its time limit or its protection by a slip" {
   expect read_plan(plan_text.replace(right, wrong)) fails _
 }
 
+test "a plan gives no notice unless it says so" {
+  expect read_plan(plan_text).notice_days == 0
+
+  days: NoticeDays = each(0, 60, 365)
+  text = plan_text.replace(`"protected"`, `"notice_days": ` + "{days}, " + `"protected"`)
+  expect read_plan(text) == Plan { ..sample_plan(["Ann"]), notice_days: days }
+}
+
 test "results are read to the cent, by the columns' names" {
   text = "guest_score,budget,profit,peer_group,hotel,year\n8.99,1000,-0.01,road,\"A, North\",2025\n"
   expect read_results(text) == [figures("A, North", -0.01, 8.99, 2025, "road")]

@@ -60,6 +60,19 @@ test "a mistake in the plan is refused" with scenarios {
   })
 }
 
+fn give_notice(days: Str) {
+  edit_file("plan.json", `"protected"`, `"notice_days": ` + days + `, "protected"`)
+}
+
+test "notice has to be a whole number of days, from 0 to 365" with scenarios {
+  with_example(() => {
+    give_notice(each("-1", "366", "1.5", "null", `"60"`, "99999999999999999999"))
+    ran = run_command(command)
+    expect ran.exit_code == 1 and ran.stdout == ""
+    expect ran.stderr.starts_with(`bonuses: plan.json: "notice_days": `)
+  })
+}
+
 test "a mistake in the results or the tenures is refused" with scenarios {
   with_example(() => {
     expect_refusal(

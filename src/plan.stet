@@ -2,6 +2,7 @@
 
 import json { Json }
 import time { Date, Year }
+import ./notice { NoticeDays }
 import ./schedule { Months, Schedule, is_past_calendar, payments }
 import ./terms { Terms }
 import ./units { Name }
@@ -12,6 +13,7 @@ pub data Plan {
   schedule: Schedule,
   reclaim_within_months: Months,  // Of each payment.
   protected: List<Name>,          // The managers who can't lose by another hotel's correction.
+  notice_days: NoticeDays = 0,    // A portion that's due in fewer days than this is spared.
 }
 
 pub Plan is Json
