@@ -131,7 +131,7 @@ fn Ledger.after(self, revised: [Money?], plan: Plan, day: Date) -> Ledger {
     }
   }
 
-  settled = settle(accounts, @written_off)
+  settled = settle(accounts, @written_off, plan.notice_from(day))
   proof back_pay_keeps_its_day(settled, accounts, day)
   record_portions(edit balances, settled.portions, proof_only(day))
   Ledger {

@@ -170,6 +170,7 @@ fn settled(inputs: Inputs, awards: [Award], edit book: Book) -> Settlement {
     written_off,
     set_against_write_off,
     still_written_off: book.written_off,
+    spared: 0,
   }
 }
 

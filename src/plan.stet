@@ -2,7 +2,7 @@
 
 import json { Json }
 import time { Date, Year }
-import ./notice { NoticeDays }
+import ./notice { Notice, NoticeDays }
 import ./schedule { Months, Schedule, is_past_calendar, payments }
 import ./terms { Terms }
 import ./units { Name }
@@ -17,6 +17,8 @@ pub data Plan {
 }
 
 pub Plan is Json
+
+internal fn Plan.notice_from(self, day: Date) -> Notice { Notice { from: day, days: @notice_days } }
 
 // How much of a year's bonus the schedule has paid.
 pub type Progress = unpaid | partly_paid | paid

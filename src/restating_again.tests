@@ -7,23 +7,23 @@ import ./example { example, statements }
 import ./samples { date }
 import ./worlds { Inputs }
 
-fn earlier(day: Str, results: [Figures]) -> EarlierRestatement {
+pub fn earlier(day: Str, results: [Figures]) -> EarlierRestatement {
   EarlierRestatement { day: date(day), results }
 }
 
-fn again() -> Inputs {
+pub fn again() -> Inputs {
   first = example()
   Inputs { ..first, today: date("2027-02-01"), earlier: [earlier("2027-01-08", first.restated)] }
 }
 
-fn set_score(edit rows: List<Figures>, hotel: Str, year: Year, score: GuestScore) {
+pub fn set_score(edit rows: List<Figures>, hotel: Str, year: Year, score: GuestScore) {
   for edit row in rows {
     if row.hotel == hotel and row.year == year { row.guest_score = score }
   }
 }
 
 // The original and today's results gain 2026, with the example's restated figures for 2025.
-fn add_2026(edit inputs: Inputs) {
+pub fn add_2026(edit inputs: Inputs) {
   rows = example().restated.filter(row => row.year == 2025)
   added = rows.map(row => Figures { ..row, year: 2026 })
   inputs.original += added

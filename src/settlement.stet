@@ -1,11 +1,12 @@
 // Combines one manager's accounts. Overpayments come out of unpaid portions first, then out of cash
 // that's within the time limit, and the rest is written off. A rise is set against earlier
-// write-offs.
+// write-offs. Last of all, cuts are moved off the portions that are due soon.
 
 import ./accounts {
   Account, Portion, cuts_lose_no_portion, ignoring_cuts, includes, none_has_grown, none_is_negative,
   reduce, still_to_pay, was_to_pay,
 }
+import ./notice { Notice }
 import ./units { Money }
 
 pub data Settlement {
@@ -14,10 +15,11 @@ pub data Settlement {
   written_off: Money,
   set_against_write_off: Money,  // The part of a rise that goes to what was written off before.
   still_written_off: Money,      // By this restatement and all the earlier ones.
+  spared: Money,                 // What was moved from portions that are due soon to later ones.
 }
 
 // `written_off_before` is what the earlier restatements left written off.
-pub fn settle(accounts: [Account], written_off_before: Money) -> Settlement {
+pub fn settle(accounts: [Account], written_off_before: Money, notice: Notice) -> Settlement {
   require written_off_before >= 0
 
   claim result.is_fair_to(accounts)
@@ -49,12 +51,15 @@ pub fn settle(accounts: [Account], written_off_before: Money) -> Settlement {
   set_against_write_off = min(rise, written_off_before)
   _ = reduce(edit portions, set_against_write_off)
   prove still_to_pay(portions) == to_pay - set_against_write_off
+
+  spared = notice.spare(edit portions)
   Settlement {
     portions,
     cash_reclaimed,
     written_off,
     set_against_write_off,
     still_written_off: written_off_before - set_against_write_off + written_off,
+    spared,
   }
 }
 

@@ -69,7 +69,7 @@ internal fn Statement.new(
     )
   }
 
-  settlement = settle(accounts, ledger.written_off)
+  settlement = settle(accounts, ledger.written_off, plan.notice_from(today))
   Statement {
     manager,
     awards,

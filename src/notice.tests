@@ -1,0 +1,192 @@
+// Most tests start from the inputs in example/, with 60 days' notice. Today is 2027-02-01, which is
+// 58 days before a pay day.
+
+import ../bonuses { Figures, GuestScore, Instalment, Statement }
+import ./example { example, statements }
+import ./restating_again { add_2026, again, earlier, set_score }
+import ./samples { date }
+import ./worlds { Inputs }
+
+// Today's results are still the original ones.
+fn with_notice(days: NoticeDays = 60) -> Inputs {
+  var inputs = example()
+  inputs.plan.notice_days = days
+  inputs.restated = inputs.original
+  inputs.today = date("2027-02-01")
+  inputs
+}
+
+// Chloe's award for 2025 was 11,000. It falls by 1,000 at 8.5, and by 3,000 at 7.5.
+fn york_scores(score: GuestScore, take inputs: Inputs = with_notice()) -> Inputs {
+  set_score(edit inputs.restated, "York", 2025, score)
+  inputs
+}
+
+// Both sets of results gain 2026, with the original figures for 2025.
+fn with_2026() -> Inputs {
+  var inputs = with_notice()
+  rows = inputs.original.filter(row => row.year == 2025)
+  inputs.original += rows.map(row => Figures { ..row, year: 2026 })
+  inputs.restated = inputs.original
+  inputs
+}
+
+fn chloe(inputs: Inputs) -> Statement { statements(inputs)[2] }
+
+fn listed(statement: Statement) -> List<Text> {
+  statement.settlement.portions.map(p => "{p.year} {p.hotel} {p.due}: {p.before} to {p.after}")
+}
+
+fn amounts(statement: Statement) -> List<Money> {
+  statement.settlement.portions.map(portion => portion.after)
+}
+
+test "a portion that's due soon is spared, and a later one is cut instead" {
+  found = chloe(york_scores(8.5, with_notice(each(59, 60))))
+  expect found.difference() == -1000 and found.settlement.spared == 1000
+  expect listed(found) == [
+    "2024 York 2027-03-31: 1600.00 to 1600.00",
+    "2025 York 2027-03-31: 2200.00 to 2200.00",
+    "2025 York 2028-03-31: 2200.00 to 1200.00",
+  ]
+}
+
+test "a portion that has had its full notice is cut" {
+  var inputs = york_scores(8.5)
+  inputs.plan = each(with_notice(58).plan, with_notice(0).plan, example().plan)
+  expect amounts(chloe(inputs)) == [1600, 1200, 2200] and chloe(inputs).settlement.spared == 0
+}
+
+test "a portion that's due today is spared by a day's notice, and not by none" {
+  (days, expected): (NoticeDays, List<Money>) =
+    each((1, [1600, 2200, 6600, 1200, 2200, 2200]), (0, [1600, 1200, 6600, 2200, 2200, 2200]))
+  var inputs = york_scores(8.5, with_2026())
+  inputs.plan.notice_days = days
+  inputs.today = date("2027-03-31")
+  expect amounts(chloe(inputs)) == expected
+}
+
+test "what's spared comes out of any award's later portions, in order" {
+  found = chloe(york_scores(7.5, with_2026()))
+  expect found.difference() == -3000 and found.settlement.spared == 2200
+  expect listed(found) == [
+    "2024 York 2027-03-31: 1600.00 to 1600.00",
+    "2025 York 2027-03-31: 2200.00 to 2200.00",
+    "2026 York 2027-03-31: 6600.00 to 6600.00",
+    "2025 York 2028-03-31: 2200.00 to 0.00",
+    "2026 York 2028-03-31: 2200.00 to 1400.00",
+    "2026 York 2029-03-31: 2200.00 to 2200.00",
+  ]
+}
+
+test "back pay and rises are cut as they would be with no notice" {
+  var inputs = with_notice()
+  inputs.restated[3].profit = 189_000  // Corby in 2024
+  inputs.restated[6].profit = 347_200  // Derby in 2025
+  [_, ben, _, dana] = statements(inputs) else panic("there are four managers")
+  expect dana.difference() == -692.60 and dana.settlement.spared == 1055.56
+  expect dana.settlement.portions[0].rise == 544.44
+  expect listed(dana) == [
+    "2025 Derby 2027-02-01: 0.00 to 0.00",
+    "2024 Corby 2027-03-31: 960.00 to 960.00",
+    "2025 Corby 2027-03-31: 793.43 to 793.43",
+    "2025 Derby 2027-03-31: 725.92 to 907.40",
+    "2025 Corby 2028-03-31: 793.42 to 0.00",
+    "2025 Derby 2028-03-31: 725.92 to 645.26",
+  ]
+
+  inputs.plan.notice_days = 0
+  expect ben.settlement == statements(inputs)[1].settlement
+}
+
+test "a rise that's set against a write-off doesn't lower the next payment" {
+  var inputs = again()
+  inputs.plan.notice_days = 60
+  add_2026(edit inputs)
+  set_score(edit inputs.restated, "Leeds", 2026, 9)
+  amir = statements(inputs)[0]
+  expect amir.difference() == 1200 and amir.settlement.set_against_write_off == 1200
+  expect amir.settlement.spared == 480
+  expect listed(amir).filter(line => line.starts_with("2026")) == [
+    "2026 Leeds 2027-03-31: 1440.00 to 1440.00",
+    "2026 Leeds 2028-03-31: 480.00 to 240.00",
+    "2026 Leeds 2029-03-31: 480.00 to 720.00",
+  ]
+}
+
+// Goes back to the original results, some time after the restatement `first`.
+fn undoing(first: Inputs, today: Str) -> Inputs {
+  then = earlier("{first.today}", first.restated)
+  Inputs { ..first, restated: first.original, today: date(today), earlier: [then] }
+}
+
+test "an earlier restatement gave the same notice" {
+  found = chloe(undoing(york_scores(8.5), "2027-03-01"))
+  expect found.difference() == 1000 and found.settlement.spared == 0
+  expect listed(found) == [
+    "2025 York 2027-03-01: 0.00 to 600.00",
+    "2024 York 2027-03-31: 1600.00 to 1600.00",
+    "2025 York 2027-03-31: 2200.00 to 2400.00",
+    "2025 York 2028-03-31: 1200.00 to 1400.00",
+  ]
+}
+
+test "an earlier restatement's notice is counted from its own day" {
+  first = Inputs { ..york_scores(8.5), today: date("2027-01-30") }
+  expect amounts(chloe(undoing(first, "2027-03-01"))) == [600, 1600, 1400, 2400]
+}
+
+test "no more is spared than the later portions can cover" {
+  found = chloe(york_scores(7.5))
+  expect amounts(found) == [1600, 1400, 0] and found.settlement.spared == 1400
+  expect found.settlement.cash_reclaimed == 0 and found.settlement.written_off == 0
+}
+
+test "if they can't cover it all, the portion that's listed first is spared first" {
+  var inputs = york_scores(8.5)
+  set_score(edit inputs.restated, "York", 2024, 7.5)
+
+  // With no notice, they would be 0, 800 and 2,200.
+  expect amounts(chloe(inputs)) == [1600, 1400, 0] and chloe(inputs).settlement.spared == 2200
+}
+
+test "nothing is spared for someone who has to repay cash" {
+  inputs = Inputs { ..with_notice(), restated: example().restated }
+  amir = statements(inputs)[0]
+  expect amir.settlement.cash_reclaimed == 1440 and amounts(amir) == [0, 0, 0]
+  expect amir.settlement == statements(Inputs { ..inputs, plan: example().plan })[0].settlement
+}
+
+test "back pay isn't cut to spare a portion, even if there's no later one" {
+  var inputs = york_scores(8.5)
+  inputs.plan.schedule = [
+    Instalment { months_after_year_end: 3, percent: 60 },
+    Instalment { months_after_year_end: 15, percent: 40 },
+  ]
+  set_score(edit inputs.restated, "York", 2024, 9)
+  expect listed(chloe(inputs))
+    == ["2024 York 2027-02-01: 0.00 to 1000.00", "2025 York 2027-03-31: 4400.00 to 3400.00"]
+}
+
+// This is NOTES.md's second open question.
+test "a portion that was cut to spare another award's isn't cash to reclaim later" {
+  first = york_scores(7.5, with_2026())
+  var inputs = Inputs { ..undoing(first, "2027-04-01"), restated: first.restated }
+  set_score(edit inputs.restated, "York", 2026, 6.9)
+  expect chloe(inputs).settlement.cash_reclaimed == 6600
+  expect chloe(inputs).settlement.written_off == 800
+}
+
+test "notice can run past the end of the calendar" {
+  notice = Notice { from: date("9999-12-01"), days: 365 }
+  due = date("9999-12-31")
+  expect notice.is_due_soon(Portion {
+    hotel: "A",
+    year: 9998,
+    due,
+    before: 1,
+    rise: 0,
+    after: 1,
+    instalment: 0,
+  })
+}
