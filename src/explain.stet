@@ -130,7 +130,13 @@ fn settlement_section(statement: Statement) -> Text {
     totals.push([signed(settled.set_against_write_off), "set against what was written off before"])
   }
 
-  "Settlement\n" + indented(text + unicode.format_table(totals, [:right, :left]) + note)
+  text += unicode.format_table(totals, [:right, :left])
+  "Settlement\n" + indented(text + spared_note(settled.spared) + note)
+}
+
+fn spared_note(spared: Money) -> Text {
+  if spared == 0 { return "" }
+  "Spared for short notice: {amount(spared)}, taken from later portions instead.\n"
 }
 
 fn uncounted_note(years: [Year]) -> Text {

@@ -73,6 +73,44 @@ test "notice has to be a whole number of days, from 0 to 365" with scenarios {
   })
 }
 
+// The end of Chloe's statement, 58 days before a pay day, if her award falls by 1,000.
+fn chloes_settlement() -> Text {
+  text = read_file("original.csv") else panic("the example has that file")
+  write_file("restated.csv", text.replace("410000,9.1", "410000,8.5"))
+  printed = run_command("{files} --on 2027-02-01 --manager 'Chloe Park'").stdout
+  printed.cut_text("\n  Settlement\n").1 else panic("her award changed")
+}
+
+test "a statement shows the cuts where they finally fall, and what was spared" with scenarios {
+  with_example(() => {
+    give_notice(each("59", "60"))
+    expect chloes_settlement() == """
+          Unpaid portion  due              was  added       cut       now
+          2024 at York    2027-03-31  1,600.00   0.00      0.00  1,600.00
+          2025 at York    2027-03-31  2,200.00   0.00      0.00  2,200.00
+          2025 at York    2028-03-31  2,200.00   0.00  1,000.00  1,200.00
+          -1,000.00  in unpaid portions
+          Spared for short notice: 1,000.00, taken from later portions instead.
+
+      """
+  })
+}
+
+test "a statement doesn't mention notice if nothing was spared" with scenarios {
+  with_example(() => {
+    days = each("58", "0", "")
+    if days != "" { give_notice(days) }
+    expect chloes_settlement() == """
+          Unpaid portion  due              was  added       cut       now
+          2024 at York    2027-03-31  1,600.00   0.00      0.00  1,600.00
+          2025 at York    2027-03-31  2,200.00   0.00  1,000.00  1,200.00
+          2025 at York    2028-03-31  2,200.00   0.00      0.00  2,200.00
+          -1,000.00  in unpaid portions
+
+      """
+  })
+}
+
 test "a mistake in the results or the tenures is refused" with scenarios {
   with_example(() => {
     expect_refusal(

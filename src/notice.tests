@@ -1,7 +1,7 @@
 // Most tests start from the inputs in example/, with 60 days' notice. Today is 2027-02-01, which is
 // 58 days before a pay day.
 
-import ../bonuses { Figures, GuestScore, Instalment, Statement }
+import ../bonuses { Figures, GuestScore, Instalment, Statement, explain }
 import ./example { example, statements }
 import ./restating_again { add_2026, again, earlier, set_score }
 import ./samples { date }
@@ -96,7 +96,7 @@ test "back pay and rises are cut as they would be with no notice" {
   ]
 
   inputs.plan.notice_days = 0
-  expect ben.settlement == statements(inputs)[1].settlement
+  expect explain(ben) == explain(statements(inputs)[1])
 }
 
 test "a rise that's set against a write-off doesn't lower the next payment" {
@@ -111,6 +111,10 @@ test "a rise that's set against a write-off doesn't lower the next payment" {
     "2026 Leeds 2027-03-31: 1440.00 to 1440.00",
     "2026 Leeds 2028-03-31: 480.00 to 240.00",
     "2026 Leeds 2029-03-31: 480.00 to 720.00",
+  ]
+  expect explain(amir).lines().last_items(2) == [
+    "    +1,200.00  set against what was written off before",
+    "    Spared for short notice: 480.00, taken from later portions instead.",
   ]
 }
 
