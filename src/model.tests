@@ -163,6 +163,7 @@ fn settled(inputs: Inputs, awards: [Award], edit book: Book) -> Settlement {
   set_against_write_off: Money = if change > 0 { min(change, book.written_off) } else { 0 }
   expect cut(edit portions, set_against_write_off) == 0
   book.written_off += written_off - set_against_write_off
+  spared = spare(inputs, edit portions)
   book.unpaid = portions
   Settlement {
     portions: portions.sorted_by(portion => portion.due),
@@ -170,7 +171,7 @@ fn settled(inputs: Inputs, awards: [Award], edit book: Book) -> Settlement {
     written_off,
     set_against_write_off,
     still_written_off: book.written_off,
-    spared: 0,
+    spared,
   }
 }
 
@@ -278,6 +279,23 @@ fn cut(edit portions: List<Portion>, amount: Money) -> Money {
   }
 
   left
+}
+
+// Goes down the table, and tops up each portion that's due soon with what it can cut from the later
+// ones. It returns the total.
+fn spare(inputs: Inputs, edit portions: List<Portion>) -> Money {
+  end = inputs.today.plus_days(inputs.plan.notice_days) else panic("it's within the calendar")
+  var soon = portions.filter(portion => portion.due < end).sorted_by(portion => portion.due)
+  var later = portions.filter(portion => portion.due >= end), spared: Money = 0
+  for edit portion in soon {
+    if portion.after >= portion.before { continue }
+    kept = portion.before - cut(edit later, portion.before - portion.after)
+    spared += kept - portion.after
+    portion.after = kept
+  }
+
+  portions = soon + later
+  spared
 }
 
 // The years that someone worked, that aren't fully paid, and that the results don't have. The only

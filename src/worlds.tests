@@ -2,6 +2,7 @@
 // thresholds, so that ties, near misses and odd cents are common.
 
 import time { Date }
+import ./notice { NoticeDays }
 import ./plan { Plan }
 import ./restatement { EarlierRestatement }
 import ./results { Budget, Figures, Measure, Profit }
@@ -81,6 +82,7 @@ data Rules {
   split: Split,
   waits: [Wait; 3],
   limit: Wait,
+  notice: Warning,
 }
 
 table Pays | rate: Rate {
@@ -107,6 +109,16 @@ table Wait | months: Months {
   february | 2
   at_once  | 0
   decade   | 120
+}
+
+// From 8 January to a pay day on 31 March is 82 days.
+table Warning | days: NoticeDays {
+  no_notice   | 0
+  longest     | 365
+  past_spring | 83
+  to_spring   | 82
+  month       | 31
+  day         | 1
 }
 
 // Most are on or just after a day on which a payment is due or a time limit ends.
@@ -195,6 +207,7 @@ pub fn World.inputs(self) -> Inputs {
       schedule: @rules.schedule(),
       reclaim_within_months: @rules.limit.months,
       protected: protected.map(person => person.name),
+      notice_days: @rules.notice.days,
     },
     original: @rows(@cells.map(cell => cell.before)),
     restated: @rows(@cells.map(cell => cell.after else cell.before)).reversed(),
