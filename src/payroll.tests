@@ -1,7 +1,8 @@
 // Does what each statement of a generated series says, as a payroll office would, and checks what
 // must hold over the whole series. It knows nothing of how a settlement is worked out.
 
-import ../bonuses { EarlierRestatement, Money, Payment, Statement, explain }
+import ../bonuses { EarlierRestatement, Money, Payment, Plan, Portion, Settlement, Statement }
+import ../bonuses { explain }
 import ./example { statements }
 import ./model { acceptable }
 import ./schedule { payments }
@@ -90,4 +91,39 @@ test "other hotels' corrections since the last restatement cost a protected mana
   (cash, to_come, awards) = position(person, Inputs { ..all, restated: together })
   expect cash <= cash_alone and to_come >= to_come_alone and awards >= awards_alone
   if not own_are_corrected { expect cash == 0 }
+}
+
+fn without_notice(inputs: Inputs) -> Inputs {
+  Inputs { ..inputs, plan: Plan { ..inputs.plan, notice_days: 0 } }
+}
+
+test "notice changes no award, over all restatements" (saga: Saga) {
+  inputs = acceptable(saga)
+  expect statements(inputs).map(statement => statement.awards)
+    == statements(without_notice(inputs)).map(statement => statement.awards)
+}
+
+test "notice only moves what was spared from sooner portions to later ones" (world: World) {
+  inputs = World { ..world, gap: :complete }.inputs()
+  plain = statements(without_notice(inputs))
+  for at, found in statements(inputs) {
+    settled = found.settlement
+    unspared = plain[at].settlement
+    expect Settlement { ..settled, portions: unspared.portions, spared: 0 } == unspared
+
+    var gained: Money = 0, lost: Money = 0
+    for row, portion in settled.portions {
+      other = unspared.portions[row]
+      expect Portion { ..portion, after: other.after } == other
+      if inputs.today.through(portion.due).size <= inputs.plan.notice_days {
+        expect other.after <= portion.after <= max(other.after, portion.before)
+        gained += portion.after - other.after
+      } else {
+        expect 0 <= portion.after <= other.after
+        lost += other.after - portion.after
+      }
+    }
+
+    expect gained == settled.spared and lost == settled.spared
+  }
 }
