@@ -68,6 +68,8 @@ pub fn restate(
         and harms.hides_no_year(statement, inputs)
         and harms.counts_nothing_twice(statement)
         and harms.changes_nothing_if_repeated(statement, inputs)
+        and harms.gives_fair_notice(statement, inputs)
+        and harms.recovers_what_is_spared(statement, inputs)
     }
   }
 

@@ -24,7 +24,7 @@ pub spec fn still_to_pay(portions: [Portion]) -> Money { portions.sum(portion =>
 pub spec fn was_to_pay(portions: [Portion]) -> Money { portions.sum(portion => portion.before) }
 
 pub spec fn none_is_negative(portions: [Portion]) -> Bool {
-  every portion in portions { portion.after >= 0 }
+  every portion in portions { portion.after >= 0 and portion.rise >= 0 }
 }
 
 // The portions with their cuts blanked out, to compare them before and after a cut.

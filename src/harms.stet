@@ -169,3 +169,24 @@ pub spec fn changes_nothing_if_repeated(statement: Statement, inputs: Inputs) ->
       and settled.set_against_write_off == 0
   }
 }
+
+// A payment that's due within the notice is lowered only if no later one has anything left.
+pub spec fn gives_fair_notice(statement: Statement, inputs: Inputs) -> Bool {
+  portions = statement.settlement.portions
+  today = inputs.today.day_number()
+  end = today + inputs.plan.notice_days
+  every soon in portions {
+    if today <= soon.due.day_number() < end and soon.after < soon.before {
+      every later in portions { later.due.day_number() < end or later.after == 0 }
+    }
+  }
+}
+
+// Rule 12. If anything is spared, nothing is repaid or written off, so by rule 5 the portions cover
+// the whole fall. Nothing is spared with no notice.
+pub spec fn recovers_what_is_spared(statement: Statement, inputs: Inputs) -> Bool {
+  settled = statement.settlement
+  if settled.spared != 0 {
+    inputs.plan.notice_days > 0 and settled.cash_reclaimed == 0 and settled.written_off == 0
+  }
+}

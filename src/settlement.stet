@@ -24,6 +24,7 @@ pub fn settle(accounts: [Account], written_off_before: Money, notice: Notice) ->
 
   claim result.is_fair_to(accounts)
     and result.cents_written_off_before() == written_off_before.units
+  claim result.gives(notice)
 
   var portions = List<Portion>(), in_time: Money = 0, out_of_time: Money = 0
   for at, account in accounts {
@@ -73,6 +74,15 @@ pub spec fn Settlement.is_fair_to(self, accounts: [Account]) -> Bool {
     and @keeps_time_limit(accounts)
     and @collects_only_from_a_rise(accounts)
     and @adds_up(accounts)
+}
+
+// Anything that's spared is covered by the portions, so none of it is repaid or written off.
+internal spec fn Settlement.gives(self, notice: Notice) -> Bool {
+  notice.is_given(@portions)
+    and @spared >= 0
+    and if @spared > 0 {
+      notice.days > 0 and @cash_reclaimed == 0 and @written_off == 0
+    }
 }
 
 // No account's unpaid portion is left off, listed twice or changed, except by being cut.

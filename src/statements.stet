@@ -97,6 +97,7 @@ pub spec fn Statement.is_under(self, plan: Plan, earlier_days: [Date], today: Da
     and (every at, account in @accounts {
       is_account_of(account, @awards[at], plan, earlier_days, today)
     })
+    and @settlement.gives(plan.notice_from(today))
     and @since == earlier_days.last()
     and (if earlier_days.is_empty() {
       @repaid_earlier == 0 and @settlement.cents_written_off_before() == 0

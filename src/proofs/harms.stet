@@ -17,6 +17,8 @@ pub proof fn none_is_done(statements: [Statement], inputs: Inputs) {
       and hides_no_year(statement, inputs)
       and counts_nothing_twice(statement)
       and changes_nothing_if_repeated(statement, inputs)
+      and gives_fair_notice(statement, inputs)
+      and recovers_what_is_spared(statement, inputs)
   } by {
     cash_is_recent(statement, inputs)
     cash_comes_last(statement, inputs)
@@ -25,6 +27,7 @@ pub proof fn none_is_done(statements: [Statement], inputs: Inputs) {
     hurdles_are_kept(statement, inputs)
     nothing_is_counted_twice(statement, inputs)
     repeats_change_nothing(statement, inputs)
+    notice_is_given(statement, inputs)
   }
 
   equal_results_rank_equally(statements, inputs)
@@ -105,4 +108,9 @@ proof fn nothing_is_counted_twice(statement: Statement, inputs: Inputs) {
       + accounts.sum(account => was_to_pay(account.unpaid)).units
       + accounts.sum(account => account.revised - account.original).units
       - accounts.sum(account => account.revised.units)
+}
+
+proof fn notice_is_given(statement: Statement, inputs: Inputs) {
+  require statement.is_under(inputs.plan, inputs.earlier_days(), inputs.today)
+  claim gives_fair_notice(statement, inputs) and recovers_what_is_spared(statement, inputs)
 }
