@@ -110,6 +110,35 @@ pub proof fn others_corrections_cost_the_protected_nothing(
   }
 }
 
+// A manager's awards, before and after, are the same whatever notice the plan gives.
+pub proof fn notice_changes_no_award(
+  plan: Plan,
+  notice_days: NoticeDays,
+  original: [Figures],
+  restated: [Figures],
+  tenures: [Tenure],
+  today: Date,
+  earlier: [EarlierRestatement],
+  one: Statement,
+  other: Statement,
+) {
+  spec changed = Plan { ..plan, notice_days }
+
+  require one.manager == other.manager
+  require restate(plan, original, restated, tenures, today, earlier) returns found
+    and found.has(one)
+  require restate(changed, original, restated, tenures, today, earlier) returns found
+    and found.has(other)
+
+  claim harms.have_same_awards(one, other)
+
+  a = rules.Inputs { plan, original, restated, tenures, today, earlier: by_day(earlier) }
+  if restate(plan, original, restated, tenures, today, earlier) returns for_a
+      and restate(changed, original, restated, tenures, today, earlier) returns for_b {
+    harms.awards_ignore_notice(a, rules.Inputs { ..a, plan: changed }, for_a, for_b, one, other)
+  }
+}
+
 // Says what changed in each of a manager's awards and why, and how the difference is settled.
 pub fn explain(statement: Statement) -> Text { wording.explain(statement) }
 

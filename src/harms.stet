@@ -1,6 +1,6 @@
 // The harms that NOTES.md rules out, each worded from the manager's side.
 
-part proofs/harms, proofs/protection, proofs/repeats
+part proofs/harms, proofs/notice, proofs/protection, proofs/repeats
 
 import time { Year }
 import ./accounts { Account, lists_payments_to_come, recent_cash, still_to_pay, was_to_pay }
@@ -180,6 +180,18 @@ pub spec fn gives_fair_notice(statement: Statement, inputs: Inputs) -> Bool {
       every later in portions { later.due.day_number() < end or later.after == 0 }
     }
   }
+}
+
+// Rule 11. It compares one manager's statements under two plans that differ only in their notice.
+pub spec fn have_same_awards(one: Statement, other: Statement) -> Bool {
+  one.awards.size == other.awards.size
+    and every at, award in one.awards { is_same_award(award, other.awards[at]) }
+}
+
+spec fn is_same_award(one: Award, other: Award) -> Bool {
+  one.posting == other.posting
+    and one.before() == other.before()
+    and one.revised_cents() == other.revised_cents()
 }
 
 // Rule 12. If anything is spared, nothing is repaid or written off, so by rule 5 the portions cover
