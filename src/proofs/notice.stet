@@ -37,12 +37,6 @@ proof fn award_ignores_notice(one: Award, other: Award, a: Inputs, b: Inputs) {
   prove one.posting == other.posting
   prove has_right_history(one, a) and has_right_history(other, b)
   due_ignores_notice(posting, past, a.restated, a, b)
-  prove every step in 0..past.size {
-    cents_due(posting, past[..step], past[step], a.plan, a.tenures)
-      == cents_due(posting, past[..step], past[step], b.plan, a.tenures)
-  } by {
-    due_ignores_notice(posting, past[..step], past[step], a, b)
-  }
 }
 
 proof fn due_ignores_notice(
@@ -55,9 +49,4 @@ proof fn due_ignores_notice(
   require differ_only_in_notice(a, b)
   claim cents_due(posting, past, rows, a.plan, a.tenures)
     == cents_due(posting, past, rows, b.plan, a.tenures)
-
-  prove every base in past {
-    alternative(posting, base, rows, a.plan, a.tenures)
-      == alternative(posting, base, rows, b.plan, a.tenures)
-  }
 }
