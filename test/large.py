@@ -2,7 +2,7 @@
 """Runs the built program on 5,000 hotels in one peer group over ten years.
 
 The restatement reverses every ranking, and each hotel changes hands every summer. It's then undone
-and made again.
+and made again. Last, the plan gives notice.
 """
 import json
 import os
@@ -82,3 +82,23 @@ if os.path.exists("/dev/full"):
     with open("/dev/full", "w") as full:
         lost = subprocess.run(command, stdout=full, stderr=subprocess.PIPE, text=True)
     assert lost.returncode == 3 and "the output is incomplete" in lost.stderr, lost
+
+# If rank pays little, the portions due in 2028 cover each fall, so none due in March 2027 is cut.
+with open("plan.json") as file:
+    plan = json.load(file)
+plan["notice_days"] = 365
+plan["terms"]["rank_bands"][0]["pays"] = 1
+with open("plan.json", "w") as file:
+    json.dump(plan, file)
+output = subprocess.check_output(command, text=True)
+assert output.count("Spared for short notice") == HOTELS - 2
+cuts = re.findall(r" 2027-03-31 +\S+ +\S+ +(\S+) +\S+$", output, re.MULTILINE)
+assert set(cuts) == {"0.00"}, Counter(cuts)
+
+# Undoing that gave most of it back as back pay, so what's left for 2028 can't cover the same fall
+# again. It's emptied, and just that much is spared.
+output = subprocess.check_output(again, text=True)
+emptied = re.findall(r" 2028-03-31 +(\S+) +0\.00 +\1 +0\.00$", output, re.MULTILINE)
+assert len(emptied) == HOTELS - 2
+assert re.findall(r"Spared for short notice: (\S+), taken", output) == emptied
+assert "cash to repay" not in output and "written off" not in output
