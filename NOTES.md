@@ -49,8 +49,8 @@ Rules 1 to 8 and rule 12 hold for every restatement, taking the earlier ones as 
 - Cash is counted if it was really paid and isn't used up. What an earlier restatement could reclaim
   on an award is used up, from that award's latest payments first, whether it took cash or portions.
 - If a manager's awards rise in total, that rise is set against what's still written off for them.
-  This comes last, out of the portions that are due soonest, and a later fall doesn't undo it. A
-  write-off is never collected in any other way.
+  This comes after any falls, out of the portions that are due soonest, and a later fall doesn't
+  undo it. A write-off is never collected in any other way.
 - A protected manager bears their own hotel's correction, and keeps gains from others' corrections.
   Each award is the best of the fully restated one and two alternatives: what they'd get if only
   that hotel had today's figures, and if only the hotels that they ran that year had. Both are

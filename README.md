@@ -4,7 +4,7 @@ A Stet library that reopens hotel managers' bonuses when results are restated, w
 that drives it. It ranks each hotel among its peers again, recalculates every award, and explains
 each manager's difference. A fall comes out of unpaid portions first, then out of cash that's within
 the plan's time limit, and the rest is written off. It can take in any number of earlier
-restatements. NOTES.md has the rules.
+restatements. NOTES.md has the rules and the open questions.
 
 ## The command
 
@@ -54,6 +54,26 @@ Amir kept the 7,200.00 that was written off, so he isn't paid it again. There ar
   no record of payments, so each counts as made on the day that it was due.
 - Protection is judged for each restatement, taking the earlier ones as given.
 
+### Giving notice
+
+If the plan has `notice_days`, a portion that's due fewer than that many days after the restatement
+is *spared*: it keeps at least the amount that it had, and its cut comes out of the manager's later
+portions, from any award. With `"notice_days": 60`, a fall of 1,000.00 on 2027-02-01 is settled so:
+
+    Unpaid portion  due              was  added       cut       now
+    2024 at York    2027-03-31  1,600.00   0.00      0.00  1,600.00
+    2025 at York    2027-03-31  2,200.00   0.00      0.00  2,200.00
+    2025 at York    2028-03-31  2,200.00   0.00  1,000.00  1,200.00
+    -1,000.00  in unpaid portions
+    Spared for short notice: 1,000.00, taken from later portions instead.
+
+That also goes for a rise that's set against a write-off. Back pay, and anything else that the
+restatement adds, isn't spared. Each earlier restatement gave the same notice, from its own day, so
+adding or changing the setting also changes what they're taken to have cut.
+
+Only as much is spared as the later portions can cover, so a portion that's due soon can still be
+cut. Otherwise the rest would be written off, or asked for in cash while a portion is unpaid.
+
 ## The library
 
 Add it to a program with `stet add PATH_TO_THIS_FOLDER hotels/bonuses`. Its whole interface is in
@@ -81,6 +101,7 @@ fn main() {
 
 `bonuses.explain(statement)` gives the text that the command prints. `statement.uncounted_years`
 lists the uncounted years, earliest first, whether or not cash is asked for.
+`statement.settlement.spared` is the amount that was spared for short notice.
 
 To restate again, pass a list of `bonuses.EarlierRestatement { day, results }` as a last argument.
 A statement then has the change since the latest of them, whose day is `statement.since`. So
@@ -100,6 +121,7 @@ example/ has one of each. Amounts, percentages and scores have up to two decimal
 | `schedule` | The percentage that's paid at the end of each given month after the year. They add up to 100. |
 | `reclaim_within_months` | How long after each payment it can be asked back. |
 | `protected` | The managers who can't lose by another hotel's correction. |
+| `notice_days` | A portion that's due in fewer days than this is spared. It's a whole number from 0 to 365, and 0 if it's left out. |
 
 **Results** have a row for each hotel and year, with its `peer_group`, `profit`, `budget` (the
 expected profit, above 0) and `guest_score`. Include every year whose bonuses are still being paid.
@@ -150,6 +172,13 @@ earlier restatements. src/rules.stet, src/harms.stet and src/refusals.stet have 
   on every call, and that these amounts are just what the earlier statements said is only tested.
 - **Restating to the same results as last time changes nothing.** No award or portion changes, and
   nothing is repaid, written off or set against a write-off.
+- **Notice changes no award.** A manager's awards, before and after, are the same for any notice.
+- **Later portions go first.** A portion that's due soon ends below what it had only if all of the
+  manager's later portions have gone to zero.
+- **What's spared is still recovered.** A statement that spares anything asks for no cash and writes
+  nothing off, and every cent is still accounted for. With no notice, it spares nothing. That
+  `spared` is the amount that was moved is only tested. A later restatement can write off more than
+  it would have with no notice, as NOTES.md's second question says.
 - **A refusal names a mistake that the inputs really have.** Overlapping tenures, rows that don't
   match, unknown protected names and two spellings that look the same or differ only in capitals are
   always refused. So is an earlier restatement that has a wrong day or wrong years, or that had such
