@@ -47,3 +47,60 @@ today's rules. The numbers are those that its questions had then.
   hotel and 77 at the next, earned nothing under a hurdle of 90.
 - **A CSV file that's cut inside its last number is accepted.** A target of 9000 was read as 90.
   Requiring a final line end would catch that, but would refuse files that some programs write.
+
+## 2027-01-09, independent review
+
+I read the spec, the last three tickets, the code and the claims, looking hardest at notice and at
+earlier restatements. I compared the built command with a model of my own, written from NOTES.md's
+rules, on 5,000 generated series (21,278 restatements), with ties, pay days, unsorted schedules and
+shuffled files. They agreed on every manager's total and every settlement. I also tried odd values
+of `notice_days`, empty, cut and doubled earlier files, the ends of the calendar, targets of a
+trillion, a full disk, README.md's two commands, and its program from another project. Nothing
+panicked. 5,000 hotels over ten years took 0.8 seconds, or 13 with twenty earlier restatements.
+
+Each case below starts from the files in example/. "With 2026" means that the results gain rows for
+2026, with the original figures for 2025 unless it says otherwise.
+
+### Bug
+1. **Longer notice can spare less, so that a rise still lowers the next payment.** This is the
+   ticket's case 5, with a schedule of 60% at 3 months and 40% at 9, and `"notice_days": 365`.
+   restated.csv is an earlier restatement on 2027-01-08. The original and today's results gain 2026,
+   with the restated figures for 2025. Today is 2027-02-01, and its results are the restated ones
+   with Leeds's guest score for 2026 at 9.0. Amir is up 1,200.00, all set against his write-off.
+   - Right: his portions stay at 1,440.00 on 2027-03-31 and 960.00 on 2027-09-30, and 480.00 is
+     spared. The ticket says that a portion that's due soon keeps at least what it had, and both can,
+     with no cash and no write-off. It's what the program gives with 60 or 241 days' notice.
+   - Got, with 242 or 365 days: March's falls to 960.00, September's rises to 1,440.00, and nothing
+     is spared or said about notice. README.md said that such a fall needs every later portion to be
+     at zero.
+   - It's the same with 90 days and payments at 3 and 4 months. With 365 days and four equal
+     quarterly payments, March's goes from 600.00 to 0.00.
+   - NOTES.md describes this ("a rise in a portion that's due soon" isn't cut to spare another), and
+     the ticket's "cut as now" can be read that way. I count it as a bug since it's the harm that the
+     ticket opens with, and its cases 4 and 5 do cut a later portion's rise to spare an earlier one.
+
+### For the owner to decide
+Each follows a rule or a gap that's written down, and each can cost someone money. I've left out the
+gaps that were settled after the first review.
+
+- **A protected manager can lose by others' corrections, over several restatements.** Protect Amir,
+  and add 2026 and then 2027, with the restated figures for 2025. After the example's restatement,
+  York's and Derby's profits for 2026 fall to 360,000 and 270,000 on 2027-02-01. He gains 4,800.00,
+  all set against his write-off, and his next payment goes from 1,440.00 to 0.00. On 2028-02-01,
+  Leeds's guest score for 2026 falls to 6.9, and the gain is charged to him though he never got it.
+  He ends with nothing for those two years. Without the others' corrections he gets 2,400.00.
+  SPEC.md says "never", but the ticket on restating again judges each restatement by itself.
+- **Two corrections in turn write off what one would reclaim.** With 2026, York's guest score for
+  2025 falls to 6 on 2027-02-01, and that for 2026 on the next day. 5,000.00 is "written off, as it's
+  too late to reclaim", though Chloe was paid 6,600.00 for 2025 within the limit and has repaid none
+  of it. It's the same with a limit of 120 months. Made together, they reclaim the 5,000.00.
+- **What's spared can be written off later** (question 2), though the ticket says "never". After
+  its case 3, York's guest score for 2026 falls to 6.9 on 2027-04-01. 800.00 is written off as "too
+  late", even with a limit of 120 months. With no notice, nothing is.
+- **Adding notice to a plan can take a cut twice.** The ticket's case 2 is carried out, so Chloe is
+  paid 1,000.00 less in March 2027. The plan then gains 60 days' notice. With 2026, on 2027-06-01,
+  York's guest score for 2024 rises to 9. Her last portion for 2025 is shown as 1,200.00 with no cut,
+  though she's owed 2,200.00. There's no way to say that an earlier restatement gave no notice.
+- **A portion can be cut the day before it's due** (question 1). With 60 days' notice, York's guest
+  score for 2025 falls to 7.5 on 2027-03-30, and Chloe loses 800.00 of the next day's pay. With 2026
+  she'd lose none of it, but her statement doesn't say that 2026 wasn't counted.
