@@ -71,8 +71,8 @@ That also goes for a rise that's set against a write-off. Back pay, and anything
 restatement adds, isn't spared. Each earlier restatement gave the same notice, from its own day, so
 adding or changing the setting also changes what they're taken to have cut.
 
-Only as much is spared as the later portions can cover, so a portion that's due soon can still be
-cut. Otherwise the rest would be written off, or asked for in cash while a portion is unpaid.
+Only as much is spared as the portions beyond the notice period can cover. So a portion that's due
+soon can still be cut, even while the manager gets back pay or another portion in that period rises.
 
 ## The library
 
@@ -143,57 +143,65 @@ same, or that would but for their capitals, are refused. Two mistakes can't be c
 These are proved of `restate` in bonuses.stet, for any records that it's given, with or without
 earlier restatements. src/rules.stet, src/harms.stet and src/refusals.stet have the exact terms.
 
-- **Nobody is left out.** Each manager has one statement, with one award for each hotel that they
-  ran in each of the results' years, and nobody else's. A year that someone worked can't be missing
-  from the results while it has a payment to come, apart from the gap below.
+- **Nobody is left out.** Each manager who ran a hotel in the results' years has one statement, with
+  one award for each of those hotels and years, and nobody else's. A year that someone worked can't
+  be missing from the results while it has a payment to come, apart from the first gap below.
 - **Each award is what the plan pays,** on the rows for its own hotel and year, and for the days and
   target that the tenures give. It's zero if the restated figures or the days miss a hurdle. Its
   amount before is what the same rules gave at the last restatement that had its year, if any did.
 - **Equal results get equal rank,** both before and after the restatement. A rank is one more than
   the number of peers that did strictly better. Percent of budget is compared to two places.
-- **Cash stays within the time limit.** Each award adds no more to it than was overpaid on that
-  award, and no more than its counted cash within the limit. Each payment is due at the end of its
-  month, or on an earlier restatement's day if it's back pay. With no earlier restatement, each is
-  within a cent of its percentage.
+- **Cash stays within the time limit.** No more is asked back for an award than was overpaid on it,
+  or than was paid on it within the limit and hasn't been recovered already. A payment dates from
+  the end of its month, or from an earlier restatement's day if it's back pay. With no earlier
+  restatement, each payment is within a cent of its percentage of the award.
 - **Cash comes last.** It's asked for only when every payment that the manager's awards still had to
   make is in their statement, and has gone to zero.
 - **No year is hidden.** `uncounted_years` has all of that manager's uncounted years and no others,
   once each and in order. Printing them is only tested.
-- **A protected manager loses nothing by others' corrections.** They repay no more, and have no less
-  to come, than if only the hotels that they ran had been corrected since the last restatement. If
-  none of those was, they repay nothing, and have at least as much to come as before. Each award is
-  at least what that hotel's figures alone would give, in the original or any earlier results.
+- **In any one restatement, a protected manager loses nothing by others' corrections.** They repay
+  no more, and have no less to come in total, than if only the hotels that they ran had been
+  corrected since the last restatement. If none of those was, they repay nothing, and their total to
+  come doesn't fall, though a single payment can. Each award is at least what they'd get if only
+  that hotel's figures had changed, from the original or from any earlier results.
 - **Every cent is accounted for.** The change in portions, the cash, the write-off and what's set
   against earlier write-offs add up to the change in the manager's awards, and nobody gives up more
   than their awards fell by. Only a rise in their total is set against a write-off.
 - **Nothing is paid or taken twice.** Over all restatements, the cash that a statement counts as
   received, less the cash repaid, plus its unpaid portions, equals the awards plus what's still
-  written off. Nobody repays more than they received. That there's enough cash to use up is checked
-  on every call, and that these amounts are just what the earlier statements said is only tested.
+  written off. Nobody repays more than they received. That an award's payments cover what earlier
+  restatements recovered on it is checked on every call. That these amounts are just what the
+  earlier statements said is only tested, and needs the same plan, including its `notice_days`.
 - **Restating to the same results as last time changes nothing.** No award or portion changes, and
   nothing is repaid, written off or set against a write-off.
 - **Notice changes no award.** A manager's awards, before and after, are the same for any notice.
-- **Later portions go first.** A portion that's due soon ends below what it had only if all of the
-  manager's later portions have gone to zero.
-- **What's spared is still recovered.** A statement that spares anything asks for no cash and writes
-  nothing off, and every cent is still accounted for. With no notice, it spares nothing. That
-  `spared` is the amount that was moved is only tested. A later restatement can write off more than
-  it would have with no notice, as NOTES.md's second question says.
+- **Portions beyond the notice period go first.** A portion that's due within that period ends below
+  what it had only if all of the manager's portions beyond it have gone to zero.
+- **What's spared is recovered in the same statement.** A statement that spares anything asks for no
+  cash and writes nothing off, and every cent is still accounted for. With no notice, it spares
+  nothing. That `spared` is the amount that was moved is only tested.
 - **A refusal names a mistake that the inputs really have.** Overlapping tenures, rows that don't
   match, unknown protected names and two spellings that look the same or differ only in capitals are
   always refused. So is an earlier restatement that has a wrong day or wrong years, or that had such
   a mistake on its day. Which spellings those are, and when a total is too large, are only tested.
 
-Those rules have a gap. If the results stop before a year that has had no payment yet, its bonus
-doesn't count as unpaid. So cash can be asked for that it would have covered, and the statement then
-names the year.
+Those rules have two gaps:
+
+- If the results stop before a year that has had no payment yet, its bonus doesn't count as unpaid.
+  So cash can be asked for, or a portion cut at short notice, that it would have covered. The
+  printed statement names the year only if it asks for cash.
+- Each restatement takes the earlier ones as given. Over several, a protected manager can end up
+  with less because of others' corrections, if a gain is set against their write-off and that award
+  later falls. And if a portion is cut to cover another award, or to spare its payment, and its own
+  award later falls, that amount can be written off after all. REVIEWS.md has examples.
 
 These are only tested: reading the files, the wording, the command, the order of the statements, how
 an award divides into its three parts, which hurdles are listed as missed, which portion a cut or a
 rise falls on, and which payment gets an odd cent. So are the amounts that earlier restatements left
-in each payment, which cash they used up, and that they didn't touch a year awarded since. The tests
-compare whole awards and settlements with a separate model, on generated hotel groups, rosters,
-plans and series of restatements, and follow each series' statements as a payroll office would.
+in each payment, which cash they recovered, and that they didn't touch a year awarded since. The
+tests compare whole awards and settlements with a separate model, on generated hotel groups,
+rosters, plans and series of restatements, and follow each series' statements as a payroll office
+would.
 
 They also run the command on 5,000 hotels over ten years. That takes about a second, and about half
 a second more for each of the first twenty earlier restatements. Protection compares every pair of
