@@ -104,3 +104,67 @@ gaps that were settled after the first review.
 - **A portion can be cut the day before it's due** (question 1). With 60 days' notice, York's guest
   score for 2025 falls to 7.5 on 2027-03-30, and Chloe loses 800.00 of the next day's pay. With 2026
   she'd lose none of it, but her statement doesn't say that 2026 wasn't counted.
+
+## 2027-01-09, third independent review
+
+I looked where the last review didn't: corrections to peer groups, corrections that move every hotel
+together, and the printed text. On 1,500 generated series (4,112 statements), with hotels that change
+groups and names in several alphabets, every printed cause, row and total added up. I also tried
+numbers and dates as spreadsheets write them, files given by pipes and links, and a caller that
+builds its own records and catches a refusal. Nothing panicked. One protected manager of 5,000 hotels
+took 2.7 seconds, and 800 hotels with 120 earlier restatements took 22, both over ten years.
+
+Each case starts from the files in example/, on 2027-01-08 unless it gives a day. The last review's
+bug and gaps are still open, since the code hasn't changed.
+
+### Bug
+1. **Renaming a peer group pays its protected managers as if they'd come first.** The restated
+   results are original.csv with "city" changed to "urban" on every row. No figure changes, and every
+   hotel has the same peers and the same rank.
+   - Right: everyone is unchanged, or else a refusal. NOTES.md lets a peer group be corrected, and
+     protection is there to prevent a loss, which nobody has had.
+   - Got: Chloe is up 2,000.00, with 1,600.00 due at once. Her rank for 2024 goes from "2 in city" to
+     "2 in urban", and protection "pays as for rank 1". If Ben is protected he's up 4,492.60, though
+     he was last in 2024. There's no warning, and restating back to "city" leaves Chloe the money.
+   - It also cancels a manager's own correction, which NOTES.md says that they bear. With York's
+     profit for 2025 at 420,000, her award for that year falls by 2,000.00. With the new name too, it
+     doesn't fall.
+   - It can take protection away, which SPEC.md rules out. Put Corby's profit for 2025 at 240,000 in
+     original.csv and restated.csv, and swap the names "city" and "roadside" in restated.csv. Chloe's
+     award for 2025 falls by 2,000.00, "from this hotel's correction", though it's Derby's profit that
+     passed hers. Without the swap she keeps it.
+   - Unprotected managers' amounts are right, but their reasons aren't. In the first input, Amir is
+     told of +4,800.00 from a correction that "alone leaves it at rank 1", and -4,800.00 from others'.
+   - NOTES.md's "if only that hotel had today's figures" gives these amounts if the group's name is
+     one of the figures. I count it as a bug since no owner would pay for a change of label. The
+     generated series agree: new names changed 442 statements' totals, all of protected managers.
+
+### For the owner to decide
+Each follows a rule or a gap that's written down, and each can cost someone money.
+
+- **Undoing a mistake can pay a protected manager for a rank that they never had.** The three city
+  hotels' profits for 2024 are all restated 5% lower, to 532,000, 410,400 and 296,400. No rank moves,
+  and Chloe is unchanged. On 2027-02-01 that's undone, by going back to original.csv. She's up
+  2,000.00, "as for rank 1", though York was second in all three sets of results.
+- **An overpayment that's too old to reclaim can raise the cash in a later restatement,** though
+  NOTES.md says "never". Add rows for 2026, with the original figures for 2025. York's guest score
+  for 2024 falls to 6.9 on 2027-04-01, and its old overpayment empties Chloe's portions. The score
+  for 2025 falls to 6.9 on the next day, and she's asked for 2,200.00. She repays nothing if the two
+  are made together, or if only the second is made.
+- **Protecting someone later rewrites what they were paid.** With nobody protected, the example cuts
+  Chloe's portion for 2025 by 2,000.00, and leaves her 19,000.00 in all. The plan then protects her,
+  and the same results are restated on 2027-02-01. She's "unchanged at 21,000.00", with no settlement
+  to pay the difference. README.md says that the plan has to stay the same, but nothing checks it.
+- **A tenures file that has lost its last row is accepted.** Corby's guest scores for both years
+  fall to 6.9. Dana is asked for 1,888.43, but without the last row she's asked for 3,340.27, "as
+  nothing is left unpaid". A hotel may have no manager, so nothing says that Derby has had none since
+  June 2025. README.md's "two mistakes" that can't be caught don't include this one.
+- **A curly apostrophe, or another kind of hyphen, makes a second manager.** Split Amir's tenure at
+  the end of 2024, between "Amir O'Shea" and "Amir O’Shea". He's asked for 2,400.00 and not 1,440.00.
+  It's the same for "Al-Din" with a no-break hyphen (U+2011), which looks no different. "Any other
+  slip" was settled, but editors make these two by themselves, and README.md says that spellings that
+  look the same are refused.
+- **A point between thousands is read as a decimal point, if the number ends in 0.** The restated
+  results are original.csv with Leeds's profit for 2024 written as 560.000. That's read as 560.00,
+  and Amir is down 12,000.00. A target of 12.000 is read as 12.00. README.md allows two decimal
+  places, and 560.001 is refused.
