@@ -140,6 +140,27 @@ test "a mistake in the results or the tenures is refused" with scenarios {
   })
 }
 
+test "a point between the thousands isn't read as a decimal point" with scenarios {
+  with_example(() => {
+    (file, right, wrong, column) = each(
+      ("restated.csv", "city,410000", "city,560.000", "profit"),
+      ("original.csv", ",500000", ",500.000", "budget"),
+      ("restated.csv", ",8.2", ",8.200", "guest_score"),
+      ("tenures.csv", ",12000", ",12.000", "target_bonus"),
+    )
+    message = "{file}: {column}: must be a number with at most 2 decimal places, on line 2"
+    expect_refusal(file, right, wrong, message)
+  })
+}
+
+test "a number may end in zeros, up to two decimal places" with scenarios {
+  with_example(() => {
+    before = run_command(command)
+    edit_file("original.csv", "560000,500000,8.2", "560000.00,500000,8.20")
+    expect run_command(command) == before
+  })
+}
+
 test "a refusal shows where two names that look the same differ" with scenarios {
   with_example(() => {
     (wrong, shown) = each(("Dana\u{a0}Ruiz", "Dana<U+00A0>Ruiz"), ("Dana  Ruiz", "Dana  Ruiz"))
