@@ -66,3 +66,41 @@ test "a tenure has no end only if its cell is empty" {
   expect read_tenures(text.replace("to,", "until,")) fails csv.RecordError { .. }
   expect read_tenures(text.replace("06-30", "06-31")) fails csv.RecordError { .. }
 }
+
+// Writes each number in the row with this many places, whatever its column. It has to be refused
+// for its column and line, or else be read as it was before.
+fn expect_two_places_at_most<T: Equal + Owned>(
+  header: Str,
+  row: Str,
+  places: Int,
+  read: fn(Str) -> List<T> fails csv.ParseError | csv.RecordError,
+) {
+  (before, after) = each(("", ""), (" ", " "), ("\"", "\""))
+  cells = row.split(',').map(cell => Text(cell))
+  for at, name in header.split(',').list() {
+    if cells[at].to_int() is none { continue }
+    var changed = copy cells
+    changed[at] = "{before}{cells[at]}.{"0".repeat(places)}{after}"
+    text = "{header}\n{row}\n\n{changed.join(",")}\n"
+    if places <= 2 {
+      expect read(text) == read("{header}\n{row}\n{row}\n")
+    } else {
+      expect read(text) fails csv.RecordError { column, line: 4, .. } and column == name
+    }
+  }
+}
+
+type Places = Int where 1 <= it <= 30
+
+test "no number in any column has more than two decimal places" (whole: u16, places: Places) {
+  results = csv.column_names<Figures>().join(",")
+  expect_two_places_at_most(results, "2024,A,B,{-Int(whole)},500,{whole}", places, read_results)
+
+  tenures = csv.column_names<Tenure>().join(",")
+  expect_two_places_at_most(tenures, "Ann,A,2024-01-01,,{whole}", places, read_tenures)
+}
+
+test "a name, or a column that isn't read, may look like a number with three places" {
+  text = "year,hotel,peer_group,profit,budget,guest_score,rooms\n2024,1.000,2.000,1,1000,8,3.000\n"
+  expect read_results(text) == [figures("1.000", 1, peer_group: "2.000")]
+}
