@@ -110,7 +110,8 @@ worked out on its figures. The settlement has `set_against_write_off` and `still
 
 ## The inputs
 
-example/ has one of each. Amounts, percentages and scores have up to two decimal places.
+example/ has one of each. Amounts, percentages and scores have up to two decimal places. In results
+and tenures, a third is refused even if it's a zero, since 560.000 may mean 560,000.
 
 | In the plan | Meaning |
 |-|-|

@@ -21,6 +21,7 @@ import ./src/refusals
 import ./src/reopening
 import ./src/restatement
 import ./src/results
+import ./src/rows
 import ./src/rules
 import ./src/schedule
 import ./src/settlement
@@ -146,11 +147,11 @@ pub fn explain(statement: Statement) -> Text { wording.explain(statement) }
 pub fn read_plan(text: Str) -> Plan fails json.Error { json.decode_strict<Plan>(text) }
 
 pub fn read_results(text: Str) -> List<Figures> fails csv.ParseError | csv.RecordError {
-  csv.decode<Figures>(text, ',')
+  rows.read<Figures>(text, numbers: ["year", "profit", "budget", "guest_score"])
 }
 
 pub fn read_tenures(text: Str) -> List<Tenure> fails csv.ParseError | csv.RecordError {
-  csv.decode<Tenure>(text, ',')
+  rows.read<Tenure>(text, numbers: ["target_bonus"])
 }
 
 // The plan.
