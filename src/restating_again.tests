@@ -201,7 +201,7 @@ test "protection shows its change among the causes, and how much it holds an awa
   ]
 }
 
-fn refusal(inputs: Inputs) -> Text {
+pub fn refusal(inputs: Inputs) -> Text {
   _ = statements(inputs) catch problem { return problem.text() }
   "accepted"
 }

@@ -1,0 +1,73 @@
+// Most tests start from the inputs in example/, and change the original results' peer groups.
+
+import ../bonuses { Figures, Money, Name }
+import ./example { example, statements }
+import ./restating_again { earlier, refusal }
+import ./samples { date }
+import ./worlds { Inputs }
+
+fn regrouped(rows: [Figures], group_of: fn(Figures) -> Name) -> List<Figures> {
+  rows.map(row => Figures { ..row, peer_group: group_of(row) })
+}
+
+fn renamed(rows: [Figures], city: Name, roadside: Name = "roadside") -> List<Figures> {
+  regrouped(rows, row => if row.peer_group == "city" { city } else { roadside })
+}
+
+fn moved(rows: [Figures], hotel: Str, year: Int, group: Name) -> List<Figures> {
+  regrouped(rows, row => if row.hotel == hotel and row.year == year {
+    group
+  } else {
+    row.peer_group
+  })
+}
+
+fn message(year: Int, from: Str, to: Str) -> Text {
+  "a hotel moves from the peer group '{from}' to '{to}' for {year}, and none stays in either."
+    + " If the group was renamed, use one name in all the files"
+}
+
+test "a renamed peer group is refused, today or in an earlier restatement" {
+  original = example().original
+  (restated, name) = each(
+    (renamed(original, "urban"), "urban"),
+    (moved(renamed(original, "urban"), "Derby", 2024, "roadside"), "urban"),
+    (renamed(original, "roadside", "city"), "roadside"),
+  )
+  expect refusal(Inputs { ..example(), restated }) == message(2024, "city", name)
+
+  first = earlier("2027-01-08", restated)
+  expect refusal(Inputs { ..example(), restated, today: date("2027-02-01"), earlier: [first] })
+    == "the restatement of 2027-01-08 would have been refused: {message(2024, "city", name)}"
+}
+
+fn differences(original: [Figures], restated: [Figures]) -> List<Money> {
+  statements(Inputs { ..example(), original, restated }).map(statement => statement.difference())
+}
+
+test "a group may have a new name in all the files, and a hotel may move to another" {
+  Inputs { original, restated, .. } = example()
+  expect differences(renamed(original, "urban"), renamed(restated, "urban"))
+    == differences(original, restated)
+  expect differences(original, moved(original, "Corby", 2025, "city")) == [0, 0, 0, -793.43]
+  expect differences(original, moved(original, "York", 2024, "north")) == [0, 1800, 2000, 0]
+}
+
+// The results of restatements on 2027-01-08, 2027-01-20 and today.
+fn in_turn(first: [Figures], second: [Figures], restated: [Figures]) -> Text {
+  both = [earlier("2027-01-20", second), earlier("2027-01-08", first)]
+  refusal(Inputs { ..example(), restated, today: date("2027-02-01"), earlier: both })
+}
+
+test "each year is compared with its results as they last stood" {
+  original = example().original
+  north = moved(original, "York", 2025, "north")
+  south = moved(original, "York", 2025, "south")
+  expect in_turn(north, north, south) == message(2025, "north", "south")
+  expect in_turn(north, south, south)
+    == "the restatement of 2027-01-20 would have been refused: {message(2025, "north", "south")}"
+
+  // York's peers join it, so none is left in the group that they were all in at first.
+  joined = moved(moved(north, "Leeds", 2025, "north"), "Derby", 2025, "north")
+  expect in_turn(north, each(north, joined), joined) == "accepted"
+}
