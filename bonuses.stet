@@ -55,6 +55,7 @@ pub fn restate(
   }
 
   claim if succeeds { refusals.spell_each_name_one_way(inputs) }
+  claim if succeeds { refusals.rename_no_group(inputs) }
   claim if fails problem { refusals.is_justified(problem, inputs) }
 
   // The statements do none of the harms that NOTES.md rules out.

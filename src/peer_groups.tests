@@ -4,7 +4,7 @@ import ../bonuses { Figures, Money, Name }
 import ./example { example, statements }
 import ./restating_again { earlier, refusal }
 import ./samples { date }
-import ./worlds { Inputs }
+import ./worlds { Inputs, World }
 
 fn regrouped(rows: [Figures], group_of: fn(Figures) -> Name) -> List<Figures> {
   rows.map(row => Figures { ..row, peer_group: group_of(row) })
@@ -70,4 +70,37 @@ test "each year is compared with its results as they last stood" {
   // York's peers join it, so none is left in the group that they were all in at first.
   joined = moved(moved(north, "Leeds", 2025, "north"), "Derby", 2025, "north")
   expect in_turn(north, each(north, joined), joined) == "accepted"
+}
+
+type Label = city | road | urban
+
+fn awards(inputs: Inputs) -> List<List<Money>> {
+  statements(inputs).map(statement => statement.awards.map(award => award.revised()))
+}
+
+test "if every hotel keeps its peers, new names for the groups are refused or change no award" (
+  world: World,
+  for_city: Label,
+  for_road: Label,
+) {
+  if for_city == for_road { return }
+  year = each(2024, 2026)
+  var inputs = World { ..world, gap: :complete }.inputs()
+  inputs.restated = regrouped(inputs.restated, row => {
+    first =
+      inputs.original.first_where(other => other.hotel == row.hotel and other.year == row.year)
+    first?.peer_group else panic("both sets have every row")
+  })
+
+  restated = regrouped(inputs.restated, row => {
+    label = if row.peer_group == "city" { for_city } else { for_road }
+    if row.year == year { label.name } else { row.peer_group }
+  })
+
+  found = awards(Inputs { ..inputs, restated }) catch _ {
+    expect restated != inputs.restated
+    return
+  }
+
+  expect found == awards(inputs)
 }

@@ -139,6 +139,37 @@ pub spec fn spell_each_name_one_way(inputs: Inputs) -> Bool {
     and have_one_spelling(peer_groups(inputs))
 }
 
+// No restatement, earlier or today's, gives a peer group a new name.
+pub spec fn rename_no_group(inputs: Inputs) -> Bool {
+  (every at, earlier in inputs.earlier {
+    keep_names(rows_given(inputs.original, inputs.earlier[..at]), earlier.results)
+  }) and keep_names(rows_given(inputs.original, inputs.earlier), inputs.restated)
+}
+
+// The last of these rows for a hotel and year is how it stands after these restatements.
+pub spec fn rows_given(original: [Figures], earlier: [EarlierRestatement]) -> [Figures] {
+  original + earlier.flat_map(one => one.results)
+}
+
+// Wherever a hotel changes group, some hotel stays in its old group or in its new one.
+pub spec fn keep_names(before: [Figures], after: [Figures]) -> Bool {
+  every row in after {
+    if group_in(before, row.hotel, row.year) is some(was) {
+      one_stays(was, row.year, before, after) or one_stays(row.peer_group, row.year, before, after)
+    }
+  }
+}
+
+pub spec fn one_stays(group: Str, year: Int, before: [Figures], after: [Figures]) -> Bool {
+  any row in after {
+    row.year == year and row.peer_group == group and group_in(before, row.hotel, year) == row.peer_group
+  }
+}
+
+pub spec fn group_in(rows: [Figures], hotel: Str, year: Int) -> Text? {
+  rows.last_where(row => row.is_for(hotel, year))?.peer_group
+}
+
 spec fn managers(inputs: Inputs) -> [Text] {
   inputs.tenures.map(tenure => tenure.manager) + inputs.plan.protected
 }
