@@ -34,6 +34,9 @@ Rules 1 to 8 and rule 12 hold for every restatement, taking the earlier ones as 
   hotel, so it counts only those days.
 - Both sets of results list the same hotels and years, once each. Any other column may be corrected,
   including the budget and the peer group.
+- A restatement is refused as a rename if a hotel changes group, and no hotel stays in either its old
+  group or its new one. Each year is compared with its results as they last stood, and an earlier
+  restatement is refused by its day. Any other mistake in the inputs is reported first.
 - A hotel that misses a hurdle is still ranked, and so is one that has no manager.
 - An award's three parts, and the target for part of a year, are each rounded to the nearest cent,
   with half a cent rounded up.

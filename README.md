@@ -132,7 +132,9 @@ if they're still there) and a yearly `target_bonus`, which is shared out by days
 or a target can be up to a trillion.
 
 Spell each manager, hotel and peer group in one way, in all the files. Two spellings that look the
-same, or that would but for their capitals, are refused. Two mistakes can't be caught:
+same, or that would but for their capitals, are refused. So is a restatement that renames a peer
+group: one in which a hotel changes group, and none stays in its old group or its new one. Two
+mistakes can't be caught:
 
 - Any other slip in a name, such as a missing accent or a look-alike letter from another alphabet,
   makes a different name. It can split a manager's awards, or a peer group's ranks, with no warning.
@@ -182,9 +184,10 @@ earlier restatements. src/rules.stet, src/harms.stet and src/refusals.stet have 
   cash and writes nothing off, and every cent is still accounted for. With no notice, it spares
   nothing. That `spared` is the amount that was moved is only tested.
 - **A refusal names a mistake that the inputs really have.** Overlapping tenures, rows that don't
-  match, unknown protected names and two spellings that look the same or differ only in capitals are
-  always refused. So is an earlier restatement that has a wrong day or wrong years, or that had such
-  a mistake on its day. Which spellings those are, and when a total is too large, are only tested.
+  match, unknown protected names, renamed peer groups and two spellings that look the same or differ
+  only in capitals are always refused. So is an earlier restatement that has a wrong day or wrong
+  years, or that had such a mistake on its day. Which spellings those are, and when a total is too
+  large, are only tested.
 
 Those rules have two gaps:
 

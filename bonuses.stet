@@ -15,6 +15,7 @@ import ./src/earlier as earlier_ones { by_day }
 import ./src/explain as wording
 import ./src/harms
 import ./src/notice
+import ./src/peer_groups
 import ./src/plan as plans
 import ./src/problem
 import ./src/refusals
@@ -55,7 +56,7 @@ pub fn restate(
   }
 
   claim if succeeds { refusals.spell_each_name_one_way(inputs) }
-  claim if succeeds { refusals.rename_no_group(inputs) }
+  claim if succeeds { refusals.rename_no_group(original, inputs.earlier, restated) }
   claim if fails problem { refusals.is_justified(problem, inputs) }
 
   // The statements do none of the harms that NOTES.md rules out.
@@ -77,6 +78,9 @@ pub fn restate(
 
   in_order = earlier_ones.in_order(plan, original, tenures, today, earlier)
   found = reopening.restate(plan, original, restated, tenures, today, in_order)
+
+  // This comes last, since a slip in capitals or a missing row has a more helpful message.
+  peer_groups.refuse_renames(original, in_order, restated)
   proof harms.none_is_done(found, inputs)
   found
 }

@@ -182,6 +182,17 @@ test "a slip in capitals doesn't make a new peer group" with scenarios {
   })
 }
 
+test "a renamed peer group is refused, and a change of capitals is still called that"
+    with scenarios {
+  with_example(() => {
+    message =
+      "a hotel moves from the peer group 'city' to 'urban' for 2024, and none stays in either."
+        + " If the group was renamed, use one name in all the files"
+    expect_refusal("restated.csv", "city", "urban", message)
+    expect_refusal("restated.csv", "city", "City", "{capitals_message}: 'city' and 'City'")
+  })
+}
+
 test "a slip in capitals doesn't make a new manager" with scenarios {
   with_example(() => {
     expect_refusal(

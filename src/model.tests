@@ -370,10 +370,11 @@ pub fn acceptable(saga: Saga) -> Inputs {
   var inputs = Inputs { ..all, earlier: [] }
   for then in all.earlier {
     inputs.earlier.push(then)
-    if not wrong_days(inputs).is_empty() { _ = inputs.earlier.pop() }
+    is_rename = inputs.earlier.any(one => not inputs.on_day_of(one).renamed_years().is_empty())
+    if is_rename or not wrong_days(inputs).is_empty() { _ = inputs.earlier.pop() }
   }
 
-  inputs
+  inputs.without_renames()
 }
 
 test "awards and settlements match the model after earlier restatements" (saga: Saga) {
@@ -393,6 +394,9 @@ test "an earlier restatement is refused, by its day, just when the model refuses
     expect actual(inputs) fails problem and wrong.any(day => problem.text().contains("{day}"))
   } else if not missing.is_empty() {
     expect actual(inputs) fails :missing_year(year) and missing.has(year)
+  } else if inputs.calls().any(call => not call.renamed_years().is_empty()) {
+    expect actual(inputs) fails :renamed_group(_, _, _)
+      | :earlier_refused(_, :renamed_group(_, _, _))
   } else {
     expect actual(inputs) == expected(inputs)
   }

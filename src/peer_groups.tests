@@ -1,6 +1,6 @@
 // Most tests start from the inputs in example/, and change the original results' peer groups.
 
-import ../bonuses { Figures, Money, Name }
+import ../bonuses { Money, Name }
 import ./example { example, statements }
 import ./restating_again { earlier, refusal }
 import ./samples { date }
@@ -103,4 +103,27 @@ test "if every hotel keeps its peers, new names for the groups are refused or ch
   }
 
   expect found == awards(inputs)
+}
+
+test "a series of moves is refused just when the model finds a rename, and for its day and year" (
+  moves: [[Label?; 8]; 2],
+) {
+  var inputs = Inputs { ..example(), restated: example().original, today: date("2027-02-01") }
+  for step, labels in moves {
+    if step > 0 { inputs.earlier.push(earlier("2027-01-08", inputs.restated)) }
+    for at, edit row in inputs.restated {
+      if labels[at] is some(label) { row.peer_group = label.name }
+    }
+  }
+
+  [first, second] = inputs.calls().map(call => call.renamed_years()) else panic("there are two")
+  if not first.is_empty() {
+    expect statements(inputs) fails :earlier_refused(day, :renamed_group(year, _, _))
+      and day == date("2027-01-08")
+      and first.has(year)
+  } else if not second.is_empty() {
+    expect statements(inputs) fails :renamed_group(year, _, _) and second.has(year)
+  } else {
+    expect refusal(inputs) == "accepted"
+  }
 }

@@ -14,6 +14,7 @@ pub type Problem =
   | unknown_protected_manager(name: Text)
   | lookalike_names(first: Text, second: Text)
   | different_capitals(first: Text, second: Text)
+  | renamed_group(year: Int, from: Text, to: Text)
   | total_too_large
   | earlier_not_before_today(day: Date, today: Date)
   | earlier_on_same_day(day: Date)
@@ -38,6 +39,9 @@ Problem is Shown {
         "two names look the same but are spelled differently: {coded(first)} and {coded(second)}"
       :different_capitals(first, second) =>
         "a name is spelled in two ways, with different capitals: '{first}' and '{second}'"
+      :renamed_group(year, from, to) =>
+        "a hotel moves from the peer group '{from}' to '{to}' for {year}, and none stays in either."
+          + " If the group was renamed, use one name in all the files"
       :total_too_large => "the awards add up to more than an amount can hold"
       :earlier_not_before_today(day, today) =>
         "the earlier restatement of {day} isn't before the one of {today}"

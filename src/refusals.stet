@@ -12,7 +12,9 @@ import ./tenures { is_overlap, never_overlap }
 
 // The inputs really have the mistake that the problem names.
 pub spec fn is_justified(problem: Problem, inputs: Inputs) -> Bool {
-  is_todays_mistake(problem, inputs) or is_earlier_mistake(problem, inputs)
+  is_todays_mistake(problem, inputs)
+    or is_earlier_mistake(problem, inputs)
+    or is_any_rename(problem, inputs.original, inputs.earlier, inputs.restated)
 }
 
 // This doesn't say how large a total has to be to be refused, which is only tested.
@@ -38,7 +40,8 @@ pub spec fn is_todays_mistake(problem: Problem, inputs: Inputs) -> Bool {
       or are_lookalikes(problem, hotels(inputs))
       or are_lookalikes(problem, peer_groups(inputs))
     :total_too_large => true
-    :earlier_not_before_today(_, _)
+    :renamed_group(_, _, _)
+      | :earlier_not_before_today(_, _)
       | :earlier_on_same_day(_)
       | :earlier_lacks_year(_, _)
       | :earlier_has_extra_year(_, _)
@@ -140,10 +143,36 @@ pub spec fn spell_each_name_one_way(inputs: Inputs) -> Bool {
 }
 
 // No restatement, earlier or today's, gives a peer group a new name.
-pub spec fn rename_no_group(inputs: Inputs) -> Bool {
-  (every at, earlier in inputs.earlier {
-    keep_names(rows_given(inputs.original, inputs.earlier[..at]), earlier.results)
-  }) and keep_names(rows_given(inputs.original, inputs.earlier), inputs.restated)
+pub spec fn rename_no_group(
+  original: [Figures],
+  earlier: [EarlierRestatement],
+  restated: [Figures],
+) -> Bool {
+  (every at, one in earlier { keep_names(rows_given(original, earlier[..at]), one.results) })
+    and keep_names(rows_given(original, earlier), restated)
+}
+
+// Today's restatement, or an earlier one on the day that the problem names, really has that rename.
+pub spec fn is_any_rename(
+  problem: Problem,
+  original: [Figures],
+  earlier: [EarlierRestatement],
+  restated: [Figures],
+) -> Bool {
+  is_rename(problem, rows_given(original, earlier), restated) or any at, one in earlier {
+    problem is :earlier_refused(day, cause)
+      and day == one.day
+      and is_rename(cause, rows_given(original, earlier[..at]), one.results)
+  }
+}
+
+pub spec fn is_rename(problem: Problem, before: [Figures], after: [Figures]) -> Bool {
+  problem is :renamed_group(year, from, to)
+    and (any row in after {
+      row.year == year and row.peer_group == to and group_in(before, row.hotel, year) == from
+    })
+    and not one_stays(from, year, before, after)
+    and not one_stays(to, year, before, after)
 }
 
 // The last of these rows for a hotel and year is how it stands after these restatements.
@@ -162,7 +191,9 @@ pub spec fn keep_names(before: [Figures], after: [Figures]) -> Bool {
 
 pub spec fn one_stays(group: Str, year: Int, before: [Figures], after: [Figures]) -> Bool {
   any row in after {
-    row.year == year and row.peer_group == group and group_in(before, row.hotel, year) == row.peer_group
+    row.year == year
+      and row.peer_group == group
+      and group_in(before, row.hotel, year) == row.peer_group
   }
 }
 

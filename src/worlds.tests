@@ -213,7 +213,38 @@ pub fn World.inputs(self) -> Inputs {
     restated: @rows(@cells.map(cell => cell.after else cell.before)).reversed(),
     tenures,
     today: date(@today.text),
+  }.without_renames()
+}
+
+// Today's results, with one hotel back in its group in any year in which all of them would move.
+// With only two groups, that's just when a restatement is refused as a rename.
+pub fn Inputs.without_renames(take self) -> Inputs {
+  before = @latest().filter(row => row.hotel == "H0")
+  for year in @renamed_years() {
+    was = before.first_where(row => row.year == year) else panic("every hotel has a row")
+    for edit row in @restated {
+      if row.hotel == "H0" and row.year == year { row.peer_group = was.peer_group }
+    }
   }
+
+  self
+}
+
+// The years in which a hotel changes group, and none stays in its old group or its new one.
+pub fn Inputs.renamed_years(self) -> List<Int> {
+  var years = List<Int>()
+  for year in 2024..=2026 {
+    moves = @latest().filter(row => row.year == year).filter_map(was => {
+      now = try @restated.first_where(row => row.year == year and row.hotel == was.hotel)
+      (was.peer_group, now.peer_group)
+    })
+
+    if moves.any(((from, to)) => not moves.has((from, from)) and not moves.has((to, to))) {
+      years.push(year)
+    }
+  }
+
+  years
 }
 
 fn World.rows(self, reported: [Reported]) -> List<Figures> {
