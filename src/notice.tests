@@ -1,7 +1,7 @@
 // Most tests start from the inputs in example/, with 60 days' notice. Today is 2027-02-01, which is
 // 58 days before a pay day.
 
-import ../bonuses { Figures, GuestScore, Instalment, Statement, explain }
+import ../bonuses { Figures, GuestScore, Instalment, Schedule, Statement, explain }
 import ./example { example, statements }
 import ./restating_again { add_2026, again, earlier, set_score }
 import ./samples { date }
@@ -116,6 +116,33 @@ test "a rise that's set against a write-off doesn't lower the next payment" {
     "    +1,200.00  set against what was written off before",
     "    Spared for short notice: 480.00, taken from later portions instead.",
   ]
+}
+
+// Amir is up 1,200, and all of it is set against his write-off.
+fn amirs_rise(days: NoticeDays, schedule: Schedule) -> Statement {
+  var inputs = again()
+  inputs.plan.notice_days = days
+  inputs.plan.schedule = schedule
+  add_2026(edit inputs)
+  set_score(edit inputs.restated, "Leeds", 2026, 9)
+  amir = statements(inputs)[0]
+  expect amir.difference() == 1200 and amir.settlement.set_against_write_off == 1200
+  amir
+}
+
+test "a later portion gives up its rise to spare another, even if it's due soon itself" {
+  schedule = [
+    Instalment { months_after_year_end: 3, percent: 60 },
+    Instalment { months_after_year_end: 9, percent: 40 },
+  ]
+  amir = amirs_rise(each(241, 242, 365), schedule)
+  expect listed(amir)
+    == ["2026 Leeds 2027-03-31: 1440.00 to 1440.00", "2026 Leeds 2027-09-30: 960.00 to 960.00"]
+  expect amir.settlement.spared == 480
+
+  quarters = [3, 6, 9, 12].map(months => Instalment { months_after_year_end: months, percent: 25 })
+  quarterly = amirs_rise(365, quarters)
+  expect amounts(quarterly) == [600, 600, 600, 600] and quarterly.settlement.spared == 600
 }
 
 // Goes back to the original results, some time after the restatement `first`.
