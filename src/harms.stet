@@ -170,14 +170,18 @@ pub spec fn changes_nothing_if_repeated(statement: Statement, inputs: Inputs) ->
   }
 }
 
-// A payment that's due within the notice is lowered only if no later one has anything left.
+// A payment that's due within the notice is lowered only if none on a later day is raised, and none
+// beyond the notice has anything left.
 pub spec fn gives_fair_notice(statement: Statement, inputs: Inputs) -> Bool {
   portions = statement.settlement.portions
   today = inputs.today.day_number()
   end = today + inputs.plan.notice_days
   every soon in portions {
     if today <= soon.due.day_number() < end and soon.after < soon.before {
-      every later in portions { later.due.day_number() < end or later.after == 0 }
+      every later in portions {
+        (later.due.day_number() <= soon.due.day_number() or later.after <= later.before)
+          and (later.due.day_number() < end or later.after == 0)
+      }
     }
   }
 }
