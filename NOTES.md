@@ -1,11 +1,7 @@
 # Notes
 
 ## Open questions about the spec
-1. **What if the later portions can't cover what would be spared?** Asking for cash would break rule
-   3, and writing it off would break rule 12. So only as much is spared as they can cover, and the
-   rest of the cut stays on portions that are due soon, with no notice. The portion that's first in
-   the statement's table is spared first. Back pay isn't cut further to spare more.
-2. **Should spared cash be reclaimable on the award that covered it?** Say one award's portion is
+1. **Should spared cash be reclaimable on the award that covered it?** Say one award's portion is
    spared and paid, another's later portion is cut instead, and then that other award falls too. As
    with any portion that was cut for another award, the cut part can't be cut again and isn't cash
    to reclaim. So the later restatement can write off more than it would have with no notice.
@@ -63,9 +59,13 @@ Rules 1 to 8 and rule 12 hold for every restatement, taking the earlier ones as 
   each, the portion that's due soonest goes first. Back pay counts as a portion that's due today.
 - A portion is due soon if it's due fewer than the plan's `notice_days` after the restatement's day.
   Once the cuts for falls and for an earlier write-off are worked out, it's spared: it goes back up
-  to the amount that it had before. What's spared comes out of the manager's portions that aren't
-  due soon, from any award, in the order of the statement's table, and is never more than they hold.
-- Back pay, and a rise in a portion that's due soon, are neither spared nor cut to spare another.
+  to the amount that it had before.
+- What's spared from a portion comes out of those due on a later day, from any award, in the order of
+  the statement's table. One that isn't due soon gives up to all that it holds, and one that is gives
+  only what it holds above its amount before.
+- Only as much is spared as those can give, and the portion that's first in the table is spared
+  first. The rest of the cut stays, with no notice. Back pay is neither spared nor cut to spare
+  another, and a rise isn't spared.
 - Each earlier restatement gave the same notice, counted from its own day.
 - Results are for whole calendar years, from the plan's first, and each has to be over.
 - A year that someone worked may be left out of the results if all of its payments have been made.

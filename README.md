@@ -71,8 +71,10 @@ That also goes for a rise that's set against a write-off. Back pay, and anything
 restatement adds, isn't spared. Each earlier restatement gave the same notice, from its own day, so
 adding or changing the setting also changes what they're taken to have cut.
 
-Only as much is spared as the portions beyond the notice period can cover. So a portion that's due
-soon can still be cut, even while the manager gets back pay or another portion in that period rises.
+What's spared comes out of portions that are due on a later day. One that's due soon itself gives
+only what it holds above its amount before. Only as much is spared as those can give, so a portion
+that's due soon can still be cut, even while the manager gets back pay, or a portion that's due no
+later rises.
 
 ## The library
 
@@ -178,8 +180,9 @@ earlier restatements. src/rules.stet, src/harms.stet and src/refusals.stet have 
 - **Restating to the same results as last time changes nothing.** No award or portion changes, and
   nothing is repaid, written off or set against a write-off.
 - **Notice changes no award.** A manager's awards, before and after, are the same for any notice.
-- **Portions beyond the notice period go first.** A portion that's due within that period ends below
-  what it had only if all of the manager's portions beyond it have gone to zero.
+- **Later portions go first.** A portion that's due within the notice period ends below what it had
+  only if all of the manager's portions beyond that period have gone to zero, and none that's due on
+  a later day has risen.
 - **What's spared is recovered in the same statement.** A statement that spares anything asks for no
   cash and writes nothing off, and every cent is still accounted for. With no notice, it spares
   nothing. That `spared` is the amount that was moved is only tested.

@@ -24,7 +24,9 @@ pub spec fn still_to_pay(portions: [Portion]) -> Money { portions.sum(portion =>
 pub spec fn was_to_pay(portions: [Portion]) -> Money { portions.sum(portion => portion.before) }
 
 pub spec fn none_is_negative(portions: [Portion]) -> Bool {
-  every portion in portions { portion.after >= 0 and portion.rise >= 0 }
+  every portion in portions {
+    portion.before >= 0 and portion.rise >= 0 and portion.after >= 0
+  }
 }
 
 // The portions with their cuts blanked out, to compare them before and after a cut.
@@ -48,6 +50,12 @@ pub proof fn cuts_lose_no_portion(uncut: [Portion], cut: [Portion]) {
 
 pub spec fn none_has_grown(portions: [Portion]) -> Bool {
   every portion in portions { portion.after <= portion.before + portion.rise }
+}
+
+pub spec fn are_by_due_date(portions: [Portion]) -> Bool {
+  every j in 0..portions.size {
+    every i in 0..j { portions[i].due <= portions[j].due }
+  }
 }
 
 // One award, as it was first made or as the earlier restatements left it.
@@ -248,7 +256,7 @@ pub fn reduce(edit portions: List<Portion>, amount: Money) -> Money {
 
   claim result == max(amount - still_to_pay(old portions), 0)
   claim still_to_pay(portions) == max(still_to_pay(old portions) - amount, 0)
-  claim none_is_negative(portions)
+  claim none_is_negative(portions) and are_by_due_date(portions)
   claim if none_has_grown(old portions) { none_has_grown(portions) }
   claim is_permutation(ignoring_cuts(portions), ignoring_cuts(old portions))
   claim was_to_pay(portions) == was_to_pay(old portions)

@@ -2,7 +2,7 @@
 
 part proofs/harms, proofs/notice, proofs/protection, proofs/repeats
 
-import time { Year }
+import time { Date, Year }
 import ./accounts { Account, lists_payments_to_come, recent_cash, still_to_pay, was_to_pay }
 import ./awards { Assessment, Award }
 import ./plan { Plan }
@@ -179,7 +179,7 @@ pub spec fn gives_fair_notice(statement: Statement, inputs: Inputs) -> Bool {
   every soon in portions {
     if today <= soon.due.day_number() < end and soon.after < soon.before {
       every later in portions {
-        (later.due.day_number() <= soon.due.day_number() or later.after <= later.before)
+        (later.due <= soon.due or later.after <= later.before)
           and (later.due.day_number() < end or later.after == 0)
       }
     }

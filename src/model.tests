@@ -281,20 +281,24 @@ fn cut(edit portions: List<Portion>, amount: Money) -> Money {
   left
 }
 
-// Goes down the table, and tops up each portion that's due soon with what it can cut from the later
-// ones. It returns the total.
+// Goes down the table, and tops up each portion that's due soon with what it can cut from those due
+// on a later day. It returns the total.
 fn spare(inputs: Inputs, edit portions: List<Portion>) -> Money {
   end = inputs.today.plus_days(inputs.plan.notice_days) else panic("it's within the calendar")
-  var soon = portions.filter(portion => portion.due < end).sorted_by(portion => portion.due)
-  var later = portions.filter(portion => portion.due >= end), spared: Money = 0
-  for edit portion in soon {
-    if portion.after >= portion.before { continue }
-    kept = portion.before - cut(edit later, portion.before - portion.after)
-    spared += kept - portion.after
-    portion.after = kept
+  portions.sort_by(portion => portion.due)
+  var spared: Money = 0
+  for soon in 0..portions.size {
+    for later in 0..portions.size {
+      if portions[soon].due >= end or portions[later].due <= portions[soon].due { continue }
+      kept: Money = if portions[later].due < end { portions[later].before } else { 0 }
+      moved = min(portions[soon].before - portions[soon].after, portions[later].after - kept)
+      if moved <= 0 { continue }
+      portions[soon].after += moved
+      portions[later].after -= moved
+      spared += moved
+    }
   }
 
-  portions = soon + later
   spared
 }
 

@@ -115,12 +115,14 @@ test "notice only moves what was spared from sooner portions to later ones" (wor
     for row, portion in settled.portions {
       other = unspared.portions[row]
       expect Portion { ..portion, after: other.after } == other
-      if inputs.today.through(portion.due).size <= inputs.plan.notice_days {
-        expect other.after <= portion.after <= max(other.after, portion.before)
+      is_due_soon = inputs.today.through(portion.due).size <= inputs.plan.notice_days
+      if portion.after > other.after {
+        expect is_due_soon and portion.after <= portion.before
         gained += portion.after - other.after
-      } else {
-        expect 0 <= portion.after <= other.after
+      } else if portion.after < other.after {
         lost += other.after - portion.after
+        expect portion.after >= if is_due_soon { portion.before } else { 0 }
+        expect lost <= gained and not portion.is_back_pay
       }
     }
 

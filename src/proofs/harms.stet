@@ -113,4 +113,17 @@ proof fn nothing_is_counted_twice(statement: Statement, inputs: Inputs) {
 proof fn notice_is_given(statement: Statement, inputs: Inputs) {
   require statement.is_under(inputs.plan, inputs.earlier_days(), inputs.today)
   claim gives_fair_notice(statement, inputs) and recovers_what_is_spared(statement, inputs)
+
+  portions = statement.settlement.portions
+  prove every soon in portions {
+    every later in portions {
+      (later.due <= soon.due) == (later.due.day_number() <= soon.due.day_number())
+    }
+  } by {
+    days_are_in_order(later.due, soon.due)
+  }
+}
+
+proof fn days_are_in_order(a: Date, b: Date) {
+  claim (a <= b) == (a.day_number() <= b.day_number())
 }
