@@ -23,7 +23,7 @@ fn york_scores(score: GuestScore, take inputs: Inputs = with_notice()) -> Inputs
 }
 
 // Both sets of results gain 2026, with the original figures for 2025.
-fn with_2026() -> Inputs {
+pub fn with_2026() -> Inputs {
   var inputs = with_notice()
   rows = inputs.original.filter(row => row.year == 2025)
   inputs.original += rows.map(row => Figures { ..row, year: 2026 })
@@ -197,15 +197,6 @@ test "back pay isn't cut to spare a portion, even if there's no later one" {
   set_score(edit inputs.restated, "York", 2024, 9)
   expect listed(chloe(inputs))
     == ["2024 York 2027-02-01: 0.00 to 1000.00", "2025 York 2027-03-31: 4400.00 to 3400.00"]
-}
-
-// This is NOTES.md's second open question.
-test "a portion that was cut to spare another award's isn't cash to reclaim later" {
-  first = york_scores(7.5, with_2026())
-  var inputs = Inputs { ..undoing(first, "2027-04-01"), restated: first.restated }
-  set_score(edit inputs.restated, "York", 2026, 6.9)
-  expect chloe(inputs).settlement.cash_reclaimed == 6600
-  expect chloe(inputs).settlement.written_off == 800
 }
 
 test "notice can run past the end of the calendar" {

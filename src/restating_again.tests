@@ -31,7 +31,7 @@ pub fn add_2026(edit inputs: Inputs) {
 }
 
 // The change in portions, the cash to repay, the new write-off and what's set against older ones.
-fn totals(statement: Statement) -> List<Money> {
+pub fn totals(statement: Statement) -> List<Money> {
   settled = statement.settlement
   [
     statement.change_in_portions(),
@@ -76,12 +76,12 @@ test "a protected manager bears their own later correction, and keeps their prot
     == ["2024: 2000.00 on 2027-03-31", "2025: 1200.00 on 2027-03-31", "2025: 2200.00 on 2028-03-31"]
 }
 
-test "a portion that was cut for another award is neither cut again nor counted as cash" {
+test "a portion that was cut for another award isn't cut again, but reopens the cash that it covered" {
   var inputs = again()
   set_score(edit inputs.restated, "Leeds", 2025, 6.9)
   inputs.today = date(each("2027-02-01", "2027-03-31"))
   expect statements(inputs)[0].difference() == -2400
-  expect totals(statements(inputs)[0]) == [0, 1440, 960, 0]
+  expect totals(statements(inputs)[0]) == [0, 2400, 0, 0]
 
   add_2026(edit inputs)
   inputs.today = date("2027-04-01")

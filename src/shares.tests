@@ -1,0 +1,36 @@
+// Each test starts from the inputs in example/. In an earlier restatement, one award's portion is
+// cut for another's sake. Today, the cut portion's own award falls.
+
+import ../bonuses { GuestScore, Money, NoticeDays }
+import ./example { example, statements }
+import ./notice { with_2026 }
+import ./restating_again { earlier, set_score, totals }
+import ./samples { date }
+import ./worlds { Inputs }
+
+// York's guest score for 2025 was corrected on 2027-02-01, and nothing more has changed.
+fn after_2025(score: GuestScore, notice_days: NoticeDays, today: Str) -> Inputs {
+  var inputs = with_2026()
+  inputs.plan.notice_days = notice_days
+  set_score(edit inputs.restated, "York", 2025, score)
+  Inputs { ..inputs, today: date(today), earlier: [earlier("2027-02-01", inputs.restated)] }
+}
+
+// Chloe's settlement, if York misses the hurdle for guests in these years.
+fn missing_hurdle(take inputs: Inputs, years: [Int]) -> List<Money> {
+  for year in years { set_score(edit inputs.restated, "York", year, 6) }
+  totals(statements(inputs)[2])
+}
+
+test "cash that a portion covered can be reclaimed when that portion's award falls" {
+  inputs = after_2025(6, 0, each("2027-02-02", "2027-03-31"))
+  expect missing_hurdle(inputs, [2026]) == [-6000, 5000, 0, 0]
+}
+
+test "covered cash is too old once its own payment is" {
+  expect missing_hurdle(after_2025(6, 0, "2027-04-01"), [2026]) == [-4400, 1600, 5000, 0]
+}
+
+test "cash that was spared can be reclaimed when the cut portion's award falls" {
+  expect missing_hurdle(after_2025(7.5, 60, "2027-04-01"), [2026]) == [-3600, 7400, 0, 0]
+}
