@@ -6,10 +6,11 @@ import ../bonuses { explain }
 import ./example { statements }
 import ./model { acceptable }
 import ./schedule { payments }
-import ./worlds { Inputs, Person, Saga, World }
+import ./worlds { Career, Inputs, Person, Saga, World }
 
 data Payroll {
   received: List<Payment> = [],
+  unrepaid: List<Payment> = [],  // What's left of those, if the oldest that can be is repaid first.
   to_come: List<Payment> = [],
   repaid: Money = 0,
   written_off: Money = 0,
@@ -21,27 +22,43 @@ fn statement_of(person: Person, inputs: Inputs) -> Statement? {
   statements(inputs).first_where(statement => statement.manager == person.name)
 }
 
-test "nothing is paid or taken twice, over all restatements" (saga: Saga, person: Person) {
+fn follow(inputs: Inputs, person: Person) {
   var payroll = Payroll {}
-  for call in acceptable(saga).calls() {
+  for call in inputs.calls() {
     statement = statement_of(person, call) else continue
     for award in statement.awards.filter(award => award.earlier.is_empty()) {
       payroll.to_come += payments(call.plan.schedule, award.posting.year, award.original.total())
     }
 
-    payroll.received += payroll.to_come.filter(payment => payment.due < call.today)
+    paid = payroll.to_come.filter(payment => payment.due < call.today)
+    payroll.received += paid
+    payroll.unrepaid += paid
     payroll.to_come.retain(payment => payment.due >= call.today)
 
-    // It starts from the portions that were left, and asks only for recent cash that they still
-    // have.
+    // It starts from the portions that were left.
     settled = statement.settlement
     was = settled.portions.filter(portion => not portion.is_back_pay)
     expect was.map(portion => (portion.due, portion.before)).sorted()
       == payroll.to_come.map(payment => (payment.due, payment.amount)).sorted()
-    limit = call.plan.reclaim_within_months
-    recent = payroll.received.filter(payment => payment.is_within(limit, call.today))
-    expect settled.cash_reclaimed <= min(total(recent), total(payroll.received) - payroll.repaid)
     expect statement.repaid_earlier == payroll.repaid
+
+    // It asks only for recent cash that they still have, and writes nothing off if it's all recent.
+    limit = call.plan.reclaim_within_months
+    var to_repay = settled.cash_reclaimed
+    payroll.unrepaid.sort_by(payment => payment.due)
+    for edit payment in payroll.unrepaid {
+      if not payment.is_within(limit, call.today) { continue }
+      repaid = min(to_repay, payment.amount)
+      payment.amount -= repaid
+      to_repay -= repaid
+    }
+
+    expect to_repay == 0
+    if payroll.received.all(
+      payment => payment.amount == 0 or payment.is_within(limit, call.today)
+    ) {
+      expect settled.written_off == 0
+    }
 
     payroll.to_come =
       settled.portions.map(portion => Payment { due: portion.due, amount: portion.after })
@@ -52,6 +69,16 @@ test "nothing is paid or taken twice, over all restatements" (saga: Saga, person
     expect total(payroll.received) - payroll.repaid + total(payroll.to_come)
       == statement.revised() + payroll.written_off
   }
+}
+
+test "nothing is paid or taken twice, over all restatements" (saga: Saga, person: Person) {
+  follow(acceptable(saga), person)
+}
+
+test "over a career, only old payments cause a write-off, and only recent ones are reclaimed" (
+  career: Career,
+) {
+  follow(career.inputs(), :ann)
 }
 
 test "restating to the same results as last time changes no amount" (saga: Saga, days: u8) {

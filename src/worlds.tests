@@ -6,7 +6,7 @@ import ./notice { NoticeDays }
 import ./plan { Plan }
 import ./restatement { EarlierRestatement }
 import ./results { Budget, Figures, Measure, Profit }
-import ./samples { date }
+import ./samples { date, figures, sample_plan, tenure }
 import ./schedule { Instalment, Months, Schedule, Share }
 import ./tenures { Target, Tenure }
 import ./terms { GuestBand, Hurdles, ProfitBand, RankBand, Rate, Terms }
@@ -165,7 +165,7 @@ pub fn Saga.inputs(self) -> Inputs {
       match change {
         :kept => {}
         :undone => reported[at] = @world.cells[at].before
-        :corrected(figures) => reported[at] = figures
+        :corrected(corrected) => reported[at] = corrected
       }
     }
 
@@ -181,6 +181,72 @@ pub fn Saga.inputs(self) -> Inputs {
   }
 
   inputs
+}
+
+// One manager's awards, restated again and again within a few months. Few sagas cut a portion and
+// then lower its award while the cash is still in time, and most careers do.
+pub data Career {
+  first: [Form; 3],
+  steps: [Step; 5],
+  split: Split,
+  waits: [Soon; 3],
+  limit: Soon,
+  notice: Warning,
+  is_protected: Bool,
+}
+
+// How Ann's hotel did in one year, and whether its rival beat it.
+data Form { reviews: Reviews, is_on_budget: Bool, is_beaten: Bool }
+data Step { pause: Pause, changes: [Form?; 3] }
+
+table Pause | days: Int {
+  day       | 1
+  month     | 31
+  spring    | 82
+  half_year | 183
+}
+
+table Soon | months: Months {
+  spring   | 3
+  autumn   | 9
+  year     | 12
+  second   | 15
+  third    | 27
+  decade   | 120
+}
+
+pub fn Career.inputs(self) -> Inputs {
+  var forms = @first, day = date("2027-01-07"), earlier = List<EarlierRestatement>()
+  for step in @steps {
+    for at, change in step.changes { forms[at] = change else forms[at] }
+    day = day.plus_days(step.pause.days) else panic("a career lasts a few years")
+    earlier.push(EarlierRestatement { day, results: rivals(forms) })
+  }
+
+  last = earlier.pop() else panic("a career has steps")
+  Inputs {
+    plan: Plan {
+      ..sample_plan(if @is_protected { ["ann"] } else { [] }),
+      schedule: schedule_of(@split, @waits.map(wait => wait.months)),
+      reclaim_within_months: @limit.months,
+      notice_days: @notice.days,
+    },
+    original: rivals(@first),
+    restated: last.results,
+    tenures: [tenure("ann", "H0", to: "2026-12-31")],
+    today: last.day,
+    earlier,
+  }
+}
+
+fn rivals(forms: [Form]) -> List<Figures> {
+  var rows = List<Figures>()
+  for at, form in forms {
+    rows.push(figures("H0", if form.is_on_budget { 1000 } else { 850 }, form.reviews.score, 2024 + at))
+    rows.push(figures("H1", if form.is_beaten { 1200 } else { 800 }, year: 2024 + at))
+  }
+
+  rows
 }
 
 // The arguments of one call of `restate`.
@@ -204,7 +270,7 @@ pub fn World.inputs(self) -> Inputs {
     plan: Plan {
       first_year: 2024,
       terms: @rules.terms(),
-      schedule: @rules.schedule(),
+      schedule: schedule_of(@rules.split, @rules.waits.map(wait => wait.months)),
       reclaim_within_months: @rules.limit.months,
       protected: protected.map(person => person.name),
       notice_days: @rules.notice.days,
@@ -314,10 +380,10 @@ fn Rules.terms(self) -> Terms {
 }
 
 // The instalments aren't in order, and two may be due on one day.
-fn Rules.schedule(self) -> Schedule {
-  List.filled_by(@split.shares.size, at => Instalment {
-    months_after_year_end: @waits[at].months,
-    percent: @split.shares[at],
+fn schedule_of(split: Split, waits: [Months]) -> Schedule {
+  List.filled_by(split.shares.size, at => Instalment {
+    months_after_year_end: waits[at],
+    percent: split.shares[at],
   })
 }
 
