@@ -1,10 +1,11 @@
 # Notes
 
 ## Open questions about the spec
-1. **Should spared cash be reclaimable on the award that covered it?** Say one award's portion is
-   spared and paid, another's later portion is cut instead, and then that other award falls too. As
-   with any portion that was cut for another award, the cut part can't be cut again and isn't cash
-   to reclaim. So the later restatement can write off more than it would have with no notice.
+1. **May the award that a spared payment is paid on still reclaim all of it?** Rule 14 lets only one
+   award reclaim the spared part, and it has already been recovered once, from the other award's
+   portion. So, like covered cash, it counts only toward that other award, even if that never falls.
+   Say 800.00 of a payment of 2,200.00 was spared in this way. If its own award then falls to nothing,
+   that can reclaim 1,400.00 of it, and not 2,200.00.
 
 ## Rules that must always hold
 1. Hotels with equal results get equal rank.
@@ -21,6 +22,8 @@
 10. Restating to the same results as last time changes no amount for anyone.
 11. Notice changes no award.
 12. What's spared for short notice is still recovered, and never written off.
+13. Nothing is written off while all of a manager's payments are within the time limit.
+14. Nobody is asked for more cash than they were really paid within the limit and haven't repaid.
 
 Rules 1 to 8 and rule 12 hold for every restatement, taking the earlier ones as given.
 
@@ -42,11 +45,19 @@ Rules 1 to 8 and rule 12 hold for every restatement, taking the earlier ones as 
 - The time limit shields only cash. So an overpayment that's too old to reclaim still reduces the
   manager's unpaid portions of any year, after those have covered what could be reclaimed. It never
   raises the cash that's asked for.
-- Once an award's own portions are gone, the rest of its fall can be reclaimed up to its counted
-  cash within the time limit, and only as far as all its counted cash exceeds the new award.
-  Anything more is treated as too old. A recent payment on another award doesn't raise that.
-- Cash is counted if it was really paid and isn't used up. What an earlier restatement could reclaim
-  on an award is used up, from that award's latest payments first, whether it took cash or portions.
+- Once the unpaid money that counts toward an award is gone, the rest of its fall can be reclaimed up
+  to its counted cash within the time limit, latest first, and only as far as all its counted cash
+  exceeds the new award. Anything more is treated as too old. A recent payment that counts toward
+  another award doesn't raise that.
+- A payment counts toward its own award until it's repaid, with one exception. If a portion is cut to
+  cover another award's reclaimable cash, or to spare its payment, that money counts toward the cut
+  portion's award instead, and keeps its own payment's time limit.
+- A cut for an overpayment that's too old, or for a write-off, reopens nothing. But if that cut is
+  spared, the later portion that's cut instead does reopen the spared payment.
+- Cuts are matched with payments in the table's order, earliest payment first. So it's the latest
+  reclaimable cash that's repaid.
+- A cut in a spared portion takes its own award's part first. Another award's part that it takes is
+  like a cut in one of that award's portions.
 - If a manager's awards rise in total, that rise is set against what's still written off for them.
   This comes after any falls, out of the portions that are due soonest, and a later fall doesn't
   undo it. A write-off is never collected in any other way.

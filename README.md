@@ -48,7 +48,13 @@ each year was first awarded. This undoes the restatement above, by going back to
         +4,800.00  in unpaid portions
         +7,200.00  set against what was written off before
 
-Amir kept the 7,200.00 that was written off, so he isn't paid it again. There are two limits:
+Amir kept the 7,200.00 that was written off, so he isn't paid it again.
+
+If a portion is cut to cover another award's reclaimable cash, or to spare its payment, that money
+counts toward the cut portion's award from then on. So if that award falls, the money can be
+reclaimed, until its own payment's time limit passes.
+
+There are two limits:
 
 - Earlier statements are assumed to have been carried out, under the same plan and tenures. There's
   no record of payments, so each counts as made on the day that it was due.
@@ -109,6 +115,8 @@ To restate again, pass a list of `bonuses.EarlierRestatement { day, results }` a
 A statement then has the change since the latest of them, whose day is `statement.since`. So
 `statement.original()` and `award.before()` are the amounts that it left, and `award.original` is
 worked out on its figures. The settlement has `set_against_write_off` and `still_written_off`.
+An account's `moved` is what counts toward it from other awards' payments, less what counts toward
+them from its own.
 
 ## The inputs
 
@@ -156,10 +164,11 @@ earlier restatements. src/rules.stet, src/harms.stet and src/refusals.stet have 
   amount before is what the same rules gave at the last restatement that had its year, if any did.
 - **Equal results get equal rank,** both before and after the restatement. A rank is one more than
   the number of peers that did strictly better. Percent of budget is compared to two places.
-- **Cash stays within the time limit.** No more is asked back for an award than was overpaid on it,
-  or than was paid on it within the limit and hasn't been recovered already. A payment dates from
-  the end of its month, or from an earlier restatement's day if it's back pay. With no earlier
-  restatement, each payment is within a cent of its percentage of the award.
+- **Cash stays within the time limit.** No more is asked back than the statement counts as paid to
+  the manager within the limit and not repaid. Nor does an award add more to that than was overpaid
+  on it, or than the recent cash that counts toward it. A payment dates from the end of its month, or
+  from an earlier restatement's day if it's back pay. With no earlier restatement, each payment is
+  within a cent of its percentage of the award, and counts only toward that award.
 - **Cash comes last.** It's asked for only when every payment that the manager's awards still had to
   make is in their statement, and has gone to zero.
 - **No year is hidden.** `uncounted_years` has all of that manager's uncounted years and no others,
@@ -199,14 +208,14 @@ Those rules have two gaps:
   printed statement names the year only if it asks for cash.
 - Each restatement takes the earlier ones as given. Over several, a protected manager can end up
   with less because of others' corrections, if a gain is set against their write-off and that award
-  later falls. And if a portion is cut to cover another award, or to spare its payment, and its own
-  award later falls, that amount can be written off after all. REVIEWS.md has examples.
+  later falls. REVIEWS.md has an example.
 
 These are only tested: reading the files, the wording, the command, the order of the statements, how
 an award divides into its three parts, which hurdles are listed as missed, which portion a cut or a
 rise falls on, and which payment gets an odd cent. So are the amounts that earlier restatements left
-in each payment, which cash they recovered, and that they didn't touch a year awarded since. The
-tests compare whole awards and settlements with a separate model, on generated hotel groups,
+in each payment, which cash they recovered, which award each payment counts toward, and that nothing
+is written off while every payment is in time. That they moved no money of a year awarded since is
+checked on every call. The tests compare whole awards and settlements with a separate model, on generated hotel groups,
 rosters, plans and series of restatements, and follow each series' statements as a payroll office
 would.
 

@@ -182,6 +182,7 @@ pub type Posting = staffing.Posting
 pub type Assessment = awards.Assessment
 pub type Hurdle = terms.Hurdle
 pub type Account = accounts.Account
+pub type Moved = accounts.Moved
 pub type Payment = schedule.Payment
 pub type Portion = accounts.Portion
 pub type Settlement = settlement.Settlement

@@ -64,10 +64,10 @@ pub data Balance {
   year: Year,
   amount: Money,
 
-  // One payment for each instalment, and then any back pay. Those that have been made are its
-  // counted cash, so they leave out what was cut from them and what's used up.
+  // One payment for each instalment, and then any back pay. They leave out what was cut from them,
+  // and what's used up.
   planned: List<Payment>,
-  used_up: Money,  // The cash that earlier restatements could reclaim.
+  used_up: Money,  // The cash that has been repaid out of them.
 }
 
 internal fn Balance.new(hotel: Name, year: Year, amount: Money, schedule: Schedule) -> Balance {
@@ -105,17 +105,36 @@ pub spec fn back_pay_is_due_on(day: Date, portions: [Portion]) -> Bool {
   every portion in portions { portion.instalment is not none or portion.due == day }
 }
 
+// How much of other awards' payments counts toward an award, less how much of its own counts toward
+// them. shares.stet says why.
+pub data Moved { unpaid: Money = 0, paid: Money = 0, paid_within_limit: Money = 0 }
+
+internal fn Moved.add(edit self, unpaid: Money, paid: Money, paid_within_limit: Money) {
+  @unpaid += unpaid
+  @paid += paid
+  @paid_within_limit += paid_within_limit
+}
+
+// Over all of a manager's awards, moving money makes no more of it, and makes none of it younger.
+pub spec fn moves_cancel_out(all: [Moved]) -> Bool {
+  all.sum(moved => moved.unpaid) == 0 and all.sum(moved => moved.paid_within_limit) == 0
+}
+
 // One award on the day of the restatement, before it's combined with the manager's others.
 pub type Account {
   pub readonly original: Money,  // The award before this restatement.
   pub readonly revised: Money,
   pub readonly planned: List<Payment>,  // Its payments before this restatement, less `used_up`.
-  pub readonly used_up: Money,          // The cash that earlier restatements could reclaim.
+  pub readonly used_up: Money,          // The cash that has been repaid out of them.
   pub readonly paid: Money,             // The cash that was really paid and isn't used up.
   pub readonly paid_within_limit: Money,
   pub readonly unpaid: List<Portion>,
-  pub readonly overpaid: Money,     // The part of a fall that its own portions don't cover.
-  pub readonly reclaimable: Money,  // The part of `overpaid` that can be asked back.
+  pub readonly overpaid: Money,  // The part of a fall that its own portions don't cover.
+  pub readonly moved: Moved,
+
+  // These add up to the part of a fall that's beyond the unpaid money that counts toward it.
+  pub readonly reclaimable: Money,  // What can be asked back.
+  pub readonly too_old: Money,
 }
   claim @revised >= 0 and 0 <= @paid_within_limit <= @paid
   claim @planned.sum(payment => payment.amount) == @paid + was_to_pay(@unpaid)
@@ -123,7 +142,16 @@ pub type Account {
   claim still_to_pay(@unpaid) == max(was_to_pay(@unpaid) + @revised - @original, 0)
   claim @revised > @original or every portion in @unpaid { portion.rise == 0 }
   claim @overpaid == max(@original - @revised - was_to_pay(@unpaid), 0)
-  claim @reclaimable == min(min(@overpaid, @paid_within_limit), max(@paid - @revised, 0))
+  claim @reclaimable + @too_old == max(@original - @revised - @counted_unpaid(), 0)
+  claim @reclaimable == min(@reclaimable + @too_old, @open_to_reclaim())
+  claim @counted_unpaid() >= 0 and @open_to_reclaim() >= 0
+
+internal spec fn Account.counted_unpaid(self) -> Money { was_to_pay(@unpaid) + @moved.unpaid }
+
+// Its counted cash within the time limit, as far as all its counted cash exceeds the new award.
+internal spec fn Account.open_to_reclaim(self) -> Money {
+  min(@paid_within_limit + @moved.paid_within_limit, max(@paid + @moved.paid - @revised, 0))
+}
 
 // A fall comes out of the award's own unpaid portions. A rise is spread over the schedule, and
 // the part that would have been paid already is due today.
@@ -133,11 +161,14 @@ internal fn Account.new(
   schedule: Schedule,
   limit: Months,
   today: Date,
+  moved: Moved = Moved {},
 ) -> Account {
   require balance.amount >= 0 and revised >= 0 and balance.planned.size >= schedule.size
 
   claim if succeeds {
-    result.revised == revised and result.starts_from(balance, limit, today)
+    result.revised == revised
+      and result.moved == moved
+      and result.starts_from(balance, limit, today)
   }
 
   claim if succeeds { back_pay_is_due_on(today, result.unpaid) }
@@ -169,8 +200,16 @@ internal fn Account.new(
 
   if back_pay > 0 { unpaid.push(balance.portion(none, today, 0, back_pay)) }
 
+  counted_unpaid = unpaid.sum(portion => portion.before) + moved.unpaid
+  counted_recent = paid_within_limit + moved.paid_within_limit
+  if counted_unpaid < 0 or counted_recent < 0 { panic("no more is moved than a payment holds") }
+
+  fall = max(balance.amount - revised, 0)
+  beyond = max(fall - counted_unpaid, 0)
+  reclaimable = min(min(beyond, counted_recent), max(paid + moved.paid - revised, 0))
+
   spec uncut = unpaid
-  overpaid = reduce(edit unpaid, max(balance.amount - revised, 0))
+  overpaid = reduce(edit unpaid, fall)
   proof cuts_lose_no_portion(uncut, unpaid)
   proof cuts_keep_payments_listed(uncut, unpaid, planned, balance.hotel, balance.year, today)
   Account {
@@ -182,7 +221,9 @@ internal fn Account.new(
     paid_within_limit,
     unpaid,
     overpaid,
-    reclaimable: min(min(overpaid, paid_within_limit), max(paid - revised, 0)),
+    moved,
+    reclaimable,
+    too_old: beyond - reclaimable,
   }
 }
 

@@ -46,18 +46,25 @@ spec fn are_tied(a: Figures, b: Figures, measure: Measure) -> Bool {
   }
 }
 
-// Rule 2. Each award adds no more to the cash than was overpaid on it, and no more than was paid on
-// it within the time limit.
+// Rule 2. No more is asked for than was really paid within the time limit and hasn't been repaid.
+// Each award adds no more to that than was overpaid on it, and no more than its own recent cash,
+// counting what earlier restatements moved to it or from it.
 pub spec fn asks_only_for_recent_cash(statement: Statement, inputs: Inputs) -> Bool {
-  statement.settlement.cash_reclaimed.units
-    <= statement.accounts.sum(account => cents_open_to_reclaim(account, inputs))
+  cash = statement.settlement.cash_reclaimed.units
+  cash <= statement.accounts.sum(account => recent_cents(account, inputs))
+    and cash <= statement.accounts.sum(account => cents_open_to_reclaim(account, inputs))
+}
+
+spec fn recent_cents(account: Account, inputs: Inputs) -> Int {
+  limit = inputs.plan.reclaim_within_months
+  account.planned.sum(payment => recent_cash(payment, limit, inputs.today)).units
 }
 
 spec fn cents_open_to_reclaim(account: Account, inputs: Inputs) -> Int {
-  recent = account.planned.sum(
-    payment => recent_cash(payment, inputs.plan.reclaim_within_months, inputs.today)
+  min(
+    recent_cents(account, inputs) + account.moved.paid_within_limit.units,
+    max(account.paid.units + account.moved.paid.units - account.revised.units, 0),
   )
-  min(recent.units, max(account.paid.units - account.revised.units, 0))
 }
 
 // Rule 3. If cash is asked for, every payment that any of the awards still had to make is in the

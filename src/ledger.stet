@@ -3,10 +3,13 @@
 part proofs/ledger
 
 import time { Date, Year }
-import ./accounts { Account, Balance, Portion, back_pay_is_due_on, still_to_pay, was_to_pay }
+import ./accounts {
+  Account, Balance, Moved, Portion, moves_cancel_out, back_pay_is_due_on, still_to_pay, was_to_pay,
+}
 import ./plan { Plan }
-import ./schedule { Payment, is_past_calendar }
+import ./schedule { Months, Payment, is_past_calendar }
 import ./settlement { Settlement, settle }
+import ./shares { Share, Slot, follow_cuts, follow_notice, own_share, release }
 import ./units { Money, Name }
 
 // What one award has been.
@@ -23,6 +26,7 @@ fn History.amount_at(self, ago: Int) -> Money? { @earlier.get(@earlier.size - ag
 
 pub type Ledger {
   pub readonly balances: List<Balance>,  // One for each award.
+  pub readonly shares: List<Share>,  // The balances' payments, by the award that they count toward.
   pub readonly repaid: Money,
   pub readonly written_off: Money,  // Less what has been set against it since.
 }
@@ -55,7 +59,10 @@ internal fn Ledger.new(histories: [History], days: [Date], plan: Plan) -> Ledger
       and every at, balance in result.balances { is_balance_of(balance, histories[at], days, plan) }
   }
 
-  claim if succeeds and days.is_empty() { result.repaid == 0 and result.written_off == 0 }
+  claim if succeeds and days.is_empty() {
+    result.repaid == 0 and result.written_off == 0 and none_is_moved(result.shares)
+  }
+
   claim if fails problem {
     any history in histories { is_past_calendar(problem, plan.schedule, history.year) }
   }
@@ -67,7 +74,8 @@ internal fn Ledger.new(histories: [History], days: [Date], plan: Plan) -> Ledger
     balances.push(Balance(history.hotel, history.year, history.first, plan.schedule))
   }
 
-  var ledger = Ledger { balances, repaid: 0, written_off: 0 }
+  shares = own_shares(balances)
+  var ledger = Ledger { balances, shares, repaid: 0, written_off: 0 }
   for step, day in days {
     invariant every at, balance in ledger.balances {
       is_replayed_to(step, balance, histories[at], days, plan)
@@ -77,6 +85,7 @@ internal fn Ledger.new(histories: [History], days: [Date], plan: Plan) -> Ledger
       (every balance in ledger.balances { balance.is_as_first_awarded(plan.schedule) })
         and ledger.repaid == 0
         and ledger.written_off == 0
+        and none_is_moved(ledger.shares)
     }
 
     ledger = ledger.after(histories.map(history => history.amount_at(days.size - step)), plan, day)
@@ -85,8 +94,50 @@ internal fn Ledger.new(histories: [History], days: [Date], plan: Plan) -> Ledger
   ledger
 }
 
+pub spec fn none_is_moved(shares: [Share]) -> Bool {
+  every share in shares { share.owner == share.slot.award }
+}
+
+fn own_shares(balances: [Balance]) -> List<Share> {
+  claim none_is_moved(result)
+
+  var shares = List<Share>()
+  for award, balance in balances {
+    for payment, Payment { due, amount } in balance.planned {
+      shares.push(own_share(Slot { due, award, payment }, amount))
+    }
+  }
+
+  shares
+}
+
+// What has moved to or from each award, as it stands on this day.
+internal fn Ledger.moved(self, limit: Months, day: Date) -> List<Moved> {
+  claim result.size == @balances.size and moves_cancel_out(result)
+  claim if none_is_moved(@shares) {
+    every one in result { one == Moved {} }
+  }
+
+  var moved = List.filled(@balances.size, Moved {})
+  for share in @shares {
+    invariant moved.size == @balances.size and moves_cancel_out(moved)
+    invariant if none_is_moved(@shares) {
+      every one in moved { one == Moved {} }
+    }
+
+    if share.owner == share.slot.award { continue }
+    payment = Payment { due: share.slot.due, amount: share.amount }
+    unpaid: Money = if payment.is_paid(day) { 0 } else { share.amount }
+    recent: Money = if payment.is_within(limit, day) { share.amount - unpaid } else { 0 }
+    moved[share.owner].add(unpaid, share.amount - unpaid, recent)
+    moved[share.slot.award].add(-unpaid, unpaid - share.amount, -recent)
+  }
+
+  moved
+}
+
 // Settles a restatement that gave these amounts, and does what its statement said.
-fn Ledger.after(self, revised: [Money?], plan: Plan, day: Date) -> Ledger {
+fn Ledger.after(take self, revised: [Money?], plan: Plan, day: Date) -> Ledger {
   require revised.size == @balances.size
 
   claim if succeeds {
@@ -100,7 +151,9 @@ fn Ledger.after(self, revised: [Money?], plan: Plan, day: Date) -> Ledger {
     any balance in @balances { is_past_calendar(problem, plan.schedule, balance.year) }
   }
 
-  var balances = List<Balance>(), accounts = List<Account>()
+  limit = plan.reclaim_within_months
+  moved = @moved(limit, day)
+  var balances = List<Balance>(), accounts = List<Account>(), falls = Map<Int, Money>()
   for at, balance in @balances {
     invariant balances.size == at
     invariant every done, next in balances {
@@ -114,72 +167,107 @@ fn Ledger.after(self, revised: [Money?], plan: Plan, day: Date) -> Ledger {
         - accounts.sum(account => account.revised - account.original).units
     invariant balances.sum(next => next.used_up.units)
       == @balances[..at].sum(last => last.used_up.units)
-        + accounts.sum(account => account.reclaimable).units
+    invariant accounts.sum(account => account.moved.unpaid) == moved[..at].sum(one => one.unpaid)
+    invariant accounts.sum(account => account.moved.paid_within_limit)
+      == moved[..at].sum(one => one.paid_within_limit)
 
     if revised[at] is some(amount) {
-      account = Account(balance, amount, plan.schedule, plan.reclaim_within_months, day)
-      balances.push(Balance {
-        ..balance,
-        amount,
-        planned: less_latest_cash(balance.planned, account.reclaimable, day),
-        used_up: balance.used_up + account.reclaimable,
-      })
-
+      account = Account(balance, amount, plan.schedule, limit, day, moved[at])
+      if amount < balance.amount { falls[at] = balance.amount - amount - account.too_old }
+      balances.push(Balance { ..balance, amount })
       accounts.push(account)
     } else {
+      if moved[at] != Moved {} {
+        panic("a year's money can't move until a restatement has it")
+      }
+
       balances.push(balance)
     }
   }
 
-  settled = settle(accounts, @written_off, plan.notice_from(day))
+  unspared = settle(accounts, @written_off)
+  settled = unspared.with_notice(plan.notice_from(day), proof_only(accounts))
+  slots = slots_of(settled.portions, balances)
+  var shares = take @shares
+  free = release(edit shares, falls, day)
+  repaid = follow_cuts(edit shares, free, slots, unspared)
+  follow_notice(edit shares, slots, unspared.portions, settled.portions)
+
   proof back_pay_keeps_its_day(settled, accounts, day)
-  record_portions(edit balances, settled.portions, proof_only(day))
+  record_portions(edit balances, slots, settled.portions, proof_only(day))
+  record_repayment(edit balances, repaid, settled.cash_reclaimed, proof_only(day))
   Ledger {
     balances,
+    shares,
     repaid: @repaid + settled.cash_reclaimed,
     written_off: settled.still_written_off,
   }
 }
 
-// Takes an amount out of the payments that were made before this day, latest first.
-fn less_latest_cash(take planned: List<Payment>, amount: Money, day: Date) -> List<Payment> {
-  require amount >= 0
+// The payment that each portion stands for. Back pay will be its award's next.
+fn slots_of(portions: [Portion], balances: [Balance]) -> List<Slot> {
+  var positions = Map<(Year, Text), Int>()
+  for at, balance in balances { positions[(balance.year, balance.hotel)] = at }
 
-  claim result.sum(payment => payment.amount)
-    == (old planned).sum(payment => payment.amount) - amount
-  claim result.size == (old planned).size
-    and every at, payment in result { payment.due == (old planned)[at].due }
+  portions.map(portion => {
+    award = positions[(portion.year, portion.hotel)]
+    Slot { due: portion.due, award, payment: portion.instalment else balances[award].planned.size }
+  })
+}
 
-  var left = amount
-  for at in List.filled_by(planned.size, at => at).sorted_by(at => planned[at].due).reversed() {
-    invariant left >= 0
-      and planned.sum(payment => payment.amount) - left
-        == (old planned).sum(payment => payment.amount) - amount
+// Takes the cash out of the payments that these shares are part of.
+fn record_repayment(
+  edit balances: List<Balance>,
+  repaid: [Share],
+  cash: Money,
+  day: ProofOnly<Date>,
+) {
+  claim are_continued(old balances, balances, day)
+  claim balances.sum(balance => cents_beyond_award(balance))
+    == (old balances).sum(balance => cents_beyond_award(balance))
+  claim balances.sum(balance => balance.used_up.units)
+    == (old balances).sum(balance => balance.used_up.units) + cash.units
 
-    if planned[at].is_paid(day) {
-      used = min(left, planned[at].amount)
-      planned[at].amount -= used
-      left -= used
-    }
+  var left = cash
+  for share in repaid {
+    invariant are_continued(old balances, balances, day)
+    invariant balances.sum(balance => cents_beyond_award(balance))
+      == (old balances).sum(balance => cents_beyond_award(balance))
+    invariant balances.sum(balance => balance.used_up.units) + left.units
+      == (old balances).sum(balance => balance.used_up.units) + cash.units
+
+    use_up(edit balances[share.slot.award], share)
+    left -= share.amount
   }
 
-  if left > 0 { panic("no more can be reclaimed than was paid") }
-  planned
+  if left != 0 { panic("no more can be reclaimed than was paid") }
+}
+
+fn use_up(edit balance: Balance, share: Share) {
+  claim cents_beyond_award(balance) == cents_beyond_award(old balance)
+  claim balance.amount == old balance.amount
+    and balance.used_up == old balance.used_up + share.amount
+  claim every day: Date { continues(old balance, balance, day) }
+
+  balance.planned[share.slot.payment].amount -= share.amount
+  balance.used_up += share.amount
 }
 
 // Gives each portion's change to the payment that it stands for. Back pay becomes a new payment.
-fn record_portions(edit balances: List<Balance>, portions: [Portion], day: ProofOnly<Date>) {
+fn record_portions(
+  edit balances: List<Balance>,
+  slots: [Slot],
+  portions: [Portion],
+  day: ProofOnly<Date>,
+) {
   proved require back_pay_is_due_on(day, portions)
 
   claim are_recorded(old balances, balances, portions, day)
 
-  var positions = Map<(Year, Text), Int>()
-  for at, balance in balances { positions[(balance.year, balance.hotel)] = at }
-
   for done, portion in portions {
     invariant are_recorded(old balances, balances, portions[..done], day)
 
-    record(edit balances[positions[(portion.year, portion.hotel)]], portion)
+    record(edit balances[slots[done].award], portion)
   }
 }
 

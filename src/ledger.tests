@@ -20,10 +20,34 @@ test "cash that was repaid is used up, and what was too old stays" {
   expect ledger.repaid == 200 and ledger.written_off == 600
 }
 
-test "cash is used up even if another award's portions were taken in its place" {
+// The money that counts toward each award, by the day that it was due.
+fn Ledger.counted(self, award: Int) -> List<Text> {
+  own = @shares.filter(share => share.owner == award).sorted_by(share => share.slot)
+  own
+    .group_by(share => share.slot.due)
+    .map((due, shares) => "{shares.sum(share => share.amount)} on {due}")
+}
+
+test "cash that another award's portion covered counts toward that award instead" {
   ledger = replayed([history(2024, [650]), history(2025, [1000])], ["2026-06-01"])
-  expect ledger.amounts() == [[600, 50, 0], [600, 50, 200]]
+  expect ledger.amounts() == [[600, 200, 0], [600, 50, 200]]
+  expect ledger.counted(0) == ["600.00 on 2025-03-31", "50.00 on 2026-03-31"]
+  expect ledger.counted(1)
+    == ["750.00 on 2026-03-31", "50.00 on 2027-03-31", "200.00 on 2028-03-31"]
   expect ledger.repaid == 0 and ledger.written_off == 0
+}
+
+test "portions cover the earliest cash that can be reclaimed, and the latest is repaid" {
+  var plan = sample_plan()
+  plan.reclaim_within_months = 24
+  ledger = replayed([history(2024, [0]), history(2025, [1000])], ["2026-06-01"], plan)
+  expect ledger.amounts() == [[400, 0, 0], [600, 0, 0]] and ledger.repaid == 400
+  expect ledger.counted(1) == ["400.00 on 2025-03-31", "600.00 on 2026-03-31"]
+}
+
+test "a cut for an overpayment that's too old reopens nothing" {
+  ledger = replayed([history(2024, [0]), history(2025, [1000])], ["2026-06-01"])
+  expect ledger.counted(1) == ["800.00 on 2026-03-31"] and ledger.written_off == 400
 }
 
 test "the latest payment is used up first, and back pay is a payment" {

@@ -5,7 +5,7 @@ import time { Date, Year }
 import ../bonuses { Assessment, Award, Figures, Hurdle, Instalment, Money, Payment, Portion }
 import ../bonuses { Posting, Settlement, Statement, explain, restate }
 import ./terms { Rate }
-import ./worlds { Inputs, Person, Saga, World, has_year }
+import ./worlds { Career, Inputs, Person, Saga, World, has_year }
 
 // The part of a statement that isn't just working.
 data Outcome { manager: Text, awards: List<Award>, settlement: Settlement, uncounted: List<Year> }
@@ -13,9 +13,23 @@ data Outcome { manager: Text, awards: List<Award>, settlement: Settlement, uncou
 // What a manager has been awarded, paid and promised so far.
 data Book {
   amounts: Map<(Year, Text), List<Money>> = Map(),  // All that each award has been.
-  cash: List<Portion> = [],  // Those that were paid. `after` is what isn't used up.
+  pieces: List<Piece> = [],  // All that's unpaid, and all that was paid and hasn't been repaid.
   unpaid: List<Portion> = [],
   written_off: Money = 0,
+}
+
+// Some of a portion, the award that it counts toward, and whether that award's fall has freed it.
+data Piece { of: Portion, toward: (Year, Text), amount: Money, is_free: Bool = false }
+
+fn piece_of(portion: Portion, amount: Money) -> Piece {
+  Piece { of: portion, toward: (portion.year, portion.hotel), amount }
+}
+
+fn Piece.is_moved(self) -> Bool { @toward != (@of.year, @of.hotel) }
+
+// Where a portion comes in a table. An award's back pay is after its instalments.
+fn place(portion: Portion) -> (Date, Year, Text, Int) {
+  (portion.due, portion.year, portion.hotel, portion.instalment else 99)
 }
 
 fn expected(inputs: Inputs) -> List<Outcome> {
@@ -135,10 +149,9 @@ fn cents(earnings: Assessment) -> Int {
 fn settled(inputs: Inputs, awards: [Award], edit book: Book) -> Settlement {
   today = inputs.today
   for award in awards.filter(award => award.earlier.is_empty()) { open(inputs, award, edit book) }
-  book.cash += book.unpaid.filter(portion => portion.due < today)
   book.unpaid.retain(portion => portion.due >= today)
 
-  var portions = List<Portion>(), reclaimable: Money = 0, too_old: Money = 0, change: Money = 0
+  var portions = List<Portion>(), overpaid: Money = 0, too_old: Money = 0, change: Money = 0
   for award in awards {
     Posting { hotel, year, .. } = award.posting
     revised =
@@ -149,24 +162,36 @@ fn settled(inputs: Inputs, awards: [Award], edit book: Book) -> Settlement {
     change += difference
 
     var own = raised(inputs, award.posting, book.unpaid, max(difference, 0))
-    rest = cut(edit own, max(-difference, 0))
-    taken = use_up(inputs, award.posting, edit book.cash, rest, revised)
-    reclaimable += taken
-    too_old += rest - taken
+    book.pieces += own.map(portion => piece_of(portion, portion.rise))
+    overpaid += cut(edit own, max(-difference, 0))
+    too_old += set_free(inputs, (year, hotel), edit book.pieces, max(-difference, 0), revised)
     portions.extend(own)
   }
 
   // The portions cover the reclaimable cash first, so what's left is written off as far as it can
   // be.
-  left = cut(edit portions, reclaimable + too_old)
+  left = cut(edit portions, overpaid)
   written_off = min(left, too_old)
   set_against_write_off: Money = if change > 0 { min(change, book.written_off) } else { 0 }
   expect cut(edit portions, set_against_write_off) == 0
   book.written_off += written_off - set_against_write_off
+  portions.sort_by(place)
+  make_up(edit book.pieces, portions.map(p => piece_of(p, p.before + p.rise - p.after)))
+  repay(edit book.pieces, left - written_off)
+
+  unspared = copy portions
   spared = spare(inputs, edit portions)
+  var given = List<Piece>()
+  for row, portion in portions {
+    gain = portion.after - unspared[row].after
+    book.pieces.push(Piece { ..piece_of(portion, max(gain, 0)), is_free: true })
+    given.push(piece_of(portion, max(-gain, 0)))
+  }
+
+  make_up(edit book.pieces, given)
   book.unpaid = portions
   Settlement {
-    portions: portions.sorted_by(portion => portion.due),
+    portions,
     cash_reclaimed: left - written_off,
     written_off,
     set_against_write_off,
@@ -180,15 +205,9 @@ fn open(inputs: Inputs, award: Award, edit book: Book) {
   Posting { hotel, year, .. } = award.posting
   book.amounts[(year, hotel)] = [award.first]
   for at, Payment { due, amount } in scheduled(inputs, year, award.first.units) {
-    book.unpaid.push(Portion {
-      hotel,
-      year,
-      due,
-      before: 0,
-      rise: 0,
-      after: amount,
-      instalment: at,
-    })
+    portion = Portion { hotel, year, due, before: 0, rise: 0, after: amount, instalment: at }
+    book.unpaid.push(portion)
+    book.pieces.push(piece_of(portion, amount))
   }
 }
 
@@ -229,26 +248,78 @@ fn is_of(portion: Portion, posting: Posting) -> Bool {
   portion.hotel == posting.hotel and portion.year == posting.year
 }
 
-// Takes the award's latest cash again and again, while that's in time and more than `revised` is
-// left. It returns how much of `wanted` it got.
-fn use_up(
+// Takes up to this amount out of one piece, and returns it.
+fn chip(edit pieces: List<Piece>, at: Int, most: Money) -> Piece {
+  piece = Piece { ..pieces[at], amount: min(most, pieces[at].amount) }
+  pieces[at].amount -= piece.amount
+  pieces.retain(other => other.amount > 0)
+  piece
+}
+
+// Frees what counts toward the award: its unpaid pieces, and then its latest cash while that's in
+// time and more than `revised` is left. It returns the rest of the fall, which is too old.
+fn set_free(
   inputs: Inputs,
-  posting: Posting,
-  edit cash: List<Portion>,
-  wanted: Money,
+  award: (Year, Text),
+  edit pieces: List<Piece>,
+  fall: Money,
   revised: Money,
 ) -> Money {
-  var taken: Money = 0
-  loop {
-    excess = cash.filter(paid => is_of(paid, posting)).sum(paid => paid.after) - revised
-    if taken == wanted or excess <= 0 { return taken }
-    at = cash.find_max_by(paid => (is_of(paid, posting) and paid.after > 0, paid.due))
-      else panic("there's an excess")
-    deadline = cash[at].due.plus_months(inputs.plan.reclaim_within_months) else inputs.today
-    if inputs.today > deadline { return taken }
-    used = min(min(wanted - taken, excess), cash[at].after)
-    cash[at].after -= used
-    taken += used
+  var left = fall
+  while left > 0 {
+    own = List
+      .filled_by(pieces.size, at => at)
+      .filter(at => pieces[at].toward == award and not pieces[at].is_free)
+    unpaid = own.filter(at => pieces[at].of.due >= inputs.today)
+    excess = own.sum(at => pieces[at].amount) - revised
+    freed = if unpaid.min_by(at => (pieces[at].is_moved(), place(pieces[at].of))) is some(next) {
+      chip(edit pieces, next, left)
+    } else {
+      latest = own.max_by(at => pieces[at].of.due) else break
+      deadline = pieces[latest].of.due.plus_months(inputs.plan.reclaim_within_months)
+      if excess <= 0 or inputs.today > (deadline else inputs.today) { break }
+      chip(edit pieces, latest, min(left, excess))
+    }
+
+    left -= freed.amount
+    pieces.push(Piece { ..freed, is_free: true })
+  }
+
+  left
+}
+
+// Takes each cut out of its portion's pieces. Those that weren't free are then made up to their
+// awards, in the same order, out of the earliest that are.
+fn make_up(edit pieces: List<Piece>, cuts: [Piece]) {
+  var lost = List<Piece>()
+  for wanted in cuts {
+    var left = wanted.amount
+    while left > 0 {
+      at = pieces.find_min_by(
+        p => (place(p.of) != place(wanted.of), not p.is_free, p.is_moved(), p.toward)
+      ) else panic("a portion's pieces add up to it")
+      piece = chip(edit pieces, at, left)
+      left -= piece.amount
+      if not piece.is_free { lost.push(piece) }
+    }
+  }
+
+  for piece in lost {
+    var left = piece.amount
+    while left > 0 and pieces.any(p => p.is_free) {
+      at = pieces.find_min_by(p => (not p.is_free, place(p.of))) else break
+      given = chip(edit pieces, at, left)
+      left -= given.amount
+      pieces.push(Piece { ..given, toward: piece.toward, is_free: false })
+    }
+  }
+}
+
+fn repay(edit pieces: List<Piece>, cash: Money) {
+  var left = cash
+  while left > 0 {
+    at = pieces.find_max_by(p => (p.is_free, p.of.due)) else panic("the cash was freed")
+    left -= chip(edit pieces, at, left).amount
   }
 }
 
@@ -384,6 +455,10 @@ pub fn acceptable(saga: Saga) -> Inputs {
 test "awards and settlements match the model after earlier restatements" (saga: Saga) {
   inputs = acceptable(saga)
   expect actual(inputs) == expected(inputs)
+}
+
+test "awards and settlements match the model over a career" (career: Career) {
+  for call in career.inputs().calls() { expect actual(call) == expected(call) }
 }
 
 test "an earlier restatement is refused, by its day, just when the model refuses it" (

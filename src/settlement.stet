@@ -3,8 +3,8 @@
 // write-offs. Last of all, cuts are moved off the portions that are due soon.
 
 import ./accounts {
-  Account, Portion, cuts_lose_no_portion, ignoring_cuts, includes, none_has_grown, none_is_negative,
-  reduce, still_to_pay, was_to_pay,
+  Account, Portion, are_by_due_date, moves_cancel_out, cuts_lose_no_portion, ignoring_cuts,
+  includes, none_has_grown, none_is_negative, reduce, still_to_pay, was_to_pay,
 }
 import ./notice { Notice }
 import ./units { Money }
@@ -19,49 +19,71 @@ pub data Settlement {
 }
 
 // `written_off_before` is what the earlier restatements left written off.
-pub fn settle(accounts: [Account], written_off_before: Money, notice: Notice) -> Settlement {
+pub fn settle(accounts: [Account], written_off_before: Money) -> Settlement {
   require written_off_before >= 0
+  proved require moves_cancel_out(accounts.map(account => account.moved))
 
   claim result.is_fair_to(accounts)
     and result.cents_written_off_before() == written_off_before.units
-  claim result.gives(notice)
+  claim are_by_due_date(result.portions)
 
-  var portions = List<Portion>(), in_time: Money = 0, out_of_time: Money = 0
+  var portions = List<Portion>(), overpaid: Money = 0, too_old: Money = 0
   for at, account in accounts {
     invariant none_is_negative(portions) and still_to_pay(portions) == total_unpaid(accounts[..at])
     invariant portions == all_unpaid(accounts[..at]) and none_has_grown(portions)
     invariant was_to_pay(portions) == total_before(accounts[..at]) and was_to_pay(portions) >= 0
-    invariant in_time == total_reclaimable(accounts[..at]) and in_time >= 0
-    invariant in_time + out_of_time == total_overpaid(accounts[..at]) and out_of_time >= 0
-    invariant was_to_pay(portions) + in_time + out_of_time
+    invariant overpaid == total_overpaid(accounts[..at]) and overpaid >= 0
+    invariant too_old == total_too_old(accounts[..at]) and too_old >= 0
+    invariant was_to_pay(portions) + overpaid
       == still_to_pay(portions) - total_change(accounts[..at])
 
     portions.extend(account.unpaid)
-    in_time += account.reclaimable
-    out_of_time += account.overpaid - account.reclaimable
+    overpaid += account.overpaid
+    too_old += account.too_old
   }
 
-  cash_reclaimed = reduce(edit portions, in_time)
-  written_off = reduce(edit portions, out_of_time)
+  // The portions cover what's in time first, so what's left is too old as far as it can be.
+  uncovered = reduce(edit portions, overpaid)
+  written_off = min(uncovered, too_old)
+  cash_reclaimed = uncovered - written_off
+  prove cash_reclaimed == max(total_short(accounts), 0)
+      and cash_reclaimed <= total_reclaimable(accounts)
+      and cash_reclaimed <= accounts.sum(account => account.paid_within_limit) by {
+    cash_is_in_time(accounts)
+  }
 
   spec to_pay = still_to_pay(portions)
 
   // The portions hold all of a rise, so they always cover what's set against a write-off.
   prove total_change(accounts) <= to_pay
   rise = max(accounts.sum(account => account.revised - account.original), 0)
+  prove rise == max(total_change(accounts), 0)
   set_against_write_off = min(rise, written_off_before)
   _ = reduce(edit portions, set_against_write_off)
   prove still_to_pay(portions) == to_pay - set_against_write_off
 
-  spared = notice.spare(edit portions)
   Settlement {
     portions,
     cash_reclaimed,
     written_off,
     set_against_write_off,
     still_written_off: written_off_before - set_against_write_off + written_off,
-    spared,
+    spared: 0,
   }
+}
+
+internal fn Settlement.with_notice(
+  take self,
+  notice: Notice,
+  accounts: ProofOnly<[Account]>,
+) -> Settlement {
+  proved require @is_fair_to(accounts) and are_by_due_date(@portions)
+
+  claim result.is_fair_to(accounts) and result.gives(notice)
+  claim result.cents_written_off_before() == (old self).cents_written_off_before()
+
+  @spared = notice.spare(edit @portions)
+  self
 }
 
 pub spec fn Settlement.cents_written_off_before(self) -> Int {
@@ -97,7 +119,7 @@ spec fn Settlement.lists_every_portion(self, accounts: [Account]) -> Bool {
 // overpayment that's out of time never adds to the cash.
 spec fn Settlement.takes_portions_first(self, accounts: [Account]) -> Bool {
   (@cash_reclaimed == 0 or every portion in @portions { portion.after == 0 })
-    and @cash_reclaimed == max(total_reclaimable(accounts) - total_unpaid(accounts), 0)
+    and @cash_reclaimed == max(total_short(accounts), 0)
     and still_to_pay(@portions) + @set_against_write_off
       == max(total_unpaid(accounts) - total_overpaid(accounts), 0)
 }
@@ -150,6 +172,26 @@ spec fn total_unpaid(accounts: [Account]) -> Money {
 
 spec fn total_overpaid(accounts: [Account]) -> Money { accounts.sum(account => account.overpaid) }
 
+spec fn total_too_old(accounts: [Account]) -> Money { accounts.sum(account => account.too_old) }
+
+// How far the unpaid portions fall short of what's overpaid and isn't too old.
+spec fn total_short(accounts: [Account]) -> Money {
+  accounts.sum(account => account.overpaid - account.too_old - still_to_pay(account.unpaid))
+}
+
+proof fn cash_is_in_time(accounts: [Account]) {
+  require moves_cancel_out(accounts.map(account => account.moved))
+
+  claim total_short(accounts)
+    == total_overpaid(accounts) - total_too_old(accounts) - total_unpaid(accounts)
+  claim total_short(accounts) <= total_reclaimable(accounts)
+  claim 0 <= total_reclaimable(accounts) <= accounts.sum(account => account.paid_within_limit)
+
+  prove total_short(accounts) <= accounts.sum(account => account.reclaimable + account.moved.unpaid)
+  prove total_reclaimable(accounts)
+    <= accounts.sum(account => account.paid_within_limit + account.moved.paid_within_limit)
+}
+
 spec fn total_reclaimable(accounts: [Account]) -> Money {
   accounts.sum(account => account.reclaimable)
 }
@@ -186,6 +228,7 @@ pub spec fn are_raised(lower: [Account], higher: [Account]) -> Bool {
     higher[at].revised >= account.revised
       and higher[at].original == account.original
       and was_to_pay(higher[at].unpaid) == was_to_pay(account.unpaid)
+      and higher[at].moved == account.moved
       and higher[at].paid == account.paid
       and higher[at].paid_within_limit == account.paid_within_limit
   }
@@ -198,7 +241,7 @@ proof fn totals_move_with_awards(lower: [Account], higher: [Account]) {
   claim total_change(higher) >= total_change(lower)
   claim total_unpaid(higher) >= total_unpaid(lower)
   claim total_overpaid(higher) <= total_overpaid(lower)
-  claim total_reclaimable(higher) <= total_reclaimable(lower)
+  claim total_short(higher) <= total_short(lower)
 }
 
 pub proof fn higher_awards_cost_nothing(settled: Settlement, accounts: [Account]) {

@@ -9,11 +9,9 @@ fn account(year: Year, revised: Money) -> Account {
   Account(balance, revised, sample_schedule(), 12, date("2026-06-01"))
 }
 
-fn no_notice() -> Notice { Notice { from: date("2026-06-01"), days: 0 } }
-
 // What's still to pay in each portion, the cash reclaimed and the amount written off.
 fn outcome(accounts: [Account]) -> (List<Money>, Money, Money) {
-  settled = settle(accounts, 0, no_notice())
+  settled = settle(accounts, 0)
   (settled.portions.map(portion => portion.after), settled.cash_reclaimed, settled.written_off)
 }
 
@@ -41,7 +39,7 @@ test "an overpayment that's out of time reduces portions, but never causes a req
 
 // What's still to pay in each portion, what's set against the write-off and what's left of it.
 fn after_write_off(written_off: Money, accounts: [Account]) -> (List<Money>, Money, Money) {
-  settled = settle(accounts, written_off, no_notice())
+  settled = settle(accounts, written_off)
   to_pay = settled.portions.map(portion => portion.after)
   (to_pay, settled.set_against_write_off, settled.still_written_off)
 }

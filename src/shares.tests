@@ -34,3 +34,25 @@ test "covered cash is too old once its own payment is" {
 test "cash that was spared can be reclaimed when the cut portion's award falls" {
   expect missing_hurdle(after_2025(7.5, 60, "2027-04-01"), [2026]) == [-3600, 7400, 0, 0]
 }
+
+test "spared cash is reclaimed only once, though both awards fall" {
+  // She was paid 2,200 for 2025 and 6,600 for 2026 within the limit.
+  expect missing_hurdle(after_2025(7.5, 60, "2027-04-01"), [2025, 2026]) == [-3600, 8800, 6600, 0]
+}
+
+test "a spared portion that's still unpaid is cut when the award that spared it falls" {
+  inputs = after_2025(7.5, 60, "2027-03-01")
+  expect missing_hurdle(inputs, [2026]) == [-11_000, 0, 0, 0]
+
+  // Every portion goes, and then the 6,600 that she was paid for 2025 in March 2026.
+  expect missing_hurdle(inputs, [2024, 2025, 2026]) == [-14_000, 8200, 4800, 0]
+}
+
+// This is NOTES.md's first open question.
+test "the spared part of a payment no longer counts toward the award that it's paid on" {
+  accounts = statements(after_2025(7.5, 60, "2027-04-01"))[2].accounts
+  expect accounts.map(account => account.moved.paid_within_limit) == [0, -800, 800]
+
+  // So 1,400 can be reclaimed for 2025 and 1,600 for 2024, and her portions cover both.
+  expect missing_hurdle(after_2025(7.5, 60, "2027-04-01"), [2024, 2025]) == [-3600, 0, 12_400, 0]
+}

@@ -1,7 +1,7 @@
 // What a restatement means for one manager.
 
 import time { Date, Year }
-import ./accounts { Account, Balance }
+import ./accounts { Account, Balance, Moved }
 import ./awards { Award }
 import ./ledger { History, Ledger, cents_beyond_award, is_balance_of }
 import ./plan { Plan }
@@ -51,12 +51,15 @@ internal fn Statement.new(
   claim if fails problem { is_too_late(problem, awards, plan) }
 
   ledger = Ledger(awards.map(award => history_of(award)), earlier_days, plan)
+  limit = plan.reclaim_within_months
+  moved = ledger.moved(limit, today)
   var accounts = List<Account>()
   for at, balance in ledger.balances {
     invariant accounts.size == at
     invariant every done, account in accounts {
       account.revised.units == awards[done].revised_cents()
-        and account.starts_from(ledger.balances[done], plan.reclaim_within_months, today)
+        and account.starts_from(ledger.balances[done], limit, today)
+        and account.moved == moved[done]
     }
 
     invariant accounts.sum(account => cents_beyond_original(account))
@@ -64,12 +67,12 @@ internal fn Statement.new(
     invariant accounts.sum(account => account.used_up.units)
       == ledger.balances[..at].sum(done => done.used_up.units)
 
-    accounts.push(
-      Account(balance, awards[at].revised(), plan.schedule, plan.reclaim_within_months, today)
-    )
+    accounts.push(Account(balance, awards[at].revised(), plan.schedule, limit, today, moved[at]))
   }
 
-  settlement = settle(accounts, ledger.written_off, plan.notice_from(today))
+  prove accounts.map(account => account.moved) == moved
+  settlement =
+    settle(accounts, ledger.written_off).with_notice(plan.notice_from(today), proof_only(accounts))
   Statement {
     manager,
     awards,
@@ -100,18 +103,26 @@ pub spec fn Statement.is_under(self, plan: Plan, earlier_days: [Date], today: Da
     and @settlement.gives(plan.notice_from(today))
     and @since == earlier_days.last()
     and (if earlier_days.is_empty() {
-      @repaid_earlier == 0 and @settlement.cents_written_off_before() == 0
+      @repaid_earlier == 0
+        and @settlement.cents_written_off_before() == 0
+        and every account in @accounts { account.moved == Moved {} }
     })
-    and @starts_from_ledger(plan, earlier_days)
+    and @starts_from_ledger(plan, earlier_days, today)
 }
 
-pub spec fn Statement.starts_from_ledger(self, plan: Plan, earlier_days: [Date]) -> Bool {
+pub spec fn Statement.starts_from_ledger(
+  self,
+  plan: Plan,
+  earlier_days: [Date],
+  today: Date,
+) -> Bool {
   opaque
   histories = @awards.map(award => history_of(award))
   earlier_days.size <= Size.max_items()
     and (every history in histories { history.earlier.size <= earlier_days.size })
     and Ledger(histories, earlier_days, plan) returns ledger
     and @accounts.map(account => account.planned) == ledger.balances.map(balance => balance.planned)
+    and @accounts.map(account => account.moved) == ledger.moved(plan.reclaim_within_months, today)
     and @settlement.cents_written_off_before() == ledger.written_off.units
 }
 

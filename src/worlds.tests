@@ -242,7 +242,9 @@ pub fn Career.inputs(self) -> Inputs {
 fn rivals(forms: [Form]) -> List<Figures> {
   var rows = List<Figures>()
   for at, form in forms {
-    rows.push(figures("H0", if form.is_on_budget { 1000 } else { 850 }, form.reviews.score, 2024 + at))
+    rows.push(
+      figures("H0", if form.is_on_budget { 1000 } else { 850 }, form.reviews.score, 2024 + at)
+    )
     rows.push(figures("H1", if form.is_beaten { 1200 } else { 800 }, year: 2024 + at))
   }
 

@@ -45,6 +45,8 @@ proof fn cash_is_recent(statement: Statement, inputs: Inputs) {
   require statement.is_under(inputs.plan, inputs.earlier_days(), inputs.today)
   claim asks_only_for_recent_cash(statement, inputs)
 
+  prove statement.accounts.sum(account => recent_cents(account, inputs))
+    == statement.accounts.sum(account => account.paid_within_limit).units
   prove every account in statement.accounts {
     cents_open_to_reclaim(account, inputs) >= account.reclaimable.units
   }

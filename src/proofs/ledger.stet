@@ -28,11 +28,14 @@ spec fn continues(before: Balance, after: Balance, day: Date) -> Bool {
     }
 }
 
+spec fn are_continued(before: [Balance], after: [Balance], day: Date) -> Bool {
+  after.size == before.size and every at, balance in after {
+    balance.amount == before[at].amount and continues(before[at], balance, day)
+  }
+}
+
 spec fn are_recorded(before: [Balance], after: [Balance], portions: [Portion], day: Date) -> Bool {
-  after.size == before.size
-    and (every at, balance in after {
-      balance.amount == before[at].amount and continues(before[at], balance, day)
-    })
+  are_continued(before, after, day)
     and after.sum(balance => balance.used_up.units) == before.sum(balance => balance.used_up.units)
     and after.sum(balance => cents_beyond_award(balance))
       == before.sum(balance => cents_beyond_award(balance))

@@ -44,12 +44,13 @@ pub proof fn others_corrections_cost_nothing(
 }
 
 proof fn same_history_same_start(a: Statement, b: Statement, inputs: Inputs) {
-  require a.starts_from_ledger(inputs.plan, inputs.earlier_days())
-    and b.starts_from_ledger(inputs.plan, inputs.earlier_days())
+  require a.starts_from_ledger(inputs.plan, inputs.earlier_days(), inputs.today)
+    and b.starts_from_ledger(inputs.plan, inputs.earlier_days(), inputs.today)
   require a.awards.map(award => history_of(award)) == b.awards.map(award => history_of(award))
   claim a.settlement.cents_written_off_before() == b.settlement.cents_written_off_before()
-  claim a.accounts.size == b.accounts.size
-    and every at, account in a.accounts { account.planned == b.accounts[at].planned }
+  claim a.accounts.size == b.accounts.size and every at, account in a.accounts {
+    account.planned == b.accounts[at].planned and account.moved == b.accounts[at].moved
+  }
 }
 
 spec fn has_postings_of(awards: [Award], others: [Award]) -> Bool {
