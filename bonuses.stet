@@ -116,6 +116,34 @@ pub proof fn others_corrections_cost_the_protected_nothing(
   }
 }
 
+// Over any number of restatements, a protected manager ends with at least what they'd have,
+// unprotected, if those restatements had corrected only the hotels that they ran.
+pub proof fn the_protected_never_end_with_less(
+  plan: Plan,
+  original: [Figures],
+  restated: [Figures],
+  own_restated: [Figures],
+  tenures: [Tenure],
+  today: Date,
+  earlier: [EarlierRestatement],
+  own_earlier: [EarlierRestatement],
+  alone: Statement,
+  together: Statement,
+) {
+  spec unprotected = Plan { ..plan, protected: [] }
+  spec all = rules.Inputs { plan, original, restated, tenures, today, earlier: by_day(earlier) }
+  spec own = rules.Inputs { ..all, plan: unprotected, restated: own_restated, earlier: by_day(own_earlier) }
+
+  require alone.manager == together.manager and plan.protected.has(alone.manager)
+  require harms.is_own_series(own, all, alone.manager)
+  require restate(unprotected, original, own_restated, tenures, today, own_earlier) returns found
+    and found.has(alone)
+  require restate(plan, original, restated, tenures, today, earlier) returns found
+    and found.has(together)
+
+  claim harms.cents_kept(together) >= harms.cents_kept(alone)
+}
+
 // A manager's awards, before and after, are the same whatever notice the plan gives.
 pub proof fn notice_changes_no_award(
   plan: Plan,

@@ -106,8 +106,49 @@ pub spec fn is_no_worse_off(alone: Statement, together: Statement) -> Bool {
 
 // The results if only the hotels that this manager ran had been corrected.
 pub spec fn own_corrections_only(manager: Str, inputs: Inputs) -> [Figures] {
-  inputs.latest().filter(row => not ran(inputs.tenures, manager, row.hotel, row.year))
-    + inputs.restated.filter(row => ran(inputs.tenures, manager, row.hotel, row.year))
+  with_own_rows(inputs.latest(), inputs.restated, manager, inputs.tenures)
+}
+
+spec fn with_own_rows(
+  base: [Figures],
+  rows: [Figures],
+  manager: Str,
+  tenures: [Tenure],
+) -> [Figures] {
+  base.filter(row => not ran(tenures, manager, row.hotel, row.year))
+    + rows.filter(row => ran(tenures, manager, row.hotel, row.year))
+}
+
+// Rule 4, over any number of restatements. `own` has the same restatements as `all`, but they
+// correct only the hotels that this manager ran, and its plan protects nobody.
+pub spec fn is_own_series(own: Inputs, all: Inputs, manager: Str) -> Bool {
+  own == Inputs {
+    ..all,
+    plan: Plan { ..all.plan, protected: [] },
+    restated: own.restated,
+    earlier: own.earlier,
+  }
+    and own.earlier_days() == all.earlier_days()
+    and (every year: Year {
+      count_before_year(own.earlier, year) == count_before_year(all.earlier, year)
+    })
+    and (every step, rows in all.past() {
+      own.past().get(step) is some(own_rows)
+        and is_permutation(own_rows, with_own_rows(all.original, rows, manager, all.tenures))
+    })
+    and is_permutation(
+      own.restated,
+      with_own_rows(all.original, all.restated, manager, all.tenures),
+    )
+}
+
+// The cash received, less the cash repaid, plus the unpaid portions.
+pub spec fn cents_kept(statement: Statement) -> Int {
+  settled = statement.settlement
+  statement.accounts.sum(account => account.paid.units + account.used_up.units)
+    - statement.repaid_earlier.units
+    - settled.cash_reclaimed.units
+    + still_to_pay(settled.portions).units
 }
 
 // Rule 5. The change in portions, the cash, the write-off and what's set against earlier write-offs

@@ -22,8 +22,9 @@ fn statement_of(person: Person, inputs: Inputs) -> Statement? {
   statements(inputs).first_where(statement => statement.manager == person.name)
 }
 
-fn follow(inputs: Inputs, person: Person) {
-  var payroll = Payroll {}
+// Returns the cash received, less the cash repaid, plus the unpaid portions, after each statement.
+fn follow(inputs: Inputs, person: Person) -> List<Money> {
+  var payroll = Payroll {}, kept = List<Money>()
   for call in inputs.calls() {
     statement = statement_of(person, call) else continue
     for award in statement.awards.filter(award => award.earlier.is_empty()) {
@@ -66,19 +67,42 @@ fn follow(inputs: Inputs, person: Person) {
     payroll.written_off += settled.written_off - settled.set_against_write_off
     expect settled.cash_reclaimed == 0 or total(payroll.to_come) == 0
     expect settled.still_written_off == payroll.written_off and payroll.written_off >= 0
-    expect total(payroll.received) - payroll.repaid + total(payroll.to_come)
-      == statement.revised() + payroll.written_off
+    kept.push(total(payroll.received) - payroll.repaid + total(payroll.to_come))
+    expect kept.last() == statement.revised() + payroll.written_off
   }
+
+  kept
 }
 
 test "nothing is paid or taken twice, over all restatements" (saga: Saga, person: Person) {
-  follow(acceptable(saga), person)
+  _ = follow(acceptable(saga), person)
 }
 
 test "over a career, only old payments cause a write-off, and only recent ones are reclaimed" (
   career: Career,
 ) {
-  follow(career.inputs(), :ann)
+  _ = follow(career.inputs(), :ann)
+}
+
+fn expect_protection(inputs: Inputs, person: Person) {
+  alone = follow(inputs.with_own_corrections(person.name), person)
+  for at, kept in follow(inputs, person) { expect kept >= alone[at] }
+}
+
+test "after every restatement, a protected manager has what their own corrections would leave" (
+  saga: Saga,
+  person: Person,
+) {
+  expect_protection(
+    acceptable(Saga { ..saga, world: World { ..saga.world, protected: [true; 3] } }),
+    person,
+  )
+}
+
+test "over a career, a protected manager has what their own corrections would leave" (
+  career: Career,
+) {
+  expect_protection(Career { ..career, is_protected: true }.inputs(), :ann)
 }
 
 test "restating to the same results as last time changes no amount" (saga: Saga, days: u8) {

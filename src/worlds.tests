@@ -422,6 +422,20 @@ pub fn Inputs.correcting_only(
   base.filter(row => not is_chosen(row)) + @restated.filter(row => is_chosen(row))
 }
 
+// The same restatements, if they had corrected only this manager's hotels and nobody was protected.
+pub fn Inputs.with_own_corrections(self, manager: Str) -> Inputs {
+  calls = @calls().map(call => EarlierRestatement {
+    day: call.today,
+    results: call.correcting_only(call.original, row => @was_run_by(row, manager)),
+  })
+  Inputs {
+    ..self,
+    plan: Plan { ..@plan, protected: [] },
+    restated: calls[calls.size - 1].results,
+    earlier: calls[..calls.size - 1],
+  }
+}
+
 // Whether the manager ran this hotel at any time in this year.
 pub fn Inputs.was_run_by(self, row: Figures, manager: Str) -> Bool {
   @tenures.any(tenure => {
