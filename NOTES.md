@@ -1,7 +1,11 @@
 # Notes
 
 ## Open questions about the spec
-1. **May the award that a spared payment is paid on still reclaim all of it?** Rule 14 lets only one
+1. **May protection write something off when all the cash that was really paid is in time?** Rules
+   4 and 13 clash if a protected manager's old payment was cut to nothing, but would have been paid
+   with only their own corrections, and be too old to reclaim now. Rule 4 wins, as SPEC.md says
+   "never". So rule 13 counts a payment that was cut to nothing, where protection is concerned.
+2. **May the award that a spared payment is paid on still reclaim all of it?** Rule 14 lets only one
    award reclaim the spared part, and it has already been recovered once, from the other award's
    portion. So, like covered cash, it counts only toward that other award, even if that never falls.
    Say 800.00 of a payment of 2,200.00 was spared in this way. If its own award then falls to nothing,
@@ -11,7 +15,9 @@
 1. Hotels with equal results get equal rank.
 2. Nobody is asked for cash that was paid longer ago than the plan's time limit.
 3. Nobody is asked for cash while they still have an unpaid portion, from any hotel or year.
-4. A protected manager never loses money because another hotel's figures changed.
+4. A protected manager never loses money because another hotel's figures changed. After every
+   restatement, their cash received, less cash repaid, plus unpaid portions, is at least what they'd
+   have, unprotected, if those restatements had corrected only the hotels that they ran.
 5. Nobody gives up more than their awards fell by, and every cent of a difference is accounted for.
 6. Nobody earns a bonus for a year in which they missed a hurdle.
 7. No statements are given for inputs that spell a name in two ways that differ only in capitals.
@@ -24,8 +30,6 @@
 12. What's spared for short notice is still recovered, and never written off.
 13. Nothing is written off while all of a manager's payments are within the time limit.
 14. Nobody is asked for more cash than they were really paid within the limit and haven't repaid.
-
-Rules 1 to 8 and rule 12 hold for every restatement, taking the earlier ones as given.
 
 ## Other rules
 - A hotel has one manager on any day. A manager may run several hotels at once.
@@ -65,6 +69,11 @@ Rules 1 to 8 and rule 12 hold for every restatement, taking the earlier ones as 
   Each award is the best of the fully restated one and two alternatives: what they'd get if only
   that hotel had today's figures, and if only the hotels that they ran that year had. Both are
   worked out from the original results, and from each earlier restatement that has the year.
+- Whatever a settlement would take beyond rule 4 is written off, and no award changes. The cash is
+  lowered first. Then cuts are undone, from the end of the table: first those for another award's
+  overpayment, and then those for a portion's own award. Notice applies to the cuts that remain.
+- For rule 4, a manager ran a hotel only in the years in which they had a tenure there.
+- Money that protection writes off still counts toward the award that it did before.
 - A rise has no time limit.
 - A fall comes out of that award's own unpaid portions first, and then the manager's others. Within
   each, the portion that's due soonest goes first. Back pay counts as a portion that's due today.

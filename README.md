@@ -54,11 +54,15 @@ If a portion is cut to cover another award's reclaimable cash, or to spare its p
 counts toward the cut portion's award from then on. So if that award falls, the money can be
 reclaimed, until its own payment's time limit passes.
 
-There are two limits:
+A protected manager never ends with less than they'd have, unprotected, if the restatements had
+corrected only the hotels that they ran. Whatever a settlement would take beyond that is written off:
 
-- Earlier statements are assumed to have been carried out, under the same plan and tenures. There's
-  no record of payments, so each counts as made on the day that it was due.
-- Protection is judged for each restatement, taking the earlier ones as given.
+    -2,400.00  in unpaid portions
+    -4,800.00  written off, as it's too late to reclaim or is protected
+    Protected from other hotels' corrections: 2,400.00 of the write-off.
+
+Earlier statements are assumed to have been carried out, under the same plan and tenures. There's no
+record of payments, so each counts as made on the day that it was due.
 
 ### Giving notice
 
@@ -109,7 +113,8 @@ fn main() {
 
 `bonuses.explain(statement)` gives the text that the command prints. `statement.uncounted_years`
 lists the uncounted years, earliest first, whether or not cash is asked for.
-`statement.settlement.spared` is the amount that was spared for short notice.
+`statement.settlement.spared` is the amount that was spared for short notice, and
+`statement.settlement.for_protection` is the part of the write-off that protection called for.
 
 To restate again, pass a list of `bonuses.EarlierRestatement { day, results }` as a last argument.
 A statement then has the change since the latest of them, whose day is `statement.since`. So
@@ -158,7 +163,7 @@ earlier restatements. src/rules.stet, src/harms.stet and src/refusals.stet have 
 
 - **Nobody is left out.** Each manager who ran a hotel in the results' years has one statement, with
   one award for each of those hotels and years, and nobody else's. A year that someone worked can't
-  be missing from the results while it has a payment to come, apart from the first gap below.
+  be missing from the results while it has a payment to come, apart from the gap below.
 - **Each award is what the plan pays,** on the rows for its own hotel and year, and for the days and
   target that the tenures give. It's zero if the restated figures or the days miss a hurdle. Its
   amount before is what the same rules gave at the last restatement that had its year, if any did.
@@ -178,6 +183,10 @@ earlier restatements. src/rules.stet, src/harms.stet and src/refusals.stet have 
   corrected since the last restatement. If none of those was, they repay nothing, and their total to
   come doesn't fall, though a single payment can. Each award is at least what they'd get if only
   that hotel's figures had changed, from the original or from any earlier results.
+- **Nor do they over any number of restatements.** Their cash received, less cash repaid, plus unpaid
+  portions, is at least what the same series would leave them, unprotected, if it had corrected only
+  the hotels that they ran. If protection writes anything off, it's exactly that much. That the
+  settlement has taken enough to give back is checked on every call.
 - **Every cent is accounted for.** The change in portions, the cash, the write-off and what's set
   against earlier write-offs add up to the change in the manager's awards, and nobody gives up more
   than their awards fell by. Only a rise in their total is set against a write-off.
@@ -193,26 +202,21 @@ earlier restatements. src/rules.stet, src/harms.stet and src/refusals.stet have 
   only if all of the manager's portions beyond that period have gone to zero, and none that's due on
   a later day has risen.
 - **What's spared is recovered in the same statement.** A statement that spares anything asks for no
-  cash and writes nothing off, and every cent is still accounted for. With no notice, it spares
-  nothing. That `spared` is the amount that was moved is only tested.
+  cash, and every cent is still accounted for. It writes nothing off, unless protection does. With no
+  notice, it spares nothing. That `spared` is the amount that was moved is only tested.
 - **A refusal names a mistake that the inputs really have.** Overlapping tenures, rows that don't
   match, unknown protected names, renamed peer groups and two spellings that look the same or differ
   only in capitals are always refused. So is an earlier restatement that has a wrong day or wrong
   years, or that had such a mistake on its day. Which spellings those are, and when a total is too
   large, are only tested.
 
-Those rules have two gaps:
-
-- If the results stop before a year that has had no payment yet, its bonus doesn't count as unpaid.
-  So cash can be asked for, or a portion cut at short notice, that it would have covered. The
-  printed statement names the year only if it asks for cash.
-- Each restatement takes the earlier ones as given. Over several, a protected manager can end up
-  with less because of others' corrections, if a gain is set against their write-off and that award
-  later falls. REVIEWS.md has an example.
+Those rules have a gap. If the results stop before a year that has had no payment yet, its bonus
+doesn't count as unpaid. So cash can be asked for, or a portion cut at short notice, that it would
+have covered. The printed statement names the year only if it asks for cash.
 
 These are only tested: reading the files, the wording, the command, the order of the statements, how
 an award divides into its three parts, which hurdles are listed as missed, which portion a cut or a
-rise falls on, and which payment gets an odd cent. So are the amounts that earlier restatements left
+rise falls on, which cuts protection undoes, and which payment gets an odd cent. So are the amounts that earlier restatements left
 in each payment, which cash they recovered, which award each payment counts toward, and that nothing
 is written off while every payment is in time. That they moved no money of a year awarded since is
 checked on every call. The tests compare whole awards and settlements with a separate model, on generated hotel groups,

@@ -132,7 +132,12 @@ pub proof fn the_protected_never_end_with_less(
 ) {
   spec unprotected = Plan { ..plan, protected: [] }
   spec all = rules.Inputs { plan, original, restated, tenures, today, earlier: by_day(earlier) }
-  spec own = rules.Inputs { ..all, plan: unprotected, restated: own_restated, earlier: by_day(own_earlier) }
+  spec own = rules.Inputs {
+    ..all,
+    plan: unprotected,
+    restated: own_restated,
+    earlier: by_day(own_earlier),
+  }
 
   require alone.manager == together.manager and plan.protected.has(alone.manager)
   require harms.is_own_series(own, all, alone.manager)
@@ -142,6 +147,15 @@ pub proof fn the_protected_never_end_with_less(
     and found.has(together)
 
   claim harms.cents_kept(together) >= harms.cents_kept(alone)
+
+  // Protection writes off no more than that takes.
+  claim together.settlement.for_protection == 0
+    or harms.cents_kept(together) == harms.cents_kept(alone)
+
+  if restate(unprotected, original, own_restated, tenures, today, own_earlier) returns for_own
+      and restate(plan, original, restated, tenures, today, earlier) returns for_all {
+    harms.floor_is_own_series(own, all, for_own, for_all, alone, together)
+  }
 }
 
 // A manager's awards, before and after, are the same whatever notice the plan gives.
@@ -206,6 +220,7 @@ pub type Tenure = staffing.Tenure
 // What comes back.
 pub type Statement = statements.Statement
 pub type Award = awards.Award
+pub type Amounts = awards.Amounts
 pub type Posting = staffing.Posting
 pub type Assessment = awards.Assessment
 pub type Hurdle = terms.Hurdle

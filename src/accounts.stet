@@ -291,6 +291,34 @@ fn Balance.portion(self, instalment: Int?, due: Date, before: Money, rise: Money
   }
 }
 
+// Undoes this much of the cuts in the portions that are due last.
+pub fn restore(edit portions: List<Portion>, amount: Money) {
+  proved require none_is_negative(portions) and none_has_grown(portions)
+  proved require 0 <= amount <= net_fall(portions) and are_by_due_date(portions)
+
+  claim still_to_pay(portions) == still_to_pay(old portions) + amount
+  claim none_is_negative(portions) and none_has_grown(portions) and are_by_due_date(portions)
+  claim ignoring_cuts(portions) == ignoring_cuts(old portions)
+  claim was_to_pay(portions) == was_to_pay(old portions)
+
+  var left = amount
+  for at, edit portion in reverse portions {
+    invariant ignoring_cuts(portions) == ignoring_cuts(old portions)
+    invariant none_is_negative(portions) and none_has_grown(portions)
+    invariant still_to_pay(portions) + left == still_to_pay(old portions) + amount
+    invariant portions[..at] == (old portions)[..at]
+    invariant 0 <= left <= net_fall((old portions)[..at])
+
+    undone = min(left, portion.before + portion.rise - portion.after)
+    portion.after += undone
+    left -= undone
+  }
+}
+
+pub spec fn net_fall(portions: [Portion]) -> Money {
+  max(was_to_pay(portions) - still_to_pay(portions), 0)
+}
+
 // Takes an amount out of the portions that are due soonest, and returns what they couldn't cover.
 pub fn reduce(edit portions: List<Portion>, amount: Money) -> Money {
   proved require amount >= 0 and none_is_negative(portions)

@@ -65,7 +65,12 @@ pub data Award {
   protected_floor: Assessment?,  // The least that they get, if the manager is protected.
   first: Money,  // What the original results gave.
   earlier: List<Money>,  // What it became at each earlier restatement that had its year, in order.
+  own_hotels_only: Amounts,  // This is only worked out if the manager is protected.
 }
+
+// What an award would have become, at each earlier restatement that had its year and at today's, if
+// they had corrected only the hotels that its manager ran, and there was no protection.
+pub data Amounts { earlier: List<Money> = [], revised: Money = 0 }
 
 // What the manager was entitled to before this restatement, with any protection.
 pub fn Award.before(self) -> Money { @earlier.last() else @first }
@@ -113,7 +118,7 @@ pub fn recalculate(
   claim result.original.total() >= 0 and result.revised() >= 0
 
   past = results.past
-  var earlier = List<Money>()
+  var earlier = List<Money>(), own_hotels_only = Amounts {}
   start = results.count_before(posting.year) + 1
   for step in start..past.size {
     invariant earlier.size == step - start
@@ -122,21 +127,32 @@ pub fn recalculate(
         == cents_due_at(terms, past[..done], past[done], at, posting, own_hotels)
     }
 
+    invariant if own_hotels is some(own) {
+      own_hotels_only.earlier.size == step - start and every done in start..step {
+        own_hotels_only.earlier[done - start].units
+          == cents_together(terms, past[0], past[done], at, posting, own)
+      }
+    }
+
     amount = assess_in(terms, past[step], at, posting).total()
-    floor = protected_floor(terms, past[..step], past[step], at, posting, own_hotels)
-    earlier.push(max(amount, floor?.total() else 0))
+    found = alternatives(terms, past[..step], past[step], at, posting, own_hotels)
+    earlier.push(max(amount, found?.best.total() else 0))
+    if found is some(then) { own_hotels_only.earlier.push(then.from_original) }
   }
 
   latest = past[past.size - 1]
   after = results.restated.hotels[at]
+  found = alternatives(terms, past, results.restated, at, posting, own_hotels)
+  if found is some(now) { own_hotels_only.revised = now.from_original }
   Award {
     posting,
     original: assess_in(terms, latest, at, posting),
     own_correction_only: assess(terms, posting, after, latest.rank_if_corrected(at, after)),
     restated: assess_in(terms, results.restated, at, posting),
-    protected_floor: protected_floor(terms, past, results.restated, at, posting, own_hotels),
+    protected_floor: found?.best,
     first: assess_in(terms, past[0], at, posting).total(),
     earlier,
+    own_hotels_only,
   }
 }
 
@@ -149,31 +165,39 @@ fn assess_in(terms: Terms, results: Standings, at: Int, posting: Posting) -> Ass
   assess(terms, posting, results.hotels[at], results.rank(results.hotels[at]))
 }
 
-// The best that a protected manager would get by putting their own restated figures into any of the
-// past results. It's none for anyone else.
-fn protected_floor(
+// What a protected manager would get by putting their own restated figures into the past results.
+data Alternatives {
+  best: Assessment,
+  from_original: Money,  // With all of their hotels' figures, in the original results.
+}
+
+// It's none for anyone who isn't protected.
+fn alternatives(
   terms: Terms,
   past: [Standings],
   restated: Standings,
   at: Int,
   posting: Posting,
   own_hotels: Set<Int>?,
-) -> Assessment? {
+) -> Alternatives? {
   require past.size > 0 and 0 <= at < restated.hotels.size
   proved require every base in past { are_comparable(base, restated) }
 
   claim (result is none) == (own_hotels is none)
-  claim if result is some(floor) and own_hotels is some(own) {
-    floor.cents()
+  claim if result is some(found) and own_hotels is some(own) {
+    found.best.cents()
         == best_of(past.map(base => alternative_at(terms, base, restated, at, posting, own)))
-      and (terms.hurdles.are_met(restated.hotels[at], posting.days) or floor.cents() == 0)
+      and (terms.hurdles.are_met(restated.hotels[at], posting.days) or found.best.cents() == 0)
+      and found.from_original.units == cents_together(terms, past[0], restated, at, posting, own)
   }
 
   own = try own_hotels
   after = restated.hotels[at]
-  var best: Assessment? = none
+  var best: Assessment? = none, from_original: Money = 0
   for done, base in past {
     invariant (best is none) == (done == 0)
+    invariant done == 0
+      or from_original.units == cents_together(terms, past[0], restated, at, posting, own)
     invariant if best is some(floor) {
       floor.cents() == best_of(
         past[..done].map(other => alternative_at(terms, other, restated, at, posting, own))
@@ -187,9 +211,10 @@ fn protected_floor(
     better = if together.total() > alone.total() { together } else { alone }
     prove better.cents() == alternative_at(terms, base, restated, at, posting, own)
     if best is not some(so_far) or better.total() > so_far.total() { best = better }
+    if done == 0 { from_original = together.total() }
   }
 
-  best
+  Alternatives { best: try best, from_original }
 }
 
 internal spec fn Award.is_recalculated(
@@ -213,10 +238,31 @@ internal spec fn Award.is_recalculated(
     and @is_protected() == (own_hotels is not none)
     and @revised_cents() == cents_due_at(terms, past, results.restated, at, @posting, own_hotels)
     and @first.units == cents_in(terms, past[0], at, @posting)
+    and (if own_hotels is some(own) {
+      @own_hotels_only.are_for_own_hotels(terms, results, at, @posting, own)
+    })
     and @earlier.size == past.size - skipped
     and every step in skipped..past.size {
       @earlier[step - skipped].units
         == cents_due_at(terms, past[..step], past[step], at, @posting, own_hotels)
+    }
+}
+
+internal spec fn Amounts.are_for_own_hotels(
+  self,
+  terms: Terms,
+  results: Restatement,
+  at: Int,
+  posting: Posting,
+  own: Set<Int>,
+) -> Bool {
+  opaque
+  past = results.past
+  skipped = results.count_before(posting.year) + 1
+  @revised.units == cents_together(terms, past[0], results.restated, at, posting, own)
+    and @earlier.size == past.size - skipped
+    and every step in skipped..past.size {
+      @earlier[step - skipped].units == cents_together(terms, past[0], past[step], at, posting, own)
     }
 }
 
@@ -239,7 +285,7 @@ internal spec fn Award.is_earned(self, terms: Terms) -> Bool {
     and @own_correction_only.figures == @restated.figures
 }
 
-// The next three go by positions. rules.stet says the same of the rows as they were given.
+// The next four go by positions. rules.stet says the same of the rows as they were given.
 pub spec fn cents_in(terms: Terms, results: Standings, at: Int, posting: Posting) -> Int {
   hotel = results.hotels.get(at) else return 0
   rank = rank_among(results.hotels, hotel, results.measure)
@@ -276,6 +322,19 @@ pub spec fn alternative_at(
     terms.cents_earned(posting.target, posting.days, hotel, alone),
     terms.cents_earned(posting.target, posting.days, hotel, together),
   )
+}
+
+pub spec fn cents_together(
+  terms: Terms,
+  base: Standings,
+  restated: Standings,
+  at: Int,
+  posting: Posting,
+  own: Set<Int>,
+) -> Int {
+  hotel = restated.hotels.get(at) else return 0
+  rank = rank_among_mix(base, restated, own.keys(), hotel)
+  terms.cents_earned(posting.target, posting.days, hotel, rank)
 }
 
 // Not even protection pays for a year that misses a hurdle.

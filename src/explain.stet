@@ -123,7 +123,8 @@ fn settlement_section(statement: Statement) -> Text {
   }
 
   if settled.written_off > 0 {
-    totals.push([signed(-settled.written_off), "written off, as it's too late to reclaim"])
+    also = if settled.for_protection > 0 { " or is protected" } else { "" }
+    totals.push([signed(-settled.written_off), "written off, as it's too late to reclaim{also}"])
   }
 
   if settled.set_against_write_off > 0 {
@@ -131,7 +132,13 @@ fn settlement_section(statement: Statement) -> Text {
   }
 
   text += unicode.format_table(totals, [:right, :left])
-  "Settlement\n" + indented(text + spared_note(settled.spared) + note)
+  "Settlement\n"
+    + indented(text + write_off_note(settled.for_protection) + spared_note(settled.spared) + note)
+}
+
+fn write_off_note(for_protection: Money) -> Text {
+  if for_protection == 0 { return "" }
+  "Protected from other hotels' corrections: {amount(for_protection)} of the write-off.\n"
 }
 
 fn spared_note(spared: Money) -> Text {

@@ -1,10 +1,11 @@
 // The harms that NOTES.md rules out, each worded from the manager's side.
 
-part proofs/harms, proofs/notice, proofs/protection, proofs/repeats
+part proofs/harms, proofs/notice, proofs/protection, proofs/repeats, proofs/series
 
 import time { Date, Year }
 import ./accounts { Account, lists_payments_to_come, recent_cash, still_to_pay, was_to_pay }
 import ./awards { Assessment, Award }
+import ./ledger { History }
 import ./plan { Plan }
 import ./ranking { is_ahead, rank_among }
 import ./restatement {
@@ -12,15 +13,18 @@ import ./restatement {
 }
 import ./results { Figures, Measure, has_no_repeats }
 import ./rules {
-  Inputs, alternative, are_statements_for, cents_due, cents_on, has_own_figures, has_right_history,
-  has_right_ranks, is_right, is_sound, rank_alone, rank_together, row_for,
+  Inputs, alternative, are_statements_for, cents_due, cents_if_own_only, cents_on, has_own_figures,
+  has_right_history, has_right_own_amounts, has_right_ranks, is_right, is_sound, rank_alone,
+  rank_together, row_for,
 }
+import ./series { carry_out, cents_beyond_original, start_from_ledger }
 import ./settlement {
   has_each_portion, higher_awards_cost_nothing, higher_awards_never_cost_more,
   same_awards_change_nothing,
 }
-import ./statements { Statement, cents_beyond_original, history_of }
+import ./statements { Statement, floors_of, history_of, own_history_of }
 import ./tenures { Posting, Tenure, key_of, ran }
+import ./units { Money }
 
 // Rule 1. Peers with equal results have equal rank, both before and after the restatement.
 pub spec fn ties_rank_equally(statements: [Statement], inputs: Inputs) -> Bool {
@@ -246,11 +250,15 @@ spec fn is_same_award(one: Award, other: Award) -> Bool {
     and one.revised_cents() == other.revised_cents()
 }
 
-// Rule 12. If anything is spared, nothing is repaid or written off, so by rule 5 the portions cover
-// the whole fall. Nothing is spared with no notice.
+// Rule 12. If anything is spared, nothing is repaid, and nothing is written off unless protection
+// undid a cut. So by rule 5 the portions cover the rest of the fall. Nothing is spared with no
+// notice.
 pub spec fn recovers_what_is_spared(statement: Statement, inputs: Inputs) -> Bool {
   settled = statement.settlement
   if settled.spared != 0 {
-    inputs.plan.notice_days > 0 and settled.cash_reclaimed == 0 and settled.written_off == 0
+    inputs.plan.notice_days > 0
+      and settled.cash_reclaimed == 0
+      and (settled.written_off == 0
+        or (settled.for_protection > 0 and inputs.plan.protected.has(statement.manager)))
   }
 }

@@ -29,6 +29,7 @@ pub type Ledger {
   pub readonly shares: List<Share>,  // The balances' payments, by the award that they count toward.
   pub readonly repaid: Money,
   pub readonly written_off: Money,  // Less what has been set against it since.
+  pub readonly kept: List<Money>,   // What each restatement left the manager with in all.
 }
   // Nothing has been paid or taken twice.
   claim @balances.sum(balance => cents_beyond_award(balance)) == @repaid.units + @written_off.units
@@ -50,12 +51,14 @@ pub spec fn is_balance_of(balance: Balance, history: History, days: [Date], plan
     and if days.is_empty() { balance.is_as_first_awarded(plan.schedule) }
 }
 
-// `days` are those of the earlier restatements, in order.
-internal fn Ledger.new(histories: [History], days: [Date], plan: Plan) -> Ledger {
+// `days` are those of the earlier restatements, in order. `floors` has the least that each had to
+// leave the manager with.
+internal fn Ledger.new(histories: [History], days: [Date], floors: [Money], plan: Plan) -> Ledger {
   require histories.all(history => history.earlier.size <= days.size)
 
   claim if succeeds {
-    result.balances.size == histories.size
+    result.kept.size == days.size
+      and result.balances.size == histories.size
       and every at, balance in result.balances { is_balance_of(balance, histories[at], days, plan) }
   }
 
@@ -75,12 +78,13 @@ internal fn Ledger.new(histories: [History], days: [Date], plan: Plan) -> Ledger
   }
 
   shares = own_shares(balances)
-  var ledger = Ledger { balances, shares, repaid: 0, written_off: 0 }
+  var ledger = Ledger { balances, shares, repaid: 0, written_off: 0, kept: [] }
   for step, day in days {
     invariant every at, balance in ledger.balances {
       is_replayed_to(step, balance, histories[at], days, plan)
     }
 
+    invariant ledger.kept.size == step
     invariant if step == 0 {
       (every balance in ledger.balances { balance.is_as_first_awarded(plan.schedule) })
         and ledger.repaid == 0
@@ -88,7 +92,8 @@ internal fn Ledger.new(histories: [History], days: [Date], plan: Plan) -> Ledger
         and none_is_moved(ledger.shares)
     }
 
-    ledger = ledger.after(histories.map(history => history.amount_at(days.size - step)), plan, day)
+    revised = histories.map(history => history.amount_at(days.size - step))
+    ledger = ledger.after(revised, floors[step], plan, day)
   }
 
   ledger
@@ -137,7 +142,7 @@ internal fn Ledger.moved(self, limit: Months, day: Date) -> List<Moved> {
 }
 
 // Settles a restatement that gave these amounts, and does what its statement said.
-fn Ledger.after(take self, revised: [Money?], plan: Plan, day: Date) -> Ledger {
+fn Ledger.after(take self, revised: [Money?], floor: Money, plan: Plan, day: Date) -> Ledger {
   require revised.size == @balances.size
 
   claim if succeeds {
@@ -147,6 +152,7 @@ fn Ledger.after(take self, revised: [Money?], plan: Plan, day: Date) -> Ledger {
     }
   }
 
+  claim if succeeds { result.kept.size == @kept.size + 1 }
   claim if fails problem {
     any balance in @balances { is_past_calendar(problem, plan.schedule, balance.year) }
   }
@@ -185,7 +191,7 @@ fn Ledger.after(take self, revised: [Money?], plan: Plan, day: Date) -> Ledger {
     }
   }
 
-  unspared = settle(accounts, @written_off)
+  unspared = settle(accounts, @written_off, floor)
   settled = unspared.with_notice(plan.notice_from(day), proof_only(accounts))
   slots = slots_of(settled.portions, balances)
   var shares = take @shares
@@ -201,6 +207,7 @@ fn Ledger.after(take self, revised: [Money?], plan: Plan, day: Date) -> Ledger {
     shares,
     repaid: @repaid + settled.cash_reclaimed,
     written_off: settled.still_written_off,
+    kept: @kept + [settled.kept(accounts)],
   }
 }
 

@@ -7,7 +7,7 @@ fn history(year: Year, earlier: List<Money>) -> History {
 }
 
 fn replayed(histories: [History], days: [Str], plan: Plan = sample_plan()) -> Ledger {
-  Ledger(histories, days.map(day => date(day)), plan)
+  Ledger(histories, days.map(day => date(day)), List.filled(days.size, 0), plan)
 }
 
 fn Ledger.amounts(self) -> List<List<Money>> {

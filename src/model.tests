@@ -2,7 +2,9 @@
 // model counts day by day and in cents, and shares only its records with the library.
 
 import time { Date, Year }
-import ../bonuses { Assessment, Award, Figures, Hurdle, Instalment, Money, Payment, Portion }
+import ../bonuses {
+  Amounts, Assessment, Award, Figures, Hurdle, Instalment, Money, Payment, Portion,
+}
 import ../bonuses { Posting, Settlement, Statement, explain, restate }
 import ./terms { Rate }
 import ./worlds { Career, Inputs, Person, Saga, World, has_year }
@@ -35,10 +37,24 @@ fn place(portion: Portion) -> (Date, Year, Text, Int) {
 fn expected(inputs: Inputs) -> List<Outcome> {
   var outcomes = List<Outcome>()
   for person in Person.all {
-    var book = Book {}
-    for call in inputs.calls() {
-      awards = call.original.filter_map(row => award_for(call, person.name, row, book))
-      settlement = settled(call, awards, edit book)
+    is_protected = inputs.plan.protected.has(person.name)
+    own_calls = inputs.with_own_corrections(person.name).calls()
+    var book = Book {}, own_book = Book {}
+    for step, call in inputs.calls() {
+      if is_protected {
+        own = own_calls[step]
+        own_awards = own.original.filter_map(row => award_for(own, person.name, row, own_book))
+        _ = settled(own, own_awards, 0, edit own_book)
+      }
+
+      var awards = call.original.filter_map(row => award_for(call, person.name, row, book))
+      for edit award in awards {
+        amounts = own_book.amounts.get((award.posting.year, award.posting.hotel)) else continue
+        last = amounts.size - 1
+        award.own_hotels_only = Amounts { earlier: amounts[1..last], revised: amounts[last] }
+      }
+
+      settlement = settled(call, awards, own_book.kept(), edit book)
       if call.today == inputs.today and not awards.is_empty() {
         uncounted = uncounted_for(inputs, person.name)
         outcomes.push(Outcome { manager: person.name, awards, settlement, uncounted })
@@ -48,6 +64,8 @@ fn expected(inputs: Inputs) -> List<Outcome> {
 
   outcomes
 }
+
+fn Book.kept(self) -> Money { @pieces.sum(piece => piece.amount) }
 
 fn award_for(inputs: Inputs, manager: Str, row: Figures, book: Book) -> Award? {
   posting = try posting_for(inputs, manager, row)
@@ -72,6 +90,7 @@ fn award_for(inputs: Inputs, manager: Str, row: Figures, book: Book) -> Award? {
     protected_floor: if inputs.plan.protected.has(manager) { floor } else { none },
     first,
     earlier: amounts[1..],
+    own_hotels_only: Amounts {},
   }
 }
 
@@ -146,7 +165,7 @@ fn cents(earnings: Assessment) -> Int {
 }
 
 // Brings the book up to the day of this restatement, settles it, and carries it out.
-fn settled(inputs: Inputs, awards: [Award], edit book: Book) -> Settlement {
+fn settled(inputs: Inputs, awards: [Award], floor: Money, edit book: Book) -> Settlement {
   today = inputs.today
   for award in awards.filter(award => award.earlier.is_empty()) { open(inputs, award, edit book) }
   book.unpaid.retain(portion => portion.due >= today)
@@ -170,14 +189,32 @@ fn settled(inputs: Inputs, awards: [Award], edit book: Book) -> Settlement {
 
   // The portions cover the reclaimable cash first, so what's left is written off as far as it can
   // be.
+  portions.sort_by(place)
+  after_own_falls = portions.map(portion => portion.after)
   left = cut(edit portions, overpaid)
-  written_off = min(left, too_old)
+  var written_off = min(left, too_old), cash = left - written_off
   set_against_write_off: Money = if change > 0 { min(change, book.written_off) } else { 0 }
   expect cut(edit portions, set_against_write_off) == 0
+
+  // What would take them below the floor is written off too.
+  cash_held = book.pieces.filter(piece => piece.of.due < today).sum(piece => piece.amount)
+  for_protection = max(floor - (cash_held - cash + portions.sum(portion => portion.after)), 0)
+  var to_undo = max(for_protection - cash, 0)
+  cash = max(cash - for_protection, 0)
+  for most in [after_own_falls, portions.map(portion => portion.before + portion.rise)] {
+    for row, edit portion in reverse portions {
+      undone = min(to_undo, most[row] - portion.after)
+      portion.after += undone
+      to_undo -= undone
+    }
+  }
+
+  expect to_undo == 0
+  written_off += for_protection
   book.written_off += written_off - set_against_write_off
-  portions.sort_by(place)
   make_up(edit book.pieces, portions.map(p => piece_of(p, p.before + p.rise - p.after)))
-  repay(edit book.pieces, left - written_off)
+  repay(edit book.pieces, cash)
+  for edit piece in book.pieces { piece.is_free = false }
 
   unspared = copy portions
   spared = spare(inputs, edit portions)
@@ -192,8 +229,9 @@ fn settled(inputs: Inputs, awards: [Award], edit book: Book) -> Settlement {
   book.unpaid = portions
   Settlement {
     portions,
-    cash_reclaimed: left - written_off,
+    cash_reclaimed: cash,
     written_off,
+    for_protection,
     set_against_write_off,
     still_written_off: book.written_off,
     spared,
@@ -356,7 +394,6 @@ fn cut(edit portions: List<Portion>, amount: Money) -> Money {
 // on a later day. It returns the total.
 fn spare(inputs: Inputs, edit portions: List<Portion>) -> Money {
   end = inputs.today.plus_days(inputs.plan.notice_days) else panic("it's within the calendar")
-  portions.sort_by(portion => portion.due)
   var spared: Money = 0
   for soon in 0..portions.size {
     for later in 0..portions.size {

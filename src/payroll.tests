@@ -55,11 +55,9 @@ fn follow(inputs: Inputs, person: Person) -> List<Money> {
     }
 
     expect to_repay == 0
-    if payroll.received.all(
-      payment => payment.amount == 0 or payment.is_within(limit, call.today)
-    ) {
-      expect settled.written_off == 0
-    }
+    old_payments = payroll.received.filter(payment => not payment.is_within(limit, call.today))
+    if old_payments.is_empty() { expect settled.written_off == 0 }
+    if total(old_payments) == 0 { expect settled.written_off == settled.for_protection }
 
     payroll.to_come =
       settled.portions.map(portion => Payment { due: portion.due, amount: portion.after })
@@ -86,7 +84,11 @@ test "over a career, only old payments cause a write-off, and only recent ones a
 
 fn expect_protection(inputs: Inputs, person: Person) {
   alone = follow(inputs.with_own_corrections(person.name), person)
-  for at, kept in follow(inputs, person) { expect kept >= alone[at] }
+  kept = follow(inputs, person)
+  for at, statement in inputs.calls().filter_map(call => statement_of(person, call)) {
+    expect kept[at] >= alone[at]
+    if statement.settlement.for_protection != 0 { expect kept[at] == alone[at] }
+  }
 }
 
 test "after every restatement, a protected manager has what their own corrections would leave" (

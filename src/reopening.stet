@@ -3,13 +3,15 @@
 part proofs/reopening
 
 import time { Date, Year }
-import ./awards { Award, alternative_at, cents_due_at, cents_in, recalculate }
+import ./awards {
+  Amounts, Award, alternative_at, cents_due_at, cents_in, cents_together, recalculate,
+}
 import ./plan { Plan }
 import ./problem { Problem }
 import ./ranking { Standings }
 import ./refusals
 import ./restatement {
-  EarlierRestatement, Restatement, are_comparable, are_lined_up, one_is_corrected,
+  EarlierRestatement, Restatement, are_comparable, are_lined_up, one_is_corrected, rank_among_mix,
   some_are_corrected,
 }
 import ./results { Figures, has_no_repeats }
@@ -212,15 +214,23 @@ fn refuse_unknown_protected(plan: Plan, tenures: [Tenure]) {
   }
 }
 
-// Every total in a statement, or across them, is no larger than this one: each award as it was
-// first made, and all of its rises.
+// Every total in a statement, or across them, is no larger than one of these: each award as it was
+// first made and all of its rises, either as they were or with only its manager's corrections.
 fn refuse_overflow(awards: [Award]) {
-  var total: Money = 0
+  var total: Money = 0, own_only: Money = 0
   for award in awards {
-    var before: Money = 0
-    for amount in [award.first] + award.earlier + [award.revised()] {
-      total = total.checked_add(max(amount - before, 0)) else fail Problem.total_too_large
-      before = amount
+    add_rises(edit total, [award.first] + award.earlier + [award.revised()])
+    if award.is_protected() {
+      Amounts { earlier, revised } = award.own_hotels_only
+      add_rises(edit own_only, [award.first] + earlier + [revised])
     }
+  }
+}
+
+fn add_rises(edit total: Money, amounts: [Money]) {
+  var before: Money = 0
+  for amount in amounts {
+    total = total.checked_add(max(amount - before, 0)) else fail Problem.total_too_large
+    before = amount
   }
 }

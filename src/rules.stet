@@ -119,6 +119,7 @@ pub spec fn is_right(award: Award, inputs: Inputs) -> Bool {
     and award.keeps_hurdles(inputs.plan.terms)
     and has_right_protection(award, inputs)
     and has_right_history(award, inputs)
+    and if award.is_protected() { has_right_own_amounts(award, inputs) }
 }
 
 // Its figures are the rows that were given for its own hotel and year.
@@ -156,6 +157,27 @@ pub spec fn has_right_history(award: Award, inputs: Inputs) -> Bool {
       award.earlier[step - start].units
         == cents_due(award.posting, past[..step], past[step], inputs.plan, inputs.tenures)
     }
+}
+
+// It has what each restatement would have given, if only its manager's hotels had been corrected.
+pub spec fn has_right_own_amounts(award: Award, inputs: Inputs) -> Bool {
+  opaque
+  past = inputs.past()
+  start = count_before_year(inputs.earlier, award.posting.year) + 1
+  own = award.own_hotels_only
+  own.revised.units == cents_if_own_only(award.posting, inputs.restated, inputs)
+    and own.earlier.size == past.size - start
+    and every step in start..past.size {
+      own.earlier[step - start].units == cents_if_own_only(award.posting, past[step], inputs)
+    }
+}
+
+// What the plan pays on the original results, with these rows for the hotels that the manager ran.
+pub spec fn cents_if_own_only(posting: Posting, rows: [Figures], inputs: Inputs) -> Int {
+  opaque
+  hotel = row_for(posting, rows) else return 0
+  rank = rank_together(hotel, posting.manager, inputs.original, rows, inputs.plan, inputs.tenures)
+  inputs.plan.terms.cents_earned(posting.target, posting.days, hotel, rank)
 }
 
 // What a restatement to these results gives. A protected manager gets the best of the fully

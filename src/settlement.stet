@@ -1,10 +1,11 @@
 // Combines one manager's accounts. Overpayments come out of unpaid portions first, then out of cash
 // that's within the time limit, and the rest is written off. A rise is set against earlier
-// write-offs. Last of all, cuts are moved off the portions that are due soon.
+// write-offs. Whatever would take a protected manager below their floor is written off too. Last of
+// all, cuts are moved off the portions that are due soon.
 
 import ./accounts {
   Account, Portion, are_by_due_date, moves_cancel_out, cuts_lose_no_portion, ignoring_cuts,
-  includes, none_has_grown, none_is_negative, reduce, still_to_pay, was_to_pay,
+  includes, none_has_grown, none_is_negative, reduce, restore, still_to_pay, was_to_pay,
 }
 import ./notice { Notice }
 import ./units { Money }
@@ -13,19 +14,25 @@ pub data Settlement {
   portions: List<Portion>,  // All that was or is now unpaid, by due date.
   cash_reclaimed: Money,
   written_off: Money,
+  for_protection: Money,         // The part of `written_off` that isn't too old.
   set_against_write_off: Money,  // The part of a rise that goes to what was written off before.
   still_written_off: Money,      // By this restatement and all the earlier ones.
   spared: Money,                 // What was moved from portions that are due soon to later ones.
 }
 
-// `written_off_before` is what the earlier restatements left written off.
-pub fn settle(accounts: [Account], written_off_before: Money) -> Settlement {
+// `written_off_before` is what the earlier restatements left written off. The manager has to keep
+// at least `floor` in all, which can't be more than both their awards and what they had before.
+pub fn settle(accounts: [Account], written_off_before: Money, floor: Money = 0) -> Settlement {
   require written_off_before >= 0
+  require floor <= max(
+    accounts.sum(account => account.revised),
+    accounts.sum(account => account.original) + written_off_before,
+  )
   proved require moves_cancel_out(accounts.map(account => account.moved))
 
   claim result.is_fair_to(accounts)
     and result.cents_written_off_before() == written_off_before.units
-  claim are_by_due_date(result.portions)
+  claim result.keeps(floor, accounts) and are_by_due_date(result.portions)
 
   var portions = List<Portion>(), overpaid: Money = 0, too_old: Money = 0
   for at, account in accounts {
@@ -43,33 +50,53 @@ pub fn settle(accounts: [Account], written_off_before: Money) -> Settlement {
   }
 
   // The portions cover what's in time first, so what's left is too old as far as it can be.
-  uncovered = reduce(edit portions, overpaid)
-  written_off = min(uncovered, too_old)
-  cash_reclaimed = uncovered - written_off
-  prove cash_reclaimed == max(total_short(accounts), 0)
-      and cash_reclaimed <= total_reclaimable(accounts)
-      and cash_reclaimed <= accounts.sum(account => account.paid_within_limit) by {
+  covered = min(overpaid, portions.sum(portion => portion.after))
+  too_late = min(overpaid - covered, too_old)
+  cash = overpaid - covered - too_late
+  prove cash == max(total_short(accounts), 0)
+      and cash <= total_reclaimable(accounts)
+      and cash <= accounts.sum(account => account.paid_within_limit) by {
     cash_is_in_time(accounts)
   }
 
-  spec to_pay = still_to_pay(portions)
-
-  // The portions hold all of a rise, so they always cover what's set against a write-off.
-  prove total_change(accounts) <= to_pay
   rise = max(accounts.sum(account => account.revised - account.original), 0)
   prove rise == max(total_change(accounts), 0)
   set_against_write_off = min(rise, written_off_before)
-  _ = reduce(edit portions, set_against_write_off)
-  prove still_to_pay(portions) == to_pay - set_against_write_off
+  still_written_off = written_off_before - set_against_write_off + too_late
+
+  // The floor lowers the cash first, then the cuts for other awards, and then each award's own.
+  for_protection = max(floor - accounts.sum(account => account.revised) - still_written_off, 0)
+  prove for_protection <= max(-total_change(accounts) - too_late, 0) by { totals_add_up(accounts) }
+  undone = max(for_protection - cash, 0)
+  _ = reduce(edit portions, max(covered - undone, 0) + set_against_write_off)
+  prove still_to_pay(portions)
+    == total_unpaid(accounts) - max(covered - undone, 0) - set_against_write_off
+  restore(edit portions, max(undone - covered, 0))
+  prove if cash > for_protection { still_to_pay(portions) == 0 }
+  prove if cash > for_protection {
+    every portion in portions { portion.after == 0 }
+  }
 
   Settlement {
     portions,
-    cash_reclaimed,
-    written_off,
+    cash_reclaimed: max(cash - for_protection, 0),
+    written_off: too_late + for_protection,
+    for_protection,
     set_against_write_off,
-    still_written_off: written_off_before - set_against_write_off + written_off,
+    still_written_off: still_written_off + for_protection,
     spared: 0,
   }
+}
+
+// The cash received, less the cash repaid, plus the unpaid portions, which is the same as this.
+internal fn Settlement.kept(self, accounts: [Account]) -> Money {
+  accounts.sum(account => account.revised) + @still_written_off
+}
+
+// Protection writes off just as much as it takes to reach the floor.
+internal spec fn Settlement.keeps(self, floor: Money, accounts: [Account]) -> Bool {
+  kept = accounts.sum(account => account.revised) + @still_written_off
+  kept >= floor and (@for_protection == 0 or kept == floor)
 }
 
 internal fn Settlement.with_notice(
@@ -80,9 +107,20 @@ internal fn Settlement.with_notice(
   proved require @is_fair_to(accounts) and are_by_due_date(@portions)
 
   claim result.is_fair_to(accounts) and result.gives(notice)
-  claim result.cents_written_off_before() == (old self).cents_written_off_before()
+  claim result.still_written_off == (old self).still_written_off
+    and result.for_protection == (old self).for_protection
+    and result.cash_reclaimed == (old self).cash_reclaimed
+    and result.cents_written_off_before() == (old self).cents_written_off_before()
 
+  spec before = @portions
   @spared = notice.spare(edit @portions)
+  prove still_to_pay(@portions) == still_to_pay(before)
+  prove if @cash_reclaimed > 0 { still_to_pay(@portions) == 0 }
+  prove if @cash_reclaimed > 0 {
+    every portion in @portions { portion.after == 0 }
+  }
+
+  prove if @written_off > 0 and @for_protection == 0 { still_to_pay(@portions) == 0 }
   self
 }
 
@@ -98,12 +136,13 @@ pub spec fn Settlement.is_fair_to(self, accounts: [Account]) -> Bool {
     and @adds_up(accounts)
 }
 
-// Anything that's spared is covered by the portions, so none of it is repaid or written off.
+// Anything that's spared is covered by the portions, so none of it is repaid or written off. Only
+// protection leaves portions beside a write-off.
 internal spec fn Settlement.gives(self, notice: Notice) -> Bool {
   notice.is_given(@portions)
     and @spared >= 0
     and if @spared > 0 {
-      notice.days > 0 and @cash_reclaimed == 0 and @written_off == 0
+      notice.days > 0 and @cash_reclaimed == 0 and (@written_off == 0 or @for_protection > 0)
     }
 }
 
@@ -119,9 +158,11 @@ spec fn Settlement.lists_every_portion(self, accounts: [Account]) -> Bool {
 // overpayment that's out of time never adds to the cash.
 spec fn Settlement.takes_portions_first(self, accounts: [Account]) -> Bool {
   (@cash_reclaimed == 0 or every portion in @portions { portion.after == 0 })
-    and @cash_reclaimed == max(total_short(accounts), 0)
+    and @cash_reclaimed == max(total_short(accounts) - @for_protection, 0)
+    and (@written_off == 0 or @for_protection > 0 or still_to_pay(@portions) == 0)
     and still_to_pay(@portions) + @set_against_write_off
       == max(total_unpaid(accounts) - total_overpaid(accounts), 0)
+        + max(@for_protection - max(total_short(accounts), 0), 0)
 }
 
 // The cash is limited award by award, so a recent payment on one doesn't reopen another.
@@ -143,8 +184,8 @@ spec fn Settlement.adds_up(self, accounts: [Account]) -> Bool {
   change_in_portions = still_to_pay(@portions) - was_to_pay(@portions)
   change_in_portions + @set_against_write_off - @cash_reclaimed - @written_off
       == total_change(accounts)
-    and @written_off >= 0
-    and @cash_reclaimed + @written_off <= total_overpaid(accounts)
+    and 0 <= @for_protection <= @written_off <= max(-total_change(accounts), 0)
+    and @cash_reclaimed + @written_off - @for_protection <= total_overpaid(accounts)
 }
 
 spec fn all_unpaid(accounts: [Account]) -> [Portion] {
@@ -202,9 +243,11 @@ pub proof fn higher_awards_never_cost_more(
   higher: [Account],
   on_lower: Settlement,
   on_higher: Settlement,
+  floor: Money,
 ) {
   require are_raised(lower, higher) and on_lower.is_fair_to(lower) and on_higher.is_fair_to(higher)
   require on_lower.cents_written_off_before() == on_higher.cents_written_off_before()
+  require on_lower.keeps(floor, lower) and on_higher.keeps(floor, higher)
 
   claim on_higher.cash_reclaimed <= on_lower.cash_reclaimed
   claim still_to_pay(on_higher.portions) >= still_to_pay(on_lower.portions)
@@ -220,6 +263,8 @@ proof fn totals_add_up(accounts: [Account]) {
   claim total_unpaid(accounts) - total_overpaid(accounts)
     == total_before(accounts) + total_change(accounts)
   claim total_before(accounts) >= 0
+  claim accounts.sum(account => account.revised)
+    == accounts.sum(account => account.original) + total_change(accounts)
 }
 
 // Each account starts from the same amounts, and each award is at least as high.
@@ -238,6 +283,7 @@ proof fn totals_move_with_awards(lower: [Account], higher: [Account]) {
   require are_raised(lower, higher)
 
   claim total_before(higher) == total_before(lower)
+  claim higher.sum(account => account.original) == lower.sum(account => account.original)
   claim total_change(higher) >= total_change(lower)
   claim total_unpaid(higher) >= total_unpaid(lower)
   claim total_overpaid(higher) <= total_overpaid(lower)

@@ -44,7 +44,11 @@ pub fn follow_cuts(
   }
 
   exchange(edit shares, edit free, cuts)
-  split_last(edit free, settled.cash_reclaimed)
+  repaid = split_last(edit free, settled.cash_reclaimed)
+
+  // Anything that's left was written off for protection, so it wasn't recovered.
+  shares.append(free)
+  repaid
 }
 
 // What's spared counts toward the awards that gave it, whatever its own cut was for.

@@ -1,13 +1,14 @@
 // What a restatement means for one manager.
 
 import time { Date, Year }
-import ./accounts { Account, Balance, Moved }
+import ./accounts { Account, Moved }
 import ./awards { Award }
-import ./ledger { History, Ledger, cents_beyond_award, is_balance_of }
+import ./ledger { History }
 import ./plan { Plan }
 import ./problem { Problem }
 import ./schedule { is_past_calendar }
-import ./settlement { Settlement, settle }
+import ./series { Outcome, carry_out, cents_beyond_original, is_account_of, start_from_ledger }
+import ./settlement { Settlement }
 import ./units { Money, Name }
 
 pub type Statement {
@@ -30,12 +31,6 @@ pub type Statement {
     == @repaid_earlier.units + @settlement.cents_written_off_before()
   claim 0 <= @repaid_earlier.units <= @accounts.sum(account => account.used_up.units)
 
-pub spec fn cents_beyond_original(account: Account) -> Int {
-  account.planned.sum(payment => payment.amount).units
-    + account.used_up.units
-    - account.original.units
-}
-
 // `earlier_days` are those of the earlier restatements, in order.
 internal fn Statement.new(
   manager: Name,
@@ -50,29 +45,12 @@ internal fn Statement.new(
   claim if succeeds { result.is_under(plan, earlier_days, today) }
   claim if fails problem { is_too_late(problem, awards, plan) }
 
-  ledger = Ledger(awards.map(award => history_of(award)), earlier_days, plan)
-  limit = plan.reclaim_within_months
-  moved = ledger.moved(limit, today)
-  var accounts = List<Account>()
-  for at, balance in ledger.balances {
-    invariant accounts.size == at
-    invariant every done, account in accounts {
-      account.revised.units == awards[done].revised_cents()
-        and account.starts_from(ledger.balances[done], limit, today)
-        and account.moved == moved[done]
-    }
-
-    invariant accounts.sum(account => cents_beyond_original(account))
-      == ledger.balances[..at].sum(done => cents_beyond_award(done))
-    invariant accounts.sum(account => account.used_up.units)
-      == ledger.balances[..at].sum(done => done.used_up.units)
-
-    accounts.push(Account(balance, awards[at].revised(), plan.schedule, limit, today, moved[at]))
-  }
-
-  prove accounts.map(account => account.moved) == moved
-  settlement =
-    settle(accounts, ledger.written_off).with_notice(plan.notice_from(today), proof_only(accounts))
+  floors = floors_of(awards, plan, earlier_days, today)
+  histories = awards.map(award => history_of(award))
+  revised = awards.map(award => award.revised())
+  Outcome { accounts, settlement, repaid_earlier, .. } =
+    carry_out(histories, revised, floors, plan, earlier_days, today)
+  prove accounts.map(account => account.revised) == revised
   Statement {
     manager,
     awards,
@@ -80,8 +58,23 @@ internal fn Statement.new(
     settlement,
     uncounted_years,
     since: earlier_days.last(),
-    repaid_earlier: ledger.repaid,
+    repaid_earlier,
   }
+}
+
+// The least that each restatement, up to today's, has to leave the manager with. If they're
+// protected, that's what it would have left had only their own hotels been corrected.
+pub fn floors_of(awards: [Award], plan: Plan, earlier_days: [Date], today: Date) -> List<Money> {
+  no_floors = List<Money>.filled(earlier_days.size + 1, 0)
+  if not awards.any(award => award.is_protected()) { return no_floors }
+
+  histories = awards.map(award => own_history_of(award))
+  revised = awards.map(award => award.own_hotels_only.revised)
+  carry_out(histories, revised, no_floors, Plan { ..plan, protected: [] }, earlier_days, today).kept
+}
+
+pub fn own_history_of(award: Award) -> History {
+  History { ..history_of(award), earlier: award.own_hotels_only.earlier }
 }
 
 pub fn history_of(award: Award) -> History {
@@ -98,7 +91,8 @@ pub fn history_of(award: Award) -> History {
 pub spec fn Statement.is_under(self, plan: Plan, earlier_days: [Date], today: Date) -> Bool {
   @accounts.size == @awards.size
     and (every at, account in @accounts {
-      is_account_of(account, @awards[at], plan, earlier_days, today)
+      account.revised.units == @awards[at].revised_cents()
+        and is_account_of(account, history_of(@awards[at]), plan, earlier_days, today)
     })
     and @settlement.gives(plan.notice_from(today))
     and @since == earlier_days.last()
@@ -107,48 +101,28 @@ pub spec fn Statement.is_under(self, plan: Plan, earlier_days: [Date], today: Da
         and @settlement.cents_written_off_before() == 0
         and every account in @accounts { account.moved == Moved {} }
     })
-    and @starts_from_ledger(plan, earlier_days, today)
+    and @is_outcome(plan, earlier_days, today)
 }
 
-pub spec fn Statement.starts_from_ledger(
-  self,
-  plan: Plan,
-  earlier_days: [Date],
-  today: Date,
-) -> Bool {
+// It's what the series gives, under the floors for these awards.
+pub spec fn Statement.is_outcome(self, plan: Plan, earlier_days: [Date], today: Date) -> Bool {
   opaque
   histories = @awards.map(award => history_of(award))
-  earlier_days.size <= Size.max_items()
-    and (every history in histories { history.earlier.size <= earlier_days.size })
-    and Ledger(histories, earlier_days, plan) returns ledger
-    and @accounts.map(account => account.planned) == ledger.balances.map(balance => balance.planned)
-    and @accounts.map(account => account.moved) == ledger.moved(plan.reclaim_within_months, today)
-    and @settlement.cents_written_off_before() == ledger.written_off.units
+  revised = @accounts.map(account => account.revised)
+  earlier_days.size < Size.max_items()
+    and @accounts.size == @awards.size
+    and floors_of(@awards, plan, earlier_days, today) returns _
+    and floors_of(@awards, plan, earlier_days, today) returns floors
+    and floors.size == earlier_days.size + 1
+    and @settlement.keeps(floors[earlier_days.size], @accounts)
+    and start_from_ledger(@accounts, @settlement, histories, floors, plan, earlier_days, today)
+    and carry_out(histories, revised, floors, plan, earlier_days, today) returns outcome
+    and outcome.kept.last() == revised.sum() + @settlement.still_written_off
 }
 
 // One of these awards would have a payment after the end of the calendar.
 spec fn is_too_late(problem: Problem, awards: [Award], plan: Plan) -> Bool {
   any award in awards { is_past_calendar(problem, plan.schedule, award.posting.year) }
-}
-
-spec fn is_account_of(
-  account: Account,
-  award: Award,
-  plan: Plan,
-  earlier_days: [Date],
-  today: Date,
-) -> Bool {
-  balance = Balance {
-    hotel: award.posting.hotel,
-    year: award.posting.year,
-    amount: account.original,
-    planned: account.planned,
-    used_up: account.used_up,
-  }
-
-  account.revised.units == award.revised_cents()
-    and is_balance_of(balance, history_of(award), earlier_days, plan)
-    and account.starts_from(balance, plan.reclaim_within_months, today)
 }
 
 // The manager's awards before this restatement, and after it.

@@ -428,6 +428,7 @@ pub fn Inputs.with_own_corrections(self, manager: Str) -> Inputs {
     day: call.today,
     results: call.correcting_only(call.original, row => @was_run_by(row, manager)),
   })
+
   Inputs {
     ..self,
     plan: Plan { ..@plan, protected: [] },

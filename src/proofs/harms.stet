@@ -113,8 +113,10 @@ proof fn nothing_is_counted_twice(statement: Statement, inputs: Inputs) {
 }
 
 proof fn notice_is_given(statement: Statement, inputs: Inputs) {
-  require statement.is_under(inputs.plan, inputs.earlier_days(), inputs.today)
+  require is_sound(statement, inputs)
   claim gives_fair_notice(statement, inputs) and recovers_what_is_spared(statement, inputs)
+
+  if not inputs.plan.protected.has(statement.manager) { others_have_no_floor(statement, inputs) }
 
   portions = statement.settlement.portions
   prove every soon in portions {

@@ -35,18 +35,56 @@ pub proof fn others_corrections_cost_nothing(
     award_is_no_lower(lower, together.awards[at], own, all)
   }
 
-  prove alone.awards.map(award => history_of(award))
-    == together.awards.map(award => history_of(award))
-  same_history_same_start(alone, together, all)
-  higher_awards_never_cost_more(
-    alone.accounts, together.accounts, alone.settlement, together.settlement,
-  )
+  raised_awards_cost_nothing(alone, together, all)
 }
 
-proof fn same_history_same_start(a: Statement, b: Statement, inputs: Inputs) {
-  require a.starts_from_ledger(inputs.plan, inputs.earlier_days(), inputs.today)
-    and b.starts_from_ledger(inputs.plan, inputs.earlier_days(), inputs.today)
-  require a.awards.map(award => history_of(award)) == b.awards.map(award => history_of(award))
+proof fn raised_awards_cost_nothing(a: Statement, b: Statement, inputs: Inputs) {
+  spec days = inputs.earlier_days()
+  spec plan = inputs.plan
+  spec today = inputs.today
+
+  require a.is_under(plan, days, today) and b.is_under(plan, days, today)
+  require a.awards.size == b.awards.size
+    and every at, lower in a.awards { is_raised(lower, b.awards[at]) }
+
+  claim is_no_worse_off(a, b)
+
+  histories = a.awards.map(award => history_of(award))
+  prove histories == b.awards.map(award => history_of(award))
+  prove a.awards.map(award => own_history_of(award)) == b.awards.map(award => own_history_of(award))
+  prove a.awards.map(award => award.own_hotels_only.revised)
+    == b.awards.map(award => award.own_hotels_only.revised)
+  prove a.is_outcome(plan, days, today) and b.is_outcome(plan, days, today)
+  if floors_of(a.awards, plan, days, today) returns floors
+      and floors_of(b.awards, plan, days, today) returns same {
+    prove floors == same
+    same_history_same_start(a, b, histories, floors, inputs)
+    higher_awards_never_cost_more(
+      a.accounts,
+      b.accounts,
+      a.settlement,
+      b.settlement,
+      floors[days.size],
+    )
+  }
+}
+
+proof fn same_history_same_start(
+  a: Statement,
+  b: Statement,
+  histories: [History],
+  floors: [Money],
+  inputs: Inputs,
+) {
+  spec days = inputs.earlier_days()
+
+  require start_from_ledger(
+    a.accounts, a.settlement, histories, floors, inputs.plan, days, inputs.today,
+  )
+  require start_from_ledger(
+    b.accounts, b.settlement, histories, floors, inputs.plan, days, inputs.today,
+  )
+
   claim a.settlement.cents_written_off_before() == b.settlement.cents_written_off_before()
   claim a.accounts.size == b.accounts.size and every at, account in a.accounts {
     account.planned == b.accounts[at].planned and account.moved == b.accounts[at].moved
@@ -99,6 +137,9 @@ spec fn is_raised(lower: Award, higher: Award) -> Bool {
   lower.posting == higher.posting
     and lower.first == higher.first
     and lower.earlier == higher.earlier
+    and lower.is_protected()
+    and higher.is_protected()
+    and lower.own_hotels_only == higher.own_hotels_only
     and lower.revised_cents() <= higher.revised_cents()
 }
 
@@ -115,6 +156,7 @@ proof fn award_is_no_lower(lower: Award, higher: Award, own: Inputs, all: Inputs
   prove lower.first == higher.first and lower.earlier == higher.earlier
   same_alternatives(posting, all.past(), own.restated, all.restated, all)
   same_row(posting, own.restated, all.restated, all)
+  same_own_amounts(lower, higher, own, all)
 
   // Correcting only their own hotels is one of the alternatives.
   hotel = higher.restated.figures
@@ -126,6 +168,35 @@ proof fn award_is_no_lower(lower: Award, higher: Award, own: Inputs, all: Inputs
         base => alternative(posting, base, all.restated, all.plan, all.tenures)
       )[all.earlier.size]
     == alternative(posting, all.latest(), all.restated, all.plan, all.tenures)
+}
+
+proof fn same_own_amounts(lower: Award, higher: Award, own: Inputs, all: Inputs) {
+  spec posting = lower.posting
+
+  require own == Inputs { ..all, restated: own.restated } and posting == higher.posting
+  require have_same_own_rows(own.restated, all.restated, posting.manager, all.tenures)
+  require ran(all.tenures, posting.manager, posting.hotel, posting.year)
+  require has_right_own_amounts(lower, own) and has_right_own_amounts(higher, all)
+
+  claim lower.own_hotels_only == higher.own_hotels_only
+
+  same_row(posting, own.restated, all.restated, all)
+  if row_for(posting, all.restated) is some(hotel) {
+    count_own_rows(
+      own.restated,
+      all.restated,
+      posting.manager,
+      all.tenures,
+      row => ran(all.tenures, posting.manager, row.hotel, row.year)
+        and is_ahead(row, hotel, all.plan.terms.rank_by),
+    )
+  }
+
+  prove cents_if_own_only(posting, own.restated, own)
+    == cents_if_own_only(posting, all.restated, all)
+  prove every rows in all.past() {
+    cents_if_own_only(posting, rows, own) == cents_if_own_only(posting, rows, all)
+  }
 }
 
 // The two sets of results agree on the hotels that this manager ran.

@@ -99,6 +99,66 @@ proof fn recalculation_is_right(
   }
 
   prove rules.has_right_history(award, inputs)
+  if own_hotels is some(own) { own_amounts_are_right(award, results, at, own, inputs) }
+}
+
+proof fn own_amounts_are_right(
+  award: Award,
+  results: Restatement,
+  at: Int,
+  own: Set<Int>,
+  inputs: Inputs,
+) {
+  require results.is_of(inputs.original, inputs.earlier, inputs.restated, inputs.plan.terms.rank_by)
+  require is_row_of(award.posting, at, results.restated, own, inputs.tenures)
+  require every base in results.past { is_row_of(award.posting, at, base, own, inputs.tenures) }
+  require award.own_hotels_only.are_for_own_hotels(
+    inputs.plan.terms, results, at, award.posting, own,
+  )
+  claim rules.has_right_own_amounts(award, inputs)
+
+  past = results.past
+  own_amounts_agree(award.posting, past[0], results.restated, inputs.restated, at, own, inputs)
+  prove every step in 1..past.size {
+    cents_together(inputs.plan.terms, past[0], past[step], at, award.posting, own)
+      == rules.cents_if_own_only(award.posting, inputs.past()[step], inputs)
+  } by {
+    own_amounts_agree(award.posting, past[0], past[step], inputs.past()[step], at, own, inputs)
+  }
+}
+
+proof fn own_amounts_agree(
+  posting: Posting,
+  base: Standings,
+  restated: Standings,
+  rows: [Figures],
+  at: Int,
+  own: Set<Int>,
+  inputs: Inputs,
+) {
+  require is_row_of(posting, at, restated, own, inputs.tenures) and are_comparable(base, restated)
+  require is_permutation(restated.hotels, rows) and restated.measure == inputs.plan.terms.rank_by
+  require base.hotels == inputs.original
+  claim cents_together(inputs.plan.terms, base, restated, at, posting, own)
+    == rules.cents_if_own_only(posting, rows, inputs)
+
+  amounts_agree(posting, restated, rows, at, own, inputs)
+  some_are_corrected(
+    base,
+    restated,
+    rows,
+    own.keys(),
+    row => ran(inputs.tenures, posting.manager, row.hotel, row.year),
+    restated.hotels[at],
+  )
+  prove rank_among_mix(base, restated, own.keys(), restated.hotels[at]) == rules.rank_together(
+    restated.hotels[at],
+    posting.manager,
+    inputs.original,
+    rows,
+    inputs.plan,
+    inputs.tenures,
+  )
 }
 
 // The posting's row is at this position and no other, and its manager's hotels are at those.
