@@ -8,8 +8,8 @@
 2. **May the award that a spared payment is paid on still reclaim all of it?** Rule 14 lets only one
    award reclaim the spared part, and it has already been recovered once, from the other award's
    portion. So, like covered cash, it counts only toward that other award, even if that never falls.
-   Say 800.00 of a payment of 2,200.00 was spared in this way. If its own award then falls to nothing,
-   that can reclaim 1,400.00 of it, and not 2,200.00.
+   Say 800.00 of a payment of 2,200.00 was spared in this way. If its own award then falls to
+   nothing, that can reclaim 1,400.00 of it, and not 2,200.00.
 
 ## Rules that must always hold
 1. Hotels with equal results get equal rank.
@@ -37,9 +37,9 @@
   hotel, so it counts only those days.
 - Both sets of results list the same hotels and years, once each. Any other column may be corrected,
   including the budget and the peer group.
-- A restatement is refused as a rename if a hotel changes group, and no hotel stays in either its old
-  group or its new one. Each year is compared with its results as they last stood, and an earlier
-  restatement is refused by its day. Any other mistake in the inputs is reported first.
+- A restatement is refused as a rename if a hotel changes group, and no hotel stays in either its
+  old group or its new one. Each year is compared with its results as they last stood, and an
+  earlier restatement is refused by its day. Any other mistake in the inputs is reported first.
 - A hotel that misses a hurdle is still ranked, and so is one that has no manager.
 - An award's three parts, and the target for part of a year, are each rounded to the nearest cent,
   with half a cent rounded up.
@@ -48,14 +48,14 @@
   that it was due.
 - The time limit shields only cash. So an overpayment that's too old to reclaim still reduces the
   manager's unpaid portions of any year, after those have covered what could be reclaimed. It never
-  raises the cash that's asked for.
-- Once the unpaid money that counts toward an award is gone, the rest of its fall can be reclaimed up
-  to its counted cash within the time limit, latest first, and only as far as all its counted cash
-  exceeds the new award. Anything more is treated as too old. A recent payment that counts toward
-  another award doesn't raise that.
-- A payment counts toward its own award until it's repaid, with one exception. If a portion is cut to
-  cover another award's reclaimable cash, or to spare its payment, that money counts toward the cut
-  portion's award instead, and keeps its own payment's time limit.
+  raises the cash that the same restatement asks for.
+- Once the unpaid money that counts toward an award is gone, the rest of its fall can be reclaimed
+  up to its counted cash within the time limit, latest first, and only as far as all its counted
+  cash exceeds the new award. Anything more is treated as too old. A recent payment that counts
+  toward another award doesn't raise that.
+- A payment counts toward its own award until it's repaid, with one exception. If a portion is cut
+  to cover another award's reclaimable cash, or to spare its payment, that money counts toward the
+  cut portion's award instead, and keeps its own payment's time limit.
 - A cut for an overpayment that's too old, or for a write-off, reopens nothing. But if that cut is
   spared, the later portion that's cut instead does reopen the spared payment.
 - Cuts are matched with payments in the table's order, earliest payment first. So it's the latest
@@ -80,9 +80,9 @@
 - A portion is due soon if it's due fewer than the plan's `notice_days` after the restatement's day.
   Once the cuts for falls and for an earlier write-off are worked out, it's spared: it goes back up
   to the amount that it had before.
-- What's spared from a portion comes out of those due on a later day, from any award, in the order of
-  the statement's table. One that isn't due soon gives up to all that it holds, and one that is gives
-  only what it holds above its amount before.
+- What's spared from a portion comes out of those due on a later day, from any award, in the order
+  of the statement's table. One that isn't due soon gives up to all that it holds, and one that is
+  gives only what it holds above its amount before.
 - Only as much is spared as those can give, and the portion that's first in the table is spared
   first. The rest of the cut stays, with no notice. Back pay is neither spared nor cut to spare
   another, and a rise isn't spared.

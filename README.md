@@ -55,14 +55,21 @@ counts toward the cut portion's award from then on. So if that award falls, the 
 reclaimed, until its own payment's time limit passes.
 
 A protected manager never ends with less than they'd have, unprotected, if the restatements had
-corrected only the hotels that they ran. Whatever a settlement would take beyond that is written off:
+corrected only the hotels that they ran. Whatever a settlement would take beyond that is written
+off:
 
     -2,400.00  in unpaid portions
     -4,800.00  written off, as it's too late to reclaim or is protected
     Protected from other hotels' corrections: 2,400.00 of the write-off.
 
-Earlier statements are assumed to have been carried out, under the same plan and tenures. There's no
-record of payments, so each counts as made on the day that it was due.
+There are three limits:
+
+- Earlier statements are assumed to have been carried out, under the same plan and tenures. There's
+  no record of payments, so each counts as made on the day that it was due.
+- Each restatement's cuts stand. So those for an old overpayment can leave less to cover a later
+  fall, and raise its cash.
+- Protection can pay for a rank that was never held, when a whole group's figures move together or a
+  hotel moves to a new group.
 
 ### Giving notice
 
@@ -148,11 +155,14 @@ or a target can be up to a trillion.
 
 Spell each manager, hotel and peer group in one way, in all the files. Two spellings that look the
 same, or that would but for their capitals, are refused. So is a restatement that renames a peer
-group: one in which a hotel changes group, and none stays in its old group or its new one. Two
-mistakes can't be caught:
+group: one in which a hotel changes group, and none stays in its old group or its new one. These
+mistakes may go unnoticed:
 
 - Any other slip in a name, such as a missing accent or a look-alike letter from another alphabet,
-  makes a different name. It can split a manager's awards, or a peer group's ranks, with no warning.
+  makes a different name. So does another kind of apostrophe or hyphen. It can split a manager's
+  awards, or a peer group's ranks, with no warning.
+- A tenures file that has lost a row can look like one in which that hotel had no manager.
+- A plan that has changed since an earlier restatement is taken to have been the plan then too.
 - A CSV file needs no final line end, so one that's cut inside its last number can't be told from a
   whole one.
 
@@ -171,9 +181,9 @@ earlier restatements. src/rules.stet, src/harms.stet and src/refusals.stet have 
   the number of peers that did strictly better. Percent of budget is compared to two places.
 - **Cash stays within the time limit.** No more is asked back than the statement counts as paid to
   the manager within the limit and not repaid. Nor does an award add more to that than was overpaid
-  on it, or than the recent cash that counts toward it. A payment dates from the end of its month, or
-  from an earlier restatement's day if it's back pay. With no earlier restatement, each payment is
-  within a cent of its percentage of the award, and counts only toward that award.
+  on it, or than the recent cash that counts toward it. A payment dates from the end of its month,
+  or from an earlier restatement's day if it's back pay. With no earlier restatement, each payment
+  is within a cent of its percentage of the award, and counts only toward that award.
 - **Cash comes last.** It's asked for only when every payment that the manager's awards still had to
   make is in their statement, and has gone to zero.
 - **No year is hidden.** `uncounted_years` has all of that manager's uncounted years and no others,
@@ -183,10 +193,10 @@ earlier restatements. src/rules.stet, src/harms.stet and src/refusals.stet have 
   corrected since the last restatement. If none of those was, they repay nothing, and their total to
   come doesn't fall, though a single payment can. Each award is at least what they'd get if only
   that hotel's figures had changed, from the original or from any earlier results.
-- **Nor do they over any number of restatements.** Their cash received, less cash repaid, plus unpaid
-  portions, is at least what the same series would leave them, unprotected, if it had corrected only
-  the hotels that they ran. If protection writes anything off, it's exactly that much. That the
-  settlement has taken enough to give back is checked on every call.
+- **Nor do they over any number of restatements.** Their cash received, less cash repaid, plus
+  unpaid portions, is at least what the same series would leave them, unprotected, if it had
+  corrected only the hotels that they ran. If protection writes anything off, they have exactly that
+  much. That the settlement has taken enough to give back is checked on every call.
 - **Every cent is accounted for.** The change in portions, the cash, the write-off and what's set
   against earlier write-offs add up to the change in the manager's awards, and nobody gives up more
   than their awards fell by. Only a rise in their total is set against a write-off.
@@ -202,8 +212,8 @@ earlier restatements. src/rules.stet, src/harms.stet and src/refusals.stet have 
   only if all of the manager's portions beyond that period have gone to zero, and none that's due on
   a later day has risen.
 - **What's spared is recovered in the same statement.** A statement that spares anything asks for no
-  cash, and every cent is still accounted for. It writes nothing off, unless protection does. With no
-  notice, it spares nothing. That `spared` is the amount that was moved is only tested.
+  cash, and every cent is still accounted for. It writes nothing off, unless protection does. With
+  no notice, it spares nothing. That `spared` is the amount that was moved is only tested.
 - **A refusal names a mistake that the inputs really have.** Overlapping tenures, rows that don't
   match, unknown protected names, renamed peer groups and two spellings that look the same or differ
   only in capitals are always refused. So is an earlier restatement that has a wrong day or wrong
@@ -216,12 +226,12 @@ have covered. The printed statement names the year only if it asks for cash.
 
 These are only tested: reading the files, the wording, the command, the order of the statements, how
 an award divides into its three parts, which hurdles are listed as missed, which portion a cut or a
-rise falls on, which cuts protection undoes, and which payment gets an odd cent. So are the amounts that earlier restatements left
-in each payment, which cash they recovered, which award each payment counts toward, and that nothing
-is written off while every payment is in time. That they moved no money of a year awarded since is
-checked on every call. The tests compare whole awards and settlements with a separate model, on generated hotel groups,
-rosters, plans and series of restatements, and follow each series' statements as a payroll office
-would.
+rise falls on, which cuts protection undoes, and which payment gets an odd cent. So are the amounts
+that earlier restatements left in each payment, which cash they recovered, which award each payment
+counts toward, and that nothing is written off while every payment is in time. That they moved no
+money of a year awarded since is checked on every call. The tests compare whole awards and
+settlements with a separate model, on generated hotel groups, rosters, plans and series of
+restatements, and follow each series' statements as a payroll office would.
 
 They also run the command on 5,000 hotels over ten years. That takes about a second, and about half
 a second more for each of the first twenty earlier restatements. Protection compares every pair of

@@ -58,6 +58,8 @@ of `notice_days`, empty, cut and doubled earlier files, the ends of the calendar
 trillion, a full disk, README.md's two commands, and its program from another project. Nothing
 panicked. 5,000 hotels over ten years took 0.8 seconds, or 13 with twenty earlier restatements.
 
+The bug has been fixed, and the owner has since settled the gaps. NOTES.md has today's rules.
+
 Each case below starts from the files in example/. "With 2026" means that the results gain rows for
 2026, with the original figures for 2025 unless it says otherwise.
 
@@ -114,8 +116,8 @@ numbers and dates as spreadsheets write them, files given by pipes and links, an
 builds its own records and catches a refusal. Nothing panicked. One protected manager of 5,000 hotels
 took 2.7 seconds, and 800 hotels with 120 earlier restatements took 22, both over ten years.
 
-Each case starts from the files in example/, on 2027-01-08 unless it gives a day. The last review's
-bug and gaps are still open, since the code hasn't changed.
+Each case starts from the files in example/, on 2027-01-08 unless it gives a day. The bug has been
+fixed, and the owner has since settled the gaps. NOTES.md has today's rules.
 
 ### Bug
 1. **Renaming a peer group pays its protected managers as if they'd come first.** The restated
