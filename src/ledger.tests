@@ -50,6 +50,17 @@ test "a cut for an overpayment that's too old reopens nothing" {
   expect ledger.counted(1) == ["800.00 on 2026-03-31"] and ledger.written_off == 400
 }
 
+test "a cut that spares a payment reopens it, even if that one's cut was for an old overpayment" {
+  var plan = sample_plan()
+  plan.reclaim_within_months = 0
+  plan.notice_days = 60
+  histories = [history(2024, [0]), history(2025, [1000]), history(2026, [1000])]
+  ledger = replayed(histories, ["2027-02-01"], plan)
+  expect ledger.amounts() == [[600, 200, 200], [600, 200, 0], [200, 0, 0]]
+  expect ledger.counted(1) == ["600.00 on 2026-03-31", "200.00 on 2027-03-31"]
+  expect ledger.counted(2) == ["400.00 on 2027-03-31"]
+}
+
 test "the latest payment is used up first, and back pay is a payment" {
   expect replayed([history(2024, [550])], ["2026-03-31"]).amounts() == [[550, 0, 0]]
 
