@@ -237,9 +237,6 @@ fn record_repayment(
 
   var left = cash
   for share in repaid {
-    invariant are_continued(old balances, balances, day)
-    invariant balances.sum(balance => cents_beyond_award(balance))
-      == (old balances).sum(balance => cents_beyond_award(balance))
     invariant balances.sum(balance => balance.used_up.units) + left.units
       == (old balances).sum(balance => balance.used_up.units) + cash.units
 

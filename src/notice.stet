@@ -43,12 +43,9 @@ pub fn Notice.spare(self, edit portions: List<Portion>) -> Money {
   // The portions before `soon` need nothing, and those before `later` can give it nothing.
   var spared: Money = 0, soon = 0, later = 0
   while soon < portions.size and later < portions.size {
-    invariant 0 <= soon <= portions.size and 0 <= later <= portions.size
     invariant ignoring_cuts(portions) == ignoring_cuts(old portions) and are_by_due_date(portions)
     invariant none_is_negative(portions) and none_has_grown(portions)
-    invariant still_to_pay(portions) == still_to_pay(old portions)
     invariant 0 <= spared <= still_to_pay(portions[..min(soon + 1, portions.size)])
-    invariant if @days == 0 { spared == 0 and portions == old portions }
     invariant every at in 0..soon { @needed_by(portions[at]) == 0 }
     invariant every at in 0..later {
       soon == portions.size

@@ -217,6 +217,8 @@ fn refuse_unknown_protected(plan: Plan, tenures: [Tenure]) {
 // Every total in a statement, or across them, is no larger than one of these: each award as it was
 // first made and all of its rises, either as they were or with only its manager's corrections.
 fn refuse_overflow(awards: [Award]) {
+  claim if fails problem { problem == :total_too_large }
+
   var total: Money = 0, own_only: Money = 0
   for award in awards {
     add_rises(edit total, [award.first] + award.earlier + [award.revised()])

@@ -88,7 +88,7 @@ pub fn settle(accounts: [Account], written_off_before: Money, floor: Money = 0) 
   }
 }
 
-// The cash received, less the cash repaid, plus the unpaid portions, which is the same as this.
+// By rule 9, this is the cash received, less the cash repaid, plus the unpaid portions.
 internal fn Settlement.kept(self, accounts: [Account]) -> Money {
   accounts.sum(account => account.revised) + @still_written_off
 }
@@ -99,6 +99,7 @@ internal spec fn Settlement.keeps(self, floor: Money, accounts: [Account]) -> Bo
   kept >= floor and (@for_protection == 0 or kept == floor)
 }
 
+// This is a step of its own, since the ledger follows the cuts both before and after it.
 internal fn Settlement.with_notice(
   take self,
   notice: Notice,
@@ -112,15 +113,7 @@ internal fn Settlement.with_notice(
     and result.cash_reclaimed == (old self).cash_reclaimed
     and result.cents_written_off_before() == (old self).cents_written_off_before()
 
-  spec before = @portions
   @spared = notice.spare(edit @portions)
-  prove still_to_pay(@portions) == still_to_pay(before)
-  prove if @cash_reclaimed > 0 { still_to_pay(@portions) == 0 }
-  prove if @cash_reclaimed > 0 {
-    every portion in @portions { portion.after == 0 }
-  }
-
-  prove if @written_off > 0 and @for_protection == 0 { still_to_pay(@portions) == 0 }
   self
 }
 

@@ -104,7 +104,8 @@ pub spec fn Statement.is_under(self, plan: Plan, earlier_days: [Date], today: Da
     and @is_outcome(plan, earlier_days, today)
 }
 
-// It's what the series gives, under the floors for these awards.
+// It's what the series gives, under the floors for these awards. Only `returns _` says that working
+// those out doesn't panic.
 pub spec fn Statement.is_outcome(self, plan: Plan, earlier_days: [Date], today: Date) -> Bool {
   opaque
   histories = @awards.map(award => history_of(award))

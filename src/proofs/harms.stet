@@ -80,6 +80,8 @@ proof fn protected_managers_lose_nothing(statement: Statement, inputs: Inputs) {
     }
 
     prove every account in statement.accounts { account.revised >= account.original }
+
+    // No award falls, so the settlement takes nothing.
     higher_awards_cost_nothing(statement.settlement, statement.accounts)
   }
 }
@@ -117,17 +119,4 @@ proof fn notice_is_given(statement: Statement, inputs: Inputs) {
   claim gives_fair_notice(statement, inputs) and recovers_what_is_spared(statement, inputs)
 
   if not inputs.plan.protected.has(statement.manager) { others_have_no_floor(statement, inputs) }
-
-  portions = statement.settlement.portions
-  prove every soon in portions {
-    every later in portions {
-      (later.due <= soon.due) == (later.due.day_number() <= soon.due.day_number())
-    }
-  } by {
-    days_are_in_order(later.due, soon.due)
-  }
-}
-
-proof fn days_are_in_order(a: Date, b: Date) {
-  claim (a <= b) == (a.day_number() <= b.day_number())
 }

@@ -194,9 +194,6 @@ proof fn same_own_amounts(lower: Award, higher: Award, own: Inputs, all: Inputs)
 
   prove cents_if_own_only(posting, own.restated, own)
     == cents_if_own_only(posting, all.restated, all)
-  prove every rows in all.past() {
-    cents_if_own_only(posting, rows, own) == cents_if_own_only(posting, rows, all)
-  }
 }
 
 // The two sets of results agree on the hotels that this manager ran.

@@ -52,7 +52,6 @@ proof fn award_takes_own_course(alone: Award, together: Award, own: Inputs, all:
   prove alone.posting == together.posting
   prove has_right_history(alone, own) and has_right_history(together, all)
   prove has_right_own_amounts(together, all)
-  prove cents_on(posting, own.original, own.plan) == cents_on(posting, all.original, all.plan)
   own_rows_give_own_amount(posting, own.past(), own.restated, all.restated, own, all)
   prove every step in 1..all.past().size {
     cents_due(posting, own.past()[..step], own.past()[step], own.plan, own.tenures)
@@ -139,5 +138,4 @@ proof fn others_have_no_floor(statement: Statement, inputs: Inputs) {
   prove every award in statement.awards { is_right(award, inputs) and not award.is_protected() }
   prove statement.is_outcome(inputs.plan, inputs.earlier_days(), inputs.today)
   prove statement.settlement.keeps(0, statement.accounts)
-  prove statement.accounts.sum(account => account.revised) >= 0
 }
