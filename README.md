@@ -4,7 +4,7 @@ A Stet library that reopens hotel managers' bonuses when results are restated, w
 that drives it. It ranks each hotel among its peers again, recalculates every award, and explains
 each manager's difference. A fall comes out of unpaid portions first, then out of cash that's within
 the plan's time limit, and the rest is written off. It can take in any number of earlier
-restatements. NOTES.md has the rules and the open questions.
+restatements. NOTES.md has the rules.
 
 ## The command
 

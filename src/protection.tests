@@ -71,7 +71,7 @@ test "notice applies to the cuts that remain" {
   expect amir.settlement.portions.map(portion => portion.after) == [0, 960, 1440, 0, 0, 0]
 }
 
-// This is NOTES.md's first open question.
+// Rule 4 of NOTES.md wins here over rule 13.
 test "protection holds even if the payment that would have been too old was cut to nothing" {
   // Ann's award goes from 1,000 to 4,000 by B's correction, and back by her own, which takes all of
   // her first payment. Without B's, she'd have been paid 600 that's now too old to reclaim.

@@ -48,7 +48,7 @@ test "a spared portion that's still unpaid is cut when the award that spared it 
   expect missing_hurdle(inputs, [2024, 2025, 2026]) == [-14_000, 8200, 4800, 0]
 }
 
-// This is NOTES.md's second open question.
+// It has been recovered once, from the cut portion, so only that portion's award can reclaim it.
 test "the spared part of a payment no longer counts toward the award that it's paid on" {
   accounts = statements(after_2025(7.5, 60, "2027-04-01"))[2].accounts
   expect accounts.map(account => account.moved.paid_within_limit) == [0, -800, 800]
