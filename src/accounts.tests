@@ -1,3 +1,4 @@
+import ./answers { listed }
 import ./samples { date, sample_schedule }
 
 // An award of 1,000 for 2024, which pays 600, 200 and 200 in March 2025, 2026 and 2027.
@@ -11,17 +12,16 @@ fn account(revised: Money, today: Str, limit: Months = 24) -> Account {
   )
 }
 
-fn Account.listed(self) -> List<Text> { @unpaid.map(p => "{p.due} {p.before} {p.after}") }
-
 test "a small fall comes out of the next portion" {
   small = account(750, "2025-06-01")
-  expect small.listed() == ["2026-03-31 200.00 0.00", "2027-03-31 200.00 150.00"]
+  expect listed(small.unpaid)
+    == ["2024 A 2026-03-31: 200.00 to 0.00", "2024 A 2027-03-31: 200.00 to 150.00"]
   expect small.paid == 600 and small.overpaid == 0
 }
 
 test "a fall beyond the unpaid portions is an overpayment" {
   large = account(500, "2026-06-01")
-  expect large.listed() == ["2027-03-31 200.00 0.00"]
+  expect listed(large.unpaid) == ["2024 A 2027-03-31: 200.00 to 0.00"]
   expect large.overpaid == 300 and large.reclaimable == 300
 }
 
@@ -32,9 +32,12 @@ test "only payments within the time limit can be reclaimed" {
 }
 
 test "a rise is paid now for the past, and on schedule for the rest" {
-  expect account(1100, "2025-06-01").listed()
-    == ["2025-06-01 0.00 60.00", "2026-03-31 200.00 220.00", "2027-03-31 200.00 220.00"]
-  expect account(1100, "2040-01-01").listed() == ["2040-01-01 0.00 100.00"]
+  expect listed(account(1100, "2025-06-01").unpaid) == [
+    "2024 A 2025-06-01: 0.00 to 60.00",
+    "2024 A 2026-03-31: 200.00 to 220.00",
+    "2024 A 2027-03-31: 200.00 to 220.00",
+  ]
+  expect listed(account(1100, "2040-01-01").unpaid) == ["2024 A 2040-01-01: 0.00 to 100.00"]
 }
 
 // The same award on 1 June 2026, after earlier restatements have changed its three payments.
@@ -45,10 +48,10 @@ fn reopened(amounts: [Money; 3], revised: Money) -> Account {
 }
 
 test "a portion that was cut before can't be cut again, and a rise is added to what's left" {
-  expect reopened([600, 200, 50], 900).listed() == ["2027-03-31 50.00 0.00"]
+  expect listed(reopened([600, 200, 50], 900).unpaid) == ["2024 A 2027-03-31: 50.00 to 0.00"]
   expect reopened([600, 200, 50], 900).overpaid == 50
-  expect reopened([600, 200, 50], 1100).listed()
-    == ["2026-06-01 0.00 80.00", "2027-03-31 50.00 70.00"]
+  expect listed(reopened([600, 200, 50], 1100).unpaid)
+    == ["2024 A 2026-06-01: 0.00 to 80.00", "2024 A 2027-03-31: 50.00 to 70.00"]
 }
 
 test "cash can be reclaimed only as far as all of it exceeds the new award" {

@@ -1,10 +1,9 @@
-import ./example { statements }
+import ./answers { statements }
 import ./model { acceptable }
-import ./reopening { restate }
 import ./results { Figures, Profit }
 import ./samples { date, figures, sample_plan, tenure }
 import ./units { Name }
-import ./worlds { Saga, World }
+import ./worlds { Inputs, Saga, World }
 
 // Ann's hotel A first came top of three in 2024, and was alone in 2025.
 fn explained(
@@ -18,16 +17,15 @@ fn explained(
     figures("C", 950),
     figures("A", 950, year: 2025),
   ]
-  corrected = restated + [figures("A", profit_in_2025, year: 2025)]
-  explain(
-    restate(
-      sample_plan(protected),
-      original,
-      corrected,
-      [tenure("Ann", "A")],
-      date("2026-06-01"),
-    )[0]
-  )
+  inputs = Inputs {
+    plan: sample_plan(protected),
+    original,
+    restated: restated + [figures("A", profit_in_2025, year: 2025)],
+    tenures: [tenure("Ann", "A")],
+    today: date("2026-06-01"),
+  }
+
+  explain(statements(inputs)[0])
 }
 
 test "an award that nothing touched takes one line" {
@@ -143,9 +141,7 @@ fn printed(text: Str, phrase: Str) -> Money {
 
 test "the printed causes and settlement are the statement's, and add up" (world: World) {
   inputs = World { ..world, gap: :complete }.inputs()
-  for found in restate(
-    inputs.plan, inputs.original, inputs.restated, inputs.tenures, inputs.today,
-  ) {
+  for found in statements(inputs) {
     text = explain(found)
     cash = -printed(text, "in cash to repay")
     written_off = -printed(text, "written off")

@@ -5,7 +5,8 @@ import time { Date, Year }
 import ../bonuses {
   Amounts, Assessment, Award, Figures, Hurdle, Instalment, Money, Payment, Portion,
 }
-import ../bonuses { Posting, Settlement, Statement, explain, restate }
+import ../bonuses { Posting, Settlement, Statement, explain }
+import ./answers { statements }
 import ./terms { Rate }
 import ./worlds { Career, Inputs, Person, Saga, World, has_year }
 
@@ -441,15 +442,12 @@ fn uncounted_for(inputs: Inputs, manager: Str) -> List<Year> {
 }
 
 fn actual(inputs: Inputs) -> List<Outcome> {
-  restate(
-    inputs.plan, inputs.original, inputs.restated, inputs.tenures, inputs.today, inputs.earlier,
-  )
-    .map(found => Outcome {
-      manager: found.manager,
-      awards: found.awards,
-      settlement: found.settlement,
-      uncounted: found.uncounted_years,
-    })
+  statements(inputs).map(found => Outcome {
+    manager: found.manager,
+    awards: found.awards,
+    settlement: found.settlement,
+    uncounted: found.uncounted_years,
+  })
 }
 
 test "every manager's awards and settlement match the model" (world: World) {
@@ -529,9 +527,7 @@ test "a statement names its uncounted years just when it asks for cash" (world: 
   }
 
   if not years_wrongly_left_out(inputs).is_empty() { return }
-  for found in restate(
-    inputs.plan, inputs.original, inputs.restated, inputs.tenures, inputs.today,
-  ) {
+  for found in statements(inputs) {
     text = explain(found)
     years = uncounted_for(inputs, found.manager).map(year => "{year}").join(", ")
     asks_for_cash = found.settlement.cash_reclaimed > 0

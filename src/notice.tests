@@ -1,20 +1,13 @@
 // Most tests start from the inputs in example/, with 60 days' notice. Today is 2027-02-01, which is
 // 58 days before a pay day.
 
-import ../bonuses { Figures, GuestScore, Instalment, Schedule, Statement, explain }
-import ./example { example, statements }
-import ./restating_again { add_2026, again, earlier, set_score }
-import ./samples { date }
+import ../bonuses { GuestScore, Instalment, Schedule, Statement, explain }
+import ./answers { listed, statements }
+import ./example { add_year, again, example, set_score, uncorrected }
+import ./samples { date, earlier }
 import ./worlds { Inputs }
 
-// Today's results are still the original ones.
-fn with_notice(days: NoticeDays = 60) -> Inputs {
-  var inputs = example()
-  inputs.plan.notice_days = days
-  inputs.restated = inputs.original
-  inputs.today = date("2027-02-01")
-  inputs
-}
+fn with_notice(days: NoticeDays = 60) -> Inputs { uncorrected("2027-02-01", days) }
 
 // Chloe's award for 2025 was 11,000. It falls by 1,000 at 8.5, and by 3,000 at 7.5.
 fn york_scores(score: GuestScore, take inputs: Inputs = with_notice()) -> Inputs {
@@ -22,20 +15,7 @@ fn york_scores(score: GuestScore, take inputs: Inputs = with_notice()) -> Inputs
   inputs
 }
 
-// Both sets of results gain 2026, with the original figures for 2025.
-pub fn with_2026() -> Inputs {
-  var inputs = with_notice()
-  rows = inputs.original.filter(row => row.year == 2025)
-  inputs.original += rows.map(row => Figures { ..row, year: 2026 })
-  inputs.restated = inputs.original
-  inputs
-}
-
 fn chloe(inputs: Inputs) -> Statement { statements(inputs)[2] }
-
-fn listed(statement: Statement) -> List<Text> {
-  statement.settlement.portions.map(p => "{p.year} {p.hotel} {p.due}: {p.before} to {p.after}")
-}
 
 fn amounts(statement: Statement) -> List<Money> {
   statement.settlement.portions.map(portion => portion.after)
@@ -44,7 +24,7 @@ fn amounts(statement: Statement) -> List<Money> {
 test "a portion that's due soon is spared, and a later one is cut instead" {
   found = chloe(york_scores(8.5, with_notice(each(59, 60))))
   expect found.difference() == -1000 and found.settlement.spared == 1000
-  expect listed(found) == [
+  expect listed(found.settlement.portions) == [
     "2024 York 2027-03-31: 1600.00 to 1600.00",
     "2025 York 2027-03-31: 2200.00 to 2200.00",
     "2025 York 2028-03-31: 2200.00 to 1200.00",
@@ -60,16 +40,17 @@ test "a portion that has had its full notice is cut" {
 test "a portion that's due today is spared by a day's notice, and not by none" {
   (days, expected): (NoticeDays, List<Money>) =
     each((1, [1600, 2200, 6600, 1200, 2200, 2200]), (0, [1600, 1200, 6600, 2200, 2200, 2200]))
-  var inputs = york_scores(8.5, with_2026())
-  inputs.plan.notice_days = days
-  inputs.today = date("2027-03-31")
-  expect amounts(chloe(inputs)) == expected
+  var inputs = uncorrected("2027-03-31", days)
+  add_year(edit inputs, 2026)
+  expect amounts(chloe(york_scores(8.5, inputs))) == expected
 }
 
 test "what's spared comes out of any award's later portions, in order" {
-  found = chloe(york_scores(7.5, with_2026()))
+  var inputs = with_notice()
+  add_year(edit inputs, 2026)
+  found = chloe(york_scores(7.5, inputs))
   expect found.difference() == -3000 and found.settlement.spared == 2200
-  expect listed(found) == [
+  expect listed(found.settlement.portions) == [
     "2024 York 2027-03-31: 1600.00 to 1600.00",
     "2025 York 2027-03-31: 2200.00 to 2200.00",
     "2026 York 2027-03-31: 6600.00 to 6600.00",
@@ -86,7 +67,7 @@ test "back pay and rises are cut as they would be with no notice" {
   [_, ben, _, dana] = statements(inputs) else panic("there are four managers")
   expect dana.difference() == -692.60 and dana.settlement.spared == 1055.56
   expect dana.settlement.portions[0].rise == 544.44
-  expect listed(dana) == [
+  expect listed(dana.settlement.portions) == [
     "2025 Derby 2027-02-01: 0.00 to 0.00",
     "2024 Corby 2027-03-31: 960.00 to 960.00",
     "2025 Corby 2027-03-31: 793.43 to 793.43",
@@ -102,12 +83,12 @@ test "back pay and rises are cut as they would be with no notice" {
 test "a rise that's set against a write-off doesn't lower the next payment" {
   var inputs = again()
   inputs.plan.notice_days = 60
-  add_2026(edit inputs)
+  add_year(edit inputs, 2026)
   set_score(edit inputs.restated, "Leeds", 2026, 9)
   amir = statements(inputs)[0]
   expect amir.difference() == 1200 and amir.settlement.set_against_write_off == 1200
   expect amir.settlement.spared == 480
-  expect listed(amir).filter(line => line.starts_with("2026")) == [
+  expect listed(amir.settlement.portions).filter(line => line.starts_with("2026")) == [
     "2026 Leeds 2027-03-31: 1440.00 to 1440.00",
     "2026 Leeds 2028-03-31: 480.00 to 240.00",
     "2026 Leeds 2029-03-31: 480.00 to 720.00",
@@ -123,7 +104,7 @@ fn amirs_rise(days: NoticeDays, schedule: Schedule) -> Statement {
   var inputs = again()
   inputs.plan.notice_days = days
   inputs.plan.schedule = schedule
-  add_2026(edit inputs)
+  add_year(edit inputs, 2026)
   set_score(edit inputs.restated, "Leeds", 2026, 9)
   amir = statements(inputs)[0]
   expect amir.difference() == 1200 and amir.settlement.set_against_write_off == 1200
@@ -136,7 +117,7 @@ test "a later portion gives up its rise to spare another, even if it's due soon 
     Instalment { months_after_year_end: 9, percent: 40 },
   ]
   amir = amirs_rise(each(241, 242, 365), schedule)
-  expect listed(amir)
+  expect listed(amir.settlement.portions)
     == ["2026 Leeds 2027-03-31: 1440.00 to 1440.00", "2026 Leeds 2027-09-30: 960.00 to 960.00"]
   expect amir.settlement.spared == 480
 
@@ -154,7 +135,7 @@ fn undoing(first: Inputs, today: Str) -> Inputs {
 test "an earlier restatement gave the same notice" {
   found = chloe(undoing(york_scores(8.5), "2027-03-01"))
   expect found.difference() == 1000 and found.settlement.spared == 0
-  expect listed(found) == [
+  expect listed(found.settlement.portions) == [
     "2025 York 2027-03-01: 0.00 to 600.00",
     "2024 York 2027-03-31: 1600.00 to 1600.00",
     "2025 York 2027-03-31: 2200.00 to 2400.00",
@@ -195,7 +176,7 @@ test "back pay isn't cut to spare a portion, even if there's no later one" {
     Instalment { months_after_year_end: 15, percent: 40 },
   ]
   set_score(edit inputs.restated, "York", 2024, 9)
-  expect listed(chloe(inputs))
+  expect listed(chloe(inputs).settlement.portions)
     == ["2024 York 2027-02-01: 0.00 to 1000.00", "2025 York 2027-03-31: 4400.00 to 3400.00"]
 }
 

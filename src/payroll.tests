@@ -3,7 +3,7 @@
 
 import ../bonuses { EarlierRestatement, Money, Payment, Plan, Portion, Settlement, Statement }
 import ../bonuses { explain }
-import ./example { statements }
+import ./answers { statements }
 import ./model { acceptable }
 import ./schedule { payments }
 import ./worlds { Career, Inputs, Person, Saga, World }

@@ -1,9 +1,9 @@
 // Most tests start from the inputs in example/, and change the original results' peer groups.
 
 import ../bonuses { Money, Name }
-import ./example { example, statements }
-import ./restating_again { earlier, refusal }
-import ./samples { date }
+import ./answers { refusal, statements }
+import ./example { example }
+import ./samples { date, earlier }
 import ./worlds { Inputs, World }
 
 fn regrouped(rows: [Figures], group_of: fn(Figures) -> Name) -> List<Figures> {

@@ -1,51 +1,11 @@
 // Each test starts from the inputs in example/. Its restated results are an earlier restatement on
 // 2027-01-08, and today is 2027-02-01.
 
-import time { Year }
-import ../bonuses { EarlierRestatement, Figures, GuestScore, Money, Problem, Statement, explain }
-import ./example { example, statements }
-import ./samples { date }
+import ../bonuses { Figures, Problem, Statement, explain }
+import ./answers { listed, refusal, statements, totals }
+import ./example { add_year, again, example, set_score }
+import ./samples { date, earlier }
 import ./worlds { Inputs }
-
-pub fn earlier(day: Str, results: [Figures]) -> EarlierRestatement {
-  EarlierRestatement { day: date(day), results }
-}
-
-pub fn again() -> Inputs {
-  first = example()
-  Inputs { ..first, today: date("2027-02-01"), earlier: [earlier("2027-01-08", first.restated)] }
-}
-
-pub fn set_score(edit rows: List<Figures>, hotel: Str, year: Year, score: GuestScore) {
-  for edit row in rows {
-    if row.hotel == hotel and row.year == year { row.guest_score = score }
-  }
-}
-
-// The original and today's results gain 2026, with the example's restated figures for 2025.
-pub fn add_2026(edit inputs: Inputs) {
-  rows = example().restated.filter(row => row.year == 2025)
-  added = rows.map(row => Figures { ..row, year: 2026 })
-  inputs.original += added
-  inputs.restated += added
-}
-
-// The change in portions, the cash to repay, the new write-off and what's set against older ones.
-pub fn totals(statement: Statement) -> List<Money> {
-  settled = statement.settlement
-  [
-    statement.change_in_portions(),
-    settled.cash_reclaimed,
-    settled.written_off,
-    settled.set_against_write_off,
-  ]
-}
-
-fn to_come(statement: Statement) -> List<Text> {
-  statement.settlement.portions
-    .filter(portion => portion.after > 0)
-    .map(portion => "{portion.year}: {portion.after} on {portion.due}")
-}
 
 test "restating to the same results changes nothing" {
   found = statements(again())
@@ -60,10 +20,19 @@ test "undoing a restatement doesn't pay again what was written off" {
     else panic("there are four managers")
   expect amir.original() == 2400 and amir.revised() == 14_400
   expect totals(amir) == [4800, 0, 0, 7200] and amir.settlement.still_written_off == 0
-  expect to_come(amir) == ["2024: 2400.00 on 2027-02-01", "2024: 2400.00 on 2027-03-31"]
+  expect listed(amir.settlement.portions) == [
+    "2024 Leeds 2027-02-01: 0.00 to 2400.00",
+    "2024 Leeds 2027-03-31: 0.00 to 2400.00",
+    "2025 Leeds 2027-03-31: 0.00 to 0.00",
+    "2025 Leeds 2028-03-31: 0.00 to 0.00",
+  ]
   expect chloe.original() == 21_000 and chloe.revised() == 21_000
   expect ben.difference() == -2692.60 and totals(ben) == [-2692.60, 0, 0, 0]
-  expect to_come(ben) == ["2025: 532.60 on 2028-03-31"]
+  expect listed(ben.settlement.portions) == [
+    "2024 Derby 2027-03-31: 1440.00 to 0.00",
+    "2025 Derby 2027-03-31: 892.60 to 0.00",
+    "2025 Derby 2028-03-31: 892.60 to 532.60",
+  ]
 }
 
 test "a protected manager bears their own later correction, and keeps their protection" {
@@ -72,8 +41,11 @@ test "a protected manager bears their own later correction, and keeps their prot
   chloe = statements(inputs)[2]
   award = chloe.awards[1]
   expect award.before() == 11_000 and award.revised() == 10_000 and award.protection() == 2000
-  expect to_come(chloe)
-    == ["2024: 2000.00 on 2027-03-31", "2025: 1200.00 on 2027-03-31", "2025: 2200.00 on 2028-03-31"]
+  expect listed(chloe.settlement.portions) == [
+    "2024 York 2027-03-31: 2000.00 to 2000.00",
+    "2025 York 2027-03-31: 2200.00 to 1200.00",
+    "2025 York 2028-03-31: 2200.00 to 2200.00",
+  ]
 }
 
 test "a portion that was cut for another award isn't cut again, but reopens the cash that it covered" {
@@ -83,7 +55,9 @@ test "a portion that was cut for another award isn't cut again, but reopens the 
   expect statements(inputs)[0].difference() == -2400
   expect totals(statements(inputs)[0]) == [0, 2400, 0, 0]
 
-  add_2026(edit inputs)
+  inputs = again()
+  add_year(edit inputs, 2026)
+  set_score(edit inputs.restated, "Leeds", 2025, 6.9)
   inputs.today = date("2027-04-01")
   expect totals(statements(inputs)[0]) == [-960, 0, 1440, 0]
 }
@@ -99,18 +73,30 @@ test "cash that an earlier restatement could reclaim isn't asked for again" {
 
 test "an earlier restatement never touched a year that was awarded since" {
   var inputs = again()
-  add_2026(edit inputs)
+  add_year(edit inputs, 2026)
   amir = statements(inputs)[0]
   expect amir.original() == 4800 and amir.revised() == 4800
-  expect to_come(amir)
-    == ["2026: 1440.00 on 2027-03-31", "2026: 480.00 on 2028-03-31", "2026: 480.00 on 2029-03-31"]
+  expect listed(amir.settlement.portions) == [
+    "2024 Leeds 2027-03-31: 0.00 to 0.00",
+    "2025 Leeds 2027-03-31: 0.00 to 0.00",
+    "2026 Leeds 2027-03-31: 1440.00 to 1440.00",
+    "2025 Leeds 2028-03-31: 0.00 to 0.00",
+    "2026 Leeds 2028-03-31: 480.00 to 480.00",
+    "2026 Leeds 2029-03-31: 480.00 to 480.00",
+  ]
 
   set_score(edit inputs.restated, "Leeds", 2026, 9)
   risen = statements(inputs)[0]
   expect risen.difference() == 1200 and totals(risen) == [0, 0, 0, 1200]
   expect risen.settlement.still_written_off == 6000
-  expect to_come(risen)
-    == ["2026: 960.00 on 2027-03-31", "2026: 720.00 on 2028-03-31", "2026: 720.00 on 2029-03-31"]
+  expect listed(risen.settlement.portions) == [
+    "2024 Leeds 2027-03-31: 0.00 to 0.00",
+    "2025 Leeds 2027-03-31: 0.00 to 0.00",
+    "2026 Leeds 2027-03-31: 1440.00 to 960.00",
+    "2025 Leeds 2028-03-31: 0.00 to 0.00",
+    "2026 Leeds 2028-03-31: 480.00 to 720.00",
+    "2026 Leeds 2029-03-31: 480.00 to 720.00",
+  ]
 }
 
 // Amir's statement on 2027-03-01, after a second earlier restatement that's given first.
@@ -201,11 +187,6 @@ test "protection shows its change among the causes, and how much it holds an awa
   ]
 }
 
-pub fn refusal(inputs: Inputs) -> Text {
-  _ = statements(inputs) catch problem { return problem.text() }
-  "accepted"
-}
-
 test "each earlier restatement needs a day of its own, before today" {
   today = date(each("2027-01-08", "2027-01-07"))
   expect refusal(Inputs { ..again(), today })
@@ -219,7 +200,7 @@ test "each earlier restatement needs a day of its own, before today" {
 
 test "an earlier restatement can gain a year, but not lose one or have one that wasn't awarded" {
   var inputs = again()
-  add_2026(edit inputs)
+  add_year(edit inputs, 2026)
   inputs.earlier.push(earlier("2027-01-20", inputs.restated))
   expect refusal(inputs) == "accepted"
   expect refusal(Inputs { ..again(), earlier: inputs.earlier })

@@ -2,6 +2,7 @@
 
 import time { Date, Year }
 import ./plan { Plan }
+import ./restatement { EarlierRestatement }
 import ./results { Figures, Profit }
 import ./schedule { Instalment, Schedule }
 import ./tenures { Target, Tenure }
@@ -33,6 +34,10 @@ pub fn sample_terms() -> Terms {
 }
 
 pub fn date(text: Str) -> Date { Date.read(text) else panic("a test's date is valid") }
+
+pub fn earlier(day: Str, results: [Figures]) -> EarlierRestatement {
+  EarlierRestatement { day: date(day), results }
+}
 
 // An empty `to` means that the manager is still there.
 pub fn tenure(

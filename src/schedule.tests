@@ -1,6 +1,6 @@
 import ./samples { date, sample_schedule }
 
-fn listed(schedule: Schedule, year: Year, amount: Money) -> List<Text> {
+fn planned(schedule: Schedule, year: Year, amount: Money) -> List<Text> {
   payments(schedule, year, amount).map(payment => "{payment.due} {payment.amount}")
 }
 
@@ -9,14 +9,14 @@ fn all_after(months: Months) -> Schedule {
 }
 
 test "a bonus is split to the cent" {
-  expect listed(sample_schedule(), 2024, 100.03)
+  expect planned(sample_schedule(), 2024, 100.03)
     == ["2025-03-31 60.02", "2026-03-31 20.01", "2027-03-31 20.00"]
 }
 
 test "a payment is due at the end of its month" {
-  expect listed(all_after(0), 2023, 1) == ["2023-12-31 1.00"]
-  expect listed(all_after(2), 2023, 1) == ["2024-02-29 1.00"]
-  expect listed(all_after(each(96_000, Int.max_value())), 2023, 1) fails :due_after_9999(2023)
+  expect planned(all_after(0), 2023, 1) == ["2023-12-31 1.00"]
+  expect planned(all_after(2), 2023, 1) == ["2024-02-29 1.00"]
+  expect planned(all_after(each(96_000, Int.max_value())), 2023, 1) fails :due_after_9999(2023)
 }
 
 test "a payment counts as paid from the day after it's due" {

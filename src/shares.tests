@@ -2,18 +2,17 @@
 // cut for another's sake. Today, the cut portion's own award falls.
 
 import ../bonuses { GuestScore, Money, NoticeDays }
-import ./example { example, statements }
-import ./notice { with_2026 }
-import ./restating_again { earlier, set_score, totals }
-import ./samples { date }
+import ./answers { statements, totals }
+import ./example { add_year, set_score, uncorrected }
+import ./samples { earlier }
 import ./worlds { Inputs }
 
 // York's guest score for 2025 was corrected on 2027-02-01, and nothing more has changed.
 fn after_2025(score: GuestScore, notice_days: NoticeDays, today: Str) -> Inputs {
-  var inputs = with_2026()
-  inputs.plan.notice_days = notice_days
+  var inputs = uncorrected(today, notice_days)
+  add_year(edit inputs, 2026)
   set_score(edit inputs.restated, "York", 2025, score)
-  Inputs { ..inputs, today: date(today), earlier: [earlier("2027-02-01", inputs.restated)] }
+  Inputs { ..inputs, earlier: [earlier("2027-02-01", inputs.restated)] }
 }
 
 // Chloe's settlement, if York misses the hurdle for guests in these years.

@@ -1,4 +1,5 @@
-import ../bonuses { Figures, Money, restate }
+import ../bonuses { Figures, Money }
+import ./answers { statements }
 import ./worlds { Inputs, World }
 
 // Each looks like the plain one, apart from its capitals.
@@ -51,7 +52,7 @@ fn name_count(inputs: Inputs) -> Int {
 
 // Each manager's ranks, revised total and cash to repay.
 fn outcome(inputs: Inputs) -> List<(List<(Int, Int)>, Money, Money)> {
-  restate(inputs.plan, inputs.original, inputs.restated, inputs.tenures, inputs.today).map(
+  statements(inputs).map(
     found => (
       found.awards.map(award => (award.original.rank, award.restated.rank)),
       found.revised(),

@@ -1,8 +1,9 @@
 // Each test changes the inputs in example/, whose results stop at 2025, and restates on 2027-01-08.
 
 import time { Year }
-import ../bonuses { Figures, Instalment, Statement, explain }
-import ./example { example, statements }
+import ../bonuses { Instalment, Statement, explain }
+import ./answers { statements }
+import ./example { add_year, example }
 import ./samples { date, tenure }
 import ./worlds { Inputs }
 
@@ -58,9 +59,7 @@ test "several uncounted years are named, earliest first" {
 
 test "a year isn't uncounted if the results have it, or it has been paid" {
   var inputs = example()
-  added = inputs.restated.filter(row => row.year == 2025).map(row => Figures { ..row, year: 2026 })
-  inputs.original += added
-  inputs.restated += added
+  add_year(edit inputs, 2026)
   inputs.plan.first_year = each(2024, 2021)
   expect uncounted(inputs) == [[], [], [], []]
   found = statements(inputs)
