@@ -249,6 +249,13 @@ test "a refusal says which year is at fault" with scenarios {
   })
 }
 
+test "results from before the plan's first year are refused" with scenarios {
+  with_example(() => {
+    message = "the results have 2024, which is before the plan's first year"
+    expect_refusal("plan.json", `"first_year": 2024`, `"first_year": 2025`, message)
+  })
+}
+
 const files = "plan.json original.csv restated.csv tenures.csv"
 const first = "--earlier restated.csv --earlier-on 2027-01-08"
 

@@ -2,7 +2,7 @@
 
 import ../bonuses { Money, Name }
 import ./answers { refusal, statements }
-import ./example { example }
+import ./example { example, uncorrected }
 import ./samples { date, earlier }
 import ./worlds { Inputs, World }
 
@@ -39,6 +39,12 @@ test "a renamed peer group is refused, today or in an earlier restatement" {
   first = earlier("2027-01-08", restated)
   expect refusal(Inputs { ..example(), restated, today: date("2027-02-01"), earlier: [first] })
     == "the restatement of 2027-01-08 would have been refused: {message(2024, "city", name)}"
+}
+
+test "a missing year is reported before a rename" {
+  inputs = uncorrected("2027-04-01")
+  expect refusal(Inputs { ..inputs, restated: renamed(inputs.original, "urban") })
+    == "the results don't have 2026, whose bonuses are still being paid"
 }
 
 fn differences(original: [Figures], restated: [Figures]) -> List<Money> {

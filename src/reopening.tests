@@ -97,68 +97,6 @@ test "inputs that don't fit together are refused" {
   expect unchanged(sample_plan(), rows, [], "2024-12-31") fails :year_not_over(2024, _)
 }
 
-// Each of these looks like "Zoë Ruiz".
-const lookalikes: List<Text> = [
-  "Zoe\u{308} Ruiz",
-  "Zoë\u{a0}Ruiz",
-  "Zoë  Ruiz",
-  "Zoë Ruiz\u{200b}",
-  "\u{feff}Zoë Ruiz",
-]
-
-test "a manager isn't split in two by a spelling that looks the same" {
-  original = [figures("A", 1200), figures("B", 1200, year: 2025)]
-  restated = [figures("A", 700), figures("B", 1200, year: 2025)]
-  var career = [tenure("Zoë Ruiz", "A", to: "2024-12-31"), tenure("Zoë Ruiz", "B", "2025-01-01")]
-  today = date("2026-01-08")
-  expect summary(restate(sample_plan(), original, restated, career, today))
-    == ["Zoë Ruiz -10000.00 = -10000.00 0.00 0.00"]
-
-  career[1].manager = each(lookalikes)
-  expect restate(sample_plan(), original, restated, career, today) fails :lookalike_names(
-    "Zoë Ruiz",
-    _,
-  )
-}
-
-test "a peer group isn't split in two by a spelling that looks the same" {
-  original = ["A", "B"].map(hotel => figures(hotel, 1100, peer_group: "Côte"))
-    + [figures("C", 1200, peer_group: "Côte")]
-  var restated = copy original
-  restated[1].peer_group = "Co\u{302}te"
-  today = date("2026-01-08")
-  expect restate(sample_plan(), original, restated, both_managers(), today) fails :lookalike_names(
-    "Côte",
-    "Co\u{302}te",
-  )
-}
-
-test "a hotel can't be ranked twice under two spellings" {
-  rows = [figures("A", 1000), figures("Le Parc", 1100), figures("Le\u{a0}Parc", 1100)]
-  expect unchanged(sample_plan(), rows, [tenure("Ann", "A")], "2026-01-08") fails :lookalike_names(
-    "Le Parc",
-    "Le\u{a0}Parc",
-  )
-}
-
-test "a slip in capitals is refused in a protected name, and in a hotel's" {
-  rows = both_hotels(2024)
-  today = "2026-01-08"
-  plan = sample_plan(["ANN"])
-  expect unchanged(plan, rows, both_managers(), today) fails :different_capitals("Ann", "ANN")
-  expect unchanged(plan, rows, [tenure("ANN", "a")], today) fails :different_capitals("A", "a")
-
-  twice = rows + [figures("b", 1100)]
-  expect unchanged(sample_plan(), twice, [], today) fails :different_capitals("B", "b")
-}
-
-test "names that differ visibly, or name different kinds of thing, are accepted" {
-  rows = [figures("Le Parc", 1000, peer_group: "Le\u{a0}Parc"), figures("LeParc", 1000)]
-  other = each("Zoe", "Zo ë")
-  pair = [tenure("Zoë", "Le Parc"), tenure(other, "LeParc")]
-  expect unchanged(sample_plan(), rows, pair, "2026-01-08").size == 2
-}
-
 // Ann runs this many hotels, and each earns her 10.6 trillion.
 fn with_huge_awards(count: Int) -> List<Text> {
   var plan = sample_plan()

@@ -3,7 +3,7 @@
 
 import ../bonuses { Figures, Problem, Statement, explain }
 import ./answers { listed, refusal, statements, totals }
-import ./example { add_year, again, example, set_score }
+import ./example { add_year, again, example, set_score, uncorrected }
 import ./samples { date, earlier }
 import ./worlds { Inputs }
 
@@ -120,6 +120,29 @@ test "a rise that was set against a write-off isn't cash to reclaim" {
   expect amir.settlement.still_written_off == 7200
 }
 
+test "undoing two restatements gives back pay, and doesn't restore a portion that was cut for them" {
+  var inputs = uncorrected("2027-02-03")
+  add_year(edit inputs, 2026)
+  var results = copy inputs.original
+  set_score(edit results, "York", 2025, 6)
+  inputs.earlier.push(earlier("2027-02-01", results))
+  set_score(edit results, "York", 2026, 6)
+  inputs.earlier.push(earlier("2027-02-02", results))
+
+  chloe = statements(inputs)[2]
+  expect chloe.difference() == 22_000 and totals(chloe) == [22_000, 0, 0, 0]
+  expect chloe.settlement.portions[0].is_back_pay
+  expect listed(chloe.settlement.portions) == [
+    "2025 York 2027-02-03: 0.00 to 6600.00",
+    "2024 York 2027-03-31: 0.00 to 0.00",
+    "2025 York 2027-03-31: 0.00 to 2200.00",
+    "2026 York 2027-03-31: 0.00 to 6600.00",
+    "2025 York 2028-03-31: 0.00 to 2200.00",
+    "2026 York 2028-03-31: 0.00 to 2200.00",
+    "2026 York 2029-03-31: 0.00 to 2200.00",
+  ]
+}
+
 test "a statement shows only the change since the latest earlier restatement" {
   expect explain(statements(again())[2]) == """
     Chloe Park (protected): unchanged at 21,000.00
@@ -233,19 +256,4 @@ test "an earlier restatement is judged as it would have been on its day" {
   expect cause("2027-01-08", rows + rows[..1]) == :repeated_results(:restated, "Leeds", 2024)
   expect cause("2027-01-08", rows + [Figures { ..rows[0], hotel: "Hull" }])
     == :missing_results(:original, "Hull", 2024)
-}
-
-test "spellings are checked across all the files" {
-  var inputs = again()
-  inputs.earlier[0].results[0].peer_group = "town"
-  expect refusal(inputs) == "accepted"
-
-  inputs.earlier.push(earlier("2027-01-20", inputs.restated))
-  if each(true, false) {
-    inputs.restated[0].peer_group = "Town"
-  } else {
-    inputs.earlier[1].results[0].peer_group = "Town"
-  }
-
-  expect statements(inputs) fails :different_capitals(_, _)
 }

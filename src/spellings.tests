@@ -1,6 +1,85 @@
-import ../bonuses { Figures, Money }
-import ./answers { statements }
+import ../bonuses { Figures, Money, Tenure }
+import ./answers { refusal, statements, totals }
+import ./example { again }
+import ./samples { date, earlier, figures, sample_plan, tenure }
 import ./worlds { Inputs, World }
+
+// A restatement on 2026-01-08 that corrects nothing.
+fn unchanged(rows: [Figures], tenures: [Tenure], protected: List<Name> = []) -> Inputs {
+  plan = sample_plan(protected)
+  Inputs { plan, original: rows, restated: rows, tenures, today: date("2026-01-08") }
+}
+
+// Each of these looks like "Zoë Ruiz".
+const lookalikes: List<Text> = [
+  "Zoe\u{308} Ruiz",
+  "Zoë\u{a0}Ruiz",
+  "Zoë  Ruiz",
+  "Zoë Ruiz\u{200b}",
+  "\u{feff}Zoë Ruiz",
+]
+
+test "a manager isn't split in two by a spelling that looks the same" {
+  var inputs = unchanged(
+    [figures("A", 1200), figures("B", 1200, year: 2025)],
+    [tenure("Zoë Ruiz", "A", to: "2024-12-31"), tenure("Zoë Ruiz", "B", "2025-01-01")],
+  )
+  inputs.restated[0].profit = 700
+  [zoe] = statements(inputs) else panic("there's one manager")
+  expect zoe.manager == "Zoë Ruiz" and zoe.difference() == -10_000
+  expect totals(zoe) == [-10_000, 0, 0, 0]
+
+  inputs.tenures[1].manager = each(lookalikes)
+  expect statements(inputs) fails :lookalike_names("Zoë Ruiz", _)
+}
+
+test "a peer group isn't split in two by a spelling that looks the same" {
+  rows = ["A", "B"].map(hotel => figures(hotel, 1100, peer_group: "Côte"))
+    + [figures("C", 1200, peer_group: "Côte")]
+  var inputs = unchanged(rows, [tenure("Bo", "B"), tenure("Ann", "A")])
+  inputs.restated[1].peer_group = "Co\u{302}te"
+  expect statements(inputs) fails :lookalike_names("Côte", "Co\u{302}te")
+}
+
+test "a hotel can't be ranked twice under two spellings" {
+  rows = [figures("A", 1000), figures("Le Parc", 1100), figures("Le\u{a0}Parc", 1100)]
+  inputs = unchanged(rows, [tenure("Ann", "A")])
+  expect statements(inputs) fails :lookalike_names("Le Parc", "Le\u{a0}Parc")
+}
+
+test "a slip in capitals is refused in a protected name, and in a hotel's" {
+  rows = [figures("A", 1200), figures("B", 1100)]
+  both = [tenure("Bo", "B"), tenure("Ann", "A")]
+  expect statements(unchanged(rows, both, ["ANN"])) fails :different_capitals("Ann", "ANN")
+
+  ann = [tenure("ANN", "a")]
+  expect statements(unchanged(rows, ann, ["ANN"])) fails :different_capitals("A", "a")
+
+  twice = rows[..] + [figures("b", 1100)]
+  expect statements(unchanged(twice, [])) fails :different_capitals("B", "b")
+}
+
+test "names that differ visibly, or name different kinds of thing, are accepted" {
+  rows = [figures("Le Parc", 1000, peer_group: "Le\u{a0}Parc"), figures("LeParc", 1000)]
+  other = each("Zoe", "Zo ë")
+  pair = [tenure("Zoë", "Le Parc"), tenure(other, "LeParc")]
+  expect statements(unchanged(rows, pair)).size == 2
+}
+
+test "spellings are checked across all the files" {
+  var inputs = again()
+  inputs.earlier[0].results[0].peer_group = "town"
+  expect refusal(inputs) == "accepted"
+
+  inputs.earlier.push(earlier("2027-01-20", inputs.restated))
+  if each(true, false) {
+    inputs.restated[0].peer_group = "Town"
+  } else {
+    inputs.earlier[1].results[0].peer_group = "Town"
+  }
+
+  expect statements(inputs) fails :different_capitals(_, _)
+}
 
 // Each looks like the plain one, apart from its capitals.
 table Spelling     | ending: Str {
