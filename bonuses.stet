@@ -154,7 +154,7 @@ pub proof fn the_protected_never_end_with_less(
 
   if restate(unprotected, original, own_restated, tenures, today, own_earlier) returns for_own
       and restate(plan, original, restated, tenures, today, earlier) returns for_all {
-    harms.floor_is_own_series(own, all, for_own, for_all, alone, together)
+    harms.guarantee_is_own_series(own, all, for_own, for_all, alone, together)
   }
 }
 

@@ -13,10 +13,13 @@ pub data Portion {
   year: Year,
   due: Date,
   before: Money,
-  rise: Money,                // Its share of any increase in its award.
-  after: Money,               // What's left of those two, once any fall has been taken out.
-  instalment: Int?,           // Its position in the schedule, unless it's back pay.
-  is_back_pay: Bool = false,  // It's the part of a rise that would have been paid already.
+  rise: Money,       // Its share of any increase in its award.
+  after: Money,      // What's left of those two, once any fall has been taken out.
+  instalment: Int?,  // Its position in the schedule. It's none for back pay.
+
+  // Back pay is the part of a rise that would have been paid already. This is true just when
+  // `instalment` is none.
+  is_back_pay: Bool = false,
 }
 
 pub spec fn still_to_pay(portions: [Portion]) -> Money { portions.sum(portion => portion.after) }
@@ -65,9 +68,9 @@ pub data Balance {
   amount: Money,
 
   // One payment for each instalment, and then any back pay. They leave out what was cut from them,
-  // and what's used up.
+  // and what has been repaid.
   planned: List<Payment>,
-  used_up: Money,  // The cash that has been repaid out of them.
+  repaid: Money,  // The cash that has been repaid out of them.
 }
 
 internal fn Balance.new(hotel: Name, year: Year, amount: Money, schedule: Schedule) -> Balance {
@@ -80,14 +83,14 @@ internal fn Balance.new(hotel: Name, year: Year, amount: Money, schedule: Schedu
   claim if succeeds { result.is_as_first_awarded(schedule) }
   claim if fails problem { is_past_calendar(problem, schedule, year) }
 
-  Balance { hotel, year, amount, planned: payments(schedule, year, amount), used_up: 0 }
+  Balance { hotel, year, amount, planned: payments(schedule, year, amount), repaid: 0 }
 }
 
 pub spec fn Balance.is_as_first_awarded(self, schedule: Schedule) -> Bool {
   are_due_by(@planned, schedule, @year)
     and are_shares(@planned, schedule, @amount)
     and @planned.sum(payment => payment.amount) == @amount
-    and @used_up == 0
+    and @repaid == 0
 }
 
 // The instalments keep their days, and back pay was due on the day of an earlier restatement.
@@ -106,7 +109,7 @@ pub spec fn back_pay_is_due_on(day: Date, portions: [Portion]) -> Bool {
 }
 
 // How much of other awards' payments counts toward an award, less how much of its own counts toward
-// them. shares.stet says why.
+// them. pieces.stet says why.
 pub data Moved { unpaid: Money = 0, paid: Money = 0, paid_within_limit: Money = 0 }
 
 internal fn Moved.add(edit self, unpaid: Money, paid: Money, paid_within_limit: Money) {
@@ -124,9 +127,15 @@ pub spec fn moves_cancel_out(all: [Moved]) -> Bool {
 pub type Account {
   pub readonly original: Money,  // The award before this restatement.
   pub readonly revised: Money,
-  pub readonly planned: List<Payment>,  // Its payments before this restatement, less `used_up`.
-  pub readonly used_up: Money,          // The cash that has been repaid out of them.
-  pub readonly paid: Money,             // The cash that was really paid and isn't used up.
+
+  // Its payments before this restatement, less what has been repaid out of them.
+  pub readonly planned: List<Payment>,
+
+  // The cash that earlier restatements had the manager repay out of those payments. Despite its
+  // name, it's only that, and has none of the cash that a cut portion covered.
+  pub readonly used_up: Money,
+
+  pub readonly paid: Money,  // The cash that was really paid and hasn't been repaid.
   pub readonly paid_within_limit: Money,
   pub readonly unpaid: List<Portion>,
   pub readonly overpaid: Money,  // The part of a fall that its own portions don't cover.
@@ -216,7 +225,7 @@ internal fn Account.new(
     original: balance.amount,
     revised,
     planned,
-    used_up: balance.used_up,
+    used_up: balance.repaid,
     paid,
     paid_within_limit,
     unpaid,
@@ -232,7 +241,7 @@ internal fn Account.new(
 internal spec fn Account.starts_from(self, balance: Balance, limit: Int, today: Date) -> Bool {
   @original == balance.amount
     and @planned == balance.planned
-    and @used_up == balance.used_up
+    and @used_up == balance.repaid
     and @paid == @planned.sum(payment => if payment.due < today { payment.amount } else { 0 })
     and @paid_within_limit == @planned.sum(payment => recent_cash(payment, limit, today))
     and lists_payments_to_come(@unpaid, @planned, balance.hotel, balance.year, today)

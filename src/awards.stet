@@ -43,14 +43,14 @@ fn assess(terms: Terms, posting: Posting, figures: Figures, rank: Int) -> Assess
     figures,
     rank,
     missed_hurdles,
-    for_profit: share(target, terms.profit_rate(figures)),
-    for_guests: share(target, terms.guest_rate(figures)),
-    for_rank: share(target, terms.rank_rate(rank)),
+    for_profit: at_rate(target, terms.profit_rate(figures)),
+    for_guests: at_rate(target, terms.guest_rate(figures)),
+    for_rank: at_rate(target, terms.rank_rate(rank)),
   }
 }
 
 // Half a cent is rounded up.
-fn share(target: Target, rate: Rate) -> Money {
+fn at_rate(target: Target, rate: Rate) -> Money {
   claim result.units == cents_at(target, rate.units)
 
   target.mul_div(rate.units, 10_000, :half_up) else panic("ten times a target fits in Money")
@@ -62,7 +62,7 @@ pub data Award {
   original: Assessment,             // On the results as they stood before this restatement.
   own_correction_only: Assessment,  // If this hotel had been corrected, and no other.
   restated: Assessment,
-  protected_floor: Assessment?,  // The least that they get, if the manager is protected.
+  protected_floor: Assessment?,  // This award's least amount, if its manager is protected.
   first: Money,  // What the original results gave.
   earlier: List<Money>,  // What it became at each earlier restatement that had its year, in order.
   own_hotels_only: Amounts,  // This is only worked out if the manager is protected.

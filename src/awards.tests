@@ -82,5 +82,5 @@ test "a protected manager's own figures are put into every earlier restatement" 
   expect award_after(restated, true, [peers_fell, peers_rose]).revised() == 10_000
 }
 
-expect share(0.05, 10) == 0.01 and share(0.04, 10) == 0
-expect share(1_000_000_000_000, 1000) == 10_000_000_000_000
+expect at_rate(0.05, 10) == 0.01 and at_rate(0.04, 10) == 0
+expect at_rate(1_000_000_000_000, 1000) == 10_000_000_000_000

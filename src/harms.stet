@@ -22,7 +22,7 @@ import ./settlement {
   has_each_portion, higher_awards_cost_nothing, higher_awards_never_cost_more,
   same_awards_change_nothing,
 }
-import ./statements { Statement, floors_of, history_of, own_history_of }
+import ./statements { Statement, guarantees_of, history_of, own_history_of }
 import ./tenures { Posting, Tenure, key_of, ran }
 import ./units { Money }
 

@@ -9,7 +9,7 @@ import ./accounts {
 import ./plan { Plan }
 import ./schedule { Months, Payment, is_past_calendar }
 import ./settlement { Settlement, settle }
-import ./shares { Share, Slot, follow_cuts, follow_notice, own_share, release }
+import ./pieces { Piece, Slot, follow_cuts, follow_notice, own_piece, release }
 import ./units { Money, Name }
 
 // What one award has been.
@@ -26,20 +26,18 @@ fn History.amount_at(self, ago: Int) -> Money? { @earlier.get(@earlier.size - ag
 
 pub type Ledger {
   pub readonly balances: List<Balance>,  // One for each award.
-  pub readonly shares: List<Share>,  // The balances' payments, by the award that they count toward.
+  pub readonly pieces: List<Piece>,  // The balances' payments, by the award that they count toward.
   pub readonly repaid: Money,
   pub readonly written_off: Money,  // Less what has been set against it since.
   pub readonly kept: List<Money>,   // What each restatement left the manager with in all.
 }
   // Nothing has been paid or taken twice.
   claim @balances.sum(balance => cents_beyond_award(balance)) == @repaid.units + @written_off.units
-  claim 0 <= @repaid.units <= @balances.sum(balance => balance.used_up.units) and @written_off >= 0
+  claim 0 <= @repaid.units <= @balances.sum(balance => balance.repaid.units) and @written_off >= 0
 
 // All that has been or will be paid on an award, less the award itself.
 pub spec fn cents_beyond_award(balance: Balance) -> Int {
-  balance.planned.sum(payment => payment.amount).units
-    + balance.used_up.units
-    - balance.amount.units
+  balance.planned.sum(payment => payment.amount).units + balance.repaid.units - balance.amount.units
 }
 
 // The balance is for this award, and has the amount that the last restatement gave it.
@@ -51,9 +49,14 @@ pub spec fn is_balance_of(balance: Balance, history: History, days: [Date], plan
     and if days.is_empty() { balance.is_as_first_awarded(plan.schedule) }
 }
 
-// `days` are those of the earlier restatements, in order. `floors` has the least that each had to
-// leave the manager with.
-internal fn Ledger.new(histories: [History], days: [Date], floors: [Money], plan: Plan) -> Ledger {
+// `days` are those of the earlier restatements, in order. `guarantees` has the least that each had
+// to leave the manager with.
+internal fn Ledger.new(
+  histories: [History],
+  days: [Date],
+  guarantees: [Money],
+  plan: Plan,
+) -> Ledger {
   require histories.all(history => history.earlier.size <= days.size)
 
   claim if succeeds {
@@ -63,7 +66,7 @@ internal fn Ledger.new(histories: [History], days: [Date], floors: [Money], plan
   }
 
   claim if succeeds and days.is_empty() {
-    result.repaid == 0 and result.written_off == 0 and none_is_moved(result.shares)
+    result.repaid == 0 and result.written_off == 0 and none_is_moved(result.pieces)
   }
 
   claim if fails problem {
@@ -77,8 +80,8 @@ internal fn Ledger.new(histories: [History], days: [Date], floors: [Money], plan
     balances.push(Balance(history.hotel, history.year, history.first, plan.schedule))
   }
 
-  shares = own_shares(balances)
-  var ledger = Ledger { balances, shares, repaid: 0, written_off: 0, kept: [] }
+  pieces = own_pieces(balances)
+  var ledger = Ledger { balances, pieces: pieces, repaid: 0, written_off: 0, kept: [] }
   for step, day in days {
     invariant every at, balance in ledger.balances {
       is_replayed_to(step, balance, histories[at], days, plan)
@@ -89,60 +92,60 @@ internal fn Ledger.new(histories: [History], days: [Date], floors: [Money], plan
       (every balance in ledger.balances { balance.is_as_first_awarded(plan.schedule) })
         and ledger.repaid == 0
         and ledger.written_off == 0
-        and none_is_moved(ledger.shares)
+        and none_is_moved(ledger.pieces)
     }
 
     revised = histories.map(history => history.amount_at(days.size - step))
-    ledger = ledger.after(revised, floors[step], plan, day)
+    ledger = ledger.after(revised, guarantees[step], plan, day)
   }
 
   ledger
 }
 
-pub spec fn none_is_moved(shares: [Share]) -> Bool {
-  every share in shares { share.owner == share.slot.award }
+pub spec fn none_is_moved(pieces: [Piece]) -> Bool {
+  every piece in pieces { piece.owner == piece.slot.award }
 }
 
-fn own_shares(balances: [Balance]) -> List<Share> {
+fn own_pieces(balances: [Balance]) -> List<Piece> {
   claim none_is_moved(result)
 
-  var shares = List<Share>()
+  var pieces = List<Piece>()
   for award, balance in balances {
     for payment, Payment { due, amount } in balance.planned {
-      shares.push(own_share(Slot { due, award, payment }, amount))
+      pieces.push(own_piece(Slot { due, award, payment }, amount))
     }
   }
 
-  shares
+  pieces
 }
 
 // What has moved to or from each award, as it stands on this day.
 internal fn Ledger.moved(self, limit: Months, day: Date) -> List<Moved> {
   claim result.size == @balances.size and moves_cancel_out(result)
-  claim if none_is_moved(@shares) {
+  claim if none_is_moved(@pieces) {
     every one in result { one == Moved {} }
   }
 
   var moved = List.filled(@balances.size, Moved {})
-  for share in @shares {
+  for piece in @pieces {
     invariant moved.size == @balances.size and moves_cancel_out(moved)
-    invariant if none_is_moved(@shares) {
+    invariant if none_is_moved(@pieces) {
       every one in moved { one == Moved {} }
     }
 
-    if share.owner == share.slot.award { continue }
-    payment = Payment { due: share.slot.due, amount: share.amount }
-    unpaid: Money = if payment.is_paid(day) { 0 } else { share.amount }
-    recent: Money = if payment.is_within(limit, day) { share.amount - unpaid } else { 0 }
-    moved[share.owner].add(unpaid, share.amount - unpaid, recent)
-    moved[share.slot.award].add(-unpaid, unpaid - share.amount, -recent)
+    if piece.owner == piece.slot.award { continue }
+    payment = Payment { due: piece.slot.due, amount: piece.amount }
+    unpaid: Money = if payment.is_paid(day) { 0 } else { piece.amount }
+    recent: Money = if payment.is_within(limit, day) { piece.amount - unpaid } else { 0 }
+    moved[piece.owner].add(unpaid, piece.amount - unpaid, recent)
+    moved[piece.slot.award].add(-unpaid, unpaid - piece.amount, -recent)
   }
 
   moved
 }
 
 // Settles a restatement that gave these amounts, and does what its statement said.
-fn Ledger.after(take self, revised: [Money?], floor: Money, plan: Plan, day: Date) -> Ledger {
+fn Ledger.after(take self, revised: [Money?], guarantee: Money, plan: Plan, day: Date) -> Ledger {
   require revised.size == @balances.size
 
   claim if succeeds {
@@ -171,8 +174,8 @@ fn Ledger.after(take self, revised: [Money?], floor: Money, plan: Plan, day: Dat
     invariant balances.sum(next => cents_beyond_award(next))
       == @balances[..at].sum(last => cents_beyond_award(last))
         - accounts.sum(account => account.revised - account.original).units
-    invariant balances.sum(next => next.used_up.units)
-      == @balances[..at].sum(last => last.used_up.units)
+    invariant balances.sum(next => next.repaid.units)
+      == @balances[..at].sum(last => last.repaid.units)
     invariant accounts.sum(account => account.moved.unpaid) == moved[..at].sum(one => one.unpaid)
     invariant accounts.sum(account => account.moved.paid_within_limit)
       == moved[..at].sum(one => one.paid_within_limit)
@@ -191,20 +194,20 @@ fn Ledger.after(take self, revised: [Money?], floor: Money, plan: Plan, day: Dat
     }
   }
 
-  unspared = settle(accounts, @written_off, floor)
+  unspared = settle(accounts, @written_off, guarantee)
   settled = unspared.with_notice(plan.notice_from(day), proof_only(accounts))
   slots = slots_of(settled.portions, balances)
-  var shares = take @shares
-  free = release(edit shares, falls, day)
-  repaid = follow_cuts(edit shares, free, slots, unspared)
-  follow_notice(edit shares, slots, unspared.portions, settled.portions)
+  var pieces = take @pieces
+  free = release(edit pieces, falls, day)
+  repaid = follow_cuts(edit pieces, free, slots, unspared)
+  follow_notice(edit pieces, slots, unspared.portions, settled.portions)
 
   proof back_pay_keeps_its_day(settled, accounts, day)
   record_portions(edit balances, slots, settled.portions, proof_only(day))
   record_repayment(edit balances, repaid, settled.cash_reclaimed, proof_only(day))
   Ledger {
     balances,
-    shares,
+    pieces: pieces,
     repaid: @repaid + settled.cash_reclaimed,
     written_off: settled.still_written_off,
     kept: @kept + [settled.kept(accounts)],
@@ -222,39 +225,38 @@ fn slots_of(portions: [Portion], balances: [Balance]) -> List<Slot> {
   })
 }
 
-// Takes the cash out of the payments that these shares are part of.
+// Takes the cash out of the payments that these pieces are part of.
 fn record_repayment(
   edit balances: List<Balance>,
-  repaid: [Share],
+  repaid: [Piece],
   cash: Money,
   day: ProofOnly<Date>,
 ) {
   claim are_continued(old balances, balances, day)
   claim balances.sum(balance => cents_beyond_award(balance))
     == (old balances).sum(balance => cents_beyond_award(balance))
-  claim balances.sum(balance => balance.used_up.units)
-    == (old balances).sum(balance => balance.used_up.units) + cash.units
+  claim balances.sum(balance => balance.repaid.units)
+    == (old balances).sum(balance => balance.repaid.units) + cash.units
 
   var left = cash
-  for share in repaid {
-    invariant balances.sum(balance => balance.used_up.units) + left.units
-      == (old balances).sum(balance => balance.used_up.units) + cash.units
+  for piece in repaid {
+    invariant balances.sum(balance => balance.repaid.units) + left.units
+      == (old balances).sum(balance => balance.repaid.units) + cash.units
 
-    use_up(edit balances[share.slot.award], share)
-    left -= share.amount
+    repay(edit balances[piece.slot.award], piece)
+    left -= piece.amount
   }
 
   if left != 0 { panic("no more can be reclaimed than was paid") }
 }
 
-fn use_up(edit balance: Balance, share: Share) {
+fn repay(edit balance: Balance, piece: Piece) {
   claim cents_beyond_award(balance) == cents_beyond_award(old balance)
-  claim balance.amount == old balance.amount
-    and balance.used_up == old balance.used_up + share.amount
+  claim balance.amount == old balance.amount and balance.repaid == old balance.repaid + piece.amount
   claim every day: Date { continues(old balance, balance, day) }
 
-  balance.planned[share.slot.payment].amount -= share.amount
-  balance.used_up += share.amount
+  balance.planned[piece.slot.payment].amount -= piece.amount
+  balance.repaid += piece.amount
 }
 
 // Gives each portion's change to the payment that it stands for. Back pay becomes a new payment.
@@ -278,7 +280,7 @@ fn record_portions(
 fn record(edit balance: Balance, portion: Portion) {
   claim cents_beyond_award(balance)
     == cents_beyond_award(old balance) + portion.after.units - portion.before.units
-  claim balance.amount == old balance.amount and balance.used_up == old balance.used_up
+  claim balance.amount == old balance.amount and balance.repaid == old balance.repaid
   claim every day: Date {
     if portion.instalment is not none or portion.due == day { continues(old balance, balance, day) }
   }

@@ -14,18 +14,18 @@ fn Ledger.amounts(self) -> List<List<Money>> {
   @balances.map(balance => balance.planned.map(payment => payment.amount))
 }
 
-test "cash that was repaid is used up, and what was too old stays" {
+test "cash that was repaid leaves its payment, and what was too old stays" {
   ledger = replayed([history(2024, [0])], ["2026-06-01"])
-  expect ledger.amounts() == [[600, 0, 0]] and ledger.balances[0].used_up == 200
+  expect ledger.amounts() == [[600, 0, 0]] and ledger.balances[0].repaid == 200
   expect ledger.repaid == 200 and ledger.written_off == 600
 }
 
 // The money that counts toward each award, by the day that it was due.
 fn Ledger.counted(self, award: Int) -> List<Text> {
-  own = @shares.filter(share => share.owner == award).sorted_by(share => share.slot)
+  own = @pieces.filter(piece => piece.owner == award).sorted_by(piece => piece.slot)
   own
-    .group_by(share => share.slot.due)
-    .map((due, shares) => "{shares.sum(share => share.amount)} on {due}")
+    .group_by(piece => piece.slot.due)
+    .map((due, pieces) => "{pieces.sum(piece => piece.amount)} on {due}")
 }
 
 test "cash that another award's portion covered counts toward that award instead" {
@@ -61,7 +61,7 @@ test "a cut that spares a payment reopens it, even if that one's cut was for an 
   expect ledger.counted(2) == ["400.00 on 2027-03-31"]
 }
 
-test "the latest payment is used up first, and back pay is a payment" {
+test "the latest payment is repaid first, and back pay is a payment" {
   expect replayed([history(2024, [550])], ["2026-03-31"]).amounts() == [[550, 0, 0]]
 
   ledger = replayed([history(2024, [2000, 700])], ["2026-06-01", "2026-07-01"])

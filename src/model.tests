@@ -166,7 +166,7 @@ fn cents(earnings: Assessment) -> Int {
 }
 
 // Brings the book up to the day of this restatement, settles it, and carries it out.
-fn settled(inputs: Inputs, awards: [Award], floor: Money, edit book: Book) -> Settlement {
+fn settled(inputs: Inputs, awards: [Award], guarantee: Money, edit book: Book) -> Settlement {
   today = inputs.today
   for award in awards.filter(award => award.earlier.is_empty()) { open(inputs, award, edit book) }
   book.unpaid.retain(portion => portion.due >= today)
@@ -197,9 +197,9 @@ fn settled(inputs: Inputs, awards: [Award], floor: Money, edit book: Book) -> Se
   set_against_write_off: Money = if change > 0 { min(change, book.written_off) } else { 0 }
   expect cut(edit portions, set_against_write_off) == 0
 
-  // What would take them below the floor is written off too.
+  // What would take them below the guarantee is written off too.
   cash_held = book.pieces.filter(piece => piece.of.due < today).sum(piece => piece.amount)
-  for_protection = max(floor - (cash_held - cash + portions.sum(portion => portion.after)), 0)
+  for_protection = max(guarantee - (cash_held - cash + portions.sum(portion => portion.after)), 0)
   var to_undo = max(for_protection - cash, 0)
   cash = max(cash - for_protection, 0)
   for most in [after_own_falls, portions.map(portion => portion.before + portion.rise)] {

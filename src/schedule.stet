@@ -6,6 +6,8 @@ import ./tenures { last_day }
 import ./units { Money, Percent }
 
 pub type Months = Int where it >= 0
+
+// The percentage of a bonus that one instalment pays.
 pub type Share = Percent where 0 < it <= 100
 
 // A share of each bonus, which is due on the last day of a month.

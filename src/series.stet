@@ -16,16 +16,16 @@ pub data Outcome {
 }
 
 // Carries out the earlier restatements, and settles today's, which gives the `revised` amounts.
-// `floors` has the least that each of them has to leave the manager with.
+// `guarantees` has the least that each of them has to leave the manager with.
 pub fn carry_out(
   histories: [History],
   revised: [Money],
-  floors: [Money],
+  guarantees: [Money],
   plan: Plan,
   earlier_days: [Date],
   today: Date,
 ) -> Outcome {
-  require revised.size == histories.size and floors.size == earlier_days.size + 1
+  require revised.size == histories.size and guarantees.size == earlier_days.size + 1
 
   claim if succeeds {
     result.is_for(histories, revised, plan, earlier_days, today) and result.adds_up()
@@ -33,13 +33,13 @@ pub fn carry_out(
 
   claim if succeeds {
     start_from_ledger(
-      result.accounts, result.settlement, histories, floors, plan, earlier_days, today,
+      result.accounts, result.settlement, histories, guarantees, plan, earlier_days, today,
     )
   }
 
   claim if succeeds {
-    result.settlement.keeps(floors[earlier_days.size], result.accounts)
-      and result.kept.size == floors.size
+    result.settlement.keeps(guarantees[earlier_days.size], result.accounts)
+      and result.kept.size == guarantees.size
       and result.kept.last()
         == result.accounts.sum(account => account.revised) + result.settlement.still_written_off
   }
@@ -48,7 +48,7 @@ pub fn carry_out(
     any history in histories { is_past_calendar(problem, plan.schedule, history.year) }
   }
 
-  ledger = Ledger(histories, earlier_days, floors, plan)
+  ledger = Ledger(histories, earlier_days, guarantees, plan)
   limit = plan.reclaim_within_months
   moved = ledger.moved(limit, today)
   var accounts = List<Account>()
@@ -63,13 +63,13 @@ pub fn carry_out(
     invariant accounts.sum(account => cents_beyond_original(account))
       == ledger.balances[..at].sum(done => cents_beyond_award(done))
     invariant accounts.sum(account => account.used_up.units)
-      == ledger.balances[..at].sum(done => done.used_up.units)
+      == ledger.balances[..at].sum(done => done.repaid.units)
 
     accounts.push(Account(balance, revised[at], plan.schedule, limit, today, moved[at]))
   }
 
   prove accounts.map(account => account.moved) == moved
-  settlement = settle(accounts, ledger.written_off, floors[earlier_days.size])
+  settlement = settle(accounts, ledger.written_off, guarantees[earlier_days.size])
     .with_notice(plan.notice_from(today), proof_only(accounts))
   kept = ledger.kept + [settlement.kept(accounts)]
   Outcome { accounts, settlement, repaid_earlier: ledger.repaid, kept }
@@ -122,7 +122,7 @@ pub spec fn is_account_of(
     year: history.year,
     amount: account.original,
     planned: account.planned,
-    used_up: account.used_up,
+    repaid: account.used_up,
   }
 
   is_balance_of(balance, history, earlier_days, plan)
@@ -134,15 +134,15 @@ pub spec fn start_from_ledger(
   accounts: [Account],
   settlement: Settlement,
   histories: [History],
-  floors: [Money],
+  guarantees: [Money],
   plan: Plan,
   earlier_days: [Date],
   today: Date,
 ) -> Bool {
   opaque
-  max(max(earlier_days.size, floors.size), histories.size) <= Size.max_items()
+  max(max(earlier_days.size, guarantees.size), histories.size) <= Size.max_items()
     and (every history in histories { history.earlier.size <= earlier_days.size })
-    and Ledger(histories, earlier_days, floors, plan) returns ledger
+    and Ledger(histories, earlier_days, guarantees, plan) returns ledger
     and accounts.map(account => account.planned) == ledger.balances.map(balance => balance.planned)
     and accounts.map(account => account.moved) == ledger.moved(plan.reclaim_within_months, today)
     and settlement.cents_written_off_before() == ledger.written_off.units

@@ -1,7 +1,8 @@
 // Combines one manager's accounts. Overpayments come out of unpaid portions first, then out of cash
 // that's within the time limit, and the rest is written off. A rise is set against earlier
-// write-offs. Whatever would take a protected manager below their floor is written off too. Last of
-// all, cuts are moved off the portions that are due soon.
+// write-offs. Whatever would take a protected manager below their guarantee, which is the least
+// that they have to keep in all, is written off too. Last of all, cuts are moved off the portions
+// that are due soon.
 
 import ./accounts {
   Account, Portion, are_by_due_date, moves_cancel_out, cuts_lose_no_portion, ignoring_cuts,
@@ -21,10 +22,10 @@ pub data Settlement {
 }
 
 // `written_off_before` is what the earlier restatements left written off. The manager has to keep
-// at least `floor` in all, which can't be more than both their awards and what they had before.
-pub fn settle(accounts: [Account], written_off_before: Money, floor: Money = 0) -> Settlement {
+// at least `guarantee` in all, which can't be more than both their awards and what they had before.
+pub fn settle(accounts: [Account], written_off_before: Money, guarantee: Money = 0) -> Settlement {
   require written_off_before >= 0
-  require floor <= max(
+  require guarantee <= max(
     accounts.sum(account => account.revised),
     accounts.sum(account => account.original) + written_off_before,
   )
@@ -32,7 +33,7 @@ pub fn settle(accounts: [Account], written_off_before: Money, floor: Money = 0) 
 
   claim result.is_fair_to(accounts)
     and result.cents_written_off_before() == written_off_before.units
-  claim result.keeps(floor, accounts) and are_by_due_date(result.portions)
+  claim result.keeps(guarantee, accounts) and are_by_due_date(result.portions)
 
   var portions = List<Portion>(), overpaid: Money = 0, too_old: Money = 0
   for at, account in accounts {
@@ -64,8 +65,8 @@ pub fn settle(accounts: [Account], written_off_before: Money, floor: Money = 0) 
   set_against_write_off = min(rise, written_off_before)
   still_written_off = written_off_before - set_against_write_off + too_late
 
-  // The floor lowers the cash first, then the cuts for other awards, and then each award's own.
-  for_protection = max(floor - accounts.sum(account => account.revised) - still_written_off, 0)
+  // The guarantee lowers the cash first, then the cuts for other awards, and then each award's own.
+  for_protection = max(guarantee - accounts.sum(account => account.revised) - still_written_off, 0)
   prove for_protection <= max(-total_change(accounts) - too_late, 0) by { totals_add_up(accounts) }
   undone = max(for_protection - cash, 0)
   _ = reduce(edit portions, max(covered - undone, 0) + set_against_write_off)
@@ -93,10 +94,10 @@ internal fn Settlement.kept(self, accounts: [Account]) -> Money {
   accounts.sum(account => account.revised) + @still_written_off
 }
 
-// Protection writes off just as much as it takes to reach the floor.
-internal spec fn Settlement.keeps(self, floor: Money, accounts: [Account]) -> Bool {
+// Protection writes off just as much as it takes to reach the guarantee.
+internal spec fn Settlement.keeps(self, guarantee: Money, accounts: [Account]) -> Bool {
   kept = accounts.sum(account => account.revised) + @still_written_off
-  kept >= floor and (@for_protection == 0 or kept == floor)
+  kept >= guarantee and (@for_protection == 0 or kept == guarantee)
 }
 
 // This is a step of its own, since the ledger follows the cuts both before and after it.
@@ -236,11 +237,11 @@ pub proof fn higher_awards_never_cost_more(
   higher: [Account],
   on_lower: Settlement,
   on_higher: Settlement,
-  floor: Money,
+  guarantee: Money,
 ) {
   require are_raised(lower, higher) and on_lower.is_fair_to(lower) and on_higher.is_fair_to(higher)
   require on_lower.cents_written_off_before() == on_higher.cents_written_off_before()
-  require on_lower.keeps(floor, lower) and on_higher.keeps(floor, higher)
+  require on_lower.keeps(guarantee, lower) and on_higher.keeps(guarantee, higher)
 
   claim on_higher.cash_reclaimed <= on_lower.cash_reclaimed
   claim still_to_pay(on_higher.portions) >= still_to_pay(on_lower.portions)

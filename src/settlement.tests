@@ -10,8 +10,8 @@ fn account(year: Year, revised: Money) -> Account {
 }
 
 // What's still to pay in each portion, the cash reclaimed and the amount written off.
-fn outcome(accounts: [Account], floor: Money = 0) -> (List<Money>, Money, Money) {
-  settled = settle(accounts, 0, floor)
+fn outcome(accounts: [Account], guarantee: Money = 0) -> (List<Money>, Money, Money) {
+  settled = settle(accounts, 0, guarantee)
   (settled.portions.map(portion => portion.after), settled.cash_reclaimed, settled.written_off)
 }
 
@@ -37,18 +37,18 @@ test "an overpayment that's out of time reduces portions, but never causes a req
   expect outcome([account(2021, 0), account(2023, 850), account(2025, 1000)]) == ([0, 0], 0, 750)
 }
 
-test "a floor lowers the cash first, and then undoes cuts" {
-  expect outcome([account(2024, 0)], floor: 600) == ([0], 200, 600)
-  expect outcome([account(2024, 0)], floor: 600.01) == ([0], 199.99, 600.01)
-  expect outcome([account(2024, 0)], floor: 900) == ([100], 0, 900)
+test "a guarantee lowers the cash first, and then undoes cuts" {
+  expect outcome([account(2024, 0)], guarantee: 600) == ([0], 200, 600)
+  expect outcome([account(2024, 0)], guarantee: 600.01) == ([0], 199.99, 600.01)
+  expect outcome([account(2024, 0)], guarantee: 900) == ([100], 0, 900)
 }
 
 test "the last cuts are undone first, so those for another award go before an award's own" {
   accounts = [account(2024, 1000), account(2025, 0)]
-  expect outcome(accounts, floor: 1000) == ([0, 0, 0], 400, 0)
-  expect outcome(accounts, floor: 1500) == ([100, 0, 0], 0, 500)
-  expect outcome(accounts, floor: 1700) == ([200, 0, 100], 0, 700)
-  expect outcome(accounts, floor: 2000) == ([200, 200, 200], 0, 1000)
+  expect outcome(accounts, guarantee: 1000) == ([0, 0, 0], 400, 0)
+  expect outcome(accounts, guarantee: 1500) == ([100, 0, 0], 0, 500)
+  expect outcome(accounts, guarantee: 1700) == ([200, 0, 100], 0, 700)
+  expect outcome(accounts, guarantee: 2000) == ([200, 200, 200], 0, 1000)
 }
 
 // What's still to pay in each portion, what's set against the write-off and what's left of it.

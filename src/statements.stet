@@ -45,11 +45,11 @@ internal fn Statement.new(
   claim if succeeds { result.is_under(plan, earlier_days, today) }
   claim if fails problem { is_too_late(problem, awards, plan) }
 
-  floors = floors_of(awards, plan, earlier_days, today)
+  guarantees = guarantees_of(awards, plan, earlier_days, today)
   histories = awards.map(award => history_of(award))
   revised = awards.map(award => award.revised())
   Outcome { accounts, settlement, repaid_earlier, .. } =
-    carry_out(histories, revised, floors, plan, earlier_days, today)
+    carry_out(histories, revised, guarantees, plan, earlier_days, today)
   prove accounts.map(account => account.revised) == revised
   Statement {
     manager,
@@ -64,13 +64,25 @@ internal fn Statement.new(
 
 // The least that each restatement, up to today's, has to leave the manager with. If they're
 // protected, that's what it would have left had only their own hotels been corrected.
-pub fn floors_of(awards: [Award], plan: Plan, earlier_days: [Date], today: Date) -> List<Money> {
-  no_floors = List<Money>.filled(earlier_days.size + 1, 0)
-  if not awards.any(award => award.is_protected()) { return no_floors }
+pub fn guarantees_of(
+  awards: [Award],
+  plan: Plan,
+  earlier_days: [Date],
+  today: Date,
+) -> List<Money> {
+  no_guarantees = List<Money>.filled(earlier_days.size + 1, 0)
+  if not awards.any(award => award.is_protected()) { return no_guarantees }
 
   histories = awards.map(award => own_history_of(award))
   revised = awards.map(award => award.own_hotels_only.revised)
-  carry_out(histories, revised, no_floors, Plan { ..plan, protected: [] }, earlier_days, today).kept
+  carry_out(
+    histories,
+    revised,
+    no_guarantees,
+    Plan { ..plan, protected: [] },
+    earlier_days,
+    today,
+  ).kept
 }
 
 pub fn own_history_of(award: Award) -> History {
@@ -104,20 +116,20 @@ pub spec fn Statement.is_under(self, plan: Plan, earlier_days: [Date], today: Da
     and @is_outcome(plan, earlier_days, today)
 }
 
-// It's what the series gives, under the floors for these awards. Only `returns _` says that working
-// those out doesn't panic.
+// It's what the series gives, under the guarantees for these awards. Only `returns _` says that
+// working those out doesn't panic.
 pub spec fn Statement.is_outcome(self, plan: Plan, earlier_days: [Date], today: Date) -> Bool {
   opaque
   histories = @awards.map(award => history_of(award))
   revised = @accounts.map(account => account.revised)
   earlier_days.size < Size.max_items()
     and @accounts.size == @awards.size
-    and floors_of(@awards, plan, earlier_days, today) returns _
-    and floors_of(@awards, plan, earlier_days, today) returns floors
-    and floors.size == earlier_days.size + 1
-    and @settlement.keeps(floors[earlier_days.size], @accounts)
-    and start_from_ledger(@accounts, @settlement, histories, floors, plan, earlier_days, today)
-    and carry_out(histories, revised, floors, plan, earlier_days, today) returns outcome
+    and guarantees_of(@awards, plan, earlier_days, today) returns _
+    and guarantees_of(@awards, plan, earlier_days, today) returns guarantees
+    and guarantees.size == earlier_days.size + 1
+    and @settlement.keeps(guarantees[earlier_days.size], @accounts)
+    and start_from_ledger(@accounts, @settlement, histories, guarantees, plan, earlier_days, today)
+    and carry_out(histories, revised, guarantees, plan, earlier_days, today) returns outcome
     and outcome.kept.last() == revised.sum() + @settlement.still_written_off
 }
 

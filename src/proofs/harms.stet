@@ -118,5 +118,7 @@ proof fn notice_is_given(statement: Statement, inputs: Inputs) {
   require is_sound(statement, inputs)
   claim gives_fair_notice(statement, inputs) and recovers_what_is_spared(statement, inputs)
 
-  if not inputs.plan.protected.has(statement.manager) { others_have_no_floor(statement, inputs) }
+  if not inputs.plan.protected.has(statement.manager) {
+    others_have_no_guarantee(statement, inputs)
+  }
 }

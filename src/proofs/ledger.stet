@@ -36,7 +36,7 @@ spec fn are_continued(before: [Balance], after: [Balance], day: Date) -> Bool {
 
 spec fn are_recorded(before: [Balance], after: [Balance], portions: [Portion], day: Date) -> Bool {
   are_continued(before, after, day)
-    and after.sum(balance => balance.used_up.units) == before.sum(balance => balance.used_up.units)
+    and after.sum(balance => balance.repaid.units) == before.sum(balance => balance.repaid.units)
     and after.sum(balance => cents_beyond_award(balance))
       == before.sum(balance => cents_beyond_award(balance))
         + still_to_pay(portions).units

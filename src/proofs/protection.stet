@@ -55,16 +55,16 @@ proof fn raised_awards_cost_nothing(a: Statement, b: Statement, inputs: Inputs) 
   prove a.awards.map(award => award.own_hotels_only.revised)
     == b.awards.map(award => award.own_hotels_only.revised)
   prove a.is_outcome(plan, days, today) and b.is_outcome(plan, days, today)
-  if floors_of(a.awards, plan, days, today) returns floors
-      and floors_of(b.awards, plan, days, today) returns same {
-    prove floors == same
-    same_history_same_start(a, b, histories, floors, inputs)
+  if guarantees_of(a.awards, plan, days, today) returns guarantees
+      and guarantees_of(b.awards, plan, days, today) returns same {
+    prove guarantees == same
+    same_history_same_start(a, b, histories, guarantees, inputs)
     higher_awards_never_cost_more(
       a.accounts,
       b.accounts,
       a.settlement,
       b.settlement,
-      floors[days.size],
+      guarantees[days.size],
     )
   }
 }
@@ -73,16 +73,16 @@ proof fn same_history_same_start(
   a: Statement,
   b: Statement,
   histories: [History],
-  floors: [Money],
+  guarantees: [Money],
   inputs: Inputs,
 ) {
   spec days = inputs.earlier_days()
 
   require start_from_ledger(
-    a.accounts, a.settlement, histories, floors, inputs.plan, days, inputs.today,
+    a.accounts, a.settlement, histories, guarantees, inputs.plan, days, inputs.today,
   )
   require start_from_ledger(
-    b.accounts, b.settlement, histories, floors, inputs.plan, days, inputs.today,
+    b.accounts, b.settlement, histories, guarantees, inputs.plan, days, inputs.today,
   )
 
   claim a.settlement.cents_written_off_before() == b.settlement.cents_written_off_before()

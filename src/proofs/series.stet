@@ -1,10 +1,10 @@
-// Why a protected manager's floor is just what they'd have kept, unprotected, if a whole series of
-// restatements had corrected only their own hotels. The awards of that series take the same course
-// as the ones that the floor is worked out from.
+// Why a protected manager's guarantee is just what they'd have kept, unprotected, if a whole series
+// of restatements had corrected only their own hotels. The awards of that series take the same
+// course as the ones that the guarantee is worked out from.
 
 part of harms
 
-pub proof fn floor_is_own_series(
+pub proof fn guarantee_is_own_series(
   own: Inputs,
   all: Inputs,
   for_own: [Statement],
@@ -26,7 +26,7 @@ pub proof fn floor_is_own_series(
     award_takes_own_course(award, together.awards[at], own, all)
   }
 
-  own_courses_give_floor(alone, together, own, all)
+  own_courses_give_guarantee(alone, together, own, all)
   nothing_is_counted_twice(alone, own)
   nothing_is_counted_twice(together, all)
 }
@@ -98,7 +98,12 @@ spec fn cents_due_and_written_off(statement: Statement) -> Int {
     + statement.settlement.still_written_off.units
 }
 
-proof fn own_courses_give_floor(alone: Statement, together: Statement, own: Inputs, all: Inputs) {
+proof fn own_courses_give_guarantee(
+  alone: Statement,
+  together: Statement,
+  own: Inputs,
+  all: Inputs,
+) {
   spec days = all.earlier_days()
 
   require own.plan == Plan { ..all.plan, protected: [] }
@@ -120,18 +125,18 @@ proof fn own_courses_give_floor(alone: Statement, together: Statement, own: Inpu
     == together.accounts.sum(account => account.revised).units
   prove alone.is_outcome(own.plan, days, all.today)
     and together.is_outcome(all.plan, days, all.today)
-  if floors_of(alone.awards, own.plan, days, all.today) returns no_floors
-      and floors_of(together.awards, all.plan, days, all.today) returns floors {
-    prove no_floors == List<Money>.filled(days.size + 1, 0)
-    prove carry_out(histories, revised, no_floors, own.plan, days, all.today) returns outcome
+  if guarantees_of(alone.awards, own.plan, days, all.today) returns no_guarantees
+      and guarantees_of(together.awards, all.plan, days, all.today) returns guarantees {
+    prove no_guarantees == List<Money>.filled(days.size + 1, 0)
+    prove carry_out(histories, revised, no_guarantees, own.plan, days, all.today) returns outcome
       and outcome.kept.last() == revised.sum() + alone.settlement.still_written_off
-      and floors == outcome.kept
-    prove floors[days.size].units == cents_due_and_written_off(alone)
-    prove together.settlement.keeps(floors[days.size], together.accounts)
+      and guarantees == outcome.kept
+    prove guarantees[days.size].units == cents_due_and_written_off(alone)
+    prove together.settlement.keeps(guarantees[days.size], together.accounts)
   }
 }
 
-proof fn others_have_no_floor(statement: Statement, inputs: Inputs) {
+proof fn others_have_no_guarantee(statement: Statement, inputs: Inputs) {
   require is_sound(statement, inputs) and not inputs.plan.protected.has(statement.manager)
   claim statement.settlement.for_protection == 0
 
