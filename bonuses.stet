@@ -14,13 +14,13 @@ import ./src/awards
 import ./src/earlier as earlier_ones { by_day }
 import ./src/explain as wording
 import ./src/harms
+import ./src/matched_results
 import ./src/notice
 import ./src/peer_groups
 import ./src/plan as plans
 import ./src/problem
 import ./src/refusals
 import ./src/reopening
-import ./src/restatement
 import ./src/results
 import ./src/rows
 import ./src/rules
@@ -214,7 +214,7 @@ pub type Instalment = schedule.Instalment
 
 // The results, and who ran each hotel when.
 pub type Figures = results.Figures
-pub type EarlierRestatement = restatement.EarlierRestatement
+pub type EarlierRestatement = results.EarlierRestatement
 pub type Tenure = staffing.Tenure
 
 // What comes back.

@@ -1,7 +1,7 @@
 // Works out an award before and after a restatement, and applies the plan's protection.
 
+import ./matched_results { MatchedResults, are_comparable, rank_among_mix, rank_if_restated }
 import ./ranking { Standings, rank_among }
-import ./restatement { Restatement, are_comparable, rank_among_mix, rank_if_restated }
 import ./results { Figures }
 import ./tenures { Posting, Target }
 import ./terms { Hurdle, Rate, Terms, best_of, cents_at }
@@ -107,7 +107,7 @@ pub proof fn causes_add_up(award: Award) {
 // `own_hotels` has the positions of all the hotels that they ran in that year.
 pub fn recalculate(
   terms: Terms,
-  results: Restatement,
+  results: MatchedResults,
   at: Int,
   posting: Posting,
   own_hotels: Set<Int>?,
@@ -220,7 +220,7 @@ fn alternatives(
 internal spec fn Award.is_recalculated(
   self,
   terms: Terms,
-  results: Restatement,
+  results: MatchedResults,
   at: Int,
   own_hotels: Set<Int>?,
 ) -> Bool {
@@ -251,7 +251,7 @@ internal spec fn Award.is_recalculated(
 internal spec fn Amounts.are_for_own_hotels(
   self,
   terms: Terms,
-  results: Restatement,
+  results: MatchedResults,
   at: Int,
   posting: Posting,
   own: Set<Int>,

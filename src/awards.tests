@@ -1,4 +1,4 @@
-import ./restatement { EarlierRestatement }
+import ./matched_results
 import ./samples { date, figures, sample_terms }
 
 // The award for hotel A, which first came top of three and earned its whole target.
@@ -10,8 +10,9 @@ fn award_after(
   original = [figures("A", 1200), figures("B", 1100), figures("C", 950)]
   posting = Posting { manager: "Ann", year: 2024, hotel: "A", days: 366, target: 10_000 }
   own_hotels: Set<Int>? = if is_protected { Set.of([0]) } else { none }
-  earlier = earlier_results.map(results => EarlierRestatement { day: date("2026-01-08"), results })
-  results = Restatement(original, restated, :profit, earlier)
+  earlier =
+    earlier_results.map(results => results.EarlierRestatement { day: date("2026-01-08"), results })
+  results = MatchedResults(original, restated, :profit, earlier)
   recalculate(sample_terms(), results, 0, posting, own_hotels)
 }
 

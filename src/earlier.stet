@@ -1,11 +1,11 @@
 // Checks the earlier restatements, and puts them in order.
 
 import time { Date }
+import ./matched_results
 import ./plan { Plan }
 import ./problem { Problem }
 import ./refusals
 import ./reopening
-import ./restatement { EarlierRestatement }
 import ./results { Figures }
 import ./rules { Inputs }
 import ./tenures { Tenure }
@@ -15,8 +15,8 @@ pub fn in_order(
   original: [Figures],
   tenures: [Tenure],
   today: Date,
-  earlier: [EarlierRestatement],
-) -> List<EarlierRestatement> {
+  earlier: [results.EarlierRestatement],
+) -> List<results.EarlierRestatement> {
   spec inputs = Inputs { plan, original, restated: [], tenures, today, earlier: by_day(earlier) }
   claim if succeeds {
     result == by_day(earlier) and refusals.earlier_ones_fit(inputs)
@@ -39,14 +39,14 @@ pub fn in_order(
   ordered
 }
 
-pub fn by_day(earlier: [EarlierRestatement]) -> List<EarlierRestatement> {
+pub fn by_day(earlier: [results.EarlierRestatement]) -> List<results.EarlierRestatement> {
   claim is_permutation(result, earlier)
   claim every at in 1..result.size { result[at - 1].day <= result[at].day }
 
   earlier.sorted_by(restatement => restatement.day)
 }
 
-fn refuse_if_not_next(before: EarlierRestatement, next: EarlierRestatement) {
+fn refuse_if_not_next(before: results.EarlierRestatement, next: results.EarlierRestatement) {
   if next.day == before.day { fail Problem.earlier_on_same_day(next.day) }
   if year_not_in(next.results, before.results) is some(year) {
     fail Problem.earlier_lacks_year(next.day, year)
@@ -57,7 +57,7 @@ fn refuse_as_on_its_day(
   plan: Plan,
   original: [Figures],
   tenures: [Tenure],
-  restatement: EarlierRestatement,
+  restatement: results.EarlierRestatement,
 ) {
   spec inputs = Inputs {
     plan,
@@ -86,7 +86,7 @@ fn refuse_as_on_its_day(
     }
   }
 
-  EarlierRestatement { day, results } = restatement
+  results.EarlierRestatement { day, results } = restatement
   if year_not_in(original, results) is some(year) { fail Problem.earlier_has_extra_year(day, year) }
 
   years = Set.of(results.map(row => row.year))

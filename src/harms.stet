@@ -6,11 +6,9 @@ import time { Date, Year }
 import ./accounts { Account, lists_payments_to_come, recent_cash, still_to_pay, was_to_pay }
 import ./awards { Assessment, Award }
 import ./ledger { History }
+import ./matched_results { are_lined_up, have_same_hotels, same_rows_are_a_permutation }
 import ./plan { Plan }
 import ./ranking { is_ahead, rank_among }
-import ./restatement {
-  are_lined_up, count_before_year, have_same_hotels, same_rows_are_a_permutation,
-}
 import ./results { Figures, Measure, has_no_repeats }
 import ./rules {
   Inputs, alternative, are_statements_for, cents_due, cents_if_own_only, cents_on, has_own_figures,
@@ -134,7 +132,7 @@ pub spec fn is_own_series(own: Inputs, all: Inputs, manager: Str) -> Bool {
   }
     and own.earlier_days() == all.earlier_days()
     and (every year: Year {
-      count_before_year(own.earlier, year) == count_before_year(all.earlier, year)
+      results.count_before_year(own.earlier, year) == results.count_before_year(all.earlier, year)
     })
     and (every step, rows in all.past() {
       own.past().get(step) is some(own_rows)

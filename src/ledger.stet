@@ -6,10 +6,10 @@ import time { Date, Year }
 import ./accounts {
   Account, Balance, Moved, Portion, moves_cancel_out, back_pay_is_due_on, still_to_pay, was_to_pay,
 }
+import ./pieces { Piece, Slot, follow_cuts, follow_notice, own_piece, release }
 import ./plan { Plan }
 import ./schedule { Months, Payment, is_past_calendar }
 import ./settlement { Settlement, settle }
-import ./pieces { Piece, Slot, follow_cuts, follow_notice, own_piece, release }
 import ./units { Money, Name }
 
 // What one award has been.

@@ -2,9 +2,9 @@
 // empty group, and pay for first place there.
 
 import time { Year }
+import ./matched_results
 import ./problem { Problem }
 import ./refusals { group_in, is_rename, keep_names, one_stays, rows_given }
-import ./restatement { EarlierRestatement }
 import ./results { Figures }
 import ./units { Name }
 
@@ -16,7 +16,11 @@ spec fn are_groups_of(groups: Groups, rows: [Figures]) -> Bool {
 }
 
 // The earlier restatements have to be in order of day.
-pub fn refuse_renames(original: [Figures], earlier: [EarlierRestatement], restated: [Figures]) {
+pub fn refuse_renames(
+  original: [Figures],
+  earlier: [results.EarlierRestatement],
+  restated: [Figures],
+) {
   claim if succeeds { refusals.rename_no_group(original, earlier, restated) }
   claim if fails problem { refusals.is_any_rename(problem, original, earlier, restated) }
 

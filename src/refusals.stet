@@ -1,8 +1,8 @@
 // Which inputs `restate` refuses.
 
 import time { Year }
+import ./matched_results { have_same_hotels, is_mismatch, rows_for }
 import ./problem { Problem }
-import ./restatement { EarlierRestatement, have_same_hotels, is_mismatch, rows_for }
 import ./results { Figures, has_no_repeats }
 import ./rules { Inputs, are_statements_for, needs_awards }
 import ./schedule { is_past_calendar }
@@ -81,7 +81,7 @@ pub spec fn earlier_ones_fit(inputs: Inputs) -> Bool {
   }
 }
 
-pub spec fn follows(next: EarlierRestatement, before: EarlierRestatement) -> Bool {
+pub spec fn follows(next: results.EarlierRestatement, before: results.EarlierRestatement) -> Bool {
   before.day < next.day and every row in before.results { next.has_year(row.year) }
 }
 
@@ -116,7 +116,7 @@ pub proof fn statements_show_acceptance(statements: [Statement], inputs: Inputs)
 }
 
 // An earlier restatement by itself, with the original's rows for its years.
-pub spec fn on_its_day(earlier: EarlierRestatement, inputs: Inputs) -> Inputs {
+pub spec fn on_its_day(earlier: results.EarlierRestatement, inputs: Inputs) -> Inputs {
   Inputs {
     ..inputs,
     original: inputs.original.filter(row => earlier.has_year(row.year)),
@@ -145,7 +145,7 @@ pub spec fn spell_each_name_one_way(inputs: Inputs) -> Bool {
 // No restatement, earlier or today's, gives a peer group a new name.
 pub spec fn rename_no_group(
   original: [Figures],
-  earlier: [EarlierRestatement],
+  earlier: [results.EarlierRestatement],
   restated: [Figures],
 ) -> Bool {
   (every at, one in earlier { keep_names(rows_given(original, earlier[..at]), one.results) })
@@ -156,7 +156,7 @@ pub spec fn rename_no_group(
 pub spec fn is_any_rename(
   problem: Problem,
   original: [Figures],
-  earlier: [EarlierRestatement],
+  earlier: [results.EarlierRestatement],
   restated: [Figures],
 ) -> Bool {
   is_rename(problem, rows_given(original, earlier), restated) or any at, one in earlier {
@@ -176,7 +176,7 @@ pub spec fn is_rename(problem: Problem, before: [Figures], after: [Figures]) -> 
 }
 
 // The last of these rows for a hotel and year is how it stands after these restatements.
-pub spec fn rows_given(original: [Figures], earlier: [EarlierRestatement]) -> [Figures] {
+pub spec fn rows_given(original: [Figures], earlier: [results.EarlierRestatement]) -> [Figures] {
   original + earlier.flat_map(one => one.results)
 }
 

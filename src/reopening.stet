@@ -6,14 +6,14 @@ import time { Date, Year }
 import ./awards {
   Amounts, Award, alternative_at, cents_due_at, cents_in, cents_together, recalculate,
 }
+import ./matched_results {
+  MatchedResults, are_comparable, are_lined_up, one_is_corrected, rank_among_mix,
+  some_are_corrected,
+}
 import ./plan { Plan }
 import ./problem { Problem }
 import ./ranking { Standings }
 import ./refusals
-import ./restatement {
-  EarlierRestatement, Restatement, are_comparable, are_lined_up, one_is_corrected, rank_among_mix,
-  some_are_corrected,
-}
 import ./results { Figures, has_no_repeats }
 import ./rules { Inputs }
 import ./schedule { is_past_calendar }
@@ -29,7 +29,7 @@ pub fn restate(
   restated: [Figures],
   tenures: [Tenure],
   today: Date,
-  earlier: [EarlierRestatement] = [],
+  earlier: [results.EarlierRestatement] = [],
 ) -> List<Statement> {
   spec inputs = Inputs { plan, original, restated, tenures, today, earlier }
   claim if succeeds {
@@ -79,7 +79,7 @@ fn recalculate_all(
   restated: [Figures],
   tenures: [Tenure],
   today: Date,
-  earlier: [EarlierRestatement],
+  earlier: [results.EarlierRestatement],
 ) -> Recalculation {
   spec inputs = Inputs { plan, original, restated, tenures, today, earlier }
   claim if succeeds {
@@ -93,7 +93,7 @@ fn recalculate_all(
   claim if succeeds { refusals.fit_together(inputs) }
   claim if fails problem { refusals.is_todays_mistake(problem, inputs) }
 
-  results = Restatement(original, restated, plan.terms.rank_by, earlier)
+  results = MatchedResults(original, restated, plan.terms.rank_by, earlier)
   years = Set.of(original.map(row => row.year))
   refuse_years_outside(plan, years, today)
   refuse_unknown_protected(plan, tenures)
@@ -167,7 +167,7 @@ fn absence_of(year: Year, plan: Plan, years: Set<Year>, today: Date) -> Absence 
 }
 
 // Where the results have the hotels that each manager ran in each year.
-fn positions_by_manager(all: [Posting], results: Restatement) -> Map<(Text, Year), Set<Int>> {
+fn positions_by_manager(all: [Posting], results: MatchedResults) -> Map<(Text, Year), Set<Int>> {
   claim every key: (Text, Year) { are_positions(result.get(key), key, all, results) }
 
   var positions = Map<(Text, Year), Set<Int>>()

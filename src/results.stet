@@ -1,7 +1,7 @@
-// What each hotel reported for each year.
+// What each hotel reported for each year, and how earlier restatements corrected it.
 
 import csv
-import time { Year }
+import time { Date, Year }
 import ./units { GuestScore, Money, Name, Percent }
 
 // A trillion is as much as can be divided by a budget of one cent and still fit in a Percent.
@@ -45,4 +45,25 @@ internal fn Figures.score(self, measure: Measure) -> Int {
     :percent_of_budget => @percent_of_budget().units
     :guest_score => @guest_score.units
   }
+}
+
+// A restatement that has been carried out. It covers only the years that its results have.
+pub data EarlierRestatement { day: Date, results: List<Figures> }
+
+internal spec fn EarlierRestatement.has_year(self, year: Int) -> Bool {
+  any row in @results { row.year == year }
+}
+
+// The original results, and then those results with each earlier restatement's rows put in.
+pub spec fn past_results(original: [Figures], earlier: [EarlierRestatement]) -> [[Figures]] {
+  [original] + earlier.map(restatement => with_rows(original, restatement.results))
+}
+
+pub spec fn with_rows(original: [Figures], rows: [Figures]) -> [Figures] {
+  original.map(row => rows.last_where(other => other.is_for(row.hotel, row.year)) else row)
+}
+
+// How many of the earlier restatements came before the first that has this year.
+pub spec fn count_before_year(earlier: [EarlierRestatement], year: Int) -> Int {
+  earlier.find_where(restatement => restatement.has_year(year)) else earlier.size
 }

@@ -2,9 +2,9 @@
 
 import time { Date, Year }
 import ./awards { Award }
+import ./matched_results
 import ./plan { Plan }
 import ./ranking { rank_among, rank_if_only }
-import ./restatement { EarlierRestatement, count_before_year, past_results }
 import ./results { Figures, has_no_repeats }
 import ./statements { Statement }
 import ./tenures { Posting, Tenure, key_of, ran }
@@ -16,13 +16,13 @@ pub spec data Inputs {
   restated: List<Figures>,
   tenures: List<Tenure>,
   today: Date,
-  earlier: List<EarlierRestatement>,  // In order of day.
+  earlier: List<results.EarlierRestatement>,  // In order of day.
 }
 
 pub spec fn Inputs.earlier_days(self) -> [Date] { @earlier.map(restatement => restatement.day) }
 
 // The original results, and then the results as they stood after each earlier restatement.
-pub spec fn Inputs.past(self) -> [[Figures]] { past_results(@original, @earlier) }
+pub spec fn Inputs.past(self) -> [[Figures]] { results.past_results(@original, @earlier) }
 
 // The results as they stood before today.
 pub spec fn Inputs.latest(self) -> [Figures] { @past()[@earlier.size] }
@@ -150,7 +150,7 @@ pub spec fn has_right_protection(award: Award, inputs: Inputs) -> Bool {
 pub spec fn has_right_history(award: Award, inputs: Inputs) -> Bool {
   opaque
   past = inputs.past()
-  start = count_before_year(inputs.earlier, award.posting.year) + 1
+  start = results.count_before_year(inputs.earlier, award.posting.year) + 1
   award.first.units == cents_on(award.posting, inputs.original, inputs.plan)
     and award.earlier.size == past.size - start
     and every step in start..past.size {
@@ -163,7 +163,7 @@ pub spec fn has_right_history(award: Award, inputs: Inputs) -> Bool {
 pub spec fn has_right_own_amounts(award: Award, inputs: Inputs) -> Bool {
   opaque
   past = inputs.past()
-  start = count_before_year(inputs.earlier, award.posting.year) + 1
+  start = results.count_before_year(inputs.earlier, award.posting.year) + 1
   own = award.own_hotels_only
   own.revised.units == cents_if_own_only(award.posting, inputs.restated, inputs)
     and own.earlier.size == past.size - start

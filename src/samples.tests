@@ -2,7 +2,6 @@
 
 import time { Date, Year }
 import ./plan { Plan }
-import ./restatement { EarlierRestatement }
 import ./results { Figures, Profit }
 import ./schedule { Instalment, Schedule }
 import ./tenures { Target, Tenure }
@@ -35,8 +34,8 @@ pub fn sample_terms() -> Terms {
 
 pub fn date(text: Str) -> Date { Date.read(text) else panic("a test's date is valid") }
 
-pub fn earlier(day: Str, results: [Figures]) -> EarlierRestatement {
-  EarlierRestatement { day: date(day), results }
+pub fn earlier(day: Str, results: [Figures]) -> results.EarlierRestatement {
+  results.EarlierRestatement { day: date(day), results }
 }
 
 // An empty `to` means that the manager is still there.

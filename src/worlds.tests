@@ -4,7 +4,6 @@
 import time { Date }
 import ./notice { NoticeDays }
 import ./plan { Plan }
-import ./restatement { EarlierRestatement }
 import ./results { Budget, Figures, Measure, Profit }
 import ./samples { date, figures, sample_plan, tenure }
 import ./schedule { Instalment, Months, Schedule, Share }
@@ -177,7 +176,7 @@ pub fn Saga.inputs(self) -> Inputs {
         :not_the_first => row.year != 2024
       }
     )
-    inputs.earlier.push(EarlierRestatement { day, results: results.reversed() })
+    inputs.earlier.push(results.EarlierRestatement { day, results: results.reversed() })
   }
 
   inputs
@@ -216,11 +215,11 @@ table Soon | months: Months {
 }
 
 pub fn Career.inputs(self) -> Inputs {
-  var forms = @first, day = date("2027-01-07"), earlier = List<EarlierRestatement>()
+  var forms = @first, day = date("2027-01-07"), earlier = List<results.EarlierRestatement>()
   for step in @steps {
     for at, change in step.changes { forms[at] = change else forms[at] }
     day = day.plus_days(step.pause.days) else panic("a career lasts a few years")
-    earlier.push(EarlierRestatement { day, results: rivals(forms) })
+    earlier.push(results.EarlierRestatement { day, results: rivals(forms) })
   }
 
   last = earlier.pop() else panic("a career has steps")
@@ -258,7 +257,7 @@ pub data Inputs {
   restated: List<Figures>,
   tenures: List<Tenure>,
   today: Date,
-  earlier: List<EarlierRestatement> = [],
+  earlier: List<results.EarlierRestatement> = [],
 }
 
 // The two sets of results are in opposite orders, and each hotel's tenures are newest first.
@@ -392,7 +391,7 @@ fn schedule_of(split: Split, waits: [Months]) -> Schedule {
 pub fn has_year(rows: [Figures], year: Int) -> Bool { rows.any(row => row.year == year) }
 
 // The call that was made for an earlier restatement, on its day.
-pub fn Inputs.on_day_of(self, then: EarlierRestatement) -> Inputs {
+pub fn Inputs.on_day_of(self, then: results.EarlierRestatement) -> Inputs {
   Inputs {
     ..self,
     original: @original.filter(row => has_year(then.results, row.year)),
@@ -424,7 +423,7 @@ pub fn Inputs.correcting_only(
 
 // The same restatements, if they had corrected only this manager's hotels and nobody was protected.
 pub fn Inputs.with_own_corrections(self, manager: Str) -> Inputs {
-  calls = @calls().map(call => EarlierRestatement {
+  calls = @calls().map(call => results.EarlierRestatement {
     day: call.today,
     results: call.correcting_only(call.original, row => @was_run_by(row, manager)),
   })

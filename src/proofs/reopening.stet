@@ -6,7 +6,7 @@ spec fn are_positions(
   found: Set<Int>?,
   key: (Text, Year),
   all: [Posting],
-  results: Restatement,
+  results: MatchedResults,
 ) -> Bool {
   (manager, year) = key
   every at, row in results.restated.hotels {
@@ -19,7 +19,7 @@ spec fn are_positions(
 spec fn are_own_hotels(
   own: Set<Int>,
   posting: Posting,
-  results: Restatement,
+  results: MatchedResults,
   tenures: [Tenure],
 ) -> Bool {
   every at, row in results.restated.hotels {
@@ -30,7 +30,7 @@ spec fn are_own_hotels(
 proof fn own_hotels_are_found(
   own: Set<Int>,
   posting: Posting,
-  results: Restatement,
+  results: MatchedResults,
   all: [Posting],
   inputs: Inputs,
 ) {
@@ -44,7 +44,7 @@ proof fn own_hotels_are_found(
 // `recalculate` speaks of positions, and this restates its claims in terms of the inputs.
 proof fn recalculation_is_right(
   award: Award,
-  results: Restatement,
+  results: MatchedResults,
   at: Int,
   own_hotels: Set<Int>?,
   inputs: Inputs,
@@ -104,7 +104,7 @@ proof fn recalculation_is_right(
 
 proof fn own_amounts_are_right(
   award: Award,
-  results: Restatement,
+  results: MatchedResults,
   at: Int,
   own: Set<Int>,
   inputs: Inputs,

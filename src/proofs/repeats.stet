@@ -69,7 +69,7 @@ proof fn first_award_is_an_alternative(posting: Posting, inputs: Inputs) {
   require have_same_own_rows(inputs.latest(), inputs.restated, posting.manager, inputs.tenures)
   require ran(inputs.tenures, posting.manager, posting.hotel, posting.year)
   require inputs.plan.protected.has(posting.manager)
-  require count_before_year(inputs.earlier, posting.year) == inputs.earlier.size
+  require results.count_before_year(inputs.earlier, posting.year) == inputs.earlier.size
   claim cents_due(posting, inputs.past(), inputs.restated, inputs.plan, inputs.tenures)
     >= cents_on(posting, inputs.original, inputs.plan)
 

@@ -1,19 +1,12 @@
 // The original, the earlier and the restated results, matched up hotel by hotel.
 
-import time { Date, Year }
+import time { Year }
 import ./problem { Problem, ResultSet }
 import ./ranking { Standings, is_ahead, rank_among, rank_if_only }
 import ./results { Figures, Measure, has_no_repeats }
 
-// A restatement that has been carried out. It covers only the years that its results have.
-pub data EarlierRestatement { day: Date, results: List<Figures> }
-
-internal spec fn EarlierRestatement.has_year(self, year: Int) -> Bool {
-  any row in @results { row.year == year }
-}
-
 // A hotel's year is at the same position in every set.
-pub type Restatement {
+pub type MatchedResults {
   // The original results, and then the results as they stood after each earlier restatement.
   pub readonly past: List<Standings>,
   pub readonly restated: Standings,
@@ -33,30 +26,18 @@ pub spec fn are_lined_up(original: [Figures], restated: [Figures]) -> Bool {
     and every at, row in original { restated[at].is_for(row.hotel, row.year) }
 }
 
-// The original results, and then those results with each earlier restatement's rows put in.
-pub spec fn past_results(original: [Figures], earlier: [EarlierRestatement]) -> [[Figures]] {
-  [original] + earlier.map(restatement => with_rows(original, restatement.results))
-}
-
-pub spec fn with_rows(original: [Figures], rows: [Figures]) -> [Figures] {
-  original.map(row => rows.last_where(other => other.is_for(row.hotel, row.year)) else row)
-}
-
-// How many of the earlier restatements came before the first that has this year.
-pub spec fn count_before_year(earlier: [EarlierRestatement], year: Int) -> Int {
-  earlier.find_where(restatement => restatement.has_year(year)) else earlier.size
-}
-
 // It holds these rows, and no others. Each hotel has one row for a year in each set.
-pub spec fn Restatement.is_of(
+pub spec fn MatchedResults.is_of(
   self,
   original: [Figures],
-  earlier: [EarlierRestatement],
+  earlier: [results.EarlierRestatement],
   restated: [Figures],
   measure: Measure,
 ) -> Bool {
-  @past.map(base => base.hotels) == past_results(original, earlier)
-    and (every year: Year { @count_before(year) == count_before_year(earlier, year) })
+  @past.map(base => base.hotels) == results.past_results(original, earlier)
+    and (every year: Year {
+      @count_before(year) == results.count_before_year(earlier, year)
+    })
     and are_lined_up(original, @restated.hotels)
     and is_permutation(@restated.hotels, restated)
     and @restated.measure == measure
@@ -66,12 +47,12 @@ pub spec fn Restatement.is_of(
 
 // Both sets have to be complete. A row that was dropped by accident would move its peers' ranks.
 // The earlier restatements have to be in order, and to have been checked.
-pub fn Restatement.new(
+pub fn MatchedResults.new(
   original: [Figures],
   restated: [Figures],
   measure: Measure,
-  earlier: [EarlierRestatement] = [],
-) -> Restatement {
+  earlier: [results.EarlierRestatement] = [],
+) -> MatchedResults {
   claim if succeeds { result.is_of(original, earlier, restated, measure) }
   claim if succeeds { have_same_hotels(original, restated) }
   claim if fails problem { is_mismatch(problem, original, restated) }
@@ -97,7 +78,7 @@ pub fn Restatement.new(
   proof same_rows_are_a_permutation(matched, restated)
   var past: List<Standings> = [Standings(original, measure)]
   for done, restatement in earlier {
-    invariant past.map(base => base.hotels) == past_results(original, earlier[..done])
+    invariant past.map(base => base.hotels) == results.past_results(original, earlier[..done])
     invariant every base in past {
       base.measure == measure and are_lined_up(base.hotels, original)
     }
@@ -105,7 +86,7 @@ pub fn Restatement.new(
     past.push(Standings(put_in(original, restatement.results, positions), measure))
   }
 
-  Restatement {
+  MatchedResults {
     past,
     restated: Standings(matched, measure),
     earlier_years: earlier.map(restatement => Set.of(restatement.results.map(row => row.year))),
@@ -120,11 +101,11 @@ fn put_in(
 ) -> List<Figures> {
   proved require is_index_of(positions, original)
 
-  claim result == with_rows(original, rows)
+  claim result == results.with_rows(original, rows)
 
   var found = copy original
   for done, row in rows {
-    invariant found == with_rows(original, rows[..done])
+    invariant found == results.with_rows(original, rows[..done])
 
     found[positions[(row.year, row.hotel)]] = row
   }
@@ -132,7 +113,7 @@ fn put_in(
   found
 }
 
-pub fn Restatement.position(self, hotel: Str, year: Year) -> Int? {
+pub fn MatchedResults.position(self, hotel: Str, year: Year) -> Int? {
   claim if result is some(at) { 0 <= at < @restated.hotels.size }
   claim every at, row in @restated.hotels { row.is_for(hotel, year) == (result == at) }
 
@@ -140,7 +121,7 @@ pub fn Restatement.position(self, hotel: Str, year: Year) -> Int? {
 }
 
 // How many of the earlier restatements came before the first that has this year.
-pub fn Restatement.count_before(self, year: Year) -> Int {
+pub fn MatchedResults.count_before(self, year: Year) -> Int {
   claim 0 <= result < @past.size
 
   @earlier_years.find_where(years => years.has(year)) else @earlier_years.size
