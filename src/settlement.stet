@@ -37,58 +37,75 @@ pub fn settle(accounts: [Account], written_off_before: Money, guarantee: Money =
     and result.cents_written_off_before() == written_off_before.units
   claim result.keeps(guarantee, accounts) and are_by_due_date(result.portions)
 
-  var portions = List<Portion>(), overpaid: Money = 0, too_old: Money = 0
-  for at, account in accounts {
-    invariant none_is_negative(portions) and still_to_pay(portions) == total_unpaid(accounts[..at])
-    invariant portions == all_unpaid(accounts[..at]) and none_has_grown(portions)
-    invariant was_to_pay(portions) == total_before(accounts[..at]) and was_to_pay(portions) >= 0
-    invariant overpaid == total_overpaid(accounts[..at]) and overpaid >= 0
-    invariant too_old == total_too_old(accounts[..at]) and too_old >= 0
-    invariant was_to_pay(portions) + overpaid
-      == still_to_pay(portions) - total_change(accounts[..at])
-
-    portions.extend(account.unpaid)
-    overpaid += account.overpaid
-    too_old += account.too_old
-  }
-
-  // The portions cover what's in time first, so what's left is too old as far as it can be.
-  covered = min(overpaid, portions.sum(portion => portion.after))
-  too_late = min(overpaid - covered, too_old)
-  cash = overpaid - covered - too_late
-  prove cash == max(total_short(accounts), 0)
-      and cash <= total_reclaimable(accounts)
-      and cash <= accounts.sum(account => account.paid_within_limit) by {
-    cash_is_in_time(accounts)
-  }
+  var portions = accounts.flat_map(account => account.unpaid)
+  proof portions_add_up(accounts)
+  var recovery = Recovery(accounts)
 
   rise = max(accounts.sum(account => account.revised - account.original), 0)
   prove rise == max(total_change(accounts), 0)
   set_against_write_off = min(rise, written_off_before)
-  still_written_off = written_off_before - set_against_write_off + too_late
+  still_written_off = written_off_before - set_against_write_off + recovery.too_late
 
-  // The guarantee lowers the cash first, then the cuts for other awards, and then each award's own.
-  for_protection = max(guarantee - accounts.sum(account => account.revised) - still_written_off, 0)
-  prove for_protection <= max(-total_change(accounts) - too_late, 0) by { totals_add_up(accounts) }
-  undone = max(for_protection - cash, 0)
-  _ = reduce(edit portions, max(covered - undone, 0) + set_against_write_off)
-  prove still_to_pay(portions)
-    == total_unpaid(accounts) - max(covered - undone, 0) - set_against_write_off
-  restore(edit portions, max(undone - covered, 0))
-  prove if cash > for_protection { still_to_pay(portions) == 0 }
-  prove if cash > for_protection {
+  would_keep = accounts.sum(account => account.revised) + still_written_off
+  for_protection = max(guarantee - would_keep, 0)
+  prove for_protection <= max(-total_change(accounts) - recovery.too_late, 0) by {
+    totals_add_up(accounts)
+  }
+
+  recovery.give_up(for_protection)
+
+  _ = reduce(edit portions, recovery.from_portions + set_against_write_off)
+  restore(edit portions, recovery.own_cuts_undone)
+  prove if recovery.in_cash > 0 { still_to_pay(portions) == 0 }
+  prove if recovery.in_cash > 0 {
     every portion in portions { portion.after == 0 }
   }
 
   Settlement {
     portions,
-    cash_reclaimed: max(cash - for_protection, 0),
-    written_off: too_late + for_protection,
+    cash_reclaimed: recovery.in_cash,
+    written_off: recovery.too_late + for_protection,
     for_protection,
     set_against_write_off,
     still_written_off: still_written_off + for_protection,
     spared: 0,
   }
+}
+
+// Each account has taken its fall out of its own portions. This is where the rest comes from.
+data Recovery {
+  from_portions: Money,  // Those of the manager's other awards.
+  in_cash: Money,
+  too_late: Money,
+  own_cuts_undone: Money = 0,  // What protection gives back of the accounts' own cuts.
+}
+
+// The portions cover what's in time first, so what's left is too old as far as it can be.
+fn Recovery.new(accounts: [Account]) -> Recovery {
+  proved require moves_cancel_out(accounts.map(account => account.moved))
+
+  claim result.covers(accounts)
+
+  overpaid = accounts.sum(account => account.overpaid)
+  unpaid = accounts.sum(account => account.unpaid.sum(portion => portion.after))
+  from_portions = min(overpaid, unpaid)
+  too_late = min(overpaid - from_portions, accounts.sum(account => account.too_old))
+  proof cash_is_in_time(accounts)
+  Recovery { from_portions, in_cash: overpaid - from_portions - too_late, too_late }
+}
+
+// Protection lowers the cash first, then the cuts for other awards, and then each award's own.
+fn Recovery.give_up(edit self, amount: Money) {
+  after_cash = lower(edit @in_cash, amount)
+  after_other_cuts = lower(edit @from_portions, after_cash)
+  @own_cuts_undone += after_other_cuts
+}
+
+// Takes as much of `wanted` as the amount holds, and returns the rest.
+fn lower(edit amount: Money, wanted: Money) -> Money {
+  taken = min(amount, wanted)
+  amount -= taken
+  wanted - taken
 }
 
 // By rule 9, this is the cash received, less the cash repaid, plus the unpaid portions.

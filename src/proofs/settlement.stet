@@ -9,6 +9,24 @@ pub proof fn has_each_portion(settled: Settlement, accounts: [Account], at: Int)
   cuts_lose_no_portion(all_unpaid(accounts), settled.portions)
 }
 
+proof fn portions_add_up(accounts: [Account]) {
+  claim none_is_negative(all_unpaid(accounts)) and none_has_grown(all_unpaid(accounts))
+  claim still_to_pay(all_unpaid(accounts)) == total_unpaid(accounts)
+  claim was_to_pay(all_unpaid(accounts)) == total_before(accounts)
+}
+
+// It divides up what's overpaid, and asks for no more cash than is in time.
+spec fn Recovery.covers(self, accounts: [Account]) -> Bool {
+  @from_portions == min(total_overpaid(accounts), total_unpaid(accounts))
+    and @from_portions + @in_cash + @too_late == total_overpaid(accounts)
+    and @in_cash == max(total_short(accounts), 0)
+    and @in_cash <= total_reclaimable(accounts)
+    and @in_cash <= accounts.sum(account => account.paid_within_limit)
+    and @from_portions >= 0
+    and @too_late >= 0
+    and @own_cuts_undone == 0
+}
+
 proof fn cash_is_in_time(accounts: [Account]) {
   require moves_cancel_out(accounts.map(account => account.moved))
 
