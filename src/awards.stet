@@ -1,5 +1,6 @@
 // Works out an award before and after a restatement, and applies the plan's protection.
 
+import ./courses { Course }
 import ./matched_results { MatchedResults, are_comparable, rank_among_mix, rank_if_restated }
 import ./ranking { Standings, rank_among }
 import ./results { Figures }
@@ -88,6 +89,28 @@ pub fn Award.revised(self) -> Money {
 
 internal spec fn Award.revised_cents(self) -> Int {
   max(@restated.cents(), (@protected_floor else @restated).cents())
+}
+
+// Every amount that it has had, up to today's.
+internal fn Award.course(self) -> Course { @course_through(@earlier, @revised()) }
+
+// The same, if only its manager's hotels had been corrected. The manager has to be protected.
+internal fn Award.own_course(self) -> Course {
+  @course_through(@own_hotels_only.earlier, @own_hotels_only.revised)
+}
+
+fn Award.course_through(self, earlier: [Money], revised: Money) -> Course {
+  Course {
+    hotel: @posting.hotel,
+    year: @posting.year,
+    first: @first,
+    restated: earlier + [revised],
+  }
+}
+
+// Its course before today.
+internal spec fn Award.past(self) -> Course {
+  Course { hotel: @posting.hotel, year: @posting.year, first: @first, restated: @earlier }
 }
 
 // The difference has three causes, which add up to `revised() - before()`.

@@ -5,7 +5,7 @@ part proofs/harms, proofs/notice, proofs/protection, proofs/repeats, proofs/seri
 import time { Date, Year }
 import ./accounts { Account, lists_payments_to_come, recent_cash, still_to_pay, was_to_pay }
 import ./awards { Assessment, Award }
-import ./ledger { History }
+import ./courses { Course }
 import ./matched_results { are_lined_up, have_same_hotels, same_rows_are_a_permutation }
 import ./plan { Plan }
 import ./ranking { is_ahead, rank_among }
@@ -20,7 +20,7 @@ import ./settlement {
   has_each_portion, higher_awards_cost_nothing, higher_awards_never_cost_more,
   same_awards_change_nothing,
 }
-import ./statements { Statement, guarantees_of, history_of, own_history_of }
+import ./statements { Statement, courses_of, guarantees_of }
 import ./tenures { Posting, Tenure, key_of, ran }
 import ./units { Money }
 

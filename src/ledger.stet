@@ -6,23 +6,12 @@ import time { Date, Year }
 import ./accounts {
   Account, Balance, Moved, Portion, moves_cancel_out, back_pay_is_due_on, still_to_pay, was_to_pay,
 }
+import ./courses { Course }
 import ./pieces { Piece, Slot, follow_cuts, follow_notice, own_piece, release }
 import ./plan { Plan }
 import ./schedule { Months, Payment, is_past_calendar }
 import ./settlement { Settlement, settle }
 import ./units { Money, Name }
-
-// What one award has been.
-pub data History {
-  hotel: Name,
-  year: Year,
-  first: Money,          // On the original results.
-  earlier: List<Money>,  // After each earlier restatement that had its year, in order.
-}
-
-// What it became this many restatements ago, or none if that one didn't have its year. No
-// restatement drops a year, so those that had it are the latest ones.
-fn History.amount_at(self, ago: Int) -> Money? { @earlier.get(@earlier.size - ago) }
 
 pub type Ledger {
   pub readonly balances: List<Balance>,  // One for each award.
@@ -41,28 +30,23 @@ pub spec fn cents_beyond_award(balance: Balance) -> Int {
 }
 
 // The balance is for this award, and has the amount that the last restatement gave it.
-pub spec fn is_balance_of(balance: Balance, history: History, days: [Date], plan: Plan) -> Bool {
-  balance.hotel == history.hotel
-    and balance.year == history.year
-    and balance.amount == (history.earlier.last() else history.first)
+pub spec fn is_balance_of(balance: Balance, course: Course, days: [Date], plan: Plan) -> Bool {
+  balance.hotel == course.hotel
+    and balance.year == course.year
+    and balance.amount == course.latest()
     and balance.has_right_days(plan.schedule, days)
     and if days.is_empty() { balance.is_as_first_awarded(plan.schedule) }
 }
 
 // `days` are those of the earlier restatements, in order. `guarantees` has the least that each had
 // to leave the manager with.
-internal fn Ledger.new(
-  histories: [History],
-  days: [Date],
-  guarantees: [Money],
-  plan: Plan,
-) -> Ledger {
-  require histories.all(history => history.earlier.size <= days.size)
+internal fn Ledger.new(courses: [Course], days: [Date], guarantees: [Money], plan: Plan) -> Ledger {
+  require courses.all(course => course.restated.size <= days.size)
 
   claim if succeeds {
     result.kept.size == days.size
-      and result.balances.size == histories.size
-      and every at, balance in result.balances { is_balance_of(balance, histories[at], days, plan) }
+      and result.balances.size == courses.size
+      and every at, balance in result.balances { is_balance_of(balance, courses[at], days, plan) }
   }
 
   claim if succeeds and days.is_empty() {
@@ -70,21 +54,21 @@ internal fn Ledger.new(
   }
 
   claim if fails problem {
-    any history in histories { is_past_calendar(problem, plan.schedule, history.year) }
+    any course in courses { is_past_calendar(problem, plan.schedule, course.year) }
   }
 
   var balances = List<Balance>()
-  for done, history in histories {
+  for done, course in courses {
     invariant balances.size == done
 
-    balances.push(Balance(history.hotel, history.year, history.first, plan.schedule))
+    balances.push(Balance(course.hotel, course.year, course.first, plan.schedule))
   }
 
   pieces = own_pieces(balances)
   var ledger = Ledger { balances, pieces: pieces, repaid: 0, written_off: 0, kept: [] }
   for step, day in days {
     invariant every at, balance in ledger.balances {
-      is_replayed_to(step, balance, histories[at], days, plan)
+      is_replayed_to(step, balance, courses[at], days, plan)
     }
 
     invariant ledger.kept.size == step
@@ -95,7 +79,7 @@ internal fn Ledger.new(
         and none_is_moved(ledger.pieces)
     }
 
-    revised = histories.map(history => history.amount_at(days.size - step))
+    revised = courses.map(course => course.amount_at(days.size - 1 - step))
     ledger = ledger.after(revised, guarantees[step], plan, day)
   }
 

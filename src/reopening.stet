@@ -3,9 +3,8 @@
 part proofs/reopening
 
 import time { Date, Year }
-import ./awards {
-  Amounts, Award, alternative_at, cents_due_at, cents_in, cents_together, recalculate,
-}
+import ./awards { Award, alternative_at, cents_due_at, cents_in, cents_together, recalculate }
+import ./courses { Course }
 import ./matched_results {
   MatchedResults, are_comparable, are_lined_up, one_is_corrected, rank_among_mix,
   some_are_corrected,
@@ -221,17 +220,15 @@ fn refuse_overflow(awards: [Award]) {
 
   var total: Money = 0, own_only: Money = 0
   for award in awards {
-    add_rises(edit total, [award.first] + award.earlier + [award.revised()])
-    if award.is_protected() {
-      Amounts { earlier, revised } = award.own_hotels_only
-      add_rises(edit own_only, [award.first] + earlier + [revised])
-    }
+    add_rises(edit total, award.course())
+    if award.is_protected() { add_rises(edit own_only, award.own_course()) }
   }
 }
 
-fn add_rises(edit total: Money, amounts: [Money]) {
-  var before: Money = 0
-  for amount in amounts {
+fn add_rises(edit total: Money, course: Course) {
+  total = total.checked_add(course.first) else fail Problem.total_too_large
+  var before = course.first
+  for amount in course.restated {
     total = total.checked_add(max(amount - before, 0)) else fail Problem.total_too_large
     before = amount
   }

@@ -2,7 +2,8 @@
 
 import time { Date }
 import ./accounts { Account, Balance, Moved }
-import ./ledger { History, Ledger, cents_beyond_award, is_balance_of }
+import ./courses { Course }
+import ./ledger { Ledger, cents_beyond_award, is_balance_of }
 import ./plan { Plan }
 import ./schedule { is_past_calendar }
 import ./settlement { Settlement, settle }
@@ -15,25 +16,26 @@ pub data Outcome {
   kept: List<Money>,  // What each restatement, up to today's, left the manager with in all.
 }
 
-// Carries out the earlier restatements, and settles today's, which gives the `revised` amounts.
+// Carries out the earlier restatements, and settles today's, with which each course ends.
 // `guarantees` has the least that each of them has to leave the manager with.
 pub fn carry_out(
-  histories: [History],
-  revised: [Money],
+  courses: [Course],
   guarantees: [Money],
   plan: Plan,
   earlier_days: [Date],
   today: Date,
 ) -> Outcome {
-  require revised.size == histories.size and guarantees.size == earlier_days.size + 1
+  require guarantees.size == earlier_days.size + 1
 
+  spec pasts = courses.map(course => course.without_latest())
+  spec revised = courses.map(course => course.latest())
   claim if succeeds {
-    result.is_for(histories, revised, plan, earlier_days, today) and result.adds_up()
+    result.is_for(pasts, revised, plan, earlier_days, today) and result.adds_up()
   }
 
   claim if succeeds {
     start_from_ledger(
-      result.accounts, result.settlement, histories, guarantees, plan, earlier_days, today,
+      result.accounts, result.settlement, pasts, guarantees, plan, earlier_days, today,
     )
   }
 
@@ -45,10 +47,10 @@ pub fn carry_out(
   }
 
   claim if fails problem {
-    any history in histories { is_past_calendar(problem, plan.schedule, history.year) }
+    any course in courses { is_past_calendar(problem, plan.schedule, course.year) }
   }
 
-  ledger = Ledger(histories, earlier_days, guarantees, plan)
+  ledger = Ledger(courses.map(course => course.without_latest()), earlier_days, guarantees, plan)
   limit = plan.reclaim_within_months
   moved = ledger.moved(limit, today)
   var accounts = List<Account>()
@@ -65,7 +67,7 @@ pub fn carry_out(
     invariant accounts.sum(account => account.used_up.units)
       == ledger.balances[..at].sum(done => done.repaid.units)
 
-    accounts.push(Account(balance, revised[at], plan.schedule, limit, today, moved[at]))
+    accounts.push(Account(balance, courses[at].latest(), plan.schedule, limit, today, moved[at]))
   }
 
   prove accounts.map(account => account.moved) == moved
@@ -91,16 +93,16 @@ pub spec fn cents_beyond_original(account: Account) -> Int {
 
 internal spec fn Outcome.is_for(
   self,
-  histories: [History],
+  courses: [Course],
   revised: [Money],
   plan: Plan,
   earlier_days: [Date],
   today: Date,
 ) -> Bool {
-  @accounts.size == histories.size == revised.size
+  @accounts.size == courses.size == revised.size
     and (every at, account in @accounts {
       account.revised == revised[at]
-        and is_account_of(account, histories[at], plan, earlier_days, today)
+        and is_account_of(account, courses[at], plan, earlier_days, today)
     })
     and @settlement.gives(plan.notice_from(today))
     and if earlier_days.is_empty() {
@@ -112,20 +114,20 @@ internal spec fn Outcome.is_for(
 
 pub spec fn is_account_of(
   account: Account,
-  history: History,
+  course: Course,
   plan: Plan,
   earlier_days: [Date],
   today: Date,
 ) -> Bool {
   balance = Balance {
-    hotel: history.hotel,
-    year: history.year,
+    hotel: course.hotel,
+    year: course.year,
     amount: account.original,
     planned: account.planned,
     repaid: account.used_up,
   }
 
-  is_balance_of(balance, history, earlier_days, plan)
+  is_balance_of(balance, course, earlier_days, plan)
     and account.starts_from(balance, plan.reclaim_within_months, today)
 }
 
@@ -133,16 +135,16 @@ pub spec fn is_account_of(
 pub spec fn start_from_ledger(
   accounts: [Account],
   settlement: Settlement,
-  histories: [History],
+  courses: [Course],
   guarantees: [Money],
   plan: Plan,
   earlier_days: [Date],
   today: Date,
 ) -> Bool {
   opaque
-  max(max(earlier_days.size, guarantees.size), histories.size) <= Size.max_items()
-    and (every history in histories { history.earlier.size <= earlier_days.size })
-    and Ledger(histories, earlier_days, guarantees, plan) returns ledger
+  max(max(earlier_days.size, guarantees.size), courses.size) <= Size.max_items()
+    and (every course in courses { course.restated.size <= earlier_days.size })
+    and Ledger(courses, earlier_days, guarantees, plan) returns ledger
     and accounts.map(account => account.planned) == ledger.balances.map(balance => balance.planned)
     and accounts.map(account => account.moved) == ledger.moved(plan.reclaim_within_months, today)
     and settlement.cents_written_off_before() == ledger.written_off.units

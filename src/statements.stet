@@ -3,7 +3,7 @@
 import time { Date, Year }
 import ./accounts { Account, Moved }
 import ./awards { Award }
-import ./ledger { History }
+import ./courses { Course }
 import ./plan { Plan }
 import ./problem { Problem }
 import ./schedule { is_past_calendar }
@@ -46,11 +46,8 @@ internal fn Statement.new(
   claim if fails problem { is_too_late(problem, awards, plan) }
 
   guarantees = guarantees_of(awards, plan, earlier_days, today)
-  histories = awards.map(award => history_of(award))
-  revised = awards.map(award => award.revised())
   Outcome { accounts, settlement, repaid_earlier, .. } =
-    carry_out(histories, revised, guarantees, plan, earlier_days, today)
-  prove accounts.map(account => account.revised) == revised
+    carry_out(courses_of(awards), guarantees, plan, earlier_days, today)
   Statement {
     manager,
     awards,
@@ -73,30 +70,11 @@ pub fn guarantees_of(
   no_guarantees = List<Money>.filled(earlier_days.size + 1, 0)
   if not awards.any(award => award.is_protected()) { return no_guarantees }
 
-  histories = awards.map(award => own_history_of(award))
-  revised = awards.map(award => award.own_hotels_only.revised)
-  carry_out(
-    histories,
-    revised,
-    no_guarantees,
-    Plan { ..plan, protected: [] },
-    earlier_days,
-    today,
-  ).kept
+  own_courses = awards.map(award => award.own_course())
+  carry_out(own_courses, no_guarantees, Plan { ..plan, protected: [] }, earlier_days, today).kept
 }
 
-pub fn own_history_of(award: Award) -> History {
-  History { ..history_of(award), earlier: award.own_hotels_only.earlier }
-}
-
-pub fn history_of(award: Award) -> History {
-  History {
-    hotel: award.posting.hotel,
-    year: award.posting.year,
-    first: award.first,
-    earlier: award.earlier,
-  }
-}
+pub fn courses_of(awards: [Award]) -> List<Course> { awards.map(award => award.course()) }
 
 // The settlement takes in every award, by this plan's schedule and time limit. It starts from what
 // the restatements on these days left.
@@ -104,7 +82,7 @@ pub spec fn Statement.is_under(self, plan: Plan, earlier_days: [Date], today: Da
   @accounts.size == @awards.size
     and (every at, account in @accounts {
       account.revised.units == @awards[at].revised_cents()
-        and is_account_of(account, history_of(@awards[at]), plan, earlier_days, today)
+        and is_account_of(account, @awards[at].past(), plan, earlier_days, today)
     })
     and @settlement.gives(plan.notice_from(today))
     and @since == earlier_days.last()
@@ -120,17 +98,18 @@ pub spec fn Statement.is_under(self, plan: Plan, earlier_days: [Date], today: Da
 // working those out doesn't panic.
 pub spec fn Statement.is_outcome(self, plan: Plan, earlier_days: [Date], today: Date) -> Bool {
   opaque
-  histories = @awards.map(award => history_of(award))
-  revised = @accounts.map(account => account.revised)
+  pasts = @awards.map(award => award.past())
   earlier_days.size < Size.max_items()
     and @accounts.size == @awards.size
     and guarantees_of(@awards, plan, earlier_days, today) returns _
     and guarantees_of(@awards, plan, earlier_days, today) returns guarantees
     and guarantees.size == earlier_days.size + 1
     and @settlement.keeps(guarantees[earlier_days.size], @accounts)
-    and start_from_ledger(@accounts, @settlement, histories, guarantees, plan, earlier_days, today)
-    and carry_out(histories, revised, guarantees, plan, earlier_days, today) returns outcome
-    and outcome.kept.last() == revised.sum() + @settlement.still_written_off
+    and start_from_ledger(@accounts, @settlement, pasts, guarantees, plan, earlier_days, today)
+    and courses_of(@awards) returns _
+    and carry_out(courses_of(@awards), guarantees, plan, earlier_days, today) returns outcome
+    and outcome.kept.last()
+      == @accounts.sum(account => account.revised) + @settlement.still_written_off
 }
 
 // One of these awards would have a payment after the end of the calendar.

@@ -6,15 +6,15 @@ part of ledger
 spec fn is_replayed_to(
   done: Int,
   balance: Balance,
-  history: History,
+  course: Course,
   days: [Date],
   plan: Plan,
 ) -> Bool {
-  latest = history.earlier.size - (days.size - done) - 1
-  balance.hotel == history.hotel
-    and balance.year == history.year
+  latest = course.restated.size - (days.size - done) - 1
+  balance.hotel == course.hotel
+    and balance.year == course.year
     and balance.amount
-      == (if 0 <= latest < history.earlier.size { history.earlier[latest] } else { history.first })
+      == (if 0 <= latest < course.restated.size { course.restated[latest] } else { course.first })
     and balance.has_right_days(plan.schedule, days)
 }
 

@@ -49,16 +49,14 @@ proof fn raised_awards_cost_nothing(a: Statement, b: Statement, inputs: Inputs) 
 
   claim is_no_worse_off(a, b)
 
-  histories = a.awards.map(award => history_of(award))
-  prove histories == b.awards.map(award => history_of(award))
-  prove a.awards.map(award => own_history_of(award)) == b.awards.map(award => own_history_of(award))
-  prove a.awards.map(award => award.own_hotels_only.revised)
-    == b.awards.map(award => award.own_hotels_only.revised)
+  pasts = a.awards.map(award => award.past())
+  prove pasts == b.awards.map(award => award.past())
+  prove a.awards.map(award => award.own_course()) == b.awards.map(award => award.own_course())
   prove a.is_outcome(plan, days, today) and b.is_outcome(plan, days, today)
   if guarantees_of(a.awards, plan, days, today) returns guarantees
       and guarantees_of(b.awards, plan, days, today) returns same {
     prove guarantees == same
-    same_history_same_start(a, b, histories, guarantees, inputs)
+    same_history_same_start(a, b, pasts, guarantees, inputs)
     higher_awards_never_cost_more(
       a.accounts,
       b.accounts,
@@ -72,17 +70,17 @@ proof fn raised_awards_cost_nothing(a: Statement, b: Statement, inputs: Inputs) 
 proof fn same_history_same_start(
   a: Statement,
   b: Statement,
-  histories: [History],
+  pasts: [Course],
   guarantees: [Money],
   inputs: Inputs,
 ) {
   spec days = inputs.earlier_days()
 
   require start_from_ledger(
-    a.accounts, a.settlement, histories, guarantees, inputs.plan, days, inputs.today,
+    a.accounts, a.settlement, pasts, guarantees, inputs.plan, days, inputs.today,
   )
   require start_from_ledger(
-    b.accounts, b.settlement, histories, guarantees, inputs.plan, days, inputs.today,
+    b.accounts, b.settlement, pasts, guarantees, inputs.plan, days, inputs.today,
   )
 
   claim a.settlement.cents_written_off_before() == b.settlement.cents_written_off_before()

@@ -115,10 +115,6 @@ proof fn own_courses_give_guarantee(
   claim together.settlement.for_protection == 0
     or cents_due_and_written_off(together) == cents_due_and_written_off(alone)
 
-  histories = alone.awards.map(award => history_of(award))
-  revised = alone.accounts.map(account => account.revised)
-  prove histories == together.awards.map(award => own_history_of(award))
-  prove revised == together.awards.map(award => award.own_hotels_only.revised)
   prove alone.awards.sum(award => award.revised_cents())
     == alone.accounts.sum(account => account.revised).units
   prove together.awards.sum(award => award.revised_cents())
@@ -126,10 +122,13 @@ proof fn own_courses_give_guarantee(
   prove alone.is_outcome(own.plan, days, all.today)
     and together.is_outcome(all.plan, days, all.today)
   if guarantees_of(alone.awards, own.plan, days, all.today) returns no_guarantees
-      and guarantees_of(together.awards, all.plan, days, all.today) returns guarantees {
+      and guarantees_of(together.awards, all.plan, days, all.today) returns guarantees
+      and courses_of(alone.awards) returns courses {
+    prove courses == together.awards.map(award => award.own_course())
     prove no_guarantees == List<Money>.filled(days.size + 1, 0)
-    prove carry_out(histories, revised, no_guarantees, own.plan, days, all.today) returns outcome
-      and outcome.kept.last() == revised.sum() + alone.settlement.still_written_off
+    prove carry_out(courses, no_guarantees, own.plan, days, all.today) returns outcome
+      and outcome.kept.last()
+        == alone.accounts.sum(account => account.revised) + alone.settlement.still_written_off
       and guarantees == outcome.kept
     prove guarantees[days.size].units == cents_due_and_written_off(alone)
     prove together.settlement.keeps(guarantees[days.size], together.accounts)
