@@ -83,8 +83,14 @@ pub fn Award.revised(self) -> Money {
   claim result >= @restated.total() and (@is_protected() or result == @restated.total())
   claim result.units == @revised_cents()
 
-  floor = @protected_floor else return @restated.total()
-  max(floor.total(), @restated.total())
+  amount_due(@restated, @protected_floor)
+}
+
+fn amount_due(restated: Assessment, protected_floor: Assessment?) -> Money {
+  claim result.units == max(restated.cents(), (protected_floor else restated).cents())
+
+  floor = protected_floor else return restated.total()
+  max(floor.total(), restated.total())
 }
 
 internal spec fn Award.revised_cents(self) -> Int {
@@ -157,25 +163,68 @@ pub fn recalculate(
       }
     }
 
-    amount = assess_in(terms, past[step], at, posting).total()
-    found = alternatives(terms, past[..step], past[step], at, posting, own_hotels)
-    earlier.push(max(amount, found?.best.total() else 0))
-    if found is some(then) { own_hotels_only.earlier.push(then.from_original) }
+    then = revise(terms, past[..step], past[step], at, posting, own_hotels)
+    earlier.push(amount_due(then.restated, then.protected_floor))
+    if then.own_hotels_only is some(amount) { own_hotels_only.earlier.push(amount) }
   }
+
+  now = revise(terms, past, results.restated, at, posting, own_hotels)
+  if now.own_hotels_only is some(amount) { own_hotels_only.revised = amount }
 
   latest = past[past.size - 1]
   after = results.restated.hotels[at]
-  found = alternatives(terms, past, results.restated, at, posting, own_hotels)
-  if found is some(now) { own_hotels_only.revised = now.from_original }
   Award {
     posting,
     original: assess_in(terms, latest, at, posting),
     own_correction_only: assess(terms, posting, after, latest.rank_if_corrected(at, after)),
-    restated: assess_in(terms, results.restated, at, posting),
-    protected_floor: found?.best,
+    restated: now.restated,
+    protected_floor: now.protected_floor,
     first: assess_in(terms, past[0], at, posting).total(),
     earlier,
     own_hotels_only,
+  }
+}
+
+// What one restatement makes of an award. Only a protected manager has the last two.
+data Revision {
+  restated: Assessment,
+  protected_floor: Assessment? = none,
+  own_hotels_only: Money? = none,  // With only their hotels corrected, in the original results.
+}
+
+// `past` is the original results, and then those of each restatement before this one.
+fn revise(
+  terms: Terms,
+  past: [Standings],
+  restated: Standings,
+  at: Int,
+  posting: Posting,
+  own_hotels: Set<Int>?,
+) -> Revision {
+  require past.size > 0 and 0 <= at < restated.hotels.size
+  proved require every base in past { are_comparable(base, restated) }
+
+  claim result.restated.is_assessed_in(terms, restated, at, posting)
+    and result.restated.cents() >= 0
+  claim (result.protected_floor is none) == (own_hotels is none)
+  claim (result.own_hotels_only is none) == (own_hotels is none)
+  claim max(result.restated.cents(), (result.protected_floor else result.restated).cents())
+    == cents_due_at(terms, past, restated, at, posting, own_hotels)
+  claim terms.hurdles.are_met(restated.hotels[at], posting.days)
+    or (result.restated.cents() == 0 and (result.protected_floor else result.restated).cents() == 0)
+  claim if result.own_hotels_only is some(amount) and own_hotels is some(own) {
+    amount.units == cents_together(terms, past[0], restated, at, posting, own)
+  }
+
+  in_full = assess_in(terms, restated, at, posting)
+  own = own_hotels else return Revision { restated: in_full }
+  from_each = past.map(base => alternatives(terms, base, restated, at, posting, own))
+  prove from_each.map(both => both.best_cents())
+    == past.map(base => alternative_at(terms, base, restated, at, posting, own))
+  Revision {
+    restated: in_full,
+    protected_floor: best_alternative(from_each),
+    own_hotels_only: from_each[0].together.total(),
   }
 }
 
@@ -188,56 +237,56 @@ fn assess_in(terms: Terms, results: Standings, at: Int, posting: Posting) -> Ass
   assess(terms, posting, results.hotels[at], results.rank(results.hotels[at]))
 }
 
-// What a protected manager would get by putting their own restated figures into the past results.
+// What a protected manager would get by putting their own restated figures into past results. One
+// of their hotels can gain a place that another of theirs loses, and a stranger's correction
+// mustn't take the gain and leave them with the loss. So there are two ways to do it.
 data Alternatives {
-  best: Assessment,
-  from_original: Money,  // With all of their hotels' figures, in the original results.
+  alone: Assessment,     // With only this hotel's figures.
+  together: Assessment,  // With those of all the hotels that they ran.
 }
 
-// It's none for anyone who isn't protected.
+spec fn Alternatives.best_cents(self) -> Int { max(@alone.cents(), @together.cents()) }
+
 fn alternatives(
   terms: Terms,
-  past: [Standings],
+  base: Standings,
   restated: Standings,
   at: Int,
   posting: Posting,
-  own_hotels: Set<Int>?,
-) -> Alternatives? {
-  require past.size > 0 and 0 <= at < restated.hotels.size
-  proved require every base in past { are_comparable(base, restated) }
+  own: Set<Int>,
+) -> Alternatives {
+  require 0 <= at < restated.hotels.size
+  proved require are_comparable(base, restated)
 
-  claim (result is none) == (own_hotels is none)
-  claim if result is some(found) and own_hotels is some(own) {
-    found.best.cents()
-        == best_of(past.map(base => alternative_at(terms, base, restated, at, posting, own)))
-      and (terms.hurdles.are_met(restated.hotels[at], posting.days) or found.best.cents() == 0)
-      and found.from_original.units == cents_together(terms, past[0], restated, at, posting, own)
-  }
+  claim result.best_cents() == alternative_at(terms, base, restated, at, posting, own)
+  claim result.together.cents() == cents_together(terms, base, restated, at, posting, own)
+  claim result.best_cents() >= 0
+  claim terms.hurdles.are_met(restated.hotels[at], posting.days) or result.best_cents() == 0
 
-  own = try own_hotels
   after = restated.hotels[at]
-  var best: Assessment? = none, from_original: Money = 0
-  for done, base in past {
-    invariant (best is none) == (done == 0)
-    invariant done == 0
-      or from_original.units == cents_together(terms, past[0], restated, at, posting, own)
-    invariant if best is some(floor) {
-      floor.cents() == best_of(
-        past[..done].map(other => alternative_at(terms, other, restated, at, posting, own))
-      ) and (terms.hurdles.are_met(after, posting.days) or floor.cents() == 0)
-    }
+  Alternatives {
+    alone: assess(terms, posting, after, base.rank_if_corrected(at, after)),
+    together: assess(terms, posting, after, rank_if_restated(base, restated, own, after)),
+  }
+}
 
-    // One of a manager's hotels can gain a place that another of theirs loses. A stranger's
-    // correction mustn't take the gain and leave them with the loss.
-    alone = assess(terms, posting, after, base.rank_if_corrected(at, after))
-    together = assess(terms, posting, after, rank_if_restated(base, restated, own, after))
-    better = if together.total() > alone.total() { together } else { alone }
-    prove better.cents() == alternative_at(terms, base, restated, at, posting, own)
-    if best is not some(so_far) or better.total() > so_far.total() { best = better }
-    if done == 0 { from_original = together.total() }
+// Of those that pay the most, this is the first.
+fn best_alternative(from_each: [Alternatives]) -> Assessment {
+  require from_each.size > 0
+  proved require every both in from_each { both.best_cents() >= 0 }
+
+  claim result.cents() == best_of(from_each.map(both => both.best_cents()))
+
+  var best = from_each[0].alone
+  for done, both in from_each {
+    invariant done == 0 or best.cents() == best_of(from_each[..done].map(seen => seen.best_cents()))
+    invariant done > 0 or best == from_each[0].alone
+
+    if both.alone.total() > best.total() { best = both.alone }
+    if both.together.total() > best.total() { best = both.together }
   }
 
-  Alternatives { best: try best, from_original }
+  best
 }
 
 internal spec fn Award.is_recalculated(
