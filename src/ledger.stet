@@ -1,4 +1,5 @@
-// Carries out the earlier restatements for one manager, to find what today's starts from.
+// One manager's payments, as the restatements so far have left them. Each restatement is settled
+// from the ledger, and an earlier one is then recorded in it.
 
 part proofs/ledger
 
@@ -7,10 +8,10 @@ import ./accounts {
   Account, Balance, Moved, Portion, moves_cancel_out, back_pay_is_due_on, still_to_pay, was_to_pay,
 }
 import ./courses { Course }
-import ./pieces { Piece, Slot, follow_cuts, follow_notice, own_piece, release }
+import ./pieces { Piece, Slot, follow, own_piece }
 import ./plan { Plan }
 import ./schedule { Months, Payment, is_past_calendar }
-import ./settlement { Settlement, settle }
+import ./settlement { Settlement }
 import ./units { Money, Name }
 
 pub type Ledger {
@@ -79,8 +80,9 @@ internal fn Ledger.new(courses: [Course], days: [Date], guarantees: [Money], pla
         and none_is_moved(ledger.pieces)
     }
 
-    revised = courses.map(course => course.amount_at(days.size - 1 - step))
-    ledger = ledger.after(revised, guarantees[step], plan, day)
+    amounts = courses.map(course => course.amount_at(days.size - 1 - step))
+    outcome = ledger.settle(amounts, guarantees[step], plan, day)
+    ledger = ledger.after(amounts, outcome, day)
   }
 
   ledger
@@ -128,73 +130,173 @@ internal fn Ledger.moved(self, limit: Months, day: Date) -> List<Moved> {
   moved
 }
 
-// Settles a restatement that gave these amounts, and does what its statement said.
-fn Ledger.after(take self, revised: [Money?], guarantee: Money, plan: Plan, day: Date) -> Ledger {
-  require revised.size == @balances.size
+// What one restatement comes to.
+pub data Outcome {
+  accounts: List<Account>,  // One for each award whose year it has.
+  settlement: Settlement,
+  before_notice: List<Money>,  // What each of the settlement's portions would be with no notice.
+  repaid_earlier: Money,
+  kept: List<Money>,  // What each restatement, up to this one, left the manager with in all.
+}
+
+// Settles a restatement, whether it's today's or an earlier one. `amounts` has what each award
+// becomes, or none if the restatement doesn't have its year.
+internal fn Ledger.settle(
+  self,
+  amounts: [Money?],
+  guarantee: Money,
+  plan: Plan,
+  day: Date,
+) -> Outcome {
+  require amounts.size == @balances.size
 
   claim if succeeds {
-    result.balances.size == @balances.size and every at, balance in result.balances {
-      balance.amount == (revised[at] else @balances[at].amount)
-        and continues(@balances[at], balance, day)
-    }
+    result.can_follow(self, amounts, day) and result.repaid_earlier == @repaid
   }
 
-  claim if succeeds { result.kept.size == @kept.size + 1 }
+  claim if succeeds {
+    result.settlement.keeps(guarantee, result.accounts)
+      and result.settlement.gives(plan.notice_from(day))
+      and result.kept.last()
+        == result.accounts.sum(account => account.revised) + result.settlement.still_written_off
+  }
+
+  claim if succeeds and has_every_year(amounts) {
+    @opens_as(result.accounts, amounts, plan.reclaim_within_months, day)
+  }
+
+  claim if fails problem {
+    any balance in @balances { is_past_calendar(problem, plan.schedule, balance.year) }
+  }
+
+  accounts = @open_accounts(amounts, plan, day)
+  unspared = settlement.settle(accounts, @written_off, guarantee)
+  before_notice = unspared.portions.map(portion => portion.after)
+  settled = unspared.with_notice(plan.notice_from(day), proof_only(accounts))
+  proof back_pay_keeps_its_day(settled, accounts, day)
+  kept = @kept + [settled.kept(accounts)]
+  Outcome { accounts, settlement: settled, before_notice, repaid_earlier: @repaid, kept }
+}
+
+fn Ledger.open_accounts(self, amounts: [Money?], plan: Plan, day: Date) -> List<Account> {
+  require amounts.size == @balances.size
+
+  claim if succeeds {
+    moves_cancel_out(result.map(account => account.moved))
+      and (every account in result { back_pay_is_due_on(day, account.unpaid) })
+      and result.sum(account => account.revised - account.original).units
+        == cents_changed(@balances, amounts, amounts.size)
+  }
+
+  claim if succeeds and has_every_year(amounts) {
+    @opens_as(result, amounts, plan.reclaim_within_months, day)
+  }
+
   claim if fails problem {
     any balance in @balances { is_past_calendar(problem, plan.schedule, balance.year) }
   }
 
   limit = plan.reclaim_within_months
   moved = @moved(limit, day)
-  var balances = List<Balance>(), accounts = List<Account>(), falls = Map<Int, Money>()
+  var accounts = List<Account>()
   for at, balance in @balances {
-    invariant balances.size == at
-    invariant every done, next in balances {
-      next.amount == (revised[done] else @balances[done].amount)
-        and continues(@balances[done], next, day)
-    }
-
     invariant every account in accounts { back_pay_is_due_on(day, account.unpaid) }
-    invariant balances.sum(next => cents_beyond_award(next))
-      == @balances[..at].sum(last => cents_beyond_award(last))
-        - accounts.sum(account => account.revised - account.original).units
-    invariant balances.sum(next => next.repaid.units)
-      == @balances[..at].sum(last => last.repaid.units)
+    invariant accounts.sum(account => account.revised - account.original).units
+      == cents_changed(@balances, amounts, at)
     invariant accounts.sum(account => account.moved.unpaid) == moved[..at].sum(one => one.unpaid)
     invariant accounts.sum(account => account.moved.paid_within_limit)
       == moved[..at].sum(one => one.paid_within_limit)
-
-    if revised[at] is some(amount) {
-      account = Account(balance, amount, plan.schedule, limit, day, moved[at])
-      if amount < balance.amount { falls[at] = balance.amount - amount - account.too_old }
-      balances.push(Balance { ..balance, amount })
-      accounts.push(account)
-    } else {
-      if moved[at] != Moved {} {
-        panic("a year's money can't move until a restatement has it")
+    invariant if has_every_year(amounts) {
+      accounts.size == at and every done, account in accounts {
+        amounts[done] == account.revised
+          and account.starts_from(@balances[done], limit, day)
+          and account.moved == moved[done]
       }
+    }
 
-      balances.push(balance)
+    if amounts[at] is some(amount) {
+      accounts.push(Account(balance, amount, plan.schedule, limit, day, moved[at]))
+    } else if moved[at] != Moved {} {
+      panic("a year's money can't move until a restatement has it")
     }
   }
 
-  unspared = settle(accounts, @written_off, guarantee)
-  settled = unspared.with_notice(plan.notice_from(day), proof_only(accounts))
-  slots = slots_of(settled.portions, balances)
-  var pieces = take @pieces
-  free = release(edit pieces, falls, day)
-  repaid = follow_cuts(edit pieces, free, slots, unspared)
-  follow_notice(edit pieces, slots, unspared.portions, settled.portions)
+  accounts
+}
 
-  proof back_pay_keeps_its_day(settled, accounts, day)
+pub spec fn has_every_year(amounts: [Money?]) -> Bool {
+  every amount in amounts { amount is not none }
+}
+
+// Each award has an account, which takes its balance and its moves as they stand on this day.
+internal spec fn Ledger.opens_as(
+  self,
+  accounts: [Account],
+  amounts: [Money?],
+  limit: Months,
+  day: Date,
+) -> Bool {
+  accounts.size == @balances.size == amounts.size
+    and (every at, account in accounts {
+      amounts[at] == account.revised and account.starts_from(@balances[at], limit, day)
+    })
+    and accounts.map(account => account.moved) == @moved(limit, day)
+}
+
+// Does what an earlier restatement's statement said.
+fn Ledger.after(take self, amounts: [Money?], take outcome: Outcome, day: Date) -> Ledger {
+  require amounts.size == @balances.size
+  proved require outcome.can_follow(self, amounts, day)
+
+  claim result.balances.size == @balances.size and every at, balance in result.balances {
+    balance.amount == (amounts[at] else @balances[at].amount)
+      and continues(@balances[at], balance, day)
+  }
+
+  claim result.kept.size == @kept.size + 1
+
+  settled = outcome.settlement
+  slots = slots_of(settled.portions, @balances)
+  falls = recoverable_falls(amounts, outcome.accounts)
+  var balances = take @balances, pieces = take @pieces
+  repaid = follow(edit pieces, falls, slots, settled, outcome.before_notice, day)
+
+  record_amounts(edit balances, amounts, proof_only(day))
   record_portions(edit balances, slots, settled.portions, proof_only(day))
   record_repayment(edit balances, repaid, settled.cash_reclaimed, proof_only(day))
   Ledger {
     balances,
-    pieces: pieces,
+    pieces,
     repaid: @repaid + settled.cash_reclaimed,
     written_off: settled.still_written_off,
-    kept: @kept + [settled.kept(accounts)],
+    kept: outcome.kept,
+  }
+}
+
+// The part of each fall that isn't too old, by the position of its award.
+fn recoverable_falls(amounts: [Money?], accounts: [Account]) -> Map<Int, Money> {
+  var falls = Map<Int, Money>(), opened = 0
+  for award, amount in amounts {
+    if amount is none { continue }
+    account = accounts[opened]
+    opened += 1
+    if account.revised < account.original {
+      falls[award] = account.original - account.revised - account.too_old
+    }
+  }
+
+  falls
+}
+
+fn record_amounts(edit balances: List<Balance>, amounts: [Money?], day: ProofOnly<Date>) {
+  require amounts.size == balances.size
+
+  claim are_revised(old balances, balances, amounts, amounts.size, day)
+
+  for at, amount in amounts {
+    invariant are_revised(old balances, balances, amounts, at, day)
+
+    if amount is some(revised) { balances[at].amount = revised }
   }
 }
 

@@ -18,8 +18,28 @@ pub data Piece { slot: Slot, owner: Int, amount: Money } where amount >= 0
 
 pub fn own_piece(slot: Slot, amount: Money) -> Piece { Piece { slot, owner: slot.award, amount } }
 
+// Follows a settlement, and returns the pieces that its cash repays. `falls` has what each award
+// can recover. `slots` and `before_notice` have one item for each of the settlement's portions.
+pub fn follow(
+  edit pieces: List<Piece>,
+  take falls: Map<Int, Money>,
+  slots: [Slot],
+  settled: Settlement,
+  before_notice: [Money],
+  day: Date,
+) -> List<Piece> {
+  var free = release(edit pieces, falls, day)
+  follow_cuts(edit pieces, edit free, slots, settled.portions, before_notice)
+  repaid = split_last(edit free, settled.cash_reclaimed)
+
+  // Anything that's left was written off for protection, so it wasn't recovered.
+  pieces.append(free)
+  follow_notice(edit pieces, slots, settled.portions, before_notice)
+  repaid
+}
+
 // Takes out what each award's fall can recover: its unpaid pieces, and then its latest cash.
-pub fn release(edit pieces: List<Piece>, take falls: Map<Int, Money>, day: Date) -> List<Piece> {
+fn release(edit pieces: List<Piece>, take falls: Map<Int, Money>, day: Date) -> List<Piece> {
   pieces.sort_by(piece => {
     is_paid = piece.slot.due < day
     age = if is_paid { time.days_between(piece.slot.due, day) } else { 0 }
@@ -29,38 +49,34 @@ pub fn release(edit pieces: List<Piece>, take falls: Map<Int, Money>, day: Date)
   split_off(edit pieces, edit falls, piece => piece.owner)
 }
 
-// Follows a settlement's rises and cuts, before any notice, and returns the pieces that its cash
-// repays. `free` is what its falls released, and `slots` has one for each of its portions.
-pub fn follow_cuts(
+// Follows the portions' rises and cuts, before any notice. `free` is what the falls released.
+fn follow_cuts(
   edit pieces: List<Piece>,
-  take free: List<Piece>,
+  edit free: List<Piece>,
   slots: [Slot],
-  settled: Settlement,
-) -> List<Piece> {
+  portions: [Portion],
+  before_notice: [Money],
+) {
   var cuts = Map<Slot, Money>()
-  for row, Portion { before, rise, after, .. } in settled.portions {
+  for row, Portion { before, rise, .. } in portions {
+    cut = before + rise - before_notice[row]
     if rise > 0 { pieces.push(own_piece(slots[row], rise)) }
-    if after < before + rise { cuts[slots[row]] = before + rise - after }
+    if cut > 0 { cuts[slots[row]] = cut }
   }
 
   exchange(edit pieces, edit free, cuts)
-  repaid = split_last(edit free, settled.cash_reclaimed)
-
-  // Anything that's left was written off for protection, so it wasn't recovered.
-  pieces.append(free)
-  repaid
 }
 
 // What's spared counts toward the awards that gave it, whatever its own cut was for.
-pub fn follow_notice(
+fn follow_notice(
   edit pieces: List<Piece>,
   slots: [Slot],
-  unspared: [Portion],
-  spared: [Portion],
+  portions: [Portion],
+  before_notice: [Money],
 ) {
   var free = List<Piece>(), cuts = Map<Slot, Money>()
   for row, slot in slots {
-    change = spared[row].after - unspared[row].after
+    change = portions[row].after - before_notice[row]
     if change > 0 { free.push(own_piece(slot, change)) }
     if change < 0 { cuts[slot] = -change }
   }

@@ -3,18 +3,11 @@
 import time { Date }
 import ./accounts { Account, Balance, Moved }
 import ./courses { Course }
-import ./ledger { Ledger, cents_beyond_award, is_balance_of }
+import ./ledger { Ledger, Outcome, cents_beyond_award, is_balance_of }
 import ./plan { Plan }
 import ./schedule { is_past_calendar }
-import ./settlement { Settlement, settle }
+import ./settlement { Settlement }
 import ./units { Money }
-
-pub data Outcome {
-  accounts: List<Account>,  // Today's, one for each award.
-  settlement: Settlement,
-  repaid_earlier: Money,
-  kept: List<Money>,  // What each restatement, up to today's, left the manager with in all.
-}
 
 // Carries out the earlier restatements, and settles today's, with which each course ends.
 // `guarantees` has the least that each of them has to leave the manager with.
@@ -28,9 +21,12 @@ pub fn carry_out(
   require guarantees.size == earlier_days.size + 1
 
   spec pasts = courses.map(course => course.without_latest())
-  spec revised = courses.map(course => course.latest())
   claim if succeeds {
-    result.is_for(pasts, revised, plan, earlier_days, today) and result.adds_up()
+    result.accounts.map(account => account.revised) == courses.map(course => course.latest())
+      and add_up(result.accounts, result.settlement, result.repaid_earlier)
+      and follow_on(
+        result.accounts, result.settlement, result.repaid_earlier, pasts, plan, earlier_days, today,
+      )
   }
 
   claim if succeeds {
@@ -51,38 +47,16 @@ pub fn carry_out(
   }
 
   ledger = Ledger(courses.map(course => course.without_latest()), earlier_days, guarantees, plan)
-  limit = plan.reclaim_within_months
-  moved = ledger.moved(limit, today)
-  var accounts = List<Account>()
-  for at, balance in ledger.balances {
-    invariant accounts.size == at
-    invariant every done, account in accounts {
-      account.revised == revised[done]
-        and account.starts_from(ledger.balances[done], limit, today)
-        and account.moved == moved[done]
-    }
-
-    invariant accounts.sum(account => cents_beyond_original(account))
-      == ledger.balances[..at].sum(done => cents_beyond_award(done))
-    invariant accounts.sum(account => account.used_up.units)
-      == ledger.balances[..at].sum(done => done.repaid.units)
-
-    accounts.push(Account(balance, courses[at].latest(), plan.schedule, limit, today, moved[at]))
-  }
-
-  prove accounts.map(account => account.moved) == moved
-  settlement = settle(accounts, ledger.written_off, guarantees[earlier_days.size])
-    .with_notice(plan.notice_from(today), proof_only(accounts))
-  kept = ledger.kept + [settlement.kept(accounts)]
-  Outcome { accounts, settlement, repaid_earlier: ledger.repaid, kept }
+  amounts = courses.map(course => course.amount_at(0))
+  ledger.settle(amounts, guarantees[earlier_days.size], plan, today)
 }
 
 // What's paid or planned beyond the awards is what earlier restatements took back or wrote off.
-internal spec fn Outcome.adds_up(self) -> Bool {
-  @settlement.is_fair_to(@accounts)
-    and @accounts.sum(account => cents_beyond_original(account))
-      == @repaid_earlier.units + @settlement.cents_written_off_before()
-    and 0 <= @repaid_earlier.units <= @accounts.sum(account => account.used_up.units)
+pub spec fn add_up(accounts: [Account], settlement: Settlement, repaid_earlier: Money) -> Bool {
+  settlement.is_fair_to(accounts)
+    and accounts.sum(account => cents_beyond_original(account))
+      == repaid_earlier.units + settlement.cents_written_off_before()
+    and 0 <= repaid_earlier.units <= accounts.sum(account => account.used_up.units)
 }
 
 pub spec fn cents_beyond_original(account: Account) -> Int {
@@ -91,28 +65,30 @@ pub spec fn cents_beyond_original(account: Account) -> Int {
     - account.original.units
 }
 
-internal spec fn Outcome.is_for(
-  self,
-  courses: [Course],
-  revised: [Money],
+// Each award has an account that follows on from its course before today, by this plan's schedule,
+// time limit and notice. With no earlier restatement, nothing was repaid, written off or moved.
+pub spec fn follow_on(
+  accounts: [Account],
+  settlement: Settlement,
+  repaid_earlier: Money,
+  pasts: [Course],
   plan: Plan,
   earlier_days: [Date],
   today: Date,
 ) -> Bool {
-  @accounts.size == courses.size == revised.size
-    and (every at, account in @accounts {
-      account.revised == revised[at]
-        and is_account_of(account, courses[at], plan, earlier_days, today)
+  accounts.size == pasts.size
+    and (every at, account in accounts {
+      is_account_of(account, pasts[at], plan, earlier_days, today)
     })
-    and @settlement.gives(plan.notice_from(today))
+    and settlement.gives(plan.notice_from(today))
     and if earlier_days.is_empty() {
-      @repaid_earlier == 0
-        and @settlement.cents_written_off_before() == 0
-        and every account in @accounts { account.moved == Moved {} }
+      repaid_earlier == 0
+        and settlement.cents_written_off_before() == 0
+        and every account in accounts { account.moved == Moved {} }
     }
 }
 
-pub spec fn is_account_of(
+spec fn is_account_of(
   account: Account,
   course: Course,
   plan: Plan,

@@ -1,13 +1,14 @@
 // What a restatement means for one manager.
 
 import time { Date, Year }
-import ./accounts { Account, Moved }
+import ./accounts { Account }
 import ./awards { Award }
 import ./courses { Course }
+import ./ledger { Outcome }
 import ./plan { Plan }
 import ./problem { Problem }
 import ./schedule { is_past_calendar }
-import ./series { Outcome, carry_out, cents_beyond_original, is_account_of, start_from_ledger }
+import ./series { add_up, carry_out, follow_on, start_from_ledger }
 import ./settlement { Settlement }
 import ./units { Money, Name }
 
@@ -24,12 +25,7 @@ pub type Statement {
   pub readonly since: Date?,           // The day of the latest earlier restatement.
   pub readonly repaid_earlier: Money,  // The cash that the earlier restatements asked for.
 }
-  claim @settlement.is_fair_to(@accounts)
-
-  // What's paid or planned beyond the awards is what earlier restatements took back or wrote off.
-  claim @accounts.sum(account => cents_beyond_original(account))
-    == @repaid_earlier.units + @settlement.cents_written_off_before()
-  claim 0 <= @repaid_earlier.units <= @accounts.sum(account => account.used_up.units)
+  claim add_up(@accounts, @settlement, @repaid_earlier)
 
 // `earlier_days` are those of the earlier restatements, in order.
 internal fn Statement.new(
@@ -79,18 +75,10 @@ pub fn courses_of(awards: [Award]) -> List<Course> { awards.map(award => award.c
 // The settlement takes in every award, by this plan's schedule and time limit. It starts from what
 // the restatements on these days left.
 pub spec fn Statement.is_under(self, plan: Plan, earlier_days: [Date], today: Date) -> Bool {
-  @accounts.size == @awards.size
-    and (every at, account in @accounts {
-      account.revised.units == @awards[at].revised_cents()
-        and is_account_of(account, @awards[at].past(), plan, earlier_days, today)
-    })
-    and @settlement.gives(plan.notice_from(today))
+  pasts = @awards.map(award => award.past())
+  follow_on(@accounts, @settlement, @repaid_earlier, pasts, plan, earlier_days, today)
+    and (every at, account in @accounts { account.revised.units == @awards[at].revised_cents() })
     and @since == earlier_days.last()
-    and (if earlier_days.is_empty() {
-      @repaid_earlier == 0
-        and @settlement.cents_written_off_before() == 0
-        and every account in @accounts { account.moved == Moved {} }
-    })
     and @is_outcome(plan, earlier_days, today)
 }
 
