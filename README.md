@@ -169,7 +169,7 @@ mistakes may go unnoticed:
 ## What's proved and what's tested
 
 These are proved of `restate` in bonuses.stet, for any records that it's given, with or without
-earlier restatements. src/rules.stet, src/harms.stet and src/refusals.stet have the exact terms.
+earlier restatements. src/rules.stet, src/harms.stet and src/mistakes.stet have the exact terms.
 
 - **Nobody is left out.** Each manager who ran a hotel in the results' years has one statement, with
   one award for each of those hotels and years, and nobody else's. A year that someone worked can't

@@ -15,11 +15,11 @@ import ./src/earlier as earlier_ones { by_day }
 import ./src/explain as wording
 import ./src/harms
 import ./src/matched_results
+import ./src/mistakes
 import ./src/notice
 import ./src/peer_groups
 import ./src/plan as plans
 import ./src/problem
-import ./src/refusals
 import ./src/reopening
 import ./src/results
 import ./src/rows
@@ -52,12 +52,12 @@ pub fn restate(
 
   // It only refuses a mistake that the inputs really have, or a total that's too large.
   claim if succeeds {
-    refusals.fit_together(inputs) and refusals.earlier_ones_fit(inputs)
+    mistakes.fit_together(inputs) and mistakes.earlier_ones_fit(inputs)
   }
 
-  claim if succeeds { refusals.spell_each_name_one_way(inputs) }
-  claim if succeeds { refusals.rename_no_group(original, inputs.earlier, restated) }
-  claim if fails problem { refusals.is_justified(problem, inputs) }
+  claim if succeeds { mistakes.spell_each_name_one_way(inputs) }
+  claim if succeeds { mistakes.rename_no_group(original, inputs.earlier, restated) }
+  claim if fails problem { mistakes.is_justified(problem, inputs) }
 
   // The statements do none of the harms that NOTES.md rules out.
   claim if succeeds { harms.ties_rank_equally(result, inputs) }

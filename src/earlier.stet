@@ -2,9 +2,9 @@
 
 import time { Date }
 import ./matched_results
+import ./mistakes
 import ./plan { Plan }
 import ./problem { Problem }
-import ./refusals
 import ./reopening
 import ./results { Figures }
 import ./rules { Inputs }
@@ -19,14 +19,14 @@ pub fn in_order(
 ) -> List<results.EarlierRestatement> {
   spec inputs = Inputs { plan, original, restated: [], tenures, today, earlier: by_day(earlier) }
   claim if succeeds {
-    result == by_day(earlier) and refusals.earlier_ones_fit(inputs)
+    result == by_day(earlier) and mistakes.earlier_ones_fit(inputs)
   }
 
-  claim if fails problem { refusals.is_earlier_mistake(problem, inputs) }
+  claim if fails problem { mistakes.is_earlier_mistake(problem, inputs) }
 
   ordered = by_day(earlier)
   for at, restatement in ordered {
-    invariant refusals.earlier_ones_fit(Inputs { ..inputs, earlier: ordered[..at] })
+    invariant mistakes.earlier_ones_fit(Inputs { ..inputs, earlier: ordered[..at] })
 
     if restatement.day >= today {
       fail Problem.earlier_not_before_today(restatement.day, today)
@@ -68,9 +68,9 @@ fn refuse_as_on_its_day(
     earlier: [restatement],
   }
 
-  spec then = refusals.on_its_day(restatement, inputs)
+  spec then = mistakes.on_its_day(restatement, inputs)
   claim if succeeds {
-    refusals.is_acceptable(then) and every row in restatement.results {
+    mistakes.is_acceptable(then) and every row in restatement.results {
       any other in original { other.year == row.year }
     }
   }
@@ -80,8 +80,9 @@ fn refuse_as_on_its_day(
       :earlier_has_extra_year(day, year) => day == restatement.day
         and restatement.has_year(year)
         and every row in original { row.year != year }
-      :earlier_refused(day, cause) =>
-        day == restatement.day and refusals.is_todays_mistake(cause, then)
+      :earlier_refused(day, cause) => day == restatement.day
+        and cause is not :renamed_group(_, _, _)
+        and mistakes.is_todays_mistake(cause, then)
       else => false
     }
   }
@@ -96,7 +97,7 @@ fn refuse_as_on_its_day(
     fail Problem.earlier_refused(day, problem)
   }
 
-  proof refusals.statements_show_acceptance(statements, then)
+  proof mistakes.statements_show_acceptance(statements, then)
 }
 
 // A year that `wanted` has and `rows` doesn't.

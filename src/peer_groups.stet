@@ -3,8 +3,8 @@
 
 import time { Year }
 import ./matched_results
+import ./mistakes { group_in, is_rename, keep_names, one_stays, rows_given }
 import ./problem { Problem }
-import ./refusals { group_in, is_rename, keep_names, one_stays, rows_given }
 import ./results { Figures }
 import ./units { Name }
 
@@ -21,8 +21,8 @@ pub fn refuse_renames(
   earlier: [results.EarlierRestatement],
   restated: [Figures],
 ) {
-  claim if succeeds { refusals.rename_no_group(original, earlier, restated) }
-  claim if fails problem { refusals.is_any_rename(problem, original, earlier, restated) }
+  claim if succeeds { mistakes.rename_no_group(original, earlier, restated) }
+  claim if fails problem { is_any_rename(problem, original, earlier, restated) }
 
   var groups = Groups()
   record(edit groups, original, proof_only([]))
@@ -41,6 +41,20 @@ pub fn refuse_renames(
   }
 
   refuse_rename(groups, restated, proof_only(rows_given(original, earlier)))
+}
+
+// Today's restatement, or an earlier one on the day that the problem names, really has that rename.
+spec fn is_any_rename(
+  problem: Problem,
+  original: [Figures],
+  earlier: [results.EarlierRestatement],
+  restated: [Figures],
+) -> Bool {
+  is_rename(problem, rows_given(original, earlier), restated) or any at, one in earlier {
+    problem is :earlier_refused(day, cause)
+      and day == one.day
+      and is_rename(cause, rows_given(original, earlier[..at]), one.results)
+  }
 }
 
 fn record(edit groups: Groups, rows: [Figures], before: ProofOnly<[Figures]>) {

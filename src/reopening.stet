@@ -9,10 +9,10 @@ import ./matched_results {
   MatchedResults, are_comparable, are_lined_up, one_is_corrected, rank_among_mix,
   some_are_corrected,
 }
+import ./mistakes
 import ./plan { Plan }
 import ./problem { Problem }
 import ./ranking { Standings }
-import ./refusals
 import ./results { Figures, has_no_repeats }
 import ./rules { Inputs }
 import ./schedule { is_past_calendar }
@@ -32,15 +32,17 @@ pub fn restate(
 ) -> List<Statement> {
   spec inputs = Inputs { plan, original, restated, tenures, today, earlier }
   claim if succeeds {
-    rules.are_statements_for(result, inputs) and refusals.fit_together(inputs)
+    rules.are_statements_for(result, inputs) and mistakes.fit_together(inputs)
   }
 
   claim if succeeds {
     every statement in result { rules.lists_uncounted_years(statement, inputs) }
   }
 
-  claim if succeeds { refusals.spell_each_name_one_way(inputs) }
-  claim if fails problem { refusals.is_todays_mistake(problem, inputs) }
+  claim if succeeds { mistakes.spell_each_name_one_way(inputs) }
+  claim if fails problem {
+    mistakes.is_todays_mistake(problem, inputs) and problem is not :renamed_group(_, _, _)
+  }
 
   // This comes first, since "Zoë has no tenure" would puzzle someone who can see that she has one.
   refuse_second_spellings(plan, original + restated + earlier.flat_map(one => one.results), tenures)
@@ -89,8 +91,10 @@ fn recalculate_all(
   claim if succeeds { has_every_award(result.awards, inputs) }
   claim if succeeds { has_uncounted_years(result.uncounted_years, inputs) }
   claim if succeeds { has_no_repeats(original) and has_no_repeats(restated) }
-  claim if succeeds { refusals.fit_together(inputs) }
-  claim if fails problem { refusals.is_todays_mistake(problem, inputs) }
+  claim if succeeds { mistakes.fit_together(inputs) }
+  claim if fails problem {
+    mistakes.is_todays_mistake(problem, inputs) and problem is not :renamed_group(_, _, _)
+  }
 
   results = MatchedResults(original, restated, plan.terms.rank_by, earlier)
   years = Set.of(original.map(row => row.year))

@@ -356,8 +356,8 @@ proof fn gathering_loses_nothing(statements: [Statement], all: [Award], inputs: 
 }
 
 proof fn awarded_years_were_worked(awards: [Award], inputs: Inputs) {
-  require refusals.fit_together(inputs) and every award in awards { rules.is_right(award, inputs) }
+  require mistakes.fit_together(inputs) and every award in awards { rules.is_right(award, inputs) }
   claim every award in awards {
-    refusals.was_worked(award.posting.year, inputs) and award.posting.year < inputs.today.year
+    mistakes.was_worked(award.posting.year, inputs) and award.posting.year < inputs.today.year
   }
 }

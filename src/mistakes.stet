@@ -1,4 +1,4 @@
-// Which inputs `restate` refuses.
+// The mistakes that inputs can have, for the claims about which ones `restate` refuses.
 
 import time { Year }
 import ./matched_results { have_same_hotels, is_mismatch, rows_for }
@@ -12,9 +12,7 @@ import ./tenures { is_overlap, never_overlap }
 
 // The inputs really have the mistake that the problem names.
 pub spec fn is_justified(problem: Problem, inputs: Inputs) -> Bool {
-  is_todays_mistake(problem, inputs)
-    or is_earlier_mistake(problem, inputs)
-    or is_any_rename(problem, inputs.original, inputs.earlier, inputs.restated)
+  is_todays_mistake(problem, inputs) or is_earlier_mistake(problem, inputs)
 }
 
 // This doesn't say how large a total has to be to be refused, which is only tested.
@@ -40,8 +38,9 @@ pub spec fn is_todays_mistake(problem: Problem, inputs: Inputs) -> Bool {
       or are_lookalikes(problem, hotels(inputs))
       or are_lookalikes(problem, peer_groups(inputs))
     :total_too_large => true
-    :renamed_group(_, _, _)
-      | :earlier_not_before_today(_, _)
+    :renamed_group(_, _, _) =>
+      is_rename(problem, rows_given(inputs.original, inputs.earlier), inputs.restated)
+    :earlier_not_before_today(_, _)
       | :earlier_on_same_day(_)
       | :earlier_lacks_year(_, _)
       | :earlier_has_extra_year(_, _)
@@ -63,8 +62,12 @@ pub spec fn is_earlier_mistake(problem: Problem, inputs: Inputs) -> Bool {
         and not earlier.has_year(year)
       :earlier_has_extra_year(day, year) =>
         day == earlier.day and earlier.has_year(year) and not has_year(year, inputs)
-      :earlier_refused(day, cause) =>
-        day == earlier.day and is_todays_mistake(cause, on_its_day(earlier, inputs))
+      :earlier_refused(day, cause) => day == earlier.day
+        and if cause is :renamed_group(_, _, _) {
+          is_rename(cause, rows_given(inputs.original, inputs.earlier[..at]), earlier.results)
+        } else {
+          is_todays_mistake(cause, on_its_day(earlier, inputs))
+        }
       else => false
     }
   }
@@ -150,20 +153,6 @@ pub spec fn rename_no_group(
 ) -> Bool {
   (every at, one in earlier { keep_names(rows_given(original, earlier[..at]), one.results) })
     and keep_names(rows_given(original, earlier), restated)
-}
-
-// Today's restatement, or an earlier one on the day that the problem names, really has that rename.
-pub spec fn is_any_rename(
-  problem: Problem,
-  original: [Figures],
-  earlier: [results.EarlierRestatement],
-  restated: [Figures],
-) -> Bool {
-  is_rename(problem, rows_given(original, earlier), restated) or any at, one in earlier {
-    problem is :earlier_refused(day, cause)
-      and day == one.day
-      and is_rename(cause, rows_given(original, earlier[..at]), one.results)
-  }
 }
 
 pub spec fn is_rename(problem: Problem, before: [Figures], after: [Figures]) -> Bool {
