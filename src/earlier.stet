@@ -80,9 +80,8 @@ fn refuse_as_on_its_day(
       :earlier_has_extra_year(day, year) => day == restatement.day
         and restatement.has_year(year)
         and every row in original { row.year != year }
-      :earlier_refused(day, cause) => day == restatement.day
-        and cause is not :renamed_group(_, _, _)
-        and mistakes.is_todays_mistake(cause, then)
+      :earlier_refused(day, cause) =>
+        day == restatement.day and mistakes.is_own_mistake(cause, then)
       else => false
     }
   }

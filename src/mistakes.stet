@@ -48,6 +48,11 @@ pub spec fn is_todays_mistake(problem: Problem, inputs: Inputs) -> Bool {
   }
 }
 
+// It's a mistake that a restatement has by itself. A rename depends on the restatement before.
+pub spec fn is_own_mistake(problem: Problem, inputs: Inputs) -> Bool {
+  problem is not :renamed_group(_, _, _) and is_todays_mistake(problem, inputs)
+}
+
 // An earlier restatement on the day that the problem names really has that mistake.
 pub spec fn is_earlier_mistake(problem: Problem, inputs: Inputs) -> Bool {
   any at, earlier in inputs.earlier {
@@ -63,11 +68,8 @@ pub spec fn is_earlier_mistake(problem: Problem, inputs: Inputs) -> Bool {
       :earlier_has_extra_year(day, year) =>
         day == earlier.day and earlier.has_year(year) and not has_year(year, inputs)
       :earlier_refused(day, cause) => day == earlier.day
-        and if cause is :renamed_group(_, _, _) {
-          is_rename(cause, rows_given(inputs.original, inputs.earlier[..at]), earlier.results)
-        } else {
-          is_todays_mistake(cause, on_its_day(earlier, inputs))
-        }
+        and (is_own_mistake(cause, on_its_day(earlier, inputs))
+          or is_rename(cause, rows_given(inputs.original, inputs.earlier[..at]), earlier.results))
       else => false
     }
   }

@@ -3,22 +3,20 @@
 part proofs/reopening
 
 import time { Date, Year }
-import ./awards { Award, alternative_at, cents_due_at, cents_in, cents_together, recalculate }
+import ./awards { Award }
 import ./courses { Course }
-import ./matched_results {
-  MatchedResults, are_comparable, are_lined_up, one_is_corrected, rank_among_mix,
-  some_are_corrected,
-}
+import ./matched_results { MatchedResults, are_lined_up }
 import ./mistakes
 import ./plan { Plan }
 import ./problem { Problem }
-import ./ranking { Standings }
-import ./results { Figures, has_no_repeats }
+import ./recalculation { have_rows, recalculate_all }
+import ./results { EarlierRestatement, Figures }
 import ./rules { Inputs }
 import ./schedule { is_past_calendar }
 import ./spellings { refuse_lookalikes }
 import ./statements { Statement }
-import ./tenures { Posting, Tenure, has_every_posting, key_of, postings, ran }
+import ./tenures { Posting, Tenure, postings }
+import ./uncounted_years { find_uncounted_years }
 import ./units { Money }
 
 // The earlier restatements have to have been checked, and be in order of day.
@@ -40,15 +38,19 @@ pub fn restate(
   }
 
   claim if succeeds { mistakes.spell_each_name_one_way(inputs) }
-  claim if fails problem {
-    mistakes.is_todays_mistake(problem, inputs) and problem is not :renamed_group(_, _, _)
-  }
+  claim if fails problem { mistakes.is_own_mistake(problem, inputs) }
 
   // This comes first, since "Zoë has no tenure" would puzzle someone who can see that she has one.
   refuse_second_spellings(plan, original + restated + earlier.flat_map(one => one.results), tenures)
-  Recalculation { awards, uncounted_years } =
-    recalculate_all(plan, original, restated, tenures, today, earlier)
+  results = MatchedResults(original, restated, plan.terms.rank_by, earlier)
+  years = Set.of(original.map(row => row.year))
+  refuse_years_outside(plan, years, today)
+  refuse_unknown_protected(plan, tenures)
+  all_postings = postings(tenures, plan.first_year, today.year - 1)
+  refuse_missing_rows(all_postings, results, years, plan, today, proof_only(inputs))
+  awards = recalculate_all(all_postings, results, plan, proof_only(inputs))
   refuse_overflow(awards)
+  by_manager = find_uncounted_years(all_postings, years, plan, today, proof_only(inputs))
 
   // This loop took 30% more memory on a large input when it was a function of its own.
   spec all = awards
@@ -57,7 +59,7 @@ pub fn restate(
   for manager, own in awards.group_by(award => award.posting.manager) {
     prove every award in own { all.has(award) }
     proof awarded_years_were_worked(own, inputs)
-    uncounted = uncounted_years.get(manager) else []
+    uncounted = by_manager.get(manager) else []
     statements.push(Statement(manager, own, uncounted, plan, days, today))
   }
 
@@ -71,119 +73,50 @@ pub fn restate(
   statements
 }
 
-// Everyone's awards, and the uncounted years of each manager who has any.
-data Recalculation { awards: List<Award>, uncounted_years: Map<Text, List<Year>> }
-
-fn recalculate_all(
+// Every hotel that had a manager needs a row in each of the results' years. A whole year can be
+// left out only if it has been paid in full, or hasn't been awarded.
+fn refuse_missing_rows(
+  all: [Posting],
+  results: MatchedResults,
+  years: Set<Year>,
   plan: Plan,
-  original: [Figures],
-  restated: [Figures],
-  tenures: [Tenure],
   today: Date,
-  earlier: [results.EarlierRestatement],
-) -> Recalculation {
-  spec inputs = Inputs { plan, original, restated, tenures, today, earlier }
-  claim if succeeds {
-    every award in result.awards { rules.is_right(award, inputs) }
-  }
+  inputs: ProofOnly<Inputs>,
+) {
+  proved require plan == inputs.plan and today == inputs.today
+  proved require rules.are_postings_for(all, inputs) and rules.are_years_of(years, inputs.original)
+  proved require are_lined_up(inputs.original, results.restated.hotels)
 
-  claim if succeeds { rules.are_in_order(result.awards) }
-  claim if succeeds { has_every_award(result.awards, inputs) }
-  claim if succeeds { has_uncounted_years(result.uncounted_years, inputs) }
-  claim if succeeds { has_no_repeats(original) and has_no_repeats(restated) }
-  claim if succeeds { mistakes.fit_together(inputs) }
-  claim if fails problem {
-    mistakes.is_todays_mistake(problem, inputs) and problem is not :renamed_group(_, _, _)
-  }
+  claim if succeeds { have_rows(all, results, inputs) }
+  claim if fails problem { mistakes.is_own_mistake(problem, inputs) }
 
-  results = MatchedResults(original, restated, plan.terms.rank_by, earlier)
-  years = Set.of(original.map(row => row.year))
-  refuse_years_outside(plan, years, today)
-  refuse_unknown_protected(plan, tenures)
+  for done, posting in all {
+    invariant have_rows(all[..done], results, inputs)
 
-  protected = Set.of(plan.protected)
-  all_postings = postings(tenures, plan.first_year, today.year - 1)
-  hotels_run = positions_by_manager(all_postings, results)
-  var awards = List<Award>(), uncounted_years = Map<Text, List<Year>>()
-  for done, posting in all_postings {
-    invariant every award in awards { rules.is_right(award, inputs) }
-    invariant every award in awards { all_postings[..done].has(award.posting) }
-    invariant rules.are_in_order(awards)
-    invariant are_awarded(all_postings[..done], awards, inputs)
-    invariant are_noted(all_postings[..done], uncounted_years, inputs)
-
-    spec noted = uncounted_years
-    if results.position(posting.hotel, posting.year) is some(at) {
-      own_hotels: Set<Int>? = if protected.has(posting.manager) {
-        hotels_run[(posting.manager, posting.year)]
-      } else {
-        none
-      }
-
-      prove if own_hotels is some(own) { are_own_hotels(own, posting, results, tenures) } by {
-        if own_hotels is some(own) {
-          own_hotels_are_found(own, posting, results, all_postings, inputs)
-        }
-      }
-
-      award = recalculate(plan.terms, results, at, posting, own_hotels)
-      proof recalculation_is_right(award, results, at, own_hotels, inputs)
-      awards.push(award)
-    } else if years.has(posting.year) {
-      prove are_lined_up(original, results.restated.hotels)
+    if results.position(posting.hotel, posting.year) is not none { continue }
+    if years.has(posting.year) {
       fail Problem.missing_results(:original, posting.hotel, posting.year)
-    } else {
-      match absence_of(posting.year, plan, years, today) {
-        // Without this year's unpaid portions, cash could be reclaimed too soon.
-        :still_owed => fail Problem.missing_year(posting.year)
-        :uncounted => uncounted_years.get_or_insert(posting.manager, []).push_unique(posting.year)
-        :paid_in_full => {}
-      }
     }
 
-    proof one_more_is_noted(all_postings, done, noted, uncounted_years, inputs)
+    // Without this year's unpaid portions, cash could be reclaimed too soon.
+    if is_still_owed(posting.year, plan, years, today) { fail Problem.missing_year(posting.year) }
   }
-
-  proof postings_cover_tenures(all_postings, awards, inputs)
-  proof postings_give_uncounted_years(all_postings, uncounted_years, inputs)
-  Recalculation { awards, uncounted_years }
 }
 
-// What it means that the results leave out a year.
-type Absence = uncounted | still_owed | paid_in_full
-
 // Years are awarded in order, so a later year's results show that an unpaid one is owed.
-fn absence_of(year: Year, plan: Plan, years: Set<Year>, today: Date) -> Absence {
+fn is_still_owed(year: Year, plan: Plan, years: Set<Year>, today: Date) -> Bool {
   spec was_awarded = plan.has_begun_paying(year, today) or any listed in years { listed > year }
-  claim if succeeds { (result != :uncounted) == was_awarded }
   claim if succeeds {
-    (result != :paid_in_full) == plan.has_more_to_pay(year, today)
+    result == (was_awarded and plan.has_more_to_pay(year, today))
   }
 
   claim if fails problem { is_past_calendar(problem, plan.schedule, year) }
 
   match plan.progress(year, today) {
-    :unpaid => if years.any(listed => listed > year) { :still_owed } else { :uncounted }
-    :partly_paid => :still_owed
-    :paid => :paid_in_full
+    :unpaid => years.any(listed => listed > year)
+    :partly_paid => true
+    :paid => false
   }
-}
-
-// Where the results have the hotels that each manager ran in each year.
-fn positions_by_manager(all: [Posting], results: MatchedResults) -> Map<(Text, Year), Set<Int>> {
-  claim every key: (Text, Year) { are_positions(result.get(key), key, all, results) }
-
-  var positions = Map<(Text, Year), Set<Int>>()
-  for done, posting in all {
-    invariant every key: (Text, Year) {
-      are_positions(positions.get(key), key, all[..done], results)
-    }
-
-    at = results.position(posting.hotel, posting.year) else continue
-    positions.get_or_insert((posting.manager, posting.year), Set()).add(at)
-  }
-
-  positions
 }
 
 fn refuse_second_spellings(plan: Plan, rows: [Figures], tenures: [Tenure]) {

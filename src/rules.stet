@@ -7,7 +7,7 @@ import ./plan { Plan }
 import ./ranking { rank_among, rank_if_only }
 import ./results { Figures, has_no_repeats }
 import ./statements { Statement }
-import ./tenures { Posting, Tenure, key_of, ran }
+import ./tenures { Posting, Tenure, has_every_posting, key_of, ran }
 import ./terms { best_of }
 
 pub spec data Inputs {
@@ -67,6 +67,32 @@ pub spec fn leave_nothing_out(statements: [Statement], inputs: Inputs) -> Bool {
         }
       }
     }
+  }
+}
+
+// The same of everyone's awards, before they're gathered into statements.
+pub spec fn has_every_award(awards: [Award], inputs: Inputs) -> Bool {
+  every tenure in inputs.tenures {
+    every year: Year {
+      if tenure.reaches(year) and needs_awards(year, inputs) { has_award(awards, tenure, year) }
+    }
+  }
+}
+
+// These are all the postings, in order, in the plan's years that are over.
+pub spec fn are_postings_for(all: [Posting], inputs: Inputs) -> Bool {
+  first = inputs.plan.first_year
+  last = inputs.today.year - 1
+  has_every_posting(all, inputs.tenures, first, last)
+    and all.strictly_sorted((a, b) => key_of(a) < key_of(b))
+    and every posting in all {
+      posting.is_from(inputs.tenures) and first <= posting.year <= last
+    }
+}
+
+pub spec fn are_years_of(years: Set<Year>, rows: [Figures]) -> Bool {
+  every year: Year {
+    years.has(year) == any row in rows { row.year == year }
   }
 }
 

@@ -5,9 +5,9 @@ import ../bonuses { Instalment, Statement, explain }
 import ./answers { statements }
 import ./example { add_year, example }
 import ./samples { date, tenure }
-import ./worlds { Inputs }
+import ./worlds
 
-fn uncounted(inputs: Inputs) -> List<List<Year>> {
+fn uncounted(inputs: worlds.Inputs) -> List<List<Year>> {
   statements(inputs).map(statement => statement.uncounted_years)
 }
 
@@ -77,8 +77,10 @@ test "a hotel that's in no results gives an uncounted year, but no statement by 
 }
 
 test "a year is uncounted from the day after it ends until its first payment has been made" {
-  expect uncounted(Inputs { ..example(), today: date("2026-12-31") })[0] == []
+  expect uncounted(worlds.Inputs { ..example(), today: date("2026-12-31") })[0] == []
   today = date(each("2027-01-01", "2027-03-31"))
-  expect uncounted(Inputs { ..example(), today })[0] == [2026]
-  expect uncounted(Inputs { ..example(), today: date("2027-04-01") }) fails :missing_year(2026)
+  expect uncounted(worlds.Inputs { ..example(), today })[0] == [2026]
+  expect uncounted(worlds.Inputs { ..example(), today: date("2027-04-01") }) fails :missing_year(
+    2026
+  )
 }
