@@ -11,17 +11,15 @@ import json
 import time { Date }
 import ./src/accounts
 import ./src/awards
-import ./src/earlier as earlier_ones { by_day }
 import ./src/explain as wording
 import ./src/harms
-import ./src/matched_results
 import ./src/mistakes
 import ./src/notice
-import ./src/peer_groups
 import ./src/plan as plans
 import ./src/problem
+import ./src/refusals
 import ./src/reopening
-import ./src/results
+import ./src/results { by_day }
 import ./src/rows
 import ./src/rules
 import ./src/schedule
@@ -76,11 +74,8 @@ pub fn restate(
     }
   }
 
-  in_order = earlier_ones.in_order(plan, original, tenures, today, earlier)
-  found = reopening.restate(plan, original, restated, tenures, today, in_order)
-
-  // This comes last, since a slip in capitals or a missing row has a more helpful message.
-  peer_groups.refuse_renames(original, in_order, restated)
+  accepted = refusals.accept(plan, original, restated, tenures, today, earlier)
+  found = reopening.reopen(accepted, plan, today, proof_only(inputs))
   proof harms.none_is_done(found, inputs)
   found
 }

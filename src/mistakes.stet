@@ -1,13 +1,13 @@
 // The mistakes that inputs can have, for the claims about which ones `restate` refuses.
 
 import time { Year }
+import ./awards { Award }
 import ./matched_results { have_same_hotels, is_mismatch, rows_for }
 import ./problem { Problem }
 import ./results { Figures, has_no_repeats }
-import ./rules { Inputs, are_statements_for, needs_awards }
+import ./rules { Inputs, needs_awards }
 import ./schedule { is_past_calendar }
 import ./spellings { are_lookalikes, have_one_spelling }
-import ./statements { Statement }
 import ./tenures { is_overlap, never_overlap }
 
 // The inputs really have the mistake that the problem names.
@@ -110,13 +110,20 @@ spec fn has_every_row(inputs: Inputs) -> Bool {
   }
 }
 
-pub proof fn statements_show_acceptance(statements: [Statement], inputs: Inputs) {
-  require are_statements_for(statements, inputs)
+pub proof fn awards_show_acceptance(awards: [Award], inputs: Inputs) {
+  require rules.has_every_award(awards, inputs)
+  require every award in awards { rules.is_right(award, inputs) }
   require fit_together(inputs) and spell_each_name_one_way(inputs)
+  require has_no_repeats(inputs.original) and has_no_repeats(inputs.restated)
   claim is_acceptable(inputs)
 
-  prove every statement in statements {
-    every award in statement.awards { rules.has_own_figures(award, inputs) }
+  prove every award in awards { rules.has_own_figures(award, inputs) }
+}
+
+pub proof fn awarded_years_were_worked(awards: [Award], inputs: Inputs) {
+  require fit_together(inputs) and every award in awards { rules.is_right(award, inputs) }
+  claim every award in awards {
+    was_worked(award.posting.year, inputs) and award.posting.year < inputs.today.year
   }
 }
 

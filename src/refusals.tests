@@ -1,8 +1,7 @@
-import ../bonuses { Problem }
 import ./answers { statements }
 import ./example { again }
 import ./samples { date, earlier, tenure }
-import ./worlds { Inputs }
+import ./worlds
 
 // In the order in which they're reported.
 type Slip =
@@ -17,7 +16,7 @@ type Slip =
   | unlisted_hotel
   | rename
 
-fn make(slip: Slip, edit inputs: Inputs) {
+fn make(slip: Slip, edit inputs: worlds.Inputs) {
   match slip {
     :late_earlier => inputs.earlier[0].day = date("2027-02-01")
     :short_earlier => inputs.earlier[0].results.retain(row => row.hotel != "Corby")
@@ -57,7 +56,7 @@ test "a payment after the year 9999 is reported before a rename, today or on an 
   inputs.plan.schedule[2].months_after_year_end = 99_999
   for edit held in inputs.tenures { held.to = held.to else date("2025-12-31") }
   make(:rename, edit inputs)
-  expect statements(Inputs { ..inputs, earlier: [] }) fails :due_after_9999(2024)
+  expect statements(worlds.Inputs { ..inputs, earlier: [] }) fails :due_after_9999(2024)
 
   inputs.earlier = [earlier("2027-01-08", inputs.restated)]
   expect statements(inputs) fails :earlier_refused(_, :due_after_9999(2024))

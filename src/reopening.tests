@@ -1,3 +1,5 @@
+import time { Year }
+import ../bonuses { EarlierRestatement, Figures, Tenure, restate }
 import ./samples { date, figures, sample_plan, tenure }
 import ./schedule { Instalment }
 
@@ -119,8 +121,8 @@ test "awards that would be paid again and again are refused before their total o
   rows = List.filled_by(5000, n => figures("H{n}", 1000))
   tenures = rows.map(row => tenure("Ann", row.hotel, target_bonus: 1_000_000_000_000))
   today = date("2025-06-01")
-  var earlier: List<results.EarlierRestatement> = [
-    results.EarlierRestatement { day: date("2025-05-01"), results: rows },
+  var earlier: List<EarlierRestatement> = [
+    EarlierRestatement { day: date("2025-05-01"), results: rows },
   ]
   expect restate(plan, rows, rows, tenures, today, earlier)[0].difference() == 0
 

@@ -54,6 +54,13 @@ internal spec fn EarlierRestatement.has_year(self, year: Int) -> Bool {
   any row in @results { row.year == year }
 }
 
+pub fn by_day(earlier: [EarlierRestatement]) -> List<EarlierRestatement> {
+  claim is_permutation(result, earlier)
+  claim every at in 1..result.size { result[at - 1].day <= result[at].day }
+
+  earlier.sorted_by(restatement => restatement.day)
+}
+
 // The original results, and then those results with each earlier restatement's rows put in.
 pub spec fn past_results(original: [Figures], earlier: [EarlierRestatement]) -> [[Figures]] {
   [original] + earlier.map(restatement => with_rows(original, restatement.results))

@@ -24,10 +24,3 @@ proof fn gathering_loses_nothing(statements: [Statement], all: [Award], inputs: 
 
   claim rules.leave_nothing_out(statements, inputs)
 }
-
-proof fn awarded_years_were_worked(awards: [Award], inputs: Inputs) {
-  require mistakes.fit_together(inputs) and every award in awards { rules.is_right(award, inputs) }
-  claim every award in awards {
-    mistakes.was_worked(award.posting.year, inputs) and award.posting.year < inputs.today.year
-  }
-}
