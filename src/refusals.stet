@@ -224,6 +224,9 @@ fn refuse_missing_rows(
 
     // Without this year's unpaid portions, cash could be reclaimed too soon.
     if is_still_owed(posting.year, plan, years, today) { fail Problem.missing_year(posting.year) }
+    prove (any listed in years { listed > posting.year })
+      == any row in inputs.original { row.year > posting.year }
+    prove not rules.needs_awards(posting.year, inputs)
   }
 }
 

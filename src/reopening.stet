@@ -32,7 +32,8 @@ pub fn reopen(
 
   spec all = awards
   var statements = List<Statement>()
-  for manager, own in awards.group_by(award => award.posting.manager) {
+  groups = awards.group_by(award => award.posting.manager)
+  for manager, own in take groups {
     prove every award in own { all.has(award) }
     proof mistakes.awarded_years_were_worked(own, inputs)
     uncounted = by_manager.get(manager) else []

@@ -48,7 +48,12 @@ pub fn carry_out(
 
   ledger = Ledger(courses.map(course => course.without_latest()), earlier_days, guarantees, plan)
   amounts = courses.map(course => course.amount_at(0))
-  ledger.settle(amounts, guarantees[earlier_days.size], plan, today)
+  outcome = ledger.settle(amounts, guarantees[earlier_days.size], plan, today)
+  prove outcome.accounts.map(account => cents_beyond_original(account))
+    == ledger.balances.map(balance => cents_beyond_award(balance))
+  prove outcome.accounts.map(account => account.used_up.units)
+    == ledger.balances.map(balance => balance.repaid.units)
+  outcome
 }
 
 // What's paid or planned beyond the awards is what earlier restatements took back or wrote off.
