@@ -25,6 +25,14 @@ pub fn totals(statement: Statement) -> List<Money> {
   ]
 }
 
+// Each manager's difference, the change in their portions, the cash and the write-off.
+pub fn summary(found: [Statement]) -> List<Text> {
+  found.map(s => {
+    settled = "{s.change_in_portions()} {s.settlement.cash_reclaimed} {s.settlement.written_off}"
+    "{s.manager} {s.difference()} = {settled}"
+  })
+}
+
 pub fn listed(portions: [Portion]) -> List<Text> {
   portions.map(p => "{p.year} {p.hotel} {p.due}: {p.before} to {p.after}")
 }

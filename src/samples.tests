@@ -7,6 +7,7 @@ import ./schedule { Instalment, Schedule }
 import ./tenures { Target, Tenure }
 import ./terms { GuestBand, Hurdles, ProfitBand, RankBand, Terms }
 import ./units { GuestScore, Name }
+import ./worlds { Inputs }
 
 pub fn figures(
   hotel: Name,
@@ -68,3 +69,20 @@ pub fn sample_plan(protected: List<Name> = []) -> Plan {
     protected,
   }
 }
+
+// A restatement that corrects nothing.
+pub fn unchanged(
+  rows: [Figures],
+  tenures: [Tenure],
+  today: Str = "2026-01-08",
+  plan: Plan = sample_plan(),
+) -> Inputs {
+  Inputs { plan, original: rows, restated: rows, tenures, today: date(today) }
+}
+
+// Ann's hotel A is ahead of Bo's hotel B.
+pub fn both_hotels(year: Year) -> List<Figures> {
+  [figures("A", 1200, year: year), figures("B", 1100, year: year)]
+}
+
+pub fn both_managers() -> List<Tenure> { [tenure("Bo", "B"), tenure("Ann", "A")] }

@@ -1,14 +1,8 @@
-import ../bonuses { Figures, Money, Tenure }
+import ../bonuses { Figures, Money }
 import ./answers { refusal, statements, totals }
 import ./example { again }
-import ./samples { date, earlier, figures, sample_plan, tenure }
+import ./samples { both_hotels, both_managers, earlier, figures, sample_plan, tenure, unchanged }
 import ./worlds { Inputs, World }
-
-// A restatement on 2026-01-08 that corrects nothing.
-fn unchanged(rows: [Figures], tenures: [Tenure], protected: List<Name> = []) -> Inputs {
-  plan = sample_plan(protected)
-  Inputs { plan, original: rows, restated: rows, tenures, today: date("2026-01-08") }
-}
 
 // Each of these looks like "Zoë Ruiz".
 const lookalikes: List<Text> = [
@@ -36,7 +30,7 @@ test "a manager isn't split in two by a spelling that looks the same" {
 test "a peer group isn't split in two by a spelling that looks the same" {
   rows = ["A", "B"].map(hotel => figures(hotel, 1100, peer_group: "Côte"))
     + [figures("C", 1200, peer_group: "Côte")]
-  var inputs = unchanged(rows, [tenure("Bo", "B"), tenure("Ann", "A")])
+  var inputs = unchanged(rows, both_managers())
   inputs.restated[1].peer_group = "Co\u{302}te"
   expect statements(inputs) fails :lookalike_names("Côte", "Co\u{302}te")
 }
@@ -48,14 +42,13 @@ test "a hotel can't be ranked twice under two spellings" {
 }
 
 test "a slip in capitals is refused in a protected name, and in a hotel's" {
-  rows = [figures("A", 1200), figures("B", 1100)]
-  both = [tenure("Bo", "B"), tenure("Ann", "A")]
-  expect statements(unchanged(rows, both, ["ANN"])) fails :different_capitals("Ann", "ANN")
+  var inputs = unchanged(both_hotels(2024), both_managers(), plan: sample_plan(["ANN"]))
+  expect statements(inputs) fails :different_capitals("Ann", "ANN")
 
-  ann = [tenure("ANN", "a")]
-  expect statements(unchanged(rows, ann, ["ANN"])) fails :different_capitals("A", "a")
+  inputs.tenures = [tenure("ANN", "a")]
+  expect statements(inputs) fails :different_capitals("A", "a")
 
-  twice = rows[..] + [figures("b", 1100)]
+  twice = both_hotels(2024) + [figures("b", 1100)]
   expect statements(unchanged(twice, [])) fails :different_capitals("B", "b")
 }
 
