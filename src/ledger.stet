@@ -66,7 +66,7 @@ internal fn Ledger.new(courses: [Course], days: [Date], guarantees: [Money], pla
   }
 
   pieces = own_pieces(balances)
-  var ledger = Ledger { balances, pieces: pieces, repaid: 0, written_off: 0, kept: [] }
+  var ledger = Ledger { balances, pieces, repaid: 0, written_off: 0, kept: [] }
   for step, day in days {
     invariant every at, balance in ledger.balances {
       is_replayed_to(step, balance, courses[at], days, plan)

@@ -37,15 +37,16 @@ pub fn settle(accounts: [Account], written_off_before: Money, guarantee: Money =
     and result.cents_written_off_before() == written_off_before.units
   claim result.keeps(guarantee, accounts) and are_by_due_date(result.portions)
 
-  var portions = accounts.flat_map(account => account.unpaid)
-  proof portions_add_up(accounts)
+  // First, the overpayments are recovered as far as they can be.
   var recovery = Recovery(accounts)
 
+  // Then any rise in the total is set against what was written off before.
   rise = max(accounts.sum(account => account.revised - account.original), 0)
   prove rise == max(total_change(accounts), 0)
   set_against_write_off = min(rise, written_off_before)
   still_written_off = written_off_before - set_against_write_off + recovery.too_late
 
+  // Then protection gives up whatever would leave the manager below their guarantee.
   would_keep = accounts.sum(account => account.revised) + still_written_off
   for_protection = max(guarantee - would_keep, 0)
   prove for_protection <= max(-total_change(accounts) - recovery.too_late, 0) by {
@@ -54,6 +55,9 @@ pub fn settle(accounts: [Account], written_off_before: Money, guarantee: Money =
 
   recovery.give_up(for_protection)
 
+  // Only now are the portions changed, by the totals that are left.
+  var portions = accounts.flat_map(account => account.unpaid)
+  proof portions_add_up(accounts)
   _ = reduce(edit portions, recovery.from_portions + set_against_write_off)
   restore(edit portions, recovery.own_cuts_undone)
   prove if recovery.in_cash > 0 { still_to_pay(portions) == 0 }
