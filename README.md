@@ -1,66 +1,128 @@
 # Manager bonuses after restatement
 
-A Stet library that reopens hotel managers' bonuses when results are restated, with a small command
-that drives it. It ranks each hotel among its peers again, recalculates every award, and explains
-each manager's difference. A fall comes out of unpaid portions first, then out of cash that's within
-the plan's time limit, and the rest is written off. It can take in any number of earlier
-restatements. NOTES.md has the rules.
+A hotel group pays its managers a yearly bonus for profit, for guest scores and for their rank among
+similar hotels. Sometimes a hotel's results are *restated*, which means that they're corrected after
+the bonuses were worked out. That can change its own manager's bonus, and the ranks of other hotels.
 
-## The command
+This Stet library works out every bonus again, and gives each manager a statement of what changed,
+why it changed, and how the difference is settled. A small command runs it on files.
 
-    stet build
-    cd example
-    ../tmp/main plan.json original.csv restated.csv tenures.csv --on 2027-01-08 \
-      --manager 'Amir Shah'
+## How a bonus is paid and corrected
 
-`--on` is the day on which the restatement takes effect. Leave out `--manager` to see everyone.
+- An *award* is one manager's bonus for one hotel and year.
+- A hotel is ranked among the hotels in its *peer group*.
+- A *hurdle* is the least profit, guest score or time in the job that earns any award at all.
+- An award is paid in instalments, over months or years. A *portion* is a payment that hasn't been
+  made yet.
+- When an award falls, the manager's portions are cut first. They're then asked to repay cash, but
+  only cash that was paid within the plan's time limit. The rest is *written off*, so they keep it.
+- When an award rises, its portions rise too. The part that would have been paid already is *back
+  pay*, and is due at once. If something was written off before, the rise is set against that first.
+- A plan can name *protected* managers. They bear corrections to the hotels that they ran, but never
+  lose money because another hotel's figures changed.
 
-    Amir Shah: down 12,000.00, from 14,400.00 to 2,400.00
-      2024 at Leeds: down 12,000.00, from 12,000.00 to 0.00
-        ...
-        Rank                1 in city   3 in city
-        Hurdles missed           none      profit
-        ...
-        -3,360.00  in unpaid portions
-        -1,440.00  in cash to repay, as nothing awarded so far is left unpaid
-        -7,200.00  written off, as it's too late to reclaim
-        Not counted: 2026. A bonus not yet awarded could lower the cash to repay.
+NOTES.md has the exact rules, such as which portion is cut first.
 
-The last line names the manager's *uncounted years*: those that they worked and that are over, but
+## Running a restatement
+
+The command takes four files: the bonus plan, the original results, the restated results, and the
+*tenures*, which say who ran each hotel when. example/ has one of each. In it, Leeds's profit for
+2024 is corrected from 560,000 to 410,000. To see what that means for its manager, run this from the
+top of the project:
+
+```sh
+stet build
+cd example
+../tmp/main plan.json original.csv restated.csv tenures.csv --on 2027-01-08 \
+  --manager 'Amir Shah'
+```
+
+```text
+Amir Shah: down 12,000.00, from 14,400.00 to 2,400.00
+  2024 at Leeds: down 12,000.00, from 12,000.00 to 0.00
+    366 days in post, for a target of 12,000.00
+                         original    restated
+    Profit             560,000.00  410,000.00
+    Budget             500,000.00  500,000.00
+    Percent of budget      112.00       82.00
+    Guest score              8.20        8.20
+    Rank                1 in city   3 in city
+    Hurdles missed           none      profit
+    Earned for profit    4,800.00        0.00
+    Earned for guests    2,400.00        0.00
+    Earned for rank      4,800.00        0.00
+    -12,000.00  from this hotel's correction, which alone leaves it at rank 3
+  2025 at Leeds: unchanged at 2,400.00
+  Settlement
+    Unpaid portion  due              was  added       cut   now
+    2024 at Leeds   2027-03-31  2,400.00   0.00  2,400.00  0.00
+    2025 at Leeds   2027-03-31    480.00   0.00    480.00  0.00
+    2025 at Leeds   2028-03-31    480.00   0.00    480.00  0.00
+    -3,360.00  in unpaid portions
+    -1,440.00  in cash to repay, as nothing awarded so far is left unpaid
+    -7,200.00  written off, as it's too late to reclaim
+    Not counted: 2026. A bonus not yet awarded could lower the cash to repay.
+```
+
+Leeds now misses the hurdle for profit, so Amir loses his award for 2024. His portions cover
+3,360.00 of that, he repays 1,440.00, and the rest was paid too long ago to reclaim.
+
+The last line names his *uncounted years*. Those are years that he worked and that are over, but
 that have no results and no payment yet. It's only printed when cash is asked for.
 
-It exits with 1 if an input is refused, 2 for a wrong option or an unreadable file, and 3 if output
-was lost. If the reader closes the pipe, it exits with the usual 141.
+`--on` is the day on which the restatement takes effect. Leave out `--manager` to see everyone. The
+command exits with 1 if an input is refused, 2 for a wrong option or an unreadable file, and 3 if
+output was lost. If the reader closes the pipe, it exits with the usual 141.
 
 ### Restating again
 
-Give each earlier restatement's results with `--earlier`, and its day with `--earlier-on`. They're
-paired in order, and the pairs may be in any order. The original results are still those on which
-each year was first awarded. This undoes the restatement above, by going back to them:
+Results can be restated any number of times. Give each earlier restatement's results with
+`--earlier`, and its day with `--earlier-on`. The files and days are paired in order, and the pairs
+may be in any order. The original results are still those on which each year was first awarded.
+This undoes the restatement above, by going back to them:
 
-    ../tmp/main plan.json original.csv original.csv tenures.csv --on 2027-02-01 \
-      --earlier restated.csv --earlier-on 2027-01-08 --manager 'Amir Shah'
+```sh
+../tmp/main plan.json original.csv original.csv tenures.csv --on 2027-02-01 \
+  --earlier restated.csv --earlier-on 2027-01-08 --manager 'Amir Shah'
+```
 
-    Amir Shah: up 12,000.00, from 2,400.00 to 14,400.00
-      Since the restatement of 2027-01-08
-      2024 at Leeds: up 12,000.00, from 0.00 to 12,000.00
-        ...
-        +4,800.00  in unpaid portions
-        +7,200.00  set against what was written off before
+```text
+Amir Shah: up 12,000.00, from 2,400.00 to 14,400.00
+  Since the restatement of 2027-01-08
+  2024 at Leeds: up 12,000.00, from 0.00 to 12,000.00
+    366 days in post, for a target of 12,000.00
+                           before    restated
+    Profit             410,000.00  560,000.00
+    Budget             500,000.00  500,000.00
+    Percent of budget       82.00      112.00
+    Guest score              8.20        8.20
+    Rank                3 in city   1 in city
+    Hurdles missed         profit        none
+    Earned for profit        0.00    4,800.00
+    Earned for guests        0.00    2,400.00
+    Earned for rank          0.00    4,800.00
+    +12,000.00  from this hotel's correction, which alone leaves it at rank 1
+  2025 at Leeds: unchanged at 2,400.00
+  Settlement
+    Unpaid portion           due          was     added       cut       now
+    2024 at Leeds, back pay  2027-02-01  0.00  9,600.00  7,200.00  2,400.00
+    2024 at Leeds            2027-03-31  0.00  2,400.00      0.00  2,400.00
+    2025 at Leeds            2027-03-31  0.00      0.00      0.00      0.00
+    2025 at Leeds            2028-03-31  0.00      0.00      0.00      0.00
+    +4,800.00  in unpaid portions
+    +7,200.00  set against what was written off before
+```
 
-Amir kept the 7,200.00 that was written off, so he isn't paid it again.
+The statement shows only the change since the latest earlier restatement. Amir kept the 7,200.00
+that was written off, so he isn't paid it again.
 
-If a portion is cut to cover another award's reclaimable cash, or to spare its payment, that money
-counts toward the cut portion's award from then on. So if that award falls, the money can be
-reclaimed, until its own payment's time limit passes.
+If one award's portion is cut in place of cash that could have been reclaimed on another, that cash
+*counts toward* the cut portion's award from then on. So if that award falls later, the cash can
+still be reclaimed, until its own payment's time limit passes.
 
 A protected manager never ends with less than they'd have, unprotected, if the restatements had
 corrected only the hotels that they ran. Whatever a settlement would take beyond that is written
-off:
-
-    -2,400.00  in unpaid portions
-    -4,800.00  written off, as it's too late to reclaim or is protected
-    Protected from other hotels' corrections: 2,400.00 of the write-off.
+off, and the statement says how much of its write-off is for protection.
 
 There are three limits:
 
@@ -73,9 +135,12 @@ There are three limits:
 
 ### Giving notice
 
-If the plan has `notice_days`, a portion that's due fewer than that many days after the restatement
-is *spared*: it keeps at least the amount that it had, and its cut comes out of the manager's later
-portions, from any award. With `"notice_days": 60`, a fall of 1,000.00 on 2027-02-01 is settled so:
+A plan can give managers notice of a cut, by setting `notice_days`. A portion that's due fewer than
+that many days after the restatement is then *spared*. It keeps at least the amount that it had, and
+its cut comes out of the manager's later portions, from any award.
+
+Say the example's plan has `"notice_days": 60`, and the only correction, on 2027-02-01, lowers
+York's guest score for 2025 to 8.5. Chloe's award falls by 1,000.00, and her statement ends:
 
     Unpaid portion  due              was  added       cut       now
     2024 at York    2027-03-31  1,600.00   0.00      0.00  1,600.00
@@ -84,14 +149,53 @@ portions, from any award. With `"notice_days": 60`, a fall of 1,000.00 on 2027-0
     -1,000.00  in unpaid portions
     Spared for short notice: 1,000.00, taken from later portions instead.
 
-That also goes for a rise that's set against a write-off. Back pay, and anything else that the
-restatement adds, isn't spared. Each earlier restatement gave the same notice, from its own day, so
-adding or changing the setting also changes what they're taken to have cut.
+A portion is spared in the same way when a rise is set against a write-off. Notice has these limits:
 
-What's spared comes out of portions that are due on a later day. One that's due soon itself gives
-only what it holds above its amount before. Only as much is spared as those can give, so a portion
-that's due soon can still be cut, even while the manager gets back pay, or a portion that's due no
-later rises.
+- Back pay, and anything else that the restatement adds, isn't spared.
+- What's spared comes out of portions that are due on a later day, and one that's due soon itself
+  gives only what it holds above its amount before. Only as much is spared as those can give. So a
+  portion that's due soon can still be cut, even while the manager gets back pay, or a portion
+  that's due no later rises.
+- Each earlier restatement is taken to have given the same notice, from its own day. So adding or
+  changing the setting also changes what they're taken to have cut.
+
+## The inputs
+
+The plan is in JSON, and the results and tenures are in CSV. Amounts, percentages and scores have up
+to two decimal places. In results and tenures, a third is refused even if it's a zero, since 560.000
+may mean 560,000.
+
+| In the plan | Meaning |
+|-|-|
+| `first_year` | The first calendar year that earned bonuses. |
+| `terms.hurdles` | The least `percent_of_budget`, `guest_score` and `days_in_post` that earn anything. Each is optional. |
+| `terms.profit_bands`, `guest_bands`, `rank_bands` | Three scales, which are added up. Each `pays` the best band that's reached, as a percentage of the manager's target, up to 1,000. |
+| `terms.rank_by` | `profit`, `percent_of_budget` (rounded down to two places) or `guest_score`. Ties rank as 1, 2, 2, 4. |
+| `schedule` | The percentage that's paid at the end of each given month after the year. They add up to 100. |
+| `reclaim_within_months` | How long after each payment it can be asked back. |
+| `protected` | The managers who can't lose by another hotel's correction. |
+| `notice_days` | A portion that's due in fewer days than this is spared. It's a whole number from 0 to 365, and 0 if it's left out. |
+
+**Results** have a row for each hotel and year, with its `peer_group`, `profit`, `budget` (the
+expected profit, above 0) and `guest_score`. Include every year whose bonuses are still being paid.
+An earlier restatement's results have just the years that it covered.
+
+**Tenures** have a `manager`, a `hotel`, the days `from` and `to` (both included, and `to` is empty
+if they're still there) and a yearly `target_bonus`, which is shared out by days. A profit, a budget
+or a target can be up to a trillion.
+
+Spell each manager, hotel and peer group in one way, in all the files. Two spellings that look the
+same, or that would but for their capitals, are refused. So is a restatement that renames a peer
+group: one in which a hotel changes group, and none stays in its old group or its new one. These
+mistakes may go unnoticed:
+
+- Any other slip in a name, such as a missing accent or a look-alike letter from another alphabet,
+  makes a different name. So does another kind of apostrophe or hyphen. It can split a manager's
+  awards, or a peer group's ranks, with no warning.
+- A tenures file that has lost a row can look like one in which that hotel had no manager.
+- A plan that has changed since an earlier restatement is taken to have been the plan then too.
+- A CSV file needs no final line end, so one that's cut inside its last number can't be told from a
+  whole one.
 
 ## The library
 
@@ -130,112 +234,80 @@ worked out on its figures. The settlement has `set_against_write_off` and `still
 An account's `moved` is what counts toward it from other awards' payments, less what counts toward
 them from its own.
 
-## The inputs
-
-example/ has one of each. Amounts, percentages and scores have up to two decimal places. In results
-and tenures, a third is refused even if it's a zero, since 560.000 may mean 560,000.
-
-| In the plan | Meaning |
-|-|-|
-| `first_year` | The first calendar year that earned bonuses. |
-| `terms.hurdles` | The least `percent_of_budget`, `guest_score` and `days_in_post` that earn anything. Each is optional. |
-| `terms.profit_bands`, `guest_bands`, `rank_bands` | Three scales, which are added up. Each `pays` the best band that's reached, as a percentage of the manager's target, up to 1,000. |
-| `terms.rank_by` | `profit`, `percent_of_budget` (rounded down to two places) or `guest_score`. Ties rank as 1, 2, 2, 4. |
-| `schedule` | The percentage that's paid at the end of each given month after the year. They add up to 100. |
-| `reclaim_within_months` | How long after each payment it can be asked back. |
-| `protected` | The managers who can't lose by another hotel's correction. |
-| `notice_days` | A portion that's due in fewer days than this is spared. It's a whole number from 0 to 365, and 0 if it's left out. |
-
-**Results** have a row for each hotel and year, with its `peer_group`, `profit`, `budget` (the
-expected profit, above 0) and `guest_score`. Include every year whose bonuses are still being paid.
-An earlier restatement's results have just the years that it covered.
-**Tenures** have a `manager`, a `hotel`, the days `from` and `to` (both included, and `to` is empty
-if they're still there) and a yearly `target_bonus`, which is shared out by days. A profit, a budget
-or a target can be up to a trillion.
-
-Spell each manager, hotel and peer group in one way, in all the files. Two spellings that look the
-same, or that would but for their capitals, are refused. So is a restatement that renames a peer
-group: one in which a hotel changes group, and none stays in its old group or its new one. These
-mistakes may go unnoticed:
-
-- Any other slip in a name, such as a missing accent or a look-alike letter from another alphabet,
-  makes a different name. So does another kind of apostrophe or hyphen. It can split a manager's
-  awards, or a peer group's ranks, with no warning.
-- A tenures file that has lost a row can look like one in which that hotel had no manager.
-- A plan that has changed since an earlier restatement is taken to have been the plan then too.
-- A CSV file needs no final line end, so one that's cut inside its last number can't be told from a
-  whole one.
-
 ## What's proved and what's tested
 
-These are proved of `restate` in bonuses.stet, for any records that it's given, with or without
-earlier restatements. src/rules.stet, src/harms.stet and src/mistakes.stet have the exact terms.
+### Proved
 
-- **Nobody is left out.** Each manager who ran a hotel in the results' years has one statement, with
-  one award for each of those hotels and years, and nobody else's. A year that someone worked can't
-  be missing from the results while it has a payment to come, apart from the gap below.
-- **Each award is what the plan pays,** on the rows for its own hotel and year, and for the days and
-  target that the tenures give. It's zero if the restated figures or the days miss a hurdle. Its
-  amount before is what the same rules gave at the last restatement that had its year, if any did.
-- **Equal results get equal rank,** both before and after the restatement. A rank is one more than
-  the number of peers that did strictly better. Percent of budget is compared to two places.
-- **Cash stays within the time limit.** No more is asked back than the statement counts as paid to
-  the manager within the limit and not repaid. Nor does an award add more to that than was overpaid
-  on it, or than the recent cash that counts toward it. A payment dates from the end of its month,
-  or from an earlier restatement's day if it's back pay. With no earlier restatement, each payment
-  is within a cent of its percentage of the award, and counts only toward that award.
-- **Cash comes last.** It's asked for only when every payment that the manager's awards still had to
-  make is in their statement, and has gone to zero.
-- **No year is hidden.** `uncounted_years` has all of that manager's uncounted years and no others,
-  once each and in order. Printing them is only tested.
-- **In any one restatement, a protected manager loses nothing by others' corrections.** They repay
-  no more, and have no less to come in total, than if only the hotels that they ran had been
-  corrected since the last restatement. If none of those was, they repay nothing, and their total to
-  come doesn't fall, though a single payment can. Each award is at least what they'd get if only
-  that hotel's figures had changed, from the original or from any earlier results.
-- **Nor do they over any number of restatements.** Their cash received, less cash repaid, plus
-  unpaid portions, is at least what the same series would leave them, unprotected, if it had
-  corrected only the hotels that they ran. If protection writes anything off, they have exactly that
-  much. That the settlement has taken enough to give back is checked on every call.
-- **Every cent is accounted for.** The change in portions, the cash, the write-off and what's set
-  against earlier write-offs add up to the change in the manager's awards, and nobody gives up more
-  than their awards fell by. Only a rise in their total is set against a write-off.
-- **Nothing is paid or taken twice.** Over all restatements, the cash that a statement counts as
-  received, less the cash repaid, plus its unpaid portions, equals the awards plus what's still
-  written off. Nobody repays more than they received. That an award's payments cover what earlier
-  restatements recovered on it is checked on every call. That these amounts are just what the
-  earlier statements said is only tested, and needs the same plan, including its `notice_days`.
-- **Restating to the same results as last time changes nothing.** No award or portion changes, and
-  nothing is repaid, written off or set against a write-off.
-- **Notice changes no award.** A manager's awards, before and after, are the same for any notice.
-- **Later portions go first.** A portion that's due within the notice period ends below what it had
-  only if all of the manager's portions beyond that period have gone to zero, and none that's due on
-  a later day has risen.
-- **What's spared is recovered in the same statement.** A statement that spares anything asks for no
-  cash, and every cent is still accounted for. It writes nothing off, unless protection does. With
-  no notice, it spares nothing. That `spared` is the amount that was moved is only tested.
+The compiler proves these of the library's `restate`, for any records that it's given, with or
+without earlier restatements. They're about calls that return or refuse, since overflow and indexes
+are checked as the program runs. bonuses.stet has the claims, and src/rules.stet, src/harms.stet and
+src/mistakes.stet have their exact terms.
+
+- **Every award is there, and is what the plan pays.** Each manager who ran a hotel in the results'
+  years has one statement, with an award for each of those hotels and years, and a list of just
+  their uncounted years. An award that misses a hurdle is zero, and notice changes no award.
+- **Equal results get equal rank.** A rank is one more than the number of peers that did better.
+- **Cash comes last, and stays within the time limit.** It's asked for only when all of the
+  manager's portions have gone to zero. It's never more than their statement counts as paid within
+  the limit and not yet repaid.
+- **Every cent is accounted for, once.** A settlement adds up to the change in the manager's awards.
+  The cash that their statement counts as received, less what they've repaid, plus their portions,
+  equals their awards plus what's still written off. Restating to the same results as last time
+  changes no amount.
+- **A protected manager loses nothing by others' corrections.** In each restatement, they repay no
+  more, and have no less to come in total, than if it had corrected only their own hotels. A single
+  payment can still fall. Over all restatements, they end with at least what their own hotels'
+  corrections would leave them, unprotected. Protection writes off no more than that takes.
+- **Notice puts cuts on later portions first.** A portion that's due within the notice period is
+  lowered only if all of those beyond that period have gone to zero, and none on a later day has
+  risen. A statement that spares anything asks for no cash, and writes nothing off unless protection
+  does.
 - **A refusal names a mistake that the inputs really have.** Overlapping tenures, rows that don't
   match, unknown protected names, renamed peer groups and two spellings that look the same or differ
-  only in capitals are always refused. So is an earlier restatement that has a wrong day or wrong
-  years, or that had such a mistake on its day. Which spellings those are, and when a total is too
-  large, are only tested.
+  only in capitals are always refused. So is a missing year that someone worked and that has a
+  payment to come, apart from the gap below. So is an earlier restatement that has a wrong day or
+  wrong years, or that had such a mistake on its day.
 
-Those rules have a gap. If the results stop before a year that has had no payment yet, its bonus
+These rules have a gap. If the results stop before a year that has had no payment yet, its bonus
 doesn't count as unpaid. So cash can be asked for, or a portion cut at short notice, that it would
 have covered. The printed statement names the year only if it asks for cash.
 
-These are only tested: reading the files, the wording, the command, the order of the statements, how
-an award divides into its three parts, which hurdles are listed as missed, which portion a cut or a
-rise falls on, which cuts protection undoes, and which payment gets an odd cent. So are the amounts
-that earlier restatements left in each payment, which cash they recovered, which award each payment
-counts toward, and that nothing is written off while every payment is in time. That they moved no
-money of a year awarded since is checked on every call. The tests compare whole awards and
-settlements with a separate model, on generated hotel groups, rosters, plans and series of
-restatements, and follow each series' statements as a payroll office would.
+### Checked on every call
 
-They also run the command on 5,000 hotels over ten years. That takes about a second, and about half
-a second more for each of the first twenty earlier restatements. Protection compares every pair of
+The program stops, and gives no statements, if one of these is ever false:
+
+- An award's payments cover what earlier restatements recovered on it.
+- An earlier restatement moved no money of a year that was awarded since.
+- A settlement has taken enough to give back what protection calls for.
+
+### Only tested
+
+- Reading the files, the command, and the wording and order of the statements are only tested.
+- So are which spellings count as one name, when a total is too large, and which of several mistakes
+  is reported.
+- In an award, only tests check how it divides into its three parts, which hurdles it lists as
+  missed, and which payment gets an odd cent.
+- In a settlement, only tests check which portion a cut or a rise falls on, which cuts protection
+  undoes, that `spared` is the amount that was moved, and that nothing is written off while every
+  payment is in time.
+- After earlier restatements, only tests check that a statement starts from just what their
+  statements said: the amount left in each payment, which cash was repaid, and which award each
+  payment counts toward.
+
+The tests compare whole awards and settlements with a separate model, on generated hotel groups,
+plans and series of restatements, and follow each series' statements as a payroll office would. They
+also run the two commands above, and one on 5,000 hotels over ten years. That takes about a second,
+or 10 to 20 seconds with twenty earlier restatements. Protection compares every pair of
 restatements, so its cost grows with the square of their number.
 
-The proofs are about calls that return or refuse. Overflow and indexes are checked as the program
-runs.
+To check it all, run `stet prove` and then `stet test --scripts`.
+
+## Finding your way in the code
+
+`restate` in bonuses.stet has two steps. src/refusals.stet checks the inputs, in the order that a
+user sees, and has src/recalculation.stet work out the awards. src/reopening.stet then makes each
+manager's statement. For that, src/ledger.stet settles each restatement in turn, by the steps in
+src/settlement.stet. The lemmas are in src/proofs/.
+
+Tests share the hand-made inputs in src/samples.tests, the example in src/example.tests, the
+generated inputs in src/worlds.tests, and the ways to read an answer in src/answers.tests.

@@ -47,6 +47,20 @@ test "one manager's statement can be printed alone" with scenarios {
   })
 }
 
+const readme: Str = embed "../README.md"
+
+test "each command in README.md prints just what the block after it shows" with scenarios {
+  with_example(() => {
+    examples = readme.split_text("../tmp/main ").list()[1..]
+    expect examples.size == 2
+    for rest in examples {
+      [arguments, _, shown, ..] = rest.split_text("```").list() else panic("it has its output")
+      printed = run_command(arguments.replace("\\\n", "").trim())
+      expect printed == CommandResult { exit_code: 0, stdout: shown.trim_prefix("text\n") }
+    }
+  })
+}
+
 test "a mistake in the plan is refused" with scenarios {
   with_example(() => {
     expect_refusal(

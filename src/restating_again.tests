@@ -120,7 +120,7 @@ test "a rise that was set against a write-off isn't cash to reclaim" {
   expect amir.settlement.still_written_off == 7200
 }
 
-test "undoing two restatements gives back pay, and doesn't restore a portion that was cut for them" {
+test "undoing two restatements gives back pay, and leaves another year's cut as it was" {
   var inputs = uncorrected("2027-02-03")
   add_year(edit inputs, 2026)
   var results = copy inputs.original
