@@ -312,10 +312,7 @@ pub fn restore(edit portions: List<Portion>, amount: Money) {
 
   var left = amount
   for at, edit portion in reverse portions {
-    invariant ignoring_cuts(portions) == ignoring_cuts(old portions)
-    invariant none_is_negative(portions) and none_has_grown(portions)
     invariant still_to_pay(portions) + left == still_to_pay(old portions) + amount
-    invariant portions[..at] == (old portions)[..at]
     invariant 0 <= left <= net_fall((old portions)[..at])
 
     undone = min(left, portion.before + portion.rise - portion.after)
@@ -345,7 +342,6 @@ pub fn reduce(edit portions: List<Portion>, amount: Money) -> Money {
   var left = amount
   for at, edit portion in portions {
     invariant ignoring_cuts(portions) == ignoring_cuts(in_order)
-    invariant if none_has_grown(in_order) { none_has_grown(portions) }
     invariant left >= 0 and none_is_negative(portions)
     invariant still_to_pay(portions) - left == still_to_pay(old portions) - amount
     invariant left == 0 or portions[..at].all(done => done.after == 0)

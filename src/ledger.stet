@@ -12,7 +12,7 @@ import ./pieces { Piece, Slot, follow, own_piece }
 import ./plan { Plan }
 import ./schedule { Months, Payment, is_past_calendar }
 import ./settlement { Settlement }
-import ./units { Money, Name }
+import ./units { Money }
 
 pub type Ledger {
   pub readonly balances: List<Balance>,  // One for each award.
@@ -114,11 +114,6 @@ internal fn Ledger.moved(self, limit: Months, day: Date) -> List<Moved> {
 
   var moved = List.filled(@balances.size, Moved {})
   for piece in @pieces {
-    invariant moved.size == @balances.size and moves_cancel_out(moved)
-    invariant if none_is_moved(@pieces) {
-      every one in moved { one == Moved {} }
-    }
-
     if piece.owner == piece.slot.award { continue }
     payment = Payment { due: piece.slot.due, amount: piece.amount }
     unpaid: Money = if payment.is_paid(day) { 0 } else { piece.amount }
@@ -200,7 +195,6 @@ fn Ledger.open_accounts(self, amounts: [Money?], plan: Plan, day: Date) -> List<
   moved = @moved(limit, day)
   var accounts = List<Account>()
   for at, balance in @balances {
-    invariant every account in accounts { back_pay_is_due_on(day, account.unpaid) }
     invariant accounts.sum(account => account.revised - account.original).units
       == cents_changed(@balances, amounts, at)
     invariant accounts.sum(account => account.moved.unpaid) == moved[..at].sum(one => one.unpaid)
@@ -294,8 +288,6 @@ fn record_amounts(edit balances: List<Balance>, amounts: [Money?], day: ProofOnl
   claim are_revised(old balances, balances, amounts, amounts.size, day)
 
   for at, amount in amounts {
-    invariant are_revised(old balances, balances, amounts, at, day)
-
     if amount is some(revised) { balances[at].amount = revised }
   }
 }

@@ -5,7 +5,7 @@ import time { Date, Year }
 import ../bonuses {
   Amounts, Assessment, Award, Figures, Hurdle, Instalment, Money, Payment, Portion,
 }
-import ../bonuses { Posting, Settlement, Statement, explain }
+import ../bonuses { Posting, Settlement, explain }
 import ./answers { statements }
 import ./terms { Rate }
 import ./worlds { Career, Inputs, Person, Saga, World, has_year }

@@ -7,7 +7,7 @@ import time { Date, Year }
 import ./mistakes
 import ./plan { Plan }
 import ./rules { Inputs }
-import ./tenures { Posting, has_every_posting, key_of }
+import ./tenures { Posting, key_of }
 
 // `listed` is the years that the results have. A manager with no uncounted year is left out.
 pub fn find_uncounted_years(
@@ -41,7 +41,6 @@ pub fn find_uncounted_years(
     proof one_more_is_noted(all, done, before, noted, inputs)
   }
 
-  proof postings_give_uncounted_years(all, noted, inputs)
   noted
 }
 

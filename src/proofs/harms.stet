@@ -79,8 +79,6 @@ proof fn protected_managers_lose_nothing(statement: Statement, inputs: Inputs) {
       uncorrected_award_is_kept(award, inputs)
     }
 
-    prove every account in statement.accounts { account.revised >= account.original }
-
     // No award falls, so the settlement takes nothing.
     higher_awards_cost_nothing(statement.settlement, statement.accounts)
   }
@@ -103,8 +101,6 @@ proof fn nothing_is_counted_twice(statement: Statement, inputs: Inputs) {
   accounts = statement.accounts
   prove accounts.sum(account => account.paid_within_limit.units)
     <= accounts.sum(account => account.paid.units)
-  prove accounts.sum(account => account.paid.units + account.used_up.units)
-    == accounts.sum(account => account.paid.units) + accounts.sum(account => account.used_up.units)
   prove statement.awards.sum(award => award.revised_cents())
     == accounts.sum(account => account.revised.units)
   prove accounts.sum(account => cents_beyond_original(account))

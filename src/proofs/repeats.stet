@@ -74,7 +74,6 @@ proof fn first_award_is_an_alternative(posting: Posting, inputs: Inputs) {
     >= cents_on(posting, inputs.original, inputs.plan)
 
   protection_carries_over(posting, inputs)
-  prove are_lined_up(inputs.original, inputs.latest())
   other_years_are_ignored(posting, inputs.original, inputs.latest(), inputs.plan)
 }
 

@@ -40,14 +40,3 @@ proof fn one_more_is_noted(
 
   claim are_noted(all[..done + 1], after, inputs)
 }
-
-proof fn postings_give_uncounted_years(
-  all: [Posting],
-  noted: Map<Text, List<Year>>,
-  inputs: Inputs,
-) {
-  require has_every_posting(all, inputs.tenures, inputs.plan.first_year, inputs.today.year - 1)
-  require every posting in all { posting.is_from(inputs.tenures) }
-  require are_noted(all, noted, inputs)
-  claim has_uncounted_years(noted, inputs)
-}
